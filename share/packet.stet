@@ -1,0 +1,48 @@
+// The arithmetic of a seed packet. The server decides by it, and the page draws its gauges from it.
+import time
+
+// The last living seeds of a line are kept for regrowing it, and never go to a researcher.
+pub const last_seeds = 10
+
+// The upper limits are far beyond any real packet, and are there to catch a slip of the finger.
+pub type Count = Int where 0 <= it <= 1_000_000, "Enter a number from 0 to 1,000,000."
+pub type Seeds = Int where 1 <= it <= 1_000_000, "Enter a number from 1 to 1,000,000."
+
+pub type Reserve = Int
+  where last_seeds <= it <= 1_000_000, "Enter a reserve from 10 to 1,000,000 living seeds."
+
+pub data Germination { tested_on: time.Date, sown: Seeds, sprouted: Count }
+  where sprouted <= sown, "More seeds can't sprout than were sown."
+
+// This rounds down, so that a packet never looks better than its test.
+pub fn Germination.percent(self) -> Int { @sprouted * 100 / @sown }
+
+// `promised` is a part of `counted`, and `reserve` is a number of living seeds.
+pub data Packet { counted: Count, promised: Count = 0, germination: Germination, reserve: Reserve }
+  where promised <= counted
+
+// How many of this many seeds are likely to be alive, rounded down.
+pub fn Packet.living(self, seeds: Int) -> Int {
+  max(seeds, 0) * @germination.sprouted / @germination.sown
+}
+
+pub fn Packet.alive(self) -> Int { @living(@counted) }
+
+// How many living seeds are likely to be left once `taken` seeds have gone.
+pub fn Packet.left_after(self, taken: Int) -> Int { @living(@counted - taken) }
+
+// How far into a packet a withdrawal reaches.
+pub type Depth = ordinary | into_reserve | into_last_seeds
+
+pub fn Packet.depth(self, taken: Int) -> Depth {
+  left = @left_after(taken)
+  if left < last_seeds { return :into_last_seeds }
+  if left < @reserve { :into_reserve } else { :ordinary }
+}
+
+// The most seeds that could still be promised, if `kept` living ones have to be left.
+pub fn Packet.spare(self, kept: Reserve) -> Int {
+  if @germination.sprouted == 0 { return 0 }
+  needed = (kept * @germination.sown).ceil_div(@germination.sprouted)
+  max(@counted - @promised - needed, 0)
+}

@@ -1,0 +1,57 @@
+import test_tabs { css }
+import server/scenarios { anonymous }
+import ./main { play }
+import ./people { invited }
+import ./roles { Role }
+
+with scenarios
+
+pub fn tested(sprouted: Count, on: Str = "2027-01-15") -> TestResult {
+  TestResult { tested_on: time.Date.parse(on) else panic("not a date"), sown: 50, sprouted }
+}
+
+pub fn new_line(code: Code, counted: Count = 200) -> NewLine {
+  NewLine { code, name: "Bere", origin: "Orkney", traits: "Six-row", counted, reserve: 60 }
+}
+
+test "a curator adds a line, and the catalog shows its figures" with test_tabs {
+  play(() => {
+    tab = invited("cora", :curator).0.open_tab("/")
+    expect tab.is_visible("The vault has no lines yet.")
+    tab.click("Add a line")
+    tab.type("Code", "HV-1")
+    tab.type("Name", "Bere")
+    tab.type("Origin", "Orkney")
+    tab.type("Seeds counted", "210")
+    tab.type("Seeds sown", "40")
+    tab.type("Seeds sprouted", "41")
+    tab.click("Add to the vault")
+    expect tab.is_visible("More seeds can't sprout than were sown.")
+    tab.type("Seeds sprouted", "30")
+    tab.click("Add to the vault")
+
+    // It takes 67 seeds to keep 50 alive at 75%.
+    expect tab.texts(css("tbody td"))[1..] == ["210", "75%", "157", "0", "143"]
+  })
+}
+
+test "a line needs a code of its own, and a test that has happened" {
+  play(() => {
+    (cora, _) = invited("cora", :curator)
+    _ = cora.send(Server.lines.add(new_line("HV-1"), tested(40)))
+    expect cora.send(Server.lines.add(new_line("HV-1"), tested(40))) fails e
+      and e.message == "There's already a line HV-1."
+    expect cora.send(Server.lines.add(new_line("HV-2"), tested(40, on: "2027-03-02"))) fails e
+      and e.message == "A test can't be dated in the future."
+  })
+}
+
+test "only a curator adds a line, and a visitor can't read the catalog" with test_tabs {
+  play(() => {
+    (ann, _) = invited("ann", each(Role.researcher, Role.lab_head, Role.greenhouse, Role.admin))
+    expect not ann.open_tab("/").is_visible("Add a line")
+    expect ann.send(Server.lines.add(new_line("HV-1"), tested(40))) fails e
+      and e.message == "Only a curator can do that."
+    expect anonymous().send(Server.lines.list()) fails e and e.kind is :signed_out
+  })
+}

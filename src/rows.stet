@@ -1,0 +1,15 @@
+// The rows that the server saves. A form shows the message that follows each `where`.
+import ../share/packet { Packet }
+
+pub type Name = Text
+  where not it.is_blank() and it.char_count() <= 100, "Enter a name of up to 100 characters."
+
+pub type Remark = Text where it.char_count() <= 1_000, "Keep this to 1,000 characters."
+
+// Codes appear in addresses, and only capitals are allowed so that no two differ just by case.
+pub type Code = Text
+  where 1 <= it.size <= 12 and it.bytes.all(byte => byte is 'A'..='Z' | '0'..='9' | '-'),
+    "Use up to 12 capital letters, digits and hyphens."
+
+// A barley line, all of whose seed is in one packet.
+pub data Line { name: Name, origin: Name, traits: Remark, packet: Packet }
