@@ -30,3 +30,6 @@
 .sign-in-again[open] { display: grid; gap: 1rem }
 .sign-in-again > .row { order: -1 }
 .sign-in-again::backdrop { background: var(--background) }
+
+/* Tables */
+.cell-buttons { justify-content: end; flex-wrap: nowrap; --gap: .25rem }

@@ -3,7 +3,7 @@ import server/scenarios { anonymous }
 import server/two_worlds
 import ./account { signed_in }
 import ./main { play }
-import ./people { invited }
+import ./people { Post, invited }
 
 // This finds each export by itself, and fails if someone in one lab can see or change what's
 // another's, or use what's only for the vault's staff.
@@ -24,8 +24,12 @@ test "only an admin can tell what a member's email address is" with scenarios {
     _ = worlds.secretly_either(
       owner: admin,
       outsiders: [bo, anonymous()],
-      () => admin.post_call(Server.people.invite("Ann", "ann@example.com", :researcher)),
-      () => admin.post_call(Server.people.invite("Ann", "amy@example.com", :researcher)),
+      () => admin.post_call(Server.people.invite("Ann", "ann@example.com", Post {
+        role: :researcher,
+      })),
+      () => admin.post_call(Server.people.invite("Ann", "amy@example.com", Post {
+        role: :researcher,
+      })),
     )
   })
 }
@@ -39,8 +43,8 @@ fn set_up_users(name: Str) -> Customer {
   Customer {
     people: [user],
     staff: [copy admin, copy curator],
-    staff_only: ["/_calls/people/*", "/_calls/lines/add"],
-    refused: [(signed_out, "/_calls/account/me"), (curator, "/_calls/people/*")],
+    staff_only: ["/_calls/people/*", "/_calls/labs/*", "/_calls/lines/add"],
+    refused: [(signed_out, "/_calls/account/me"), (curator, "/_calls/people/* /_calls/labs/*")],
     leavers: [(leaver, admin.new_call(Server.people.set_disabled(leaver_id, true)))],
   }
 }

@@ -9,12 +9,13 @@ pub type UserName = rows.Name
 pub fn name_of(db: State, user_id: Str) -> Text { db.names.get(user_id) else "" }
 
 // `duties` tells the page what to offer, so that it doesn't test roles itself.
-pub data Me { name: Text, title: Text, duties: List<Duty> }
+pub data Me { name: Text, title: Text, lab: Text?, duties: List<Duty> }
 
 export query me(user: User, db: State) -> Me {
   viewer = access.viewer(user)
+  lab = db.labs.get(db.memberships.get(user.id) else "")
   duties = Duty.all.filter(duty => viewer.may(duty))
-  Me { name: name_of(db, user.id), title: viewer.role.title, duties }
+  Me { name: name_of(db, user.id), title: viewer.role.title, lab, duties }
 }
 
 export mutation sign_in(edit session: Session, email: Text, password: Password) by anyone {

@@ -3,12 +3,14 @@
 //
 // Nothing here sets a password or an address, since whoever can do that can sign in as anyone, and
 // read what's private to them. People choose their own passwords, by a link that's mailed to them.
+import calls { Edit }
 import server/backend { After, Staff, Tx }
 import server/members
 import server/password_reset
 import ./account
 import ./account { UserName }
 import ./account_mail
+import ./labs
 import ./roles
 import ./roles { Role }
 import ./state { database, State }
@@ -25,14 +27,21 @@ pub fn add_first_admin() {
   )
 }
 
+// What someone does, and in which lab.
+pub data Post { role: Role, lab: Text? = none }
+
 pub data Person {
   key id: Text,
   name: Text,
   email: Text,
-  role: Role,
+  post: Post,
   is_invited: Bool,
   is_disabled: Bool,
   may_change: Bool,
+}
+
+fn post_of(db: State, member: members.Member) -> Post {
+  Post { role: roles.with_rank(member.role), lab: db.memberships.get(member.id) }
 }
 
 export query list(staff: Staff) -> List<Person> {
@@ -40,7 +49,7 @@ export query list(staff: Staff) -> List<Person> {
     id: member.id,
     name: account.name_of(database.state(), member.id),
     email: member.name,
-    role: roles.with_rank(member.role),
+    post: post_of(database.state(), member),
     is_invited: member.invited,
     is_disabled: member.disabled,
     may_change: member.id != staff.id,
@@ -50,18 +59,19 @@ export query list(staff: Staff) -> List<Person> {
 // Adds a member, and mails them a link. Until they've used it, inviting them again sends a new one.
 // Checking the mail settings needs a port, which a transaction can't use. So this returns `After`,
 // and Invitation's `save` is the transaction.
-export mutation invite(_: Staff, name: UserName, email: Text, role: Role) -> After<Invitation, ()> {
+export mutation invite(_: Staff, name: UserName, email: Text, post: Post) -> After<Invitation, ()> {
   account_mail.check_can_send()
-  After(Invitation { name, email, role })
+  After(Invitation { name, email, post })
 }
 
-data Invitation { name: UserName, email: Text, role: Role }
+data Invitation { name: UserName, email: Text, post: Post }
 
 Invitation is backend.Change {
   fn save(self, staff: Staff, edit db: State, edit tx: Tx) {
     member = password_reset.invite(edit tx, @email, members.as_staff(staff), database)
-    members.set_role(edit tx, member.id, @role.rank(), members.as_staff(staff), database)
+    members.set_role(edit tx, member.id, @post.role.rank(), members.as_staff(staff), database)
     db.names.put(member.id, @name)
+    labs.place(edit db, member.id, @post.lab)
   }
 }
 
@@ -69,10 +79,25 @@ Invitation is backend.Change {
 export mutation withdraw(staff: Staff, edit db: State, edit tx: Tx, id: Text) {
   members.withdraw_invitation(edit tx, id, members.as_staff(staff), database)
   db.names.remove(id)
+  db.memberships.remove(id)
 }
 
-export mutation set_role(staff: Staff, edit _db: State, edit tx: Tx, id: Text, role: Role) {
-  members.set_role(edit tx, id, role.rank(), members.as_staff(staff), database)
+export mutation set_post(
+  staff: Staff,
+  edit db: State,
+  edit tx: Tx,
+  id: Text,
+  change: Edit<Post>,
+) -> Post {
+  if id == staff.id {
+    fail calls.forbidden("You can't change your own role or lab.")
+  }
+
+  member = tx.members.get(id) else fail calls.not_found("That account has been removed.")
+  post = change.over(post_of(db, member))
+  members.set_role(edit tx, id, post.role.rank(), members.as_staff(staff), database)
+  labs.place(edit db, id, post.lab)
+  post
 }
 
 // For someone who has left. They're signed out and can't sign in, and their rows stay.

@@ -7,8 +7,10 @@ import ./roles { Role }
 import ./rows { Line, Name }
 
 pub type State {
-  pub names: store.Table<Text, Name> = store.Table(),  // by account id
-  pub lines: store.Table<Text, Line> = store.Table(),  // by code
+  pub names: store.Table<Text, Name> = store.Table(),        // by account id
+  pub labs: store.Table<Text, Name> = store.Table(),         // each lab's name, by its code
+  pub memberships: store.Table<Text, Text> = store.Table(),  // a lab's code, by account id
+  pub lines: store.Table<Text, Line> = store.Table(),        // by code
 }
 
 pub State is store.Tables
@@ -31,11 +33,18 @@ pub State is saved_state.Stored {
 
   // This runs after every change. If a rule is broken, nothing is saved.
   fn rules(before: State, after: State, edit tx: saved_state.Tx) {
-    State { names, lines } = after
+    State { names, labs, memberships, lines } = after
     role = roles.with_rank(tx.role)
 
     only_own_name = names.all_changes(before.names, (id, _, _) => id == tx.user_id)
     tx.guard_rule("only an admin can set someone else's name", only_own_name or role is :admin)
+
+    labs_unchanged = labs.all_changes(before.labs, (_, _, _) => false)
+      and memberships.all_changes(before.memberships, (_, _, _) => false)
+    tx.guard_rule(
+      "only an admin changes the labs or who is in them",
+      labs_unchanged or role is :admin,
+    )
 
     lines_in_order =
       lines.all_changes(before.lines, (_, _, line) => { line is not none and role is :curator })

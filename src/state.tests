@@ -35,3 +35,11 @@ test "only a curator adds a line, and none is removed" {
   expect not is_allowed(stocked(), "ann", :admin, state => state.lines.put("HV-2", bere()))
   expect not is_allowed(stocked(), "cora", :curator, state => state.lines.remove("HV-1"))
 }
+
+test "only an admin changes the labs or who is in them" {
+  role = each(Role.all)
+  expect is_allowed(stocked(), "ann", role, state => state.labs.put("NEW", "New"))
+    == (role is :admin)
+  expect is_allowed(stocked(), "ann", role, state => state.memberships.put("ann", "NEW"))
+    == (role is :admin)
+}

@@ -1,72 +1,184 @@
-// The staff's list of accounts. For anyone else the query is refused, and they get the error page.
-import ../../src/people { Person }
+// The admin's screen of accounts and labs. For anyone else its queries are refused.
+import editing { Draft }
+import fields
+import icons { Icon }
+import extra/data_table { DataTable, actions_column, column }
+import widgets/toasts
+import ../../src/labs { Lab }
+import ../../src/people { Person, Post }
 import ../../src/roles { Role }
+import ./forms { FormButtons, FormDialog }
 import ./layout { Field, Shell }
+
+data PersonRow { id: Text, name: Text, email: Text, role: Text, lab: Text, status: Text }
+
+PersonRow is fields.Fields
+
+fn PersonRow.new(person: Person, all_labs: [Lab]) -> PersonRow {
+  PersonRow {
+    id: person.id,
+    name: person.name,
+    email: person.email,
+    role: person.post.role.title,
+    lab: all_labs.first_where(lab => lab.code == person.post.lab)?.name else "",
+    status: if person.is_disabled {
+      "Disabled"
+    } else if person.is_invited {
+      "Invited"
+    } else {
+      "Active"
+    },
+  }
+}
 
 view PeopleScreen() at "/people" in Shell {
   live everyone = await Server.people.list()
+  live all_labs = await Server.labs.list()
+  live columns = [
+    column("name", "Name", also_shows: ["email"]),
+    column("role", "Role", filter: true),
+    column("lab", "Lab", filter: true),
+    column("status", "Status"),
+    actions_column("Actions", width: 180),
+  ]
+  live table = data_table.table(
+    @everyone.map(it => PersonRow(it, @all_labs)),
+    row => row.id,
+    @columns,
+    default_sort: "name",
+  )
+  var is_inviting = false
+  var is_adding_lab = false
+  var edited_id: Text? = none
 
   <title>"People"</title>
-  <h1>"People"</h1>
-  <ul class="list">
-    for person in @everyone { <PersonRow person={person}/> }
-  </ul>
-  <h2>"Invite someone"</h2>
-  <form
-    class="card"
-    on.submit={
-      await Server.people.invite(form)
-      form.reset()
-    }
-  >
-    <Field label="Their name" name="name" required autocomplete="off"/>
-    <Field label="Their email" name="email" type="email" required autocomplete="off"/>
-    <label>
-      "Their role"
-      <select name="role">
-        for role in Role.all key role {
-          <option value={role}>{role.name}</option>
+  <header>
+    <hgroup>
+      <h1>"People"</h1>
+      <p>
+        "A person's lab decides whose requests they see, and their role decides what they approve."
+      </p>
+    </hgroup>
+    <button on.click={@is_adding_lab = true}><Icon name={icons.flask_conical}/>"Add a lab"</button>
+    <button class="primary" on.click={@is_inviting = true}>
+      <Icon name={icons.plus}/>"Invite someone"
+    </button>
+  </header>
+  <DataTable table={@table} label="People">
+    view cell(row, field) {
+      match field {
+        "name" => <div class="two-lines">{row.name}<small>{row.email}</small></div>
+        "role" | "lab" | "status" => "{@table.cell_text(row, field)}"
+        else => {
+          if @everyone.first_where(it => it.id == row.id) is some(person) and person.may_change {
+            <PersonButtons person={person} on.edit={@edited_id = row.id}/>
+          }
         }
-      </select>
-    </label>
-    <p class="muted">"An admin can demote or disable any other admin, including you."</p>
-    <button class="primary">"Invite"</button>
-  </form>
+      }
+    }
+  </DataTable>
+
+  if @is_adding_lab { <NewLabDialog on.close={@is_adding_lab = false}/> }
+  if @is_inviting {
+    <InviteDialog all_labs={@all_labs} on.close={@is_inviting = false}/>
+  }
+  if @everyone.first_where(it => it.id == @edited_id) is some(person) {
+    <PostDialog person={person} all_labs={@all_labs} on.close={@edited_id = none}/>
+  }
 }
 
-view PersonRow(person: Person) {
-  <li tabindex="-1">
-    <div>
-      "{person.name} ({person.email})"
-      <small>
-        {person.role.name}
-        if person.is_invited { ", invited" }
-      </small>
-    </div>
-    if person.may_change {
-      for role in Role.all.filter(it => it != person.role) key role {
-        <button
-          aria-label="Make {person.email} {role.name}"
-          on.click={await Server.people.set_role(person.id, role)}
-        >
-          "Make {role.name}"
-        </button>
-      }
-      verb = if person.is_disabled { "Enable" } else { "Disable" }
+view PersonButtons(person: Person, on.edit) {
+  live verb = if person.is_disabled { "Enable" } else { "Disable" }
+
+  <div class="row cell-buttons">
+    <button class="small" aria-label="Edit {person.email}" on.click={on.edit()}>"Edit"</button>
+    if person.is_invited {
       <button
-        aria-label="{verb} {person.email}"
+        class="small ghost"
+        aria-label="Uninvite {person.email}"
+        on.click={await Server.people.withdraw(person.id)}
+      >
+        "Uninvite"
+      </button>
+    } else {
+      <button
+        class="small ghost"
+        aria-label="{@verb} {person.email}"
         on.click={await Server.people.set_disabled(person.id, not person.is_disabled)}
       >
-        {verb}
+        {@verb}
       </button>
-      if person.is_invited {
-        <button
-          aria-label="Delete {person.email}"
-          on.click={await Server.people.withdraw(person.id)}
-        >
-          "Delete"
-        </button>
-      }
     }
-  </li>
+  </div>
+}
+
+view NewLabDialog(on.close) {
+  <FormDialog title="Add a lab" on.close={on.close()}>
+    <form
+      on.submit={
+        await Server.labs.add(form)
+        toasts.show("The lab has been added. Now give it a head.", kind: :success)
+        on.close()
+      }
+    >
+      <Field label="Name" name="name" required autocomplete="off"/>
+      <Field label="Code" name="code" required autocomplete="off"/>
+      <p class="muted">"Its requests are numbered after the code, as in DRY-1."</p>
+      <FormButtons submit="Add" on.cancel={on.close()}/>
+    </form>
+  </FormDialog>
+}
+
+view InviteDialog(all_labs: List<Lab>, on.close) {
+  <FormDialog title="Invite someone" on.close={on.close()}>
+    <form
+      on.submit={
+        await Server.people.invite(form)
+        toasts.show("Their invitation is on its way.", kind: :success)
+        on.close()
+      }
+    >
+      <Field label="Their name" name="name" required autocomplete="off"/>
+      <Field label="Their email" name="email" type="email" required autocomplete="off"/>
+      <div class="field-row">
+        <label>"Their role" <select name="role"><RoleOptions/></select></label>
+        <label>"Their lab" <select name="lab"><LabOptions all_labs={all_labs}/></select></label>
+      </div>
+      <p class="muted">"An admin can demote or disable any other admin, including you."</p>
+      <FormButtons submit="Invite" on.cancel={on.close()}/>
+    </form>
+  </FormDialog>
+}
+
+view PostDialog(person: Person, all_labs: List<Lab>, on.close) {
+  var draft = Draft.of(person.post)
+
+  <FormDialog title={person.name} on.close={on.close()}>
+    <form
+      edits={edit @draft}
+      key={person.id}
+      on.submit={
+        await Server.people.set_post(person.id, form)
+        on.close()
+      }
+    >
+      <div class="field-row">
+        <label>"Their role" <select value={edit @draft.role}><RoleOptions/></select></label>
+        <label>
+          "Their lab" <select value={edit @draft.lab}><LabOptions all_labs={all_labs}/></select>
+        </label>
+      </div>
+      <p class="muted">"Requests stay with the lab that they were made in."</p>
+      <FormButtons submit="Save" on.cancel={on.close()}/>
+    </form>
+  </FormDialog>
+}
+
+view RoleOptions() {
+  for role in Role.all key role { <option value={role.name}>{role.title}</option> }
+}
+
+view LabOptions(all_labs: List<Lab>) {
+  <option value="">"No lab"</option>
+  for lab in all_labs { <option value={lab.code}>{lab.name}</option> }
 }
