@@ -33,3 +33,15 @@
 
 /* Tables */
 .cell-buttons { justify-content: end; flex-wrap: nowrap; --gap: .25rem }
+
+/* A gauge beside what it's about */
+.panels { display: grid; grid-template-columns: minmax(0, 23rem) minmax(0, 1fr); gap: 1.5rem; align-items: start }
+@media (max-width: 50rem) { .panels { grid-template-columns: minmax(0, 1fr) } }
+.instrument {
+  background:
+    linear-gradient(#ffffff06 1px, transparent 1px) 0 0 / 100% 1rem,
+    linear-gradient(90deg, #ffffff06 1px, transparent 1px) 0 0 / 1rem 100%,
+    #070b0f;
+}
+.summary { font-size: .875rem }
+.prose { white-space: pre-line; overflow-wrap: anywhere }

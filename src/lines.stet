@@ -23,6 +23,12 @@ export query list(_user: User, db: State) -> List<ListedLine> {
   db.lines.all().map(row => listed(row.key(), row.value()))
 }
 
+pub fn find(db: State, code: Str) -> Line {
+  db.lines.get(code) else fail calls.not_found("There's no such line in the vault.")
+}
+
+export query one(_user: User, db: State, code: Text) -> ListedLine { listed(code, find(db, code)) }
+
 // A germination test as it's typed, which may not make sense.
 pub data TestResult { tested_on: time.Date, sown: Seeds, sprouted: Count }
 

@@ -1,4 +1,4 @@
-import test_tabs { css }
+import test_tabs { BrowserTab, css }
 import server/scenarios { anonymous }
 import ./main { play }
 import ./people { invited }
@@ -31,7 +31,7 @@ test "a curator adds a line, and the catalog shows its figures" with test_tabs {
     tab.click("Add to the vault")
 
     // It takes 67 seeds to keep 50 alive at 75%.
-    expect tab.texts(css("tbody td"))[1..] == ["210", "75%", "157", "0", "143"]
+    expect tab.texts(css("tbody td"))[2..] == ["210", "75%", "157", "0", "143"]
   })
 }
 
@@ -53,5 +53,43 @@ test "only a curator adds a line, and a visitor can't read the catalog" with tes
     expect ann.send(Server.lines.add(new_line("HV-1"), tested(40))) fails e
       and e.message == "Only a curator can do that."
     expect anonymous().send(Server.lines.list()) fails e and e.kind is :signed_out
+  })
+}
+
+// The gauge's legend, and then the figure at its center.
+pub fn gauge_figures(tab: BrowserTab) -> List<Text> {
+  tab.texts(css(".gauge dd")) + tab.texts(css(".gauge .reading strong"))
+}
+
+// How many degrees one of the gauge's rings sweeps, out of 270.
+pub fn sweep(tab: BrowserTab, ring: Str) -> Text {
+  dashes = tab.attribute(css("circle.{ring}"), "stroke-dasharray") else panic("it isn't drawn")
+  dashes.cut(' ').0
+}
+
+test "a line's gauge is drawn to scale" with test_tabs {
+  play(() => {
+    (cora, _) = invited("cora", :curator)
+    _ = cora.send(Server.lines.add(new_line("HV-1"), tested(40)))
+    tab = invited("rui").0.open_tab("/")
+    expect tab.attribute(css(".strip"), "aria-label") == "160 left alive, with a reserve of 60"
+    tab.click(css(".row-link"))
+    expect gauge_figures(tab) == ["200", "160", "0", "60", "160"]
+    expect [sweep(tab, "counted"), sweep(tab, "alive"), sweep(tab, "promised")]
+      == ["270.0", "216.0", "0.0"]
+    expect tab.attribute(css("line.reserve"), "transform") == "rotate(81.0)"
+    expect tab.has_text(css(".summary"), "Up to 125 seeds can go without touching the reserve.")
+  })
+}
+
+test "an empty packet has a gauge too, and an unknown line is explained" with test_tabs {
+  play(() => {
+    (cora, _) = invited("cora", :curator)
+    _ = cora.send(Server.lines.add(new_line("HV-1", counted: 0), tested(0)))
+    tab = cora.open_tab("/lines/HV-1")
+    expect gauge_figures(tab) == ["0", "0", "0", "60", "0"]
+    expect tab.has_text(css(".summary"), "No seed can go until the line has been regrown.")
+    tab.visit("/lines/HV-2")
+    expect tab.is_visible("There's no such line in the vault.")
   })
 }

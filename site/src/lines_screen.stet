@@ -5,6 +5,7 @@ import extra/data_table { DataTable, column }
 import ../../src/account
 import ../../src/lines { ListedLine }
 import ./forms { FormButtons, FormDialog, NumberField, TestFields }
+import ./gauge { Strip }
 import ./layout { Field, Shell }
 
 data LineRow {
@@ -41,6 +42,7 @@ view LinesScreen() at "/" in Shell {
   live all_lines = await Server.lines.list()
   live columns = [
     column("name", "Line", also_shows: ["code", "origin", "traits"]),
+    column("gauge", "Packet", sortable: false, has_data: false),
     column("counted", "Counted", numeric: true),
     column("germination", "Germination", numeric: true),
     column("alive", "Likely alive", numeric: true),
@@ -65,7 +67,14 @@ view LinesScreen() at "/" in Shell {
   <DataTable table={@table} label="Lines" empty="The vault has no lines yet.">
     view cell(row, field) {
       match field {
-        "name" => <div class="two-lines">{row.name}<small>"{row.code} · {row.origin}"</small></div>
+        "name" => <a class="row-link two-lines" href="/lines/{row.code}">
+          {row.name}<small>"{row.code} · {row.origin}"</small>
+        </a>
+        "gauge" => {
+          if @all_lines.first_where(line => line.code == row.code) is some(line) {
+            <Strip packet={line.packet}/>
+          }
+        }
         "germination" => "{row.germination}%"
         else => "{@table.cell_text(row, field)}"
       }

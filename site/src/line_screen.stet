@@ -1,0 +1,43 @@
+// One line, with its gauge.
+import locale
+import ../../share/packet { Packet, last_seeds }
+import ../../src/lines
+import ./gauge { Gauge }
+import ./layout { Shell }
+
+view LineScreen(code: Text) at "/lines/{code}" in Shell {
+  live line = await Server.lines.one(code)
+
+  <title>{@line.name}</title>
+  <header>
+    <hgroup>
+      <h1>{@line.name}</h1>
+      <p>"{code} · {@line.origin}"</p>
+    </hgroup>
+  </header>
+  <div class="panels">
+    <div class="card stack instrument">
+      <Gauge packet={@line.packet} ahead={@line.packet.promised}/>
+      <PacketSummary packet={@line.packet}/>
+    </div>
+    <div class="stack">
+      if not @line.traits.is_blank() { <p class="prose">{@line.traits}</p> }
+    </div>
+  </div>
+}
+
+view PacketSummary(packet: Packet) {
+  live latest = packet.germination
+  live (spare, most) = (packet.spare(packet.reserve), packet.spare(last_seeds))
+
+  <p class="muted summary">
+    "{@latest.sprouted} of {@latest.sown} sprouted on {locale.date(@latest.tested_on)}. "
+    if @spare > 0 {
+      "Up to {@spare.with_noun("seed", "seeds")} can go without touching the reserve."
+    } else if @most > 0 {
+      "Any request dips into the reserve, and {@most} is the most that can go."
+    } else {
+      "No seed can go until the line has been regrown."
+    }
+  </p>
+}
