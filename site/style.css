@@ -7,7 +7,7 @@
 }
 
 /* The frame */
-.brand svg { color: var(--primary-text); filter: drop-shadow(0 0 6px var(--primary)) }
+.brand svg { filter: drop-shadow(0 0 6px var(--primary)) }
 .me { display: flex; align-items: center; gap: .6rem; color: inherit; text-decoration: none; line-height: 1.2 }
 .me small, .two-lines small { display: block; color: var(--muted-foreground); font-weight: 400 }
 
@@ -45,3 +45,4 @@
 }
 .summary { font-size: .875rem }
 .prose { white-space: pre-line; overflow-wrap: anywhere }
+.figure { font-family: var(--font-figures) }

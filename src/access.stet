@@ -11,15 +11,17 @@ pub fn viewer(user: User) -> Viewer { Viewer { id: user.id, role: roles.with_ran
 // A mutation gets its caller from the transaction, since that's who `State.rules` judges.
 pub fn actor(tx: Tx) -> Viewer { Viewer { id: tx.user_id, role: roles.with_rank(tx.role) } }
 
-pub table Duty  | refusal: Str {
-  curate        | "Only a curator can do that."
-  manage_people | "Only an admin can do that."
+pub table Duty   | refusal: Str {
+  curate         | "Only a curator can do that."
+  see_stock_work | "Only a curator or a greenhouse manager can see that."
+  manage_people  | "Only an admin can do that."
 }
 
 table has_duty(role: Role, duty: Duty) -> Bool {
-  :curator | :curate        => true
-  :admin   | :manage_people => true
-  _        | _              => false
+  :curator                | :curate         => true
+  :curator or :greenhouse | :see_stock_work => true
+  :admin                  | :manage_people  => true
+  _                       | _               => false
 }
 
 pub fn Viewer.may(self, duty: Duty) -> Bool { has_duty(@role, duty) }

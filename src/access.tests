@@ -13,6 +13,7 @@ test "each route keeps users apart" with scenarios {
     :shared("/_calls/reset/*"),
     :shared("/_calls/lines/list"),
     :shared("/_calls/lines/one"),
+    :shared("/_calls/ledger/of_line"),
   ])
 }
 
@@ -44,7 +45,7 @@ fn set_up_users(name: Str) -> Customer {
   Customer {
     people: [user],
     staff: [copy admin, copy curator],
-    staff_only: ["/_calls/people/*", "/_calls/labs/*", "/_calls/lines/add"],
+    staff_only: ["/_calls/people/*", "/_calls/labs/*", "/_calls/lines/add", "/_calls/curation/*"],
     refused: [(signed_out, "/_calls/account/me"), (curator, "/_calls/people/* /_calls/labs/*")],
     leavers: [(leaver, admin.new_call(Server.people.set_disabled(leaver_id, true)))],
   }

@@ -4,10 +4,11 @@ import time
 import server/backend { Tx, User }
 import ../share/packet { Count, Germination, Packet, Reserve, Seeds }
 import ./access
+import ./ledger
 import ./rows { Code, Line, Name, Remark }
 import ./state { State }
 
-pub data ListedLine { key code: Text, name: Text, origin: Text, traits: Text, packet: Packet }
+pub data ListedLine { key code: Text, name: Name, origin: Name, traits: Remark, packet: Packet }
 
 fn listed(code: Str, line: Line) -> ListedLine {
   ListedLine {
@@ -63,5 +64,6 @@ export mutation add(edit db: State, edit tx: Tx, line: NewLine, result: TestResu
 
   packet = Packet { counted, germination: result.checked(tx.now), reserve }
   db.lines.insert(code, Line { name, origin, traits, packet })
+  ledger.record(edit db, tx, code, :added(packet.germination))
   code
 }

@@ -1,10 +1,13 @@
 // The rows that the server saves. A form shows the message that follows each `where`.
-import ../share/packet { Packet }
+import ../share/packet { Count, Germination, Packet, Reserve }
 
 pub type Name = Text
   where not it.is_blank() and it.char_count() <= 100, "Enter a name of up to 100 characters."
 
 pub type Remark = Text where it.char_count() <= 1_000, "Keep this to 1,000 characters."
+
+pub type Reason = Text
+  where not it.is_blank() and it.char_count() <= 1_000, "Write this out, in up to 1,000 characters."
 
 // Codes appear in addresses, and only capitals are allowed so that no two differ just by case.
 pub type Code = Text
@@ -13,3 +16,12 @@ pub type Code = Text
 
 // A barley line, all of whose seed is in one packet.
 pub data Line { name: Name, origin: Name, traits: Remark, packet: Packet }
+
+pub type PacketChange =
+  | added(Germination)
+  | tested(Germination)
+  | recounted(was: Count, why: Reason)
+  | reserve_changed(was: Reserve, now: Reserve)
+
+// An entry in a packet's ledger. `counted` is the count after the change.
+pub data Entry { at: Moment, by: Text, change: PacketChange, counted: Count }

@@ -4,13 +4,14 @@ import server/members
 import server/saved_state
 import server/store
 import ./roles { Role }
-import ./rows { Line, Name }
+import ./rows { Entry, Line, Name }
 
 pub type State {
-  pub names: store.Table<Text, Name> = store.Table(),        // by account id
-  pub labs: store.Table<Text, Name> = store.Table(),         // each lab's name, by its code
-  pub memberships: store.Table<Text, Text> = store.Table(),  // a lab's code, by account id
-  pub lines: store.Table<Text, Line> = store.Table(),        // by code
+  pub names: store.Table<Text, Name> = store.Table(),           // by account id
+  pub labs: store.Table<Text, Name> = store.Table(),            // each lab's name, by its code
+  pub memberships: store.Table<Text, Text> = store.Table(),     // a lab's code, by account id
+  pub lines: store.Table<Text, Line> = store.Table(),           // by code
+  pub ledger: store.Table<(Text, Int), Entry> = store.Table(),  // by line and position
 }
 
 pub State is store.Tables
@@ -33,7 +34,7 @@ pub State is saved_state.Stored {
 
   // This runs after every change. If a rule is broken, nothing is saved.
   fn rules(before: State, after: State, edit tx: saved_state.Tx) {
-    State { names, labs, memberships, lines } = after
+    State { names, labs, memberships, lines, ledger } = after
     role = roles.with_rank(tx.role)
 
     only_own_name = names.all_changes(before.names, (id, _, _) => id == tx.user_id)
@@ -50,5 +51,6 @@ pub State is saved_state.Stored {
       lines.all_changes(before.lines, (_, _, line) => { line is not none and role is :curator })
 
     tx.guard_rule("only a curator adds or changes a line, and none is removed", lines_in_order)
+    tx.guard_rule("a ledger is only added to", ledger.all_old_rows(before.ledger, _ => false))
   }
 }

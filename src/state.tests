@@ -43,3 +43,11 @@ test "only an admin changes the labs or who is in them" {
   expect is_allowed(stocked(), "ann", role, state => state.memberships.put("ann", "NEW"))
     == (role is :admin)
 }
+
+test "a ledger is only added to" {
+  var before = stocked()
+  entry = Entry { at: Moment.epoch(), by: "cora", change: :recounted(210, "Spilled"), counted: 200 }
+  before.ledger.put(("HV-1", 0), entry)
+  expect is_allowed(before, "cora", :curator, state => state.ledger.put(("HV-1", 1), entry))
+  expect not is_allowed(before, "cora", :curator, state => state.ledger.remove(("HV-1", 0)))
+}

@@ -1,12 +1,18 @@
 // One line, with its gauge.
 import locale
 import ../../share/packet { Packet, last_seeds }
+import ../../src/account
+import ../../src/ledger
 import ../../src/lines
+import ./curation { CuratorTools }
 import ./gauge { Gauge }
 import ./layout { Shell }
+import ./line_records { Ledger, Tests }
 
 view LineScreen(code: Text) at "/lines/{code}" in Shell {
   live line = await Server.lines.one(code)
+  live me = await Server.account.me()
+  live records = await Server.ledger.of_line(code)
 
   <title>{@line.name}</title>
   <header>
@@ -14,6 +20,7 @@ view LineScreen(code: Text) at "/lines/{code}" in Shell {
       <h1>{@line.name}</h1>
       <p>"{code} · {@line.origin}"</p>
     </hgroup>
+    if @me.duties.has(:curate) { <CuratorTools line={@line}/> }
   </header>
   <div class="panels">
     <div class="card stack instrument">
@@ -22,6 +29,8 @@ view LineScreen(code: Text) at "/lines/{code}" in Shell {
     </div>
     <div class="stack">
       if not @line.traits.is_blank() { <p class="prose">{@line.traits}</p> }
+      <Tests tests={@records.tests}/>
+      if @records.entries is some(entries) { <Ledger entries={entries}/> }
     </div>
   </div>
 }

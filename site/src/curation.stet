@@ -1,0 +1,91 @@
+// The curator's buttons on a line's screen, and the forms that they open.
+import editing { Draft }
+import icons { Icon }
+import widgets/toasts
+import ../../src/curation { Details }
+import ../../src/lines { ListedLine }
+import ./forms { FormButtons, FormDialog, NumberField, TestFields }
+import ./layout { Field }
+
+type Tool = testing | recounting | editing_line
+
+pub view CuratorTools(line: ListedLine) {
+  var tool: Tool? = none
+
+  <div class="row">
+    <button on.click={@tool = :testing}><Icon name={icons.test_tube}/>"Record a test"</button>
+    <button class="ghost" on.click={@tool = :recounting}>"Recount"</button>
+    <button class="ghost" on.click={@tool = :editing_line}>"Edit"</button>
+    match @tool {
+      some(:testing) => <TestDialog code={line.code} on.close={@tool = none}/>
+      some(:recounting) => <RecountDialog line={line} on.close={@tool = none}/>
+      some(:editing_line) => <EditDialog line={line} on.close={@tool = none}/>
+      none => {}
+    }
+  </div>
+}
+
+view TestDialog(code: Text, on.close) {
+  <FormDialog title="Record a germination test" on.close={on.close()}>
+    <form
+      on.submit={
+        is_latest = await Server.curation.record_test(code, form)
+        if not is_latest {
+          toasts.show("That test is on record, but the gauge goes by a later one.")
+        }
+        on.close()
+      }
+    >
+      <TestFields/>
+      <p class="muted">
+        "Unshipped requests that then dip into the reserve will gain the greenhouse step."
+      </p>
+      <FormButtons submit="Record" on.cancel={on.close()}/>
+    </form>
+  </FormDialog>
+}
+
+view RecountDialog(line: ListedLine, on.close) {
+  var draft = Draft.of(line.packet.counted)
+
+  <FormDialog title="Recount the packet" on.close={on.close()}>
+    <form
+      edits={edit @draft}
+      key={line.code}
+      on.submit={
+        await Server.curation.recount(line.code, form)
+        on.close()
+      }
+    >
+      <NumberField label="Seeds counted" value={edit @draft}/>
+      <Field label="Why" name="why" placeholder="50 seeds were used in a test" required/>
+      <FormButtons submit="Save" on.cancel={on.close()}/>
+    </form>
+  </FormDialog>
+}
+
+view EditDialog(line: ListedLine, on.close) {
+  var draft = Draft.of(Details {
+    name: line.name,
+    origin: line.origin,
+    traits: line.traits,
+    reserve: line.packet.reserve,
+  })
+
+  <FormDialog title="Edit {line.code}" on.close={on.close()}>
+    <form
+      edits={edit @draft}
+      key={line.code}
+      on.submit={
+        await Server.curation.edit_line(line.code, form)
+        on.close()
+      }
+    >
+      <Field label="Name" value={edit @draft.name} required/>
+      <Field label="Origin" value={edit @draft.origin} required/>
+      <label>"Traits" <textarea value={edit @draft.traits}></textarea></label>
+      <NumberField label="Reserve, in living seeds" value={edit @draft.reserve}/>
+      <FormButtons submit="Save" on.cancel={on.close()}/>
+    </form>
+  </FormDialog>
+}

@@ -1,0 +1,39 @@
+// A line's germination tests, and its ledger.
+import locale
+import ../../share/packet { Germination }
+import ../../src/ledger { ShownEntry }
+
+pub view Tests(tests: List<Germination>) {
+  <section>
+    <h2>"Germination tests"</h2>
+    <ul class="list tests">
+      for i, result in tests key i {
+        <li>
+          <div>
+            {locale.date(result.tested_on)}
+            <small>"{result.sprouted} of {result.sown} sprouted"</small>
+          </div>
+          if i == 0 { <span class="badge primary">"Latest"</span> }
+          <span class="figure">"{result.percent()}%"</span>
+        </li>
+      }
+    </ul>
+  </section>
+}
+
+pub view Ledger(entries: List<ShownEntry>) {
+  <section>
+    <h2>"Ledger"</h2>
+    <ul class="list ledger">
+      for i, entry in entries key i {
+        <li>
+          <div>
+            <span class="prose">{entry.text}</span>
+            <small>"{entry.by} · {locale.date_time(entry.at)}"</small>
+          </div>
+          <span class="figure" title="Seeds counted afterward">{entry.counted.with_commas()}</span>
+        </li>
+      }
+    </ul>
+  </section>
+}

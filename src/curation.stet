@@ -1,0 +1,74 @@
+// How a curator looks after a line.
+import calls { Edit }
+import server/backend { Tx }
+import ../share/packet { Count, Reserve }
+import ./access
+import ./ledger
+import ./lines { TestResult }
+import ./rows { Name, Reason, Remark }
+import ./state { State }
+
+// Returns whether this is now the line's latest test. An older one only goes in the records.
+export mutation record_test(edit db: State, edit tx: Tx, code: Text, result: TestResult) -> Bool {
+  access.actor(tx).permit(:curate)
+  var line = lines.find(db, code)
+  germination = result.checked(tx.now)
+  is_latest = germination.tested_on >= line.packet.germination.tested_on
+  if is_latest {
+    line.packet.germination = germination
+    db.lines.put(code, line)
+  }
+
+  ledger.record(edit db, tx, code, :tested(germination))
+  is_latest
+}
+
+// This takes an Edit so that a count from before a shipment can't put its seeds back.
+export mutation recount(
+  edit db: State,
+  edit tx: Tx,
+  code: Text,
+  count: Edit<Count>,
+  why: Reason,
+) -> Count {
+  access.actor(tx).permit(:curate)
+  var line = lines.find(db, code)
+  (was, promised) = (line.packet.counted, line.packet.promised)
+  counted = count.over(was)
+  if counted < promised {
+    fail calls.invalid("{promised} seeds are promised. Decline a request before you count fewer.")
+  }
+
+  line.packet.counted = counted
+  db.lines.put(code, line)
+  ledger.record(edit db, tx, code, :recounted(was, why))
+  counted
+}
+
+pub data Details { name: Name, origin: Name, traits: Remark, reserve: Reserve }
+
+export mutation edit_line(
+  edit db: State,
+  edit tx: Tx,
+  code: Text,
+  change: Edit<Details>,
+) -> Details {
+  access.actor(tx).permit(:curate)
+  var line = lines.find(db, code)
+  was = Details {
+    name: line.name,
+    origin: line.origin,
+    traits: line.traits,
+    reserve: line.packet.reserve,
+  }
+
+  details = change.over(was)
+  (line.name, line.origin, line.traits) = (details.name, details.origin, details.traits)
+  line.packet.reserve = details.reserve
+  db.lines.put(code, line)
+  if details.reserve != was.reserve {
+    ledger.record(edit db, tx, code, :reserve_changed(was.reserve, details.reserve))
+  }
+
+  details
+}
