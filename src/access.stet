@@ -1,15 +1,24 @@
 // Who may see and do what. Queries and mutations ask here, and don't test the caller themselves.
 import calls
 import server/backend { Tx, User }
+import server/private_rows { Private }
+import ./request { Event, Key, Request }
 import ./roles { Role }
+import ./state { State }
 
 // Whoever is asking. Only this module can make one, so an export can't ask as someone else.
-pub check Viewer { pub readonly id: Text, pub readonly role: Role }
+pub check Viewer { pub readonly id: Text, pub readonly role: Role, pub readonly lab: Text? }
 
-pub fn viewer(user: User) -> Viewer { Viewer { id: user.id, role: roles.with_rank(user.role) } }
+pub fn viewer(db: State, user: User) -> Viewer {
+  Viewer { id: user.id, role: roles.with_rank(user.role), lab: db.memberships.get(user.id) }
+}
 
 // A mutation gets its caller from the transaction, since that's who `State.rules` judges.
-pub fn actor(tx: Tx) -> Viewer { Viewer { id: tx.user_id, role: roles.with_rank(tx.role) } }
+pub fn actor(db: State, tx: Tx) -> Viewer {
+  Viewer { id: tx.user_id, role: roles.with_rank(tx.role), lab: db.memberships.get(tx.user_id) }
+}
+
+// ## Duties
 
 pub table Duty   | refusal: Str {
   curate         | "Only a curator can do that."
@@ -28,4 +37,34 @@ pub fn Viewer.may(self, duty: Duty) -> Bool { has_duty(@role, duty) }
 
 pub fn Viewer.permit(self, duty: Duty) {
   if not @may(duty) { fail calls.forbidden(duty.refusal) }
+}
+
+// ## Seeing requests
+
+// Opens a request, or an event of its history. It's none if the viewer may not see that request.
+pub fn open<T: Copy>(viewer: Viewer, stored: Private<T>) -> T? {
+  claim (result is not none) == (viewer.lab == stored.owner or viewer.role is :curator)
+
+  if viewer.lab != stored.owner and viewer.role is not :curator { return none }
+  stored.read(private_rows.read_as(stored.owner))
+}
+
+// Another lab's request gets the same answer as one that doesn't exist.
+pub fn request(db: State, viewer: Viewer, key: Key) -> Request {
+  if db.requests.get(key) is some(stored) and open(viewer, stored) is some(found) { return found }
+  fail calls.not_found("There's no such request, or it isn't yours to see.")
+}
+
+pub fn requests(db: State, viewer: Viewer) -> List<(Key, Request)> {
+  rows = if viewer.may(:see_stock_work) {
+    db.requests.all().to_list()
+  } else {
+    db.requests.all().under(viewer.lab else return []).to_list()
+  }
+
+  rows.filter_map(((key, stored)) => open(viewer, stored).map(found => (key, found)))
+}
+
+pub fn events(db: State, viewer: Viewer, key: Key) -> List<Event> {
+  db.events.all().under(key).values().filter_map(stored => open(viewer, stored))
 }

@@ -2,8 +2,13 @@ import server/access_test { Customer }
 import server/scenarios { anonymous }
 import server/two_worlds
 import ./account { signed_in }
+import ./lines { new_line, tested }
 import ./main { play }
 import ./people { Post, invited }
+import ./rows { Code }
+import ./vault
+import ./requests
+import ./labs
 
 // This finds each export by itself, and fails if someone in one lab can see or change what's
 // another's, or use what's only for the vault's staff.
@@ -13,6 +18,7 @@ test "each route keeps users apart" with scenarios {
     :shared("/_calls/reset/*"),
     :shared("/_calls/lines/list"),
     :shared("/_calls/lines/one"),
+    :shared_input("/_calls/requests/submit", "code"),
     :shared("/_calls/ledger/of_line"),
   ])
 }
@@ -36,14 +42,33 @@ test "only an admin can tell what a member's email address is" with scenarios {
   })
 }
 
+test "nobody outside a lab can tell that it has made a request" with scenarios {
+  set_time_limit(5m)
+  two_worlds.run(play, worlds => {
+    cast = vault.set_up()
+    _ = worlds.secretly(
+      owner: cast.researcher,
+      outsiders: [cast.rival, cast.rival_head, anonymous()],
+      () => cast.researcher.post_call(Server.requests.submit("HV-1", 150, "A secret cross")),
+    )
+    _ = vault.ask(cast.rival, 20)
+  })
+}
+
 // This is called for each of two labs, on one server.
 fn set_up_users(name: Str) -> Customer {
-  (admin, (user, _), (signed_out, _)) = (signed_in("admin"), invited(name), invited("old-{name}"))
+  admin = signed_in("admin")
+  lab = Code.of(name.upper_ascii()) else panic("the names are short")
+  admin.send(Server.labs.add(lab, "The lab"))
+  ((user, _), (head, _)) = (invited(name, lab: lab), invited("head-{name}", :lab_head, lab: lab))
+  (signed_out, _) = invited("old-{name}")
   expect signed_out.post("/_calls/sign_out", "").status() == 204
   (curator, _) = invited("curator-{name}", :curator)
-  (leaver, leaver_id) = invited("left-{name}", :curator)
+  (leaver, leaver_id) = invited("left-{name}", lab: lab)
+  _ = curator.send(Server.lines.add(new_line(lab), tested(40)))
+  _ = user.send(Server.requests.submit(lab, 10, "A cross by {name}"))
   Customer {
-    people: [user],
+    people: [head, user],
     staff: [copy admin, copy curator],
     staff_only: ["/_calls/people/*", "/_calls/labs/*", "/_calls/lines/add", "/_calls/curation/*"],
     refused: [(signed_out, "/_calls/account/me"), (curator, "/_calls/people/* /_calls/labs/*")],

@@ -12,7 +12,7 @@ pub fn name_of(db: State, user_id: Str) -> Text { db.names.get(user_id) else "" 
 pub data Me { name: Text, title: Text, lab: Text?, duties: List<Duty> }
 
 export query me(user: User, db: State) -> Me {
-  viewer = access.viewer(user)
+  viewer = access.viewer(db, user)
   lab = db.labs.get(db.memberships.get(user.id) else "")
   duties = Duty.all.filter(duty => viewer.may(duty))
   Me { name: name_of(db, user.id), title: viewer.role.title, lab, duties }

@@ -10,7 +10,7 @@ import ./state { State }
 
 // Returns whether this is now the line's latest test. An older one only goes in the records.
 export mutation record_test(edit db: State, edit tx: Tx, code: Text, result: TestResult) -> Bool {
-  access.actor(tx).permit(:curate)
+  access.actor(db, tx).permit(:curate)
   var line = lines.find(db, code)
   germination = result.checked(tx.now)
   is_latest = germination.tested_on >= line.packet.germination.tested_on
@@ -31,7 +31,7 @@ export mutation recount(
   count: Edit<Count>,
   why: Reason,
 ) -> Count {
-  access.actor(tx).permit(:curate)
+  access.actor(db, tx).permit(:curate)
   var line = lines.find(db, code)
   (was, promised) = (line.packet.counted, line.packet.promised)
   counted = count.over(was)
@@ -53,7 +53,7 @@ export mutation edit_line(
   code: Text,
   change: Edit<Details>,
 ) -> Details {
-  access.actor(tx).permit(:curate)
+  access.actor(db, tx).permit(:curate)
   var line = lines.find(db, code)
   was = Details {
     name: line.name,

@@ -22,7 +22,7 @@ export query of_line(user: User, db: State, code: Text) -> Records {
   entries = db.ledger.all().under(code).values()
   tests =
     entries.filter_map(entry => test_in(entry.change)).sorted_by(it => it.tested_on).reversed()
-  if not access.viewer(user).may(:see_stock_work) { return Records { tests, entries: none } }
+  if not access.viewer(db, user).may(:see_stock_work) { return Records { tests, entries: none } }
 
   shown = entries.reversed().map(entry => ShownEntry {
     at: entry.at,

@@ -56,7 +56,7 @@ pub data NewLine {
 }
 
 export mutation add(edit db: State, edit tx: Tx, line: NewLine, result: TestResult) -> Text {
-  access.actor(tx).permit(:curate)
+  access.actor(db, tx).permit(:curate)
   NewLine { code, name, origin, traits, counted, reserve } = line
   if db.lines.has(code) {
     fail calls.invalid("There's already a line {code}.", field: "code")

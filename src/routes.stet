@@ -8,6 +8,8 @@ import ./labs
 import ./ledger
 import ./lines
 import ./people
+import ./reading
+import ./requests
 import ./reset
 import ./state { database }
 
@@ -26,6 +28,8 @@ pub fn add(edit router: backend.Router) {
   ledger.add_routes(edit router)
   lines.add_routes(edit router)
   people.add_routes(edit router)
+  reading.add_routes(edit router)
+  requests.add_routes(edit router)
   reset.add_routes(edit router)
   backend.add_sign_out(edit router, database)
   router.background(() => account_mail.send_links(database))

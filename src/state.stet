@@ -1,8 +1,11 @@
 // What the server saves, and the rules that every change has to follow. Rows are held in memory,
 // and each change is synced to a log on disk before the reply is sent.
 import server/members
+import server/private_rows { Private }
 import server/saved_state
 import server/store
+import ./request { Event, Key, Request }
+import ./request_rules
 import ./roles { Role }
 import ./rows { Entry, Line, Name }
 
@@ -12,6 +15,11 @@ pub type State {
   pub memberships: store.Table<Text, Text> = store.Table(),     // a lab's code, by account id
   pub lines: store.Table<Text, Line> = store.Table(),           // by code
   pub ledger: store.Table<(Text, Int), Entry> = store.Table(),  // by line and position
+
+  // These reveal unpublished work, so each row is private to its lab. An event's key is its
+  // request's, followed by its position.
+  pub requests: store.Table<Key, Private<Request>> = store.Table(),
+  pub events: store.Table<(Text, Int, Int), Private<Event>> = store.Table(),
 }
 
 pub State is store.Tables
@@ -34,7 +42,7 @@ pub State is saved_state.Stored {
 
   // This runs after every change. If a rule is broken, nothing is saved.
   fn rules(before: State, after: State, edit tx: saved_state.Tx) {
-    State { names, labs, memberships, lines, ledger } = after
+    State { names, labs, memberships, lines, ledger, requests: _, events } = after
     role = roles.with_rank(tx.role)
 
     only_own_name = names.all_changes(before.names, (id, _, _) => id == tx.user_id)
@@ -52,5 +60,15 @@ pub State is saved_state.Stored {
 
     tx.guard_rule("only a curator adds or changes a line, and none is removed", lines_in_order)
     tx.guard_rule("a ledger is only added to", ledger.all_old_rows(before.ledger, _ => false))
+
+    kept_history =
+      tx.keeps_rule("a history is only added to", events.all_old_rows(before.events, _ => false))
+    proved require kept_history
+
+    kept_origins = tx.keeps_rule(
+      "a request is made in one's own name and lab, and stays there",
+      request_rules.keep_their_origins(before, after, tx.user_id),
+    )
+    proved require kept_origins
   }
 }

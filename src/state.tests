@@ -13,6 +13,7 @@ fn bere() -> Line {
 fn stocked() -> State {
   var state = State {}
   state.lines.insert("HV-1", bere())
+  for id in ["rui", "hana"] { state.memberships.put(id, "DRY") }
   state
 }
 
@@ -50,4 +51,43 @@ test "a ledger is only added to" {
   before.ledger.put(("HV-1", 0), entry)
   expect is_allowed(before, "cora", :curator, state => state.ledger.put(("HV-1", 1), entry))
   expect not is_allowed(before, "cora", :curator, state => state.ledger.remove(("HV-1", 0)))
+}
+
+fn asked() -> Request {
+  Request { requester: "rui", line: "HV-1", seeds: 20, purpose: "A cross", made_at: Moment.epoch() }
+}
+
+fn save(edit state: State, request: Request) {
+  state.requests.put(("DRY", 1), Private("DRY", request))
+}
+
+fn holding(request: Request) -> State {
+  var state = stocked()
+  save(edit state, request)
+  state
+}
+
+test "a request is made in one's own name and lab, and stays there" {
+  expect is_allowed(stocked(), "rui", :researcher, state => save(edit state, asked()))
+  expect not is_allowed(stocked(), "hana", :lab_head, state => save(edit state, asked()))
+  expect not is_allowed(stocked(), "rui", :researcher, state => {
+    state.requests.put((each("DRY", "RUST"), 1), Private("RUST", asked()))
+  })
+
+  before = holding(asked())
+  altered = each(
+    Request { ..asked(), requester: "hana" },
+    Request { ..asked(), line: "HV-2" },
+    Request { ..asked(), purpose: "Beer" },
+  )
+  expect not is_allowed(before, "rui", :researcher, state => save(edit state, altered))
+  expect not is_allowed(before, "rui", :researcher, state => state.requests.remove(("DRY", 1)))
+}
+
+test "a history is only added to" {
+  var before = holding(asked())
+  event = Private("DRY", Event { at: Moment.epoch(), by: "rui", what: :submitted(20) })
+  before.events.put(("DRY", 1, 0), event)
+  expect is_allowed(before, "rui", :researcher, state => state.events.put(("DRY", 1, 1), event))
+  expect not is_allowed(before, "rui", :researcher, state => state.events.remove(("DRY", 1, 0)))
 }

@@ -1,0 +1,24 @@
+// A request for seed as it's saved, and the events of its history.
+import ../share/packet { Seeds }
+import ./rows { Reason }
+
+// A lab's code, and a number that counts only that lab's requests. One that counted everyone's
+// would tell each lab how busy the others are.
+pub type Key = (Text, Int)
+
+pub fn reference(key: Key) -> Text { "{key.0}-{key.1}" }
+
+pub type Status = open | shipped | declined | withdrawn
+
+pub data Request {
+  requester: Text,
+  line: Text,
+  seeds: Seeds,
+  purpose: Reason,
+  made_at: Moment,
+  status: Status = :open,
+}
+
+pub type Happening = | submitted(seeds: Seeds)
+
+pub data Event { at: Moment, by: Text?, what: Happening }

@@ -1,0 +1,51 @@
+// The people and the line that most scenes start with.
+import server/scenarios { TestClient }
+import ../share/packet { Seeds }
+import ./account { signed_in }
+import ./labs
+import ./lines { new_line, tested }
+import ./main
+import ./people { invited }
+import ./reading { Detail }
+import ./request { Key }
+import ./requests
+
+pub data Cast {
+  admin: TestClient,
+  curator: TestClient,
+  manager: TestClient,
+  head: TestClient,        // of the lab DRY
+  researcher: TestClient,  // in DRY
+  rival_head: TestClient,  // of the lab RUST
+  rival: TestClient,       // in RUST
+}
+
+// HV-1 has 200 seeds at 80%, and a reserve of 60. So 125 can go in the ordinary way, and 187 at
+// most.
+pub fn set_up() -> Cast {
+  admin = signed_in("admin")
+  admin.send(Server.labs.add("DRY", "Drought"))
+  admin.send(Server.labs.add("RUST", "Rusts"))
+  cast = Cast {
+    admin,
+    curator: invited("cora", :curator).0,
+    manager: invited("gus", :greenhouse).0,
+    head: invited("hana", :lab_head, lab: "DRY").0,
+    researcher: invited("rui", lab: "DRY").0,
+    rival_head: invited("omar", :lab_head, lab: "RUST").0,
+    rival: invited("oda", lab: "RUST").0,
+  }
+
+  _ = cast.curator.send(Server.lines.add(new_line("HV-1"), tested(40)))
+  cast
+}
+
+pub fn play(scene: fn(Cast)) { main.play(() => scene(set_up())) }
+
+pub fn ask(requester: TestClient, seeds: Seeds) -> Key {
+  requester.send(Server.requests.submit("HV-1", seeds, "A secret cross"))
+}
+
+pub fn detail(reader: TestClient, key: Key) -> Detail {
+  reader.send(Server.reading.one(key.0, key.1))
+}
