@@ -46,3 +46,18 @@
 .summary { font-size: .875rem }
 .prose { white-space: pre-line; overflow-wrap: anywhere }
 .figure { font-family: var(--font-figures) }
+.panels > .stack:not(.card) { --gap: 1.5rem }
+.panels section > h2, .panels form > h2 { font-size: 1rem }
+.panels section > h2 { margin-bottom: .5rem }
+.panels form > footer { align-items: center; justify-content: space-between }
+
+/* A request's history */
+.history { list-style: none; margin: 0; padding: 0 }
+.history li { position: relative; margin: 0 0 0 .25rem; padding: 0 0 .9rem 1.25rem; border-left: 1px solid var(--border) }
+.history li:last-child { border-color: transparent; padding-bottom: 0 }
+.history li::before {
+  content: ""; position: absolute; left: -.28rem; top: .4rem; width: .5rem; height: .5rem;
+  border-radius: 50%; background: var(--muted-foreground);
+}
+.history .automatic::before { background: var(--warning); box-shadow: 0 0 8px var(--warning) }
+.history small { color: var(--muted-foreground) }

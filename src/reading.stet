@@ -1,4 +1,5 @@
 // Requests as the page shows them.
+import fields
 import server/backend { User }
 import ../share/packet { Packet }
 import ./access
@@ -19,6 +20,8 @@ pub data Summary {
   seeds: Int,
   made_at: Moment,
 }
+
+pub Summary is fields.Fields
 
 fn summary(db: State, key: Key, request: Request) -> Summary {
   Summary {

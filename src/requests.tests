@@ -1,5 +1,7 @@
 import calls { Edit }
+import test_tabs { css }
 import server/scenarios { anonymous, kill, start }
+import ./lines { gauge_figures, sweep }
 import ./people { Post, id_of }
 import ./vault { ask, detail, play }
 import ./reading
@@ -52,5 +54,50 @@ test "a request is made once, even if it's sent again after the server is killed
     start([])
     expect ask(same_call, 10) == first
     expect cast.researcher.send(Server.reading.list()).size == 1
+  })
+}
+
+// ## Through the page
+
+test "the gauge and the forecast follow the quantity as it's typed" with test_tabs {
+  play(cast => {
+    tab = cast.researcher.open_tab("/lines/HV-1")
+    tab.type("How many seeds", "125")
+    expect gauge_figures(tab) == ["200", "160", "0", "125", "60", "60"]
+    expect tab.has_text(
+      css(".forecast"),
+      "That leaves 60 alive. It needs your lab head, then the curator.",
+    )
+    tab.type("How many seeds", "150")
+    expect tab.has_text(css(".forecast"), "That leaves 40 alive, under the reserve of 60.")
+    expect [sweep(tab, "asked"), sweep(tab, "left")] == ["202.5", "54.0"]
+    expect tab.attribute(css(".gauge"), "data-depth") == "into_reserve"
+
+    tab.type("How many seeds", "188")
+    tab.type("What it's for", "A cross")
+    tab.click("Send the request")
+    expect tab.has_text(css("form"), "so this one can spare 187.")
+    expect not cast.curator.open_tab("/lines/HV-1", browser: "curator").is_visible("Request seed")
+  })
+}
+
+test "a request is made once whatever the network does, and is then listed" with test_tabs {
+  play(cast => {
+    _ = ask(cast.rival, 33)
+    tab = cast.researcher.open_tab("/lines/HV-1")
+    tab.type("How many seeds", "20")
+    tab.type("What it's for", "Root angles")
+    tab.set_network(each(:ok, :lost_request(1), :lost_reply(1)))
+    tab.click("Send the request")
+    test_tabs.wait(45s)
+    expect tab.address() == "/requests/DRY/1" and tab.is_visible("Root angles")
+    expect gauge_figures(tab) == ["200", "160", "0", "20", "60", "144"]
+    expect tab.texts(css(".history .prose")) == ["Asked for 20 seeds."]
+
+    tab.click("Requests")
+    expect tab.texts(css("tbody td"))[1..4] == ["rui", "Drought", "20"]
+      and tab.count(css("tbody tr")) == 1
+    tab.visit("/requests/RUST/1")
+    expect tab.is_visible("There's no such request, or it isn't yours to see.")
   })
 }

@@ -6,6 +6,8 @@ import ./account_screen
 import ./line_screen
 import ./lines_screen
 import ./people_screen
+import ./request_screen
+import ./requests_screen
 import ./reset_screens
 import ./sign_in { SignInForm }
 

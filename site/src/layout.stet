@@ -29,7 +29,6 @@ pub view Doorway(children: view()) in Layout { <main class="flow narrow doorway"
 // Goes around the screens that need an account.
 pub view Shell(children: view()) in Layout {
   live me = await Server.account.me()
-  live section = router.segments().first() else ""
 
   task live { await Server.follow_changes() }
 
@@ -37,13 +36,10 @@ pub view Shell(children: view()) in Layout {
     <header>
       <a class="brand" href="/"><Icon name={icons.wheat}/>"Seed Vault"</a>
       <nav>
-        <a href="/" aria-current={if @section == "" { "page" }}>
-          <Icon name={icons.dna}/>"Lines"
-        </a>
+        <NavLink section="" label="Lines"><Icon name={icons.dna}/></NavLink>
+        <NavLink section="requests" label="Requests"><Icon name={icons.inbox}/></NavLink>
         if @me.duties.has(:manage_people) {
-          <a href="/people" aria-current={if @section == "people" { "page" }}>
-            <Icon name={icons.users}/>"People"
-          </a>
+          <NavLink section="people" label="People"><Icon name={icons.users}/></NavLink>
         }
       </nav>
       <div class="row">
@@ -56,6 +52,14 @@ pub view Shell(children: view()) in Layout {
     </header>
     <main class="flow">children()</main>
   </div>
+}
+
+view NavLink(section: Str, label: Str, children: view()) {
+  live is_current = (router.segments().first() else "") == section
+
+  <a href="/{section}" aria-current={if @is_current { "page" }}>
+    children() {label}
+  </a>
 }
 
 // An input and its label. If what's typed is refused, Stet puts the reason after the label, inside

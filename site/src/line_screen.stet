@@ -1,6 +1,6 @@
 // One line, with its gauge.
 import locale
-import ../../share/packet { Packet, last_seeds }
+import ../../share/packet { Packet, Seeds, last_seeds }
 import ../../src/account
 import ../../src/ledger
 import ../../src/lines
@@ -8,11 +8,13 @@ import ./curation { CuratorTools }
 import ./gauge { Gauge }
 import ./layout { Shell }
 import ./line_records { Ledger, Tests }
+import ./request_form { RequestForm }
 
 view LineScreen(code: Text) at "/lines/{code}" in Shell {
   live line = await Server.lines.one(code)
   live me = await Server.account.me()
   live records = await Server.ledger.of_line(code)
+  var seeds: Seeds? = none
 
   <title>{@line.name}</title>
   <header>
@@ -24,11 +26,14 @@ view LineScreen(code: Text) at "/lines/{code}" in Shell {
   </header>
   <div class="panels">
     <div class="card stack instrument">
-      <Gauge packet={@line.packet} ahead={@line.packet.promised}/>
+      <Gauge packet={@line.packet} ahead={@line.packet.promised} seeds={@seeds else 0}/>
       <PacketSummary packet={@line.packet}/>
     </div>
     <div class="stack">
       if not @line.traits.is_blank() { <p class="prose">{@line.traits}</p> }
+      if @me.lab is not none {
+        <RequestForm code={code} packet={@line.packet} seeds={edit @seeds}/>
+      }
       <Tests tests={@records.tests}/>
       if @records.entries is some(entries) { <Ledger entries={entries}/> }
     </div>
