@@ -1,9 +1,11 @@
 // Who may see and do what. Queries and mutations ask here, and don't test the caller themselves.
-import calls
+import calls { Seen }
 import server/backend { Tx, User }
 import server/private_rows { Private }
+import ./queue
 import ./request { Event, Key, Request }
 import ./roles { Role }
+import ./standing { Case, Stage, Terms }
 import ./state { State }
 
 // Whoever is asking. Only this module can make one, so an export can't ask as someone else.
@@ -67,4 +69,50 @@ pub fn requests(db: State, viewer: Viewer) -> List<(Key, Request)> {
 
 pub fn events(db: State, viewer: Viewer, key: Key) -> List<Event> {
   db.events.all().under(key).values().filter_map(stored => open(viewer, stored))
+}
+
+// ## Acting on a request
+
+pub type Action = approve | promise
+
+// What the viewer is to one request. A lab head is only the head of their own lab's.
+type Party = head | curator | manager | other
+
+fn party(viewer: Viewer, case: Case) -> Party {
+  match viewer.role {
+    :lab_head if viewer.lab == case.key.0 => :head
+    :curator => :curator
+    :greenhouse => :manager
+    else => :other
+  }
+}
+
+// The first row that matches wins.
+table verdict(action: Action, stage: Stage, party: Party, is_own: Bool) -> Str? {
+  _                    | :shipped or :declined or :withdrawn | _        | _    => "This request has been closed."
+  :approve or :promise | _                                   | _        | true => "Nobody approves their own request."
+  :approve             | :lab_head                           | :head    | _    => none
+  :promise             | :curator                            | :curator | _    => none
+  :approve             | :lab_head                           | _        | _    => "Only the head of its lab can do that."
+  :promise             | :curator                            | _        | _    => "Only a curator can do that."
+  _                    | _                                   | _        | _    => "This request isn't at that step."
+}
+
+// Returns why the viewer may not do this, or none if they may.
+fn refusal(viewer: Viewer, case: Case, action: Action) -> Str? {
+  verdict(action, case.stage(), party(viewer, case), is_own: case.request.requester == viewer.id)
+}
+
+// The page offers just these, so it never shows a button that isn't the viewer's to press.
+pub fn actions(viewer: Viewer, case: Case) -> List<Action> {
+  Action.all.filter(action => refusal(viewer, case, action) is none)
+}
+
+// Returns the request if the caller may do this to it, and it's still as they saw it.
+pub fn case_to_act_on(db: State, tx: Tx, seen: Seen<Terms>, action: Action) -> Case {
+  (caller, key) = (actor(db, tx), seen.value.key())
+  case = queue.case_of(db, key, request(db, caller, key))
+  if refusal(caller, case, action) is some(reason) { fail calls.forbidden(reason) }
+  seen.check_unchanged(case.terms())
+  case
 }

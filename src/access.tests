@@ -66,11 +66,17 @@ fn set_up_users(name: Str) -> Customer {
   (curator, _) = invited("curator-{name}", :curator)
   (leaver, leaver_id) = invited("left-{name}", lab: lab)
   _ = curator.send(Server.lines.add(new_line(lab), tested(40)))
-  _ = user.send(Server.requests.submit(lab, 10, "A cross by {name}"))
+  key = user.send(Server.requests.submit(lab, 10, "A cross by {name}"))
+  vault.approve(head, key)
+  vault.promise(curator, key)
+  _ = leaver.send(Server.requests.submit(lab, 10, "Another cross by {name}"))
   Customer {
     people: [head, user],
     staff: [copy admin, copy curator],
-    staff_only: ["/_calls/people/*", "/_calls/labs/*", "/_calls/lines/add", "/_calls/curation/*"],
+    staff_only: [
+      "/_calls/people/*", "/_calls/labs/*", "/_calls/lines/add", "/_calls/curation/*",
+      "/_calls/approvals/promise",
+    ],
     refused: [(signed_out, "/_calls/account/me"), (curator, "/_calls/people/* /_calls/labs/*")],
     leavers: [(leaver, admin.new_call(Server.people.set_disabled(leaver_id, true)))],
   }

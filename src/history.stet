@@ -29,6 +29,10 @@ pub fn shown(db: State, viewer: Viewer, key: Key) -> List<ShownEvent> {
 
 fn describe(what: Happening) -> Text {
   match what {
-    :submitted(seeds) => "Asked for {seeds.with_noun("seed", "seeds")}."
+    :submitted(seeds) => "Asked for {count(seeds)}."
+    :approved(seeds) => "Approved {count(seeds)}, as lab head."
+    :promised(seeds) => "Promised {count(seeds)}, as curator."
   }
 }
+
+fn count(seeds: Int) -> Text { seeds.with_noun("seed", "seeds") }

@@ -14,12 +14,18 @@ import server/private_rows
 import server/saved_state
 import ./access
 import ./people
+import ./queue
 import ./routes
 import ./state { database }
 
-// Only these can look inside a request or its history. access.open says for whom, and the rules
-// show nothing to anyone.
-claim never uses private_rows.read_as except [access.open, state.State.rules]
+// Only these can look inside a request or its history. access.open says for whom, queue.on_line
+// gives out only quantities, and the rest show nothing to anyone.
+claim never uses private_rows.read_as except [
+  access.open,
+  queue.on_line,
+  state.State.rules,
+  state.State.invariants,
+]
 
 fn main() {
   system.private_file_modes()  // so that this machine's other users can't read what it saves

@@ -2,11 +2,13 @@
 import fields
 import server/backend { User }
 import ../share/packet { Packet }
-import ./access
+import ./access { Action, Viewer }
 import ./account
 import ./history { ShownEvent }
 import ./lines
-import ./request { Key, Request, reference }
+import ./queue
+import ./request { Key, reference }
+import ./standing { Case, Stage, Terms }
 import ./state { State }
 
 pub data Summary {
@@ -18,12 +20,14 @@ pub data Summary {
   line: Text,
   line_name: Text,
   seeds: Int,
+  stage: Stage,
   made_at: Moment,
 }
 
 pub Summary is fields.Fields
 
-fn summary(db: State, key: Key, request: Request) -> Summary {
+fn summary(db: State, case: Case) -> Summary {
+  Case { key, request, .. } = case
   Summary {
     reference: reference(key),
     lab: key.0,
@@ -33,26 +37,42 @@ fn summary(db: State, key: Key, request: Request) -> Summary {
     line: request.line,
     line_name: lines.find(db, request.line).name,
     seeds: request.seeds,
+    stage: case.stage(),
     made_at: request.made_at,
   }
 }
 
-// Every request that the user may see, with the newest first.
-export query list(user: User, db: State) -> List<Summary> {
-  visible = access.requests(db, access.viewer(db, user))
-  visible.map(((key, request)) => summary(db, key, request)).sorted_by(it => it.made_at).reversed()
+// Every request that the viewer may see, with the oldest first.
+fn cases(db: State, viewer: Viewer) -> List<Case> {
+  visible = access.requests(db, viewer).map(((key, request)) => queue.case_of(db, key, request))
+  visible.sorted_by(case => case.request.made_at)
 }
 
-pub data Detail { summary: Summary, purpose: Text, packet: Packet, history: List<ShownEvent> }
+export query list(user: User, db: State) -> List<Summary> {
+  cases(db, access.viewer(db, user)).reversed().map(case => summary(db, case))
+}
+
+pub data Detail {
+  summary: Summary,
+  terms: Terms,
+  purpose: Text,
+  packet: Packet,
+  ahead: Int,
+  actions: List<Action>,
+  history: List<ShownEvent>,
+}
 
 export query one(user: User, db: State, lab: Text, number: Int) -> Detail {
   viewer = access.viewer(db, user)
   key: Key = (lab, number)
-  request = access.request(db, viewer, key)
+  case = queue.case_of(db, key, access.request(db, viewer, key))
   Detail {
-    summary: summary(db, key, request),
-    purpose: request.purpose,
-    packet: lines.find(db, request.line).packet,
+    summary: summary(db, case),
+    terms: case.terms(),
+    purpose: case.request.purpose,
+    packet: case.packet,
+    ahead: case.ahead,
+    actions: access.actions(viewer, case),
     history: history.shown(db, viewer, key),
   }
 }

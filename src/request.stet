@@ -10,6 +10,9 @@ pub fn reference(key: Key) -> Text { "{key.0}-{key.1}" }
 
 pub type Status = open | shipped | declined | withdrawn
 
+// The curator's approval. `turn` is its place among the promises on its line.
+pub data Promise { by: Text, turn: Int }
+
 pub data Request {
   requester: Text,
   line: Text,
@@ -17,8 +20,15 @@ pub data Request {
   purpose: Reason,
   made_at: Moment,
   status: Status = :open,
+  approved_by: Text? = none,  // the lab head
+  promise: Promise? = none,
 }
 
-pub type Happening = | submitted(seeds: Seeds)
+// How many of its line's seeds are set aside for this request.
+pub fn Request.seeds_held(self) -> Size {
+  if @status is :open and @promise is not none { @seeds } else { 0 }
+}
+
+pub type Happening = submitted(seeds: Seeds) | approved(seeds: Seeds) | promised(seeds: Seeds)
 
 pub data Event { at: Moment, by: Text?, what: Happening }

@@ -2,12 +2,17 @@
 // the mutations and from access.stet, so that one slip can't change both.
 import server/private_rows { Private }
 import ./request { Request }
+import ./roles { Role }
 import ./state { State }
 
-// The claim in main.stet keeps any export from calling this.
-fn inside(stored: Private<Request>) -> Request {
-  stored.read(private_rows.read_as(stored.owner)) else panic("that's its owner")
-}
+// The claim in main.stet keeps any export from calling these.
+fn opened(stored: Private<Request>) -> Request? { stored.read(private_rows.read_as(stored.owner)) }
+
+fn inside(stored: Private<Request>) -> Request { opened(stored) else panic("that's its owner") }
+
+// These don't use `inside`, since a total's proof can't use a function that might panic.
+fn line_of(stored: Private<Request>) -> Text { opened(stored)?.line else "" }
+fn seeds_held(stored: Private<Request>) -> Int { opened(stored)?.seeds_held() else 0 }
 
 pub fn keep_their_origins(before: State, after: State, user_id: Str) -> Bool {
   after.requests.all_changes(before.requests, (key, old_row, new_row) => {
@@ -21,4 +26,41 @@ pub fn keep_their_origins(before: State, after: State, user_id: Str) -> Bool {
       now.requester == user_id and before.memberships.get(user_id) == key.0
     }
   })
+}
+
+pub fn approvals_are_genuine(before: State, after: State, user_id: Str, role: Role) -> Bool {
+  after.requests.all_changes(before.requests, (key, old_row, new_row) => {
+    now = inside(new_row else return false)
+    was = inside(old_row else return has_no_approvals(now))
+    is_not_own = user_id != now.requester
+    is_head = role is :lab_head and before.memberships.get(user_id) == key.0
+
+    heads_is_genuine = now.approved_by is none
+      or now.approved_by == was.approved_by
+      or (now.approved_by == user_id and is_not_own and is_head)
+
+    curators_is_genuine = now.promise is none
+      or now.promise == was.promise
+      or (now.promise?.by == user_id
+        and is_not_own
+        and role is :curator
+        and was.approved_by is not none)
+
+    heads_is_genuine and curators_is_genuine
+  })
+}
+
+fn has_no_approvals(request: Request) -> Bool {
+  request.approved_by is none and request.promise is none
+}
+
+pub fn promises_add_up(before: State, after: State) -> Bool {
+  after.requests.totals_match(
+    before.requests,
+    key: stored => line_of(stored),
+    amount: stored => seeds_held(stored),
+    totals: after.lines,
+    totals_before: before.lines,
+    total: line => line.packet.promised,
+  )
 }

@@ -37,3 +37,7 @@ fn check_can_spare(packet: Packet, seeds: Seeds) {
     )
   }
 }
+
+pub fn save(edit db: State, key: Key, request: Request) {
+  db.requests.put(key, Private(key.0, request))
+}

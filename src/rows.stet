@@ -15,7 +15,7 @@ pub type Code = Text
     "Use up to 12 capital letters, digits and hyphens."
 
 // A barley line, all of whose seed is in one packet.
-pub data Line { name: Name, origin: Name, traits: Remark, packet: Packet }
+pub data Line { name: Name, origin: Name, traits: Remark, packet: Packet, promises_made: Int = 0 }
 
 pub type PacketChange =
   | added(Germination)

@@ -8,6 +8,7 @@ import ./request { Event, Key, Request }
 import ./request_rules
 import ./roles { Role }
 import ./rows { Entry, Line, Name }
+import ./stock_rules
 
 pub type State {
   pub names: store.Table<Text, Name> = store.Table(),           // by account id
@@ -18,11 +19,21 @@ pub type State {
 
   // These reveal unpublished work, so each row is private to its lab. An event's key is its
   // request's, followed by its position.
-  pub requests: store.Table<Key, Private<Request>> = store.Table(),
+  pub requests: store.Table<Key, Private<Request>, store.InMemory, RequestIndexes> = store.Table(),
   pub events: store.Table<(Text, Int, Int), Private<Event>> = store.Table(),
 }
 
 pub State is store.Tables
+
+// `open_on` finds the open requests on a line.
+pub data RequestIndexes { open_on: store.Index<Text> }
+
+pub RequestIndexes is store.Indexes<Key, Private<Request>> {
+  fn add_keys(edit self, _key: Key, stored: Private<Request>) {
+    row = stored.read_for_index(@open_on)
+    if row.status is :open { @open_on.add(row.line) }
+  }
+}
 
 pub const database = saved_state.Database<State>.new()
 
@@ -42,7 +53,7 @@ pub State is saved_state.Stored {
 
   // This runs after every change. If a rule is broken, nothing is saved.
   fn rules(before: State, after: State, edit tx: saved_state.Tx) {
-    State { names, labs, memberships, lines, ledger, requests: _, events } = after
+    State { names, labs, memberships, lines: _, ledger, requests: _, events } = after
     role = roles.with_rank(tx.role)
 
     only_own_name = names.all_changes(before.names, (id, _, _) => id == tx.user_id)
@@ -55,10 +66,10 @@ pub State is saved_state.Stored {
       labs_unchanged or role is :admin,
     )
 
-    lines_in_order =
-      lines.all_changes(before.lines, (_, _, line) => { line is not none and role is :curator })
-
-    tx.guard_rule("only a curator adds or changes a line, and none is removed", lines_in_order)
+    tx.guard_rule(
+      "only a curator adds or changes a line, and none is removed",
+      stock_rules.lines_are_curated(before, after, role),
+    )
     tx.guard_rule("a ledger is only added to", ledger.all_old_rows(before.ledger, _ => false))
 
     kept_history =
@@ -70,5 +81,27 @@ pub State is saved_state.Stored {
       request_rules.keep_their_origins(before, after, tx.user_id),
     )
     proved require kept_origins
+
+    kept_approvals = tx.keeps_rule(
+      "each approval is given in turn, by the right person, and never by the requester",
+      request_rules.approvals_are_genuine(before, after, tx.user_id, role),
+    )
+    proved require kept_approvals
+
+    kept_last_seeds = tx.keeps_rule(
+      "no promise takes a line's last living seeds",
+      stock_rules.promises_leave_seed(before, after),
+    )
+    proved require kept_last_seeds
+  }
+
+  // These are true of all the rows, and a release tests them on the rows that it starts with.
+  fn invariants(before: State, after: State, edit checks: saved_state.Checks) {
+    // A Packet can't have more promised than counted, so with this no seed is promised twice.
+    kept_promises = checks.keeps_rule(
+      "a packet's promised seeds are the sum of its promises",
+      request_rules.promises_add_up(before, after),
+    )
+    proved require kept_promises
   }
 }

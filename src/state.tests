@@ -1,7 +1,8 @@
 // These tests break each rule in `State.rules` on purpose. The mutations never do, so nothing else
 // would notice if a rule were weakened or removed.
 import time
-import ../share/packet { Germination, Packet }
+import ../share/packet { Count, Germination, Packet }
+import ./request { Promise }
 
 fn bere() -> Line {
   tested_on = time.Date { year: 2027, month: 1, day: 1 }
@@ -63,7 +64,7 @@ fn save(edit state: State, request: Request) {
 
 fn holding(request: Request) -> State {
   var state = stocked()
-  save(edit state, request)
+  settle(edit state, request)
   state
 }
 
@@ -90,4 +91,72 @@ test "a history is only added to" {
   before.events.put(("DRY", 1, 0), event)
   expect is_allowed(before, "rui", :researcher, state => state.events.put(("DRY", 1, 1), event))
   expect not is_allowed(before, "rui", :researcher, state => state.events.remove(("DRY", 1, 0)))
+}
+
+fn approved() -> Request { Request { ..asked(), approved_by: "hana" } }
+
+fn promised() -> Request {
+  Request { ..approved(), promise: Promise { by: "cora", turn: 1 } }
+}
+
+fn set_promised(edit state: State, seeds: Count) {
+  _ = state.lines.update("HV-1", line => { line.packet.promised = seeds })
+}
+
+// Saves the request, and makes its packet's total agree.
+fn settle(edit state: State, request: Request) {
+  save(edit state, request)
+  set_promised(edit state, request.seeds_held())
+}
+
+test "only the head of its lab gives a request's first approval, and not to their own" {
+  before = holding(asked())
+  expect is_allowed(before, "hana", :lab_head, state => save(edit state, approved()))
+  expect not is_allowed(before, "hana", :researcher, state => save(edit state, approved()))
+  expect not is_allowed(before, "rui", :lab_head, state => save(edit state, approved()))
+  expect not is_allowed(stocked(), "rui", :researcher, state => save(edit state, approved()))
+
+  head = each("rui", "omar")
+  expect not is_allowed(before, head, :lab_head, state => save(edit state, Request {
+    ..asked(),
+    approved_by: head,
+  }))
+}
+
+test "only a curator promises seeds, after the lab head, and not to themselves" {
+  expect is_allowed(holding(approved()), "cora", :curator, state => settle(edit state, promised()))
+  expect not is_allowed(
+    holding(approved()),
+    "cora",
+    :admin,
+    state => settle(edit state, promised()),
+  )
+  expect not is_allowed(holding(asked()), "cora", :curator, state => {
+    settle(edit state, Request { ..promised(), approved_by: none })
+  })
+
+  expect not is_allowed(
+    holding(Request { ..approved(), requester: "cora" }),
+    "cora",
+    :curator,
+    state => {
+      settle(edit state, Request { ..promised(), requester: "cora" })
+    },
+  )
+}
+
+test "a promise is counted on its packet, and leaves its last living seeds" {
+  expect not is_allowed(
+    holding(approved()),
+    "cora",
+    :curator,
+    state => save(edit state, promised()),
+  )
+
+  seeds = each(180, 181)
+  is_kept = is_allowed(holding(Request { ..approved(), seeds }), "cora", :curator, state => {
+    settle(edit state, Request { ..promised(), seeds })
+  })
+
+  expect is_kept == (seeds == 180)
 }

@@ -1,7 +1,9 @@
 // The people and the line that most scenes start with.
+import calls { Seen }
 import server/scenarios { TestClient }
-import ../share/packet { Seeds }
+import ../share/packet { Packet, Seeds }
 import ./account { signed_in }
+import ./approvals
 import ./labs
 import ./lines { new_line, tested }
 import ./main
@@ -9,6 +11,7 @@ import ./people { invited }
 import ./reading { Detail }
 import ./request { Key }
 import ./requests
+import ./standing { Stage, Terms }
 
 pub data Cast {
   admin: TestClient,
@@ -48,4 +51,24 @@ pub fn ask(requester: TestClient, seeds: Seeds) -> Key {
 
 pub fn detail(reader: TestClient, key: Key) -> Detail {
   reader.send(Server.reading.one(key.0, key.1))
+}
+
+pub fn stage(cast: Cast, key: Key) -> Stage { detail(cast.curator, key).terms.stage }
+
+pub fn packet_of(cast: Cast) -> Packet { cast.curator.send(Server.lines.one("HV-1")).packet }
+
+pub fn seen(reader: TestClient, key: Key) -> Seen<Terms> { Seen.of(detail(reader, key).terms) }
+
+pub fn approve(head: TestClient, key: Key) { head.send(Server.approvals.approve(seen(head, key))) }
+
+pub fn promise(curator: TestClient, key: Key) {
+  curator.send(Server.approvals.promise(seen(curator, key)))
+}
+
+// A request from the lab DRY that its head and the curator have approved.
+pub fn promised(cast: Cast, seeds: Seeds) -> Key {
+  key = ask(cast.researcher, seeds)
+  approve(cast.head, key)
+  promise(cast.curator, key)
+  key
 }

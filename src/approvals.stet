@@ -1,0 +1,37 @@
+// The steps that take a request forward.
+import calls { Seen }
+import server/backend { Tx }
+import ../share/packet { last_seeds }
+import ./access
+import ./history
+import ./lines
+import ./request { Promise, Request }
+import ./requests
+import ./standing { Terms }
+import ./state { State }
+
+// The lab head's step.
+export mutation approve(edit db: State, edit tx: Tx, seen: Seen<Terms>) {
+  case = access.case_to_act_on(db, tx, seen, :approve)
+  requests.save(edit db, case.key, Request { ..case.request, approved_by: tx.user_id })
+  history.record(edit db, tx, case.key, :approved(case.request.seeds))
+}
+
+// The curator's step, which sets the seeds aside.
+export mutation promise(edit db: State, edit tx: Tx, seen: Seen<Terms>) {
+  case = access.case_to_act_on(db, tx, seen, :promise)
+  (code, seeds) = (case.request.line, case.request.seeds)
+  var line = lines.find(db, code)
+  if line.packet.left_after(line.packet.promised + seeds) < last_seeds {
+    fail calls.invalid(
+      "That would take the line's last {last_seeds} living seeds. It can spare {line.packet.spare(last_seeds)}."
+    )
+  }
+
+  line.packet.promised += seeds
+  line.promises_made += 1
+  db.lines.put(code, line)
+  made = Promise { by: tx.user_id, turn: line.promises_made }
+  requests.save(edit db, case.key, Request { ..case.request, promise: made })
+  history.record(edit db, tx, case.key, :promised(seeds))
+}

@@ -1,0 +1,96 @@
+import tasks
+import server/scenarios
+import ./people { invited }
+import ./vault { approve, ask, detail, packet_of, play, promise, promised, seen, stage }
+import ./curation
+
+with scenarios
+
+test "an ordinary request goes to the lab head, and then the curator promises its seeds" {
+  play(cast => {
+    key = ask(cast.researcher, 125)
+    expect promise(cast.curator, key) fails e and e.message == "This request isn't at that step."
+    approve(cast.head, key)
+    expect stage(cast, key) is :curator and packet_of(cast).promised == 0
+    promise(cast.curator, key)
+    expect stage(cast, key) is :ready and packet_of(cast).promised == 125
+    expect promise(cast.curator, key) fails e and e.message == "This request isn't at that step."
+  })
+}
+
+test "each step is only for its own role, and the lab head's only for their own lab" {
+  play(cast => {
+    key = ask(cast.researcher, 20)
+    (colleague, _) = invited("ann", lab: "DRY")
+    approving = Server.approvals.approve(seen(cast.curator, key))
+    for other in [colleague, cast.curator] {
+      expect other.send(approving) fails e and e.kind is :forbidden
+    }
+
+    expect cast.rival_head.send(approving) fails e and e.kind is :not_found
+
+    approve(cast.head, key)
+    expect promise(cast.head, key) fails e and e.message == "Only a curator can do that."
+  })
+}
+
+test "a lab head's or a curator's own request needs a colleague" {
+  play(cast => {
+    heads_own = ask(cast.head, 20)
+    expect approve(cast.head, heads_own) fails e
+      and e.message == "Nobody approves their own request."
+    approve(invited("deputy", :lab_head, lab: "DRY").0, heads_own)
+
+    (second_curator, _) = invited("cy", :curator, lab: "DRY")
+    curators_own = ask(second_curator, 20)
+    approve(cast.head, curators_own)
+    expect promise(second_curator, curators_own) fails e
+      and e.message == "Nobody approves their own request."
+    promise(cast.curator, curators_own)
+  })
+}
+
+test "a later promise dips into the reserve without pulling an earlier one in" {
+  play(cast => {
+    (made_first, made_second) = (ask(cast.researcher, 50), promised(cast, 100))
+    approve(cast.head, made_first)
+    promise(cast.curator, made_first)
+    expect stage(cast, made_second) is :ready and stage(cast, made_first) is :greenhouse
+  })
+}
+
+test "a curator who saw an ordinary request can't promise it once it dips into the reserve" {
+  play(cast => {
+    key = ask(cast.researcher, 50)
+    approve(cast.head, key)
+    as_it_was = seen(cast.curator, key)
+    _ = promised(cast, 100)
+    expect cast.curator.send(Server.approvals.promise(as_it_was)) fails e
+      and e.code == "changed_elsewhere"
+  })
+}
+
+test "of three curators who promise the same seeds at once, one succeeds" {
+  play(cast => {
+    curators = [cast.curator, invited("cy", :curator).0, invited("di", :curator).0]
+    keys = [ask(cast.researcher, 110), ask(cast.researcher, 110), ask(cast.researcher, 110)]
+    for key in keys { approve(cast.head, key) }
+    sent = keys.map(key => Server.approvals.promise(seen(cast.curator, key)))
+    replies = tasks.map_index(3, i => curators[i].post_call(sent[i]))
+    expect replies.count(reply => reply.status() < 300) == 1
+    expect packet_of(cast).promised == 110
+
+    loser = keys.first_where(key => stage(cast, key) is :curator) else panic("two are left")
+    expect promise(cast.curator, loser) fails e
+      and e.message == "That would take the line's last 10 living seeds. It can spare 77."
+  })
+}
+
+test "a recount can't take away promised seeds" {
+  play(cast => {
+    _ = promised(cast, 100)
+    expect cast.curator.send(
+      Server.curation.recount("HV-1", calls.Edit.of(200, 99), "Mice")
+    ) fails e and e.message == "100 seeds are promised. Decline a request before you count fewer."
+  })
+}

@@ -1,0 +1,43 @@
+// Where a request stands. This is worked out from the packet whenever it's needed, and never saved,
+// so it can't fall behind a new germination result.
+import ../share/packet { Depth, Packet }
+import ./request { Key, Request }
+
+// The first three are the steps that a request waits at.
+pub table Stage | title: Str {
+  lab_head      | "With the lab head"
+  curator       | "With the curator"
+  greenhouse    | "With the greenhouse"
+  held          | "Held"
+  ready         | "Ready to ship"
+  shipped       | "Shipped"
+  declined      | "Declined"
+  withdrawn     | "Withdrawn"
+}
+
+// A request, with its line's packet and the number of seeds that are promised ahead of it.
+pub data Case { key: Key, request: Request, packet: Packet, ahead: Size }
+
+pub fn Case.depth(self) -> Depth { @packet.depth(@ahead + @request.seeds) }
+
+pub fn Case.stage(self) -> Stage {
+  match @request.status {
+    :shipped => :shipped
+    :declined => :declined
+    :withdrawn => :withdrawn
+    :open if @request.approved_by is none => :lab_head
+    :open if @request.promise is none => :curator
+    :open if @depth() is not :ordinary => :greenhouse
+    :open => :ready
+  }
+}
+
+// What someone's decision about a request depends on. Their screen may be out of date, so the page
+// passes this back, and the decision is refused if any of it has changed.
+pub data Terms { lab: Text, number: Int, seeds: Int, stage: Stage, depth: Depth }
+
+pub fn Terms.key(self) -> Key { (@lab, @number) }
+
+pub fn Case.terms(self) -> Terms {
+  Terms { lab: @key.0, number: @key.1, seeds: @request.seeds, stage: @stage(), depth: @depth() }
+}
