@@ -61,3 +61,8 @@
 }
 .history .automatic::before { background: var(--warning); box-shadow: 0 0 8px var(--warning) }
 .history small { color: var(--muted-foreground) }
+
+/* What's next for a request */
+.actions { justify-content: center }
+.actions:not(:has(*)) { display: none }
+.waiting-for.muted { text-align: center }

@@ -1,6 +1,7 @@
 // Who may see and do what. Queries and mutations ask here, and don't test the caller themselves.
 import calls { Seen }
 import server/backend { Tx, User }
+import server/members { Member }
 import server/private_rows { Private }
 import ./queue
 import ./request { Event, Key, Request }
@@ -106,6 +107,24 @@ fn refusal(viewer: Viewer, case: Case, action: Action) -> Str? {
 // The page offers just these, so it never shows a button that isn't the viewer's to press.
 pub fn actions(viewer: Viewer, case: Case) -> List<Action> {
   Action.all.filter(action => refusal(viewer, case, action) is none)
+}
+
+table next_action(stage: Stage) -> Action? {
+  :lab_head => :approve
+  :curator  => :promise
+  else      => none
+}
+
+// The ids of those who could take the next step. It's none if there's no step to take.
+pub fn who_can_advance(db: State, everyone: [Member], case: Case) -> List<Text>? {
+  action = try next_action(case.stage())
+  able = everyone.filter(member => {
+    lab = db.memberships.get(member.id)
+    candidate = Viewer { id: member.id, role: roles.with_rank(member.role), lab }
+    not member.disabled and refusal(candidate, case, action) is none
+  })
+
+  able.map(member => member.id)
 }
 
 // Returns the request if the caller may do this to it, and it's still as they saw it.

@@ -1,5 +1,7 @@
 import tasks
-import server/scenarios
+import test_tabs { css }
+import server/scenarios { becomes_true }
+import ./lines { gauge_figures, sweep }
 import ./people { invited }
 import ./vault { approve, ask, detail, packet_of, play, promise, promised, seen, stage }
 import ./curation
@@ -92,5 +94,51 @@ test "a recount can't take away promised seeds" {
     expect cast.curator.send(
       Server.curation.recount("HV-1", calls.Edit.of(200, 99), "Mice")
     ) fails e and e.message == "100 seeds are promised. Decline a request before you count fewer."
+  })
+}
+
+// ## Through the page
+
+test "each person is offered their own step, and the others see it happen" with test_tabs {
+  play(cast => {
+    _ = promised(cast, 40)
+    _ = ask(cast.researcher, 20)
+    requester = cast.researcher.open_tab("/requests/DRY/2", browser: "rui")
+    head = cast.head.open_tab("/requests/DRY/2", browser: "hana")
+    curator = cast.curator.open_tab("/requests/DRY/2", browser: "cora")
+    expect requester.is_visible("Waiting for hana.")
+      and not requester.is_visible("Approve 20 seeds")
+    expect not curator.is_visible("Promise 20 seeds")
+
+    head.click("Approve 20 seeds")
+    expect becomes_true(15s, () => curator.is_visible("Promise 20 seeds"))
+    curator.click("Promise 20 seeds")
+    expect becomes_true(15s, () => requester.is_visible("Ready to ship"))
+    expect requester.texts(css(".steps small")) == ["hana", "cora", "Waiting"]
+    expect gauge_figures(requester) == ["200", "160", "60", "20", "60", "112"]
+    expect [sweep(requester, "promised"), sweep(requester, "asked")] == ["81.0", "27.0"]
+    expect requester.attribute(css("circle.asked"), "stroke-dashoffset") == "-54.0"
+    expect requester.texts(css(".history .prose"))[1..]
+      == ["Approved 20 seeds, as lab head.", "Promised 20 seeds, as curator."]
+  })
+}
+
+test "a lab's only head is told that nobody can approve their request" with test_tabs {
+  play(cast => {
+    _ = ask(cast.head, 20)
+    tab = cast.head.open_tab("/requests/DRY/1")
+    expect tab.has_text(css(".waiting-for"), "Nobody can take this step.")
+    expect not tab.is_visible("Approve 20 seeds")
+  })
+}
+
+test "a promise whose reply is lost is only made once" with test_tabs {
+  play(cast => {
+    approve(cast.head, ask(cast.researcher, 20))
+    tab = cast.curator.open_tab("/requests/DRY/1")
+    tab.set_network(each(:lost_reply(1), :repeat(5s)))
+    tab.click("Promise 20 seeds")
+    scenarios.wait(45s)
+    expect packet_of(cast).promised == 20 and tab.is_visible("Ready to ship")
   })
 }

@@ -9,7 +9,7 @@ import ./lines
 import ./queue
 import ./request { Key, reference }
 import ./standing { Case, Stage, Terms }
-import ./state { State }
+import ./state { database, State }
 
 pub data Summary {
   key reference: Text,
@@ -52,9 +52,22 @@ export query list(user: User, db: State) -> List<Summary> {
   cases(db, access.viewer(db, user)).reversed().map(case => summary(db, case))
 }
 
+// The name of whoever has given each approval.
+pub data Steps { lab_head: Text?, curator: Text?, greenhouse: Text?, has_greenhouse: Bool }
+
+fn steps(db: State, case: Case) -> Steps {
+  Steps {
+    lab_head: case.request.approved_by.map(id => account.name_of(db, id)),
+    curator: case.request.promise.map(promise => account.name_of(db, promise.by)),
+    greenhouse: none,
+    has_greenhouse: case.dips(),
+  }
+}
+
 pub data Detail {
   summary: Summary,
   terms: Terms,
+  steps: Steps,
   purpose: Text,
   packet: Packet,
   ahead: Int,
@@ -69,10 +82,20 @@ export query one(user: User, db: State, lab: Text, number: Int) -> Detail {
   Detail {
     summary: summary(db, case),
     terms: case.terms(),
+    steps: steps(db, case),
     purpose: case.request.purpose,
     packet: case.packet,
     ahead: case.ahead,
     actions: access.actions(viewer, case),
     history: history.shown(db, viewer, key),
   }
+}
+
+// The names of those who could take a request's next step. It's none if it isn't waiting for one.
+export query next_people(user: User, lab: Text, number: Int) -> List<Text>? {
+  db = database.state()
+  key: Key = (lab, number)
+  case = queue.case_of(db, key, access.request(db, access.viewer(db, user), key))
+  ids = try access.who_can_advance(db, database.members().list().items, case)
+  ids.map(id => account.name_of(db, id)).sorted()
 }

@@ -4,21 +4,23 @@ import ../share/packet { Depth, Packet }
 import ./request { Key, Request }
 
 // The first three are the steps that a request waits at.
-pub table Stage | title: Str {
-  lab_head      | "With the lab head"
-  curator       | "With the curator"
-  greenhouse    | "With the greenhouse"
-  held          | "Held"
-  ready         | "Ready to ship"
-  shipped       | "Shipped"
-  declined      | "Declined"
-  withdrawn     | "Withdrawn"
+pub table Stage | title: Str            | is_open: Bool {
+  lab_head      | "With the lab head"   | true
+  curator       | "With the curator"    | true
+  greenhouse    | "With the greenhouse" | true
+  held          | "Held"                | true
+  ready         | "Ready to ship"       | true
+  shipped       | "Shipped"             | false
+  declined      | "Declined"            | false
+  withdrawn     | "Withdrawn"           | false
 }
 
 // A request, with its line's packet and the number of seeds that are promised ahead of it.
 pub data Case { key: Key, request: Request, packet: Packet, ahead: Size }
 
 pub fn Case.depth(self) -> Depth { @packet.depth(@ahead + @request.seeds) }
+
+pub fn Case.dips(self) -> Bool { @request.status is :open and @depth() is not :ordinary }
 
 pub fn Case.stage(self) -> Stage {
   match @request.status {
@@ -27,7 +29,7 @@ pub fn Case.stage(self) -> Stage {
     :withdrawn => :withdrawn
     :open if @request.approved_by is none => :lab_head
     :open if @request.promise is none => :curator
-    :open if @depth() is not :ordinary => :greenhouse
+    :open if @dips() => :greenhouse
     :open => :ready
   }
 }

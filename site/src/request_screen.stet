@@ -4,9 +4,12 @@ import ../../src/history { ShownEvent }
 import ../../src/reading
 import ./gauge { Gauge }
 import ./layout { Shell }
+import ./request_actions { RequestActions }
+import ./stages { StageBadge, StepTrack }
 
 view RequestScreen(lab: Text, number: Int) at "/requests/{lab}/{number}" in Shell {
   live detail = await Server.reading.one(lab, number)
+  live next_people = await Server.reading.next_people(lab, number)
   live summary = @detail.summary
 
   <title>"Request {@summary.reference}"</title>
@@ -15,13 +18,24 @@ view RequestScreen(lab: Text, number: Int) at "/requests/{lab}/{number}" in Shel
       <h1>"{@summary.seeds.with_noun("seed", "seeds")} of {@summary.line_name}"</h1>
       <p>"{@summary.reference} · {@summary.requester} · {@summary.lab_name}"</p>
     </hgroup>
+    <StageBadge stage={@summary.stage}/>
   </header>
   <div class="panels">
     <div class="card stack instrument">
-      <Gauge packet={@detail.packet} ahead={@detail.packet.promised} seeds={@summary.seeds}/>
+      if @summary.stage.is_open {
+        <Gauge packet={@detail.packet} ahead={@detail.ahead} seeds={@summary.seeds}/>
+      } else {
+        <Gauge packet={@detail.packet} ahead={@detail.packet.promised}/>
+        <p class="muted summary">"This is the packet as it is today."</p>
+      }
       <a class="summary" href="/lines/{@summary.line}">"More about {@summary.line}"</a>
     </div>
     <div class="stack">
+      <div class="card stack">
+        <StepTrack steps={@detail.steps} stage={@summary.stage}/>
+        if @next_people is some(names) { <WaitingFor names={names}/> }
+        <RequestActions detail={@detail}/>
+      </div>
       <section>
         <h2>"What it's for"</h2>
         <p class="prose">{@detail.purpose}</p>
@@ -29,6 +43,16 @@ view RequestScreen(lab: Text, number: Int) at "/requests/{lab}/{number}" in Shel
       <History events={@detail.history}/>
     </div>
   </div>
+}
+
+view WaitingFor(names: List<Text>) {
+  if names.is_empty() {
+    <p class="alert warning waiting-for">
+      "Nobody can take this step. Ask the admin to give someone the role, bearing in mind that nobody approves their own request."
+    </p>
+  } else {
+    <p class="muted waiting-for">"Waiting for {locale.list(names, :disjunction)}."</p>
+  }
 }
 
 view History(events: List<ShownEvent>) {

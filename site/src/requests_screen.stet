@@ -1,8 +1,10 @@
 // Every request that the user may see.
 import locale
-import extra/data_table { DataTable, column }
+import extra/data_table { DataTable, FilterOption, column }
 import ../../src/reading { Summary }
+import ../../src/standing { Stage }
 import ./layout { Shell }
+import ./stages { StageBadge }
 
 view RequestsScreen() at "/requests" in Shell {
   live visible = await Server.reading.list()
@@ -11,6 +13,10 @@ view RequestsScreen() at "/requests" in Shell {
     column("requester", "Requester"),
     column("lab_name", "Lab", filter: true),
     column("seeds", "Seeds", numeric: true),
+    column("stage", "Stage", filter: true, options: Stage.all.map(it => FilterOption {
+      value: it.name,
+      label: it.title,
+    })),
     column("made_at", "Made", searchable: false),
   ]
   live table = data_table.table(@visible, row => row.reference, @columns)
@@ -23,6 +29,7 @@ view RequestsScreen() at "/requests" in Shell {
         "line_name" => <a class="row-link two-lines" href="/requests/{row.lab}/{row.number}">
           {row.line_name}<small>"{row.reference} · {row.line}"</small>
         </a>
+        "stage" => <StageBadge stage={row.stage}/>
         "made_at" => "{locale.moment_date(row.made_at)}"
         else => "{@table.cell_text(row, field)}"
       }
