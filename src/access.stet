@@ -74,7 +74,7 @@ pub fn events(db: State, viewer: Viewer, key: Key) -> List<Event> {
 
 // ## Acting on a request
 
-pub type Action = approve | promise
+pub type Action = approve | promise | change_quantity | withdraw | decline
 
 // What the viewer is to one request. A lab head is only the head of their own lab's.
 type Party = head | curator | manager | other
@@ -90,13 +90,18 @@ fn party(viewer: Viewer, case: Case) -> Party {
 
 // The first row that matches wins.
 table verdict(action: Action, stage: Stage, party: Party, is_own: Bool) -> Str? {
-  _                    | :shipped or :declined or :withdrawn | _        | _    => "This request has been closed."
-  :approve or :promise | _                                   | _        | true => "Nobody approves their own request."
-  :approve             | :lab_head                           | :head    | _    => none
-  :promise             | :curator                            | :curator | _    => none
-  :approve             | :lab_head                           | _        | _    => "Only the head of its lab can do that."
-  :promise             | :curator                            | _        | _    => "Only a curator can do that."
-  _                    | _                                   | _        | _    => "This request isn't at that step."
+  _                             | :shipped or :declined or :withdrawn | _                 | _     => "This request has been closed."
+  :change_quantity or :withdraw | _                                   | _                 | true  => none
+  :change_quantity or :withdraw | _                                   | _                 | false => "Only its requester can do that."
+  :decline                      | _                                   | _                 | true  => "Withdraw your own request instead."
+  :decline                      | _                                   | :head or :curator | _     => none
+  :decline                      | _                                   | _                 | _     => "This request isn't yours to decline."
+  :approve or :promise          | _                                   | _                 | true  => "Nobody approves their own request."
+  :approve                      | :lab_head                           | :head             | _     => none
+  :promise                      | :curator                            | :curator          | _     => none
+  :approve                      | :lab_head                           | _                 | _     => "Only the head of its lab can do that."
+  :promise                      | :curator                            | _                 | _     => "Only a curator can do that."
+  _                             | _                                   | _                 | _     => "This request isn't at that step."
 }
 
 // Returns why the viewer may not do this, or none if they may.

@@ -14,7 +14,7 @@ import ./labs
 // another's, or use what's only for the vault's staff.
 test "each route keeps users apart" with scenarios {
   set_time_limit(5m)
-  access_test.run(play, set_up_users, [
+  access_test.run(with_staff, set_up_users, [
     :shared("/_calls/reset/*"),
     :shared("/_calls/lines/list"),
     :shared("/_calls/lines/one"),
@@ -55,6 +55,14 @@ test "nobody outside a lab can tell that it has made a request" with scenarios {
   })
 }
 
+// The vault's staff serve every lab, so they aren't part of either's set-up.
+fn with_staff(scene: fn()) {
+  play(() => {
+    _ = invited("cora", :curator)
+    scene()
+  })
+}
+
 // This is called for each of two labs, on one server.
 fn set_up_users(name: Str) -> Customer {
   admin = signed_in("admin")
@@ -63,13 +71,15 @@ fn set_up_users(name: Str) -> Customer {
   ((user, _), (head, _)) = (invited(name, lab: lab), invited("head-{name}", :lab_head, lab: lab))
   (signed_out, _) = invited("old-{name}")
   expect signed_out.post("/_calls/sign_out", "").status() == 204
-  (curator, _) = invited("curator-{name}", :curator)
+  curator = signed_in("cora")
   (leaver, leaver_id) = invited("left-{name}", lab: lab)
   _ = curator.send(Server.lines.add(new_line(lab), tested(40)))
   key = user.send(Server.requests.submit(lab, 10, "A cross by {name}"))
   vault.approve(head, key)
   vault.promise(curator, key)
-  _ = leaver.send(Server.requests.submit(lab, 10, "Another cross by {name}"))
+  vault.change_quantity(user, key, 12)
+  vault.withdraw(user, user.send(Server.requests.submit(lab, 10, "A slip by {name}")))
+  vault.decline(head, leaver.send(Server.requests.submit(lab, 10, "A whim of {name}")))
   Customer {
     people: [head, user],
     staff: [copy admin, copy curator],

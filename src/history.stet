@@ -32,6 +32,10 @@ fn describe(what: Happening) -> Text {
     :submitted(seeds) => "Asked for {count(seeds)}."
     :approved(seeds) => "Approved {count(seeds)}, as lab head."
     :promised(seeds) => "Promised {count(seeds)}, as curator."
+    :quantity_changed(was, now, 0) => "Changed the quantity from {was} to {now}."
+    :quantity_changed(was, now, cleared) => "Changed the quantity from {was} to {now}, which cleared {cleared.with_noun("approval", "approvals")}."
+    :declined(why) => "Declined: {why}"
+    :withdrawn => "Withdrew the request."
   }
 }
 

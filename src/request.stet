@@ -24,11 +24,19 @@ pub data Request {
   promise: Promise? = none,
 }
 
+pub fn Request.approvers(self) -> List<Text> { [@approved_by, @promise?.by].filter_map(id => id) }
+
 // How many of its line's seeds are set aside for this request.
 pub fn Request.seeds_held(self) -> Size {
   if @status is :open and @promise is not none { @seeds } else { 0 }
 }
 
-pub type Happening = submitted(seeds: Seeds) | approved(seeds: Seeds) | promised(seeds: Seeds)
+pub type Happening =
+  | submitted(seeds: Seeds)
+  | approved(seeds: Seeds)
+  | promised(seeds: Seeds)
+  | quantity_changed(was: Seeds, now: Seeds, cleared: Int)
+  | declined(why: Reason)
+  | withdrawn
 
 pub data Event { at: Moment, by: Text?, what: Happening }

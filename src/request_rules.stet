@@ -54,6 +54,24 @@ fn has_no_approvals(request: Request) -> Bool {
   request.approved_by is none and request.promise is none
 }
 
+pub fn new_quantities_start_over(before: State, after: State, user_id: Str) -> Bool {
+  after.requests.all_changes(before.requests, (_, old_row, new_row) => {
+    was = inside(old_row else return true)
+    now = inside(new_row else return false)
+    now.seeds == was.seeds or (user_id == was.requester and has_no_approvals(now))
+  })
+}
+
+pub fn closed_ones_stay_closed(before: State, after: State) -> Bool {
+  after.requests.all_old_rows(before.requests, stored => inside(stored).status is :open)
+}
+
+pub fn changes_are_recorded(before: State, after: State) -> Bool {
+  after.requests.all_changes(before.requests, (key, _, _) => {
+    after.events.count_under(key) > before.events.count_under(key)
+  })
+}
+
 pub fn promises_add_up(before: State, after: State) -> Bool {
   after.requests.totals_match(
     before.requests,

@@ -1,5 +1,5 @@
-// What a requester does.
-import calls
+// Making, changing and ending a request.
+import calls { Seen }
 import server/backend { Tx }
 import server/private_rows { Private }
 import ../share/packet { Packet, Seeds, last_seeds }
@@ -8,6 +8,7 @@ import ./history
 import ./lines
 import ./request { Key, Request }
 import ./rows { Reason }
+import ./standing { Case, Terms }
 import ./state { State }
 
 export mutation submit(
@@ -26,6 +27,41 @@ export mutation submit(
   db.requests.insert(key, Private(lab, request))
   history.record(edit db, tx, key, :submitted(seeds))
   key
+}
+
+// The request starts again from its lab head, and gives up its place among the promises.
+export mutation change_quantity(edit db: State, edit tx: Tx, seen: Seen<Terms>, seeds: Seeds) {
+  case = access.case_to_act_on(db, tx, seen, :change_quantity)
+  was = case.request
+  if seeds == was.seeds {
+    fail calls.invalid("That's the quantity already.", field: "seeds")
+  }
+
+  release(edit db, case)
+  check_can_spare(lines.find(db, was.line).packet, seeds)
+  save(edit db, case.key, Request { ..was, seeds, approved_by: none, promise: none })
+  history.record(edit db, tx, case.key, :quantity_changed(was.seeds, seeds, was.approvers().size))
+}
+
+export mutation withdraw(edit db: State, edit tx: Tx, seen: Seen<Terms>) {
+  case = access.case_to_act_on(db, tx, seen, :withdraw)
+  release(edit db, case)
+  save(edit db, case.key, Request { ..case.request, status: :withdrawn })
+  history.record(edit db, tx, case.key, :withdrawn)
+}
+
+export mutation decline(edit db: State, edit tx: Tx, seen: Seen<Terms>, why: Reason) {
+  case = access.case_to_act_on(db, tx, seen, :decline)
+  release(edit db, case)
+  save(edit db, case.key, Request { ..case.request, status: :declined })
+  history.record(edit db, tx, case.key, :declined(why))
+}
+
+// Gives back whatever was set aside for a request.
+fn release(edit db: State, case: Case) {
+  var line = lines.find(db, case.request.line)
+  line.packet.promised -= case.request.seeds_held()
+  db.lines.put(case.request.line, line)
 }
 
 fn check_can_spare(packet: Packet, seeds: Seeds) {

@@ -3,8 +3,12 @@ import test_tabs { css }
 import server/scenarios { anonymous, kill, start }
 import ./lines { gauge_figures, sweep }
 import ./people { Post, id_of }
-import ./vault { ask, detail, play }
+import ./vault {
+  approve, ask, change_quantity, decline, detail, packet_of, play, promised, seen, stage, story,
+  withdraw,
+}
 import ./reading
+import ./approvals
 
 with scenarios
 
@@ -57,6 +61,68 @@ test "a request is made once, even if it's sent again after the server is killed
   })
 }
 
+test "changing the quantity clears the approvals and frees the seeds, but keeps the history" {
+  play(cast => {
+    key = promised(cast, 100)
+    expect change_quantity(cast.researcher, key, 100) fails e
+      and e.message == "That's the quantity already."
+    expect change_quantity(cast.researcher, key, 188) fails e
+      and e.message.ends_with("can spare 187.")
+    expect stage(cast, key) is :ready and packet_of(cast).promised == 100
+
+    change_quantity(cast.researcher, key, 90)
+    steps = detail(cast.head, key).steps
+    expect steps.lab_head is none and steps.curator is none
+    expect stage(cast, key) is :lab_head and packet_of(cast).promised == 0
+    expect story(cast, key) == [
+      "Asked for 100 seeds.",
+      "Approved 100 seeds, as lab head.",
+      "Promised 100 seeds, as curator.",
+      "Changed the quantity from 100 to 90, which cleared 2 approvals.",
+    ]
+  })
+}
+
+test "a lab head who saw one quantity can't approve another" {
+  play(cast => {
+    key = ask(cast.researcher, 10)
+    approving = Server.approvals.approve(seen(cast.head, key))
+    change_quantity(cast.researcher, key, 100)
+    expect cast.head.send(approving) fails e and e.code == "changed_elsewhere"
+  })
+}
+
+test "ending a request frees its seeds, once, and closes it for good" {
+  play(cast => {
+    (_, key) = (promised(cast, 30), promised(cast, 50))
+    match each(0, 1, 2) {
+      0 => withdraw(cast.researcher, key)
+      1 => decline(cast.head, key)
+      else => decline(cast.curator, key)
+    }
+
+    expect withdraw(cast.researcher, key) fails e and e.message == "This request has been closed."
+    expect decline(cast.curator, key) fails e and e.message == "This request has been closed."
+    expect change_quantity(cast.researcher, key, 5) fails e
+      and e.message == "This request has been closed."
+    expect packet_of(cast).promised == 30
+  })
+}
+
+test "only its requester changes or withdraws a request, and a colleague can't decline it" {
+  play(cast => {
+    key = ask(cast.head, 20)
+    for other in [cast.researcher, cast.curator] {
+      expect change_quantity(other, key, 5) fails e
+        and e.message == "Only its requester can do that."
+      expect withdraw(other, key) fails e and e.message == "Only its requester can do that."
+    }
+
+    expect decline(cast.researcher, key) fails e
+      and e.message == "This request isn't yours to decline."
+  })
+}
+
 // ## Through the page
 
 test "the gauge and the forecast follow the quantity as it's typed" with test_tabs {
@@ -99,5 +165,38 @@ test "a request is made once whatever the network does, and is then listed" with
       and tab.count(css("tbody tr")) == 1
     tab.visit("/requests/RUST/1")
     expect tab.is_visible("There's no such request, or it isn't yours to see.")
+  })
+}
+
+test "a requester changes the quantity, and then withdraws the request" with test_tabs {
+  play(cast => {
+    (_, key) = (promised(cast, 25), promised(cast, 60))
+    tab = cast.researcher.open_tab("/requests/DRY/2")
+    tab.click("Change the quantity")
+    tab.type("How many seeds", "50")
+
+    // Its own 60 seeds would be freed, so only the other 25 count against it.
+    expect tab.has_text(css(".forecast"), "That leaves 100 alive.")
+    tab.click("Start again with this quantity")
+    expect tab.texts(css(".steps small")) == ["Waiting", "", ""]
+    expect gauge_figures(tab) == ["200", "160", "25", "50", "60", "100"]
+
+    tab.click("Withdraw")
+    tab.click("Withdraw it")
+    expect stage(cast, key) is :withdrawn and tab.count(css(".actions button")) == 0
+  })
+}
+
+test "a lab head has to say why they decline a request" with test_tabs {
+  play(cast => {
+    key = ask(cast.researcher, 20)
+    tab = cast.head.open_tab("/requests/DRY/1")
+    tab.click("Decline")
+    tab.type("Why", " ")
+    tab.click("Decline the request")
+    expect stage(cast, key) is :lab_head
+    tab.type("Why", "We have some in the fridge")
+    tab.click("Decline the request")
+    expect story(cast, key).last() == "Declined: We have some in the fridge"
   })
 }

@@ -88,6 +88,24 @@ pub State is saved_state.Stored {
     )
     proved require kept_approvals
 
+    kept_quantities = tx.keeps_rule(
+      "only the requester changes a quantity, which clears the approvals",
+      request_rules.new_quantities_start_over(before, after, tx.user_id),
+    )
+    proved require kept_quantities
+
+    kept_closed = tx.keeps_rule(
+      "a closed request never changes",
+      request_rules.closed_ones_stay_closed(before, after),
+    )
+    proved require kept_closed
+
+    kept_records = tx.keeps_rule(
+      "each change to a request adds to its history",
+      request_rules.changes_are_recorded(before, after),
+    )
+    proved require kept_records
+
     kept_last_seeds = tx.keeps_rule(
       "no promise takes a line's last living seeds",
       stock_rules.promises_leave_seed(before, after),

@@ -36,6 +36,10 @@ test "only a curator adds a line, and none is removed" {
   expect is_allowed(stocked(), "cora", :curator, state => state.lines.put("HV-2", bere()))
   expect not is_allowed(stocked(), "ann", :admin, state => state.lines.put("HV-2", bere()))
   expect not is_allowed(stocked(), "cora", :curator, state => state.lines.remove("HV-1"))
+
+  var altered = bere()
+  if each(true, false) { altered.packet.counted = 900 } else { altered.packet.reserve = 10 }
+  expect not is_allowed(stocked(), "gus", :greenhouse, state => state.lines.put("HV-1", altered))
 }
 
 test "only an admin changes the labs or who is in them" {
@@ -58,8 +62,11 @@ fn asked() -> Request {
   Request { requester: "rui", line: "HV-1", seeds: 20, purpose: "A cross", made_at: Moment.epoch() }
 }
 
+// Saves the request with an event, as the mutations do.
 fn save(edit state: State, request: Request) {
   state.requests.put(("DRY", 1), Private("DRY", request))
+  event = Event { at: Moment.epoch(), by: none, what: :withdrawn }
+  state.events.put(("DRY", 1, state.events.size()), Private("DRY", event))
 }
 
 fn holding(request: Request) -> State {
@@ -72,7 +79,13 @@ test "a request is made in one's own name and lab, and stays there" {
   expect is_allowed(stocked(), "rui", :researcher, state => save(edit state, asked()))
   expect not is_allowed(stocked(), "hana", :lab_head, state => save(edit state, asked()))
   expect not is_allowed(stocked(), "rui", :researcher, state => {
-    state.requests.put((each("DRY", "RUST"), 1), Private("RUST", asked()))
+    lab = each("DRY", "RUST")
+    state.requests.put((lab, 1), Private("RUST", asked()))
+    state.events.put((lab, 1, 0), Private("RUST", Event {
+      at: Moment.epoch(),
+      by: none,
+      what: :withdrawn,
+    }))
   })
 
   before = holding(asked())
@@ -159,4 +172,23 @@ test "a promise is counted on its packet, and leaves its last living seeds" {
   })
 
   expect is_kept == (seeds == 180)
+}
+
+test "only the requester changes a quantity, which clears the approvals" {
+  before = holding(promised())
+  afresh = Request { ..asked(), seeds: 21 }
+  expect is_allowed(before, "rui", :researcher, state => settle(edit state, afresh))
+  expect not is_allowed(before, "cora", :curator, state => settle(edit state, afresh))
+
+  still_approved = Request { ..each(approved(), promised()), seeds: 21 }
+  expect not is_allowed(before, "rui", :researcher, state => settle(edit state, still_approved))
+}
+
+test "a closed request never changes, and no change goes unrecorded" {
+  withdrawn = Request { ..asked(), status: :withdrawn }
+  expect is_allowed(holding(asked()), "rui", :researcher, state => save(edit state, withdrawn))
+  expect not is_allowed(holding(withdrawn), "rui", :researcher, state => save(edit state, asked()))
+  expect not is_allowed(holding(asked()), "rui", :researcher, state => {
+    state.requests.put(("DRY", 1), Private("DRY", withdrawn))
+  })
 }

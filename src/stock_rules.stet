@@ -1,9 +1,21 @@
 // How the stock may change. `State.rules` holds every change to these.
+import ../share/packet { Germination }
 import ./roles { Role }
+import ./rows { Line }
 import ./state { State }
 
+// Anyone may free the seeds that were promised to them, and an invariant keeps that total right.
 pub fn lines_are_curated(before: State, after: State, role: Role) -> Bool {
-  after.lines.all_changes(before.lines, (_, _, line) => line is not none and role is :curator)
+  after.lines.all_changes(before.lines, (_, old_line, new_line) => {
+    now = new_line else return false
+    was = old_line else return role is :curator
+    role is :curator
+      or (description(now) == description(was) and now.packet.counted == was.packet.counted)
+  })
+}
+
+fn description(line: Line) -> (Text, Text, Text, Germination, Int) {
+  (line.name, line.origin, line.traits, line.packet.germination, line.packet.reserve)
 }
 
 // The 10 is written out, so that this doesn't follow a change to the limit that it judges.

@@ -72,3 +72,19 @@ pub fn promised(cast: Cast, seeds: Seeds) -> Key {
   promise(cast.curator, key)
   key
 }
+
+pub fn change_quantity(requester: TestClient, key: Key, seeds: Seeds) {
+  requester.send(Server.requests.change_quantity(seen(requester, key), seeds))
+}
+
+pub fn withdraw(requester: TestClient, key: Key) {
+  requester.send(Server.requests.withdraw(seen(requester, key)))
+}
+
+pub fn decline(decider: TestClient, key: Key) {
+  decider.send(Server.requests.decline(seen(decider, key), "Not now"))
+}
+
+pub fn story(cast: Cast, key: Key) -> List<Text> {
+  detail(cast.curator, key).history.map(it => it.text)
+}

@@ -1,11 +1,30 @@
 // The buttons that act on a request. The server says which ones are the viewer's to press.
 import calls
+import widgets/dialog
+import ../../share/packet { Seeds }
+import ../../src/access { Action }
 import ../../src/approvals
 import ../../src/reading { Detail }
+import ../../src/requests
+import ../../src/rows { Reason }
+import ./forms { FormButtons, FormDialog, NumberField }
+import ./request_form { Forecast }
 
 pub view RequestActions(detail: Detail) {
   live decision = calls.deciding_on(detail.terms)
   live seeds = detail.terms.seeds.with_noun("seed", "seeds")
+  var open_form: Action? = none
+
+  fn withdraw() {
+    if await dialog.confirm(
+      "Withdraw this request?",
+      detail: "It can't be reopened, and any seeds promised to it are freed.",
+      accept: "Withdraw it",
+      is_destructive: true,
+    ) {
+      await Server.requests.withdraw(@decision.seen)
+    }
+  }
 
   <div class="row actions">
     for offered in detail.actions key offered {
@@ -22,7 +41,60 @@ pub view RequestActions(detail: Detail) {
         >
           "Promise {@seeds}"
         </button>
+        :change_quantity => <button on.click={@open_form = offered}>"Change the quantity"</button>
+        :withdraw => <button class="ghost" on.click={await withdraw()}>"Withdraw"</button>
+        :decline => <button class="ghost" on.click={@open_form = offered}>"Decline"</button>
       }
     }
   </div>
+  match @open_form {
+    some(:change_quantity) => <QuantityDialog
+      detail={detail}
+      on.send={await Server.requests.change_quantity(@decision.seen, value)}
+      on.close={@open_form = none}
+    />
+    some(:decline) => <DeclineDialog
+      on.send={await Server.requests.decline(@decision.seen, value)}
+      on.close={@open_form = none}
+    />
+    else => {}
+  }
+}
+
+view QuantityDialog(detail: Detail, on.send: Seeds, on.close) {
+  var seeds = Seeds.of(detail.terms.seeds)
+  live freed = if detail.steps.curator is none { 0 } else { detail.terms.seeds }
+
+  <FormDialog title="Change the quantity" on.close={on.close()}>
+    <form
+      on.submit={
+        await on.send(@seeds else return)
+        await on.close()
+      }
+    >
+      <NumberField label="How many seeds" value={edit @seeds}/>
+      if @seeds is some(wanted) {
+        <Forecast packet={detail.packet} ahead={detail.packet.promised - @freed} seeds={wanted}/>
+      }
+      <p class="muted">
+        "This clears every approval, and frees any seeds that were promised. The history stays."
+      </p>
+      <FormButtons submit="Start again with this quantity" on.cancel={on.close()}/>
+    </form>
+  </FormDialog>
+}
+
+view DeclineDialog(on.send: Reason, on.close) {
+  fn send(why: Reason) {
+    await on.send(why)
+    await on.close()
+  }
+
+  <FormDialog title="Decline this request" on.close={on.close()}>
+    <form data-never-store="" on.submit={await send(form)}>
+      <div><label>"Why" <textarea name="why" required></textarea></label></div>
+      <p class="muted">"The requester's lab will read this. The request can't be reopened."</p>
+      <FormButtons submit="Decline the request" on.cancel={on.close()}/>
+    </form>
+  </FormDialog>
 }
