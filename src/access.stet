@@ -44,17 +44,25 @@ pub fn Viewer.permit(self, duty: Duty) {
 
 // ## Seeing requests
 
-// Opens a request, or an event of its history. It's none if the viewer may not see that request.
-pub fn open<T: Copy>(viewer: Viewer, stored: Private<T>) -> T? {
-  claim (result is not none) == (viewer.lab == stored.owner or viewer.role is :curator)
+// Opens the request `key`, or an event of its history. It's none if the viewer may not see it.
+pub fn open<T: Copy>(db: State, viewer: Viewer, key: Key, stored: Private<T>) -> T? {
+  claim if viewer.role is not :curator and viewer.role is not :greenhouse {
+    (result is not none) == (viewer.lab == stored.owner)
+  }
 
-  if viewer.lab != stored.owner and viewer.role is not :curator { return none }
+  may_see = viewer.lab == stored.owner
+    or viewer.role is :curator
+    or (viewer.role is :greenhouse and db.events.count_by(it => it.step_added, key) > 0)
+  if not may_see { return none }
   stored.read(private_rows.read_as(stored.owner))
 }
 
 // Another lab's request gets the same answer as one that doesn't exist.
 pub fn request(db: State, viewer: Viewer, key: Key) -> Request {
-  if db.requests.get(key) is some(stored) and open(viewer, stored) is some(found) { return found }
+  if db.requests.get(key) is some(stored) and open(db, viewer, key, stored) is some(found) {
+    return found
+  }
+
   fail calls.not_found("There's no such request, or it isn't yours to see.")
 }
 
@@ -65,11 +73,11 @@ pub fn requests(db: State, viewer: Viewer) -> List<(Key, Request)> {
     db.requests.all().under(viewer.lab else return []).to_list()
   }
 
-  rows.filter_map(((key, stored)) => open(viewer, stored).map(found => (key, found)))
+  rows.filter_map(((key, stored)) => open(db, viewer, key, stored).map(found => (key, found)))
 }
 
 pub fn events(db: State, viewer: Viewer, key: Key) -> List<Event> {
-  db.events.all().under(key).values().filter_map(stored => open(viewer, stored))
+  db.events.all().under(key).values().filter_map(stored => open(db, viewer, key, stored))
 }
 
 // ## Acting on a request

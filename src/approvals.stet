@@ -7,6 +7,7 @@ import ./history
 import ./lines
 import ./request { Promise, Request }
 import ./requests
+import ./reserve
 import ./standing { Terms }
 import ./state { State }
 
@@ -34,4 +35,5 @@ export mutation promise(edit db: State, edit tx: Tx, seen: Seen<Terms>) {
   made = Promise { by: tx.user_id, turn: line.promises_made }
   requests.save(edit db, case.key, Request { ..case.request, promise: made })
   history.record(edit db, tx, case.key, :promised(seeds))
+  reserve.review(edit db, tx.now, code, :other_promises)
 }

@@ -5,6 +5,7 @@ import ../share/packet { Count, Reserve }
 import ./access
 import ./ledger
 import ./lines { TestResult }
+import ./reserve
 import ./rows { Name, Reason, Remark }
 import ./state { State }
 
@@ -17,6 +18,7 @@ export mutation record_test(edit db: State, edit tx: Tx, code: Text, result: Tes
   if is_latest {
     line.packet.germination = germination
     db.lines.put(code, line)
+    reserve.review(edit db, tx.now, code, :germination(germination))
   }
 
   ledger.record(edit db, tx, code, :tested(germination))
@@ -42,6 +44,7 @@ export mutation recount(
   line.packet.counted = counted
   db.lines.put(code, line)
   ledger.record(edit db, tx, code, :recounted(was, why))
+  reserve.review(edit db, tx.now, code, :recount)
   counted
 }
 
@@ -68,6 +71,7 @@ export mutation edit_line(
   db.lines.put(code, line)
   if details.reserve != was.reserve {
     ledger.record(edit db, tx, code, :reserve_changed(was.reserve, details.reserve))
+    reserve.review(edit db, tx.now, code, :reserve)
   }
 
   details

@@ -1,19 +1,29 @@
 // Each request's history, and the words that it's shown in.
 import server/backend { Tx }
 import server/private_rows { Private }
+import ../share/wording { day, seed_count }
 import ./access { Viewer }
 import ./account
-import ./request { Event, Happening, Key }
-import ./state { State }
+import ./request { Cause, Event, Happening, Key }
+import ./state { Events, State }
 
 // Records something that the caller has done.
 pub fn record(edit db: State, tx: Tx, key: Key, what: Happening) {
-  append(edit db, key, Event { at: tx.now, by: tx.user_id, what })
+  append(edit db.events, key, Event { at: tx.now, by: tx.user_id, what })
 }
 
-pub fn append(edit db: State, key: Key, event: Event) {
-  position = db.events.count_under(key)
-  db.events.insert((key.0, key.1, position), Private(key.0, event))
+// Nobody is named in these, since whoever set them off may be in another lab.
+pub fn record_unprompted(edit events: Events, now: Moment, happenings: List<(Key, Happening)>) {
+  claim every id: (Text, Int, Int) {
+    if (old events).has(id) { identical(events.row(id), (old events).row(id)) }
+  }
+
+  for (key, what) in happenings { append(edit events, key, Event { at: now, by: none, what }) }
+}
+
+fn append(edit events: Events, key: Key, event: Event) {
+  position = events.count_under(key)
+  events.insert((key.0, key.1, position), Private(key.0, event))
 }
 
 pub data ShownEvent { at: Moment, by: Text?, text: Text }
@@ -27,16 +37,41 @@ pub fn shown(db: State, viewer: Viewer, key: Key) -> List<ShownEvent> {
   })
 }
 
+// Why the request last gained the greenhouse step.
+pub fn reason_for_step(db: State, viewer: Viewer, key: Key) -> Text? {
+  for event in access.events(db, viewer, key).reversed() {
+    if event.what is :step_added(cause, left, reserve) { return explain_dip(cause, left, reserve) }
+  }
+
+  none
+}
+
 fn describe(what: Happening) -> Text {
   match what {
-    :submitted(seeds) => "Asked for {count(seeds)}."
-    :approved(seeds) => "Approved {count(seeds)}, as lab head."
-    :promised(seeds) => "Promised {count(seeds)}, as curator."
+    :submitted(seeds) => "Asked for {seed_count(seeds)}."
+    :approved(seeds) => "Approved {seed_count(seeds)}, as lab head."
+    :promised(seeds) => "Promised {seed_count(seeds)}, as curator."
     :quantity_changed(was, now, 0) => "Changed the quantity from {was} to {now}."
     :quantity_changed(was, now, cleared) => "Changed the quantity from {was} to {now}, which cleared {cleared.with_noun("approval", "approvals")}."
     :declined(why) => "Declined: {why}"
     :withdrawn => "Withdrew the request."
+    :step_added(cause, left, reserve) =>
+      "Greenhouse step added. {explain_dip(cause, left, reserve)}"
+    :step_dropped(cause) => "Greenhouse step no longer needed. {explain(cause)}."
   }
 }
 
-fn count(seeds: Int) -> Text { seeds.with_noun("seed", "seeds") }
+fn explain_dip(cause: Cause, left: Int, reserve: Int) -> Text {
+  "{explain(cause)}, so this request would leave {left} alive, under the reserve of {reserve}."
+}
+
+fn explain(cause: Cause) -> Text {
+  match cause {
+    :quantity(seeds) => "Its quantity is {seeds}"
+    :germination(result) =>
+      "The germination test of {day(result.tested_on)} came in at {result.percent()}%"
+    :recount => "The packet was recounted"
+    :reserve => "The line's reserve was changed"
+    :other_promises => "The other promises on this line changed"
+  }
+}

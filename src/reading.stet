@@ -68,6 +68,7 @@ pub data Detail {
   summary: Summary,
   terms: Terms,
   steps: Steps,
+  reason: Text?,  // why it needs the greenhouse, if it does
   purpose: Text,
   packet: Packet,
   ahead: Int,
@@ -83,6 +84,7 @@ export query one(user: User, db: State, lab: Text, number: Int) -> Detail {
     summary: summary(db, case),
     terms: case.terms(),
     steps: steps(db, case),
+    reason: if case.dips() { history.reason_for_step(db, viewer, key) } else { none },
     purpose: case.request.purpose,
     packet: case.packet,
     ahead: case.ahead,

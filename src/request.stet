@@ -1,5 +1,5 @@
 // A request for seed as it's saved, and the events of its history.
-import ../share/packet { Seeds }
+import ../share/packet { Germination, Seeds }
 import ./rows { Reason }
 
 // A lab's code, and a number that counts only that lab's requests. One that counted everyone's
@@ -31,6 +31,9 @@ pub fn Request.seeds_held(self) -> Size {
   if @status is :open and @promise is not none { @seeds } else { 0 }
 }
 
+// Why a request gained or lost the greenhouse step.
+pub type Cause = quantity(Seeds) | germination(Germination) | recount | reserve | other_promises
+
 pub type Happening =
   | submitted(seeds: Seeds)
   | approved(seeds: Seeds)
@@ -38,5 +41,8 @@ pub type Happening =
   | quantity_changed(was: Seeds, now: Seeds, cleared: Int)
   | declined(why: Reason)
   | withdrawn
+  | step_added(cause: Cause, left: Int, reserve: Int)
+  | step_dropped(cause: Cause)
 
+// `by` is none for what the vault does by itself.
 pub data Event { at: Moment, by: Text?, what: Happening }

@@ -68,7 +68,8 @@ pub fn closed_ones_stay_closed(before: State, after: State) -> Bool {
 
 pub fn changes_are_recorded(before: State, after: State) -> Bool {
   after.requests.all_changes(before.requests, (key, _, _) => {
-    after.events.count_under(key) > before.events.count_under(key)
+    next = (key.0, key.1, before.events.count_under(key))
+    after.events.has(next) and not before.events.has(next)
   })
 }
 

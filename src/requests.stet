@@ -7,6 +7,7 @@ import ./access
 import ./history
 import ./lines
 import ./request { Key, Request }
+import ./reserve
 import ./rows { Reason }
 import ./standing { Case, Terms }
 import ./state { State }
@@ -26,6 +27,7 @@ export mutation submit(
   request = Request { requester: tx.user_id, line: code, seeds, purpose, made_at: tx.now }
   db.requests.insert(key, Private(lab, request))
   history.record(edit db, tx, key, :submitted(seeds))
+  reserve.review(edit db, tx.now, code, :other_promises, changed: key)
   key
 }
 
@@ -41,6 +43,7 @@ export mutation change_quantity(edit db: State, edit tx: Tx, seen: Seen<Terms>, 
   check_can_spare(lines.find(db, was.line).packet, seeds)
   save(edit db, case.key, Request { ..was, seeds, approved_by: none, promise: none })
   history.record(edit db, tx, case.key, :quantity_changed(was.seeds, seeds, was.approvers().size))
+  reserve.review(edit db, tx.now, was.line, :other_promises, changed: case.key)
 }
 
 export mutation withdraw(edit db: State, edit tx: Tx, seen: Seen<Terms>) {
@@ -48,6 +51,7 @@ export mutation withdraw(edit db: State, edit tx: Tx, seen: Seen<Terms>) {
   release(edit db, case)
   save(edit db, case.key, Request { ..case.request, status: :withdrawn })
   history.record(edit db, tx, case.key, :withdrawn)
+  reserve.review(edit db, tx.now, case.request.line, :other_promises)
 }
 
 export mutation decline(edit db: State, edit tx: Tx, seen: Seen<Terms>, why: Reason) {
@@ -55,6 +59,7 @@ export mutation decline(edit db: State, edit tx: Tx, seen: Seen<Terms>, why: Rea
   release(edit db, case)
   save(edit db, case.key, Request { ..case.request, status: :declined })
   history.record(edit db, tx, case.key, :declined(why))
+  reserve.review(edit db, tx.now, case.request.line, :other_promises)
 }
 
 // Gives back whatever was set aside for a request.

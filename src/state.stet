@@ -10,6 +10,8 @@ import ./roles { Role }
 import ./rows { Entry, Line, Name }
 import ./stock_rules
 
+pub type Events = store.Table<(Text, Int, Int), Private<Event>, store.InMemory, EventIndexes>
+
 pub type State {
   pub names: store.Table<Text, Name> = store.Table(),           // by account id
   pub labs: store.Table<Text, Name> = store.Table(),            // each lab's name, by its code
@@ -20,7 +22,7 @@ pub type State {
   // These reveal unpublished work, so each row is private to its lab. An event's key is its
   // request's, followed by its position.
   pub requests: store.Table<Key, Private<Request>, store.InMemory, RequestIndexes> = store.Table(),
-  pub events: store.Table<(Text, Int, Int), Private<Event>> = store.Table(),
+  pub events: Events = store.Table(),
 }
 
 pub State is store.Tables
@@ -32,6 +34,19 @@ pub RequestIndexes is store.Indexes<Key, Private<Request>> {
   fn add_keys(edit self, _key: Key, stored: Private<Request>) {
     row = stored.read_for_index(@open_on)
     if row.status is :open { @open_on.add(row.line) }
+  }
+}
+
+// These count how often each request has gained and lost the greenhouse step.
+pub data EventIndexes { step_added: store.Index<Key>, step_dropped: store.Index<Key> }
+
+pub EventIndexes is store.Indexes<(Text, Int, Int), Private<Event>> {
+  fn add_keys(edit self, key: (Text, Int, Int), stored: Private<Event>) {
+    match stored.read_for_index(@step_added).what {
+      :step_added(_, _, _) => @step_added.add((key.0, key.1))
+      :step_dropped(_) => @step_dropped.add((key.0, key.1))
+      else => {}
+    }
   }
 }
 

@@ -1,9 +1,10 @@
 // The people and the line that most scenes start with.
 import calls { Seen }
 import server/scenarios { TestClient }
-import ../share/packet { Packet, Seeds }
+import ../share/packet { Count, Packet, Seeds }
 import ./account { signed_in }
 import ./approvals
+import ./curation
 import ./labs
 import ./lines { new_line, tested }
 import ./main
@@ -87,4 +88,9 @@ pub fn decline(decider: TestClient, key: Key) {
 
 pub fn story(cast: Cast, key: Key) -> List<Text> {
   detail(cast.curator, key).history.map(it => it.text)
+}
+
+// The test is of 50 seeds.
+pub fn record_test(cast: Cast, sprouted: Count, on: Str = "2027-03-01") {
+  _ = cast.curator.send(Server.curation.record_test("HV-1", tested(sprouted, on: on)))
 }

@@ -1,6 +1,7 @@
 // One line, with its gauge.
 import locale
 import ../../share/packet { Packet, Seeds, last_seeds }
+import ../../share/wording { seed_count }
 import ../../src/account
 import ../../src/ledger
 import ../../src/lines
@@ -47,7 +48,7 @@ view PacketSummary(packet: Packet) {
   <p class="muted summary">
     "{@latest.sprouted} of {@latest.sown} sprouted on {locale.date(@latest.tested_on)}. "
     if @spare > 0 {
-      "Up to {@spare.with_noun("seed", "seeds")} can go without touching the reserve."
+      "Up to {seed_count(@spare)} can go without touching the reserve."
     } else if @most > 0 {
       "Any request dips into the reserve, and {@most} is the most that can go."
     } else {

@@ -2,6 +2,7 @@
 import calls
 import widgets/dialog
 import ../../share/packet { Seeds }
+import ../../share/wording { seed_count }
 import ../../src/access { Action }
 import ../../src/approvals
 import ../../src/reading { Detail }
@@ -12,7 +13,7 @@ import ./request_form { Forecast }
 
 pub view RequestActions(detail: Detail) {
   live decision = calls.deciding_on(detail.terms)
-  live seeds = detail.terms.seeds.with_noun("seed", "seeds")
+  live seeds = seed_count(detail.terms.seeds)
   var open_form: Action? = none
 
   fn withdraw() {

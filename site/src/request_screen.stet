@@ -1,5 +1,6 @@
 // One request, with its gauge and its history.
 import locale
+import ../../share/wording { seed_count }
 import ../../src/history { ShownEvent }
 import ../../src/reading
 import ./gauge { Gauge }
@@ -15,7 +16,7 @@ view RequestScreen(lab: Text, number: Int) at "/requests/{lab}/{number}" in Shel
   <title>"Request {@summary.reference}"</title>
   <header>
     <hgroup>
-      <h1>"{@summary.seeds.with_noun("seed", "seeds")} of {@summary.line_name}"</h1>
+      <h1>"{seed_count(@summary.seeds)} of {@summary.line_name}"</h1>
       <p>"{@summary.reference} · {@summary.requester} · {@summary.lab_name}"</p>
     </hgroup>
     <StageBadge stage={@summary.stage}/>
@@ -33,6 +34,11 @@ view RequestScreen(lab: Text, number: Int) at "/requests/{lab}/{number}" in Shel
     <div class="stack">
       <div class="card stack">
         <StepTrack steps={@detail.steps} stage={@summary.stage}/>
+        if @detail.reason is some(reason) {
+          <p class="alert warning reason">
+            <span><strong>"Why it needs the greenhouse. "</strong>{reason}</span>
+          </p>
+        }
         if @next_people is some(names) { <WaitingFor names={names}/> }
         <RequestActions detail={@detail}/>
       </div>
