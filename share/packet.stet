@@ -46,3 +46,6 @@ pub fn Packet.spare(self, kept: Reserve) -> Int {
   needed = (kept * @germination.sown).ceil_div(@germination.sprouted)
   max(@counted - @promised - needed, 0)
 }
+
+// How many trays it takes to grow replacements for this many seeds.
+pub fn trays_for(seeds: Int) -> Int { seeds.ceil_div(50) }

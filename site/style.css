@@ -66,3 +66,13 @@
 .actions { justify-content: center }
 .actions:not(:has(*)) { display: none }
 .waiting-for.muted { text-align: center }
+
+/* Cards in a grid */
+.cards { display: grid; grid-template-columns: repeat(auto-fill, minmax(min(21rem, 100%), 1fr)); gap: 1rem; list-style: none; padding: 0 }
+.cards > li { margin: 0; align-content: start }
+.cards:not(:has(li)) { display: none }
+
+/* A bench's trays */
+.trays { display: grid; grid-template-columns: repeat(auto-fill, 1.5rem); gap: .35rem }
+.trays span { height: 2rem; border: 1px solid #ffffff2e; border-radius: 3px }
+.trays .committed { border-color: transparent; background: var(--primary); box-shadow: 0 0 8px color-mix(in srgb, var(--primary) 70%, transparent) }

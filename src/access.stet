@@ -25,6 +25,7 @@ pub fn actor(db: State, tx: Tx) -> Viewer {
 
 pub table Duty   | refusal: Str {
   curate         | "Only a curator can do that."
+  run_greenhouse | "Only a greenhouse manager can do that."
   see_stock_work | "Only a curator or a greenhouse manager can see that."
   manage_people  | "Only an admin can do that."
 }
@@ -32,6 +33,7 @@ pub table Duty   | refusal: Str {
 table has_duty(role: Role, duty: Duty) -> Bool {
   :curator                | :curate         => true
   :curator or :greenhouse | :see_stock_work => true
+  :greenhouse             | :run_greenhouse => true
   :admin                  | :manage_people  => true
   _                       | _               => false
 }
@@ -82,7 +84,7 @@ pub fn events(db: State, viewer: Viewer, key: Key) -> List<Event> {
 
 // ## Acting on a request
 
-pub type Action = approve | promise | change_quantity | withdraw | decline
+pub type Action = approve | promise | book | change_quantity | withdraw | decline
 
 // What the viewer is to one request. A lab head is only the head of their own lab's.
 type Party = head | curator | manager | other
@@ -103,12 +105,15 @@ table verdict(action: Action, stage: Stage, party: Party, is_own: Bool) -> Str? 
   :change_quantity or :withdraw | _                                   | _                 | false => "Only its requester can do that."
   :decline                      | _                                   | _                 | true  => "Withdraw your own request instead."
   :decline                      | _                                   | :head or :curator | _     => none
+  :decline                      | :greenhouse                         | :manager          | _     => none
   :decline                      | _                                   | _                 | _     => "This request isn't yours to decline."
-  :approve or :promise          | _                                   | _                 | true  => "Nobody approves their own request."
+  :approve or :promise or :book | _                                   | _                 | true  => "Nobody approves their own request."
   :approve                      | :lab_head                           | :head             | _     => none
   :promise                      | :curator                            | :curator          | _     => none
+  :book                         | :greenhouse                         | :manager          | _     => none
   :approve                      | :lab_head                           | _                 | _     => "Only the head of its lab can do that."
   :promise                      | :curator                            | _                 | _     => "Only a curator can do that."
+  :book                         | :greenhouse                         | _                 | _     => "Only a greenhouse manager can do that."
   _                             | _                                   | _                 | _     => "This request isn't at that step."
 }
 
@@ -123,9 +128,10 @@ pub fn actions(viewer: Viewer, case: Case) -> List<Action> {
 }
 
 table next_action(stage: Stage) -> Action? {
-  :lab_head => :approve
-  :curator  => :promise
-  else      => none
+  :lab_head   => :approve
+  :curator    => :promise
+  :greenhouse => :book
+  else        => none
 }
 
 // The ids of those who could take the next step. It's none if there's no step to take.

@@ -9,6 +9,8 @@ import ./rows { Code }
 import ./vault
 import ./requests
 import ./labs
+import ./benches
+import ./approvals
 
 // This finds each export by itself, and fails if someone in one lab can see or change what's
 // another's, or use what's only for the vault's staff.
@@ -58,7 +60,7 @@ test "nobody outside a lab can tell that it has made a request" with scenarios {
 // The vault's staff serve every lab, so they aren't part of either's set-up.
 fn with_staff(scene: fn()) {
   play(() => {
-    _ = invited("cora", :curator)
+    _ = (invited("cora", :curator), invited("gus", :greenhouse))
     scene()
   })
 }
@@ -71,21 +73,27 @@ fn set_up_users(name: Str) -> Customer {
   ((user, _), (head, _)) = (invited(name, lab: lab), invited("head-{name}", :lab_head, lab: lab))
   (signed_out, _) = invited("old-{name}")
   expect signed_out.post("/_calls/sign_out", "").status() == 204
-  curator = signed_in("cora")
+  (curator, manager) = (signed_in("cora"), signed_in("gus"))
+  manager.send(Server.benches.add(lab, 20))
   (leaver, leaver_id) = invited("left-{name}", lab: lab)
   _ = curator.send(Server.lines.add(new_line(lab), tested(40)))
-  key = user.send(Server.requests.submit(lab, 10, "A cross by {name}"))
+  key = user.send(Server.requests.submit(lab, 150, "A cross by {name}"))
   vault.approve(head, key)
   vault.promise(curator, key)
+  manager.send(Server.approvals.book(vault.seen(manager, key), lab))
   vault.change_quantity(user, key, 12)
   vault.withdraw(user, user.send(Server.requests.submit(lab, 10, "A slip by {name}")))
   vault.decline(head, leaver.send(Server.requests.submit(lab, 10, "A whim of {name}")))
   Customer {
     people: [head, user],
-    staff: [copy admin, copy curator],
+    staff: [copy admin, copy curator, manager],
     staff_only: [
-      "/_calls/people/*", "/_calls/labs/*", "/_calls/lines/add", "/_calls/curation/*",
-      "/_calls/approvals/promise",
+      "/_calls/people/*",
+      "/_calls/labs/*",
+      "/_calls/lines/add",
+      "/_calls/curation/*",
+      "/_calls/approvals/* except /_calls/approvals/approve",
+      "/_calls/benches/*",
     ],
     refused: [(signed_out, "/_calls/account/me"), (curator, "/_calls/people/* /_calls/labs/*")],
     leavers: [(leaver, admin.new_call(Server.people.set_disabled(leaver_id, true)))],

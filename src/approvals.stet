@@ -1,13 +1,15 @@
 // The steps that take a request forward.
 import calls { Seen }
 import server/backend { Tx }
-import ../share/packet { last_seeds }
+import ../share/packet { last_seeds, trays_for }
 import ./access
+import ./benches
 import ./history
 import ./lines
-import ./request { Promise, Request }
+import ./request { Booking, Promise, Request }
 import ./requests
 import ./reserve
+import ./rows { Trays }
 import ./standing { Terms }
 import ./state { State }
 
@@ -36,4 +38,18 @@ export mutation promise(edit db: State, edit tx: Tx, seen: Seen<Terms>) {
   requests.save(edit db, case.key, Request { ..case.request, promise: made })
   history.record(edit db, tx, case.key, :promised(seeds))
   reserve.review(edit db, tx.now, code, :other_promises)
+}
+
+// The greenhouse manager's step, which commits bench space for growing replacements.
+export mutation book(edit db: State, edit tx: Tx, seen: Seen<Terms>, bench: Text) {
+  case = access.case_to_act_on(db, tx, seen, :book)
+  trays = Trays.of(trays_for(case.request.seeds))
+    else fail calls.invalid("No bench is large enough for that many seeds.")
+  grow_out = benches.commit(edit db, tx.now, case.request.line, bench, trays, case.key)
+  requests.save(edit db, case.key, Request {
+    ..case.request,
+    booking: Booking { by: tx.user_id, grow_out },
+  })
+
+  history.record(edit db, tx, case.key, :booked(bench, trays))
 }

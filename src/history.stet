@@ -1,7 +1,7 @@
 // Each request's history, and the words that it's shown in.
 import server/backend { Tx }
 import server/private_rows { Private }
-import ../share/wording { day, seed_count }
+import ../share/wording { day, seed_count, tray_count }
 import ./access { Viewer }
 import ./account
 import ./request { Cause, Event, Happening, Key }
@@ -51,6 +51,7 @@ fn describe(what: Happening) -> Text {
     :submitted(seeds) => "Asked for {seed_count(seeds)}."
     :approved(seeds) => "Approved {seed_count(seeds)}, as lab head."
     :promised(seeds) => "Promised {seed_count(seeds)}, as curator."
+    :booked(bench, trays) => "Committed {tray_count(trays)} on {bench}, as greenhouse manager."
     :quantity_changed(was, now, 0) => "Changed the quantity from {was} to {now}."
     :quantity_changed(was, now, cleared) => "Changed the quantity from {was} to {now}, which cleared {cleared.with_noun("approval", "approvals")}."
     :declined(why) => "Declined: {why}"

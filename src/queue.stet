@@ -8,13 +8,18 @@ import ./standing { Case }
 import ./state { State }
 
 // `turn` is none until the seeds have been promised.
-pub data Place { key: Key, seeds: Seeds, turn: Int? }
+pub data Place { key: Key, seeds: Seeds, turn: Int?, is_booked: Bool }
 
 pub fn on_line(db: State, code: Str) -> List<Place> {
   db.requests.all_with_key(it => it.open_on, code).map(row => {
     stored = row.value()
     open = stored.read(private_rows.read_as(stored.owner)) else panic("that's its owner")
-    Place { key: row.key(), seeds: open.seeds, turn: open.promise?.turn }
+    Place {
+      key: row.key(),
+      seeds: open.seeds,
+      turn: open.promise?.turn,
+      is_booked: open.booking is not none,
+    }
   })
 }
 

@@ -59,8 +59,8 @@ fn steps(db: State, case: Case) -> Steps {
   Steps {
     lab_head: case.request.approved_by.map(id => account.name_of(db, id)),
     curator: case.request.promise.map(promise => account.name_of(db, promise.by)),
-    greenhouse: none,
-    has_greenhouse: case.dips(),
+    greenhouse: case.request.booking.map(booking => account.name_of(db, booking.by)),
+    has_greenhouse: case.dips() or case.request.booking is not none,
   }
 }
 

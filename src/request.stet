@@ -13,6 +13,9 @@ pub type Status = open | shipped | declined | withdrawn
 // The curator's approval. `turn` is its place among the promises on its line.
 pub data Promise { by: Text, turn: Int }
 
+// The greenhouse manager's approval, with the number of the grow-out that holds its trays.
+pub data Booking { by: Text, grow_out: Int }
+
 pub data Request {
   requester: Text,
   line: Text,
@@ -22,9 +25,12 @@ pub data Request {
   status: Status = :open,
   approved_by: Text? = none,  // the lab head
   promise: Promise? = none,
+  booking: Booking? = none,
 }
 
-pub fn Request.approvers(self) -> List<Text> { [@approved_by, @promise?.by].filter_map(id => id) }
+pub fn Request.approvers(self) -> List<Text> {
+  [@approved_by, @promise?.by, @booking?.by].filter_map(id => id)
+}
 
 // How many of its line's seeds are set aside for this request.
 pub fn Request.seeds_held(self) -> Size {
@@ -38,6 +44,7 @@ pub type Happening =
   | submitted(seeds: Seeds)
   | approved(seeds: Seeds)
   | promised(seeds: Seeds)
+  | booked(bench: Text, trays: Int)
   | quantity_changed(was: Seeds, now: Seeds, cleared: Int)
   | declined(why: Reason)
   | withdrawn

@@ -46,12 +46,29 @@ pub fn approvals_are_genuine(before: State, after: State, user_id: Str, role: Ro
         and role is :curator
         and was.approved_by is not none)
 
-    heads_is_genuine and curators_is_genuine
+    managers_is_genuine = now.booking is none
+      or now.booking == was.booking
+      or (now.booking?.by == user_id
+        and is_not_own
+        and role is :greenhouse
+        and was.promise is not none
+        and has_own_trays(before, after, now))
+
+    heads_is_genuine and curators_is_genuine and managers_is_genuine
   })
 }
 
+// The grow-out has to be new, so that two requests can't share its trays.
+fn has_own_trays(before: State, after: State, request: Request) -> Bool {
+  number = request.booking?.grow_out else return false
+  grow_out = after.grow_outs.get(number) else return false
+  not before.grow_outs.has(number)
+    and grow_out.line == request.line
+    and grow_out.trays_held() * 50 >= request.seeds
+}
+
 fn has_no_approvals(request: Request) -> Bool {
-  request.approved_by is none and request.promise is none
+  request.approved_by is none and request.promise is none and request.booking is none
 }
 
 pub fn new_quantities_start_over(before: State, after: State, user_id: Str) -> Bool {

@@ -4,6 +4,7 @@ import server/backend { Tx }
 import server/private_rows { Private }
 import ../share/packet { Packet, Seeds, last_seeds }
 import ./access
+import ./benches
 import ./history
 import ./lines
 import ./request { Key, Request }
@@ -39,16 +40,16 @@ export mutation change_quantity(edit db: State, edit tx: Tx, seen: Seen<Terms>, 
     fail calls.invalid("That's the quantity already.", field: "seeds")
   }
 
-  release(edit db, case)
+  release(edit db, tx.now, case)
   check_can_spare(lines.find(db, was.line).packet, seeds)
-  save(edit db, case.key, Request { ..was, seeds, approved_by: none, promise: none })
+  save(edit db, case.key, Request { ..was, seeds, approved_by: none, promise: none, booking: none })
   history.record(edit db, tx, case.key, :quantity_changed(was.seeds, seeds, was.approvers().size))
   reserve.review(edit db, tx.now, was.line, :other_promises, changed: case.key)
 }
 
 export mutation withdraw(edit db: State, edit tx: Tx, seen: Seen<Terms>) {
   case = access.case_to_act_on(db, tx, seen, :withdraw)
-  release(edit db, case)
+  release(edit db, tx.now, case)
   save(edit db, case.key, Request { ..case.request, status: :withdrawn })
   history.record(edit db, tx, case.key, :withdrawn)
   reserve.review(edit db, tx.now, case.request.line, :other_promises)
@@ -56,17 +57,22 @@ export mutation withdraw(edit db: State, edit tx: Tx, seen: Seen<Terms>) {
 
 export mutation decline(edit db: State, edit tx: Tx, seen: Seen<Terms>, why: Reason) {
   case = access.case_to_act_on(db, tx, seen, :decline)
-  release(edit db, case)
+  release(edit db, tx.now, case)
   save(edit db, case.key, Request { ..case.request, status: :declined })
   history.record(edit db, tx, case.key, :declined(why))
   reserve.review(edit db, tx.now, case.request.line, :other_promises)
 }
 
-// Gives back whatever was set aside for a request.
-fn release(edit db: State, case: Case) {
+// Gives back whatever was set aside for a request. A grow-out that has been sown goes on growing.
+fn release(edit db: State, now: Moment, case: Case) {
   var line = lines.find(db, case.request.line)
   line.packet.promised -= case.request.seeds_held()
   db.lines.put(case.request.line, line)
+
+  if case.request.booking is some(booking)
+      and db.grow_outs.get(booking.grow_out)?.growth == :booked {
+    benches.advance(edit db, now, booking.grow_out, :canceled)
+  }
 }
 
 fn check_can_spare(packet: Packet, seeds: Seeds) {

@@ -17,7 +17,7 @@ fn findings(db: State, code: Str, cause: Cause, changed: Key?) -> List<(Key, Hap
   places.filter_map(place => {
     taken = queue.seeds_ahead(places, packet, place.turn) + place.seeds
     dips = packet.depth(taken) is not :ordinary
-    if dips == has_step(db, place.key) { return none }
+    if place.is_booked or dips == has_step(db, place.key) { return none }
 
     why: Cause = if changed == place.key { :quantity(place.seeds) } else { cause }
     what: Happening = if dips {

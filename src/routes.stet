@@ -4,6 +4,7 @@ import server/http
 import ./account
 import ./account_mail
 import ./approvals
+import ./benches
 import ./curation
 import ./labs
 import ./ledger
@@ -25,6 +26,7 @@ pub fn config() -> http.Config {
 pub fn add(edit router: backend.Router) {
   account.add_routes(edit router)
   approvals.add_routes(edit router)
+  benches.add_routes(edit router)
   curation.add_routes(edit router)
   labs.add_routes(edit router)
   ledger.add_routes(edit router)

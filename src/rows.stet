@@ -25,3 +25,24 @@ pub type PacketChange =
 
 // An entry in a packet's ledger. `counted` is the count after the change.
 pub data Entry { at: Moment, by: Text, change: PacketChange, counted: Count }
+
+pub type Trays = Int where 1 <= it <= 500, "Enter a number from 1 to 500."
+
+pub data Bench { trays: Trays, committed: Size = 0 } where committed <= trays
+
+pub type Growth = booked | canceled
+
+// Some trays of one line, which are grown to replace its seed. `request` is the one that they were
+// committed for, and `since` is when `growth` last changed.
+pub data GrowOut {
+  line: Text,
+  bench: Text,
+  trays: Trays,
+  request: (Text, Int)?,
+  since: Moment,
+  growth: Growth = :booked,
+}
+
+pub fn GrowOut.trays_held(self) -> Int {
+  if @growth is :booked { @trays } else { 0 }
+}

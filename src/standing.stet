@@ -29,7 +29,7 @@ pub fn Case.stage(self) -> Stage {
     :withdrawn => :withdrawn
     :open if @request.approved_by is none => :lab_head
     :open if @request.promise is none => :curator
-    :open if @dips() => :greenhouse
+    :open if @dips() and @request.booking is none => :greenhouse
     :open => :ready
   }
 }

@@ -7,7 +7,7 @@ import server/store
 import ./request { Event, Key, Request }
 import ./request_rules
 import ./roles { Role }
-import ./rows { Entry, Line, Name }
+import ./rows { Bench, Entry, GrowOut, Line, Name }
 import ./stock_rules
 
 pub type Events = store.Table<(Text, Int, Int), Private<Event>, store.InMemory, EventIndexes>
@@ -18,6 +18,8 @@ pub type State {
   pub memberships: store.Table<Text, Text> = store.Table(),     // a lab's code, by account id
   pub lines: store.Table<Text, Line> = store.Table(),           // by code
   pub ledger: store.Table<(Text, Int), Entry> = store.Table(),  // by line and position
+  pub benches: store.Table<Text, Bench> = store.Table(),        // by name
+  pub grow_outs: store.Table<Int, GrowOut> = store.Table(),     // by number
 
   // These reveal unpublished work, so each row is private to its lab. An event's key is its
   // request's, followed by its position.
@@ -68,7 +70,18 @@ pub State is saved_state.Stored {
 
   // This runs after every change. If a rule is broken, nothing is saved.
   fn rules(before: State, after: State, edit tx: saved_state.Tx) {
-    State { names, labs, memberships, lines: _, ledger, requests: _, events } = after
+    State {
+      names,
+      labs,
+      memberships,
+      lines: _,
+      ledger,
+      benches: _,
+      grow_outs: _,
+      requests: _,
+      events,
+    } = after
+
     role = roles.with_rank(tx.role)
 
     only_own_name = names.all_changes(before.names, (id, _, _) => id == tx.user_id)
@@ -136,5 +149,12 @@ pub State is saved_state.Stored {
       request_rules.promises_add_up(before, after),
     )
     proved require kept_promises
+
+    // Nor can a Bench have more trays committed than it holds.
+    kept_trays = checks.keeps_rule(
+      "a bench's committed trays are the sum of its grow-outs",
+      stock_rules.trays_add_up(before, after),
+    )
+    proved require kept_trays
   }
 }

@@ -2,7 +2,7 @@
 // would notice if a rule were weakened or removed.
 import time
 import ../share/packet { Count, Germination, Packet }
-import ./request { Promise }
+import ./request { Booking, Promise }
 
 fn bere() -> Line {
   tested_on = time.Date { year: 2027, month: 1, day: 1 }
@@ -191,4 +191,60 @@ test "a closed request never changes, and no change goes unrecorded" {
   expect not is_allowed(holding(asked()), "rui", :researcher, state => {
     state.requests.put(("DRY", 1), Private("DRY", withdrawn))
   })
+}
+
+fn booked() -> Request {
+  Request { ..promised(), booking: Booking { by: "gus", grow_out: 1 } }
+}
+
+fn commit_tray(edit state: State, committed: Size) {
+  state.grow_outs.put(1, GrowOut {
+    line: "HV-1",
+    bench: "North",
+    trays: 1,
+    request: none,
+    since: Moment.epoch(),
+  })
+
+  state.benches.put("North", Bench { trays: 6, committed })
+}
+
+fn allows_booking(
+  before: State,
+  user_id: Str,
+  role: Role,
+  request: Request,
+  committed: Size = 1,
+) -> Bool {
+  is_allowed(before, user_id, role, state => {
+    save(edit state, request)
+    commit_tray(edit state, committed)
+  })
+}
+
+test "only a greenhouse manager books a request, with enough new trays that the bench counts" {
+  expect allows_booking(holding(promised()), "gus", :greenhouse, booked())
+  expect not allows_booking(holding(promised()), "gus", :curator, booked())
+  expect not allows_booking(holding(promised()), "gus", :greenhouse, booked(), committed: 0)
+  expect not allows_booking(holding(approved()), "gus", :greenhouse, Request {
+    ..booked(),
+    promise: none,
+  })
+
+  expect not allows_booking(
+    holding(Request { ..promised(), seeds: 51 }),
+    "gus",
+    :greenhouse,
+    Request { ..booked(), seeds: 51 },
+  )
+  expect not allows_booking(
+    holding(Request { ..promised(), requester: "gus" }),
+    "gus",
+    :greenhouse,
+    Request { ..booked(), requester: "gus" },
+  )
+
+  var already_in_use = holding(promised())
+  commit_tray(edit already_in_use, 1)
+  expect not allows_booking(already_in_use, "gus", :greenhouse, booked())
 }

@@ -25,3 +25,14 @@ pub fn promises_leave_seed(before: State, after: State) -> Bool {
     now.promised <= (old_line?.packet.promised else 0) or now.left_after(now.promised) >= 10
   })
 }
+
+pub fn trays_add_up(before: State, after: State) -> Bool {
+  after.grow_outs.totals_match(
+    before.grow_outs,
+    key: grow_out => grow_out.bench,
+    amount: grow_out => grow_out.trays_held(),
+    totals: after.benches,
+    totals_before: before.benches,
+    total: bench => bench.committed,
+  )
+}

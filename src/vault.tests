@@ -4,6 +4,7 @@ import server/scenarios { TestClient }
 import ../share/packet { Count, Packet, Seeds }
 import ./account { signed_in }
 import ./approvals
+import ./benches
 import ./curation
 import ./labs
 import ./lines { new_line, tested }
@@ -41,6 +42,7 @@ pub fn set_up() -> Cast {
   }
 
   _ = cast.curator.send(Server.lines.add(new_line("HV-1"), tested(40)))
+  cast.manager.send(Server.benches.add("North", 6))
   cast
 }
 
@@ -94,3 +96,10 @@ pub fn story(cast: Cast, key: Key) -> List<Text> {
 pub fn record_test(cast: Cast, sprouted: Count, on: Str = "2027-03-01") {
   _ = cast.curator.send(Server.curation.record_test("HV-1", tested(sprouted, on: on)))
 }
+
+pub fn book(manager: TestClient, key: Key) {
+  manager.send(Server.approvals.book(seen(manager, key), "North"))
+}
+
+// How many of the bench North's six trays are committed.
+pub fn committed(cast: Cast) -> Int { cast.manager.send(Server.benches.list())[0].committed }

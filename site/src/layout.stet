@@ -38,6 +38,9 @@ pub view Shell(children: view()) in Layout {
       <nav>
         <NavLink section="" label="Lines"><Icon name={icons.dna}/></NavLink>
         <NavLink section="requests" label="Requests"><Icon name={icons.inbox}/></NavLink>
+        if @me.duties.has(:see_stock_work) {
+          <NavLink section="greenhouse" label="Greenhouse"><Icon name={icons.sprout}/></NavLink>
+        }
         if @me.duties.has(:manage_people) {
           <NavLink section="people" label="People"><Icon name={icons.users}/></NavLink>
         }

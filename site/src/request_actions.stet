@@ -1,19 +1,21 @@
 // The buttons that act on a request. The server says which ones are the viewer's to press.
 import calls
 import widgets/dialog
-import ../../share/packet { Seeds }
-import ../../share/wording { seed_count }
+import ../../share/packet { Seeds, trays_for }
+import ../../share/wording { seed_count, tray_count }
 import ../../src/access { Action }
 import ../../src/approvals
 import ../../src/reading { Detail }
 import ../../src/requests
 import ../../src/rows { Reason }
+import ./bench_parts { BenchField }
 import ./forms { FormButtons, FormDialog, NumberField }
 import ./request_form { Forecast }
 
 pub view RequestActions(detail: Detail) {
   live decision = calls.deciding_on(detail.terms)
   live seeds = seed_count(detail.terms.seeds)
+  live trays = tray_count(trays_for(detail.terms.seeds))
   var open_form: Action? = none
 
   fn withdraw() {
@@ -42,6 +44,7 @@ pub view RequestActions(detail: Detail) {
         >
           "Promise {@seeds}"
         </button>
+        :book => <button class="primary" on.click={@open_form = offered}>"Commit {@trays}"</button>
         :change_quantity => <button on.click={@open_form = offered}>"Change the quantity"</button>
         :withdraw => <button class="ghost" on.click={await withdraw()}>"Withdraw"</button>
         :decline => <button class="ghost" on.click={@open_form = offered}>"Decline"</button>
@@ -49,6 +52,11 @@ pub view RequestActions(detail: Detail) {
     }
   </div>
   match @open_form {
+    some(:book) => <BookDialog
+      trays={@trays}
+      on.send={await Server.approvals.book(@decision.seen, value)}
+      on.close={@open_form = none}
+    />
     some(:change_quantity) => <QuantityDialog
       detail={detail}
       on.send={await Server.requests.change_quantity(@decision.seen, value)}
@@ -60,6 +68,21 @@ pub view RequestActions(detail: Detail) {
     />
     else => {}
   }
+}
+
+view BookDialog(trays: Str, on.send: Text, on.close) {
+  fn send(bench: Text) {
+    await on.send(bench)
+    await on.close()
+  }
+
+  <FormDialog title="Commit bench space" on.close={on.close()}>
+    <form on.submit={await send(form)}>
+      <BenchField/>
+      <p class="muted">"This holds {trays} until the replacements are harvested."</p>
+      <FormButtons submit="Commit" on.cancel={on.close()}/>
+    </form>
+  </FormDialog>
 }
 
 view QuantityDialog(detail: Detail, on.send: Seeds, on.close) {

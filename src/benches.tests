@@ -1,0 +1,110 @@
+import tasks
+import test_tabs { css }
+import server/scenarios
+import ./people { invited }
+import ./vault {
+  approve, ask, book, change_quantity, committed, decline, detail, play, promise, promised,
+  record_test, seen, stage, story, withdraw,
+}
+import ./approvals
+
+with scenarios
+
+test "a request that dips into the reserve gets a tray for each 50 seeds, after the curator" {
+  play(cast => {
+    key = ask(cast.researcher, 151)
+    approve(cast.head, key)
+    expect book(cast.manager, key) fails e and e.message == "This request isn't at that step."
+    expect decline(cast.manager, key) fails e
+      and e.message == "This request isn't yours to decline."
+    promise(cast.curator, key)
+    expect book(cast.curator, key) fails e and e.message == "Only a greenhouse manager can do that."
+    book(cast.manager, key)
+    expect stage(cast, key) is :ready and committed(cast) == 4
+    expect story(cast, key).last() == "Committed 4 trays on North, as greenhouse manager."
+  })
+}
+
+test "a greenhouse manager can't commit space for their own request" {
+  play(cast => {
+    (manager, _) = invited("gia", :greenhouse, lab: "DRY")
+    key = ask(manager, 150)
+    approve(cast.head, key)
+    promise(cast.curator, key)
+    expect book(manager, key) fails e and e.message == "Nobody approves their own request."
+  })
+}
+
+test "of two managers who commit the same trays at once, one succeeds" {
+  play(cast => {
+    managers = [cast.manager, invited("gia", :greenhouse).0]
+    _ = cast.manager.send(Server.benches.resize("North", Edit.of(6, 1)))
+    _ = promised(cast, 120)
+    sent = [promised(cast, 20), promised(cast, 20)].map(
+      key => Server.approvals.book(seen(cast.manager, key), "North")
+    )
+    replies = tasks.map_index(2, i => managers[i].post_call(sent[i]))
+    expect replies.count(reply => reply.status() < 300) == 1 and committed(cast) == 1
+    expect replies.any(reply => reply.contains("North has 0 trays free, and this needs 1."))
+  })
+}
+
+test "changing or ending a request frees its trays" {
+  play(cast => {
+    key = promised(cast, 150)
+    book(cast.manager, key)
+    expect cast.manager.send(Server.benches.resize("North", Edit.of(6, 2))) fails e
+      and e.message == "It has 3 trays committed, so it can't hold fewer."
+    match each(0, 1, 2) {
+      0 => change_quantity(cast.researcher, key, 149)
+      1 => withdraw(cast.researcher, key)
+      else => decline(cast.curator, key)
+    }
+
+    expect committed(cast) == 0
+  })
+}
+
+test "committed trays stay when a better test arrives" {
+  play(cast => {
+    key = promised(cast, 130)
+    book(cast.manager, key)
+    record_test(cast, sprouted: 50)
+    expect detail(cast.researcher, key).steps.greenhouse == "gus" and committed(cast) == 3
+    expect not story(cast, key).any(text => text.contains("no longer needed"))
+  })
+}
+
+test "only a manager runs the benches, and a researcher can't see them" {
+  play(cast => {
+    expect cast.curator.send(Server.benches.add("South", 4)) fails e and e.kind is :forbidden
+    expect cast.curator.send(Server.benches.resize("North", Edit.of(6, 9))) fails e
+      and e.kind is :forbidden
+    expect cast.head.send(Server.benches.list()) fails e and e.kind is :forbidden
+    expect cast.manager.send(Server.benches.add("North", 4)) fails e and e.kind is :invalid
+  })
+}
+
+test "a manager adds a bench, commits space on it, and sees its trays light up" with test_tabs {
+  play(cast => {
+    _ = promised(cast, 150)
+    tab = cast.manager.open_tab("/greenhouse")
+    tab.click("Add a bench")
+    tab.type("Name", "South")
+    tab.type("Trays", "2")
+    tab.click("Add")
+
+    tab.visit("/requests/DRY/1")
+    tab.click("Commit 3 trays")
+    tab.type("Bench", "South (2 free)")
+    tab.click("Commit")
+    expect tab.is_visible("South has 2 trays free, and this needs 3.")
+    tab.type("Bench", "North (6 free)")
+    tab.click("Commit")
+    expect tab.texts(css(".steps small")) == ["hana", "cora", "gus", "Waiting"]
+
+    tab.click("Greenhouse")
+    expect tab.texts(css(".bench small")) == ["3 of 6 trays free", "2 of 2 trays free"]
+    expect tab.count(css(".trays span")) == 8 and tab.count(css(".trays .committed")) == 3
+  })
+}
