@@ -84,7 +84,7 @@ pub fn events(db: State, viewer: Viewer, key: Key) -> List<Event> {
 
 // ## Acting on a request
 
-pub type Action = approve | promise | book | change_quantity | withdraw | decline
+pub type Action = approve | promise | book | ship | change_quantity | withdraw | decline
 
 // What the viewer is to one request. A lab head is only the head of their own lab's.
 type Party = head | curator | manager | other
@@ -114,6 +114,9 @@ table verdict(action: Action, stage: Stage, party: Party, is_own: Bool) -> Str? 
   :approve                      | :lab_head                           | _                 | _     => "Only the head of its lab can do that."
   :promise                      | :curator                            | _                 | _     => "Only a curator can do that."
   :book                         | :greenhouse                         | _                 | _     => "Only a greenhouse manager can do that."
+  :ship                         | :ready                              | :curator          | _     => none
+  :ship                         | :ready                              | _                 | _     => "Only a curator can do that."
+  :ship                         | :held                               | _                 | _     => "This would take the line's last living seeds."
   _                             | _                                   | _                 | _     => "This request isn't at that step."
 }
 
@@ -131,6 +134,7 @@ table next_action(stage: Stage) -> Action? {
   :lab_head   => :approve
   :curator    => :promise
   :greenhouse => :book
+  :ready      => :ship
   else        => none
 }
 

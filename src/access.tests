@@ -82,6 +82,9 @@ fn set_up_users(name: Str) -> Customer {
   vault.promise(curator, key)
   manager.send(Server.approvals.book(vault.seen(manager, key), lab))
   vault.change_quantity(user, key, 12)
+  vault.approve(head, key)
+  vault.promise(curator, key)
+  vault.ship(curator, key)
   vault.withdraw(user, user.send(Server.requests.submit(lab, 10, "A slip by {name}")))
   vault.decline(head, leaver.send(Server.requests.submit(lab, 10, "A whim of {name}")))
   Customer {
@@ -94,6 +97,7 @@ fn set_up_users(name: Str) -> Customer {
       "/_calls/curation/*",
       "/_calls/approvals/* except /_calls/approvals/approve",
       "/_calls/benches/*",
+      "/_calls/shipping/*",
     ],
     refused: [(signed_out, "/_calls/account/me"), (curator, "/_calls/people/* /_calls/labs/*")],
     leavers: [(leaver, admin.new_call(Server.people.set_disabled(leaver_id, true)))],

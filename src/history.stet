@@ -52,6 +52,7 @@ fn describe(what: Happening) -> Text {
     :approved(seeds) => "Approved {seed_count(seeds)}, as lab head."
     :promised(seeds) => "Promised {seed_count(seeds)}, as curator."
     :booked(bench, trays) => "Committed {tray_count(trays)} on {bench}, as greenhouse manager."
+    :shipped(seeds) => "Shipped {seed_count(seeds)}."
     :quantity_changed(was, now, 0) => "Changed the quantity from {was} to {now}."
     :quantity_changed(was, now, cleared) => "Changed the quantity from {was} to {now}, which cleared {cleared.with_noun("approval", "approvals")}."
     :declined(why) => "Declined: {why}"

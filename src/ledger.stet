@@ -1,6 +1,7 @@
 // Each packet's ledger, which records everything that has changed its count, test or reserve.
 import server/backend { Tx, User }
 import ../share/packet { Germination }
+import ../share/wording { seed_count }
 import ./access
 import ./account
 import ./rows { Entry, PacketChange }
@@ -47,5 +48,6 @@ fn describe(change: PacketChange) -> Text {
     :tested(germination) => "Tested at {germination.percent()}%"
     :recounted(was, why) => "Recounted from {was}: {why}"
     :reserve_changed(was, now) => "Reserve changed from {was} to {now}"
+    :shipped(seeds) => "Shipped {seed_count(seeds)}"
   }
 }

@@ -45,6 +45,7 @@ pub type Happening =
   | approved(seeds: Seeds)
   | promised(seeds: Seeds)
   | booked(bench: Text, trays: Int)
+  | shipped(seeds: Seeds)
   | quantity_changed(was: Seeds, now: Seeds, cleared: Int)
   | declined(why: Reason)
   | withdrawn

@@ -79,6 +79,22 @@ pub fn new_quantities_start_over(before: State, after: State, user_id: Str) -> B
   })
 }
 
+// This looks at what's really left in the packet, and not at what the request was told it needed.
+pub fn shipments_are_cleared(before: State, after: State, role: Role) -> Bool {
+  after.requests.all_changes(before.requests, (_, old_row, new_row) => {
+    if inside(new_row else return false).status is not :shipped { return true }
+    request = inside(old_row else return false)
+    was = before.lines.get(request.line)?.packet else return false
+    now = after.lines.get(request.line)?.packet else return false
+    role is :curator
+      and request.approved_by is not none
+      and request.promise is not none
+      and now.counted == was.counted - request.seeds
+      and now.alive() >= 10
+      and (now.alive() >= now.reserve or request.booking is not none)
+  })
+}
+
 pub fn closed_ones_stay_closed(before: State, after: State) -> Bool {
   after.requests.all_old_rows(before.requests, stored => inside(stored).status is :open)
 }

@@ -13,6 +13,7 @@ import ./people
 import ./reading
 import ./requests
 import ./reset
+import ./shipping
 import ./state { database }
 
 // To keep one user from filling the server, add `calls_per_tenant` (`stet doc OVERLOAD`).
@@ -35,6 +36,7 @@ pub fn add(edit router: backend.Router) {
   reading.add_routes(edit router)
   requests.add_routes(edit router)
   reset.add_routes(edit router)
+  shipping.add_routes(edit router)
   backend.add_sign_out(edit router, database)
   router.background(() => account_mail.send_links(database))
 }

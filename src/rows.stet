@@ -1,5 +1,5 @@
 // The rows that the server saves. A form shows the message that follows each `where`.
-import ../share/packet { Count, Germination, Packet, Reserve }
+import ../share/packet { Count, Germination, Packet, Reserve, Seeds }
 
 pub type Name = Text
   where not it.is_blank() and it.char_count() <= 100, "Enter a name of up to 100 characters."
@@ -22,6 +22,7 @@ pub type PacketChange =
   | tested(Germination)
   | recounted(was: Count, why: Reason)
   | reserve_changed(was: Reserve, now: Reserve)
+  | shipped(Seeds)
 
 // An entry in a packet's ledger. `counted` is the count after the change.
 pub data Entry { at: Moment, by: Text, change: PacketChange, counted: Count }

@@ -30,6 +30,7 @@ pub fn Case.stage(self) -> Stage {
     :open if @request.approved_by is none => :lab_head
     :open if @request.promise is none => :curator
     :open if @dips() and @request.booking is none => :greenhouse
+    :open if @depth() is :into_last_seeds => :held
     :open => :ready
   }
 }

@@ -122,6 +122,12 @@ pub State is saved_state.Stored {
     )
     proved require kept_quantities
 
+    kept_shipments = tx.keeps_rule(
+      "seed only ships with its approvals, and from the reserve only with bench space",
+      request_rules.shipments_are_cleared(before, after, role),
+    )
+    proved require kept_shipments
+
     kept_closed = tx.keeps_rule(
       "a closed request never changes",
       request_rules.closed_ones_stay_closed(before, after),

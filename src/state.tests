@@ -248,3 +248,21 @@ test "only a greenhouse manager books a request, with enough new trays that the 
   commit_tray(edit already_in_use, 1)
   expect not allows_booking(already_in_use, "gus", :greenhouse, booked())
 }
+
+fn allows_shipping(request: Request, role: Role = :curator, miscount: Int = 0) -> Bool {
+  is_allowed(holding(request), "cora", role, state => {
+    settle(edit state, Request { ..request, status: :shipped })
+    _ = state.lines.update("HV-1", line => { line.packet.counted -= request.seeds + miscount })
+  })
+}
+
+// Half of the packet's 200 seeds are alive, and its reserve is 60.
+test "seed only ships with its approvals, and from the reserve only with bench space" {
+  expect allows_shipping(Request { ..promised(), seeds: 80 })
+  expect not allows_shipping(Request { ..promised(), seeds: 81 })
+  expect allows_shipping(Request { ..booked(), seeds: 180 })
+  expect not allows_shipping(Request { ..booked(), seeds: 181 })
+  expect not allows_shipping(approved())
+  expect not allows_shipping(promised(), role: :greenhouse)
+  expect not allows_shipping(promised(), miscount: -1)
+}

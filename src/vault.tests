@@ -13,6 +13,7 @@ import ./people { invited }
 import ./reading { Detail }
 import ./request { Key }
 import ./requests
+import ./shipping
 import ./standing { Stage, Terms }
 
 pub data Cast {
@@ -103,3 +104,7 @@ pub fn book(manager: TestClient, key: Key) {
 
 // How many of the bench North's six trays are committed.
 pub fn committed(cast: Cast) -> Int { cast.manager.send(Server.benches.list())[0].committed }
+
+pub fn ship(curator: TestClient, key: Key) {
+  curator.send(Server.shipping.ship(seen(curator, key)))
+}

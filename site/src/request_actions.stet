@@ -8,6 +8,7 @@ import ../../src/approvals
 import ../../src/reading { Detail }
 import ../../src/requests
 import ../../src/rows { Reason }
+import ../../src/shipping
 import ./bench_parts { BenchField }
 import ./forms { FormButtons, FormDialog, NumberField }
 import ./request_form { Forecast }
@@ -17,6 +18,16 @@ pub view RequestActions(detail: Detail) {
   live seeds = seed_count(detail.terms.seeds)
   live trays = tray_count(trays_for(detail.terms.seeds))
   var open_form: Action? = none
+
+  fn ship() {
+    if await dialog.confirm(
+      "Ship {@seeds}?",
+      detail: "They come off the packet's count, and this can't be undone.",
+      accept: "It has shipped",
+    ) {
+      await Server.shipping.ship(@decision.seen)
+    }
+  }
 
   fn withdraw() {
     if await dialog.confirm(
@@ -45,6 +56,7 @@ pub view RequestActions(detail: Detail) {
           "Promise {@seeds}"
         </button>
         :book => <button class="primary" on.click={@open_form = offered}>"Commit {@trays}"</button>
+        :ship => <button class="primary" on.click={await ship()}>"Ship {@seeds}"</button>
         :change_quantity => <button on.click={@open_form = offered}>"Change the quantity"</button>
         :withdraw => <button class="ghost" on.click={await withdraw()}>"Withdraw"</button>
         :decline => <button class="ghost" on.click={@open_form = offered}>"Decline"</button>

@@ -1,5 +1,6 @@
 // One request, with its gauge and its history.
 import locale
+import ../../share/packet { last_seeds }
 import ../../share/wording { seed_count }
 import ../../src/history { ShownEvent }
 import ../../src/reading
@@ -37,6 +38,11 @@ view RequestScreen(lab: Text, number: Int) at "/requests/{lab}/{number}" in Shel
         if @detail.reason is some(reason) {
           <p class="alert warning reason">
             <span><strong>"Why it needs the greenhouse. "</strong>{reason}</span>
+          </p>
+        }
+        if @summary.stage.is_open and @detail.terms.depth is :into_last_seeds {
+          <p class="alert danger too-deep">
+            "This would take the line's last {last_seeds} living seeds, so it can't go ahead until it's made smaller or the packet recovers."
           </p>
         }
         if @next_people is some(names) { <WaitingFor names={names}/> }

@@ -1,0 +1,47 @@
+// Sending seed out of the vault.
+import calls { Seen }
+import server/backend { Tx }
+import ./access
+import ./history
+import ./ledger
+import ./lines
+import ./queue
+import ./request { Key, Request, reference }
+import ./requests
+import ./standing { Case, Terms }
+import ./state { State }
+
+export mutation ship(edit db: State, edit tx: Tx, seen: Seen<Terms>) {
+  case = access.case_to_act_on(db, tx, seen, :ship)
+  if must_wait_for(db, case) is some(earlier) {
+    fail calls.invalid(
+      "Ship {reference(earlier)} first. It was promised earlier, and this one would push it into the reserve."
+    )
+  }
+
+  (code, seeds) = (case.request.line, case.request.seeds)
+  var line = lines.find(db, code)
+  line.packet.promised -= seeds
+  line.packet.counted -= seeds
+  db.lines.put(code, line)
+  ledger.record(edit db, tx, code, :shipped(seeds))
+  requests.save(edit db, case.key, Request { ..case.request, status: :shipped })
+  history.record(edit db, tx, case.key, :shipped(seeds))
+}
+
+// Finds an ordinary request that would come to need the greenhouse if this one left before it.
+// Since this one waits for those, a shipment never changes which steps the others need.
+fn must_wait_for(db: State, case: Case) -> Key? {
+  own_turn = try case.request.promise?.turn
+  places = queue.on_line(db, case.request.line)
+  pushed_in = places.first_where(place => {
+    turn = place.turn else return false
+    taken = queue.seeds_ahead(places, case.packet, turn) + place.seeds
+    turn < own_turn
+      and not place.is_booked
+      and case.packet.depth(taken) is :ordinary
+      and case.packet.depth(taken + case.request.seeds) is not :ordinary
+  })
+
+  pushed_in?.key
+}

@@ -1,0 +1,85 @@
+import test_tabs { css }
+import server/scenarios { kill, start }
+import ./lines { gauge_figures }
+import ./vault {
+  approve, ask, book, change_quantity, committed, packet_of, play, promised, record_test, seen,
+  ship, stage, story,
+}
+
+with scenarios
+
+test "only the curator ships, once, and only when every step is done" {
+  play(cast => {
+    unpromised = ask(cast.researcher, 10)
+    approve(cast.head, unpromised)
+    expect ship(cast.curator, unpromised) fails e
+      and e.message == "This request isn't at that step."
+
+    key = promised(cast, 150)
+    expect ship(cast.curator, key) fails e and e.message == "This request isn't at that step."
+    book(cast.manager, key)
+    for other in [cast.researcher, cast.head, cast.manager] {
+      expect ship(other, key) fails e and e.message == "Only a curator can do that."
+    }
+
+    ship(cast.curator, key)
+    kill()
+    start([])
+    expect ship(cast.curator, key) fails e and e.message == "This request has been closed."
+    expect (packet_of(cast).counted, packet_of(cast).promised, committed(cast)) == (50, 0, 3)
+  })
+}
+
+test "a poor result stops a shipment that the curator's screen shows as ready" {
+  play(cast => {
+    (gone, key) = (promised(cast, 10), promised(cast, 90))
+    ship(cast.curator, gone)
+    shipping = Server.shipping.ship(seen(cast.curator, key))
+    record_test(cast, sprouted: 25)
+    expect cast.curator.send(shipping) fails e and e.message == "This request isn't at that step."
+    expect story(cast, gone).last() == "Shipped 10 seeds."
+  })
+}
+
+test "a request that dips into the reserve ships after the ordinary one before it" {
+  play(cast => {
+    (ordinary, deep) = (promised(cast, 100), promised(cast, 50))
+    book(cast.manager, deep)
+    expect ship(cast.curator, deep) fails e and e.message.starts_with("Ship DRY-1 first.")
+    ship(cast.curator, ordinary)
+    ship(cast.curator, deep)
+    expect packet_of(cast).counted == 50
+  })
+}
+
+test "a promise that would now take the last living seeds is held, even with bench space"
+    with test_tabs {
+  play(cast => {
+    key = promised(cast, 120)
+    record_test(cast, sprouted: 5)
+    book(cast.manager, key)
+    expect stage(cast, key) is :held
+    expect ship(cast.curator, key) fails e
+      and e.message == "This would take the line's last living seeds."
+
+    tab = cast.researcher.open_tab("/requests/DRY/1")
+    expect tab.has_text(css(".too-deep"), "can't go ahead")
+    expect gauge_figures(tab) == ["200", "20", "120", "120", "60", "8"]
+    change_quantity(cast.researcher, key, 100)
+    expect stage(cast, key) is :lab_head
+  })
+}
+
+test "the curator ships from the page, and the packet's ledger shows it" with test_tabs {
+  play(cast => {
+    _ = promised(cast, 35)
+    tab = cast.curator.open_tab("/requests/DRY/1")
+    tab.click("Ship 35 seeds")
+    tab.click("It has shipped")
+    expect tab.texts(css(".steps small")) == ["hana", "cora", "Shipped"]
+    expect gauge_figures(tab) == ["165", "132", "0", "60", "132"]
+    tab.click("More about HV-1")
+    expect tab.texts(css(".ledger .prose"))[0] == "Shipped 35 seeds"
+    expect tab.texts(css(".ledger .figure")) == ["165", "200"]
+  })
+}
