@@ -51,7 +51,7 @@ Each account has one role, and may belong to one lab. The admin invites everyone
 - Sowing takes seeds from the packet, but never promised ones.
 - A harvest only counts as stock once the curator has mixed it into the packet and tested the mix. That test becomes the latest.
 - Changing, withdrawing or declining a request frees its trays, unless they've been sown.
-- If a grow-out is given up before its request has shipped, the request loses the greenhouse's approval.
+- If a grow-out is given up or stocked before its request has shipped, that approval ends. A request that still dips into the reserve needs bench space again.
 
 ### People
 - A request stays with the lab that it was made in. Someone who leaves the lab no longer sees it.

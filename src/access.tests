@@ -97,6 +97,7 @@ fn set_up_users(name: Str) -> Customer {
       "/_calls/curation/*",
       "/_calls/approvals/* except /_calls/approvals/approve",
       "/_calls/benches/*",
+      "/_calls/grow_outs/*",
       "/_calls/shipping/*",
     ],
     refused: [(signed_out, "/_calls/account/me"), (curator, "/_calls/people/* /_calls/labs/*")],

@@ -37,10 +37,12 @@ pub fn shown(db: State, viewer: Viewer, key: Key) -> List<ShownEvent> {
   })
 }
 
-// Why the request last gained the greenhouse step.
-pub fn reason_for_step(db: State, viewer: Viewer, key: Key) -> Text? {
+// Why the request last gained the greenhouse step. The packet may have changed again since.
+pub fn reason_for_step(db: State, viewer: Viewer, key: Key, left_now: Int) -> Text? {
   for event in access.events(db, viewer, key).reversed() {
-    if event.what is :step_added(cause, left, reserve) { return explain_dip(cause, left, reserve) }
+    :step_added(cause, left, reserve) = event.what else continue
+    reason = explain_dip(cause, left, reserve)
+    return if left == left_now { reason } else { "{reason} It would now leave {left_now}." }
   }
 
   none
@@ -52,6 +54,8 @@ fn describe(what: Happening) -> Text {
     :approved(seeds) => "Approved {seed_count(seeds)}, as lab head."
     :promised(seeds) => "Promised {seed_count(seeds)}, as curator."
     :booked(bench, trays) => "Committed {tray_count(trays)} on {bench}, as greenhouse manager."
+    :booking_lost(why) => "Gave up the grow-out, which takes back the greenhouse's approval: {why}"
+    :booking_fulfilled => "Took the harvest into stock, which ends the greenhouse's commitment."
     :shipped(seeds) => "Shipped {seed_count(seeds)}."
     :quantity_changed(was, now, 0) => "Changed the quantity from {was} to {now}."
     :quantity_changed(was, now, cleared) => "Changed the quantity from {was} to {now}, which cleared {cleared.with_noun("approval", "approvals")}."
@@ -75,5 +79,8 @@ fn explain(cause: Cause) -> Text {
     :recount => "The packet was recounted"
     :reserve => "The line's reserve was changed"
     :other_promises => "The other promises on this line changed"
+    :sowing => "Some seed was sown in the greenhouse"
+    :harvest(result) => "A harvest was mixed in, and the packet tested at {result.percent()}%"
+    :recovery => "The packet has recovered since its grow-out was booked"
   }
 }

@@ -37,7 +37,7 @@ export query of_line(user: User, db: State, code: Text) -> Records {
 
 fn test_in(change: PacketChange) -> Germination? {
   match change {
-    :added(germination) | :tested(germination) => germination
+    :added(germination) | :tested(germination) | :restocked(_, germination) => germination
     else => none
   }
 }
@@ -49,5 +49,8 @@ fn describe(change: PacketChange) -> Text {
     :recounted(was, why) => "Recounted from {was}: {why}"
     :reserve_changed(was, now) => "Reserve changed from {was} to {now}"
     :shipped(seeds) => "Shipped {seed_count(seeds)}"
+    :sown(seeds) => "Sowed {seed_count(seeds)} in the greenhouse"
+    :restocked(seeds, germination) =>
+      "Mixed in a harvest of {seeds}, and tested at {germination.percent()}%"
   }
 }

@@ -84,7 +84,7 @@ export query one(user: User, db: State, lab: Text, number: Int) -> Detail {
     summary: summary(db, case),
     terms: case.terms(),
     steps: steps(db, case),
-    reason: if case.dips() { history.reason_for_step(db, viewer, key) } else { none },
+    reason: if case.dips() { history.reason_for_step(db, viewer, key, case.left()) } else { none },
     purpose: case.request.purpose,
     packet: case.packet,
     ahead: case.ahead,

@@ -38,13 +38,23 @@ pub fn Request.seeds_held(self) -> Size {
 }
 
 // Why a request gained or lost the greenhouse step.
-pub type Cause = quantity(Seeds) | germination(Germination) | recount | reserve | other_promises
+pub type Cause =
+  | quantity(Seeds)
+  | germination(Germination)
+  | recount
+  | reserve
+  | other_promises
+  | sowing
+  | harvest(Germination)
+  | recovery
 
 pub type Happening =
   | submitted(seeds: Seeds)
   | approved(seeds: Seeds)
   | promised(seeds: Seeds)
   | booked(bench: Text, trays: Int)
+  | booking_lost(why: Reason)
+  | booking_fulfilled
   | shipped(seeds: Seeds)
   | quantity_changed(was: Seeds, now: Seeds, cleared: Int)
   | declined(why: Reason)

@@ -95,6 +95,17 @@ pub fn shipments_are_cleared(before: State, after: State, role: Role) -> Bool {
   })
 }
 
+pub fn bookings_end_with_their_grow_outs(before: State, after: State) -> Bool {
+  after.grow_outs.all_changes(before.grow_outs, (number, _, new_row) => {
+    grow_out = new_row else return false
+    stored = after.requests.get(grow_out.request else return true) else return false
+    request = inside(stored)
+    not grow_out.growth.is_over()
+      or request.status is not :open
+      or request.booking?.grow_out != number
+  })
+}
+
 pub fn closed_ones_stay_closed(before: State, after: State) -> Bool {
   after.requests.all_old_rows(before.requests, stored => inside(stored).status is :open)
 }

@@ -27,7 +27,9 @@ test "a poor result adds the step to just the requests that now need it, and say
 test "the step is added once, goes when it's no longer needed, and can come back" {
   play(cast => {
     key = promised(cast, 90)
-    for sprouted in [25, 24, 45, 20] { record_test(cast, sprouted: sprouted) }
+    for sprouted in [25, 24] { record_test(cast, sprouted: sprouted) }
+    expect (detail(cast.researcher, key).reason else "").ends_with("It would now leave 52.")
+    for sprouted in [45, 20] { record_test(cast, sprouted: sprouted) }
     expect story(cast, key)[3..].map(it => Text(it.cut('.').0))
       == ["Greenhouse step added", "Greenhouse step no longer needed", "Greenhouse step added"]
     expect (detail(cast.researcher, key).reason else "").contains("came in at 40%")

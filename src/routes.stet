@@ -6,6 +6,7 @@ import ./account_mail
 import ./approvals
 import ./benches
 import ./curation
+import ./grow_outs
 import ./labs
 import ./ledger
 import ./lines
@@ -29,6 +30,7 @@ pub fn add(edit router: backend.Router) {
   approvals.add_routes(edit router)
   benches.add_routes(edit router)
   curation.add_routes(edit router)
+  grow_outs.add_routes(edit router)
   labs.add_routes(edit router)
   ledger.add_routes(edit router)
   lines.add_routes(edit router)

@@ -23,6 +23,8 @@ pub type PacketChange =
   | recounted(was: Count, why: Reason)
   | reserve_changed(was: Reserve, now: Reserve)
   | shipped(Seeds)
+  | sown(Seeds)
+  | restocked(seeds: Seeds, germination: Germination)
 
 // An entry in a packet's ledger. `counted` is the count after the change.
 pub data Entry { at: Moment, by: Text, change: PacketChange, counted: Count }
@@ -31,7 +33,15 @@ pub type Trays = Int where 1 <= it <= 500, "Enter a number from 1 to 500."
 
 pub data Bench { trays: Trays, committed: Size = 0 } where committed <= trays
 
-pub type Growth = booked | canceled
+pub type Growth =
+  | booked
+  | sown(Seeds)
+  | harvested(Seeds)
+  | stocked(Seeds)
+  | canceled  // Its request was changed or ended before it was sown.
+  | given_up(why: Reason)
+
+pub fn Growth.is_over(self) -> Bool { self is :stocked(_) | :canceled | :given_up(_) }
 
 // Some trays of one line, which are grown to replace its seed. `request` is the one that they were
 // committed for, and `since` is when `growth` last changed.
@@ -45,5 +55,5 @@ pub data GrowOut {
 }
 
 pub fn GrowOut.trays_held(self) -> Int {
-  if @growth is :booked { @trays } else { 0 }
+  if @growth is :booked | :sown(_) { @trays } else { 0 }
 }

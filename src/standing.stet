@@ -18,6 +18,8 @@ pub table Stage | title: Str            | is_open: Bool {
 // A request, with its line's packet and the number of seeds that are promised ahead of it.
 pub data Case { key: Key, request: Request, packet: Packet, ahead: Size }
 
+pub fn Case.left(self) -> Int { @packet.left_after(@ahead + @request.seeds) }
+
 pub fn Case.depth(self) -> Depth { @packet.depth(@ahead + @request.seeds) }
 
 pub fn Case.dips(self) -> Bool { @request.status is :open and @depth() is not :ordinary }

@@ -95,7 +95,7 @@ pub State is saved_state.Stored {
     )
 
     tx.guard_rule(
-      "only a curator adds or changes a line, and none is removed",
+      "only a curator changes a line, other than by sowing, and none is removed",
       stock_rules.lines_are_curated(before, after, role),
     )
     tx.guard_rule("a ledger is only added to", ledger.all_old_rows(before.ledger, _ => false))
@@ -139,6 +139,16 @@ pub State is saved_state.Stored {
       request_rules.changes_are_recorded(before, after),
     )
     proved require kept_records
+
+    tx.guard_rule(
+      "a finished grow-out never changes",
+      stock_rules.finished_grow_outs_stay_so(before, after),
+    )
+
+    tx.guard_rule(
+      "an open request's booking ends with its grow-out",
+      request_rules.bookings_end_with_their_grow_outs(before, after),
+    )
 
     kept_last_seeds = tx.keeps_rule(
       "no promise takes a line's last living seeds",

@@ -2,6 +2,7 @@
 // would notice if a rule were weakened or removed.
 import time
 import ../share/packet { Count, Germination, Packet }
+import ./rows { Growth }
 import ./request { Booking, Promise }
 
 fn bere() -> Line {
@@ -202,7 +203,7 @@ fn commit_tray(edit state: State, committed: Size) {
     line: "HV-1",
     bench: "North",
     trays: 1,
-    request: none,
+    request: ("DRY", 1),
     since: Moment.epoch(),
   })
 
@@ -265,4 +266,35 @@ test "seed only ships with its approvals, and from the reserve only with bench s
   expect not allows_shipping(approved())
   expect not allows_shipping(promised(), role: :greenhouse)
   expect not allows_shipping(promised(), miscount: -1)
+}
+
+test "a finished grow-out never changes" {
+  var before = stocked()
+  growth: Growth = each(:harvested(90), :stocked(90))
+  grow_out = GrowOut {
+    line: "HV-1",
+    bench: "North",
+    trays: 1,
+    request: none,
+    since: Moment.epoch(),
+    growth,
+  }
+
+  before.grow_outs.put(1, grow_out)
+  restocked = GrowOut { ..grow_out, growth: :stocked(91) }
+  expect is_allowed(before, "cora", :curator, state => state.grow_outs.put(1, restocked))
+    == (growth is :harvested(_))
+}
+
+test "an open request's booking ends with its grow-out" {
+  var before = holding(booked())
+  commit_tray(edit before, 1)
+  is_cleared = each(true, false)
+  is_kept = is_allowed(before, "gus", :greenhouse, state => {
+    _ = state.grow_outs.update(1, grow_out => { grow_out.growth = :given_up("Mildew") })
+    state.benches.put("North", Bench { trays: 6 })
+    if is_cleared { save(edit state, promised()) }
+  })
+
+  expect is_kept == is_cleared
 }

@@ -9,8 +9,10 @@ pub fn lines_are_curated(before: State, after: State, role: Role) -> Bool {
   after.lines.all_changes(before.lines, (_, old_line, new_line) => {
     now = new_line else return false
     was = old_line else return role is :curator
+    is_sowing = role is :greenhouse and now.packet.counted < was.packet.counted
     role is :curator
-      or (description(now) == description(was) and now.packet.counted == was.packet.counted)
+      or (description(now) == description(was)
+        and (now.packet.counted == was.packet.counted or is_sowing))
   })
 }
 
@@ -24,6 +26,11 @@ pub fn promises_leave_seed(before: State, after: State) -> Bool {
     now = new_line?.packet else return true
     now.promised <= (old_line?.packet.promised else 0) or now.left_after(now.promised) >= 10
   })
+}
+
+// This keeps a harvest from being stocked twice.
+pub fn finished_grow_outs_stay_so(before: State, after: State) -> Bool {
+  after.grow_outs.all_old_rows(before.grow_outs, grow_out => not grow_out.growth.is_over())
 }
 
 pub fn trays_add_up(before: State, after: State) -> Bool {

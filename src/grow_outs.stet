@@ -1,0 +1,136 @@
+// Growing a line's replacements, from booking the trays to taking the harvest into stock.
+import calls { Seen }
+import server/backend { Tx, User }
+import ../share/packet { Count, Packet, Seeds }
+import ../share/wording { day, seed_count }
+import ./access
+import ./benches
+import ./history
+import ./ledger
+import ./lines { TestResult }
+import ./request { Happening, Key, Request }
+import ./requests
+import ./reserve
+import ./rows { GrowOut, Growth, Reason, Trays }
+import ./state { State }
+
+pub data Progress { number: Int, growth: Growth }
+
+pub data ListedGrowOut {
+  key number: Int,
+  growth: Growth,
+  since: Moment,
+  line: Text,
+  line_name: Text,
+  packet: Packet,
+  bench: Text,
+  trays: Int,
+  request: Key?,
+}
+
+// The newest comes first.
+export query list(user: User, db: State) -> List<ListedGrowOut> {
+  access.viewer(db, user).permit(:see_stock_work)
+  db.grow_outs.all().reversed().to_list().map(((number, grow_out)) => {
+    GrowOut { line, bench, trays, request, since, growth } = grow_out
+    found = lines.find(db, line)
+    ListedGrowOut {
+      number,
+      growth,
+      since,
+      line,
+      line_name: found.name,
+      packet: found.packet,
+      bench,
+      trays,
+      request,
+    }
+  })
+}
+
+// Books trays for a weak line that nobody has asked for.
+export mutation rescue(edit db: State, edit tx: Tx, code: Text, bench: Text, trays: Trays) {
+  access.actor(db, tx).permit(:run_greenhouse)
+  _ = lines.find(db, code)
+  _ = benches.commit(edit db, tx.now, code, bench, trays, none)
+}
+
+export mutation sow(edit db: State, edit tx: Tx, number: Int, seeds: Seeds) {
+  access.actor(db, tx).permit(:run_greenhouse)
+  grow_out = find(db, number)
+  if grow_out.growth is not :booked { fail moved_on() }
+
+  var line = lines.find(db, grow_out.line)
+  unpromised = line.packet.counted - line.packet.promised
+  if seeds > unpromised {
+    fail calls.invalid(
+      "The packet has {seed_count(unpromised)} that nobody has been promised.",
+      field: "seeds",
+    )
+  }
+
+  line.packet.counted -= seeds
+  db.lines.put(grow_out.line, line)
+  benches.advance(edit db, tx.now, number, :sown(seeds))
+  ledger.record(edit db, tx, grow_out.line, :sown(seeds))
+  reserve.review(edit db, tx.now, grow_out.line, :sowing)
+}
+
+export mutation harvest(edit db: State, edit tx: Tx, number: Int, seeds: Seeds) {
+  access.actor(db, tx).permit(:run_greenhouse)
+  if find(db, number).growth is not :sown(_) { fail moved_on() }
+  benches.advance(edit db, tx.now, number, :harvested(seeds))
+}
+
+// `seeds` is the curator's own count of the harvest, and `result` is a test of the mixed packet.
+export mutation stock(edit db: State, edit tx: Tx, number: Int, seeds: Seeds, result: TestResult) {
+  access.actor(db, tx).permit(:curate)
+  grow_out = find(db, number)
+  if grow_out.growth is not :harvested(_) { fail moved_on() }
+
+  var line = lines.find(db, grow_out.line)
+  (germination, latest) = (result.checked(tx.now), line.packet.germination.tested_on)
+  if germination.tested_on < latest {
+    fail calls.invalid(
+      "The mix's test can't be older than the packet's, of {day(latest)}.",
+      field: "tested_on",
+    )
+  }
+
+  line.packet.counted = Count.of(line.packet.counted + seeds)
+    else fail calls.invalid("A packet holds at most 1,000,000 seeds.", field: "seeds")
+  line.packet.germination = germination
+  db.lines.put(grow_out.line, line)
+  benches.advance(edit db, tx.now, number, :stocked(seeds))
+  ledger.record(edit db, tx, grow_out.line, :restocked(seeds, germination))
+  end_booking(edit db, tx, number, :booking_fulfilled)
+  reserve.review(edit db, tx.now, grow_out.line, :harvest(germination))
+}
+
+export mutation give_up(edit db: State, edit tx: Tx, seen: Seen<Progress>, why: Reason) {
+  access.actor(db, tx).permit(:run_greenhouse)
+  number = seen.value.number
+  grow_out = find(db, number)
+  if grow_out.growth.is_over() { fail moved_on() }
+  seen.check_unchanged(Progress { number, growth: grow_out.growth })
+
+  benches.advance(edit db, tx.now, number, :given_up(why))
+  end_booking(edit db, tx, number, :booking_lost(why))
+  reserve.review(edit db, tx.now, grow_out.line, :recovery)
+}
+
+// A grow-out that's over can't replace any more seed, so its request has to qualify afresh. By now
+// that request may have shipped, or have been changed and given another grow-out.
+fn end_booking(edit db: State, tx: Tx, number: Int, what: Happening) {
+  key = find(db, number).request else return
+  request = access.request(db, access.actor(db, tx), key)
+  if request.status is not :open or request.booking?.grow_out != number { return }
+  requests.save(edit db, key, Request { ..request, booking: none })
+  history.record(edit db, tx, key, what)
+}
+
+fn find(db: State, number: Int) -> GrowOut {
+  db.grow_outs.get(number) else fail calls.not_found("There's no such grow-out.")
+}
+
+fn moved_on() -> calls.CallError { calls.invalid("This grow-out isn't at that step.") }

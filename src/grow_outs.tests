@@ -1,0 +1,120 @@
+import server/scenarios
+import ./lines { tested }
+import ./vault {
+  Cast, approve, book, change_quantity, committed, detail, packet_of, play, promise, promised,
+  record_test, ship, stage, story,
+}
+
+with scenarios
+
+fn lose_crop(cast: Cast, number: Int, growth: Growth) {
+  cast.manager.send(Server.grow_outs.give_up(Seen.of(Progress { number, growth }), "Mildew"))
+}
+
+test "a harvest frees its trays, and only counts once the curator has stocked it" {
+  play(cast => {
+    key = promised(cast, 150)
+    book(cast.manager, key)
+    expect cast.manager.send(Server.grow_outs.harvest(1, 400)) fails e and e.kind is :invalid
+    expect cast.manager.send(Server.grow_outs.sow(1, 51)) fails e
+      and e.message == "The packet has 50 seeds that nobody has been promised."
+    ship(cast.curator, key)
+    cast.manager.send(Server.grow_outs.sow(1, 15))
+    expect cast.manager.send(Server.grow_outs.sow(1, 15)) fails e and e.kind is :invalid
+    expect packet_of(cast).counted == 35 and committed(cast) == 3
+
+    cast.manager.send(Server.grow_outs.harvest(1, 400))
+    expect packet_of(cast).counted == 35 and committed(cast) == 0
+    expect cast.curator.send(Server.grow_outs.stock(1, 365, tested(47, on: "2027-01-14"))) fails e
+      and e.message == "The mix's test can't be older than the packet's, of Jan 15, 2027."
+
+    stocking = Server.grow_outs.stock(1, 365, tested(47, on: "2027-03-01"))
+    cast.curator.send(stocking)
+    expect cast.curator.send(stocking) fails e and e.message == "This grow-out isn't at that step."
+    expect packet_of(cast).counted == 400 and packet_of(cast).alive() == 376
+    expect cast.rival.send(Server.ledger.of_line("HV-1")).tests.map(it => it.sprouted) == [47, 40]
+  })
+}
+
+test "a harvest releases a held request, and takes the step away from another" {
+  play(cast => {
+    (held, behind) = (promised(cast, 120), promised(cast, 5))
+    record_test(cast, sprouted: 5)
+    book(cast.manager, held)
+    cast.manager.send(Server.grow_outs.sow(1, 60))
+    cast.manager.send(Server.grow_outs.harvest(1, 300))
+    expect stage(cast, held) is :held and stage(cast, behind) is :greenhouse
+    cast.curator.send(Server.grow_outs.stock(1, 300, tested(35, on: "2027-03-01")))
+    expect stage(cast, held) is :ready and stage(cast, behind) is :ready
+    expect story(cast, behind).last()
+      == "Greenhouse step no longer needed. A harvest was mixed in, and the packet tested at 70%."
+  })
+}
+
+test "a request that still dips after its harvest needs bench space again" {
+  play(cast => {
+    key = promised(cast, 150)
+    book(cast.manager, key)
+    cast.manager.send(Server.grow_outs.sow(1, 10))
+    cast.manager.send(Server.grow_outs.harvest(1, 12))
+    expect stage(cast, key) is :ready
+    cast.curator.send(Server.grow_outs.stock(1, 12, tested(40, on: "2027-03-01")))
+    expect stage(cast, key) is :greenhouse
+  })
+}
+
+test "sowing a rescue can add the step to a request" {
+  play(cast => {
+    key = promised(cast, 120)
+    cast.manager.send(Server.grow_outs.rescue("HV-1", "North", 6))
+    expect cast.manager.send(Server.grow_outs.rescue("HV-1", "North", 1)) fails e
+      and e.kind is :invalid
+    cast.manager.send(Server.grow_outs.sow(1, 10))
+    expect (detail(cast.researcher, key).reason else "").starts_with("Some seed was sown")
+  })
+}
+
+test "a grow-out that's given up sends its unshipped request back to the greenhouse" {
+  play(cast => {
+    key = promised(cast, 150)
+    book(cast.manager, key)
+    cast.manager.send(Server.grow_outs.sow(1, 10))
+    expect lose_crop(cast, 1, :booked) fails e and e.code == "changed_elsewhere"
+    lose_crop(cast, 1, :sown(10))
+    expect stage(cast, key) is :greenhouse and committed(cast) == 0
+    expect story(cast, key).last()
+      == "Gave up the grow-out, which takes back the greenhouse's approval: Mildew"
+  })
+}
+
+test "sown trays outlive their request's booking, and don't stand in for a new one" {
+  play(cast => {
+    key = promised(cast, 150)
+    book(cast.manager, key)
+    cast.manager.send(Server.grow_outs.sow(1, 10))
+    change_quantity(cast.researcher, key, 140)
+    approve(cast.head, key)
+    promise(cast.curator, key)
+    expect stage(cast, key) is :greenhouse and committed(cast) == 3
+
+    book(cast.manager, key)
+    lose_crop(cast, 1, :sown(10))
+    expect stage(cast, key) is :ready and committed(cast) == 3
+  })
+}
+
+test "the manager grows, the curator stocks, and a lab does neither" {
+  play(cast => {
+    cast.manager.send(Server.grow_outs.rescue("HV-1", "North", 2))
+    other = each(cast.curator, cast.head)
+    expect other.send(Server.grow_outs.rescue("HV-1", "North", 1)) fails e and e.kind is :forbidden
+    expect other.send(Server.grow_outs.sow(1, 5)) fails e and e.kind is :forbidden
+    expect other.send(Server.grow_outs.harvest(1, 5)) fails e and e.kind is :forbidden
+    expect other.send(
+      Server.grow_outs.give_up(Seen.of(Progress { number: 1, growth: :booked }), "No")
+    ) fails e and e.kind is :forbidden
+    expect cast.manager.send(Server.grow_outs.stock(1, 5, tested(40))) fails e
+      and e.kind is :forbidden
+    expect cast.head.send(Server.grow_outs.list()) fails e and e.kind is :forbidden
+  })
+}
