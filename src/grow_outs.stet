@@ -19,6 +19,7 @@ pub data Progress { number: Int, growth: Growth }
 pub data ListedGrowOut {
   key number: Int,
   growth: Growth,
+  is_over: Bool,
   since: Moment,
   line: Text,
   line_name: Text,
@@ -28,15 +29,17 @@ pub data ListedGrowOut {
   request: Key?,
 }
 
-// The newest comes first.
+// Those that are under way come first, and then the newest.
 export query list(user: User, db: State) -> List<ListedGrowOut> {
   access.viewer(db, user).permit(:see_stock_work)
-  db.grow_outs.all().reversed().to_list().map(((number, grow_out)) => {
+  newest_first = db.grow_outs.all().reversed().to_list()
+  newest_first.sorted_by(((_, grow_out)) => grow_out.growth.is_over()).map(((number, grow_out)) => {
     GrowOut { line, bench, trays, request, since, growth } = grow_out
     found = lines.find(db, line)
     ListedGrowOut {
       number,
       growth,
+      is_over: growth.is_over(),
       since,
       line,
       line_name: found.name,

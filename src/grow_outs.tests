@@ -1,3 +1,4 @@
+import test_tabs { css }
 import server/scenarios
 import ./lines { tested }
 import ./vault {
@@ -116,5 +117,54 @@ test "the manager grows, the curator stocks, and a lab does neither" {
     expect cast.manager.send(Server.grow_outs.stock(1, 5, tested(40))) fails e
       and e.kind is :forbidden
     expect cast.head.send(Server.grow_outs.list()) fails e and e.kind is :forbidden
+  })
+}
+
+// ## Through the page
+
+test "a weak line is rescued, sown, harvested and stocked" with test_tabs {
+  play(cast => {
+    record_test(cast, sprouted: 10)
+    tab = cast.manager.open_tab("/greenhouse")
+    expect tab.texts(css(".neglected small")) == ["40 alive, with a reserve of 60"]
+    tab.click("Rescue Bere")
+    tab.type(css("select[name=bench]"), "North (6 free)")
+    tab.type("Trays", "2")
+    tab.click("Book")
+    expect tab.count(css(".neglected")) == 0 and tab.is_visible("4 of 6 trays free")
+
+    tab.click("Sow grow-out 1")
+    tab.type("Seeds taken from the packet", "30")
+    tab.click("Record the sowing")
+    tab.click("Harvest grow-out 1")
+    tab.type("Seeds harvested", "330")
+    tab.click("Record the harvest")
+    expect tab.is_visible("6 of 6 trays free") and not tab.is_visible("Stock grow-out 1")
+
+    vault_tab = cast.curator.open_tab("/greenhouse", browser: "cora")
+    expect not vault_tab.is_visible("Give up grow-out 1")
+    vault_tab.click("Stock grow-out 1")
+    vault_tab.type("Seeds sown", "50")
+    vault_tab.type("Seeds sprouted", "35")
+    vault_tab.click("Add to the packet")
+    expect vault_tab.texts(css("tbody .badge")) == ["In stock"]
+    expect (packet_of(cast).counted, packet_of(cast).alive()) == (500, 350)
+  })
+}
+
+test "a manager is told how much they can sow, and can give a grow-out up" with test_tabs {
+  play(cast => {
+    key = promised(cast, 150)
+    book(cast.manager, key)
+    tab = cast.manager.open_tab("/greenhouse")
+    tab.click("Sow grow-out 1")
+    expect tab.texts(css(".sowing-hint")) == [
+      "The packet has 50 seeds that nobody has been promised, at 80%. Sowing more than 37 holds up a promised shipment until the harvest.",
+    ]
+    tab.click("Cancel")
+    tab.click("Give up grow-out 1")
+    tab.type("Why", "The heating failed")
+    tab.click("Give it up")
+    expect tab.is_visible("The heating failed") and stage(cast, key) is :greenhouse
   })
 }

@@ -2,14 +2,27 @@
 import icons { Icon }
 import ../../src/account
 import ../../src/benches
+import ../../src/grow_outs
+import ../../src/lines
 import ./bench_parts { BenchCard, NewBenchDialog }
+import ./gauge { Strip }
+import ./grow_out_forms { RescueDialog }
+import ./grow_out_table { GrowOutTable }
 import ./layout { Shell }
 
 view GreenhouseScreen() at "/greenhouse" in Shell {
   live me = await Server.account.me()
   live all_benches = await Server.benches.list()
+  live all_grow_outs = await Server.grow_outs.list()
+  live all_lines = await Server.lines.list()
+  live neglected = @all_lines.filter(line => {
+    line.packet.alive() < line.packet.reserve
+      and not @all_grow_outs.any(it => it.line == line.code and not it.is_over)
+  })
+
   live is_manager = @me.duties.has(:run_greenhouse)
   var is_adding_bench = false
+  var rescued_line: Text? = none  // It's "" until one has been chosen.
 
   <title>"Greenhouse"</title>
   <header>
@@ -19,11 +32,45 @@ view GreenhouseScreen() at "/greenhouse" in Shell {
     </hgroup>
     if @is_manager {
       <button on.click={@is_adding_bench = true}><Icon name={icons.plus}/>"Add a bench"</button>
+      <button class="primary" on.click={@rescued_line = ""}>"Book a grow-out"</button>
     }
   </header>
   if @all_benches.is_empty() { <p class="empty">"There are no benches yet."</p> }
   <ul class="cards">
     for bench in @all_benches { <BenchCard bench={bench} may_resize={@is_manager}/> }
   </ul>
+  if not @neglected.is_empty() {
+    <section>
+      <h2>"Under their reserve, with nothing growing"</h2>
+      <ul class="list neglected">
+        for line in @neglected {
+          <li>
+            <div>
+              <a href="/lines/{line.code}">{line.name}</a>
+              <small>"{line.packet.alive()} alive, with a reserve of {line.packet.reserve}"</small>
+            </div>
+            <Strip packet={line.packet}/>
+            if @is_manager {
+              <button
+                class="small"
+                aria-label="Rescue {line.name}"
+                on.click={@rescued_line = line.code}
+              >
+                "Rescue"
+              </button>
+            }
+          </li>
+        }
+      </ul>
+    </section>
+  }
+  <section>
+    <h2>"Grow-outs"</h2>
+    <GrowOutTable all={@all_grow_outs} duties={@me.duties}/>
+  </section>
+
+  if @rescued_line is some(code) {
+    <RescueDialog all_lines={@all_lines} code={code} on.close={@rescued_line = none}/>
+  }
   if @is_adding_bench { <NewBenchDialog on.close={@is_adding_bench = false}/> }
 }

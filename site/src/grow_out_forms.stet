@@ -1,0 +1,109 @@
+// The forms that move a grow-out on.
+import calls
+import ../../share/packet { last_seeds }
+import ../../share/wording { seed_count }
+import ../../src/grow_outs { ListedGrowOut, Progress }
+import ../../src/lines { ListedLine }
+import ./bench_parts { BenchField }
+import ./forms { FormButtons, FormDialog, NumberField, TestFields }
+
+pub view RescueDialog(all_lines: List<ListedLine>, code: Text, on.close) {
+  <FormDialog title="Book a grow-out" on.close={on.close()}>
+    <form
+      on.submit={
+        await Server.grow_outs.rescue(form)
+        on.close()
+      }
+    >
+      <label>
+        "Line"
+        <select name="code" value={code} required>
+          <option value="">"Choose a line"</option>
+          for line in all_lines {
+            <option value={line.code}>"{line.name} ({line.code})"</option>
+          }
+        </select>
+      </label>
+      <BenchField/>
+      <NumberField label="Trays" name="trays" value="1"/>
+      <p class="muted">
+        "This is for a weak line. To commit space for a request, open that request."
+      </p>
+      <FormButtons submit="Book" on.cancel={on.close()}/>
+    </form>
+  </FormDialog>
+}
+
+pub view SowDialog(grow_out: ListedGrowOut, on.close) {
+  live packet = grow_out.packet
+
+  <FormDialog title="Sow {grow_out.line_name}" on.close={on.close()}>
+    <form
+      on.submit={
+        await Server.grow_outs.sow(grow_out.number, form)
+        on.close()
+      }
+    >
+      <NumberField label="Seeds taken from the packet" name="seeds"/>
+      <p class="muted sowing-hint">
+        "The packet has {seed_count(@packet.counted - @packet.promised)} that nobody has been promised, at {@packet.germination.percent()}%. "
+        if @packet.promised > 0 {
+          "Sowing more than {@packet.spare(last_seeds)} holds up a promised shipment until the harvest."
+        }
+      </p>
+      <FormButtons submit="Record the sowing" on.cancel={on.close()}/>
+    </form>
+  </FormDialog>
+}
+
+pub view HarvestDialog(grow_out: ListedGrowOut, on.close) {
+  <FormDialog title="Harvest {grow_out.line_name}" on.close={on.close()}>
+    <form
+      on.submit={
+        await Server.grow_outs.harvest(grow_out.number, form)
+        on.close()
+      }
+    >
+      <NumberField label="Seeds harvested" name="seeds"/>
+      <p class="muted">
+        "This frees its trays. The seed counts as stock once the curator has tested it."
+      </p>
+      <FormButtons submit="Record the harvest" on.cancel={on.close()}/>
+    </form>
+  </FormDialog>
+}
+
+pub view StockDialog(grow_out: ListedGrowOut, harvested: Int, on.close) {
+  <FormDialog title="Take {grow_out.line_name} into stock" on.close={on.close()}>
+    <form
+      on.submit={
+        await Server.grow_outs.stock(grow_out.number, form)
+        on.close()
+      }
+    >
+      <NumberField label="Seeds added to the packet" name="seeds" value="{harvested}"/>
+      <h3>"A germination test of the mixed packet"</h3>
+      <TestFields/>
+      <FormButtons submit="Add to the packet" on.cancel={on.close()}/>
+    </form>
+  </FormDialog>
+}
+
+pub view GiveUpDialog(grow_out: ListedGrowOut, on.close) {
+  live decision = calls.deciding_on(Progress { number: grow_out.number, growth: grow_out.growth })
+
+  <FormDialog title="Give up on {grow_out.line_name}" on.close={on.close()}>
+    <form
+      on.submit={
+        await Server.grow_outs.give_up(@decision.seen, form)
+        on.close()
+      }
+    >
+      <div><label>"Why" <textarea name="why" required></textarea></label></div>
+      <p class="muted">
+        "This frees its trays. If its request hasn't shipped, that goes back to the greenhouse step."
+      </p>
+      <FormButtons submit="Give it up" on.cancel={on.close()}/>
+    </form>
+  </FormDialog>
+}
