@@ -76,3 +76,11 @@
 .trays { display: grid; grid-template-columns: repeat(auto-fill, 1.5rem); gap: .35rem }
 .trays span { height: 2rem; border: 1px solid #ffffff2e; border-radius: 3px }
 .trays .committed { border-color: transparent; background: var(--primary); box-shadow: 0 0 8px color-mix(in srgb, var(--primary) 70%, transparent) }
+
+/* A request's card, all of which is its link */
+.request-card { position: relative; --dial-size: 8.75rem; --gauge-gap: .75rem; --gap: .75rem; padding: 1rem }
+.request-card h3 { font-size: 1rem; margin: 0 }
+.request-card h3 a { color: inherit; text-decoration: none }
+.request-card h3 a::after { content: ""; position: absolute; inset: 0; z-index: 1 }
+.request-card:hover { border-color: var(--primary) }
+.stats dd { font-family: var(--font-figures) }

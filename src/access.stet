@@ -138,13 +138,17 @@ table next_action(stage: Stage) -> Action? {
   else        => none
 }
 
+pub fn can_advance(viewer: Viewer, case: Case) -> Bool {
+  next_action(case.stage()) is some(action) and refusal(viewer, case, action) is none
+}
+
 // The ids of those who could take the next step. It's none if there's no step to take.
 pub fn who_can_advance(db: State, everyone: [Member], case: Case) -> List<Text>? {
-  action = try next_action(case.stage())
+  if next_action(case.stage()) is none { return none }
   able = everyone.filter(member => {
     lab = db.memberships.get(member.id)
     candidate = Viewer { id: member.id, role: roles.with_rank(member.role), lab }
-    not member.disabled and refusal(candidate, case, action) is none
+    not member.disabled and can_advance(candidate, case)
   })
 
   able.map(member => member.id)

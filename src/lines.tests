@@ -16,7 +16,7 @@ pub fn new_line(code: Code, counted: Count = 200) -> NewLine {
 
 test "a curator adds a line, and the catalog shows its figures" with test_tabs {
   play(() => {
-    tab = invited("cora", :curator).0.open_tab("/")
+    tab = invited("cora", :curator).0.open_tab("/lines")
     expect tab.is_visible("The vault has no lines yet.")
     tab.click("Add a line")
     tab.type("Code", "HV-1")
@@ -49,7 +49,7 @@ test "a line needs a code of its own, and a test that has happened" {
 test "only a curator adds a line, and a visitor can't read the catalog" with test_tabs {
   play(() => {
     (ann, _) = invited("ann", each(Role.researcher, Role.lab_head, Role.greenhouse, Role.admin))
-    expect not ann.open_tab("/").is_visible("Add a line")
+    expect not ann.open_tab("/lines").is_visible("Add a line")
     expect ann.send(Server.lines.add(new_line("HV-1"), tested(40))) fails e
       and e.message == "Only a curator can do that."
     expect anonymous().send(Server.lines.list()) fails e and e.kind is :signed_out
@@ -71,7 +71,7 @@ test "a line's gauge is drawn to scale" with test_tabs {
   play(() => {
     (cora, _) = invited("cora", :curator)
     _ = cora.send(Server.lines.add(new_line("HV-1"), tested(40)))
-    tab = invited("rui").0.open_tab("/")
+    tab = invited("rui").0.open_tab("/lines")
     expect tab.attribute(css(".strip"), "aria-label") == "160 left alive, with a reserve of 60"
     tab.click(css(".row-link"))
     expect gauge_figures(tab) == ["200", "160", "0", "60", "160"]

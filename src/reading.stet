@@ -1,7 +1,7 @@
 // Requests as the page shows them.
 import fields
 import server/backend { User }
-import ../share/packet { Packet }
+import ../share/packet { Depth, Packet }
 import ./access { Action, Viewer }
 import ./account
 import ./history { ShownEvent }
@@ -50,6 +50,20 @@ fn cases(db: State, viewer: Viewer) -> List<Case> {
 
 export query list(user: User, db: State) -> List<Summary> {
   cases(db, access.viewer(db, user)).reversed().map(case => summary(db, case))
+}
+
+pub data Card { summary: Summary, packet: Packet, ahead: Int, depth: Depth, is_your_turn: Bool }
+
+// The one that has waited longest comes first.
+export query open_requests(user: User, db: State) -> List<Card> {
+  viewer = access.viewer(db, user)
+  cases(db, viewer).filter(case => case.request.status is :open).map(case => Card {
+    summary: summary(db, case),
+    packet: case.packet,
+    ahead: case.ahead,
+    depth: case.depth(),
+    is_your_turn: access.can_advance(viewer, case),
+  })
 }
 
 // The name of whoever has given each approval.

@@ -3,6 +3,7 @@ import calls { CallError }
 import site
 import ./layout { Doorway }
 import ./account_screen
+import ./console_screen
 import ./greenhouse_screen
 import ./line_screen
 import ./lines_screen

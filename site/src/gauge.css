@@ -9,7 +9,7 @@
 .asked { --ink: #f5d0fe }
 .reserve { --ink: #fff }
 
-.gauge { display: flex; flex-wrap: wrap; align-items: center; justify-content: center; gap: .75rem 1.5rem; margin: 0 }
+.gauge { display: flex; flex-wrap: wrap; align-items: center; justify-content: center; gap: .75rem var(--gauge-gap, 1.5rem); margin: 0 }
 
 .dial {
   position: relative; flex: 0 1 var(--dial-size, 17rem); container-type: inline-size;
@@ -36,7 +36,7 @@ line { stroke: var(--ink); stroke-width: 2; filter: drop-shadow(0 0 1px #000) }
 }
 .reading span { font-size: max(4.6cqi, .68rem); line-height: 1.2; color: var(--muted-foreground) }
 
-dl { flex: 1 1 10.5rem; max-width: 22rem; display: grid; gap: .3rem; margin: 0; font-size: .875rem }
+dl { flex: 1 1 9rem; max-width: 22rem; display: grid; gap: .3rem; margin: 0; font-size: .875rem }
 dl > div { display: flex; align-items: center; gap: .5rem }
 dl > div::before { content: ""; flex: none; width: .5rem; height: .5rem; border-radius: 50%; background: var(--ink); box-shadow: 0 0 6px var(--ink) }
 dl > .reserve::before { width: 2px; height: .75rem; margin-inline: 3px; border-radius: 0; box-shadow: none }

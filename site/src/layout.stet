@@ -36,7 +36,8 @@ pub view Shell(children: view()) in Layout {
     <header>
       <a class="brand" href="/"><Icon name={icons.wheat}/>"Seed Vault"</a>
       <nav>
-        <NavLink section="" label="Lines"><Icon name={icons.dna}/></NavLink>
+        <NavLink section="" label="Console"><Icon name={icons.gauge}/></NavLink>
+        <NavLink section="lines" label="Lines"><Icon name={icons.dna}/></NavLink>
         <NavLink section="requests" label="Requests"><Icon name={icons.inbox}/></NavLink>
         if @me.duties.has(:see_stock_work) {
           <NavLink section="greenhouse" label="Greenhouse"><Icon name={icons.sprout}/></NavLink>

@@ -5,16 +5,19 @@ import ../../share/wording { seed_count }
 import ../../src/account
 import ../../src/ledger
 import ../../src/lines
+import ../../src/reading { Card }
 import ./curation { CuratorTools }
 import ./gauge { Gauge }
 import ./layout { Shell }
 import ./line_records { Ledger, Tests }
 import ./request_form { RequestForm }
+import ./stages { StageBadge }
 
 view LineScreen(code: Text) at "/lines/{code}" in Shell {
   live line = await Server.lines.one(code)
   live me = await Server.account.me()
   live records = await Server.ledger.of_line(code)
+  live open = await Server.reading.open_requests()
   var seeds: Seeds? = none
 
   <title>{@line.name}</title>
@@ -35,6 +38,7 @@ view LineScreen(code: Text) at "/lines/{code}" in Shell {
       if @me.lab is not none {
         <RequestForm code={code} packet={@line.packet} seeds={edit @seeds}/>
       }
+      <OpenRequests cards={@open.filter(card => card.summary.line == code)}/>
       <Tests tests={@records.tests}/>
       if @records.entries is some(entries) { <Ledger entries={entries}/> }
     </div>
@@ -55,4 +59,24 @@ view PacketSummary(packet: Packet) {
       "No seed can go until the line has been regrown."
     }
   </p>
+}
+
+view OpenRequests(cards: List<Card>) {
+  if cards.is_empty() { return }
+  <section>
+    <h2>"Open requests"</h2>
+    <ul class="list open-requests">
+      for summary in cards.map(card => card.summary) {
+        <li>
+          <div>
+            <a href="/requests/{summary.lab}/{summary.number}">
+              "{seed_count(summary.seeds)} for {summary.requester}"
+            </a>
+            <small>"{summary.reference} · {summary.lab_name}"</small>
+          </div>
+          <StageBadge stage={summary.stage}/>
+        </li>
+      }
+    </ul>
+  </section>
 }

@@ -37,7 +37,7 @@ fn LineRow.new(line: ListedLine) -> LineRow {
   }
 }
 
-view LinesScreen() at "/" in Shell {
+view LinesScreen() at "/lines" in Shell {
   live me = await Server.account.me()
   live all_lines = await Server.lines.list()
   live columns = [

@@ -1,0 +1,63 @@
+import test_tabs { css }
+import server/scenarios
+import ./grow_outs
+import ./vault { approve, ask, play, promised, record_test, ship, withdraw }
+import ./requests
+
+with scenarios, test_tabs
+
+// Each request is known by its number of seeds.
+fn expect_console(person: scenarios.TestClient, yours: [Int], others: [Int]) {
+  tab = person.open_tab("/")
+  expect tab.texts(css(".yours h3")) == yours.map(seeds => "{seeds} seeds of Bere")
+  expect tab.texts(css(".others h3")) == others.map(seeds => "{seeds} seeds of Bere")
+  expect tab.texts(css(".stats dd")) == ["{yours.size}", "{yours.size + others.size}", "1", "0"]
+}
+
+test "each console has just what's waiting for that person, with the oldest first" {
+  play(cast => {
+    ship(cast.curator, promised(cast, 20))
+    withdraw(cast.researcher, ask(cast.researcher, 9))
+    _ = (promised(cast, 100), promised(cast, 11), ask(cast.researcher, 2), ask(cast.head, 3))
+    approve(cast.rival_head, ask(cast.rival, 4))
+
+    expect_console(cast.researcher, yours: [], others: [100, 11, 2, 3])
+    expect_console(cast.head, yours: [2], others: [100, 11, 3])
+    expect_console(cast.rival_head, yours: [], others: [4])
+    expect_console(cast.curator, yours: [100, 4], others: [11, 2, 3])
+    expect_console(cast.manager, yours: [11], others: [2, 3, 4])
+    expect_console(cast.admin, yours: [], others: [])
+  })
+}
+
+test "each card's gauge counts only the promises ahead of it" {
+  play(cast => {
+    _ = (promised(cast, 100), promised(cast, 30), ask(cast.researcher, 20))
+    tab = cast.researcher.open_tab("/")
+    expect tab.texts(css(".reading strong")) == ["80", "56", "40"]
+    expect tab.texts(css(".request-card .stage"))
+      == ["Ready to ship", "With the greenhouse", "With the lab head"]
+    expect tab.count(css(".request-card small.warning")) == 2
+  })
+}
+
+test "the curator's console shows weak lines and waiting harvests" {
+  play(cast => {
+    record_test(cast, sprouted: 10)
+    cast.manager.send(Server.grow_outs.rescue("HV-1", "North", 1))
+    cast.manager.send(Server.grow_outs.sow(1, 10))
+    cast.manager.send(Server.grow_outs.harvest(1, 90))
+    tab = cast.curator.open_tab("/")
+    expect tab.texts(css(".stats dd")) == ["0", "0", "1", "1"]
+    expect tab.has_text(css(".alert"), "1 harvest is waiting to be tested and stocked.")
+  })
+}
+
+test "a line's screen lists the open requests for it that the viewer may see" {
+  play(cast => {
+    _ = (ask(cast.researcher, 20), ask(cast.rival, 30))
+    _ = cast.curator.send(Server.lines.add(lines.new_line("HV-2"), lines.tested(40)))
+    _ = cast.researcher.send(Server.requests.submit("HV-2", 40, "Another cross"))
+    expect cast.head.open_tab("/lines/HV-1").texts(css(".open-requests a")) == ["20 seeds for rui"]
+  })
+}
