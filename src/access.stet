@@ -18,7 +18,7 @@ pub fn viewer(db: State, user: User) -> Viewer {
 
 // A mutation gets its caller from the transaction, since that's who `State.rules` judges.
 pub fn actor(db: State, tx: Tx) -> Viewer {
-  Viewer { id: tx.user_id, role: roles.with_rank(tx.role), lab: db.memberships.get(tx.user_id) }
+  Viewer { id: tx.user_id, role: roles.of_user(tx), lab: db.memberships.get(tx.user_id) }
 }
 
 // ## Duties

@@ -99,6 +99,7 @@ fn set_up_users(name: Str) -> Customer {
       "/_calls/benches/*",
       "/_calls/grow_outs/*",
       "/_calls/shipping/*",
+      "/_calls/sample/*",
     ],
     refused: [(signed_out, "/_calls/account/me"), (curator, "/_calls/people/* /_calls/labs/*")],
     leavers: [(leaver, admin.new_call(Server.people.set_disabled(leaver_id, true)))],

@@ -1,6 +1,7 @@
 // Each account has one role, which is saved as its rank (`user.role`). A higher role doesn't
 // include a lower one, so access.stet says what each may do. Rank only decides who may manage
 // accounts.
+import server/saved_state { Tx }
 
 pub table Role | title: Str {
   researcher   | "Researcher"
@@ -28,3 +29,7 @@ pub table with_rank(rank: Int) -> Role {
 }
 
 claim every role: Role { with_rank(role.rank()) == role }
+
+// The role of whoever a change is for. `tx.role` alone is 0 when a job acts for someone, as the
+// sample's does.
+pub fn of_user(tx: Tx) -> Role { with_rank(tx.members.get(tx.user_id)?.role else tx.role) }

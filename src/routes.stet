@@ -14,6 +14,7 @@ import ./people
 import ./reading
 import ./requests
 import ./reset
+import ./sample
 import ./shipping
 import ./state { database }
 
@@ -38,9 +39,11 @@ pub fn add(edit router: backend.Router) {
   reading.add_routes(edit router)
   requests.add_routes(edit router)
   reset.add_routes(edit router)
+  sample.add_routes(edit router)
   shipping.add_routes(edit router)
   backend.add_sign_out(edit router, database)
   router.background(() => account_mail.send_links(database))
+  database.background(edit router, operator => sample.act_out(operator))
 }
 
 // Says who sent each request.

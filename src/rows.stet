@@ -57,3 +57,6 @@ pub data GrowOut {
 pub fn GrowOut.trays_held(self) -> Int {
   if @growth is :booked | :sown(_) { @trays } else { 0 }
 }
+
+// The next deed in the sample's story, while that's loading.
+pub data Cue { due: Moment }

@@ -7,19 +7,20 @@ import server/store
 import ./request { Event, Key, Request }
 import ./request_rules
 import ./roles { Role }
-import ./rows { Bench, Entry, GrowOut, Line, Name }
+import ./rows { Bench, Cue, Entry, GrowOut, Line, Name }
 import ./stock_rules
 
 pub type Events = store.Table<(Text, Int, Int), Private<Event>, store.InMemory, EventIndexes>
 
 pub type State {
-  pub names: store.Table<Text, Name> = store.Table(),           // by account id
-  pub labs: store.Table<Text, Name> = store.Table(),            // each lab's name, by its code
-  pub memberships: store.Table<Text, Text> = store.Table(),     // a lab's code, by account id
-  pub lines: store.Table<Text, Line> = store.Table(),           // by code
+  pub names: store.Table<Text, Name> = store.Table(),  // by account id
+  pub labs: store.Table<Text, Name> = store.Table(),  // each lab's name, by its code
+  pub memberships: store.Table<Text, Text> = store.Table(),  // a lab's code, by account id
+  pub lines: store.Table<Text, Line> = store.Table(),  // by code
   pub ledger: store.Table<(Text, Int), Entry> = store.Table(),  // by line and position
-  pub benches: store.Table<Text, Bench> = store.Table(),        // by name
-  pub grow_outs: store.Table<Int, GrowOut> = store.Table(),     // by number
+  pub benches: store.Table<Text, Bench> = store.Table(),  // by name
+  pub grow_outs: store.Table<Int, GrowOut> = store.Table(),  // by number
+  pub cues: store.Table<Int, Cue, store.InMemory, CueIndexes> = store.Table(),  // by position
 
   // These reveal unpublished work, so each row is private to its lab. An event's key is its
   // request's, followed by its position.
@@ -52,6 +53,12 @@ pub EventIndexes is store.Indexes<(Text, Int, Int), Private<Event>> {
   }
 }
 
+pub data CueIndexes { due: store.Due }
+
+pub CueIndexes is store.Indexes<Int, Cue> {
+  fn add_keys(edit self, _position: Int, cue: Cue) { @due.add(cue.due) }
+}
+
 pub const database = saved_state.Database<State>.new()
 
 // Users sign in with an email address that they've shown is theirs. Their session is in a cookie.
@@ -78,11 +85,12 @@ pub State is saved_state.Stored {
       ledger,
       benches: _,
       grow_outs: _,
+      cues: _,
       requests: _,
       events,
     } = after
 
-    role = roles.with_rank(tx.role)
+    role = roles.of_user(tx)
 
     only_own_name = names.all_changes(before.names, (id, _, _) => id == tx.user_id)
     tx.guard_rule("only an admin can set someone else's name", only_own_name or role is :admin)

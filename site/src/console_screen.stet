@@ -3,6 +3,7 @@ import ../../src/account
 import ../../src/grow_outs
 import ../../src/lines
 import ../../src/reading
+import ./getting_started { GettingStarted }
 import ./layout { Shell }
 import ./request_cards { RequestCards }
 
@@ -29,6 +30,7 @@ view ConsoleScreen() at "/" in Shell {
       <dt>"Lines under their reserve"</dt><dd class.warning={@weak_count > 0}>{@weak_count}</dd>
     </div>
   </dl>
+  if @me.duties.has(:manage_people) { <GettingStarted/> }
   if @me.duties.has(:curate) { <HarvestNotice/> }
 
   if not @yours.is_empty() {

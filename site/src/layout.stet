@@ -36,14 +36,14 @@ pub view Shell(children: view()) in Layout {
     <header>
       <a class="brand" href="/"><Icon name={icons.wheat}/>"Seed Vault"</a>
       <nav>
-        <NavLink section="" label="Console"><Icon name={icons.gauge}/></NavLink>
-        <NavLink section="lines" label="Lines"><Icon name={icons.dna}/></NavLink>
-        <NavLink section="requests" label="Requests"><Icon name={icons.inbox}/></NavLink>
+        <NavLink path="/" label="Console"><Icon name={icons.gauge}/></NavLink>
+        <NavLink path="/lines" label="Lines"><Icon name={icons.dna}/></NavLink>
+        <NavLink path="/requests" label="Requests"><Icon name={icons.inbox}/></NavLink>
         if @me.duties.has(:see_stock_work) {
-          <NavLink section="greenhouse" label="Greenhouse"><Icon name={icons.sprout}/></NavLink>
+          <NavLink path="/greenhouse" label="Greenhouse"><Icon name={icons.sprout}/></NavLink>
         }
         if @me.duties.has(:manage_people) {
-          <NavLink section="people" label="People"><Icon name={icons.users}/></NavLink>
+          <NavLink path="/people" label="People"><Icon name={icons.users}/></NavLink>
         }
       </nav>
       <div class="row">
@@ -58,10 +58,10 @@ pub view Shell(children: view()) in Layout {
   </div>
 }
 
-view NavLink(section: Str, label: Str, children: view()) {
-  live is_current = (router.segments().first() else "") == section
+view NavLink(path: Href, label: Str, children: view()) {
+  live is_current = "/{router.segments().first() else ""}" == "{path}"
 
-  <a href="/{section}" aria-current={if @is_current { "page" }}>
+  <a href={path} aria-current={if @is_current { "page" }}>
     children() {label}
   </a>
 }

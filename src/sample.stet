@@ -1,0 +1,114 @@
+// Loads the sample. The admin's change adds its labs and accounts. Those people then act out its
+// story in the background, one change at a time, so the sample obeys every rule that real data
+// does.
+import calls { Seen }
+import error
+import time
+import server/backend { After, Password, Staff, Tx }
+import server/jobs
+import server/members
+import server/saved_state { Operator }
+import ../share/packet { Count }
+import ./access
+import ./approvals
+import ./benches
+import ./curation
+import ./grow_outs
+import ./labs
+import ./lines { NewLine, TestResult }
+import ./queue
+import ./request { Key }
+import ./requests
+import ./rows { Cue }
+import ./sample_data { Character, Deed, SampleLab, SampleLine, story }
+import ./shipping
+import ./standing { Terms }
+import ./state { database, State }
+
+export query can_load(_staff: Staff, db: State) -> Bool { is_empty(db) }
+
+fn is_empty(db: State) -> Bool { db.labs.size() + db.lines.size() + db.benches.size() == 0 }
+
+// All the sample's accounts get this password.
+export mutation load(_staff: Staff, password: Password) -> After<Loading, ()> {
+  After(Loading { hash: backend.hash_password(password, database) })
+}
+
+data Loading { hash: members.PasswordHash }
+
+Loading is backend.Change {
+  fn save(self, staff: Staff, edit db: State, edit tx: Tx) {
+    if not is_empty(db) {
+      fail calls.invalid("The sample only goes into an empty vault.")
+    }
+
+    for lab in SampleLab.all { db.labs.insert(lab.code, lab.title) }
+    for person in Character.all {
+      id = members.add_account(edit tx, person.email(), @hash, database).id
+      members.confirm_address(edit tx, id, person.email(), members.as_staff(staff), database)
+      members.set_role(edit tx, id, person.role.rank(), members.as_staff(staff), database)
+      db.names.put(id, person.full_name)
+      labs.place(edit db, id, person.lab?.code)
+    }
+
+    db.cues.put(0, Cue { due: tx.now })
+  }
+}
+
+pub fn act_out(operator: Operator) {
+  jobs.when_due(
+    database,
+    db => db.cues.times(it => it.due),
+    (db, tx, position) => {
+      db.cues.remove(position)
+      (person, deed) = story().get(position) else return
+      member = tx.members.by_name(person.email()) else return
+      tx.act_for(operator, member.id)
+      perform(edit db, edit tx, deed) catch calls.CallError(_) {
+        fail error.new(500, "deed {position} of the sample was refused")
+      }
+
+      db.cues.put(position + 1, Cue { due: tx.now })
+    },
+  )
+}
+
+fn perform(edit db: State, edit tx: Tx, deed: Deed) {
+  match deed {
+    :add_line(line) =>
+      _ = lines.add(edit db, edit tx, new_line(line), tested(tx.now, line.days_ago, line.sprouted))
+    :add_bench(name, trays) => benches.add(edit db, edit tx, name, trays)
+    :ask(line, seeds, purpose) => _ = requests.submit(edit db, edit tx, line.code, seeds, purpose)
+    :change_quantity(key, seeds) =>
+      requests.change_quantity(edit db, edit tx, seen(db, tx, key), seeds)
+    :approve(key) => approvals.approve(edit db, edit tx, seen(db, tx, key))
+    :promise(key) => approvals.promise(edit db, edit tx, seen(db, tx, key))
+    :book(key, bench) => approvals.book(edit db, edit tx, seen(db, tx, key), bench)
+    :ship(key) => shipping.ship(edit db, edit tx, seen(db, tx, key))
+    :decline(key, why) => requests.decline(edit db, edit tx, seen(db, tx, key), why)
+    :record_test(line, sprouted) =>
+      _ = curation.record_test(edit db, edit tx, line.code, tested(tx.now, 1, sprouted))
+    :rescue(line, bench, trays) => grow_outs.rescue(edit db, edit tx, line.code, bench, trays)
+    :sow(number, seeds) => grow_outs.sow(edit db, edit tx, number, seeds)
+    :harvest(number, seeds) => grow_outs.harvest(edit db, edit tx, number, seeds)
+  }
+}
+
+fn seen(db: State, tx: Tx, key: Key) -> Seen<Terms> {
+  Seen.of(queue.case_of(db, key, access.request(db, access.actor(db, tx), key)).terms())
+}
+
+fn new_line(line: SampleLine) -> NewLine {
+  NewLine {
+    code: line.code,
+    name: line.title,
+    origin: line.origin,
+    traits: line.traits,
+    counted: line.counted,
+    reserve: line.reserve,
+  }
+}
+
+fn tested(now: Moment, days_ago: Int, sprouted: Count) -> TestResult {
+  TestResult { tested_on: time.date(now - 24h * days_ago), sown: 50, sprouted }
+}
