@@ -11,6 +11,11 @@
 .me { display: flex; align-items: center; gap: .6rem; color: inherit; text-decoration: none; line-height: 1.2 }
 .me small, .two-lines small { display: block; color: var(--muted-foreground); font-weight: 400 }
 
+main > section { border-top: 0; padding-top: 0 }
+.alert { max-width: none }
+small.warning { color: var(--warning) }
+small.danger { color: var(--destructive) }
+
 /* Forms */
 .short-form { max-width: 26rem }
 .form-dialog { width: 34rem }
@@ -49,6 +54,7 @@
 .panels > .stack:not(.card) { --gap: 1.5rem }
 .panels section > h2, .panels form > h2 { font-size: 1rem }
 .panels section > h2 { margin-bottom: .5rem }
+.panels input[inputmode=numeric] { max-width: 10rem }
 .panels form > footer { align-items: center; justify-content: space-between }
 
 /* A request's history */
@@ -60,12 +66,13 @@
   border-radius: 50%; background: var(--muted-foreground);
 }
 .history .automatic::before { background: var(--warning); box-shadow: 0 0 8px var(--warning) }
+.history p { margin: 0 }
 .history small { color: var(--muted-foreground) }
 
 /* What's next for a request */
 .actions { justify-content: center }
 .actions:not(:has(*)) { display: none }
-.waiting-for.muted { text-align: center }
+.waiting-for.muted { max-width: none; text-align: center }
 
 /* Cards in a grid */
 .cards { display: grid; grid-template-columns: repeat(auto-fill, minmax(min(21rem, 100%), 1fr)); gap: 1rem; list-style: none; padding: 0 }
@@ -73,7 +80,7 @@
 .cards:not(:has(li)) { display: none }
 
 /* A bench's trays */
-.trays { display: grid; grid-template-columns: repeat(auto-fill, 1.5rem); gap: .35rem }
+.trays { display: grid; grid-template-columns: repeat(12, 1fr); gap: .35rem }
 .trays span { height: 2rem; border: 1px solid #ffffff2e; border-radius: 3px }
 .trays .committed { border-color: transparent; background: var(--primary); box-shadow: 0 0 8px color-mix(in srgb, var(--primary) 70%, transparent) }
 

@@ -78,6 +78,8 @@ test "an admin adds a lab, and moves someone into it and out again" with scenari
     office.click("Edit ann@example.com")
     office.type("Their lab", "Drought")
     office.click("Save")
+    expect office.texts(css(".labs small")) == ["DRY · 1 person"]
+      and office.is_visible("Needs a head")
     expect ann.open_tab("/account", browser: "ann").is_visible("Researcher · Drought")
     office.click("Edit ann@example.com")
     office.type("Their lab", "No lab")

@@ -43,7 +43,7 @@ dl > .reserve::before { width: 2px; height: .75rem; margin-inline: 3px; border-r
 dt { color: var(--muted-foreground); font-weight: 400 }
 dd { margin: 0 0 0 auto; font-family: var(--font-figures); color: var(--foreground) }
 
-.strip { position: relative; width: 9rem; height: .5rem; border-radius: 2px; background: #ffffff14 }
+.strip { position: relative; flex: none; width: 9rem; height: .5rem; border-radius: 2px; background: #ffffff14 }
 .strip span { position: absolute; inset-block: 0; border-radius: 2px; background: var(--ink) }
 .strip .alive { opacity: .35 }
 .strip .left { box-shadow: 0 0 8px var(--ink) }

@@ -77,6 +77,15 @@ view PeopleScreen() at "/people" in Shell {
       }
     }
   </DataTable>
+  <section>
+    <h2>"Labs"</h2>
+    if @all_labs.is_empty() {
+      <p class="empty">"There are no labs yet, so nobody can request seed."</p>
+    }
+    <ul class="list labs">
+      for lab in @all_labs { <LabRow lab={lab} everyone={@everyone}/> }
+    </ul>
+  </section>
 
   if @is_adding_lab { <NewLabDialog on.close={@is_adding_lab = false}/> }
   if @is_inviting {
@@ -85,6 +94,17 @@ view PeopleScreen() at "/people" in Shell {
   if @everyone.first_where(it => it.id == @edited_id) is some(person) {
     <PostDialog person={person} all_labs={@all_labs} on.close={@edited_id = none}/>
   }
+}
+
+view LabRow(lab: Lab, everyone: List<Person>) {
+  live members = everyone.filter(person => person.post.lab == lab.code and not person.is_disabled)
+
+  <li>
+    <div>{lab.name}<small>"{lab.code} · {@members.size.with_noun("person", "people")}"</small></div>
+    if not @members.any(person => person.post.role is :lab_head) {
+      <span class="badge warning">"Needs a head"</span>
+    }
+  </li>
 }
 
 view PersonButtons(person: Person, on.edit) {
