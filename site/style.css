@@ -23,7 +23,7 @@ small.danger { color: var(--destructive) }
 .field-row { display: grid; grid-template-columns: repeat(auto-fit, minmax(8.5rem, 1fr)); gap: 1rem }
 
 /* Signing in */
-.doorway { padding-top: 12vh }
+.doorway { max-width: 30rem; margin-inline: auto; padding: 12vh 1rem 2rem }
 .sign-in { width: 100%; max-width: 24rem; margin-inline: auto }
 .sign-in hgroup { text-align: center }
 .sign-in hgroup svg {

@@ -24,7 +24,7 @@ pub view Layout(children: view()) {
 }
 
 // Goes around the screens that a visitor can reach.
-pub view Doorway(children: view()) in Layout { <main class="flow narrow doorway">children()</main> }
+pub view Doorway(children: view()) in Layout { <main class="stack doorway">children()</main> }
 
 // Goes around the screens that need an account.
 pub view Shell(children: view()) in Layout {
