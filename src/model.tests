@@ -1,0 +1,281 @@
+// Plays generated runs against the real mutations and against a plain model of NOTES.md, which
+// shares no code with them. They have to agree on what's refused, and on where everything stands.
+import calls { Edit, Seen }
+import random
+import server/backend { Tx }
+import server/saved_state
+import ../share/packet { Count, Seeds }
+import ./access
+import ./approvals
+import ./benches
+import ./curation
+import ./grow_outs { Progress }
+import ./lines { new_line, tested }
+import ./queue
+import ./request { Key }
+import ./requests
+import ./roles { Role }
+import ./shipping
+import ./standing { Case, Stage }
+import ./state { State }
+
+// The Ints are positions among the requests or the grow-outs.
+type Move =
+  | ask(Seeds)
+  | approve(Int)
+  | promise(Int)
+  | book(Int)
+  | ship(Int)
+  | change(at: Int, seeds: Seeds)
+  | withdraw(Int)
+  | retest(sprouted: Count)
+  | recount(Count)
+  | sow(at: Int, seeds: Seeds)
+  | harvest(Int)
+  | stock(at: Int, seeds: Seeds)
+  | give_up(Int)
+
+// ## The model
+
+type Phase = booked | sown | harvested | over
+data Crop { trays: Int, phase: Phase = :booked }
+data Wish { seeds: Int, is_approved: Bool = false, crop: Int? = none, ending: Stage? = none }
+
+// `promises` has the positions of the wishes whose seeds are promised, with the earliest first.
+data Model {
+  counted: Int = 200,
+  sprouted: Int = 40,
+  wishes: List<Wish> = [],
+  promises: List<Int> = [],
+  crops: List<Crop> = [],
+}
+
+fn Model.promised(self) -> Int { @promises.sum(at => @wishes[at].seeds) }
+
+fn Model.trays(self) -> Int {
+  @crops.filter(crop => crop.phase is :booked | :sown).sum(crop => crop.trays)
+}
+
+fn Model.leaves(self, taken: Int, living: Int) -> Bool {
+  (@counted - taken) * @sprouted >= living * 50
+}
+
+fn Model.taken_through(self, at: Int) -> Int {
+  ahead = @promises[..(@promises.find(at) else @promises.size)]
+  ahead.sum(other => @wishes[other].seeds) + @wishes[at].seeds
+}
+
+fn Model.dips(self, at: Int) -> Bool { not @leaves(@taken_through(at), 60) }
+
+fn Model.stage(self, at: Int) -> Stage {
+  wish = @wishes[at]
+  if wish.ending is some(ending) { return ending }
+  if not wish.is_approved { return :lab_head }
+  if not @promises.has(at) { return :curator }
+  if @dips(at) and wish.crop is none { return :greenhouse }
+  if @leaves(@taken_through(at), 10) { :ready } else { :held }
+}
+
+fn Model.release(edit self, at: Int) {
+  @promises.retain(other => other != at)
+  if @wishes[at].crop is some(crop) and @crops[crop].phase is :booked { @crops[crop].phase = :over }
+}
+
+fn Model.end_crop(edit self, crop: Int) {
+  @crops[crop].phase = :over
+  for edit wish in @wishes {
+    if wish.crop == crop { wish.crop = none }
+  }
+}
+
+// Returns the model after the move, or none if that should be refused.
+fn after(before: Model, move: Move) -> Model? {
+  var next = copy before
+  is_allowed = match move {
+    :ask(seeds) => {
+      next.wishes.push(Wish { seeds })
+      before.leaves(before.promised() + seeds, 10)
+    }
+    :approve(at) => {
+      next.wishes[at].is_approved = true
+      before.stage(at) is :lab_head
+    }
+    :promise(at) => {
+      next.promises.push(at)
+      before.stage(at) is :curator and next.leaves(next.promised(), 10)
+    }
+    :book(at) => {
+      next.wishes[at].crop = before.crops.size
+      next.crops.push(Crop { trays: (before.wishes[at].seeds + 49) / 50 })
+      before.stage(at) is :greenhouse and next.trays() <= 3
+    }
+    :ship(at) => {
+      next.promises.retain(other => other != at)
+      next.counted -= before.wishes[at].seeds
+      next.wishes[at].ending = :shipped
+      before.stage(at) is :ready
+        and next.promises.all(
+          other => before.stage(other) is :greenhouse or next.stage(other) is not :greenhouse
+        )
+    }
+    :change(at, seeds) => {
+      next.release(at)
+      next.wishes[at] = Wish { seeds }
+      before.wishes[at].ending is none
+        and seeds != before.wishes[at].seeds
+        and next.leaves(next.promised() + seeds, 10)
+    }
+    :withdraw(at) => {
+      next.release(at)
+      next.wishes[at].ending = :withdrawn
+      before.wishes[at].ending is none
+    }
+    :retest(sprouted) => {
+      next.sprouted = sprouted
+      true
+    }
+    :recount(counted) => {
+      next.counted = counted
+      counted >= before.promised()
+    }
+    :sow(at, seeds) => {
+      next.counted -= seeds
+      next.crops[at].phase = :sown
+      before.crops[at].phase is :booked and next.counted >= before.promised()
+    }
+    :harvest(at) => {
+      next.crops[at].phase = :harvested
+      before.crops[at].phase is :sown
+    }
+    :stock(at, seeds) => {
+      (next.counted, next.sprouted) = (before.counted + seeds, 35)
+      next.end_crop(at)
+      before.crops[at].phase is :harvested
+    }
+    :give_up(at) => {
+      next.end_crop(at)
+      before.crops[at].phase is not :over
+    }
+  }
+
+  if is_allowed { next } else { none }
+}
+
+// ## The real thing
+
+fn tx_for(role: Role) -> Tx {
+  saved_state.fake_tx(role.name, Moment.from_ms(1_803_891_600_000), role.rank())
+}
+
+table mover(move: Move) -> Role {
+  :ask(_) or :change(_, _) or :withdraw(_) => :researcher
+  :approve(_)                              => :lab_head
+  :book(_) or :sow(_, _) or :harvest(_) or :give_up(_) => :greenhouse
+  else                                     => :curator
+}
+
+fn case_at(db: State, at: Int) -> Case {
+  key: Key = ("DRY", at + 1)
+  queue.case_of(db, key, access.request(db, access.actor(db, tx_for(:curator)), key))
+}
+
+fn perform(edit db: State, edit tx: Tx, move: Move) {
+  was = copy db
+  counted = lines.find(db, "HV-1").packet.counted
+  match move {
+    :ask(seeds) => _ = requests.submit(edit db, edit tx, "HV-1", seeds, "A cross")
+    :approve(at) => approvals.approve(edit db, edit tx, Seen.of(case_at(was, at).terms()))
+    :promise(at) => approvals.promise(edit db, edit tx, Seen.of(case_at(was, at).terms()))
+    :book(at) => approvals.book(edit db, edit tx, Seen.of(case_at(was, at).terms()), "North")
+    :ship(at) => shipping.ship(edit db, edit tx, Seen.of(case_at(was, at).terms()))
+    :change(at, seeds) =>
+      requests.change_quantity(edit db, edit tx, Seen.of(case_at(was, at).terms()), seeds)
+    :withdraw(at) => requests.withdraw(edit db, edit tx, Seen.of(case_at(was, at).terms()))
+    :retest(sprouted) => _ = curation.record_test(edit db, edit tx, "HV-1", tested(sprouted))
+    :recount(count) =>
+      _ = curation.recount(edit db, edit tx, "HV-1", Edit.of(counted, count), "Yearly")
+    :sow(at, seeds) => grow_outs.sow(edit db, edit tx, at + 1, seeds)
+    :harvest(at) => grow_outs.harvest(edit db, edit tx, at + 1, 100)
+    :stock(at, seeds) => grow_outs.stock(edit db, edit tx, at + 1, seeds, tested(35))
+    :give_up(at) => {
+      growth = was.grow_outs.get(at + 1)?.growth else panic("the model has it")
+      grow_outs.give_up(edit db, edit tx, Seen.of(Progress { number: at + 1, growth }), "Mildew")
+    }
+  }
+}
+
+fn new_vault() -> State {
+  var db = State {}, curator = tx_for(:curator), manager = tx_for(:greenhouse)
+  for role in [Role.researcher, Role.lab_head] { db.memberships.put(role.name, "DRY") }
+  _ = lines.add(edit db, edit curator, new_line("HV-1"), tested(40))
+  benches.add(edit db, edit manager, "North", 3)
+  db
+}
+
+// ## Comparing them
+
+// Most moves take one of the newest requests or grow-outs forward, so that runs get far.
+fn pick(edit rng: random.Rng, model: Model) -> Move {
+  seeds = Seeds.of(1 + rng.below(80)) else panic("that's in range")
+  roll = rng.below(20)
+  if model.wishes.is_empty() or roll < 3 { return :ask(seeds) }
+  if roll < 7 and not model.crops.is_empty() {
+    crop = model.crops.size - 1 - rng.below(min(model.crops.size, 2))
+    moves: List<Move> = [
+      :sow(crop, 1 + seeds / 4),
+      :harvest(crop),
+      :stock(crop, seeds),
+      :give_up(crop),
+    ]
+    return moves[if roll < 6 { Int(model.crops[crop].phase) } else { rng.below(4) }]
+  }
+
+  at = model.wishes.size - 1 - rng.below(min(model.wishes.size, 4))
+  steps: List<Move> = [:approve(at), :promise(at), :book(at), :ship(at), :ship(at)]
+  match roll {
+    7 => :retest(rng.below(51))
+    8 => :recount(rng.below(300))
+    9 => :change(at, seeds)
+    10 => :withdraw(at)
+    11 => steps[rng.below(4)]
+    else => steps[min(Int(model.stage(at)), 4)]
+  }
+}
+
+// Whether the last word in a request's history is that it has the greenhouse step.
+fn history_has_step(db: State, key: Key) -> Bool {
+  events = access.events(db, access.actor(db, tx_for(:curator)), key)
+  events.last_where(it => it.what is :step_added(_, _, _) | :step_dropped(_))?.what
+    is some(:step_added(_, _, _))
+}
+
+fn expect_agreement(db: State, model: Model) {
+  packet = lines.find(db, "HV-1").packet
+  expect (packet.counted, packet.promised) == (model.counted, model.promised())
+  expect db.benches.get("North")?.committed == model.trays()
+  for at, wish in model.wishes {
+    case = case_at(db, at)
+    expect case.stage() == model.stage(at)
+    if wish.ending is none {
+      expect history_has_step(db, case.key) == (model.dips(at) or wish.crop is not none)
+    }
+  }
+}
+
+test "the vault agrees with a plain model, and no move breaks a rule" (seed: u32) {
+  set_time_limit(120s)
+  var rng = random.new(seed), db = new_vault(), model = Model {}
+  for _ in 0..80 {
+    move = pick(edit rng, model)
+    var changed = copy db, tx = tx_for(mover(move))
+    is_refused = perform(edit changed, edit tx, move) fails _
+    expected = after(model, move)
+    expect (move, is_refused) == (move, expected is none)
+
+    model = expected else continue
+    saved_state.run_rules(db, changed, edit tx)
+    expect tx.broken_rule is none
+    db = changed
+    expect_agreement(db, model)
+  }
+}
