@@ -23,6 +23,10 @@ pub data Packet { counted: Count, promised: Count = 0, germination: Germination,
 
 // How many of this many seeds are likely to be alive, rounded down.
 pub fn Packet.living(self, seeds: Int) -> Int {
+  // The rules and the code both call this, so only these claims would notice a mistake in it.
+  claim result * @germination.sown <= max(seeds, 0) * @germination.sprouted
+  claim (result + 1) * @germination.sown > max(seeds, 0) * @germination.sprouted
+
   max(seeds, 0) * @germination.sprouted / @germination.sown
 }
 

@@ -8,6 +8,7 @@ import ./request { Event, Key, Request }
 import ./roles { Role }
 import ./standing { Case, Stage, Terms }
 import ./state { State }
+import ./request_rules
 
 // Whoever is asking. Only this module can make one, so an export can't ask as someone else.
 pub check Viewer { pub readonly id: Text, pub readonly role: Role, pub readonly lab: Text? }
@@ -156,6 +157,15 @@ pub fn who_can_advance(db: State, everyone: [Member], case: Case) -> List<Text>?
 
 // Returns the request if the caller may do this to it, and it's still as they saw it.
 pub fn case_to_act_on(db: State, tx: Tx, seen: Seen<Terms>, action: Action) -> Case {
+  // It's the same open request that the rules will see.
+  claim if succeeds {
+    db.requests.row(result.key) is some(stored)
+      and identical(request_rules.opened(stored), some(result.request))
+      and identical(request_rules.line_of(stored), result.request.line)
+      and request_rules.seeds_held(stored) == result.request.seeds_held()
+      and result.request.status is :open
+  }
+
   (caller, key) = (actor(db, tx), seen.value.key())
   case = queue.case_of(db, key, request(db, caller, key))
   if refusal(caller, case, action) is some(reason) { fail calls.forbidden(reason) }

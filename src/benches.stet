@@ -68,6 +68,8 @@ pub fn commit(
 
 // Moves a grow-out on, and frees its trays if it no longer needs them.
 pub fn advance(edit db: State, now: Moment, number: Int, growth: Growth) {
+  claim identical(db, State { ..old db, benches: db.benches, grow_outs: db.grow_outs })
+
   was = db.grow_outs.get(number) else panic("grow-outs aren't removed")
   advanced = GrowOut { ..was, growth, since: now }
   var bench = find(db, was.bench)

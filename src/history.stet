@@ -9,6 +9,8 @@ import ./state { Events, State }
 
 // Records something that the caller has done.
 pub fn record(edit db: State, tx: Tx, key: Key, what: Happening) {
+  claim identical(db, State { ..old db, events: db.events })
+
   append(edit db.events, key, Event { at: tx.now, by: tx.user_id, what })
 }
 

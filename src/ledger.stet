@@ -9,6 +9,8 @@ import ./state { State }
 
 // Call this once the line has been saved, since the entry keeps its new count.
 pub fn record(edit db: State, tx: Tx, code: Str, change: PacketChange) {
+  claim identical(db, State { ..old db, ledger: db.ledger })
+
   line = db.lines.get(code) else panic("the line has just been saved")
   entry = Entry { at: tx.now, by: tx.user_id, change, counted: line.packet.counted }
   db.ledger.insert((code, db.ledger.count_under(code)), entry)

@@ -5,14 +5,17 @@ import ./request { Request }
 import ./roles { Role }
 import ./state { State }
 
-// The claim in main.stet keeps any export from calling these.
-fn opened(stored: Private<Request>) -> Request? { stored.read(private_rows.read_as(stored.owner)) }
+// These are public for the claims that name them. The one in main.stet keeps any export from
+// calling them.
+pub fn opened(stored: Private<Request>) -> Request? {
+  stored.read(private_rows.read_as(stored.owner))
+}
 
 fn inside(stored: Private<Request>) -> Request { opened(stored) else panic("that's its owner") }
 
 // These don't use `inside`, since a total's proof can't use a function that might panic.
-fn line_of(stored: Private<Request>) -> Text { opened(stored)?.line else "" }
-fn seeds_held(stored: Private<Request>) -> Int { opened(stored)?.seeds_held() else 0 }
+pub fn line_of(stored: Private<Request>) -> Text { opened(stored)?.line else "" }
+pub fn seeds_held(stored: Private<Request>) -> Int { opened(stored)?.seeds_held() else 0 }
 
 pub fn keep_their_origins(before: State, after: State, user_id: Str) -> Bool {
   after.requests.all_changes(before.requests, (key, old_row, new_row) => {

@@ -8,6 +8,11 @@ import ./state { State }
 // Call this after any change to a packet or to a request for it. `cause` is what's said to each
 // request that gains or loses the step, apart from `changed`, whose own quantity is the cause.
 pub fn review(edit db: State, now: Moment, code: Str, cause: Cause, changed: Key? = none) {
+  claim identical(db, State { ..old db, events: db.events })
+  claim every id: (Text, Int, Int) {
+    if (old db).events.has(id) { identical(db.events.row(id), (old db).events.row(id)) }
+  }
+
   history.record_unprompted(edit db.events, now, findings(db, code, cause, changed))
 }
 

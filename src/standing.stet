@@ -25,6 +25,16 @@ pub fn Case.depth(self) -> Depth { @packet.depth(@ahead + @request.seeds) }
 pub fn Case.dips(self) -> Bool { @request.status is :open and @depth() is not :ordinary }
 
 pub fn Case.stage(self) -> Stage {
+  // A promised request with no bench space waits for the greenhouse just when it dips.
+  claim if @request.status is :open
+      and @request.approved_by is not none
+      and @request.promise is not none
+      and @request.booking is none {
+    (result is :greenhouse)
+      == ((@packet.counted - @ahead - @request.seeds) * @packet.germination.sprouted
+        < @packet.reserve * @packet.germination.sown)
+  }
+
   match @request.status {
     :shipped => :shipped
     :declined => :declined

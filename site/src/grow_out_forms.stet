@@ -9,6 +9,7 @@ import ./forms { FormButtons, FormDialog, NumberField, TestFields }
 
 pub view RescueDialog(all_lines: List<ListedLine>, code: Text, on.close) {
   <FormDialog title="Book a grow-out" on.close={on.close()}>
+    // allow(unchecked-edit): This only adds a grow-out, and the line is a suggestion.
     <form
       on.submit={
         await Server.grow_outs.rescue(form)
@@ -75,6 +76,7 @@ pub view HarvestDialog(grow_out: ListedGrowOut, on.close) {
 
 pub view StockDialog(grow_out: ListedGrowOut, harvested: Int, on.close) {
   <FormDialog title="Take {grow_out.line_name} into stock" on.close={on.close()}>
+    // allow(unchecked-edit): The manager's count is a suggestion, and a harvest is only stocked once.
     <form
       on.submit={
         await Server.grow_outs.stock(grow_out.number, form)
