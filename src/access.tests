@@ -57,6 +57,23 @@ test "nobody outside a lab can tell that it has made a request" with scenarios {
   })
 }
 
+test "a promise moves every gauge, but doesn't tell another lab what it's for" with scenarios {
+  set_time_limit(5m)
+  two_worlds.run(play, worlds => {
+    cast = vault.set_up()
+    _ = worlds.secretly_either(
+      owner: cast.head,
+      outsiders: [cast.rival],
+      () => cast.researcher.post_call(Server.requests.submit("HV-1", 150, "A secret cross")),
+      () => cast.researcher.post_call(Server.requests.submit("HV-1", 150, "Brewing")),
+    )
+    _ = vault.ask(cast.rival, 20)
+    vault.approve(cast.head, ("DRY", 1))
+    vault.promise(cast.curator, ("DRY", 1))
+    vault.book(cast.manager, ("DRY", 1))
+  })
+}
+
 // The vault's staff serve every lab, so they aren't part of either's set-up.
 fn with_staff(scene: fn()) {
   play(() => {
@@ -86,6 +103,7 @@ fn set_up_users(name: Str) -> Customer {
   vault.promise(curator, key)
   vault.ship(curator, key)
   vault.withdraw(user, user.send(Server.requests.submit(lab, 10, "A slip by {name}")))
+  _ = user.send(Server.requests.submit(lab, 5, "A plan of {name}"))
   vault.decline(head, leaver.send(Server.requests.submit(lab, 10, "A whim of {name}")))
   Customer {
     people: [head, user],

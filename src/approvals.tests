@@ -5,6 +5,7 @@ import ./lines { gauge_figures, sweep }
 import ./people { invited }
 import ./vault { approve, ask, detail, packet_of, play, promise, promised, seen, stage }
 import ./curation
+import ./reading
 
 with scenarios
 
@@ -129,6 +130,14 @@ test "a lab's only head is told that nobody can approve their request" with test
     tab = cast.head.open_tab("/requests/DRY/1")
     expect tab.has_text(css(".waiting-for"), "Nobody can take this step.")
     expect not tab.is_visible("Approve 20 seeds")
+  })
+}
+
+test "nobody is told to wait for someone whose account is disabled" {
+  play(cast => {
+    _ = (ask(cast.researcher, 20), invited("deputy", :lab_head, lab: "DRY"))
+    cast.admin.send(Server.people.set_disabled(people.id_of(cast.admin, "hana"), true))
+    expect (cast.researcher.send(Server.reading.next_people("DRY", 1)) else []) == ["deputy"]
   })
 }
 

@@ -168,3 +168,14 @@ test "a manager is told how much they can sow, and can give a grow-out up" with 
     expect tab.is_visible("The heating failed") and stage(cast, key) is :greenhouse
   })
 }
+
+test "a line whose rescue has failed is listed as weak again" with test_tabs {
+  play(cast => {
+    record_test(cast, sprouted: 10)
+    cast.manager.send(Server.grow_outs.rescue("HV-1", "North", 4))
+    lose_crop(cast, 1, :booked)
+    tab = cast.manager.open_tab("/greenhouse")
+    expect tab.is_visible("Rescue Bere")
+    expect tab.texts(css("tbody small")) == ["A rescue", "4 trays", "Mildew"]
+  })
+}

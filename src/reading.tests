@@ -61,3 +61,12 @@ test "a line's screen lists the open requests for it that the viewer may see" {
     expect cast.head.open_tab("/lines/HV-1").texts(css(".open-requests a")) == ["20 seeds for rui"]
   })
 }
+
+test "the catalog counts every lab's promises" {
+  play(cast => {
+    _ = (promised(cast, 45), ask(cast.researcher, 20))
+    tab = cast.rival.open_tab("/lines")
+    expect tab.texts(css("tbody td"))[2..] == ["200", "80%", "160", "45", "80"]
+    expect tab.attribute(css(".strip"), "aria-label") == "124 left alive, with a reserve of 60"
+  })
+}

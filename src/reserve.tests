@@ -68,10 +68,16 @@ test "a recount, a new reserve or a new quantity adds the step too" {
   })
 }
 
-test "another lab's promise adds the step without naming anyone, and its withdrawal removes it" {
+test "another lab's promise adds the step without naming anyone, and its end removes it" {
   play(cast => {
     rivals = ask(cast.rival, 50)
-    withdraw(cast.researcher, promised(cast, 100))
+    key = promised(cast, 100)
+    if each(true, false) {
+      withdraw(cast.researcher, key)
+    } else {
+      vault.decline(cast.curator, key)
+    }
+
     expect detail(cast.rival, rivals).history[1..].map(it => (it.by, it.text)) == [
       (
         none,

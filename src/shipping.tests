@@ -52,6 +52,16 @@ test "a request that dips into the reserve ships after the ordinary one before i
   })
 }
 
+test "an earlier request that has bench space doesn't hold up a later one" {
+  play(cast => {
+    (earlier, later) = (promised(cast, 130), promised(cast, 40))
+    for key in [earlier, later] { book(cast.manager, key) }
+    record_test(cast, sprouted: 50)
+    ship(cast.curator, later)
+    expect stage(cast, earlier) is :ready
+  })
+}
+
 test "a promise that would now take the last living seeds is held, even with bench space"
     with test_tabs {
   play(cast => {
