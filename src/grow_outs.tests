@@ -179,3 +179,16 @@ test "a line whose rescue has failed is listed as weak again" with test_tabs {
     expect tab.texts(css("tbody small")) == ["A rescue", "4 trays", "Mildew"]
   })
 }
+
+test "a manager finds a line by typing, and books a grow-out for it" with test_tabs {
+  play(cast => {
+    _ = cast.curator.send(Server.lines.add(lines.new_line("HV-2"), tested(40)))
+    tab = cast.manager.open_tab("/greenhouse")
+    tab.click("Book a grow-out")
+    tab.type(css("[role=combobox]"), "hv-2")
+    tab.click(css("[role=option]", text: "Bere (HV-2)"))
+    tab.type(css("select[name=bench]"), "North (6 free)")
+    tab.click("Book")
+    expect cast.manager.send(Server.grow_outs.list()).map(it => it.line) == ["HV-2"]
+  })
+}

@@ -1,5 +1,7 @@
 // The forms that move a grow-out on.
 import calls
+import text_search
+import widgets/combobox { Option, SearchableSelect }
 import ../../share/packet { last_seeds }
 import ../../share/wording { seed_count }
 import ../../src/grow_outs { ListedGrowOut, Progress }
@@ -8,6 +10,10 @@ import ./bench_parts { BenchField }
 import ./forms { FormButtons, FormDialog, NumberField, TestFields }
 
 pub view RescueDialog(all_lines: List<ListedLine>, code: Text, on.close) {
+  var search = ""
+  live options =
+    all_lines.map(line => Option { value: line.code, label: "{line.name} ({line.code})" })
+
   <FormDialog title="Book a grow-out" on.close={on.close()}>
     // allow(unchecked-edit): This only adds a grow-out, and the line is a suggestion.
     <form
@@ -18,12 +24,13 @@ pub view RescueDialog(all_lines: List<ListedLine>, code: Text, on.close) {
     >
       <label>
         "Line"
-        <select name="code" value={code} required>
-          <option value="">"Choose a line"</option>
-          for line in all_lines {
-            <option value={line.code}>"{line.name} ({line.code})"</option>
-          }
-        </select>
+        <SearchableSelect
+          name="code"
+          options={@options.filter(option => text_search.contains(option.label, @search))}
+          initial={@options.first_where(option => option.value == code)}
+          on.search={@search = value}
+          required
+        />
       </label>
       <BenchField/>
       <NumberField label="Trays" name="trays" value="1"/>
