@@ -34,16 +34,17 @@ Each account has one role, and may belong to one lab. The admin invites everyone
 ## Other rules
 ### Packets
 - The seeds likely alive are the count times the share that sprouted in the latest test, rounded down.
-- The latest test is the one with the latest date, or of two on one date, the one entered last. A test can't be dated in the future. Recording one doesn't change the count.
+- The latest test is the one with the latest date, or of two on one date, the one entered last. A test can't have a date that hasn't yet begun anywhere in the world. Recording one doesn't change the count.
 - Each line has a reserve of at least 10 living seeds. A request dips into it if it would leave fewer, once it and the promises made before it have gone. Leaving exactly the reserve isn't a dip.
 - Seeds are promised when the curator approves. Until then a request holds nothing.
 - A recount can't go below what's promised. The curator declines a request first.
+- A request that would take the last 10 living seeds is refused when it's made.
 
 ### The greenhouse step
 - Anything else that changes a packet can add the step too, such as a recount or another promise. The step goes away if it's no longer needed, unless bench space has been committed.
 - A request that dips into the reserve ships after the ordinary ones that were promised before it, so that it doesn't push them in too.
 - A promised request that would now take the last 10 living seeds is held until it's made smaller or the packet recovers.
-- A request takes one tray for every 50 seeds, rounded up.
+- A request takes one tray for every 50 seeds, rounded up, all on one bench.
 
 ### Grow-outs and harvests
 - A grow-out is booked, sown, harvested and then taken into stock. It holds its trays until it's harvested or given up.
@@ -55,4 +56,5 @@ Each account has one role, and may belong to one lab. The admin invites everyone
 
 ### People
 - A request stays with the lab that it was made in. Someone who leaves the lab no longer sees it.
+- An admin can't change their own role or lab.
 - An approval stands if the person who gave it later loses their role.

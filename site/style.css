@@ -19,6 +19,7 @@ small.danger { color: var(--destructive) }
 /* Forms */
 .short-form { max-width: 26rem }
 .form-dialog { width: 34rem }
+.form-dialog [role=combobox] { width: 100% }
 .form-dialog > h2 { margin-bottom: 1rem }
 .field-row { display: grid; grid-template-columns: repeat(auto-fit, minmax(8.5rem, 1fr)); gap: 1rem }
 
