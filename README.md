@@ -3,9 +3,9 @@
 A web app for withdrawing rare barley seed. Each line is one packet, shown as a gauge of the seeds that are counted, likely alive and promised. A request needs its lab head and then the curator. If it dips into the line's reserve, the greenhouse also has to commit bench space for growing replacements. NOTES.md has the rules, and the questions that the brief left open.
 
     stet build
-    ADMIN_EMAIL=you@example.com ADMIN_PASSWORD=… tmp/main    # then open http://127.0.0.1:8080
+    ADMIN_EMAIL=you@example.com ADMIN_PASSWORD=… SMTP=log tmp/main    # then open http://127.0.0.1:8080
 
-Sign in as that admin, and either add your labs and invite people, or load the sample from the console. The sample's people share a password that you choose. Try marit@vault.example (curator), tomas@ (greenhouse), adaeze@ (lab head) and priya@ (researcher). With no mail settings, invitations are printed in the server's log.
+Sign in as that admin, and either add your labs and invite people, or load the sample from the console. The sample's people share a password that you choose. Try marit@vault.example (curator), tomas@ (greenhouse), adaeze@ (lab head) and priya@ (researcher). `SMTP=log` prints each invitation in the server's log instead of mailing it. With no SMTP setting at all, nobody can be invited.
 
 An admin sees no other lab's requests, but gives out the roles, so could make an account that does. Any admin can demote or disable another.
 
