@@ -39,6 +39,9 @@ pub fn Packet.left_after(self, taken: Int) -> Int { @living(@counted - taken) }
 pub type Depth = ordinary | into_reserve | into_last_seeds
 
 pub fn Packet.depth(self, taken: Int) -> Depth {
+  claim (result is :ordinary) == leaves(self, taken, @reserve)
+  claim (result is :into_last_seeds) == not leaves(self, taken, 10)
+
   left = @left_after(taken)
   if left < last_seeds { return :into_last_seeds }
   if left < @reserve { :into_reserve } else { :ordinary }
@@ -46,10 +49,28 @@ pub fn Packet.depth(self, taken: Int) -> Depth {
 
 // The most seeds that could still be promised, if `kept` living ones have to be left.
 pub fn Packet.spare(self, kept: Reserve) -> Int {
+  claim result == 0 or (result > 0 and leaves(self, @promised + result, kept))
+  claim not leaves(self, @promised + result + 1, kept)
+
   if @germination.sprouted == 0 { return 0 }
   needed = (kept * @germination.sown).ceil_div(@germination.sprouted)
   max(@counted - @promised - needed, 0)
 }
 
 // How many trays it takes to grow replacements for this many seeds.
-pub fn trays_for(seeds: Int) -> Int { seeds.ceil_div(50) }
+pub fn trays_for(seeds: Int) -> Int {
+  claim (result - 1) * 50 < seeds <= result * 50
+
+  seeds.ceil_div(50)
+}
+
+// Whether at least `living` seeds are likely to be alive once `taken` have gone, with no rounding.
+pub spec fn leaves(packet: Packet, taken: Int, living: Int) -> Bool {
+  (packet.counted - taken) * packet.germination.sprouted >= living * packet.germination.sown
+}
+
+// The rules call `alive` and `left_after` too, so only this would notice a mistake in them.
+pub proof fn living_seeds_are_the_tests_share(packet: Packet, taken: Size, living: Seeds) {
+  claim (packet.alive() >= living) == leaves(packet, 0, living)
+  claim (packet.left_after(taken) >= living) == leaves(packet, taken, living)
+}

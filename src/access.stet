@@ -6,9 +6,9 @@ import server/private_rows { Private }
 import ./queue
 import ./request { Event, Key, Request }
 import ./roles { Role }
+import ./rule_terms
 import ./standing { Case, Stage, Terms }
 import ./state { State }
-import ./request_rules
 
 // Whoever is asking. Only this module can make one, so an export can't ask as someone else.
 pub check Viewer { pub readonly id: Text, pub readonly role: Role, pub readonly lab: Text? }
@@ -160,9 +160,9 @@ pub fn case_to_act_on(db: State, tx: Tx, seen: Seen<Terms>, action: Action) -> C
   // It's the same open request that the rules will see.
   claim if succeeds {
     db.requests.row(result.key) is some(stored)
-      and identical(request_rules.opened(stored), some(result.request))
-      and identical(request_rules.line_of(stored), result.request.line)
-      and request_rules.seeds_held(stored) == result.request.seeds_held()
+      and identical(rule_terms.opened(stored), some(result.request))
+      and identical(rule_terms.line_of(stored), result.request.line)
+      and rule_terms.seeds_held(stored) == result.request.seeds_held()
       and result.request.status is :open
   }
 

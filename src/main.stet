@@ -16,6 +16,7 @@ import ./access
 import ./people
 import ./queue
 import ./routes
+import ./sample
 import ./state { database }
 
 // Only these can look inside a request or its history. access.open says for whom, queue.on_line
@@ -26,6 +27,10 @@ claim never uses private_rows.read_as except [
   state.State.rules,
   state.State.invariants,
 ]
+
+// Only the job that acts out the fixed sample goes unproved, or acts in other people's names.
+claim never uses saved_state.Tx.skip_proof except [sample.act_out]
+claim never uses saved_state.Tx.act_for except [sample.act_out]
 
 fn main() {
   system.private_file_modes()  // so that this machine's other users can't read what it saves

@@ -1,21 +1,9 @@
 // How a request may change. `State.rules` holds every change to these. They're written apart from
 // the mutations and from access.stet, so that one slip can't change both.
-import server/private_rows { Private }
 import ./request { Request }
 import ./roles { Role }
+import ./rule_terms { inside, is_under_way, line_of, seeds_held, trays_held }
 import ./state { State }
-
-// These are public for the claims that name them. The one in main.stet keeps any export from
-// calling them.
-pub fn opened(stored: Private<Request>) -> Request? {
-  stored.read(private_rows.read_as(stored.owner))
-}
-
-fn inside(stored: Private<Request>) -> Request { opened(stored) else panic("that's its owner") }
-
-// These don't use `inside`, since a total's proof can't use a function that might panic.
-pub fn line_of(stored: Private<Request>) -> Text { opened(stored)?.line else "" }
-pub fn seeds_held(stored: Private<Request>) -> Int { opened(stored)?.seeds_held() else 0 }
 
 pub fn keep_their_origins(before: State, after: State, user_id: Str) -> Bool {
   after.requests.all_changes(before.requests, (key, old_row, new_row) => {
@@ -67,7 +55,7 @@ fn has_own_trays(before: State, after: State, request: Request) -> Bool {
   grow_out = after.grow_outs.get(number) else return false
   not before.grow_outs.has(number)
     and grow_out.line == request.line
-    and grow_out.trays_held() * 50 >= request.seeds
+    and trays_held(grow_out) * 50 >= request.seeds
 }
 
 fn has_no_approvals(request: Request) -> Bool {
@@ -103,9 +91,7 @@ pub fn bookings_end_with_their_grow_outs(before: State, after: State) -> Bool {
     grow_out = new_row else return false
     stored = after.requests.get(grow_out.request else return true) else return false
     request = inside(stored)
-    not grow_out.growth.is_over()
-      or request.status is not :open
-      or request.booking?.grow_out != number
+    is_under_way(grow_out) or request.status is not :open or request.booking?.grow_out != number
   })
 }
 

@@ -10,9 +10,9 @@ import ./lines
 import ./request { Key, Request }
 import ./reserve
 import ./rows { Reason }
+import ./rule_terms
 import ./standing { Case, Terms }
 import ./state { State }
-import ./request_rules
 
 export mutation submit(
   edit db: State,
@@ -88,9 +88,9 @@ fn check_can_spare(packet: Packet, seeds: Seeds) {
 
 pub fn save(edit db: State, key: Key, request: Request) {
   // The proofs of `State.rules` need to know that they read back just what was saved.
-  prove identical(request_rules.opened(Private(key.0, request)), some(request))
-  prove identical(request_rules.line_of(Private(key.0, request)), request.line)
-  prove request_rules.seeds_held(Private(key.0, request)) == request.seeds_held()
+  prove identical(rule_terms.opened(Private(key.0, request)), some(request))
+  prove identical(rule_terms.line_of(Private(key.0, request)), request.line)
+  prove rule_terms.seeds_held(Private(key.0, request)) == request.seeds_held()
 
   db.requests.put(key, Private(key.0, request))
 }

@@ -2,6 +2,7 @@
 // include a lower one, so access.stet says what each may do. Rank only decides who may manage
 // accounts.
 import server/saved_state { Tx }
+import ./rule_terms
 
 pub table Role | title: Str {
   researcher   | "Researcher"
@@ -32,4 +33,8 @@ claim every role: Role { with_rank(role.rank()) == role }
 
 // The role of whoever a change is for. `tx.role` alone is 0 when a job acts for someone, as the
 // sample's does.
-pub fn of_user(tx: Tx) -> Role { with_rank(tx.members.get(tx.user_id)?.role else tx.role) }
+pub fn of_user(tx: Tx) -> Role {
+  claim result == rule_terms.role_of(tx)
+
+  with_rank(tx.members.get(tx.user_id)?.role else tx.role)
+}

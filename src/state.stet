@@ -8,6 +8,7 @@ import ./request { Event, Key, Request }
 import ./request_rules
 import ./roles { Role }
 import ./rows { Bench, Cue, Entry, GrowOut, Line, Name }
+import ./rule_terms
 import ./stock_rules
 
 pub type Events = store.Table<(Text, Int, Int), Private<Event>, store.InMemory, EventIndexes>
@@ -90,7 +91,7 @@ pub State is saved_state.Stored {
       events,
     } = after
 
-    role = roles.of_user(tx)
+    role = rule_terms.role_of(tx)
 
     only_own_name = names.all_changes(before.names, (id, _, _) => id == tx.user_id)
     tx.guard_rule("only an admin can set someone else's name", only_own_name or role is :admin)

@@ -2,6 +2,7 @@
 import ../share/packet { Germination }
 import ./roles { Role }
 import ./rows { Line }
+import ./rule_terms { is_under_way, trays_held }
 import ./state { State }
 
 // Anyone may free the seeds that were promised to them, and an invariant keeps that total right.
@@ -30,14 +31,14 @@ pub fn promises_leave_seed(before: State, after: State) -> Bool {
 
 // This keeps a harvest from being stocked twice.
 pub fn finished_grow_outs_stay_so(before: State, after: State) -> Bool {
-  after.grow_outs.all_old_rows(before.grow_outs, grow_out => not grow_out.growth.is_over())
+  after.grow_outs.all_old_rows(before.grow_outs, grow_out => is_under_way(grow_out))
 }
 
 pub fn trays_add_up(before: State, after: State) -> Bool {
   after.grow_outs.totals_match(
     before.grow_outs,
     key: grow_out => grow_out.bench,
-    amount: grow_out => grow_out.trays_held(),
+    amount: grow_out => trays_held(grow_out),
     totals: after.benches,
     totals_before: before.benches,
     total: bench => bench.committed,

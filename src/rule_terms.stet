@@ -1,0 +1,48 @@
+// The terms that `State.rules` is written in. The mutations have their own versions of these, and
+// the proofs show that the two agree. Don't merge them, or one slip would change both.
+import server/private_rows { Private }
+import server/saved_state { Tx }
+import ./request { Request }
+import ./roles { Role }
+import ./rows { GrowOut }
+
+// The ranks are written out, since a saved rank mustn't change its meaning.
+pub fn role_of(tx: Tx) -> Role {
+  rank = if tx.members.get(tx.user_id) is some(account) { account.role } else { tx.role }
+  match rank {
+    1 => :lab_head
+    2 => :greenhouse
+    3 => :curator
+    5 => :admin
+    else => :researcher
+  }
+}
+
+// The claim in main.stet keeps any export from calling this, or those below that use it.
+pub fn opened(stored: Private<Request>) -> Request? {
+  stored.read(private_rows.read_as(stored.owner))
+}
+
+pub fn inside(stored: Private<Request>) -> Request { opened(stored) else panic("that's its owner") }
+
+// These don't use `inside`, since a total's proof can't use a function that might panic.
+pub fn line_of(stored: Private<Request>) -> Text { opened(stored)?.line else "" }
+
+pub fn seeds_held(stored: Private<Request>) -> Int {
+  request = opened(stored) else return 0
+  match request.status {
+    :open => if request.promise is none { 0 } else { request.seeds }
+    :shipped | :declined | :withdrawn => 0
+  }
+}
+
+pub fn trays_held(grow_out: GrowOut) -> Int {
+  match grow_out.growth {
+    :booked | :sown(_) => grow_out.trays
+    :harvested(_) | :stocked(_) | :canceled | :given_up(_) => 0
+  }
+}
+
+pub fn is_under_way(grow_out: GrowOut) -> Bool {
+  grow_out.growth is :booked | :sown(_) | :harvested(_)
+}
