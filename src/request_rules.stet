@@ -2,7 +2,7 @@
 // the mutations and from access.stet, so that one slip can't change both.
 import ./request { Request }
 import ./roles { Role }
-import ./rule_terms { inside, is_under_way, line_of, seeds_held, trays_held }
+import ./rule_terms { inside, line_of, seeds_held, trays_held }
 import ./state { State }
 
 pub fn keep_their_origins(before: State, after: State, user_id: Str) -> Bool {
@@ -83,15 +83,6 @@ pub fn shipments_are_cleared(before: State, after: State, role: Role) -> Bool {
       and now.counted == was.counted - request.seeds
       and now.alive() >= 10
       and (now.alive() >= now.reserve or request.booking is not none)
-  })
-}
-
-pub fn bookings_end_with_their_grow_outs(before: State, after: State) -> Bool {
-  after.grow_outs.all_changes(before.grow_outs, (number, _, new_row) => {
-    grow_out = new_row else return false
-    stored = after.requests.get(grow_out.request else return true) else return false
-    request = inside(stored)
-    is_under_way(grow_out) or request.status is not :open or request.booking?.grow_out != number
   })
 }
 

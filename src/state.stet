@@ -4,12 +4,14 @@ import server/members
 import server/private_rows { Private }
 import server/saved_state
 import server/store
+import ./greenhouse_rules
 import ./request { Event, Key, Request }
 import ./request_rules
 import ./roles { Role }
 import ./rows { Bench, Cue, Entry, GrowOut, Line, Name }
 import ./rule_terms
 import ./stock_rules
+import ./validity
 
 pub type Events = store.Table<(Text, Int, Int), Private<Event>, store.InMemory, EventIndexes>
 
@@ -149,21 +151,34 @@ pub State is saved_state.Stored {
     )
     proved require kept_records
 
-    tx.guard_rule(
-      "a finished grow-out never changes",
-      stock_rules.finished_grow_outs_stay_so(before, after),
+    kept_benches = tx.keeps_rule(
+      "only a greenhouse manager adds or resizes a bench, and none is removed",
+      greenhouse_rules.benches_are_managed(before, after, role),
     )
+    proved require kept_benches
 
-    tx.guard_rule(
-      "an open request's booking ends with its grow-out",
-      request_rules.bookings_end_with_their_grow_outs(before, after),
+    kept_grow_outs = tx.keeps_rule(
+      "a grow-out keeps its line, bench, trays and request, and none is removed",
+      greenhouse_rules.grow_outs_stay_as_booked(before, after),
     )
+    proved require kept_grow_outs
+
+    moves_in_order = greenhouse_rules.grow_outs_move_in_order(before, after, role)
+    tx.guard_rule("a grow-out takes its steps in order, each by the right person", moves_in_order)
+    if not tx.skips_proof {
+      proved require if validity.is_valid(before) { moves_in_order }
+    }
 
     kept_last_seeds = tx.keeps_rule(
       "no promise takes a line's last living seeds",
       stock_rules.promises_leave_seed(before, after),
     )
     proved require kept_last_seeds
+
+    // So no mutation is ever stopped by the invariants that guard this.
+    if not tx.skips_proof {
+      proved require if validity.is_valid(before) { validity.is_valid(after) }
+    }
   }
 
   // These are true of all the rows, and a release tests them on the rows that it starts with.
@@ -178,8 +193,21 @@ pub State is saved_state.Stored {
     // Nor can a Bench have more trays committed than it holds.
     kept_trays = checks.keeps_rule(
       "a bench's committed trays are the sum of its grow-outs",
-      stock_rules.trays_add_up(before, after),
+      greenhouse_rules.trays_add_up(before, after),
     )
     proved require kept_trays
+
+    checks.guard_rule(
+      "a request is its lab's, and its booking has a grow-out of its own with enough trays",
+      validity.changed_rows_fit(before, after),
+    )
+
+    // A start has an empty `before`. Its proof can't follow the guard above, so this walks the
+    // rows.
+    starts_valid = before.requests.size() > 0 or validity.every_row_fits(after)
+    checks.guard_rule("the saved requests are valid", starts_valid)
+    proved require if validity.is_valid(before) and checks.have_passed() and starts_valid {
+      validity.is_valid(after)
+    }
   }
 }

@@ -2,7 +2,6 @@
 // would notice if a rule were weakened or removed.
 import time
 import ../share/packet { Count, Germination, Packet }
-import ./rows { Growth }
 import ./request { Booking, Promise }
 
 fn bere() -> Line {
@@ -12,19 +11,23 @@ fn bere() -> Line {
   Line { name: "Bere", origin: "Orkney", traits: "", packet }
 }
 
-fn stocked() -> State {
+pub fn stocked() -> State {
   var state = State {}
   state.lines.insert("HV-1", bere())
   for id in ["rui", "hana"] { state.memberships.put(id, "DRY") }
   state
 }
 
-// Returns whether the rules let someone make this edit.
-fn is_allowed(before: State, user_id: Str, role: Role, make_edit: fn(edit State)) -> Bool {
+// Returns the name of the first rule that someone would break by making this edit, or "".
+pub fn broken_rule(before: State, user_id: Str, role: Role, make_edit: fn(edit State)) -> Text {
   var after = copy before, tx = saved_state.fake_tx(user_id, Moment.epoch(), role.rank())
   make_edit(edit after)
   saved_state.run_rules(before, after, edit tx)
-  tx.broken_rule is none
+  if tx.broken_rule is some(broken) { "{broken.text()}" } else { "" }
+}
+
+pub fn is_allowed(before: State, user_id: Str, role: Role, make_edit: fn(edit State)) -> Bool {
+  broken_rule(before, user_id, role, make_edit).is_empty()
 }
 
 test "only an admin can set someone else's name" {
@@ -64,13 +67,13 @@ fn asked() -> Request {
 }
 
 // Saves the request with an event, as the mutations do.
-fn save(edit state: State, request: Request) {
+pub fn save(edit state: State, request: Request) {
   state.requests.put(("DRY", 1), Private("DRY", request))
   event = Event { at: Moment.epoch(), by: none, what: :withdrawn }
   state.events.put(("DRY", 1, state.events.size()), Private("DRY", event))
 }
 
-fn holding(request: Request) -> State {
+pub fn holding(request: Request) -> State {
   var state = stocked()
   settle(edit state, request)
   state
@@ -109,7 +112,7 @@ test "a history is only added to" {
 
 fn approved() -> Request { Request { ..asked(), approved_by: "hana" } }
 
-fn promised() -> Request {
+pub fn promised() -> Request {
   Request { ..approved(), promise: Promise { by: "cora", turn: 1 } }
 }
 
@@ -118,7 +121,7 @@ fn set_promised(edit state: State, seeds: Count) {
 }
 
 // Saves the request, and makes its packet's total agree.
-fn settle(edit state: State, request: Request) {
+pub fn settle(edit state: State, request: Request) {
   save(edit state, request)
   set_promised(edit state, request.seeds_held())
 }
@@ -194,11 +197,11 @@ test "a closed request never changes, and no change goes unrecorded" {
   })
 }
 
-fn booked() -> Request {
+pub fn booked() -> Request {
   Request { ..promised(), booking: Booking { by: "gus", grow_out: 1 } }
 }
 
-fn commit_tray(edit state: State, committed: Size) {
+pub fn commit_tray(edit state: State, committed: Size) {
   state.grow_outs.put(1, GrowOut {
     line: "HV-1",
     bench: "North",
@@ -266,35 +269,4 @@ test "seed only ships with its approvals, and from the reserve only with bench s
   expect not allows_shipping(approved())
   expect not allows_shipping(promised(), role: :greenhouse)
   expect not allows_shipping(promised(), miscount: -1)
-}
-
-test "a finished grow-out never changes" {
-  var before = stocked()
-  growth: Growth = each(:harvested(90), :stocked(90))
-  grow_out = GrowOut {
-    line: "HV-1",
-    bench: "North",
-    trays: 1,
-    request: none,
-    since: Moment.epoch(),
-    growth,
-  }
-
-  before.grow_outs.put(1, grow_out)
-  restocked = GrowOut { ..grow_out, growth: :stocked(91) }
-  expect is_allowed(before, "cora", :curator, state => state.grow_outs.put(1, restocked))
-    == (growth is :harvested(_))
-}
-
-test "an open request's booking ends with its grow-out" {
-  var before = holding(booked())
-  commit_tray(edit before, 1)
-  is_cleared = each(true, false)
-  is_kept = is_allowed(before, "gus", :greenhouse, state => {
-    _ = state.grow_outs.update(1, grow_out => { grow_out.growth = :given_up("Mildew") })
-    state.benches.put("North", Bench { trays: 6 })
-    if is_cleared { save(edit state, promised()) }
-  })
-
-  expect is_kept == is_cleared
 }

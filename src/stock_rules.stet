@@ -2,7 +2,6 @@
 import ../share/packet { Germination }
 import ./roles { Role }
 import ./rows { Line }
-import ./rule_terms { is_under_way, trays_held }
 import ./state { State }
 
 // Anyone may free the seeds that were promised to them, and an invariant keeps that total right.
@@ -27,20 +26,4 @@ pub fn promises_leave_seed(before: State, after: State) -> Bool {
     now = new_line?.packet else return true
     now.promised <= (old_line?.packet.promised else 0) or now.left_after(now.promised) >= 10
   })
-}
-
-// This keeps a harvest from being stocked twice.
-pub fn finished_grow_outs_stay_so(before: State, after: State) -> Bool {
-  after.grow_outs.all_old_rows(before.grow_outs, grow_out => is_under_way(grow_out))
-}
-
-pub fn trays_add_up(before: State, after: State) -> Bool {
-  after.grow_outs.totals_match(
-    before.grow_outs,
-    key: grow_out => grow_out.bench,
-    amount: grow_out => trays_held(grow_out),
-    totals: after.benches,
-    totals_before: before.benches,
-    total: bench => bench.committed,
-  )
 }

@@ -1,0 +1,125 @@
+// These break each of the greenhouse's rules on purpose, as state.tests does the others.
+import ./rows { Bench, Trays }
+import ./state {
+  booked, broken_rule, commit_tray, holding, is_allowed, promised, save, settle, stocked,
+}
+
+// Saves a grow-out as number 1, and makes both benches' totals agree.
+pub fn plant(edit state: State, grow_out: GrowOut) {
+  state.grow_outs.put(1, grow_out)
+  for name in ["North", "South"] {
+    committed = if name == grow_out.bench { grow_out.trays_held() } else { 0 }
+    state.benches.put(name, Bench { trays: 6, committed })
+  }
+}
+
+pub fn rescue(growth: Growth) -> GrowOut {
+  GrowOut { line: "HV-1", bench: "North", trays: 2, request: none, since: Moment.epoch(), growth }
+}
+
+pub fn growing(growth: Growth) -> State {
+  var state = stocked()
+  plant(edit state, rescue(growth))
+  state
+}
+
+// DRY-1 has all three approvals, and its grow-out hasn't been sown.
+fn ready_to_ship() -> State {
+  var state = holding(booked())
+  commit_tray(edit state, 1)
+  state
+}
+
+fn end_grow_out(edit state: State, growth: Growth) {
+  _ = state.grow_outs.update(1, grow_out => { grow_out.growth = growth })
+  state.benches.put("North", Bench { trays: 6 })
+}
+
+test "only a greenhouse manager adds or resizes a bench, and none is removed" {
+  (role, name) = (each(Role.all), each("South", "East"))
+  broken =
+    broken_rule(growing(:booked), "gus", role, state => state.benches.put(name, Bench { trays: 9 }))
+  expect if role is :greenhouse { broken == "" } else { broken.contains("resizes a bench") }
+  expect broken_rule(growing(:booked), "gus", role, state => state.benches.remove("South"))
+    .contains("resizes a bench")
+}
+
+test "a grow-out keeps its line, bench, trays and request, and none is removed" {
+  sown = rescue(:sown(5))
+  altered = each(
+    GrowOut { ..sown, line: "HV-2" },
+    GrowOut { ..sown, bench: "South" },
+    GrowOut { ..sown, trays: 1 },
+    GrowOut { ..sown, request: ("DRY", 1) },
+  )
+  expect broken_rule(growing(:sown(5)), "gus", :greenhouse, state => {
+    plant(edit state, GrowOut { ..altered, growth: :harvested(90) })
+  }).contains("keeps its line")
+
+  expect broken_rule(
+    growing(:harvested(90)),
+    "gus",
+    :greenhouse,
+    state => state.grow_outs.remove(1),
+  ).contains("keeps its line")
+}
+
+const steps: List<(Growth, Growth, Role)> = [
+  (:booked, :sown(5), :greenhouse),
+  (:sown(5), :harvested(90), :greenhouse),
+  (:harvested(90), :stocked(90), :curator),
+  (:booked, :given_up("Mildew"), :greenhouse),
+  (:sown(5), :given_up("Mildew"), :greenhouse),
+  (:harvested(90), :given_up("Mildew"), :greenhouse),
+]
+
+const growths: List<Growth> = [
+  :booked, :sown(5), :harvested(90), :stocked(90), :canceled, :given_up("Mildew"),
+]
+
+test "a grow-out takes its steps in order, each by the right person" {
+  for role in Role.all {
+    for now in growths {
+      is_booked = is_allowed(stocked(), "gus", role, state => plant(edit state, rescue(now)))
+      expect is_booked == (role is :greenhouse and now is :booked)
+
+      for was in growths {
+        broken = broken_rule(growing(was), "gus", role, state => {
+          plant(edit state, GrowOut { ..rescue(now), since: Moment.epoch() + 1h })
+        })
+
+        expect broken.contains("steps in order") == not steps.has((was, now, role))
+      }
+    }
+  }
+}
+
+test "a request's grow-out is canceled if the request is withdrawn, but not once it has shipped" {
+  expect is_allowed(ready_to_ship(), "rui", :researcher, state => {
+    settle(edit state, Request { ..booked(), status: :withdrawn })
+    end_grow_out(edit state, :canceled)
+  })
+
+  var before = holding(Request { ..booked(), status: :shipped })
+  commit_tray(edit before, 1)
+  expect broken_rule(before, "rui", :researcher, state => end_grow_out(edit state, :canceled))
+    .contains("steps in order")
+}
+
+test "an open request's booking ends with its grow-out" {
+  growth: Growth = each(:given_up("Mildew"), :canceled)
+  expect broken_rule(ready_to_ship(), "gus", :greenhouse, state => end_grow_out(edit state, growth))
+    .contains("a grow-out of its own")
+  expect is_allowed(ready_to_ship(), "gus", :greenhouse, state => {
+    end_grow_out(edit state, :given_up("Mildew"))
+    save(edit state, promised())
+  })
+}
+
+test "a booking can't rest on a grow-out that names another request, or none" {
+  request: Key? = each(some(("DRY", 2)), none)
+  expect broken_rule(holding(promised()), "gus", :greenhouse, state => {
+    save(edit state, booked())
+    plant(edit state, GrowOut { ..rescue(:booked), request })
+  }).contains("a grow-out of its own")
+}

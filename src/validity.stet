@@ -1,0 +1,36 @@
+// What's true of the saved rows between any two changes. It's checked when a new release starts,
+// and it's proved that each mutation keeps it true, so the other proofs may rest on it.
+import server/private_rows { Private }
+import ./greenhouse_rules
+import ./request { Key, Request }
+import ./state { State }
+
+pub spec fn is_valid(state: State) -> Bool {
+  every key: Key {
+    if state.requests.row(key) is some(stored) { fits(state, key, stored) }
+  }
+}
+
+fn fits(state: State, key: Key, stored: Private<Request>) -> Bool {
+  stored.owner == key.0 and greenhouse_rules.booking_is_backed(state, key, stored)
+}
+
+pub proof fn new_state_is_valid() { claim is_valid(State {}) }
+
+// A request can stop fitting by a change to itself, or to its grow-out.
+pub fn changed_rows_fit(before: State, after: State) -> Bool {
+  requests_fit = after.requests.all_changes(before.requests, (key, _, new_row) => {
+    fits(after, key, new_row else return true)
+  })
+
+  requests_fit and after.grow_outs.all_old_rows(before.grow_outs, grow_out => {
+    key = grow_out.request else return true
+    fits(after, key, after.requests.get(key) else return true)
+  })
+}
+
+pub fn every_row_fits(state: State) -> Bool {
+  claim if result { is_valid(state) }
+
+  state.requests.all().to_list().all(((key, stored)) => fits(state, key, stored))
+}
