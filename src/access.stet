@@ -163,6 +163,7 @@ pub fn case_to_act_on(db: State, tx: Tx, seen: Seen<Terms>, action: Action) -> C
       and identical(rule_terms.opened(stored), some(result.request))
       and identical(rule_terms.line_of(stored), result.request.line)
       and rule_terms.seeds_held(stored) == result.request.seeds_held()
+      and rule_terms.seeds_shipped(stored) == 0
       and result.request.status is :open
   }
 

@@ -91,6 +91,8 @@ pub fn save(edit db: State, key: Key, request: Request) {
   prove identical(rule_terms.opened(Private(key.0, request)), some(request))
   prove identical(rule_terms.line_of(Private(key.0, request)), request.line)
   prove rule_terms.seeds_held(Private(key.0, request)) == request.seeds_held()
+  prove rule_terms.seeds_shipped(Private(key.0, request))
+    == if request.status is :shipped { request.seeds } else { 0 }
 
   db.requests.put(key, Private(key.0, request))
 }

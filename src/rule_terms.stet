@@ -36,6 +36,11 @@ pub fn seeds_held(stored: Private<Request>) -> Int {
   }
 }
 
+pub fn seeds_shipped(stored: Private<Request>) -> Int {
+  request = opened(stored) else return 0
+  if request.status is :shipped { request.seeds } else { 0 }
+}
+
 pub fn trays_held(grow_out: GrowOut) -> Int {
   match grow_out.growth {
     :booked | :sown(_) => grow_out.trays

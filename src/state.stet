@@ -5,6 +5,7 @@ import server/private_rows { Private }
 import server/saved_state
 import server/store
 import ./greenhouse_rules
+import ./ledger_rules
 import ./request { Event, Key, Request }
 import ./request_rules
 import ./roles { Role }
@@ -105,11 +106,11 @@ pub State is saved_state.Stored {
       labs_unchanged or role is :admin,
     )
 
-    tx.guard_rule(
+    kept_lines = tx.keeps_rule(
       "only a curator changes a line, other than by sowing, and none is removed",
       stock_rules.lines_are_curated(before, after, role),
     )
-    tx.guard_rule("a ledger is only added to", ledger.all_old_rows(before.ledger, _ => false))
+    proved require kept_lines
 
     kept_history =
       tx.keeps_rule("a history is only added to", events.all_old_rows(before.events, _ => false))
@@ -168,6 +169,34 @@ pub State is saved_state.Stored {
     if not tx.skips_proof {
       proved require if validity.is_valid(before) { moves_in_order }
     }
+
+    kept_ledgers =
+      tx.keeps_rule("a ledger is only added to", ledger.all_old_rows(before.ledger, _ => false))
+    proved require kept_ledgers
+
+    kept_packets = tx.keeps_rule(
+      "each change to a packet's count, test or reserve is in its ledger",
+      ledger_rules.packet_changes_are_entered(before, after),
+    )
+    proved require kept_packets
+
+    kept_movements = tx.keeps_rule(
+      "each shipment, sowing and stocked harvest is in its line's ledger",
+      ledger_rules.movements_are_entered(before, after),
+    )
+    proved require kept_movements
+
+    kept_entries = tx.keeps_rule(
+      "a ledger's entry says just what happened to the packet, and who did it",
+      ledger_rules.entries_are_true(before, after, tx.user_id, role),
+    )
+    proved require kept_entries
+
+    kept_causes = tx.keeps_rule(
+      "a ledger has no shipment, sowing or harvest that didn't happen",
+      ledger_rules.entered_movements_happened(before, after),
+    )
+    proved require kept_causes
 
     kept_last_seeds = tx.keeps_rule(
       "no promise takes a line's last living seeds",

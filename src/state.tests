@@ -2,6 +2,7 @@
 // would notice if a rule were weakened or removed.
 import time
 import ../share/packet { Count, Germination, Packet }
+import ./rows { PacketChange }
 import ./request { Booking, Promise }
 
 fn bere() -> Line {
@@ -37,7 +38,11 @@ test "only an admin can set someone else's name" {
 }
 
 test "only a curator adds a line, and none is removed" {
-  expect is_allowed(stocked(), "cora", :curator, state => state.lines.put("HV-2", bere()))
+  expect is_allowed(stocked(), "cora", :curator, state => {
+    state.lines.put("HV-2", bere())
+    enter(edit state, "cora", :added(bere().packet.germination), code: "HV-2")
+  })
+
   expect not is_allowed(stocked(), "ann", :admin, state => state.lines.put("HV-2", bere()))
   expect not is_allowed(stocked(), "cora", :curator, state => state.lines.remove("HV-1"))
 
@@ -54,12 +59,10 @@ test "only an admin changes the labs or who is in them" {
     == (role is :admin)
 }
 
-test "a ledger is only added to" {
-  var before = stocked()
-  entry = Entry { at: Moment.epoch(), by: "cora", change: :recounted(210, "Spilled"), counted: 200 }
-  before.ledger.put(("HV-1", 0), entry)
-  expect is_allowed(before, "cora", :curator, state => state.ledger.put(("HV-1", 1), entry))
-  expect not is_allowed(before, "cora", :curator, state => state.ledger.remove(("HV-1", 0)))
+pub fn enter(edit state: State, by: Str, change: PacketChange, code: Str = "HV-1") {
+  counted = state.lines.get(code)?.packet.counted else panic("there's no such line")
+  entry = Entry { at: Moment.epoch(), by, change, counted }
+  state.ledger.put((code, state.ledger.count_under(code)), entry)
 }
 
 fn asked() -> Request {
@@ -67,10 +70,13 @@ fn asked() -> Request {
 }
 
 // Saves the request with an event, as the mutations do.
-pub fn save(edit state: State, request: Request) {
-  state.requests.put(("DRY", 1), Private("DRY", request))
+pub fn save(edit state: State, request: Request, number: Int = 1) {
+  state.requests.put(("DRY", number), Private("DRY", request))
   event = Event { at: Moment.epoch(), by: none, what: :withdrawn }
-  state.events.put(("DRY", 1, state.events.size()), Private("DRY", event))
+  state.events.put(
+    ("DRY", number, state.events.count_under(("DRY", number))),
+    Private("DRY", event),
+  )
 }
 
 pub fn holding(request: Request) -> State {
@@ -116,7 +122,7 @@ pub fn promised() -> Request {
   Request { ..approved(), promise: Promise { by: "cora", turn: 1 } }
 }
 
-fn set_promised(edit state: State, seeds: Count) {
+pub fn set_promised(edit state: State, seeds: Count) {
   _ = state.lines.update("HV-1", line => { line.packet.promised = seeds })
 }
 
@@ -257,6 +263,7 @@ fn allows_shipping(request: Request, role: Role = :curator, miscount: Int = 0) -
   is_allowed(holding(request), "cora", role, state => {
     settle(edit state, Request { ..request, status: :shipped })
     _ = state.lines.update("HV-1", line => { line.packet.counted -= request.seeds + miscount })
+    enter(edit state, "cora", :shipped(request.seeds))
   })
 }
 

@@ -1,0 +1,102 @@
+// Ties each packet to its ledger, and its ledger to the shipments and the grow-outs. So no seed
+// comes or goes without an entry that says how. `State.rules` holds every change to these.
+import ../share/packet { Germination, Packet }
+import ./roles { Role }
+import ./rows { Growth, PacketChange }
+import ./rule_terms { inside, seeds_shipped }
+import ./state { State }
+
+// What the ledger keeps track of. The promised seeds have an invariant of their own.
+data Figures { counted: Int, germination: Germination, reserve: Int }
+
+fn figures(packet: Packet) -> Figures {
+  Figures { counted: packet.counted, germination: packet.germination, reserve: packet.reserve }
+}
+
+// What this change has added to a line's ledger. `entries_are_true` allows just one entry.
+fn new_entry(before: State, after: State, code: Str) -> PacketChange? {
+  position = before.ledger.count_under(code)
+  if before.ledger.has((code, position)) { return none }
+  after.ledger.get((code, position))?.change
+}
+
+pub fn packet_changes_are_entered(before: State, after: State) -> Bool {
+  after.lines.all_changes(before.lines, (code, old_line, new_line) => {
+    now = new_line else return false
+    (old_line is some(was) and figures(was.packet) == figures(now.packet))
+      or new_entry(before, after, code) is not none
+  })
+}
+
+pub fn movements_are_entered(before: State, after: State) -> Bool {
+  shipments_are_entered = after.requests.all_changes(before.requests, (_, _, new_row) => {
+    request = inside(new_row else return false)
+    request.status is not :shipped or new_entry(before, after, request.line) is some(:shipped(_))
+  })
+
+  shipments_are_entered and after.grow_outs.all_changes(before.grow_outs, (_, _, new_row) => {
+    grow_out = new_row else return false
+    entry = new_entry(before, after, grow_out.line)
+    match grow_out.growth {
+      :sown(seeds) => entry is some(:sown(entered)) and entered == seeds
+      :stocked(seeds) => entry is some(:restocked(entered, _)) and entered == seeds
+      else => true
+    }
+  })
+}
+
+pub fn entries_are_true(before: State, after: State, user_id: Str, role: Role) -> Bool {
+  after.ledger.all_changes(before.ledger, ((code, position), _, new_entry) => {
+    entry = new_entry else return false
+    now = figures(after.lines.get(code)?.packet else return false)
+    was = before.lines.get(code).map(line => figures(line.packet))
+    position == before.ledger.count_under(code)
+      and entry.by == user_id
+      and role == (if entry.change is :sown(_) { Role.greenhouse } else { Role.curator })
+      and entry.counted == now.counted
+      and explains(entry.change, was, now)
+  })
+}
+
+// Whether the entry accounts for the whole difference in the packet.
+fn explains(change: PacketChange, earlier: Figures?, now: Figures) -> Bool {
+  was = earlier else return change is :added(result) and result == now.germination
+  match change {
+    :added(_) => false
+    :tested(result) if result.tested_on < was.germination.tested_on => now == was
+    :tested(result) => now == Figures { ..was, germination: result }
+    :recounted(counted, _) => was == Figures { ..now, counted }
+    :reserve_changed(from, to) => from == was.reserve and now == Figures { ..was, reserve: to }
+    :shipped(seeds) | :sown(seeds) => now == Figures { ..was, counted: was.counted - seeds }
+    :restocked(seeds, result) => result.tested_on >= was.germination.tested_on
+      and now == Figures { ..was, counted: was.counted + seeds, germination: result }
+  }
+}
+
+// This goes by totals, so that two shipments or two sowings can't share one entry.
+pub fn entered_movements_happened(before: State, after: State) -> Bool {
+  after.ledger.all_changes(before.ledger, ((code, _), _, new_entry) => {
+    match (new_entry else return false).change {
+      :shipped(seeds) => has_shipped_just(before, after, code, seeds)
+      :sown(seeds) => one_more_has_reached(before, after, code, :sown(seeds))
+      :restocked(seeds, _) => one_more_has_reached(before, after, code, :stocked(seeds))
+      :added(_) | :tested(_) | :recounted(_, _) | :reserve_changed(_, _) => true
+    }
+  })
+}
+
+fn has_shipped_just(before: State, after: State, code: Str, seeds: Int) -> Bool {
+  after.requests.total_change(before.requests, stored => seeds_shipped(stored)) == seeds
+    and after.requests.all_changes(before.requests, (_, _, new_row) => {
+      request = inside(new_row else return false)
+      request.status is not :shipped or request.line == code
+    })
+}
+
+fn one_more_has_reached(before: State, after: State, code: Str, growth: Growth) -> Bool {
+  gained = after.grow_outs.total_change(before.grow_outs, grow_out => {
+    if grow_out.line == code and grow_out.growth == growth { 1 } else { 0 }
+  })
+
+  gained == 1
+}

@@ -1,0 +1,143 @@
+// These break each of the ledger's rules on purpose, as state.tests does the others.
+import time
+import ../share/packet { Count }
+import ./greenhouse_rules { growing, plant, rescue }
+import ./request { Request }
+import ./rows { Entry }
+import ./state {
+  broken_rule, enter, holding, is_allowed, promised, save, set_promised, settle, stocked,
+}
+
+// HV-1 starts with 200 seeds, a reserve of 60, and a test from 2027.
+fn alter(edit state: State, make_edit: fn(edit Packet)) {
+  _ = state.lines.update("HV-1", line => make_edit(edit line.packet))
+}
+
+fn set_count(edit state: State, counted: Count) {
+  alter(edit state, packet => { packet.counted = counted })
+}
+
+fn result_from(year: Int) -> Germination {
+  Germination { tested_on: time.Date { year, month: 2, day: 1 }, sown: 50, sprouted: 45 }
+}
+
+test "a ledger is only added to" {
+  var before = stocked()
+  enter(edit before, "cora", :recounted(210, "Spilled"))
+  expect is_allowed(
+    before,
+    "cora",
+    :curator,
+    state => enter(edit state, "cora", :recounted(200, "Yearly")),
+  )
+  expect broken_rule(before, "cora", :curator, state => state.ledger.remove(("HV-1", 0)))
+    == "a ledger is only added to"
+}
+
+test "a packet's count, test and reserve don't change without an entry" {
+  expect broken_rule(stocked(), "gus", :greenhouse, state => set_count(edit state, 150))
+    .contains("each change to a packet")
+  expect broken_rule(stocked(), "cora", :curator, state => alter(edit state, packet => {
+    match each(0..3) {
+      0 => packet.counted = 900
+      1 => packet.germination = result_from(2028)
+      else => packet.reserve = 70
+    }
+  })).contains("each change to a packet")
+}
+
+test "a recount's entry has the old count, the new one and the curator's own name" {
+  honest = Entry { at: Moment.epoch(), by: "cora", change: :recounted(200, "Mice"), counted: 150 }
+  (position, entry) = each(
+    (0, honest),
+    (1, honest),
+    (0, Entry { ..honest, by: "gus" }),
+    (0, Entry { ..honest, counted: 200 }),
+    (0, Entry { ..honest, change: :recounted(160, "Mice") }),
+    (0, Entry { ..honest, change: :reserve_changed(60, 60) }),
+    (0, Entry { ..honest, change: :added(result_from(2027)) }),
+  )
+
+  broken = broken_rule(stocked(), "cora", :curator, state => {
+    set_count(edit state, 150)
+    state.ledger.put(("HV-1", 0), honest)
+    state.ledger.put(("HV-1", position), entry)
+  })
+
+  expect if (position, entry) == (0, honest) {
+    broken == ""
+  } else {
+    broken.contains("says just what")
+  }
+}
+
+test "a test replaces the packet's unless it's older" {
+  (year, is_applied) = (each(2026, 2028), each(true, false))
+  broken = broken_rule(stocked(), "cora", :curator, state => {
+    if is_applied {
+      alter(edit state, packet => { packet.germination = result_from(year) })
+    }
+
+    enter(edit state, "cora", :tested(result_from(year)))
+  })
+
+  expect if is_applied == (year == 2028) { broken == "" } else { broken.contains("says just what") }
+}
+
+fn sowing_breaks(left: Count, entry: PacketChange, growth: Growth) -> Text {
+  broken_rule(growing(:booked), "gus", :greenhouse, state => {
+    set_count(edit state, left)
+    plant(edit state, rescue(growth))
+    enter(edit state, "gus", entry)
+  })
+}
+
+test "a greenhouse manager takes just the seeds that are sown" {
+  expect sowing_breaks(180, :sown(20), :sown(20)) == ""
+  expect sowing_breaks(180, :sown(20), :booked).contains("didn't happen")
+  expect sowing_breaks(180, :sown(20), :sown(5)).contains("each shipment, sowing")
+  expect sowing_breaks(each(179, 200), :sown(20), :sown(20)).contains("says just what")
+  expect sowing_breaks(180, :recounted(200, "Mice"), :booked).contains("says just what")
+}
+
+fn stocking_breaks(counted: Count, growth: Growth, year: Int = 2028) -> Text {
+  broken_rule(growing(:harvested(90)), "cora", :curator, state => {
+    set_count(edit state, counted)
+    alter(edit state, packet => { packet.germination = result_from(year) })
+    plant(edit state, rescue(growth))
+    enter(edit state, "cora", :restocked(90, result_from(year)))
+  })
+}
+
+test "a harvest adds just its own seeds, with a new test, as it's taken into stock" {
+  expect stocking_breaks(290, :stocked(90)) == ""
+  expect stocking_breaks(290, :harvested(90)).contains("didn't happen")
+  expect stocking_breaks(290, :stocked(80)).contains("each shipment, sowing")
+  expect stocking_breaks(291, :stocked(90)).contains("says just what")
+  expect stocking_breaks(290, :stocked(90), year: 2026).contains("says just what")
+}
+
+test "a shipment is entered as one, and has a request" {
+  expect broken_rule(holding(promised()), "cora", :curator, state => {
+    settle(edit state, Request { ..promised(), status: :shipped })
+    set_count(edit state, 180)
+    enter(edit state, "cora", :recounted(200, "Mice"))
+  }).contains("each shipment, sowing")
+
+  expect broken_rule(stocked(), "cora", :curator, state => {
+    set_count(edit state, 180)
+    enter(edit state, "cora", :shipped(20))
+  }).contains("didn't happen")
+}
+
+test "two requests can't be sent the same seeds" {
+  var before = holding(promised())
+  save(edit before, promised(), number: 2)
+  set_promised(edit before, 40)
+  expect broken_rule(before, "cora", :curator, state => {
+    save(edit state, Request { ..promised(), status: :shipped }, number: 2)
+    settle(edit state, Request { ..promised(), status: :shipped })
+    set_count(edit state, 180)
+    enter(edit state, "cora", :shipped(20))
+  }).contains("didn't happen")
+}
