@@ -1,7 +1,7 @@
 // These break each of the greenhouse's rules on purpose, as state.tests does the others.
 import ./rows { Bench, Trays }
 import ./state {
-  booked, broken_rule, commit_tray, holding, is_allowed, promised, save, settle, stocked,
+  booked, breaks, broken_rule, commit_tray, holding, is_allowed, promised, save, settle, stocked,
 }
 
 // Saves a grow-out as number 1, and makes both benches' totals agree.
@@ -40,8 +40,13 @@ test "only a greenhouse manager adds or resizes a bench, and none is removed" {
   broken =
     broken_rule(growing(:booked), "gus", role, state => state.benches.put(name, Bench { trays: 9 }))
   expect if role is :greenhouse { broken == "" } else { broken.contains("resizes a bench") }
-  expect broken_rule(growing(:booked), "gus", role, state => state.benches.remove("South"))
-    .contains("resizes a bench")
+  expect breaks(
+    "resizes a bench",
+    growing(:booked),
+    "gus",
+    role,
+    state => state.benches.remove("South"),
+  )
 }
 
 test "a grow-out keeps its line, bench, trays and request, and none is removed" {
@@ -52,16 +57,17 @@ test "a grow-out keeps its line, bench, trays and request, and none is removed" 
     GrowOut { ..sown, trays: 1 },
     GrowOut { ..sown, request: ("DRY", 1) },
   )
-  expect broken_rule(growing(:sown(5)), "gus", :greenhouse, state => {
+  expect breaks("keeps its line", growing(:sown(5)), "gus", :greenhouse, state => {
     plant(edit state, GrowOut { ..altered, growth: :harvested(90) })
-  }).contains("keeps its line")
+  })
 
-  expect broken_rule(
+  expect breaks(
+    "keeps its line",
     growing(:harvested(90)),
     "gus",
     :greenhouse,
     state => state.grow_outs.remove(1),
-  ).contains("keeps its line")
+  )
 }
 
 const steps: List<(Growth, Growth, Role)> = [
@@ -102,14 +108,24 @@ test "a request's grow-out is canceled if the request is withdrawn, but not once
 
   var before = holding(Request { ..booked(), status: :shipped })
   commit_tray(edit before, 1)
-  expect broken_rule(before, "rui", :researcher, state => end_grow_out(edit state, :canceled))
-    .contains("steps in order")
+  expect breaks(
+    "steps in order",
+    before,
+    "rui",
+    :researcher,
+    state => end_grow_out(edit state, :canceled),
+  )
 }
 
 test "an open request's booking ends with its grow-out" {
   growth: Growth = each(:given_up("Mildew"), :canceled)
-  expect broken_rule(ready_to_ship(), "gus", :greenhouse, state => end_grow_out(edit state, growth))
-    .contains("a grow-out of its own")
+  expect breaks(
+    "a grow-out of its own",
+    ready_to_ship(),
+    "gus",
+    :greenhouse,
+    state => end_grow_out(edit state, growth),
+  )
   expect is_allowed(ready_to_ship(), "gus", :greenhouse, state => {
     end_grow_out(edit state, :given_up("Mildew"))
     save(edit state, promised())
@@ -118,8 +134,8 @@ test "an open request's booking ends with its grow-out" {
 
 test "a booking can't rest on a grow-out that names another request, or none" {
   request: Key? = each(some(("DRY", 2)), none)
-  expect broken_rule(holding(promised()), "gus", :greenhouse, state => {
+  expect breaks("a grow-out of its own", holding(promised()), "gus", :greenhouse, state => {
     save(edit state, booked())
     plant(edit state, GrowOut { ..rescue(:booked), request })
-  }).contains("a grow-out of its own")
+  })
 }

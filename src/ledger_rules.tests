@@ -5,7 +5,7 @@ import ./greenhouse_rules { growing, plant, rescue }
 import ./request { Request }
 import ./rows { Entry }
 import ./state {
-  broken_rule, enter, holding, is_allowed, promised, save, set_promised, settle, stocked,
+  breaks, broken_rule, enter, holding, is_allowed, promised, save, set_promised, settle, stocked,
 }
 
 // HV-1 starts with 200 seeds, a reserve of 60, and a test from 2027.
@@ -35,15 +35,26 @@ test "a ledger is only added to" {
 }
 
 test "a packet's count, test and reserve don't change without an entry" {
-  expect broken_rule(stocked(), "gus", :greenhouse, state => set_count(edit state, 150))
-    .contains("each change to a packet")
-  expect broken_rule(stocked(), "cora", :curator, state => alter(edit state, packet => {
-    match each(0..3) {
-      0 => packet.counted = 900
-      1 => packet.germination = result_from(2028)
-      else => packet.reserve = 70
-    }
-  })).contains("each change to a packet")
+  expect breaks(
+    "each change to a packet",
+    stocked(),
+    "gus",
+    :greenhouse,
+    state => set_count(edit state, 150),
+  )
+  expect breaks(
+    "each change to a packet",
+    stocked(),
+    "cora",
+    :curator,
+    state => alter(edit state, packet => {
+      match each(0..3) {
+        0 => packet.counted = 900
+        1 => packet.germination = result_from(2028)
+        else => packet.reserve = 70
+      }
+    }),
+  )
 }
 
 test "a recount's entry has the old count, the new one and the curator's own name" {
@@ -118,26 +129,26 @@ test "a harvest adds just its own seeds, with a new test, as it's taken into sto
 }
 
 test "a shipment is entered as one, and has a request" {
-  expect broken_rule(holding(promised()), "cora", :curator, state => {
+  expect breaks("each shipment, sowing", holding(promised()), "cora", :curator, state => {
     settle(edit state, Request { ..promised(), status: :shipped })
     set_count(edit state, 180)
     enter(edit state, "cora", :recounted(200, "Mice"))
-  }).contains("each shipment, sowing")
+  })
 
-  expect broken_rule(stocked(), "cora", :curator, state => {
+  expect breaks("didn't happen", stocked(), "cora", :curator, state => {
     set_count(edit state, 180)
     enter(edit state, "cora", :shipped(20))
-  }).contains("didn't happen")
+  })
 }
 
 test "two requests can't be sent the same seeds" {
   var before = holding(promised())
   save(edit before, promised(), number: 2)
   set_promised(edit before, 40)
-  expect broken_rule(before, "cora", :curator, state => {
+  expect breaks("didn't happen", before, "cora", :curator, state => {
     save(edit state, Request { ..promised(), status: :shipped }, number: 2)
     settle(edit state, Request { ..promised(), status: :shipped })
     set_count(edit state, 180)
     enter(edit state, "cora", :shipped(20))
-  }).contains("didn't happen")
+  })
 }

@@ -31,9 +31,26 @@ pub fn is_allowed(before: State, user_id: Str, role: Role, make_edit: fn(edit St
   broken_rule(before, user_id, role, make_edit).is_empty()
 }
 
+// `rule` is a part of the rule's name. Without it, another rule could hide that this one had gone.
+pub fn breaks(
+  rule: Str,
+  before: State,
+  user_id: Str,
+  role: Role,
+  make_edit: fn(edit State),
+) -> Bool {
+  broken_rule(before, user_id, role, make_edit).contains(rule)
+}
+
 test "only an admin can set someone else's name" {
   expect is_allowed(stocked(), "ann", :researcher, state => state.names.put("ann", "Ann"))
-  expect not is_allowed(stocked(), "bo", :curator, state => state.names.put("ann", "Ann"))
+  expect breaks(
+    "someone else's name",
+    stocked(),
+    "bo",
+    :curator,
+    state => state.names.put("ann", "Ann"),
+  )
   expect is_allowed(stocked(), "bo", :admin, state => state.names.put("ann", "Ann"))
 }
 
@@ -43,12 +60,30 @@ test "only a curator adds a line, and none is removed" {
     enter(edit state, "cora", :added(bere().packet.germination), code: "HV-2")
   })
 
-  expect not is_allowed(stocked(), "ann", :admin, state => state.lines.put("HV-2", bere()))
-  expect not is_allowed(stocked(), "cora", :curator, state => state.lines.remove("HV-1"))
+  expect breaks(
+    "only a curator changes a line",
+    stocked(),
+    "ann",
+    :admin,
+    state => state.lines.put("HV-2", bere()),
+  )
+  expect breaks(
+    "only a curator changes a line",
+    stocked(),
+    "cora",
+    :curator,
+    state => state.lines.remove("HV-1"),
+  )
 
   var altered = bere()
   if each(true, false) { altered.packet.counted = 900 } else { altered.packet.reserve = 10 }
-  expect not is_allowed(stocked(), "gus", :greenhouse, state => state.lines.put("HV-1", altered))
+  expect breaks(
+    "only a curator changes a line",
+    stocked(),
+    "gus",
+    :greenhouse,
+    state => state.lines.put("HV-1", altered),
+  )
 }
 
 test "only an admin changes the labs or who is in them" {
@@ -87,8 +122,14 @@ pub fn holding(request: Request) -> State {
 
 test "a request is made in one's own name and lab, and stays there" {
   expect is_allowed(stocked(), "rui", :researcher, state => save(edit state, asked()))
-  expect not is_allowed(stocked(), "hana", :lab_head, state => save(edit state, asked()))
-  expect not is_allowed(stocked(), "rui", :researcher, state => {
+  expect breaks(
+    "own name and lab",
+    stocked(),
+    "hana",
+    :lab_head,
+    state => save(edit state, asked()),
+  )
+  expect breaks("own name and lab", stocked(), "rui", :researcher, state => {
     lab = each("DRY", "RUST")
     state.requests.put((lab, 1), Private("RUST", asked()))
     state.events.put((lab, 1, 0), Private("RUST", Event {
@@ -104,8 +145,14 @@ test "a request is made in one's own name and lab, and stays there" {
     Request { ..asked(), line: "HV-2" },
     Request { ..asked(), purpose: "Beer" },
   )
-  expect not is_allowed(before, "rui", :researcher, state => save(edit state, altered))
-  expect not is_allowed(before, "rui", :researcher, state => state.requests.remove(("DRY", 1)))
+  expect breaks("own name and lab", before, "rui", :researcher, state => save(edit state, altered))
+  expect breaks(
+    "own name and lab",
+    before,
+    "rui",
+    :researcher,
+    state => state.requests.remove(("DRY", 1)),
+  )
 }
 
 test "a history is only added to" {
@@ -113,7 +160,13 @@ test "a history is only added to" {
   event = Private("DRY", Event { at: Moment.epoch(), by: "rui", what: :submitted(20) })
   before.events.put(("DRY", 1, 0), event)
   expect is_allowed(before, "rui", :researcher, state => state.events.put(("DRY", 1, 1), event))
-  expect not is_allowed(before, "rui", :researcher, state => state.events.remove(("DRY", 1, 0)))
+  expect breaks(
+    "a history is only added to",
+    before,
+    "rui",
+    :researcher,
+    state => state.events.remove(("DRY", 1, 0)),
+  )
 }
 
 fn approved() -> Request { Request { ..asked(), approved_by: "hana" } }
@@ -135,12 +188,18 @@ pub fn settle(edit state: State, request: Request) {
 test "only the head of its lab gives a request's first approval, and not to their own" {
   before = holding(asked())
   expect is_allowed(before, "hana", :lab_head, state => save(edit state, approved()))
-  expect not is_allowed(before, "hana", :researcher, state => save(edit state, approved()))
-  expect not is_allowed(before, "rui", :lab_head, state => save(edit state, approved()))
-  expect not is_allowed(stocked(), "rui", :researcher, state => save(edit state, approved()))
+  expect breaks("each approval", before, "hana", :researcher, state => save(edit state, approved()))
+  expect breaks("each approval", before, "rui", :lab_head, state => save(edit state, approved()))
+  expect breaks(
+    "each approval",
+    stocked(),
+    "rui",
+    :researcher,
+    state => save(edit state, approved()),
+  )
 
   head = each("rui", "omar")
-  expect not is_allowed(before, head, :lab_head, state => save(edit state, Request {
+  expect breaks("each approval", before, head, :lab_head, state => save(edit state, Request {
     ..asked(),
     approved_by: head,
   }))
@@ -148,17 +207,19 @@ test "only the head of its lab gives a request's first approval, and not to thei
 
 test "only a curator promises seeds, after the lab head, and not to themselves" {
   expect is_allowed(holding(approved()), "cora", :curator, state => settle(edit state, promised()))
-  expect not is_allowed(
+  expect breaks(
+    "each approval",
     holding(approved()),
     "cora",
     :admin,
     state => settle(edit state, promised()),
   )
-  expect not is_allowed(holding(asked()), "cora", :curator, state => {
+  expect breaks("each approval", holding(asked()), "cora", :curator, state => {
     settle(edit state, Request { ..promised(), approved_by: none })
   })
 
-  expect not is_allowed(
+  expect breaks(
+    "each approval",
     holding(Request { ..approved(), requester: "cora" }),
     "cora",
     :curator,
@@ -169,7 +230,8 @@ test "only a curator promises seeds, after the lab head, and not to themselves" 
 }
 
 test "a promise is counted on its packet, and leaves its last living seeds" {
-  expect not is_allowed(
+  expect breaks(
+    "sum of its promises",
     holding(approved()),
     "cora",
     :curator,
@@ -188,17 +250,29 @@ test "only the requester changes a quantity, which clears the approvals" {
   before = holding(promised())
   afresh = Request { ..asked(), seeds: 21 }
   expect is_allowed(before, "rui", :researcher, state => settle(edit state, afresh))
-  expect not is_allowed(before, "cora", :curator, state => settle(edit state, afresh))
+  expect breaks("changes a quantity", before, "cora", :curator, state => settle(edit state, afresh))
 
   still_approved = Request { ..each(approved(), promised()), seeds: 21 }
-  expect not is_allowed(before, "rui", :researcher, state => settle(edit state, still_approved))
+  expect breaks(
+    "changes a quantity",
+    before,
+    "rui",
+    :researcher,
+    state => settle(edit state, still_approved),
+  )
 }
 
 test "a closed request never changes, and no change goes unrecorded" {
   withdrawn = Request { ..asked(), status: :withdrawn }
   expect is_allowed(holding(asked()), "rui", :researcher, state => save(edit state, withdrawn))
-  expect not is_allowed(holding(withdrawn), "rui", :researcher, state => save(edit state, asked()))
-  expect not is_allowed(holding(asked()), "rui", :researcher, state => {
+  expect breaks(
+    "a closed request",
+    holding(withdrawn),
+    "rui",
+    :researcher,
+    state => save(edit state, asked()),
+  )
+  expect breaks("adds to its history", holding(asked()), "rui", :researcher, state => {
     state.requests.put(("DRY", 1), Private("DRY", withdrawn))
   })
 }
@@ -219,48 +293,48 @@ pub fn commit_tray(edit state: State, committed: Size) {
   state.benches.put("North", Bench { trays: 6, committed })
 }
 
-fn allows_booking(
+fn booking_breaks(
   before: State,
   user_id: Str,
   role: Role,
   request: Request,
   committed: Size = 1,
-) -> Bool {
-  is_allowed(before, user_id, role, state => {
+) -> Text {
+  broken_rule(before, user_id, role, state => {
     save(edit state, request)
     commit_tray(edit state, committed)
   })
 }
 
 test "only a greenhouse manager books a request, with enough new trays that the bench counts" {
-  expect allows_booking(holding(promised()), "gus", :greenhouse, booked())
-  expect not allows_booking(holding(promised()), "gus", :curator, booked())
-  expect not allows_booking(holding(promised()), "gus", :greenhouse, booked(), committed: 0)
-  expect not allows_booking(holding(approved()), "gus", :greenhouse, Request {
+  expect booking_breaks(holding(promised()), "gus", :greenhouse, booked()) == ""
+  expect booking_breaks(holding(promised()), "gus", :curator, booked()).contains("each approval")
+  expect booking_breaks(holding(promised()), "gus", :greenhouse, booked(), committed: 0)
+    .contains("sum of its grow-outs")
+  expect booking_breaks(holding(approved()), "gus", :greenhouse, Request {
     ..booked(),
     promise: none,
-  })
+  }).contains("each approval")
 
-  expect not allows_booking(
-    holding(Request { ..promised(), seeds: 51 }),
-    "gus",
-    :greenhouse,
-    Request { ..booked(), seeds: 51 },
-  )
-  expect not allows_booking(
+  expect booking_breaks(holding(Request { ..promised(), seeds: 51 }), "gus", :greenhouse, Request {
+    ..booked(),
+    seeds: 51,
+  }).contains("each approval")
+
+  expect booking_breaks(
     holding(Request { ..promised(), requester: "gus" }),
     "gus",
     :greenhouse,
     Request { ..booked(), requester: "gus" },
-  )
+  ).contains("each approval")
 
   var already_in_use = holding(promised())
   commit_tray(edit already_in_use, 1)
-  expect not allows_booking(already_in_use, "gus", :greenhouse, booked())
+  expect booking_breaks(already_in_use, "gus", :greenhouse, booked()).contains("each approval")
 }
 
-fn allows_shipping(request: Request, role: Role = :curator, miscount: Int = 0) -> Bool {
-  is_allowed(holding(request), "cora", role, state => {
+fn shipping_breaks(request: Request, role: Role = :curator, miscount: Int = 0) -> Text {
+  broken_rule(holding(request), "cora", role, state => {
     settle(edit state, Request { ..request, status: :shipped })
     _ = state.lines.update("HV-1", line => { line.packet.counted -= request.seeds + miscount })
     enter(edit state, "cora", :shipped(request.seeds))
@@ -269,11 +343,11 @@ fn allows_shipping(request: Request, role: Role = :curator, miscount: Int = 0) -
 
 // Half of the packet's 200 seeds are alive, and its reserve is 60.
 test "seed only ships with its approvals, and from the reserve only with bench space" {
-  expect allows_shipping(Request { ..promised(), seeds: 80 })
-  expect not allows_shipping(Request { ..promised(), seeds: 81 })
-  expect allows_shipping(Request { ..booked(), seeds: 180 })
-  expect not allows_shipping(Request { ..booked(), seeds: 181 })
-  expect not allows_shipping(approved())
-  expect not allows_shipping(promised(), role: :greenhouse)
-  expect not allows_shipping(promised(), miscount: -1)
+  expect shipping_breaks(Request { ..promised(), seeds: 80 }) == ""
+  expect shipping_breaks(Request { ..promised(), seeds: 81 }).contains("seed only ships")
+  expect shipping_breaks(Request { ..booked(), seeds: 180 }) == ""
+  expect shipping_breaks(Request { ..booked(), seeds: 181 }).contains("seed only ships")
+  expect shipping_breaks(approved()).contains("seed only ships")
+  expect shipping_breaks(promised(), role: :greenhouse).contains("seed only ships")
+  expect shipping_breaks(promised(), miscount: -1).contains("seed only ships")
 }
