@@ -2,7 +2,7 @@
 // the mutations and from access.stet, so that one slip can't change both.
 import ./request { Request }
 import ./roles { Role }
-import ./rule_terms { inside, line_of, seeds_held, trays_held }
+import ./rule_terms { inside, is_under_way, line_of, seeds_held, trays_held }
 import ./state { State }
 
 pub fn keep_their_origins(before: State, after: State, user_id: Str) -> Bool {
@@ -13,6 +13,7 @@ pub fn keep_their_origins(before: State, after: State, user_id: Str) -> Bool {
     if old_row is some(earlier) {
       was = inside(earlier)
       (now.requester, now.line, now.purpose) == (was.requester, was.line, was.purpose)
+        and now.made_at == was.made_at
     } else {
       now.requester == user_id and before.memberships.get(user_id) == key.0
     }
@@ -60,6 +61,56 @@ fn has_own_trays(before: State, after: State, request: Request) -> Bool {
 
 fn has_no_approvals(request: Request) -> Bool {
   request.approved_by is none and request.promise is none and request.booking is none
+}
+
+// Every earlier turn is at most the line's `promises_made` (validity.stet), so this one is the
+// last. The packet's total shows that no other promise has come in the same change, with the same
+// turn.
+pub fn promises_join_the_back(before: State, after: State) -> Bool {
+  after.requests.all_changes(before.requests, (_, old_row, new_row) => {
+    request = inside(new_row else return false)
+    promise = request.promise else return true
+    if old_row is some(earlier) and inside(earlier).promise == promise { return true }
+    was = before.lines.get(request.line) else return false
+    now = after.lines.get(request.line) else return false
+    promise.turn > was.promises_made and now.packet.promised == was.packet.promised + request.seeds
+  })
+}
+
+// The greenhouse's approval also ends with its grow-out.
+pub fn approvals_stand(before: State, after: State) -> Bool {
+  after.requests.all_changes(before.requests, (_, old_row, new_row) => {
+    was = inside(old_row else return true)
+    now = inside(new_row else return false)
+    if now.seeds != was.seeds { return true }
+    booking_stands = was.booking is none
+      or now.booking == was.booking
+      or (after.grow_outs.get(was.booking?.grow_out else 0) is some(ended)
+        and not is_under_way(ended))
+
+    (was.approved_by is none or now.approved_by == was.approved_by)
+      and (was.promise is none or now.promise == was.promise)
+      and booking_stands
+  })
+}
+
+pub fn endings_are_permitted(before: State, after: State, user_id: Str, role: Role) -> Bool {
+  after.requests.all_changes(before.requests, (key, old_row, new_row) => {
+    status = inside(new_row else return false).status
+    was = inside(old_row else return status is :open)
+    may_decline = match role {
+      :lab_head => before.memberships.get(user_id) == key.0
+      :curator => true
+      :greenhouse => was.promise is not none and was.booking is none
+      :researcher | :admin => false
+    }
+
+    match status {
+      :withdrawn => user_id == was.requester
+      :declined => user_id != was.requester and may_decline
+      :open | :shipped => true
+    }
+  })
 }
 
 pub fn new_quantities_start_over(before: State, after: State, user_id: Str) -> Bool {

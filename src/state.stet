@@ -128,6 +128,24 @@ pub State is saved_state.Stored {
     )
     proved require kept_approvals
 
+    kept_turns = tx.keeps_rule(
+      "a new promise takes its turn behind the others",
+      request_rules.promises_join_the_back(before, after),
+    )
+    proved require kept_turns
+
+    kept_endings = tx.keeps_rule(
+      "only its requester withdraws a request, and only an approver declines it",
+      request_rules.endings_are_permitted(before, after, tx.user_id, role),
+    )
+    proved require kept_endings
+
+    kept_standing = tx.keeps_rule(
+      "an approval stands until the quantity changes, or its grow-out ends",
+      request_rules.approvals_stand(before, after),
+    )
+    proved require kept_standing
+
     kept_quantities = tx.keeps_rule(
       "only the requester changes a quantity, which clears the approvals",
       request_rules.new_quantities_start_over(before, after, tx.user_id),
@@ -227,7 +245,7 @@ pub State is saved_state.Stored {
     proved require kept_trays
 
     checks.guard_rule(
-      "a request is its lab's, and its booking has a grow-out of its own with enough trays",
+      "a request is its lab's, its turn is counted, and its booking has a grow-out of its own",
       validity.changed_rows_fit(before, after),
     )
 

@@ -100,7 +100,7 @@ pub fn enter(edit state: State, by: Str, change: PacketChange, code: Str = "HV-1
   state.ledger.put((code, state.ledger.count_under(code)), entry)
 }
 
-fn asked() -> Request {
+pub fn asked() -> Request {
   Request { requester: "rui", line: "HV-1", seeds: 20, purpose: "A cross", made_at: Moment.epoch() }
 }
 
@@ -144,6 +144,7 @@ test "a request is made in one's own name and lab, and stays there" {
     Request { ..asked(), requester: "hana" },
     Request { ..asked(), line: "HV-2" },
     Request { ..asked(), purpose: "Beer" },
+    Request { ..asked(), made_at: Moment.epoch() + 1h },
   )
   expect breaks("own name and lab", before, "rui", :researcher, state => save(edit state, altered))
   expect breaks(
@@ -169,7 +170,7 @@ test "a history is only added to" {
   )
 }
 
-fn approved() -> Request { Request { ..asked(), approved_by: "hana" } }
+pub fn approved() -> Request { Request { ..asked(), approved_by: "hana" } }
 
 pub fn promised() -> Request {
   Request { ..approved(), promise: Promise { by: "cora", turn: 1 } }
@@ -183,6 +184,9 @@ pub fn set_promised(edit state: State, seeds: Count) {
 pub fn settle(edit state: State, request: Request) {
   save(edit state, request)
   set_promised(edit state, request.seeds_held())
+  if request.promise is some(promise) {
+    _ = state.lines.update("HV-1", line => { line.promises_made = promise.turn })
+  }
 }
 
 test "only the head of its lab gives a request's first approval, and not to their own" {
@@ -231,12 +235,15 @@ test "only a curator promises seeds, after the lab head, and not to themselves" 
 
 test "a promise is counted on its packet, and leaves its last living seeds" {
   expect breaks(
-    "sum of its promises",
+    "takes its turn",
     holding(approved()),
     "cora",
     :curator,
     state => save(edit state, promised()),
   )
+  expect breaks("sum of its promises", holding(promised()), "cora", :curator, state => {
+    set_promised(edit state, each(0, 21))
+  })
 
   seeds = each(180, 181)
   is_kept = is_allowed(holding(Request { ..approved(), seeds }), "cora", :curator, state => {

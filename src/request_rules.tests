@@ -1,0 +1,76 @@
+// These break more of the requests' rules on purpose, as state.tests does.
+import ./request { Promise, Status }
+import ./state {
+  approved, asked, booked, breaks, broken_rule, commit_tray, holding, promised, save, set_promised,
+  settle, stocked,
+}
+
+// DRY-2 has the line's one promise so far, and DRY-1 is waiting for the curator.
+fn second_promise_breaks(turn: Int, promises_made: Int) -> Text {
+  var before = holding(promised())
+  save(edit before, promised(), number: 2)
+  save(edit before, approved())
+  broken_rule(before, "cora", :curator, state => {
+    save(edit state, Request { ..approved(), promise: Promise { by: "cora", turn } })
+    set_promised(edit state, 40)
+    _ = state.lines.update("HV-1", line => { line.promises_made = promises_made })
+  })
+}
+
+test "a new promise takes its turn behind the others, and its line counts it" {
+  expect second_promise_breaks(2, 2) == ""
+  expect second_promise_breaks(each(0, 1), 2).contains("takes its turn")
+  expect second_promise_breaks(2, 1).contains("its turn is counted")
+  expect breaks("its turn is counted", holding(promised()), "cora", :curator, state => {
+    _ = state.lines.update("HV-1", line => { line.promises_made = 0 })
+  })
+}
+
+test "two promises can't share a turn" {
+  var before = holding(approved())
+  save(edit before, approved(), number: 2)
+  expect breaks("takes its turn", before, "cora", :curator, state => {
+    save(edit state, promised(), number: 2)
+    settle(edit state, promised())
+    set_promised(edit state, 40)
+  })
+}
+
+test "an approval isn't taken back while the quantity stays the same" {
+  var before = holding(booked())
+  commit_tray(edit before, 1)
+  lessened = each(
+    promised(),
+    Request { ..booked(), promise: none },
+    Request { ..booked(), approved_by: none },
+  )
+  expect breaks(
+    "an approval stands",
+    before,
+    "cora",
+    :curator,
+    state => settle(edit state, lessened),
+  )
+}
+
+fn may_end(request: Request, status: Status, user_id: Str, role: Role) -> Bool {
+  not breaks("only its requester withdraws", holding(request), user_id, role, state => {
+    settle(edit state, Request { ..request, status })
+  })
+}
+
+// Rui made the request, Hana is in the same lab, and Omar isn't.
+test "only its requester withdraws a request, and only an approver declines it" {
+  for role in Role.all {
+    expect may_end(promised(), :withdrawn, "rui", role)
+    expect not may_end(promised(), :withdrawn, "hana", role)
+    expect not may_end(promised(), :declined, "rui", role)
+    expect may_end(asked(), :declined, "hana", role) == (role is :lab_head | :curator)
+    expect may_end(promised(), :declined, "omar", role) == (role is :curator | :greenhouse)
+    expect may_end(booked(), :declined, "omar", role) == (role is :curator)
+  }
+
+  expect breaks("only its requester withdraws", stocked(), "rui", :researcher, state => {
+    save(edit state, Request { ..asked(), status: :declined })
+  })
+}
