@@ -2,6 +2,7 @@
 import ./rows { Bench, Trays }
 import ./state {
   booked, breaks, broken_rule, commit_tray, holding, is_allowed, promised, save, settle, stocked,
+  record, with_step,
 }
 
 // Saves a grow-out as number 1, and makes both benches' totals agree.
@@ -25,7 +26,7 @@ pub fn growing(growth: Growth) -> State {
 
 // DRY-1 has all three approvals, and its grow-out hasn't been sown.
 fn ready_to_ship() -> State {
-  var state = holding(booked())
+  var state = with_step(booked())
   commit_tray(edit state, 1)
   state
 }
@@ -129,12 +130,13 @@ test "an open request's booking ends with its grow-out" {
   expect is_allowed(ready_to_ship(), "gus", :greenhouse, state => {
     end_grow_out(edit state, :given_up("Mildew"))
     save(edit state, promised())
+    record(edit state, none, :step_dropped(:recovery))
   })
 }
 
 test "a booking can't rest on a grow-out that names another request, or none" {
   request: Key? = each(some(("DRY", 2)), none)
-  expect breaks("a grow-out of its own", holding(promised()), "gus", :greenhouse, state => {
+  expect breaks("a grow-out of its own", with_step(promised()), "gus", :greenhouse, state => {
     save(edit state, booked())
     plant(edit state, GrowOut { ..rescue(:booked), request })
   })

@@ -14,7 +14,7 @@ fn figures(packet: Packet) -> Figures {
 }
 
 // What this change has added to a line's ledger. `entries_are_true` allows just one entry.
-fn new_entry(before: State, after: State, code: Str) -> PacketChange? {
+pub fn new_entry(before: State, after: State, code: Str) -> PacketChange? {
   position = before.ledger.count_under(code)
   if before.ledger.has((code, position)) { return none }
   after.ledger.get((code, position))?.change

@@ -2,7 +2,7 @@
 // the proofs show that the two agree. Don't merge them, or one slip would change both.
 import server/private_rows { Private }
 import server/saved_state { Tx }
-import ./request { Request }
+import ./request { Event, Happening, Request }
 import ./roles { Role }
 import ./rows { GrowOut }
 
@@ -24,6 +24,10 @@ pub fn opened(stored: Private<Request>) -> Request? {
 }
 
 pub fn inside(stored: Private<Request>) -> Request { opened(stored) else panic("that's its owner") }
+
+pub fn happening(stored: Private<Event>) -> Happening? {
+  stored.read(private_rows.read_as(stored.owner))?.what
+}
 
 // These don't use `inside`, since a total's proof can't use a function that might panic.
 pub fn line_of(stored: Private<Request>) -> Text { opened(stored)?.line else "" }

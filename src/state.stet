@@ -11,6 +11,7 @@ import ./request_rules
 import ./roles { Role }
 import ./rows { Bench, Cue, Entry, GrowOut, Line, Name }
 import ./rule_terms
+import ./step_rules
 import ./stock_rules
 import ./validity
 
@@ -221,6 +222,11 @@ pub State is saved_state.Stored {
       stock_rules.promises_leave_seed(before, after),
     )
     proved require kept_last_seeds
+
+    tx.guard_rule(
+      "a request has the greenhouse step just when it needs it, and its history says why",
+      step_rules.steps_are_explained(before, after),
+    )
 
     // So no mutation is ever stopped by the invariants that guard this.
     if not tx.skips_proof {

@@ -3,7 +3,7 @@
 import time
 import ../share/packet { Count, Germination, Packet }
 import ./rows { PacketChange }
-import ./request { Booking, Promise }
+import ./request { Booking, Happening, Promise }
 
 fn bere() -> Line {
   tested_on = time.Date { year: 2027, month: 1, day: 1 }
@@ -107,16 +107,28 @@ pub fn asked() -> Request {
 // Saves the request with an event, as the mutations do.
 pub fn save(edit state: State, request: Request, number: Int = 1) {
   state.requests.put(("DRY", number), Private("DRY", request))
-  event = Event { at: Moment.epoch(), by: none, what: :withdrawn }
-  state.events.put(
-    ("DRY", number, state.events.count_under(("DRY", number))),
-    Private("DRY", event),
-  )
+  record(edit state, none, :withdrawn, number: number)
+}
+
+pub fn record(edit state: State, by: Text?, what: Happening, number: Int = 1) {
+  position = state.events.count_under(("DRY", number))
+  state.events.put(("DRY", number, position), Private("DRY", Event {
+    at: Moment.epoch(),
+    by,
+    what,
+  }))
 }
 
 pub fn holding(request: Request) -> State {
   var state = stocked()
   settle(edit state, request)
+  state
+}
+
+// The same, for a request that has been told that it needs the greenhouse.
+pub fn with_step(request: Request) -> State {
+  var state = holding(request)
+  record(edit state, none, :step_added(:recount, 50, 60))
   state
 }
 
@@ -246,11 +258,11 @@ test "a promise is counted on its packet, and leaves its last living seeds" {
   })
 
   seeds = each(180, 181)
-  is_kept = is_allowed(holding(Request { ..approved(), seeds }), "cora", :curator, state => {
+  broken = broken_rule(with_step(Request { ..approved(), seeds }), "cora", :curator, state => {
     settle(edit state, Request { ..promised(), seeds })
   })
 
-  expect is_kept == (seeds == 180)
+  expect if seeds == 180 { broken == "" } else { broken.contains("last living seeds") }
 }
 
 test "only the requester changes a quantity, which clears the approvals" {
@@ -314,9 +326,9 @@ fn booking_breaks(
 }
 
 test "only a greenhouse manager books a request, with enough new trays that the bench counts" {
-  expect booking_breaks(holding(promised()), "gus", :greenhouse, booked()) == ""
-  expect booking_breaks(holding(promised()), "gus", :curator, booked()).contains("each approval")
-  expect booking_breaks(holding(promised()), "gus", :greenhouse, booked(), committed: 0)
+  expect booking_breaks(with_step(promised()), "gus", :greenhouse, booked()) == ""
+  expect booking_breaks(with_step(promised()), "gus", :curator, booked()).contains("each approval")
+  expect booking_breaks(with_step(promised()), "gus", :greenhouse, booked(), committed: 0)
     .contains("sum of its grow-outs")
   expect booking_breaks(holding(approved()), "gus", :greenhouse, Request {
     ..booked(),

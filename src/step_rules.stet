@@ -1,0 +1,92 @@
+// The rule that a request's history has the greenhouse step just when it needs it, with the true
+// reason. It works out the queue in its own way, and shares nothing with reserve.stet.
+import ../share/packet { Packet }
+import ./ledger_rules
+import ./request { Cause, Happening, Key, Request }
+import ./rule_terms { happening, inside, line_of }
+import ./state { State }
+
+pub fn steps_are_explained(before: State, after: State) -> Bool {
+  touched_lines(before, after).all(code => line_is_explained(before, after, code))
+}
+
+fn touched_lines(before: State, after: State) -> Set<Text> {
+  var codes = Set<Text>()
+  _ = after.lines.all_changes(before.lines, (code, _, _) => {
+    _ = codes.add(code)
+    true
+  })
+
+  // Every change to a request adds to its history, so this finds those too.
+  _ = after.events.all_changes(before.events, ((lab, number, _), _, _) => {
+    if after.requests.get((lab, number)) is some(stored) { _ = codes.add(line_of(stored)) }
+    true
+  })
+
+  codes
+}
+
+fn line_is_explained(before: State, after: State, code: Str) -> Bool {
+  packet = after.lines.get(code)?.packet else return false
+  open =
+    after.requests.all_with_key(it => it.open_on, code).map(row => (row.key(), inside(row.value())))
+  var unpromised = packet.counted
+  for (key, request) in open.sorted_by(
+    ((_, request)) => request.promise?.turn else Int.max_value()
+  ) {
+    left =
+      max(unpromised - request.seeds, 0) * packet.germination.sprouted / packet.germination.sown
+    if not request_is_explained(before, after, key, request, packet, left) { return false }
+    if request.promise is not none { unpromised -= request.seeds }
+  }
+
+  true
+}
+
+// `left` is how many living seeds the request would leave.
+fn request_is_explained(
+  before: State,
+  after: State,
+  key: Key,
+  request: Request,
+  packet: Packet,
+  left: Int,
+) -> Bool {
+  needs_step = left < packet.reserve or request.booking is not none
+  (position, word) = last_word_on_step(after, key) else return not needs_step
+  is_old = before.events.has((key.0, key.1, position))
+  match word {
+    :step_added(cause, said_left, reserve) => needs_step
+      and (is_old
+        or ((said_left, reserve) == (left, packet.reserve)
+          and is_cause(before, after, key, request, cause)))
+    :step_dropped(cause) =>
+      not needs_step and (is_old or is_cause(before, after, key, request, cause))
+    else => false
+  }
+}
+
+// The latest event that added or dropped a request's step, with its position in the history.
+fn last_word_on_step(state: State, key: Key) -> (Int, Happening)? {
+  for row in state.events.all().under(key).reversed() {
+    what = try happening(row.value())
+    if what is :step_added(_, _, _) | :step_dropped(_) { return (row.key().2, what) }
+  }
+
+  none
+}
+
+// Whether this is what the change has done.
+fn is_cause(before: State, after: State, key: Key, request: Request, cause: Cause) -> Bool {
+  earlier = before.requests.get(key).map(stored => inside(stored))
+  match ledger_rules.new_entry(before, after, request.line) {
+    some(:tested(result)) => cause == :germination(result)
+    some(:restocked(_, result)) => cause == :harvest(result)
+    some(:recounted(_, _)) => cause is :recount
+    some(:reserve_changed(_, _)) => cause is :reserve
+    some(:sown(_)) => cause is :sowing
+    _ if earlier?.seeds != request.seeds => cause == :quantity(request.seeds)
+    _ if earlier?.booking is not none => cause is :recovery
+    else => cause is :other_promises
+  }
+}

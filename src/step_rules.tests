@@ -1,0 +1,79 @@
+// These break the rule on the greenhouse step on purpose, as state.tests does the others.
+import time
+import ../share/packet { Count, Germination }
+import ./request { Promise }
+import ./state {
+  approved, asked, broken_rule, enter, holding, promised, record, save, set_promised, stocked,
+  with_step,
+}
+
+const step_rule =
+  "a request has the greenhouse step just when it needs it, and its history says why"
+
+fn result(sprouted: Count) -> Germination {
+  Germination { tested_on: time.Date { year: 2027, month: 2, day: 1 }, sown: 50, sprouted }
+}
+
+// Records a test of HV-1, and adds each event to the request that has its number.
+fn retest_breaks(before: State, sprouted: Count, events: List<(Int, Happening)>) -> Text {
+  broken_rule(before, "cora", :curator, state => {
+    _ = state.lines.update("HV-1", line => { line.packet.germination = result(sprouted) })
+    enter(edit state, "cora", :tested(result(sprouted)))
+    for (number, what) in events { record(edit state, none, what, number: number) }
+  })
+}
+
+fn added(sprouted: Count, left: Int) -> Happening {
+  :step_added(:germination(result(sprouted)), left, 60)
+}
+
+// The request leaves 180 seeds, and the reserve is 60. At 32% 57 are alive, and at 34% 61 are.
+test "a poor result has to add the step, with that result and the true figures" {
+  before = holding(each(asked(), promised()))
+  expect retest_breaks(before, 16, [(1, added(16, 57))]) == ""
+  expect retest_breaks(before, 16, []) == step_rule
+
+  untrue: List<Happening> = [
+    added(15, 57),
+    added(16, 58),
+    :step_added(:germination(result(16)), 57, 61),
+    :step_added(:recount, 57, 60),
+  ]
+
+  for what in untrue { expect retest_breaks(before, 16, [(1, what)]) == step_rule }
+}
+
+test "a request that doesn't need the step isn't given it, and doesn't keep it" {
+  expect retest_breaks(holding(promised()), 17, []) == ""
+  expect retest_breaks(holding(promised()), 17, [(1, added(17, 61))]) == step_rule
+  expect retest_breaks(with_step(promised()), 17, []) == step_rule
+  expect retest_breaks(with_step(promised()), 17, [(1, :step_dropped(:germination(result(17))))])
+    == ""
+  expect retest_breaks(with_step(promised()), 16, [(1, :step_dropped(:germination(result(16))))])
+    == step_rule
+}
+
+test "the step goes by the order of the promises, and not by the requests' numbers" {
+  var before = holding(Request { ..approved(), promise: Promise { by: "cora", turn: 2 } })
+  save(edit before, promised(), number: 2)
+  for number in [3, 4] { save(edit before, asked(), number: number) }
+  set_promised(edit before, 40)
+
+  // At 34%, DRY-2 leaves 61 and DRY-1 leaves 54. The other two don't count against each other.
+  expect retest_breaks(before, 17, [(1, added(17, 54)), (3, added(17, 47)), (4, added(17, 47))])
+    == ""
+  expect retest_breaks(before, 17, [(2, added(17, 54)), (3, added(17, 47)), (4, added(17, 47))])
+    == step_rule
+}
+
+test "a new request has the step at once if it would leave less than the reserve" {
+  (seeds, is_told) = (each(80, 81), each(true, false))
+  broken = broken_rule(stocked(), "rui", :researcher, state => {
+    save(edit state, Request { ..asked(), seeds })
+    if is_told {
+      record(edit state, none, :step_added(:quantity(seeds), (200 - seeds) / 2, 60))
+    }
+  })
+
+  expect broken == if is_told == (seeds == 81) { "" } else { step_rule }
+}
