@@ -4,11 +4,11 @@ import calls { Edit, Seen }
 import random
 import server/backend { Tx }
 import server/saved_state
-import ../share/packet { Count, Seeds }
+import ../share/packet { Count, Reserve, Seeds }
 import ./access
 import ./approvals
 import ./benches
-import ./curation
+import ./curation { Details }
 import ./grow_outs { Progress }
 import ./lines { new_line, tested }
 import ./queue
@@ -28,7 +28,10 @@ type Move =
   | ship(Int)
   | change(at: Int, seeds: Seeds)
   | withdraw(Int)
+  | decline(Int)
   | retest(sprouted: Count)
+  | set_reserve(Reserve)
+  | rescue
   | recount(Count)
   | sow(at: Int, seeds: Seeds)
   | harvest(Int)
@@ -45,6 +48,7 @@ data Wish { seeds: Int, is_approved: Bool = false, crop: Int? = none, ending: St
 data Model {
   counted: Int = 200,
   sprouted: Int = 40,
+  reserve: Int = 60,
   wishes: List<Wish> = [],
   promises: List<Int> = [],
   crops: List<Crop> = [],
@@ -65,7 +69,7 @@ fn Model.taken_through(self, at: Int) -> Int {
   ahead.sum(other => @wishes[other].seeds) + @wishes[at].seeds
 }
 
-fn Model.dips(self, at: Int) -> Bool { not @leaves(@taken_through(at), 60) }
+fn Model.dips(self, at: Int) -> Bool { not @leaves(@taken_through(at), @reserve) }
 
 fn Model.stage(self, at: Int) -> Stage {
   wish = @wishes[at]
@@ -125,14 +129,22 @@ fn after(before: Model, move: Move) -> Model? {
         and seeds != before.wishes[at].seeds
         and next.leaves(next.promised() + seeds, 10)
     }
-    :withdraw(at) => {
+    :withdraw(at) | :decline(at) => {
       next.release(at)
-      next.wishes[at].ending = :withdrawn
+      next.wishes[at].ending = if move is :withdraw(_) { :withdrawn } else { :declined }
       before.wishes[at].ending is none
     }
     :retest(sprouted) => {
       next.sprouted = sprouted
       true
+    }
+    :set_reserve(reserve) => {
+      next.reserve = reserve
+      true
+    }
+    :rescue => {
+      next.crops.push(Crop { trays: 1 })
+      next.trays() <= 3
     }
     :recount(counted) => {
       next.counted = counted
@@ -170,7 +182,7 @@ fn tx_for(role: Role) -> Tx {
 table mover(move: Move) -> Role {
   :ask(_) or :change(_, _) or :withdraw(_) => :researcher
   :approve(_)                              => :lab_head
-  :book(_) or :sow(_, _) or :harvest(_) or :give_up(_) => :greenhouse
+  :book(_) or :rescue or :sow(_, _) or :harvest(_) or :give_up(_) => :greenhouse
   else                                     => :curator
 }
 
@@ -181,7 +193,7 @@ fn case_at(db: State, at: Int) -> Case {
 
 fn perform(edit db: State, edit tx: Tx, move: Move) {
   was = copy db
-  counted = lines.find(db, "HV-1").packet.counted
+  packet = lines.find(db, "HV-1").packet
   match move {
     :ask(seeds) => _ = requests.submit(edit db, edit tx, "HV-1", seeds, "A cross")
     :approve(at) => approvals.approve(edit db, edit tx, Seen.of(case_at(was, at).terms()))
@@ -191,9 +203,24 @@ fn perform(edit db: State, edit tx: Tx, move: Move) {
     :change(at, seeds) =>
       requests.change_quantity(edit db, edit tx, Seen.of(case_at(was, at).terms()), seeds)
     :withdraw(at) => requests.withdraw(edit db, edit tx, Seen.of(case_at(was, at).terms()))
+    :decline(at) => requests.decline(edit db, edit tx, Seen.of(case_at(was, at).terms()), "No")
+    :set_reserve(reserve) => {
+      details = Details {
+        name: "Bere",
+        origin: "Orkney",
+        traits: "Six-row",
+        reserve: packet.reserve,
+      }
+
+      _ = curation.edit_line(edit db, edit tx, "HV-1", Edit.of(details, Details {
+        ..details,
+        reserve,
+      }))
+    }
+    :rescue => grow_outs.rescue(edit db, edit tx, "HV-1", "North", 1)
     :retest(sprouted) => _ = curation.record_test(edit db, edit tx, "HV-1", tested(sprouted))
     :recount(count) =>
-      _ = curation.recount(edit db, edit tx, "HV-1", Edit.of(counted, count), "Yearly")
+      _ = curation.recount(edit db, edit tx, "HV-1", Edit.of(packet.counted, count), "Yearly")
     :sow(at, seeds) => grow_outs.sow(edit db, edit tx, at + 1, seeds)
     :harvest(at) => grow_outs.harvest(edit db, edit tx, at + 1, 100)
     :stock(at, seeds) => grow_outs.stock(edit db, edit tx, at + 1, seeds, tested(35))
@@ -217,7 +244,7 @@ fn new_vault() -> State {
 // Most moves take one of the newest requests or grow-outs forward, so that runs get far.
 fn pick(edit rng: random.Rng, model: Model) -> Move {
   seeds = Seeds.of(1 + rng.below(80)) else panic("that's in range")
-  roll = rng.below(20)
+  roll = rng.below(24)
   if model.wishes.is_empty() or roll < 3 { return :ask(seeds) }
   if roll < 7 and not model.crops.is_empty() {
     crop = model.crops.size - 1 - rng.below(min(model.crops.size, 2))
@@ -238,6 +265,8 @@ fn pick(edit rng: random.Rng, model: Model) -> Move {
     9 => :change(at, seeds)
     10 => :withdraw(at)
     11 => steps[rng.below(4)]
+    12 => if rng.below(2) == 0 { :decline(at) } else { :rescue }
+    13 => :set_reserve(Reserve.of(10 + seeds) else panic("that's in range"))
     else => steps[min(Int(model.stage(at)), 4)]
   }
 }
@@ -257,6 +286,7 @@ fn expect_agreement(db: State, model: Model) {
     case = case_at(db, at)
     expect case.stage() == model.stage(at)
     if wish.ending is none {
+      expect case.ahead + wish.seeds == model.taken_through(at)
       expect history_has_step(db, case.key) == (model.dips(at) or wish.crop is not none)
     }
   }
