@@ -4,6 +4,7 @@ import server/private_rows { Private }
 import ../share/wording { day, seed_count, tray_count }
 import ./access { Viewer }
 import ./account
+import ./queue_spec { steps_shown }
 import ./request { Cause, Event, Happening, Key }
 import ./state { Events, State }
 
@@ -14,13 +15,32 @@ pub fn record(edit db: State, tx: Tx, key: Key, what: Happening) {
   append(edit db.events, key, Event { at: tx.now, by: tx.user_id, what })
 }
 
-// Nobody is named in these, since whoever set them off may be in another lab.
-pub fn record_unprompted(edit events: Events, now: Moment, happenings: List<(Key, Happening)>) {
+// Adds or drops a request's greenhouse step, unless its history says so already. Nobody is named,
+// since whoever set it off may be in another lab.
+pub fn show_step(edit events: Events, now: Moment, key: Key, what: Happening) {
+  proved require what is :step_added(_, _, _) | :step_dropped(_)
+  claim steps_shown(events, key) == if what is :step_dropped(_) { 0 } else { 1 }
+  claim every other: Key {
+    if other != key { steps_shown(events, other) == steps_shown(old events, other) }
+  }
+
   claim every id: (Text, Int, Int) {
     if (old events).has(id) { identical(events.row(id), (old events).row(id)) }
   }
 
-  for (key, what) in happenings { append(edit events, key, Event { at: now, by: none, what }) }
+  if has_step(events, key) != (what is :step_dropped(_)) { return }
+  append(edit events, key, Event { at: now, by: none, what })
+  _ = has_step(events, key)  // The proof only follows the index's counts where they're read.
+}
+
+fn has_step(events: Events, key: Key) -> Bool {
+  claim steps_shown(events, key) == if result { 1 } else { 0 }
+
+  added = events.count_by(it => it.step_added, key)
+  dropped = events.count_by(it => it.step_dropped, key)
+  if added >= 1 << 50 { panic("that's as far as an index counts") }
+  if added != dropped and added != dropped + 1 { panic("the step is added and dropped by turns") }
+  added > dropped
 }
 
 fn append(edit events: Events, key: Key, event: Event) {

@@ -3,34 +3,46 @@
 import server/private_rows
 import ../share/packet { Packet, Seeds }
 import ./lines
+import ./queue_spec { is_queue, promised_ahead }
 import ./request { Key, Request }
 import ./standing { Case }
-import ./state { State }
+import ./state { Requests, State }
 
 // `turn` is none until the seeds have been promised.
 pub data Place { key: Key, seeds: Seeds, turn: Int?, is_booked: Bool }
 
-pub fn on_line(db: State, code: Str) -> List<Place> {
-  db.requests.all_with_key(it => it.open_on, code).map(row => {
-    stored = row.value()
+pub fn on_line(requests: Requests, code: Str) -> List<Place> {
+  claim is_queue(result, requests, code)
+
+  requests.all_with_key(it => it.open_on, code).to_list().map(((key, stored)) => {
     open = stored.read(private_rows.read_as(stored.owner)) else panic("that's its owner")
-    Place {
-      key: row.key(),
-      seeds: open.seeds,
-      turn: open.promise?.turn,
-      is_booked: open.booking is not none,
-    }
+    Place { key, seeds: open.seeds, turn: open.promise?.turn, is_booked: open.booking is not none }
   })
 }
 
 // Promises are kept in the order they were made, so a later one doesn't count against an earlier.
 pub fn seeds_ahead(places: [Place], packet: Packet, turn: Int?) -> Size {
+  claim result == promised_ahead(places, packet, turn)
+
   own_turn = turn else return packet.promised
   places.filter(place => place.turn is some(other) and other < own_turn).sum(place => place.seeds)
 }
 
 pub fn case_of(db: State, key: Key, request: Request) -> Case {
+  claim if succeeds {
+    result.key == key
+      and identical(result.request, request)
+      and identical(db.lines.row(request.line)?.packet, some(result.packet))
+  }
+
+  claim if succeeds and request.status is :open {
+    any places: List<Place> {
+      is_queue(places, db.requests, request.line)
+        and result.ahead == promised_ahead(places, result.packet, request.promise?.turn)
+    }
+  }
+
   packet = lines.find(db, request.line).packet
-  places = if request.status is :open { on_line(db, request.line) } else { [] }
+  places = if request.status is :open { on_line(db.requests, request.line) } else { [] }
   Case { key, request, packet, ahead: seeds_ahead(places, packet, request.promise?.turn) }
 }

@@ -1,9 +1,14 @@
 // Keeps each request's history in step with whether it needs the greenhouse, and says why it does.
+import ../share/packet { Packet }
 import ./history
 import ./lines
-import ./queue
+import ./queue { Place }
+import ./queue_spec {
+  a_shown_step_has_a_reason, dips_have_reasons, has_reason, is_reviewed, shows_its_step,
+  steps_shown,
+}
 import ./request { Cause, Happening, Key }
-import ./state { State }
+import ./state { Events, State }
 
 // Call this after any change to a packet or to a request for it. `cause` is what's said to each
 // request that gains or loses the step, apart from `changed`, whose own quantity is the cause.
@@ -13,17 +18,40 @@ pub fn review(edit db: State, now: Moment, code: Str, cause: Cause, changed: Key
     if (old db).events.has(id) { identical(db.events.row(id), (old db).events.row(id)) }
   }
 
-  history.record_unprompted(edit db.events, now, findings(db, code, cause, changed))
+  claim if succeeds { is_reviewed(db, code) and dips_have_reasons(db, code) }
+
+  packet = lines.find(db, code).packet
+  places = queue.on_line(db.requests, code)
+  review_queue(edit db.events, now, places, packet, cause, changed)
+  prove every place in places {
+    if steps_shown(db.events, place.key) == 1 { has_reason(db.events, place.key) }
+  } by {
+    a_shown_step_has_a_reason(db.events, place.key)
+  }
 }
 
-fn findings(db: State, code: Str, cause: Cause, changed: Key?) -> List<(Key, Happening)> {
-  packet = lines.find(db, code).packet
-  places = queue.on_line(db, code)
-  places.filter_map(place => {
+fn review_queue(
+  edit events: Events,
+  now: Moment,
+  places: [Place],
+  packet: Packet,
+  cause: Cause,
+  changed: Key?,
+) {
+  proved require places.all_distinct(place => place.key)
+  claim every place in places { shows_its_step(events, places, packet, place) }
+  claim every id: (Text, Int, Int) {
+    if (old events).has(id) { identical(events.row(id), (old events).row(id)) }
+  }
+
+  for at, place in places {
+    invariant every i in 0..at { shows_its_step(events, places, packet, places[i]) }
+
+    prove every i in 0..at { places[i].key != place.key }
+    if place.is_booked { continue }
     taken = queue.seeds_ahead(places, packet, place.turn) + place.seeds
     dips = packet.depth(taken) is not :ordinary
-    if place.is_booked or dips == has_step(db, place.key) { return none }
-
+    prove dips == queue_spec.dips(places, packet, place)
     why: Cause = if changed == place.key { :quantity(place.seeds) } else { cause }
     what: Happening = if dips {
       :step_added(why, packet.left_after(taken), packet.reserve)
@@ -31,11 +59,6 @@ fn findings(db: State, code: Str, cause: Cause, changed: Key?) -> List<(Key, Hap
       :step_dropped(why)
     }
 
-    (place.key, what)
-  })
-}
-
-// The step is added and dropped by turns.
-fn has_step(db: State, key: Key) -> Bool {
-  db.events.count_by(it => it.step_added, key) > db.events.count_by(it => it.step_dropped, key)
+    history.show_step(edit events, now, place.key, what)
+  }
 }

@@ -8,6 +8,7 @@ import ./lines
 import ./queue
 import ./request { Key, Request, reference }
 import ./requests
+import ./reserve
 import ./standing { Case, Terms }
 import ./state { State }
 
@@ -23,17 +24,22 @@ export mutation ship(edit db: State, edit tx: Tx, seen: Seen<Terms>) {
   var line = lines.find(db, code)
   line.packet.promised -= seeds
   line.packet.counted -= seeds
+
+  // What the rule on shipments asks of the packet that's left.
+  prove line.packet.alive() >= 10
+  prove line.packet.alive() >= line.packet.reserve or case.request.booking is not none
   db.lines.put(code, line)
   ledger.record(edit db, tx, code, :shipped(seeds))
   requests.save(edit db, case.key, Request { ..case.request, status: :shipped })
   history.record(edit db, tx, case.key, :shipped(seeds))
+  reserve.review(edit db, tx.now, code, :other_promises)
 }
 
 // Finds an ordinary request that would come to need the greenhouse if this one left before it.
 // Since this one waits for those, a shipment never changes which steps the others need.
 fn must_wait_for(db: State, case: Case) -> Key? {
   own_turn = try case.request.promise?.turn
-  places = queue.on_line(db, case.request.line)
+  places = queue.on_line(db.requests, case.request.line)
   pushed_in = places.first_where(place => {
     turn = place.turn else return false
     taken = queue.seeds_ahead(places, case.packet, turn) + place.seeds

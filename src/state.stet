@@ -6,6 +6,7 @@ import server/saved_state
 import server/store
 import ./greenhouse_rules
 import ./ledger_rules
+import ./queue_spec
 import ./request { Event, Key, Request }
 import ./request_rules
 import ./roles { Role }
@@ -15,6 +16,7 @@ import ./step_rules
 import ./stock_rules
 import ./validity
 
+pub type Requests = store.Table<Key, Private<Request>, store.InMemory, RequestIndexes>
 pub type Events = store.Table<(Text, Int, Int), Private<Event>, store.InMemory, EventIndexes>
 
 pub type State {
@@ -29,7 +31,7 @@ pub type State {
 
   // These reveal unpublished work, so each row is private to its lab. An event's key is its
   // request's, followed by its position.
-  pub requests: store.Table<Key, Private<Request>, store.InMemory, RequestIndexes> = store.Table(),
+  pub requests: Requests = store.Table(),
   pub events: Events = store.Table(),
 }
 
@@ -223,15 +225,20 @@ pub State is saved_state.Stored {
     )
     proved require kept_last_seeds
 
+    if not tx.skips_proof {
+      // So no mutation is ever stopped by the invariants that guard this.
+      proved require if validity.is_valid(before) { validity.is_valid(after) }
+
+      // The part of the next rule that's proved: no request comes to dip with no reason to show.
+      proved require if validity.is_valid(before) {
+        queue_spec.new_dips_have_reasons(before, after)
+      }
+    }
+
     tx.guard_rule(
       "a request has the greenhouse step just when it needs it, and its history says why",
       step_rules.steps_are_explained(before, after),
     )
-
-    // So no mutation is ever stopped by the invariants that guard this.
-    if not tx.skips_proof {
-      proved require if validity.is_valid(before) { validity.is_valid(after) }
-    }
   }
 
   // These are true of all the rows, and a release tests them on the rows that it starts with.
@@ -255,12 +262,11 @@ pub State is saved_state.Stored {
       validity.changed_rows_fit(before, after),
     )
 
-    // A start has an empty `before`. Its proof can't follow the guard above, so this walks the
+    // A start has an empty `before`. This is proved to establish `is_valid`, for all the saved
     // rows.
-    starts_valid = before.requests.size() > 0 or validity.every_row_fits(after)
-    checks.guard_rule("the saved requests are valid", starts_valid)
-    proved require if validity.is_valid(before) and checks.have_passed() and starts_valid {
-      validity.is_valid(after)
-    }
+    checks.guard_rule(
+      "the saved requests are valid",
+      before.requests.size() > 0 or validity.every_row_fits(after),
+    )
   }
 }
