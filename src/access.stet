@@ -4,11 +4,13 @@ import server/backend { Tx, User }
 import server/members { Member }
 import server/private_rows { Private }
 import ./queue
+import ./queue_spec { has_reason }
 import ./request { Event, Key, Request }
 import ./roles { Role }
 import ./rule_terms
 import ./standing { Case, Stage, Terms }
-import ./state { State }
+import ./state { Events, State }
+import ./validity { is_valid }
 
 // Whoever is asking. Only this module can make one, so an export can't ask as someone else.
 pub check Viewer { pub readonly id: Text, pub readonly role: Role, pub readonly lab: Text? }
@@ -47,17 +49,29 @@ pub fn Viewer.permit(self, duty: Duty) {
 
 // ## Seeing requests
 
+pub spec fn Viewer.may_see(self, db: State, key: Key) -> Bool {
+  opaque
+  @lab == key.0 or @role is :curator or (@role is :greenhouse and has_reason(db.events, key))
+}
+
 // Opens the request `key`, or an event of its history. It's none if the viewer may not see it.
 pub fn open<T: Copy>(db: State, viewer: Viewer, key: Key, stored: Private<T>) -> T? {
-  claim if viewer.role is not :curator and viewer.role is not :greenhouse {
-    (result is not none) == (viewer.lab == stored.owner)
-  }
+  claim (result is not none)
+    == (viewer.lab == stored.owner
+      or viewer.role is :curator
+      or (viewer.role is :greenhouse and has_reason(db.events, key)))
 
   may_see = viewer.lab == stored.owner
     or viewer.role is :curator
-    or (viewer.role is :greenhouse and db.events.count_by(it => it.step_added, key) > 0)
+    or (viewer.role is :greenhouse and has_needed_greenhouse(db.events, key))
   if not may_see { return none }
   stored.read(private_rows.read_as(stored.owner))
+}
+
+fn has_needed_greenhouse(events: Events, key: Key) -> Bool {
+  claim result == has_reason(events, key)
+
+  events.count_by(it => it.step_added, key) > 0
 }
 
 // Another lab's request gets the same answer as one that doesn't exist.
@@ -70,6 +84,10 @@ pub fn request(db: State, viewer: Viewer, key: Key) -> Request {
 }
 
 pub fn requests(db: State, viewer: Viewer) -> List<(Key, Request)> {
+  claim if is_valid(db) {
+    every (key, _) in result { viewer.may_see(db, key) }
+  }
+
   rows = if viewer.may(:see_stock_work) {
     db.requests.all().to_list()
   } else {

@@ -6,10 +6,12 @@ import ./access { Action, Viewer }
 import ./account
 import ./history { ShownEvent }
 import ./lines
+import ./privacy { may_see }
 import ./queue
 import ./request { Key, reference }
 import ./standing { Case, Stage, Terms }
 import ./state { database, State }
+import ./validity { is_valid }
 
 pub data Summary {
   key reference: Text,
@@ -27,6 +29,8 @@ pub data Summary {
 pub Summary is fields.Fields
 
 fn summary(db: State, case: Case) -> Summary {
+  claim if succeeds { (result.lab, result.number) == case.key }
+
   Case { key, request, .. } = case
   Summary {
     reference: reference(key),
@@ -44,11 +48,19 @@ fn summary(db: State, case: Case) -> Summary {
 
 // Every request that the viewer may see, with the oldest first.
 fn cases(db: State, viewer: Viewer) -> List<Case> {
+  claim if succeeds and is_valid(db) {
+    every case in result { viewer.may_see(db, case.key) }
+  }
+
   visible = access.requests(db, viewer).map(((key, request)) => queue.case_of(db, key, request))
   visible.sorted_by(case => case.request.made_at)
 }
 
 export query list(user: User, db: State) -> List<Summary> {
+  claim if succeeds and is_valid(db) {
+    every shown in result { may_see(db, user.id, user.role, (shown.lab, shown.number)) }
+  }
+
   cases(db, access.viewer(db, user)).reversed().map(case => summary(db, case))
 }
 
@@ -56,6 +68,12 @@ pub data Card { summary: Summary, packet: Packet, ahead: Int, depth: Depth, is_y
 
 // The one that has waited longest comes first.
 export query open_requests(user: User, db: State) -> List<Card> {
+  claim if succeeds and is_valid(db) {
+    every card in result {
+      may_see(db, user.id, user.role, (card.summary.lab, card.summary.number))
+    }
+  }
+
   viewer = access.viewer(db, user)
   cases(db, viewer).filter(case => case.request.status is :open).map(case => Card {
     summary: summary(db, case),
