@@ -11,6 +11,7 @@ import ./requests
 import ./labs
 import ./benches
 import ./approvals
+import ./grow_outs
 
 // This finds each export by itself, and fails if someone in one lab can see or change what's
 // another's, or use what's only for the vault's staff.
@@ -57,6 +58,24 @@ test "nobody outside a lab can tell that it has made a request" with scenarios {
   })
 }
 
+test "the admin and the greenhouse manager can't tell that an ordinary request was made"
+    with scenarios {
+  set_time_limit(5m)
+  two_worlds.run(
+    play,
+    worlds => {
+      cast = vault.set_up()
+      _ = worlds.secretly(
+        owner: cast.researcher,
+        outsiders: [cast.manager, cast.admin],
+        () => cast.researcher.post_call(Server.requests.submit("HV-1", 20, "A secret cross")),
+      )
+      _ = vault.ask(cast.rival, 150)
+    },
+    except: ["POST /_calls/sample/load"],  // That only works on an empty vault.
+  )
+}
+
 test "a promise moves every gauge, but doesn't tell another lab what it's for" with scenarios {
   set_time_limit(5m)
   two_worlds.run(play, worlds => {
@@ -74,26 +93,39 @@ test "a promise moves every gauge, but doesn't tell another lab what it's for" w
   })
 }
 
-// The vault's staff serve every lab, so they aren't part of either's set-up.
+// The vault's staff serve every lab, so they aren't part of either's set-up. Nor are the first labs
+// and lines, since a call that only works once has to be tried on people who are already there.
 fn with_staff(scene: fn()) {
   play(() => {
     _ = (invited("cora", :curator), invited("gus", :greenhouse))
+    for name in access_test.names {
+      signed_in("admin").send(Server.labs.add(code_of(name), "The lab"))
+      _ = signed_in("cora").send(Server.lines.add(new_line(code_of(name)), tested(40)))
+    }
+
     scene()
   })
 }
 
+fn code_of(name: Str) -> Code {
+  Code.of(name.upper_ascii()) else panic("the names are short")
+}
+
+const admins_routes = "/_calls/people/* /_calls/labs/* /_calls/sample/*"
+const curators_routes = "/_calls/lines/add /_calls/curation/* /_calls/grow_outs/stock"
+
 // This is called for each of two labs, on one server.
 fn set_up_users(name: Str) -> Customer {
-  admin = signed_in("admin")
-  lab = Code.of(name.upper_ascii()) else panic("the names are short")
-  admin.send(Server.labs.add(lab, "The lab"))
+  (admin, lab) = (signed_in("admin"), code_of(name))
   ((user, _), (head, _)) = (invited(name, lab: lab), invited("head-{name}", :lab_head, lab: lab))
   (signed_out, _) = invited("old-{name}")
   expect signed_out.post("/_calls/sign_out", "").status() == 204
   (curator, manager) = (signed_in("cora"), signed_in("gus"))
   manager.send(Server.benches.add(lab, 20))
-  (leaver, leaver_id) = invited("left-{name}", lab: lab)
-  _ = curator.send(Server.lines.add(new_line(lab), tested(40)))
+  (leaver, leaver_id) = invited("left-{name}", :curator, lab: lab)
+  manager.send(Server.grow_outs.rescue(lab, lab, 1))
+  _ = user.send(Server.requests.submit(lab, 5, "A plan of {name}"))
+  _ = leaver.send(Server.requests.submit(lab, 5, "A hope of {name}"))
   key = user.send(Server.requests.submit(lab, 150, "A cross by {name}"))
   vault.approve(head, key)
   vault.promise(curator, key)
@@ -103,11 +135,12 @@ fn set_up_users(name: Str) -> Customer {
   vault.promise(curator, key)
   vault.ship(curator, key)
   vault.withdraw(user, user.send(Server.requests.submit(lab, 10, "A slip by {name}")))
-  _ = user.send(Server.requests.submit(lab, 5, "A plan of {name}"))
   vault.decline(head, leaver.send(Server.requests.submit(lab, 10, "A whim of {name}")))
+  _ = curator.send(Server.lines.add(new_line(code_of("new-{name}")), tested(40)))
+  admin.send(Server.labs.add(code_of("new-{name}"), "A new lab"))
   Customer {
     people: [head, user],
-    staff: [copy admin, copy curator, manager],
+    staff: [copy admin, copy curator, copy manager],
     staff_only: [
       "/_calls/people/*",
       "/_calls/labs/*",
@@ -119,7 +152,12 @@ fn set_up_users(name: Str) -> Customer {
       "/_calls/shipping/*",
       "/_calls/sample/*",
     ],
-    refused: [(signed_out, "/_calls/account/me"), (curator, "/_calls/people/* /_calls/labs/*")],
+    refused: [
+      (signed_out, "/_calls/account/me"),
+      (curator, "{admins_routes} /_calls/benches/* except /_calls/benches/list"),
+      (manager, "{admins_routes} {curators_routes}"),
+      (copy admin, "/_calls/curation/* /_calls/benches/* /_calls/grow_outs/*"),
+    ],
     leavers: [(leaver, admin.new_call(Server.people.set_disabled(leaver_id, true)))],
   }
 }
