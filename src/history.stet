@@ -6,11 +6,18 @@ import ./access { Viewer }
 import ./account
 import ./queue_spec { steps_shown }
 import ./request { Cause, Event, Happening, Key }
+import ./rule_terms { author, happening }
 import ./state { Events, State }
 
 // Records something that the caller has done.
 pub fn record(edit db: State, tx: Tx, key: Key, what: Happening) {
   claim identical(db, State { ..old db, events: db.events })
+  spec id = (key.0, key.1, old db.events.count_under(key))
+  claim not (old db).events.has(id)
+  claim db.events.differs_only_at((old db).events, id)
+  claim db.events.row(id) is some(added)
+    and identical(happening(added), some(what))
+    and identical(author(added), some(tx.user_id))
 
   append(edit db.events, key, Event { at: tx.now, by: tx.user_id, what })
 }

@@ -141,13 +141,6 @@ pub fn closed_ones_stay_closed(before: State, after: State) -> Bool {
   after.requests.all_old_rows(before.requests, stored => inside(stored).status is :open)
 }
 
-pub fn changes_are_recorded(before: State, after: State) -> Bool {
-  after.requests.all_changes(before.requests, (key, _, _) => {
-    next = (key.0, key.1, before.events.count_under(key))
-    after.events.has(next) and not before.events.has(next)
-  })
-}
-
 pub fn promises_add_up(before: State, after: State) -> Bool {
   after.requests.totals_match(
     before.requests,

@@ -29,6 +29,10 @@ pub fn happening(stored: Private<Event>) -> Happening? {
   stored.read(private_rows.read_as(stored.owner))?.what
 }
 
+pub fn author(stored: Private<Event>) -> Text? {
+  stored.read(private_rows.read_as(stored.owner))?.by
+}
+
 // These don't use `inside`, since a total's proof can't use a function that might panic.
 pub fn line_of(stored: Private<Request>) -> Text { opened(stored)?.line else "" }
 

@@ -5,6 +5,7 @@ import server/private_rows { Private }
 import server/saved_state
 import server/store
 import ./greenhouse_rules
+import ./history_rules
 import ./ledger_rules
 import ./queue_spec
 import ./request { Event, Key, Request }
@@ -167,12 +168,6 @@ pub State is saved_state.Stored {
     )
     proved require kept_closed
 
-    kept_records = tx.keeps_rule(
-      "each change to a request adds to its history",
-      request_rules.changes_are_recorded(before, after),
-    )
-    proved require kept_records
-
     kept_benches = tx.keeps_rule(
       "only a greenhouse manager adds or resizes a bench, and none is removed",
       greenhouse_rules.benches_are_managed(before, after, role),
@@ -224,6 +219,17 @@ pub State is saved_state.Stored {
       stock_rules.promises_leave_seed(before, after),
     )
     proved require kept_last_seeds
+
+    kept_records = tx.keeps_rule(
+      "each change to a request is told in its history, in the caller's name",
+      history_rules.changes_are_recorded(before, after, tx.user_id),
+    )
+    proved require kept_records
+
+    tx.guard_rule(
+      "a history is its lab's, and tells of nothing that didn't happen",
+      history_rules.events_are_genuine(before, after),
+    )
 
     if not tx.skips_proof {
       // So no mutation is ever stopped by the invariants that guard this.

@@ -106,8 +106,25 @@ pub fn asked() -> Request {
 
 // Saves the request with an event, as the mutations do.
 pub fn save(edit state: State, request: Request, number: Int = 1) {
+  was = state.requests.get(("DRY", number)).map(stored => rule_terms.inside(stored))
+  (by, what) = deed(was, request)
   state.requests.put(("DRY", number), Private("DRY", request))
-  record(edit state, none, :withdrawn, number: number)
+  record(edit state, by, what, number: number)
+}
+
+// Who would make this change in these tests, and what the history would call it.
+fn deed(earlier: Request?, now: Request) -> (Text, Happening) {
+  was = earlier else return (now.requester, :submitted(now.seeds))
+  if now.seeds != was.seeds {
+    return (now.requester, :quantity_changed(was.seeds, now.seeds, 0))
+  }
+
+  if now.status is :shipped { return ("cora", :shipped(now.seeds)) }
+  if now.status is not :open { return (now.requester, :withdrawn) }
+  if now.booking is some(booking) { return (booking.by, :booked("North", 1)) }
+  if was.booking is not none { return ("gus", :booking_lost("Mildew")) }
+  if now.promise is some(promise) { return (promise.by, :promised(now.seeds)) }
+  (now.approved_by else "", :approved(now.seeds))
 }
 
 pub fn record(edit state: State, by: Text?, what: Happening, number: Int = 1) {
@@ -172,7 +189,7 @@ test "a history is only added to" {
   var before = holding(asked())
   event = Private("DRY", Event { at: Moment.epoch(), by: "rui", what: :submitted(20) })
   before.events.put(("DRY", 1, 0), event)
-  expect is_allowed(before, "rui", :researcher, state => state.events.put(("DRY", 1, 1), event))
+  expect is_allowed(before, "hana", :lab_head, state => save(edit state, approved()))
   expect breaks(
     "a history is only added to",
     before,
@@ -291,7 +308,7 @@ test "a closed request never changes, and no change goes unrecorded" {
     :researcher,
     state => save(edit state, asked()),
   )
-  expect breaks("adds to its history", holding(asked()), "rui", :researcher, state => {
+  expect breaks("is told in its history", holding(asked()), "rui", :researcher, state => {
     state.requests.put(("DRY", 1), Private("DRY", withdrawn))
   })
 }

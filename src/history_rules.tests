@@ -1,0 +1,45 @@
+// These break the rules on a request's history on purpose, as state.tests does the others.
+import server/private_rows { Private }
+import ./request { Event }
+import ./state { approved, asked, breaks, broken_rule, holding, record, save }
+
+fn approval_breaks(request: Request, by: Text?, what: Happening) -> Text {
+  broken_rule(holding(asked()), "hana", :lab_head, state => {
+    state.requests.put(("DRY", 1), Private("DRY", request))
+    record(edit state, by, what)
+  })
+}
+
+test "a history says who made each change, and all that it was" {
+  expect approval_breaks(approved(), "hana", :approved(20)) == ""
+  for broken in [
+    approval_breaks(approved(), "omar", :approved(20)),
+    approval_breaks(approved(), none, :approved(20)),
+    approval_breaks(approved(), "hana", :approved(21)),
+    approval_breaks(approved(), "hana", :promised(20)),
+    approval_breaks(Request { ..approved(), status: :declined }, "hana", :approved(20)),
+  ] {
+    expect broken.contains("is told in its history")
+  }
+}
+
+test "a history tells of nothing that didn't happen" {
+  (number, is_approved) = each((1, false), (1, true), (2, false))
+  expect breaks("nothing that didn't happen", holding(asked()), "hana", :lab_head, state => {
+    if is_approved { save(edit state, approved()) }
+    record(edit state, "hana", :approved(20), number: number)
+  })
+}
+
+test "an event is private to its request's lab, and one about the step names nobody" {
+  (owner, by) = each(("RUST", none), ("DRY", some("oda")))
+  expect breaks("a history is its lab's", holding(asked()), "oda", :researcher, state => {
+    event = Event {
+      at: Moment.epoch(),
+      by: by.map(id => Text(id)),
+      what: :step_dropped(:other_promises),
+    }
+
+    state.events.put(("DRY", 1, 1), Private(owner, event))
+  })
+}
