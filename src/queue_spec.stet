@@ -66,6 +66,21 @@ pub spec fn is_reviewed(state: State, code: Str) -> Bool {
   }
 }
 
+// It has bench space, or it leaves the reserve even once the earlier promises have gone too.
+pub spec fn may_leave(state: State, key: Key) -> Bool {
+  stored = state.requests.row(key) else return false
+  request = opened(stored) else return false
+  packet = state.lines.row(request.line)?.packet else return false
+  request.booking is not none or any places: List<Place> {
+    is_queue(places, state.requests, request.line)
+      and leaves(
+        packet,
+        promised_ahead(places, packet, request.promise?.turn) + request.seeds,
+        packet.reserve,
+      )
+  }
+}
+
 // ## What's proved of every mutation
 // The proof of a rule can't read an index, so these look at the events themselves.
 

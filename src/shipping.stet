@@ -6,6 +6,7 @@ import ./history
 import ./ledger
 import ./lines
 import ./queue
+import ./queue_spec { may_leave }
 import ./request { Key, Request, reference }
 import ./requests
 import ./reserve
@@ -13,6 +14,8 @@ import ./standing { Case, Terms }
 import ./state { State }
 
 export mutation ship(edit db: State, edit tx: Tx, seen: Seen<Terms>) {
+  claim if succeeds { may_leave(old db, (seen.value.lab, seen.value.number)) }
+
   case = access.case_to_act_on(db, tx, seen, :ship)
   if must_wait_for(db, case) is some(earlier) {
     fail calls.invalid(
