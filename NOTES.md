@@ -30,6 +30,8 @@ Each account has one role, and may belong to one lab. The admin invites everyone
 8. A researcher never sees another lab's request.
 9. No promise or shipment leaves a line with fewer than 10 living seeds.
 10. A request that's been shipped, declined or withdrawn never changes again.
+11. An open request only has the greenhouse's approval while its own grow-out is under way, and a grow-out never changes its line, bench or trays.
+12. No seed comes into a packet or leaves it without an entry in its ledger that says how.
 
 ## Other rules
 ### Packets

@@ -10,21 +10,39 @@ Sign in as that admin, and either add your labs and invite people, or load the s
 An admin sees no other lab's requests, but gives out the roles, so could make an account that does. Any admin can demote or disable another.
 
 ## What's proved and what's tested
-These are **proved** of every mutation, and checked again as each change is saved. The background job that acts out the sample is left out of the proofs by `skip_proof`, so its changes are only checked.
-- A packet's promised seeds are the sum of its open promises, and a bench's committed trays are the sum of its grow-outs. That neither is more than the packet or the bench holds is checked whenever one is changed.
-- Each approval is given in turn, in the approver's own name, by someone with that role, and never by the requester. The greenhouse's comes with enough trays of its own.
-- Seed only ships with the lab head's and the curator's approvals, and comes off the count. A shipment that leaves less than the reserve also has the greenhouse's.
+### Proved of every mutation
+These hold for any mutation that's added later too, and are checked again as each change is saved. The one exception is the background job that loads the fixed sample. It uses `skip_proof`, so its changes are only checked.
+- A packet's promised seeds are the sum of its open promises, and a bench's committed trays are the sum of its grow-outs.
+- Each approval is given in turn, in the approver's own name, by someone with that role, and never by the requester. A new promise goes behind every other on its line.
+- An approval stands until the quantity changes. Only the requester changes that, and it clears them all. The greenhouse's also ends with its grow-out.
+- While an open request has the greenhouse's approval, it has a grow-out of its own under way, of its line and with enough trays. A grow-out keeps its line, bench and trays, and takes its steps in order, each by the right person.
+- Seed only ships with the lab head's and the curator's approvals. A shipment that leaves less than the reserve also has the greenhouse's.
 - No promise or shipment leaves fewer than 10 living seeds.
-- Only the requester changes a quantity, which clears the approvals.
-- Each change to a request adds to its history, which is never edited. A closed request never changes.
+- A packet's count, test and reserve only change with a ledger entry that accounts for the whole difference, in the caller's name. Each shipment, sowing and stocked harvest has its entry, and each such entry has one of those behind it. A recount can be to any number, but only by a curator. A ledger is never edited.
+- No change makes an open request with no bench space dip into the reserve, counting the promises ahead of it, without a reason for the greenhouse step in its history. That this is the latest word on the step, and is true, is only checked.
+- Only the requester withdraws a request. Only its lab's head, a curator or a greenhouse manager declines one, and a manager only once it's promised and before it's booked. That it also has to dip is only tested.
+- Each change to a request is told in its history, with who made it and the quantity. A history is never edited, and a closed request never changes.
 
-It's also proved that living seeds are rounded down, and that a promised request with no bench space waits for the greenhouse just when it and the seeds ahead of it would dip into the reserve. Adding up the seeds ahead is only tested.
+The proofs about turns, grow-outs and reasons rest on the saved requests being valid, as src/validity.stet defines it. It's proved that each mutation keeps them so, and that's checked when a new release starts.
 
-Requests and their histories are private rows. It's proved that the function which opens one for a person does so only for their own lab, unless they're a curator or a greenhouse manager. The compiler checks that nothing else opens one, but for the rules and a function that adds up quantities.
+### Proved of one function
+- Living seeds are rounded down, and the spare seeds and the trays are worked out exactly. The rules share that arithmetic with the code, but have their own versions of the caller's role and of what a request or a grow-out holds.
+- The seeds ahead of a request are those of the earlier open promises on its line. A promised request with no bench space waits for the greenhouse just when it and those seeds would dip into the reserve, and `ship` never lets it go.
+- After `reserve.review`, each open request on the line with no bench space has the step just if it dips.
+- A request or its history is opened just for its own lab, for a curator, and for a greenhouse manager if the history has ever had the greenhouse step. The compiler checks that nothing else opens one, but for the rules and a function that lists quantities.
+- The console and the list of requests hold only requests that the caller may see. Reading any other gets the same refusal as one that doesn't exist, and so does `access.case_to_act_on`, which each mutation of a request calls first. These proofs don't cover `next_people`, or what other figures might give away.
 
-The proofs share a few small functions with the code, which are only tested: the one that finds the caller's role, the two that say whether a request or a grow-out still holds anything, and the two that pass a packet's count to the rounding.
+All the proofs are about calls that return, and take Stet's store on trust.
 
-**Only tested:** that fair calls are accepted, who may withdraw or decline, that the greenhouse step's reason is recorded, what the history says, sowing and harvests, which requests a greenhouse manager sees, that replies give nothing else away to another lab, and the whole page. The tests include races, lost replies and restarts, and src/model.tests compares generated runs with a plain model.
+### Only checked as each change is saved
+A change that breaks one of these is refused, and the tests break each on purpose, apart from the first.
+- No more is promised than a packet holds, and no more trays are committed than a bench has. Those limits are on the types.
+- An open request's history last says that it has the greenhouse step just when it needs it, with the true cause and figures.
+- A history belongs to its request's lab, and has no deed that didn't happen.
+- Only an admin changes the labs, who is in them, or someone else's name.
+
+### Only tested
+That fair calls are accepted and a lab does see its own requests, the order of shipments, that ending a request frees its unsown trays, the wording of histories and ledgers, accounts, that replies give nothing else away to another lab, and the whole page. The tests include races, lost replies and restarts, and src/model.tests compares generated runs with a plain model. test/readme_start.py starts the built server by the command at the top of this page, and invites someone.
 
 ## Finding your way
     stet run --watch    # serves it at http://127.0.0.1:8081, and shows each change that you save
@@ -33,7 +51,8 @@ The proofs share a few small functions with the code, which are only tested: the
     stet accept         # records the saved types after they change
 
 - share/packet.stet has the arithmetic, and src/standing.stet works out where a request stands.
-- src/state.stet has the tables and lists the rules, which are in request_rules.stet and stock_rules.stet. src/access.stet says who may see and do what.
+- src/state.stet has the tables and lists the rules, which are in the files named *_rules.stet. src/access.stet says who may see and do what.
+- src/queue_spec.stet, src/privacy.stet and src/validity.stet say what the proofs mean by a queue, by who may see a request, and by valid rows.
 - site/src/ is the page. It uses Stet's look, data tables, dialogs, toasts and combobox. It leaves out tabs and tooltips, so that a request's steps, reason and figures all show at once. A line's tests and ledger are lists and not data tables, since they're read in one order.
 
 ## Putting it online
@@ -44,4 +63,4 @@ For a hosting service, run `stet release --verify --target x86_64-linux-gnu` and
 - STET_BEHIND_PROXY=https says that a proxy in front of it handles TLS. With no proxy, as on a local network, set it to `none`. Passwords and cookies then travel unencrypted.
 - DATA is the folder that it saves in, which has to be on a disk that lasts. After the first start, set DATA_THERE=1, so that it won't start empty if that disk is missing. Back it up with `out/backup --from FOLDER --to NEW_FOLDER`, and never with cp.
 - ADMIN_EMAIL and ADMIN_PASSWORD add an admin. Use an address that's yours, since its mail can reset the password. If no admin can sign in, a new address adds another.
-- SMTP is the mail relay's HOST:PORT, and SMTP_LOGIN is user:password@HOST if it needs a login. MAIL_FROM is the sender's address, and SITE_URL is where a mail's links lead.
+- SMTP is the mail relay's HOST:PORT, and SMTP_LOGIN is user:password@HOST if it needs a login. MAIL_FROM is the sender's address, and SITE_URL is where a mail's links lead. Don't use `SMTP=log` there, since whoever reads the log could then take over any account.

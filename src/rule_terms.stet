@@ -18,7 +18,7 @@ pub fn role_of(tx: Tx) -> Role {
   }
 }
 
-// The claim in main.stet keeps any export from calling this, or those below that use it.
+// The claim in main.stet keeps any export from calling the functions here that open a row.
 pub fn opened(stored: Private<Request>) -> Request? {
   stored.read(private_rows.read_as(stored.owner))
 }

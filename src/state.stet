@@ -268,8 +268,7 @@ pub State is saved_state.Stored {
       validity.changed_rows_fit(before, after),
     )
 
-    // A start has an empty `before`. This is proved to establish `is_valid`, for all the saved
-    // rows.
+    // A start has an empty `before`. Passing this is proved to make its rows `is_valid`.
     checks.guard_rule(
       "the saved requests are valid",
       before.requests.size() > 0 or validity.every_row_fits(after),
