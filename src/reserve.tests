@@ -68,6 +68,28 @@ test "a recount, a new reserve or a new quantity adds the step too" {
   })
 }
 
+test "the reason doesn't give a quantity that the request no longer has" {
+  play(cast => {
+    key = ask(cast.researcher, 150)
+    change_quantity(cast.researcher, key, 140)
+    expect detail(cast.researcher, key).reason
+      == "Its quantity is 140, so this request would leave 48 alive, under the reserve of 60."
+  })
+}
+
+test "the reason doesn't give a reserve that the line no longer has" {
+  play(cast => {
+    key = promised(cast, 90)
+    record_test(cast, sprouted: 25)
+    was = Details { name: "Bere", origin: "Orkney", traits: "Six-row", reserve: 60 }
+    raised = Edit.of(was, Details { ..was, reserve: 100 })
+    _ = cast.curator.send(Server.curation.edit_line("HV-1", raised))
+    record_test(cast, sprouted: 40)
+    reason = detail(cast.researcher, key).reason else ""
+    expect reason.ends_with("leave 88 alive, under the reserve of 100.")
+  })
+}
+
 test "another lab's promise adds the step without naming anyone, and its end removes it" {
   play(cast => {
     rivals = ask(cast.rival, 50)
