@@ -2,7 +2,7 @@
 // shares no code with them. They have to agree on what's refused, and on where everything stands.
 import calls { Edit, Seen }
 import random
-import server/backend { Tx }
+import server/backend { Tx, fake_user }
 import server/saved_state
 import ../share/packet { Count, Reserve, Seeds }
 import ./access
@@ -12,6 +12,7 @@ import ./curation { Details }
 import ./grow_outs { Progress }
 import ./lines { new_line, tested }
 import ./queue
+import ./reading
 import ./request { Key }
 import ./requests
 import ./roles { Role }
@@ -233,6 +234,7 @@ fn perform(edit db: State, edit tx: Tx, move: Move) {
 
 fn new_vault() -> State {
   var db = State {}, curator = tx_for(:curator), manager = tx_for(:greenhouse)
+  db.labs.put("DRY", "Drought")
   for role in [Role.researcher, Role.lab_head] { db.memberships.put(role.name, "DRY") }
   _ = lines.add(edit db, edit curator, new_line("HV-1"), tested(40))
   benches.add(edit db, edit manager, "North", 3)
@@ -278,6 +280,25 @@ fn history_has_step(db: State, key: Key) -> Bool {
     is some(:step_added(_, _, _))
 }
 
+// Each number that comes straight after these words.
+fn figures_after(text: Str, words: Str) -> List<Int> {
+  text.split_text(words)
+    .list()[1..]
+    .filter_map(rest => { rest.replace(",", " ").replace(".", " ").cut(' ').0.to_int() })
+}
+
+// A request's page gives a reason just when it dips, and every figure in that is today's.
+fn expect_true_reason(db: State, model: Model, at: Int) {
+  shown = reading.one(fake_user("researcher"), db, "DRY", at + 1).reason
+  expect (shown is not none) == model.dips(at)
+
+  reason = shown else return
+  left = max(model.counted - model.taken_through(at), 0) * model.sprouted / 50
+  expect figures_after(reason, "quantity is ").all(seeds => seeds == model.wishes[at].seeds)
+  expect figures_after(reason, "reserve of ") == [model.reserve]
+  expect figures_after(reason, "leave ") == [left]
+}
+
 fn expect_agreement(db: State, model: Model) {
   packet = lines.find(db, "HV-1").packet
   expect (packet.counted, packet.promised) == (model.counted, model.promised())
@@ -288,6 +309,7 @@ fn expect_agreement(db: State, model: Model) {
     if wish.ending is none {
       expect case.ahead + wish.seeds == model.taken_through(at)
       expect history_has_step(db, case.key) == (model.dips(at) or wish.crop is not none)
+      expect_true_reason(db, model, at)
     }
   }
 }
