@@ -7,6 +7,7 @@ import ./account
 import ./queue_spec { steps_shown }
 import ./request { Cause, Event, Happening, Key }
 import ./rule_terms { author, happening }
+import ./standing { Case }
 import ./state { Events, State }
 
 // Records something that the caller has done.
@@ -66,15 +67,19 @@ pub fn shown(db: State, viewer: Viewer, key: Key) -> List<ShownEvent> {
   })
 }
 
-// Why the request last gained the greenhouse step. The packet may have changed again since.
-pub fn reason_for_step(db: State, viewer: Viewer, key: Key, left_now: Int) -> Text? {
-  for event in access.events(db, viewer, key).reversed() {
-    :step_added(cause, left, reserve) = event.what else continue
-    reason = explain_dip(cause, left, reserve)
-    return if left == left_now { reason } else { "{reason} It would now leave {left_now}." }
+// Why a request needs the greenhouse, if it does. The request or its packet may have changed since
+// it gained the step, so only the cause comes from its history, and the figures are today's.
+pub fn reason_for_step(db: State, viewer: Viewer, case: Case) -> Text? {
+  if not case.dips() { return none }
+  (left, reserve) = (case.left(), case.packet.reserve)
+  for event in access.events(db, viewer, case.key).reversed() {
+    :step_added(cause, left_then, reserve_then) = event.what else continue
+    if cause is :quantity(_) { return explain_dip(:quantity(case.request.seeds), left, reserve) }
+    if (left, reserve) == (left_then, reserve_then) { return explain_dip(cause, left, reserve) }
+    return "{explain(cause)}, which added this step. The request would now {shortfall(left, reserve)}."
   }
 
-  none
+  panic("a request that dips has a reason in its history")
 }
 
 fn describe(what: Happening) -> Text {
@@ -97,7 +102,11 @@ fn describe(what: Happening) -> Text {
 }
 
 fn explain_dip(cause: Cause, left: Int, reserve: Int) -> Text {
-  "{explain(cause)}, so this request would leave {left} alive, under the reserve of {reserve}."
+  "{explain(cause)}, so this request would {shortfall(left, reserve)}."
+}
+
+fn shortfall(left: Int, reserve: Int) -> Text {
+  "leave {left} alive, under the reserve of {reserve}"
 }
 
 fn explain(cause: Cause) -> Text {

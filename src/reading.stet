@@ -116,7 +116,7 @@ export query one(user: User, db: State, lab: Text, number: Int) -> Detail {
     summary: summary(db, case),
     terms: case.terms(),
     steps: steps(db, case),
-    reason: if case.dips() { history.reason_for_step(db, viewer, key, case.left()) } else { none },
+    reason: history.reason_for_step(db, viewer, case),
     purpose: case.request.purpose,
     packet: case.packet,
     ahead: case.ahead,

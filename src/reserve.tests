@@ -28,7 +28,8 @@ test "the step is added once, goes when it's no longer needed, and can come back
   play(cast => {
     key = promised(cast, 90)
     for sprouted in [25, 24] { record_test(cast, sprouted: sprouted) }
-    expect (detail(cast.researcher, key).reason else "").ends_with("It would now leave 52.")
+    expect detail(cast.researcher, key).reason
+      == "The germination test of Mar 1, 2027 came in at 50%, which added this step. The request would now leave 52 alive, under the reserve of 60."
     for sprouted in [45, 20] { record_test(cast, sprouted: sprouted) }
     expect story(cast, key)[3..].map(it => Text(it.cut('.').0))
       == ["Greenhouse step added", "Greenhouse step no longer needed", "Greenhouse step added"]
