@@ -1,25 +1,61 @@
-// Any researcher can make as many requests as they like, so no screen may slow to a halt on them.
+// Any researcher can make as many requests as they like, so nothing may slow to a halt on them.
+// A test counts CPU time in steps, so these don't depend on the machine.
+import calls { Seen }
 import tasks
 import server/backend { fake_user }
+import server/saved_state
+import ./curation
+import ./lines { tested }
 import ./reading
-import ./request { Request }
-import ./state { asked, save, stocked }
+import ./request { Request, Status }
+import ./requests
+import ./roles { Role }
+import ./state { State, asked, save, stocked }
 
-test "thousands of requests for one line don't stall the console" {
+const crowd = 8_000
+
+// That's too little to read the crowd again for each request, or to hold all of their purposes.
+const limits = tasks.Limits { cpu: :total(3s), memory: 16 << 20 }
+
+fn crowded(status: Status) -> State {
   var db = stocked()
   db.labs.put("DRY", "Drought")
-  for number in 1..=8_000 { save(edit db, asked(), number: number) }
-  limits = tasks.Limits { cpu: :total(3s) }
-  expect tasks.isolated(limits: limits, () => reading.open_requests(fake_user("hana"), db).size)
-    == 8_000
+  wordy = Request { ..asked(), purpose: "𝄞".repeat(1_000), status }
+  for number in 1..=crowd { save(edit db, wordy, number: number) }
+  db
 }
 
-test "old requests with long purposes don't use up the console's memory" {
-  var db = stocked()
-  db.labs.put("DRY", "Drought")
-  wordy = Request { ..asked(), purpose: "𝄞".repeat(1_000), status: :withdrawn }
-  for number in 1..=8_000 { save(edit db, wordy, number: number) }
-  limits = tasks.Limits { memory: 16 << 20 }
-  expect tasks.isolated(limits: limits, () => reading.open_requests(fake_user("hana"), db).size)
-    == 0
+test "a crowd of requests for one line, open or closed, doesn't stall a screen" {
+  set_time_limit(120s)
+  (status, user) = (each(Status.open, Status.withdrawn), fake_user("hana"))
+  db = crowded(status)
+  expect tasks.isolated(limits: limits, () => reading.open_requests(user, db).size)
+    == if status is :open { crowd } else { 0 }
+  expect tasks.isolated(limits: limits, () => reading.list(user, db).size) == crowd
+  expect tasks.isolated(limits: limits, () => reading.one(user, db, "DRY", 1).terms.seeds) == 20
+}
+
+type Deed = submit | decline | poor_result
+
+test "nor does it stall a change to that line, or the rules that check it" {
+  set_time_limit(120s)
+  (before, deed) = (crowded(:open), each(Deed.all))
+  with_room_for_a_copy = tasks.Limits { ..limits, memory: limits.memory + (40 << 20) }
+  is_saved = tasks.isolated(limits: with_room_for_a_copy, () => {
+    var after = copy before
+    var tx = saved_state.fake_tx("hana", Moment.from_ms(1_803_891_600_000), Role.curator.rank())
+    match deed {
+      :submit => _ = requests.submit(edit after, edit tx, "HV-1", 5, "A cross")
+      :decline => {
+        terms = reading.one(fake_user("hana"), before, "DRY", 1).terms
+        requests.decline(edit after, edit tx, Seen.of(terms), "No")
+      }
+      :poor_result => _ = curation.record_test(edit after, edit tx, "HV-1", tested(10))
+    }
+
+    saved_state.run_rules(before, after, edit tx)
+    tx.broken_rule is none
+  })
+
+  expect is_saved
 }
