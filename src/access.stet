@@ -83,18 +83,26 @@ pub fn request(db: State, viewer: Viewer, key: Key) -> Request {
   fail calls.not_found("There's no such request, or it isn't yours to see.")
 }
 
-pub fn requests(db: State, viewer: Viewer) -> List<(Key, Request)> {
+// The requests that the viewer may see, with the oldest first. There's no limit on how many there
+// are, so this gives their keys, and doesn't hold all their purposes in memory.
+pub fn request_keys(db: State, viewer: Viewer, only_open: Bool) -> List<Key> {
   claim if is_valid(db) {
-    every (key, _) in result { viewer.may_see(db, key) }
+    every key in result { viewer.may_see(db, key) }
   }
 
-  rows = if viewer.may(:see_stock_work) {
-    db.requests.all().to_list()
+  keys = if viewer.may(:see_stock_work) {
+    db.requests.all().keys()
   } else {
-    db.requests.all().under(viewer.lab else return []).to_list()
+    db.requests.all().under(viewer.lab else return []).keys()
   }
 
-  rows.filter_map(((key, stored)) => open(db, viewer, key, stored).map(found => (key, found)))
+  dated = keys.filter_map(key => {
+    stored = db.requests.get(key) else panic("the table has just listed it")
+    found = try open(db, viewer, key, stored)
+    if only_open and found.status is not :open { none } else { some((key, found.made_at)) }
+  })
+
+  dated.sorted_by(it => it.1).map(it => it.0)
 }
 
 pub fn events(db: State, viewer: Viewer, key: Key) -> List<Event> {

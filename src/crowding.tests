@@ -11,6 +11,7 @@ import ./request { Request, Status }
 import ./requests
 import ./roles { Role }
 import ./state { State, asked, save, stocked }
+import ./step_rules
 
 const crowd = 8_000
 
@@ -37,11 +38,11 @@ test "a crowd of requests for one line, open or closed, doesn't stall a screen" 
 
 type Deed = submit | decline | poor_result
 
-test "nor does it stall a change to that line, or the rules that check it" {
+test "nor does it stall a change to that line, or the check of its steps" {
   set_time_limit(120s)
   (before, deed) = (crowded(:open), each(Deed.all))
   with_room_for_a_copy = tasks.Limits { ..limits, memory: limits.memory + (40 << 20) }
-  is_saved = tasks.isolated(limits: with_room_for_a_copy, () => {
+  is_explained = tasks.isolated(limits: with_room_for_a_copy, () => {
     var after = copy before
     var tx = saved_state.fake_tx("hana", Moment.from_ms(1_803_891_600_000), Role.curator.rank())
     match deed {
@@ -53,9 +54,9 @@ test "nor does it stall a change to that line, or the rules that check it" {
       :poor_result => _ = curation.record_test(edit after, edit tx, "HV-1", tested(10))
     }
 
-    saved_state.run_rules(before, after, edit tx)
-    tx.broken_rule is none
+    // `run_rules` would copy the state again, and this is the only rule that reads a whole queue.
+    step_rules.steps_are_explained(before, after)
   })
 
-  expect is_saved
+  expect is_explained
 }

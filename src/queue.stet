@@ -14,7 +14,8 @@ pub data Place { key: Key, seeds: Seeds, turn: Int?, is_booked: Bool }
 pub fn on_line(requests: Requests, code: Str) -> List<Place> {
   claim is_queue(result, requests, code)
 
-  requests.all_with_key(it => it.open_on, code).to_list().map(((key, stored)) => {
+  requests.all_with_key(it => it.open_on, code).keys().map(key => {
+    stored = requests.get(key) else panic("the index has just listed it")
     open = stored.read(private_rows.read_as(stored.owner)) else panic("that's its owner")
     Place { key, seeds: open.seeds, turn: open.promise?.turn, is_booked: open.booking is not none }
   })
@@ -35,7 +36,8 @@ pub fn case_of(db: State, key: Key, request: Request) -> Case {
       and identical(db.lines.row(request.line)?.packet, some(result.packet))
   }
 
-  claim if succeeds and request.status is :open {
+  claim if succeeds and request.promise is none { result.ahead == result.packet.promised }
+  claim if succeeds and request.status is :open and request.promise is not none {
     any places: List<Place> {
       is_queue(places, db.requests, request.line)
         and result.ahead == promised_ahead(places, result.packet, request.promise?.turn)
@@ -43,6 +45,8 @@ pub fn case_of(db: State, key: Key, request: Request) -> Case {
   }
 
   packet = lines.find(db, request.line).packet
-  places = if request.status is :open { on_line(db.requests, request.line) } else { [] }
+
+  // Only a promise has a place to find, so a list doesn't read the queue for each request in it.
+  places = if request.seeds_held() > 0 { on_line(db.requests, request.line) } else { [] }
   Case { key, request, packet, ahead: seeds_ahead(places, packet, request.promise?.turn) }
 }

@@ -46,14 +46,10 @@ fn summary(db: State, case: Case) -> Summary {
   }
 }
 
-// Every request that the viewer may see, with the oldest first.
-fn cases(db: State, viewer: Viewer) -> List<Case> {
-  claim if succeeds and is_valid(db) {
-    every case in result { viewer.may_see(db, case.key) }
-  }
+fn visible_case(db: State, viewer: Viewer, key: Key) -> Case {
+  claim if succeeds { result.key == key }
 
-  visible = access.requests(db, viewer).map(((key, request)) => queue.case_of(db, key, request))
-  visible.sorted_by(case => case.request.made_at)
+  queue.case_of(db, key, access.request(db, viewer, key))
 }
 
 export query list(user: User, db: State) -> List<Summary> {
@@ -61,10 +57,25 @@ export query list(user: User, db: State) -> List<Summary> {
     every shown in result { may_see(db, user.id, user.role, (shown.lab, shown.number)) }
   }
 
-  cases(db, access.viewer(db, user)).reversed().map(case => summary(db, case))
+  viewer = access.viewer(db, user)
+  keys = access.request_keys(db, viewer, only_open: false)
+  keys.reversed().map(key => summary(db, visible_case(db, viewer, key)))
 }
 
 pub data Card { summary: Summary, packet: Packet, ahead: Int, depth: Depth, is_your_turn: Bool }
+
+fn card_for(db: State, viewer: Viewer, key: Key) -> Card {
+  claim if succeeds { (result.summary.lab, result.summary.number) == key }
+
+  case = visible_case(db, viewer, key)
+  Card {
+    summary: summary(db, case),
+    packet: case.packet,
+    ahead: case.ahead,
+    depth: case.depth(),
+    is_your_turn: access.can_advance(viewer, case),
+  }
+}
 
 // The one that has waited longest comes first.
 export query open_requests(user: User, db: State) -> List<Card> {
@@ -75,13 +86,7 @@ export query open_requests(user: User, db: State) -> List<Card> {
   }
 
   viewer = access.viewer(db, user)
-  cases(db, viewer).filter(case => case.request.status is :open).map(case => Card {
-    summary: summary(db, case),
-    packet: case.packet,
-    ahead: case.ahead,
-    depth: case.depth(),
-    is_your_turn: access.can_advance(viewer, case),
-  })
+  access.request_keys(db, viewer, only_open: true).map(key => card_for(db, viewer, key))
 }
 
 // The name of whoever has given each approval.
@@ -111,7 +116,7 @@ pub data Detail {
 export query one(user: User, db: State, lab: Text, number: Int) -> Detail {
   viewer = access.viewer(db, user)
   key: Key = (lab, number)
-  case = queue.case_of(db, key, access.request(db, viewer, key))
+  case = visible_case(db, viewer, key)
   Detail {
     summary: summary(db, case),
     terms: case.terms(),
@@ -128,8 +133,7 @@ export query one(user: User, db: State, lab: Text, number: Int) -> Detail {
 // The names of those who could take a request's next step. It's none if it isn't waiting for one.
 export query next_people(user: User, lab: Text, number: Int) -> List<Text>? {
   db = database.state()
-  key: Key = (lab, number)
-  case = queue.case_of(db, key, access.request(db, access.viewer(db, user), key))
+  case = visible_case(db, access.viewer(db, user), (lab, number))
   ids = try access.who_can_advance(db, database.members().list().items, case)
   ids.map(id => account.name_of(db, id)).sorted()
 }

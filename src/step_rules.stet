@@ -28,12 +28,13 @@ fn touched_lines(before: State, after: State) -> Set<Text> {
 
 fn line_is_explained(before: State, after: State, code: Str) -> Bool {
   packet = after.lines.get(code)?.packet else return false
-  open =
-    after.requests.all_with_key(it => it.open_on, code).map(row => (row.key(), inside(row.value())))
+  turns = after.requests.all_with_key(it => it.open_on, code).map(row => {
+    (row.key(), inside(row.value()).promise?.turn else Int.max_value())
+  })
+
   var unpromised = packet.counted
-  for (key, request) in open.sorted_by(
-    ((_, request)) => request.promise?.turn else Int.max_value()
-  ) {
+  for (key, _) in turns.sorted_by(it => it.1) {
+    request = inside(after.requests.get(key) else return false)
     left =
       max(unpromised - request.seeds, 0) * packet.germination.sprouted / packet.germination.sown
     if not request_is_explained(before, after, key, request, packet, left) { return false }
