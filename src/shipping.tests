@@ -1,6 +1,7 @@
 import test_tabs { css }
 import server/scenarios { kill, start }
 import ./lines { gauge_figures }
+import ./reading
 import ./vault {
   approve, ask, book, change_quantity, committed, packet_of, play, promised, record_test, seen,
   ship, stage, story,
@@ -49,6 +50,23 @@ test "a request that dips into the reserve ships after the ordinary one before i
     ship(cast.curator, ordinary)
     ship(cast.curator, deep)
     expect packet_of(cast).counted == 50
+  })
+}
+
+test "the curator is told to wait before being offered a shipment, and not afterward"
+    with test_tabs {
+  play(cast => {
+    ordinary = ask(cast.rival, 100)
+    approve(cast.rival_head, ordinary)
+    vault.promise(cast.curator, ordinary)
+    book(cast.manager, promised(cast, 50))
+    tab = cast.curator.open_tab("/requests/DRY/1")
+    expect not tab.is_visible("Ship 50 seeds")
+    expect tab.has_text(css(".ships-later"), "Ship RUST-1 first.")
+    expect not cast.researcher.post_call(Server.reading.one("DRY", 1)).contains("RUST")
+
+    ship(cast.curator, ordinary)
+    expect scenarios.becomes_true(15s, () => tab.is_visible("Ship 50 seeds"))
   })
 }
 
