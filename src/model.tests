@@ -5,7 +5,7 @@ import random
 import server/backend { Tx, fake_user }
 import server/saved_state
 import ../share/packet { Count, Reserve, Seeds }
-import ./access
+import ./access { Action }
 import ./approvals
 import ./benches
 import ./curation { Details }
@@ -299,6 +299,22 @@ fn expect_true_reason(db: State, model: Model, at: Int) {
   expect figures_after(reason, "leave ") == [left]
 }
 
+// Nothing that's typed decides these, so each has a button just when pressing it would work.
+fn expect_true_buttons(db: State, model: Model, at: Int) {
+  buttons: List<(Action, Move)> = [
+    (:approve, :approve(at)),
+    (:promise, :promise(at)),
+    (:ship, :ship(at)),
+    (:withdraw, :withdraw(at)),
+    (:decline, :decline(at)),
+  ]
+
+  for (action, move) in buttons {
+    detail = reading.detail_for(db, access.actor(db, tx_for(mover(move))), ("DRY", at + 1))
+    expect (move, detail.actions.has(action)) == (move, after(model, move) is not none)
+  }
+}
+
 fn expect_agreement(db: State, model: Model) {
   packet = lines.find(db, "HV-1").packet
   expect (packet.counted, packet.promised) == (model.counted, model.promised())
@@ -310,6 +326,7 @@ fn expect_agreement(db: State, model: Model) {
       expect case.ahead + wish.seeds == model.taken_through(at)
       expect history_has_step(db, case.key) == (model.dips(at) or wish.crop is not none)
       expect_true_reason(db, model, at)
+      expect_true_buttons(db, model, at)
     }
   }
 }

@@ -114,8 +114,10 @@ pub data Detail {
 }
 
 export query one(user: User, db: State, lab: Text, number: Int) -> Detail {
-  viewer = access.viewer(db, user)
-  key: Key = (lab, number)
+  detail_for(db, access.viewer(db, user), (lab, number))
+}
+
+pub fn detail_for(db: State, viewer: Viewer, key: Key) -> Detail {
   case = visible_case(db, viewer, key)
   Detail {
     summary: summary(db, case),
