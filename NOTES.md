@@ -45,7 +45,7 @@ Each account has one role, and may belong to one lab. The admin invites everyone
 ### The greenhouse step
 - Anything else that changes a packet can add the step too, such as a recount or another promise. The step goes away if it's no longer needed, unless bench space has been committed.
 - The reason on a request's page names what added the step, with today's figures. Its history keeps the figures of the time.
-- A request that dips into the reserve ships after the ordinary ones that were promised before it, so that it doesn't push them in too.
+- A request that dips into the reserve ships after the ordinary ones that were promised before it, so that it doesn't push them in too. Until then, its page tells the curator which to ship first. Its own lab only sees "Ready to ship".
 - A promised request that would now take the last 10 living seeds is held until it's made smaller or the packet recovers.
 - A request takes one tray for every 50 seeds, rounded up, all on one bench.
 

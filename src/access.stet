@@ -152,7 +152,7 @@ fn refusal(viewer: Viewer, case: Case, action: Action) -> Str? {
   verdict(action, case.stage(), party(viewer, case), is_own: case.request.requester == viewer.id)
 }
 
-// The page offers just these, so it never shows a button that isn't the viewer's to press.
+// The page offers no others, so it never shows a button that isn't the viewer's to press.
 pub fn actions(viewer: Viewer, case: Case) -> List<Action> {
   Action.all.filter(action => refusal(viewer, case, action) is none)
 }

@@ -9,6 +9,7 @@ import ./lines
 import ./privacy { may_see }
 import ./queue
 import ./request { Key, reference }
+import ./shipping
 import ./standing { Case, Stage, Terms }
 import ./state { database, State }
 import ./validity { is_valid }
@@ -106,6 +107,7 @@ pub data Detail {
   terms: Terms,
   steps: Steps,
   reason: Text?,  // why it needs the greenhouse, if it does
+  reason_to_wait: Text?,  // why it can't ship yet, for a curator
   purpose: Text,
   packet: Packet,
   ahead: Int,
@@ -119,15 +121,23 @@ export query one(user: User, db: State, lab: Text, number: Int) -> Detail {
 
 pub fn detail_for(db: State, viewer: Viewer, key: Key) -> Detail {
   case = visible_case(db, viewer, key)
+  reason_to_wait = shipping.reason_to_wait(db, viewer, case)
+  actions = access.actions(viewer, case).filter(action => match action {
+    :promise => case.depth() is not :into_last_seeds
+    :ship => reason_to_wait is none
+    else => true
+  })
+
   Detail {
     summary: summary(db, case),
     terms: case.terms(),
     steps: steps(db, case),
     reason: history.reason_for_step(db, viewer, case),
+    reason_to_wait,
     purpose: case.request.purpose,
     packet: case.packet,
     ahead: case.ahead,
-    actions: access.actions(viewer, case),
+    actions,
     history: history.shown(db, viewer, key),
   }
 }

@@ -1,7 +1,7 @@
 // Sending seed out of the vault.
 import calls { Seen }
 import server/backend { Tx }
-import ./access
+import ./access { Viewer }
 import ./history
 import ./ledger
 import ./lines
@@ -17,11 +17,7 @@ export mutation ship(edit db: State, edit tx: Tx, seen: Seen<Terms>) {
   claim if succeeds { may_leave(old db, (seen.value.lab, seen.value.number)) }
 
   case = access.case_to_act_on(db, tx, seen, :ship)
-  if must_wait_for(db, case) is some(earlier) {
-    fail calls.invalid(
-      "Ship {reference(earlier)} first. It was promised earlier, and this one would push it into the reserve."
-    )
-  }
+  if reason_to_wait(db, access.actor(db, tx), case) is some(reason) { fail calls.invalid(reason) }
 
   (code, seeds) = (case.request.line, case.request.seeds)
   var line = lines.find(db, code)
@@ -36,6 +32,15 @@ export mutation ship(edit db: State, edit tx: Tx, seen: Seen<Terms>) {
   requests.save(edit db, case.key, Request { ..case.request, status: :shipped })
   history.record(edit db, tx, case.key, :shipped(seeds))
   reserve.review(edit db, tx.now, code, :other_promises)
+}
+
+// Why a request that's ready can't ship yet. This may name another lab's request.
+pub fn reason_to_wait(db: State, viewer: Viewer, case: Case) -> Text? {
+  claim if result is not none { viewer.role is :curator }
+
+  if not viewer.may(:curate) or case.stage() is not :ready { return none }
+  earlier = try must_wait_for(db, case)
+  "Ship {reference(earlier)} first. It was promised earlier, and this one would push it into the reserve."
 }
 
 // Finds an ordinary request that would come to need the greenhouse if this one left before it.

@@ -45,6 +45,9 @@ view RequestScreen(lab: Text, number: Int) at "/requests/{lab}/{number}" in Shel
             "This would take the line's last {last_seeds} living seeds, so it can't go ahead until it's made smaller or the packet recovers."
           </p>
         }
+        if @detail.reason_to_wait is some(reason) {
+          <p class="alert warning ships-later">{reason}</p>
+        }
         if @next_people is some(names) { <WaitingFor names={names}/> }
         <RequestActions detail={@detail}/>
       </div>
