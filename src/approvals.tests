@@ -141,6 +141,16 @@ test "nobody is told to wait for someone whose account is disabled" {
   })
 }
 
+test "nor for someone who never accepted their invitation" with test_tabs {
+  play(cast => {
+    _ = ask(cast.head, 20)
+    post = people.Post { role: :lab_head, lab: "DRY" }
+    cast.admin.send(Server.people.invite("deputy", "deputy@example.com", post))
+    tab = cast.head.open_tab("/requests/DRY/1")
+    expect tab.has_text(css(".waiting-for"), "Nobody can take this step.")
+  })
+}
+
 test "a promise whose reply is lost is only made once" with test_tabs {
   play(cast => {
     approve(cast.head, ask(cast.researcher, 20))
