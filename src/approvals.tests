@@ -6,6 +6,7 @@ import ./people { invited }
 import ./vault { approve, ask, detail, packet_of, play, promise, promised, seen, stage }
 import ./curation
 import ./reading
+import ./account
 
 with scenarios
 
@@ -148,6 +149,28 @@ test "nor for someone who never accepted their invitation" with test_tabs {
     cast.admin.send(Server.people.invite("deputy", "deputy@example.com", post))
     tab = cast.head.open_tab("/requests/DRY/1")
     expect tab.has_text(css(".waiting-for"), "Nobody can take this step.")
+  })
+}
+
+test "on every screen, a lab has a head just when that person can sign in" with test_tabs {
+  play(cast => {
+    _ = ask(cast.researcher, 20)
+    cast.admin.send(Server.people.set_disabled(people.id_of(cast.admin, "hana"), true))
+    if each(true, false) {
+      _ = invited("deputy", :lab_head, lab: "DRY")
+    } else {
+      post = people.Post { role: :lab_head, lab: "DRY" }
+      cast.admin.send(Server.people.invite("deputy", "deputy@example.com", post))
+    }
+
+    id = people.id_of(cast.admin, "deputy")
+    for i in 0..each(0, 1, 2) { cast.admin.send(Server.people.set_disabled(id, i == 0)) }
+    signing_in = Server.account.sign_in("deputy@example.com", "a-password")
+    can_sign_in = scenarios.anonymous().post_call(signing_in).status() < 300
+
+    request_tab = cast.researcher.open_tab("/requests/DRY/1", browser: "rui")
+    expect request_tab.is_visible("Waiting for deputy.") == can_sign_in
+    expect cast.admin.open_tab("/people").is_visible("Needs a head") == not can_sign_in
   })
 }
 
