@@ -59,5 +59,6 @@ Each account has one role, and may belong to one lab. The admin invites everyone
 
 ### People
 - A request stays with the lab that it was made in. Someone who leaves the lab no longer sees it.
+- Someone who is disabled, or hasn't accepted their invitation, isn't named as an approver, and doesn't count as a lab's head.
 - An admin can't change their own role or lab.
 - An approval stands if the person who gave it later loses their role.

@@ -175,7 +175,7 @@ pub fn who_can_advance(db: State, everyone: [Member], case: Case) -> List<Text>?
   able = everyone.filter(member => {
     lab = db.memberships.get(member.id)
     candidate = Viewer { id: member.id, role: roles.with_rank(member.role), lab }
-    not member.disabled and can_advance(candidate, case)
+    not member.disabled and not member.invited and can_advance(candidate, case)
   })
 
   able.map(member => member.id)

@@ -101,7 +101,7 @@ view LabRow(lab: Lab, everyone: List<Person>) {
 
   <li>
     <div>{lab.name}<small>"{lab.code} · {@members.size.with_noun("person", "people")}"</small></div>
-    if not @members.any(person => person.post.role is :lab_head) {
+    if not @members.any(person => person.post.role is :lab_head and not person.is_invited) {
       <span class="badge warning">"Needs a head"</span>
     }
   </li>
