@@ -85,6 +85,18 @@ test "only a manager runs the benches, and a researcher can't see them" {
   })
 }
 
+test "a bench can't be added twice by typing its name another way" {
+  play(cast => {
+    cast.manager.send(Server.benches.add("Été", 4))
+    for name in ["north", "North ", "\u{a0}NORTH", "été", "E\u{301}te\u{301}"] {
+      expect cast.manager.send(Server.benches.add(name, 6)) fails e
+        and e.message == "There's already a bench with that name."
+    }
+
+    cast.manager.send(Server.benches.add("North 2", 6))
+  })
+}
+
 test "a manager adds a bench, commits space on it, and sees its trays light up" with test_tabs {
   play(cast => {
     _ = promised(cast, 150)
