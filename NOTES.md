@@ -50,6 +50,7 @@ Each account has one role, and may belong to one lab. The admin invites everyone
 - A request takes one tray for every 50 seeds, rounded up, all on one bench.
 
 ### Grow-outs and harvests
+- A new bench's name has to differ from the others by more than its case, or spaces at its ends.
 - A grow-out is booked, sown, harvested and then taken into stock. It holds its trays until it's harvested or given up.
 - The greenhouse manager can also book one with no request, to rescue a weak line.
 - Sowing takes seeds from the packet, but never promised ones.

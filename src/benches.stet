@@ -1,5 +1,6 @@
 // The greenhouse's benches, and the trays that are committed on them.
 import calls { Edit }
+import unicode
 import server/backend { Tx, User }
 import ../share/wording { tray_count }
 import ./access
@@ -18,7 +19,7 @@ export query list(user: User, db: State) -> List<ListedBench> {
 
 export mutation add(edit db: State, edit tx: Tx, name: Name, trays: Trays) {
   access.actor(db, tx).permit(:run_greenhouse)
-  if db.benches.has(name) {
+  if db.benches.all().keys().any(other => unicode.name_key(other) == unicode.name_key(name)) {
     fail calls.invalid("There's already a bench with that name.", field: "name")
   }
 
