@@ -88,6 +88,21 @@ test "an admin adds a lab, and moves someone into it and out again" with scenari
   })
 }
 
+test "an admin can tell two labs with one name apart, wherever a lab is chosen or shown"
+    with scenarios, test_tabs {
+  play(() => {
+    admin = signed_in("admin")
+    for code in ["OSLO", "YORK"] { admin.send(Server.labs.add(code, "Genetics")) }
+    _ = invited("ann", lab: "YORK")
+    office = admin.open_tab("/people")
+    office.click(each("Invite someone", "Edit ann@example.com"))
+    expect office.texts(css("dialog option")).filter(it => it.contains("Genetics"))
+      == ["Genetics (OSLO)", "Genetics (YORK)"]
+    office.click("Cancel")
+    expect office.texts(css("tbody td")).has("Genetics (YORK)")
+  })
+}
+
 test "nobody is put in a lab that doesn't exist, and an admin can't place themselves"
     with scenarios {
   play(() => {
