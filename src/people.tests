@@ -76,7 +76,7 @@ test "an admin adds a lab, and moves someone into it and out again" with scenari
     office.click("Add")
 
     office.click("Edit ann@example.com")
-    office.type("Their lab", "Drought")
+    office.type("Their lab", "Drought (DRY)")
     office.click("Save")
     expect office.texts(css(".labs small")) == ["DRY · 1 person"]
       and office.is_visible("Needs a head")

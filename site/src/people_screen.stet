@@ -14,13 +14,16 @@ data PersonRow { id: Text, name: Text, email: Text, role: Text, lab: Text, statu
 
 PersonRow is fields.Fields
 
+// Two labs may have the same name.
+fn label_of(lab: Lab) -> Text { "{lab.name} ({lab.code})" }
+
 fn PersonRow.new(person: Person, all_labs: [Lab]) -> PersonRow {
   PersonRow {
     id: person.id,
     name: person.name,
     email: person.email,
     role: person.post.role.title,
-    lab: all_labs.first_where(lab => lab.code == person.post.lab)?.name else "",
+    lab: all_labs.first_where(lab => lab.code == person.post.lab).map(lab => label_of(lab)) else "",
     status: if person.is_disabled {
       "Disabled"
     } else if person.is_invited {
@@ -200,5 +203,5 @@ view RoleOptions() {
 
 view LabOptions(all_labs: List<Lab>) {
   <option value="">"No lab"</option>
-  for lab in all_labs { <option value={lab.code}>{lab.name}</option> }
+  for lab in all_labs { <option value={lab.code}>{label_of(lab)}</option> }
 }
