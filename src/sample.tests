@@ -60,3 +60,15 @@ test "only the admin loads the sample, and only into an empty vault" {
     expect load_sample() fails e and e.message == "The sample only goes into an empty vault."
   })
 }
+
+// A `time` has its exact value as a title, and that's in the request's history too.
+test "no screen says anything just in a title, which needs a mouse" with test_tabs {
+  play(() => {
+    load_sample()
+    tab = character("marit").open_tab("/")
+    for path in ["/", "/lines", "/lines/HV-0347", "/requests/RUST/1", "/requests", "/greenhouse"] {
+      tab.visit(path)
+      expect tab.texts(css("main [title]:not(time):not([aria-label])")) == []
+    }
+  })
+}
