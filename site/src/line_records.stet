@@ -24,6 +24,7 @@ pub view Tests(tests: List<Germination>) {
 pub view Ledger(entries: List<ShownEntry>) {
   <section>
     <h2>"Ledger"</h2>
+    <p class="muted">"Each figure is the number of seeds counted afterward."</p>
     <ul class="list ledger">
       for i, entry in entries key i {
         <li>
@@ -31,7 +32,7 @@ pub view Ledger(entries: List<ShownEntry>) {
             <span class="prose">{entry.text}</span>
             <small>"{entry.by} · {locale.date_time(entry.at)}"</small>
           </div>
-          <span class="figure" title="Seeds counted afterward">{entry.counted.with_commas()}</span>
+          <span class="figure">{entry.counted.with_commas()}</span>
         </li>
       }
     </ul>
