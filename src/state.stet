@@ -245,6 +245,8 @@ pub State is saved_state.Stored {
       "a request has the greenhouse step just when it needs it, and its history says why",
       step_rules.steps_are_explained(before, after),
     )
+
+    tx.guard_rule("the greenhouse step is obeyed", step_rules.steps_are_obeyed(before, after, role))
   }
 
   // These are true of all the rows, and a release tests them on the rows that it starts with.

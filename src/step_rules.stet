@@ -1,8 +1,10 @@
-// The rule that a request's history has the greenhouse step just when it needs it, with the true
-// reason. It works out the queue in its own way, and shares nothing with reserve.stet.
+// The rules that a request's history has the greenhouse step just when it needs it, with the true
+// reason, and that the step is obeyed. They work out the queue in their own way, and share nothing
+// with reserve.stet.
 import ../share/packet { Packet }
 import ./ledger_rules
 import ./request { Cause, Happening, Key, Request }
+import ./roles { Role }
 import ./rule_terms { happening, inside, line_of }
 import ./state { State }
 
@@ -65,6 +67,28 @@ fn request_is_explained(
       not needs_step and (is_old or is_cause(before, after, key, request, cause))
     else => false
   }
+}
+
+// A request with the step only ships with bench space, no shipment gives another request the step,
+// and a greenhouse manager only decides on a request that has it.
+pub fn steps_are_obeyed(before: State, after: State, role: Role) -> Bool {
+  after.requests.all_changes(before.requests, (key, old_row, new_row) => {
+    was = inside(old_row else return true)
+    now = inside(new_row else return false)
+    had_step = last_word_on_step(before, key) is some((_, :step_added(_, _, _)))
+    match now.status {
+      :shipped => (was.booking is not none or not had_step) and adds_no_step(before, after)
+      :declined => had_step or role is not :greenhouse
+      :open => had_step or now.booking is none
+      :withdrawn => true
+    }
+  })
+}
+
+fn adds_no_step(before: State, after: State) -> Bool {
+  after.events.all_changes(before.events, (_, _, new_row) => {
+    happening(new_row else return false) is not some(:step_added(_, _, _))
+  })
 }
 
 // The latest event that added or dropped a request's step, with its position in the history.

@@ -1,10 +1,11 @@
 // These break the rule on the greenhouse step on purpose, as state.tests does the others.
 import time
+import server/private_rows { Private }
 import ../share/packet { Count, Germination }
 import ./request { Promise }
 import ./state {
-  approved, asked, broken_rule, enter, holding, promised, record, save, set_promised, stocked,
-  with_step,
+  approved, asked, booked, breaks, broken_rule, commit_tray, is_allowed, enter, holding, promised,
+  record, save, set_promised, stocked, with_step,
 }
 
 const step_rule =
@@ -76,4 +77,75 @@ test "a new request has the step at once if it would leave less than the reserve
   })
 
   expect broken == if is_told == (seeds == 81) { "" } else { step_rule }
+}
+
+// Two promises of 50 seeds. The first leaves 75 alive, and the second leaves 50, so has the step.
+fn second() -> Request {
+  Request { ..approved(), seeds: 50, promise: Promise { by: "cora", turn: 2 } }
+}
+
+fn queue_of_two() -> State {
+  var state = with_step(second())
+  save(edit state, Request { ..promised(), seeds: 50 }, number: 2)
+  set_promised(edit state, 100)
+  state
+}
+
+fn ship(edit state: State, request: Request, number: Int) {
+  save(edit state, Request { ..request, status: :shipped }, number: number)
+  set_promised(edit state, 50)
+  _ = state.lines.update("HV-1", line => { line.packet.counted = 150 })
+  enter(edit state, "cora", :shipped(50))
+}
+
+test "a request that has the step can't get around it by shipping ahead of its turn" {
+  expect is_allowed(queue_of_two(), "cora", :curator, state => {
+    ship(edit state, Request { ..promised(), seeds: 50 }, 2)
+  })
+
+  expect breaks("step is obeyed", queue_of_two(), "cora", :curator, state => {
+    ship(edit state, second(), 1)
+    record(edit state, none, :step_added(:other_promises, 50, 60), number: 2)
+  })
+
+  // Here the first dips already, so nothing else changes.
+  var both_dip = with_step(second())
+  save(edit both_dip, Request { ..promised(), seeds: 90 }, number: 2)
+  record(edit both_dip, none, :step_added(:recount, 55, 60), number: 2)
+  set_promised(edit both_dip, 140)
+  expect breaks("step is obeyed", both_dip, "cora", :curator, state => {
+    ship(edit state, second(), 1)
+    set_promised(edit state, 90)
+  })
+}
+
+test "even with bench space, a shipment doesn't push an earlier promise into the reserve" {
+  var before = queue_of_two()
+  with_space = Request { ..second(), booking: booked().booking }
+  save(edit before, with_space)
+  commit_tray(edit before, 1)
+  expect breaks("step is obeyed", before, "cora", :curator, state => {
+    ship(edit state, with_space, 1)
+    record(edit state, none, :step_added(:other_promises, 50, 60), number: 2)
+  })
+}
+
+test "a greenhouse manager only declines a request that has the step" {
+  has_step = each(true, false)
+  before = if has_step { with_step(promised()) } else { holding(promised()) }
+  broken = broken_rule(before, "gus", :greenhouse, state => {
+    state.requests.put(("DRY", 1), Private("DRY", Request { ..promised(), status: :declined }))
+    record(edit state, "gus", :declined("No room"))
+    set_promised(edit state, 0)
+  })
+
+  expect if has_step { broken == "" } else { broken.contains("step is obeyed") }
+}
+
+test "a greenhouse manager can't book an ordinary request by giving it the step" {
+  expect breaks("step is obeyed", holding(promised()), "gus", :greenhouse, state => {
+    save(edit state, booked())
+    commit_tray(edit state, 1)
+    record(edit state, none, :step_added(:other_promises, 90, 60))
+  })
 }
