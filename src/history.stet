@@ -74,7 +74,10 @@ pub fn reason_for_step(db: State, viewer: Viewer, case: Case) -> Text? {
   (left, reserve) = (case.left(), case.packet.reserve)
   for event in access.events(db, viewer, case.key).reversed() {
     :step_added(cause, left_then, reserve_then) = event.what else continue
-    if cause is :quantity(_) { return explain_dip(:quantity(case.request.seeds), left, reserve) }
+    if cause is :quantity(_) {
+      return explain_dip(:quantity(case.request.seeds), left, reserve)
+    }
+
     if (left, reserve) == (left_then, reserve_then) { return explain_dip(cause, left, reserve) }
     return "{explain(cause)}, which added this step. The request would now {shortfall(left, reserve)}."
   }

@@ -15,18 +15,24 @@ import server/saved_state
 import ./access
 import ./people
 import ./queue
+import ./reserve
 import ./routes
 import ./sample
+import ./shipping
 import ./state { database }
 
-// Only these can look inside a request or its history. access.open says for whom, queue.on_line
-// gives out only quantities, and the rest show nothing to anyone.
+// Only these can look inside a request or its history. access.open says for whom, and the rules
+// show nothing to anyone.
 claim never uses private_rows.read_as except [
   access.open,
   queue.on_line,
   state.State.rules,
   state.State.invariants,
 ]
+
+// A queue says which labs want how much of a line. Of these, case_of gives out just a total, review
+// gives out nothing, and reason_to_wait claims to answer only a curator.
+claim never uses queue.on_line except [queue.case_of, reserve.review, shipping.reason_to_wait]
 
 // Only the job that acts out the fixed sample goes unproved, or acts in other people's names.
 claim never uses saved_state.Tx.skip_proof except [sample.act_out]

@@ -1,5 +1,5 @@
 // The open requests on a line, from every lab. Each affects the others, so this gives out how many
-// seeds they're for and their order, and nothing about who wants them or why.
+// seeds they're for and their order. A key names its lab, so main.stet limits who reads a queue.
 import server/private_rows
 import ../share/packet { Packet, Seeds }
 import ./lines

@@ -106,7 +106,7 @@ pub data Detail {
   summary: Summary,
   terms: Terms,
   steps: Steps,
-  reason: Text?,  // why it needs the greenhouse, if it does
+  reason: Text?,          // why it needs the greenhouse, if it does
   reason_to_wait: Text?,  // why it can't ship yet, for a curator
   purpose: Text,
   packet: Packet,

@@ -46,5 +46,7 @@ pub fn changed_rows_fit(before: State, after: State) -> Bool {
 pub fn every_row_fits(state: State) -> Bool {
   claim if result { is_valid(state) }
 
-  state.requests.all().keys().all(key => fits(state, key, state.requests.get(key) else return false))
+  state.requests.all()
+    .keys()
+    .all(key => fits(state, key, state.requests.get(key) else return false))
 }
