@@ -1,3 +1,4 @@
+import tasks
 import test_tabs { css }
 import server/scenarios { TestClient, anonymous, checkpoint }
 import ./account { mailed_code, signed_in }
@@ -61,6 +62,22 @@ test "an admin can disable another, even the first, but not themselves" with sce
     ann.send(Server.people.set_disabled(id_of(ann, "admin"), true))
     expect first.send(Server.people.list()) fails e and e.kind is :signed_out
     expect ann.send(Server.people.set_disabled(ann_id, true)) fails e and e.kind is :forbidden
+  })
+}
+
+test "of two admins who remove each other at once, one is left" with scenarios {
+  play(() => {
+    ((ann, ann_id), first) = (invited("ann", :admin), signed_in("admin"))
+    (admins, targets) = ([copy ann, first], [id_of(ann, "admin"), ann_id])
+    (by_disabling, demotion) =
+      (each(true, false), Edit.of(Post { role: :admin }, Post { role: :curator }))
+    _ = tasks.map_index(2, i => if by_disabling {
+      admins[i].post_call(Server.people.set_disabled(targets[i], true))
+    } else {
+      admins[i].post_call(Server.people.set_post(targets[i], demotion))
+    })
+
+    expect admins.count(admin => admin.post_call(Server.people.list()).status() == 200) == 1
   })
 }
 

@@ -2,6 +2,7 @@
 // access.stet, so a slip there can't change it.
 import calls { CallError, Seen }
 import server/backend { Tx, User }
+import server/members { Member }
 import ./access { Action }
 import ./queue_spec { has_reason }
 import ./reading
@@ -25,6 +26,18 @@ pub fn reading_reveals_nothing(db: State, user: User, key: Key) -> Bool fails no
 
   _ = reading.one(user, db, key.0, key.1) catch failure {
     return failure is CallError(refusal) and is_no_such_request(refusal)
+  }
+
+  false
+}
+
+// Nor does asking who it's waiting for.
+pub fn waiting_reveals_nothing(db: State, user: User, key: Key, everyone: [Member]) -> Bool
+    fails nothing {
+  claim if is_valid(db) and not may_see(db, user.id, user.role, key) { result }
+
+  _ = reading.next_among(everyone, user, db, key) catch refusal {
+    return is_no_such_request(refusal)
   }
 
   false

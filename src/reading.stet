@@ -1,6 +1,7 @@
 // Requests as the page shows them.
 import fields
 import server/backend { User }
+import server/members { Member }
 import ../share/packet { Depth, Packet }
 import ./access { Action, Viewer }
 import ./account
@@ -144,8 +145,11 @@ pub fn detail_for(db: State, viewer: Viewer, key: Key) -> Detail {
 
 // The names of those who could take a request's next step. It's none if it isn't waiting for one.
 export query next_people(user: User, lab: Text, number: Int) -> List<Text>? {
-  db = database.state()
-  case = visible_case(db, access.viewer(db, user), (lab, number))
-  ids = try access.who_can_advance(db, database.members().list().items, case)
+  next_among(database.members().list().items, user, database.state(), (lab, number))
+}
+
+pub fn next_among(everyone: [Member], user: User, db: State, key: Key) -> List<Text>? {
+  case = visible_case(db, access.viewer(db, user), key)
+  ids = try access.who_can_advance(db, everyone, case)
   ids.map(id => account.name_of(db, id)).sorted()
 }

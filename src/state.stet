@@ -67,6 +67,12 @@ pub CueIndexes is store.Indexes<Int, Cue> {
   fn add_keys(edit self, _position: Int, cue: Cue) { @due.add(cue.due) }
 }
 
+// The invariants below only keep the totals right. These limits are what stop a double promise.
+pub proof fn nothing_is_overdrawn(line: Line, bench: Bench) {
+  claim line.packet.promised <= line.packet.counted
+  claim bench.committed <= bench.trays
+}
+
 pub const database = saved_state.Database<State>.new()
 
 // Users sign in with an email address that they've shown is theirs. Their session is in a cookie.
