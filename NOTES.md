@@ -1,6 +1,18 @@
 # Notes
 
 ## Open questions
+The program allows each of these today, and each could do harm. The brief doesn't settle them, so they need the owner's answer before a release.
+- **May a curator look after a line that they've requested?** One who is in a lab can lower its reserve, which takes the greenhouse step off their own request, and then ship it. The ledger names them. The alternative is to leave that line, and the shipment, to a colleague.
+- **May one person give two of a request's approvals?** A lab head who is made a curator can promise what they approved as head. The alternative is a different person for each step.
+- **May the greenhouse back out once the seed has shipped?** A manager can give up an unsown grow-out then, and the line is only listed as under its reserve. The alternative is to have the curator agree.
+- **May a sowing empty a packet?** A manager can sow every unpromised seed, including the last 10 living ones, so one failed crop could end a line. The alternative is to hold some back, or have the curator agree.
+- **How much should the greenhouse see?** A manager reads the purpose of any request that has ever dipped, even before its lab head has, and even if they belong to another lab. The alternative is to show just the line and the quantity, once it's promised.
+- **What's the vault's time zone?** Without one, a test can be dated a day ahead by mistake. A poor result that's dated today then counts as older, and adds no step. The curator is told that a later test stands.
+- **Should a harvest be checked against its grow-out?** The curator can stock more than was harvested, with a test that's dated before the harvest was recorded. That allows for late paperwork, and also for slips.
+- **How many requests may one person make?** There's no limit, and no list is paged, so one account can bury the console in thousands of cards, to be declined one by one, or in time fill the server. A cap would have to allow for a lab that asks for a whole panel of lines.
+- **May a grow-out span benches?** It can't, so a request that needs more trays than any bench has waits until it's made smaller or declined. Over 25,000 seeds, no bench can be large enough.
+
+These have a harmless answer for now.
 - **Who approves a lab head's own request?** Nobody approves their own, and no other lab may see it. So it waits for a second head of the same lab, and the page says so if there's none. A curator's or a greenhouse manager's own request waits for a colleague in the same way.
 - **When does the greenhouse come in?** The brief doesn't say. Here it's last, after the curator, so that no bench is tied up for seed that's then refused.
 - **Are dead seeds promised too?** Nobody can tell which seeds are alive, so a request is for seeds as they're counted, and the reserve is measured in the living seeds that are likely to be left.

@@ -16,11 +16,11 @@ These hold for any mutation that's added later too, and are checked again as eac
 - Each approval is given in turn, in the approver's own name, by someone with that role, and never by the requester. A new promise goes behind every other on its line.
 - An approval stands until the quantity changes. Only the requester changes that, and it clears them all. The greenhouse's also ends with its grow-out.
 - While an open request has the greenhouse's approval, it has a grow-out of its own under way, of its line and with enough trays. A grow-out keeps its line, bench and trays, and takes its steps in order, each by the right person.
-- Seed only ships with the lab head's and the curator's approvals. A shipment that leaves less than the reserve also has the greenhouse's.
+- Seed only ships with the lab head's and the curator's approvals. A shipment that leaves less than the reserve in the packet also has the greenhouse's. Counting the promises ahead of it too is proved of `ship`, and only checked of any other mutation.
 - No promise or shipment leaves fewer than 10 living seeds.
 - A packet's count, test and reserve only change with a ledger entry that accounts for the whole difference, in the caller's name. Each shipment, sowing and stocked harvest has its entry, and each such entry has one of those behind it. A recount can be to any number, but only by a curator. A ledger is never edited.
 - No change makes an open request with no bench space dip into the reserve, counting the promises ahead of it, without a reason for the greenhouse step in its history. That this is the latest word on the step, and is true, is only checked.
-- Only the requester withdraws a request. Only its lab's head, a curator or a greenhouse manager declines one, and a manager only once it's promised and before it's booked. That it also has to dip is only tested.
+- Only the requester withdraws a request. Only its lab's head, a curator or a greenhouse manager declines one, and a manager only once it's promised and before it's booked. That it also has to dip is only checked.
 - Each change to a request is told in its history, with who made it and the quantity. A history is never edited, and a closed request never changes.
 
 The proofs about turns, grow-outs and reasons rest on the saved requests being valid, as src/validity.stet defines it. It's proved that each mutation keeps them so, and that's checked when a new release starts.
@@ -29,20 +29,21 @@ The proofs about turns, grow-outs and reasons rest on the saved requests being v
 - Living seeds are rounded down, and the spare seeds and the trays are worked out exactly. The rules share that arithmetic with the code, but have their own versions of the caller's role and of what a request or a grow-out holds.
 - The seeds ahead of a request are those of the earlier open promises on its line. A promised request with no bench space waits for the greenhouse just when it and those seeds would dip into the reserve, and `ship` never lets it go.
 - After `reserve.review`, each open request on the line with no bench space has the step just if it dips.
-- A request or its history is opened just for its own lab, for a curator, and for a greenhouse manager if the history has ever had the greenhouse step. The compiler checks that nothing else opens one, but for the rules and a function that lists quantities.
-- The console and the list of requests hold only requests that the caller may see. Reading any other gets the same refusal as one that doesn't exist, and so does `access.case_to_act_on`, which each mutation of a request calls first. These proofs don't cover `next_people`, or what other figures might give away.
+- A request or its history is opened just for its own lab, for a curator, and for a greenhouse manager if the history has ever had the greenhouse step. The compiler checks that nothing else opens one, but for the rules and a line's queue, which has each open request's lab and quantity. Just three functions may read a queue, and the one that names a request from it only answers a curator.
+- The console and the list of requests hold only requests that the caller may see. Reading any other, or asking who it waits for, gets the same refusal as one that doesn't exist, and so does `access.case_to_act_on`, which each mutation of a request calls first. These proofs don't cover what other figures might give away. Nor do they stop a new query from reading the keys and indexes of the requests, or the grow-outs, which say which lab wants which line.
 
 All the proofs are about calls that return, and take Stet's store on trust.
 
 ### Only checked as each change is saved
 A change that breaks one of these is refused, and the tests break each on purpose, apart from the first.
-- No more is promised than a packet holds, and no more trays are committed than a bench has. Those limits are on the types.
+- No more is promised than a packet holds, and no more trays are committed than a bench has. Those limits are on the types, and a claim fails if either is removed.
 - An open request's history last says that it has the greenhouse step just when it needs it, with the true cause and figures.
+- A request with that step only ships with bench space, no shipment gives another request the step, and a greenhouse manager only books or declines one that has it.
 - A history belongs to its request's lab, and has no deed that didn't happen.
 - Only an admin changes the labs, who is in them, or someone else's name.
 
 ### Only tested
-That fair calls are accepted and a lab does see its own requests, the order of shipments, that ending a request frees its unsown trays, the wording of histories and ledgers, accounts, that replies give nothing else away to another lab, and the whole page. The tests include races, lost replies and restarts, and src/model.tests compares generated runs with a plain model. test/readme_start.py starts the built server by the command at the top of this page, and invites someone.
+That fair calls are accepted and a lab does see its own requests, that a request's page has today's figures in its reason and no button for a promise or a shipment that would be refused, that ending a request frees its unsown trays, the wording of histories and ledgers, accounts, that replies give nothing else away to another lab, and the whole page. The tests include races, lost replies and restarts, and src/model.tests compares generated runs with a plain model. src/crowding.tests holds a lab's screens and a few changes to a budget, with 8,000 requests on one line. A list still reads a line's queue once for each open promise on it. test/readme_start.py starts the built server by the command at the top of this page, and invites someone.
 
 ## Finding your way
     stet run --watch    # serves it at http://127.0.0.1:8081, and shows each change that you save
