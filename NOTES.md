@@ -1,22 +1,7 @@
 # Notes
 
 ## Open questions
-The program allows each of these today, and each could do harm. The brief doesn't settle them, so they need the owner's answer before a release.
-- **May a curator look after a line that they've requested?** One who is in a lab can lower its reserve, which takes the greenhouse step off their own request, and then ship it. The ledger names them. The alternative is to leave that line, and the shipment, to a colleague.
-- **May one person give two of a request's approvals?** A lab head who is made a curator can promise what they approved as head. The alternative is a different person for each step.
-- **May the greenhouse back out once the seed has shipped?** A manager can give up an unsown grow-out then, and the line is only listed as under its reserve. The alternative is to have the curator agree.
-- **May a sowing empty a packet?** A manager can sow every unpromised seed, including the last 10 living ones, so one failed crop could end a line. The alternative is to hold some back, or have the curator agree.
-- **How much should the greenhouse see?** A manager reads the purpose of any request that has ever dipped, even before its lab head has, and even if they belong to another lab. The alternative is to show just the line and the quantity, once it's promised.
-- **What's the vault's time zone?** Without one, a test can be dated a day ahead by mistake. A poor result that's dated today then counts as older, and adds no step. The curator is told that a later test stands.
-- **Should a harvest be checked against its grow-out?** The curator can stock more than was harvested, with a test that's dated before the harvest was recorded. That allows for late paperwork, and also for slips.
-- **How many requests may one person make?** There's no limit, and no list is paged, so one account can bury the console in thousands of cards, to be declined one by one, or in time fill the server. A cap would have to allow for a lab that asks for a whole panel of lines.
-- **May a grow-out span benches?** It can't, so a request that needs more trays than any bench has waits until it's made smaller or declined. Over 25,000 seeds, no bench can be large enough.
-
-These have a harmless answer for now.
-- **Who approves a lab head's own request?** Nobody approves their own, and no other lab may see it. So it waits for a second head of the same lab, and the page says so if there's none. A curator's or a greenhouse manager's own request waits for a colleague in the same way.
-- **When does the greenhouse come in?** The brief doesn't say. Here it's last, after the curator, so that no bench is tied up for seed that's then refused.
-- **Are dead seeds promised too?** Nobody can tell which seeds are alive, so a request is for seeds as they're counted, and the reserve is measured in the living seeds that are likely to be left.
-- **Is the promised total a secret?** The brief puts it on every gauge, so a researcher can tell that some lab has been promised seed from a line. They can't tell which lab, or what for.
+There are none.
 
 ## Rules that must always hold
 ### Who may see and do what
@@ -27,8 +12,8 @@ Each account has one role, and may belong to one lab. The admin invites everyone
 | Everyone who is signed in | Every line, its gauge and its germination tests | |
 | Anyone in a lab | That lab's requests | Requests seed, and changes or withdraws their own requests |
 | A lab head | The same | Gives their lab's first approval, or declines its requests |
-| A curator | Every request, each packet's ledger, and the greenhouse | Promises, declines and ships seed. Adds lines, records tests and counts, sets reserves, and takes harvests into stock |
-| A greenhouse manager | Requests that have ever needed the greenhouse, each packet's ledger, and the greenhouse | Commits bench space, or declines at that step. Runs the benches and the grow-outs |
+| A curator | Every request, each packet's ledger, and the greenhouse | Promises, declines and ships seed. Adds lines, records tests and counts, sets reserves, and takes harvests into stock. Gives up the unsown grow-out of a request that has shipped |
+| A greenhouse manager | Requests that have ever needed the greenhouse, but not what another lab's are for. Also each packet's ledger, and the greenhouse | Commits bench space, or declines at that step. Runs the benches and the grow-outs |
 | An admin | The accounts, and no requests but their own lab's | Adds labs, invites people, gives roles, and loads the sample |
 
 ### Requests
@@ -44,29 +29,40 @@ Each account has one role, and may belong to one lab. The admin invites everyone
 10. A request that's been shipped, declined or withdrawn never changes again.
 11. An open request only has the greenhouse's approval while its own grow-out is under way, and a grow-out never changes its line, bench or trays.
 12. No seed comes into a packet or leaves it without an entry in its ledger that says how.
+13. Nobody ships their own request, or gives two of its standing approvals.
+14. Bench space that a shipment relied on is never given up unsown without a curator.
+15. A greenhouse manager never learns what another lab wants seed for.
 
 ## Other rules
+A refused change saves nothing, and the page offers no button that can only be refused.
+
 ### Packets
 - The seeds likely alive are the count times the share that sprouted in the latest test, rounded down.
 - The latest test is the one with the latest date, or of two on one date, the one entered last. A test can't have a date that hasn't yet begun anywhere in the world. Recording one doesn't change the count.
+- A request is for seeds as they're counted, since nobody can tell which are alive.
 - Each line has a reserve of at least 10 living seeds. A request dips into it if it would leave fewer, once it and the promises made before it have gone. Leaving exactly the reserve isn't a dip.
-- Seeds are promised when the curator approves. Until then a request holds nothing.
+- Seeds are promised when the curator approves. Until then a request holds nothing. A line's promised total is no secret.
 - A recount can't go below what's promised. The curator declines a request first.
 - A request that would take the last 10 living seeds is refused when it's made.
+- A curator's test, recount, change of reserve or stocking of a harvest is refused if an open request of their own dips into the reserve before it, and wouldn't after it. Another curator has to do it. That goes for any open request, whether or not it's promised or has bench space.
 
 ### The greenhouse step
+- The greenhouse comes last, after the curator.
 - Anything else that changes a packet can add the step too, such as a recount or another promise. The step goes away if it's no longer needed, unless bench space has been committed.
 - The reason on a request's page names what added the step, with today's figures. Its history keeps the figures of the time.
 - A request that dips into the reserve ships after the ordinary ones that were promised before it, so that it doesn't push them in too. Until then, its page tells the curator which to ship first. Its own lab only sees "Ready to ship".
 - A promised request that would now take the last 10 living seeds is held until it's made smaller or the packet recovers.
-- A request takes one tray for every 50 seeds, rounded up, all on one bench.
+- A request takes one tray for every 50 seeds, rounded up. A grow-out stays on one bench, so a request that fits none has to be made smaller.
+- Outside their own lab, a manager never gets a request's purpose, or a reason for declining it that someone else wrote. They still see that it was declined, and by whom.
 
 ### Grow-outs and harvests
 - A new bench's name has to differ from the others by more than its case, or spaces at its ends.
 - A grow-out is booked, sown, harvested and then taken into stock. It holds its trays until it's harvested or given up.
 - The greenhouse manager can also book one with no request, to rescue a weak line.
-- Sowing takes seeds from the packet, but never promised ones.
-- A harvest only counts as stock once the curator has mixed it into the packet and tested the mix. That test becomes the latest.
+- One sowing takes at most half of the packet's unpromised seeds, rounded up. The form and the refusal give that number.
+- A harvest only counts as stock once the curator has mixed it into the packet and tested the mix. That test becomes the latest. It may be dated before the harvest was recorded, since paperwork runs late.
+- No more is stocked than was harvested. A curator who really finds more recounts afterward, with a reason.
+- Once a request has shipped, its unsown grow-out is given up only by a curator other than the requester, with a reason, and that frees the trays. Every other grow-out is a manager's to give up, including one that's been sown.
 - Changing, withdrawing or declining a request frees its trays, unless they've been sown.
 - If a grow-out is given up or stocked before its request has shipped, that approval ends. A request that still dips into the reserve needs bench space again.
 
@@ -75,3 +71,6 @@ Each account has one role, and may belong to one lab. The admin invites everyone
 - Someone who is disabled, or hasn't accepted their invitation, isn't named as an approver, and doesn't count as a lab's head.
 - An admin can't change their own role or lab.
 - An approval stands if the person who gave it later loses their role.
+- Someone whose approval stands on a request can't give another on it, whatever their role has become. It isn't shown as their turn, and doesn't wait for them by name. An approval that was cleared or has ended doesn't count, and shipping isn't an approval. Two that one person gave before this rule both stand.
+- A lone lab head's own request waits until an admin names a second head. A curator's or a manager's own waits for a colleague in the same way.
+- There's no cap on requests. Everyone is invited, and an admin can disable whoever floods the vault.
