@@ -3,13 +3,17 @@ import server/scenarios
 import ./sample { character, load_sample }  // so that stet eval has them
 
 // Starts the server and runs a scene.
-pub fn play(scene: fn()) {
+pub fn play(scene: fn()) { play_in_zone("UTC", scene) }
+
+// `zone` is the setting TZ.
+pub fn play_in_zone(zone: Str, scene: fn()) {
   settings: [Str] = [
     "ADMIN_EMAIL=admin@example.com",
     "ADMIN_PASSWORD=a-password",
     "SMTP={scenarios.mail_relay_address("smtp")}",
     "MAIL_FROM=app@example.com",
     "SITE_URL=https://app.example",
+    "TZ={zone}",
   ]
 
   scenarios.run(main, settings: settings, scene)

@@ -28,7 +28,7 @@ pub data Cast {
 
 // HV-1 has 200 seeds at 80%, and a reserve of 60. So 125 can go in the ordinary way, and 187 at
 // most.
-pub fn set_up() -> Cast {
+pub fn set_up(tested_on: Str = "2027-01-15") -> Cast {
   admin = signed_in("admin")
   admin.send(Server.labs.add("DRY", "Drought"))
   admin.send(Server.labs.add("RUST", "Rusts"))
@@ -42,7 +42,7 @@ pub fn set_up() -> Cast {
     rival: invited("oda", lab: "RUST").0,
   }
 
-  _ = cast.curator.send(Server.lines.add(new_line("HV-1"), tested(40)))
+  _ = cast.curator.send(Server.lines.add(new_line("HV-1"), tested(40, on: tested_on)))
   cast.manager.send(Server.benches.add("North", 6))
   cast
 }
