@@ -7,6 +7,8 @@ A web app for withdrawing rare barley seed. Each line is one packet, shown as a 
 
 Sign in as that admin, and either add your labs and invite people, or load the sample from the console. The sample's people share a password that you choose. Try marit@vault.example (curator), tomas@ (greenhouse), adaeze@ (lab head) and priya@ (researcher). `SMTP=log` prints each invitation in the server's log instead of mailing it. With no SMTP setting at all, nobody can be invited.
 
+The vault's time zone is the server's, which the usual TZ setting chooses, as in `TZ=Europe/Oslo`. No germination test can be dated after today in that zone.
+
 An admin sees no other lab's requests, but gives out the roles, so could make an account that does. Any admin can demote or disable another.
 
 ## What's proved and what's tested
@@ -63,5 +65,6 @@ For a hosting service, run `stet release --verify --target x86_64-linux-gnu` and
 - HOST=0.0.0.0 serves other machines, and PORT is 8080 by default. HOSTS lists the names that people call it by, separated by commas, such as notes.example.com or a router's nas.lan or nas.fritz.box. The server refuses any other, apart from an address or a local name such as localhost.
 - STET_BEHIND_PROXY=https says that a proxy in front of it handles TLS. With no proxy, as on a local network, set it to `none`. Passwords and cookies then travel unencrypted.
 - DATA is the folder that it saves in, which has to be on a disk that lasts. After the first start, set DATA_THERE=1, so that it won't start empty if that disk is missing. Back it up with `out/backup --from FOLDER --to NEW_FOLDER`, and never with cp.
+- TZ is the vault's time zone. Without it, that's the machine's, which is UTC in most containers. The server won't start with a zone that has no file in /usr/share/zoneinfo.
 - ADMIN_EMAIL and ADMIN_PASSWORD add an admin. Use an address that's yours, since its mail can reset the password. If no admin can sign in, a new address adds another.
 - SMTP is the mail relay's HOST:PORT, and SMTP_LOGIN is user:password@HOST if it needs a login. MAIL_FROM is the sender's address, and SITE_URL is where a mail's links lead. Don't use `SMTP=log` there, since whoever reads the log could then take over any account.

@@ -5,7 +5,7 @@ import tasks
 import server/backend { fake_user }
 import server/saved_state
 import ./curation
-import ./lines { tested }
+import ./lines { tested, utc }
 import ./reading
 import ./request { Request, Status }
 import ./requests
@@ -51,7 +51,7 @@ test "nor does it stall a change to that line, or the check of its steps" {
         terms = reading.one(fake_user("hana"), before, "DRY", 1).terms
         requests.decline(edit after, edit tx, Seen.of(terms), "No")
       }
-      :poor_result => _ = curation.record_test(edit after, edit tx, "HV-1", tested(10))
+      :poor_result => _ = curation.record_test(edit after, edit tx, utc(), "HV-1", tested(10))
     }
 
     // `run_rules` would copy the state again, and this is the only rule that reads a whole queue.

@@ -1,19 +1,25 @@
 // How a curator looks after a line.
 import calls { Edit }
-import server/backend { Tx }
+import server/backend { ServerZone, Tx }
 import ../share/packet { Count, Reserve }
 import ./access
 import ./ledger
-import ./lines { TestResult }
+import ./lines { TestResult, vault_date }
 import ./reserve
 import ./rows { Name, Reason, Remark }
 import ./state { State }
 
 // Returns whether this is now the line's latest test. An older one only goes in the records.
-export mutation record_test(edit db: State, edit tx: Tx, code: Text, result: TestResult) -> Bool {
+export mutation record_test(
+  edit db: State,
+  edit tx: Tx,
+  zone: ServerZone,
+  code: Text,
+  result: TestResult,
+) -> Bool {
   access.actor(db, tx).permit(:curate)
   var line = lines.find(db, code)
-  germination = result.checked(tx.now)
+  germination = result.checked(vault_date(tx.now, zone))
   is_latest = germination.tested_on >= line.packet.germination.tested_on
   if is_latest {
     line.packet.germination = germination

@@ -1,13 +1,13 @@
 // Growing a line's replacements, from booking the trays to taking the harvest into stock.
 import calls { Seen }
-import server/backend { Tx, User }
+import server/backend { ServerZone, Tx, User }
 import ../share/packet { Count, Packet, Seeds }
 import ../share/wording { day, seed_count }
 import ./access
 import ./benches
 import ./history
 import ./ledger
-import ./lines { TestResult }
+import ./lines { TestResult, vault_date }
 import ./request { Happening, Key, Request }
 import ./requests
 import ./reserve
@@ -86,13 +86,21 @@ export mutation harvest(edit db: State, edit tx: Tx, number: Int, seeds: Seeds) 
 }
 
 // `seeds` is the curator's own count of the harvest, and `result` is a test of the mixed packet.
-export mutation stock(edit db: State, edit tx: Tx, number: Int, seeds: Seeds, result: TestResult) {
+export mutation stock(
+  edit db: State,
+  edit tx: Tx,
+  zone: ServerZone,
+  number: Int,
+  seeds: Seeds,
+  result: TestResult,
+) {
   access.actor(db, tx).permit(:curate)
   grow_out = find(db, number)
   if grow_out.growth is not :harvested(_) { fail moved_on() }
 
   var line = lines.find(db, grow_out.line)
-  (germination, latest) = (result.checked(tx.now), line.packet.germination.tested_on)
+  germination = result.checked(vault_date(tx.now, zone))
+  latest = line.packet.germination.tested_on
   if germination.tested_on < latest {
     fail calls.invalid(
       "The mix's test can't be older than the packet's, of {day(latest)}.",

@@ -1,8 +1,10 @@
 // The catalog of lines, which everyone who is signed in may read.
 import calls
 import time
-import server/backend { Tx, User }
+import zone { Zone }
+import server/backend { Now, ServerZone, Tx, User }
 import ../share/packet { Count, Germination, Packet, Reserve, Seeds }
+import ../share/wording { day }
 import ./access
 import ./ledger
 import ./rows { Code, Line, Name, Remark }
@@ -30,17 +32,28 @@ pub fn find(db: State, code: Str) -> Line {
 
 export query one(_user: User, db: State, code: Text) -> ListedLine { listed(code, find(db, code)) }
 
+// The vault's time zone is the server's.
+pub fn vault_date(now: Moment, zone: Zone) -> time.Date { zone.to_local(now).date }
+
+// The forms offer this date, which may not be the browser's.
+export query today(_user: User, now: Now, zone: ServerZone) -> time.Date { vault_date(now, zone) }
+
 // A germination test as it's typed, which may not make sense.
 pub data TestResult { tested_on: time.Date, sown: Seeds, sprouted: Count }
 
-pub fn TestResult.checked(self, now: Moment) -> Germination {
+pub fn TestResult.checked(self, today: time.Date) -> Germination {
+  claim succeeds == (@sprouted <= @sown and @tested_on <= today)
+  claim if succeeds { result.tested_on == @tested_on }
+
   if @sprouted > @sown {
     fail calls.invalid("More seeds can't sprout than were sown.", field: "sprouted")
   }
 
-  // The earliest time zone is 14 hours ahead of UTC, and the vault may be in it.
-  if @tested_on > time.date(now + 14h) {
-    fail calls.invalid("A test can't be dated in the future.", field: "tested_on")
+  if @tested_on > today {
+    fail calls.invalid(
+      "A test can't be dated after today, which is {day(today)} in the vault.",
+      field: "tested_on",
+    )
   }
 
   Germination { tested_on: @tested_on, sown: @sown, sprouted: @sprouted }
@@ -55,14 +68,20 @@ pub data NewLine {
   reserve: Reserve,
 }
 
-export mutation add(edit db: State, edit tx: Tx, line: NewLine, result: TestResult) -> Text {
+export mutation add(
+  edit db: State,
+  edit tx: Tx,
+  zone: ServerZone,
+  line: NewLine,
+  result: TestResult,
+) -> Text {
   access.actor(db, tx).permit(:curate)
   NewLine { code, name, origin, traits, counted, reserve } = line
   if db.lines.has(code) {
     fail calls.invalid("There's already a line {code}.", field: "code")
   }
 
-  packet = Packet { counted, germination: result.checked(tx.now), reserve }
+  packet = Packet { counted, germination: result.checked(vault_date(tx.now, zone)), reserve }
   db.lines.insert(code, Line { name, origin, traits, packet })
   ledger.record(edit db, tx, code, :added(packet.germination))
   code

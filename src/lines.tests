@@ -1,4 +1,5 @@
 import test_tabs { BrowserTab, css }
+import zone { Zone }
 import server/scenarios { anonymous }
 import ./main { play }
 import ./people { invited }
@@ -9,6 +10,9 @@ with scenarios
 pub fn tested(sprouted: Count, on: Str = "2027-01-15") -> TestResult {
   TestResult { tested_on: time.Date.parse(on) else panic("not a date"), sown: 50, sprouted }
 }
+
+// For a test that calls a mutation directly.
+pub fn utc() -> ServerZone { Zone.new_utc() }
 
 pub fn new_line(code: Code, counted: Count = 200) -> NewLine {
   NewLine { code, name: "Bere", origin: "Orkney", traits: "Six-row", counted, reserve: 60 }
@@ -42,7 +46,7 @@ test "a line needs a code of its own, and a test that has happened" {
     expect cora.send(Server.lines.add(new_line("HV-1"), tested(40))) fails e
       and e.message == "There's already a line HV-1."
     expect cora.send(Server.lines.add(new_line("HV-2"), tested(40, on: "2027-03-02"))) fails e
-      and e.message == "A test can't be dated in the future."
+      and e.message == "A test can't be dated after today, which is Mar 1, 2027 in the vault."
   })
 }
 

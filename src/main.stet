@@ -1,4 +1,4 @@
-// Starts the server, which embeds the built page. Its settings are HOST, PORT, HOSTS, DATA,
+// Starts the server, which embeds the built page. Its settings are HOST, PORT, HOSTS, DATA, TZ,
 // STET_BEHIND_PROXY, ADMIN_EMAIL, ADMIN_PASSWORD and those in mail_settings.stet.
 
 import cores

@@ -10,7 +10,7 @@ import ./approvals
 import ./benches
 import ./curation { Details }
 import ./grow_outs { Progress }
-import ./lines { new_line, tested }
+import ./lines { new_line, tested, utc }
 import ./queue
 import ./reading
 import ./request { Key }
@@ -219,12 +219,12 @@ fn perform(edit db: State, edit tx: Tx, move: Move) {
       }))
     }
     :rescue => grow_outs.rescue(edit db, edit tx, "HV-1", "North", 1)
-    :retest(sprouted) => _ = curation.record_test(edit db, edit tx, "HV-1", tested(sprouted))
+    :retest(sprouted) => _ = curation.record_test(edit db, edit tx, utc(), "HV-1", tested(sprouted))
     :recount(count) =>
       _ = curation.recount(edit db, edit tx, "HV-1", Edit.of(packet.counted, count), "Yearly")
     :sow(at, seeds) => grow_outs.sow(edit db, edit tx, at + 1, seeds)
     :harvest(at) => grow_outs.harvest(edit db, edit tx, at + 1, 100)
-    :stock(at, seeds) => grow_outs.stock(edit db, edit tx, at + 1, seeds, tested(35))
+    :stock(at, seeds) => grow_outs.stock(edit db, edit tx, utc(), at + 1, seeds, tested(35))
     :give_up(at) => {
       growth = was.grow_outs.get(at + 1)?.growth else panic("the model has it")
       grow_outs.give_up(edit db, edit tx, Seen.of(Progress { number: at + 1, growth }), "Mildew")
@@ -236,7 +236,7 @@ fn new_vault() -> State {
   var db = State {}, curator = tx_for(:curator), manager = tx_for(:greenhouse)
   db.labs.put("DRY", "Drought")
   for role in [Role.researcher, Role.lab_head] { db.memberships.put(role.name, "DRY") }
-  _ = lines.add(edit db, edit curator, new_line("HV-1"), tested(40))
+  _ = lines.add(edit db, edit curator, utc(), new_line("HV-1"), tested(40))
   benches.add(edit db, edit manager, "North", 3)
   db
 }

@@ -4,7 +4,7 @@
 import calls { Seen }
 import error
 import time
-import server/backend { After, Password, Staff, Tx }
+import server/backend { After, Password, ServerZone, Staff, Tx }
 import server/jobs
 import server/members
 import server/saved_state { Operator }
@@ -15,7 +15,7 @@ import ./benches
 import ./curation
 import ./grow_outs
 import ./labs
-import ./lines { NewLine, TestResult }
+import ./lines { NewLine, TestResult, vault_date }
 import ./queue
 import ./request { Key }
 import ./requests
@@ -56,6 +56,7 @@ Loading is backend.Change {
 }
 
 pub fn act_out(operator: Operator) {
+  zone = backend.server_zone()
   jobs.when_due(
     database,
     db => db.cues.times(it => it.due),
@@ -67,7 +68,7 @@ pub fn act_out(operator: Operator) {
 
       // Each deed is a mutation that's proved by itself, and the rules still guard this change.
       tx.skip_proof()
-      perform(edit db, edit tx, deed) catch calls.CallError(_) {
+      perform(edit db, edit tx, zone, deed) catch calls.CallError(_) {
         fail error.new(500, "deed {position} of the sample was refused")
       }
 
@@ -76,10 +77,11 @@ pub fn act_out(operator: Operator) {
   )
 }
 
-fn perform(edit db: State, edit tx: Tx, deed: Deed) {
+fn perform(edit db: State, edit tx: Tx, zone: ServerZone, deed: Deed) {
+  today = vault_date(tx.now, zone)
   match deed {
-    :add_line(line) =>
-      _ = lines.add(edit db, edit tx, new_line(line), tested(tx.now, line.days_ago, line.sprouted))
+    :add_line(line) => _ =
+      lines.add(edit db, edit tx, zone, new_line(line), tested(today, line.days_ago, line.sprouted))
     :add_bench(name, trays) => benches.add(edit db, edit tx, name, trays)
     :ask(line, seeds, purpose) => _ = requests.submit(edit db, edit tx, line.code, seeds, purpose)
     :change_quantity(key, seeds) =>
@@ -90,7 +92,7 @@ fn perform(edit db: State, edit tx: Tx, deed: Deed) {
     :ship(key) => shipping.ship(edit db, edit tx, seen(db, tx, key))
     :decline(key, why) => requests.decline(edit db, edit tx, seen(db, tx, key), why)
     :record_test(line, sprouted) =>
-      _ = curation.record_test(edit db, edit tx, line.code, tested(tx.now, 1, sprouted))
+      _ = curation.record_test(edit db, edit tx, zone, line.code, tested(today, 1, sprouted))
     :rescue(line, bench, trays) => grow_outs.rescue(edit db, edit tx, line.code, bench, trays)
     :sow(number, seeds) => grow_outs.sow(edit db, edit tx, number, seeds)
     :harvest(number, seeds) => grow_outs.harvest(edit db, edit tx, number, seeds)
@@ -112,6 +114,7 @@ fn new_line(line: SampleLine) -> NewLine {
   }
 }
 
-fn tested(now: Moment, days_ago: Int, sprouted: Count) -> TestResult {
-  TestResult { tested_on: time.date(now - 24h * days_ago), sown: 50, sprouted }
+fn tested(today: time.Date, days_ago: Int, sprouted: Count) -> TestResult {
+  tested_on = today.plus_days(-days_ago) else panic("that's only a few years ago")
+  TestResult { tested_on, sown: 50, sprouted }
 }

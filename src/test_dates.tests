@@ -1,4 +1,5 @@
 // No germination test may be dated after today in the vault's time zone.
+import test_tabs
 import time
 import server/scenarios { checkpoint, move_clock }
 import ./curation
@@ -26,6 +27,28 @@ test "a good test that's misdated tomorrow can't hide today's poor result" {
     record_test(cast, sprouted: 25, on: "2027-01-09")
     expect stage(cast, key) is :greenhouse
     expect (detail(cast.researcher, key).reason else "").contains("would leave 50 alive")
+  })
+}
+
+test "a vault that's 13 hours ahead is a day ahead at noon UTC, and its refusal says so" {
+  play_at("2027-01-09T12:00:00Z", "VLT-13", cast => {
+    record_test(cast, sprouted: 45, on: "2027-01-10")
+    expect record_test(cast, sprouted: 45, on: "2027-01-11") fails e
+      and e.message == "A test can't be dated after today, which is Jan 10, 2027 in the vault."
+  })
+}
+
+test "a form offers the vault's today, even on a screen that was opened yesterday" with test_tabs {
+  play_at("2027-01-09T10:55:00Z", "VLT-13", cast => {
+    tab = cast.curator.open_tab("/lines/HV-1")
+    tab.click("Record a test")
+    expect tab.value("Tested on") == "2027-01-09"
+    tab.click("Cancel")
+
+    // It's still the 9th in the browser's zone.
+    scenarios.wait(6m)
+    tab.click("Record a test")
+    expect tab.value("Tested on") == "2027-01-10"
   })
 }
 

@@ -1,7 +1,6 @@
 // Parts that several forms share.
-import locale
-import time
 import widgets/dialog
+import ../../src/lines
 import ./layout { Field }
 
 // A dialog that holds one form, whose last child should be a `FormButtons`.
@@ -24,7 +23,7 @@ pub view NumberField(label: Str, ...input) {
 }
 
 pub view TestFields() {
-  var today: time.Date? = locale.local_date(Clock.now())
+  live today = Server.lines.today()
 
   <div class="field-row">
     <NumberField label="Seeds sown" name="sown"/>
