@@ -97,6 +97,18 @@ test "a bench can't be added twice by typing its name another way" {
   })
 }
 
+test "nor by the white space between its words" {
+  play(cast => {
+    cast.manager.send(Server.benches.add("North bench", 4))
+    for name in ["North  bench", "North\tbench", "North\u{a0}bench"] {
+      expect cast.manager.send(Server.benches.add(name, 6)) fails e
+        and e.message == "There's already a bench with that name."
+    }
+
+    cast.manager.send(Server.benches.add("Northbench", 6))
+  })
+}
+
 test "a manager adds a bench, commits space on it, and sees its trays light up" with test_tabs {
   play(cast => {
     _ = promised(cast, 150)
