@@ -1,7 +1,9 @@
 import tasks
 import test_tabs { css }
+import server/saved_state
 import server/scenarios
 import ./people { invited }
+import ./roles { Role }
 import ./vault {
   approve, ask, book, change_quantity, committed, decline, detail, play, promise, promised,
   record_test, seen, stage, story, withdraw,
@@ -107,6 +109,39 @@ test "nor by the white space between its words" {
 
     cast.manager.send(Server.benches.add("Northbench", 6))
   })
+}
+
+// These are all the characters that Unicode calls white space.
+const spaces = "\t\n\u{b}\u{c}\r \u{85}\u{a0}\u{1680}\u{2028}\u{2029}\u{202f}\u{205f}\u{3000}"
+  + "\u{2000}\u{2001}\u{2002}\u{2003}\u{2004}\u{2005}\u{2006}\u{2007}\u{2008}\u{2009}\u{200a}"
+
+// A run of one to three of them, or nothing if it's `closed`.
+type Gap = closed | one(u8) | two(u8, u8) | three(u8, u8, u8)
+
+fn typed(gap: Gap) -> Text {
+  choices: List<u8> = match gap {
+    :closed => []
+    :one(a) => [a]
+    :two(a, b) => [a, b]
+    :three(a, b, c) => [a, b, c]
+  }
+
+  all = spaces.chars.list()
+  choices.map(choice => "{all[Int(choice) % all.size]}").join("")
+}
+
+data Spacing { start: Gap, middle: Gap, end: Gap }
+
+fn spaced(spacing: Spacing) -> Name {
+  Name.of("{typed(spacing.start)}North{typed(spacing.middle)}bench{typed(spacing.end)}")
+    else panic("that's short, and isn't blank")
+}
+
+test "two names are one bench just when they have the same words" (saved: Spacing, added: Spacing) {
+  var db = State {}, tx = saved_state.fake_tx("gus", Moment.epoch(), Role.greenhouse.rank())
+  add(edit db, edit tx, spaced(saved), 4)
+  is_refused = add(edit db, edit tx, spaced(added), 4) fails _
+  expect is_refused == ((saved.middle is :closed) == (added.middle is :closed))
 }
 
 test "a manager adds a bench, commits space on it, and sees its trays light up" with test_tabs {
