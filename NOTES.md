@@ -57,7 +57,7 @@ A refused change saves nothing, and the page offers no button that can only be r
 - Outside their own lab, a manager never gets a request's purpose, or a reason for declining it that someone else wrote. They still see that it was declined, and by whom.
 
 ### Grow-outs and harvests
-- A new bench's name has to differ from the others by more than its case, or spaces at its ends.
+- A new bench's name has to differ from the others by more than its case, or white space at its ends. Any run of white space counts as one space. Benches that are already saved stay.
 - A grow-out is booked, sown, harvested and then taken into stock. It holds its trays until it's harvested or given up.
 - The greenhouse manager can also book one with no request, to rescue a weak line.
 - One sowing takes at most half of the packet's unpromised seeds, rounded up. The form and the refusal give that number.

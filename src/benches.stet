@@ -19,12 +19,15 @@ export query list(user: User, db: State) -> List<ListedBench> {
 
 export mutation add(edit db: State, edit tx: Tx, name: Name, trays: Trays) {
   access.actor(db, tx).permit(:run_greenhouse)
-  if db.benches.all().keys().any(other => unicode.name_key(other) == unicode.name_key(name)) {
+  if db.benches.all().keys().any(other => name_key(other) == name_key(name)) {
     fail calls.invalid("There's already a bench with that name.", field: "name")
   }
 
   db.benches.insert(name, Bench { trays })
 }
+
+// A page shows any run of white space as one space, so names that differ only there look the same.
+fn name_key(name: Str) -> Text { unicode.name_key(unicode.words(name).join(" ")) }
 
 export mutation resize(edit db: State, edit tx: Tx, name: Text, change: Edit<Trays>) -> Trays {
   access.actor(db, tx).permit(:run_greenhouse)
