@@ -141,6 +141,7 @@ table verdict(action: Action, stage: Stage, party: Party, is_own: Bool) -> Str? 
   :approve                      | :lab_head                           | _                 | _     => "Only the head of its lab can do that."
   :promise                      | :curator                            | _                 | _     => "Only a curator can do that."
   :book                         | :greenhouse                         | _                 | _     => "Only a greenhouse manager can do that."
+  :ship | :ready | :curator | true => "Nobody ships their own request."
   :ship                         | :ready                              | :curator          | _     => none
   :ship                         | :ready                              | _                 | _     => "Only a curator can do that."
   :ship                         | :held                               | _                 | _     => "This would take the line's last living seeds."

@@ -137,6 +137,13 @@ pub fn shipments_are_cleared(before: State, after: State, role: Role) -> Bool {
   })
 }
 
+pub fn nobody_ships_their_own(before: State, after: State, user_id: Str) -> Bool {
+  after.requests.all_changes(before.requests, (_, _, new_row) => {
+    now = inside(new_row else return false)
+    now.status is not :shipped or now.requester != user_id
+  })
+}
+
 pub fn closed_ones_stay_closed(before: State, after: State) -> Bool {
   after.requests.all_old_rows(before.requests, stored => inside(stored).status is :open)
 }

@@ -1,6 +1,7 @@
 import test_tabs { css }
 import server/scenarios { kill, start }
 import ./lines { gauge_figures }
+import ./people { invited }
 import ./reading
 import ./vault {
   approve, ask, book, change_quantity, committed, packet_of, play, promised, record_test, seen,
@@ -28,6 +29,22 @@ test "only the curator ships, once, and only when every step is done" {
     start([])
     expect ship(cast.curator, key) fails e and e.message == "This request has been closed."
     expect (packet_of(cast).counted, packet_of(cast).promised, committed(cast)) == (50, 0, 3)
+  })
+}
+
+test "a curator's own request waits for a colleague to ship it" with test_tabs {
+  play(cast => {
+    (requester, _) = invited("cy", :curator, lab: "DRY")
+    key = ask(requester, 20)
+    approve(cast.head, key)
+    vault.promise(cast.curator, key)
+    expect ship(requester, key) fails e and e.message == "Nobody ships their own request."
+
+    tab = requester.open_tab("/requests/DRY/1")
+    expect tab.texts(css(".actions button")) == ["Change the quantity", "Withdraw"]
+    expect tab.is_visible("Waiting for cora.")
+    expect not requester.send(Server.reading.open_requests())[0].is_your_turn
+    ship(cast.curator, key)
   })
 }
 

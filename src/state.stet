@@ -168,6 +168,12 @@ pub State is saved_state.Stored {
     )
     proved require kept_shipments
 
+    kept_shippers = tx.keeps_rule(
+      "nobody ships their own request",
+      request_rules.nobody_ships_their_own(before, after, tx.user_id),
+    )
+    proved require kept_shippers
+
     kept_closed = tx.keeps_rule(
       "a closed request never changes",
       request_rules.closed_ones_stay_closed(before, after),

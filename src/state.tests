@@ -387,3 +387,8 @@ test "seed only ships with its approvals, and from the reserve only with bench s
   expect shipping_breaks(promised(), role: :greenhouse).contains("seed only ships")
   expect shipping_breaks(promised(), miscount: -1).contains("seed only ships")
 }
+
+test "nobody ships their own request" {
+  own = Request { ..promised(), requester: "cora", promise: Promise { by: "cy", turn: 1 } }
+  expect shipping_breaks(own) == "nobody ships their own request"
+}
