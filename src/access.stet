@@ -3,9 +3,10 @@ import calls { Seen }
 import server/backend { Tx, User }
 import server/members { Member }
 import server/private_rows { Private }
+import ../share/packet { Packet }
 import ./queue
 import ./queue_spec { has_reason }
-import ./request { Event, Key, Request }
+import ./request { Event, Key, Request, reference }
 import ./roles { Role }
 import ./rule_terms
 import ./standing { Case, Stage, Terms }
@@ -199,4 +200,21 @@ pub fn case_to_act_on(db: State, tx: Tx, seen: Seen<Terms>, action: Action) -> C
   if refusal(caller, case, action) is some(reason) { fail calls.forbidden(reason) }
   seen.check_unchanged(case.terms())
   case
+}
+
+// ## Looking after a line
+
+// Refuses a curator's change to a packet that would lift a request of their own out of the reserve.
+// Call this before the packet is saved.
+pub fn permit_packet(db: State, curator: Viewer, code: Str, changed: Packet) {
+  for key in db.requests.all_with_key(it => it.open_on, code).keys() {
+    found = request(db, curator, key)
+    if found.requester != curator.id { continue }
+    case = queue.case_of(db, key, found)
+    if case.dips() and not Case { ..case, packet: changed }.dips() {
+      fail calls.forbidden(
+        "That would take your own request {reference(key)} out of the reserve, so another curator has to do it."
+      )
+    }
+  }
 }

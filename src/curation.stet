@@ -23,6 +23,7 @@ export mutation record_test(
   is_latest = germination.tested_on >= line.packet.germination.tested_on
   if is_latest {
     line.packet.germination = germination
+    access.permit_packet(db, access.actor(db, tx), code, line.packet)
     db.lines.put(code, line)
     reserve.review(edit db, tx.now, code, :germination(germination))
   }
@@ -48,6 +49,7 @@ export mutation recount(
   }
 
   line.packet.counted = counted
+  access.permit_packet(db, access.actor(db, tx), code, line.packet)
   db.lines.put(code, line)
   ledger.record(edit db, tx, code, :recounted(was, why))
   reserve.review(edit db, tx.now, code, :recount)
@@ -74,6 +76,7 @@ export mutation edit_line(
   details = change.over(was)
   (line.name, line.origin, line.traits) = (details.name, details.origin, details.traits)
   line.packet.reserve = details.reserve
+  access.permit_packet(db, access.actor(db, tx), code, line.packet)
   db.lines.put(code, line)
   if details.reserve != was.reserve {
     ledger.record(edit db, tx, code, :reserve_changed(was.reserve, details.reserve))

@@ -1,9 +1,14 @@
+import tasks
 import test_tabs { css }
 import server/scenarios { TestClient }
 import ./lines { gauge_figures, new_line, tested }
 import ./main { play }
 import ./people { invited }
+import ./request { Key }
 import ./roles { Role }
+import ./vault { Cast, approve, ask, book, packet_of, promise, ship, stage }
+import ./grow_outs
+import ./ledger
 
 with scenarios
 
@@ -81,5 +86,90 @@ test "only a curator looks after a line, and only the vault's staff read its led
       and e.kind is :forbidden
     expect ann.send(Server.curation.recount("HV-1", Edit.of(200, 900), "More")) fails e
       and e.kind is :forbidden
+  })
+}
+
+// ## A curator's own request
+
+const leave_it =
+  "That would take your own request DRY-1 out of the reserve, so another curator has to do it."
+
+// Returns a curator in the lab DRY, whose colleague has promised them 140. That leaves 48 alive.
+fn requesting_curator(cast: Cast) -> TestClient {
+  (cy, _) = invited("cy", :curator, lab: "DRY")
+  key = ask(cy, 140)
+  approve(cast.head, key)
+  promise(cast.curator, key)
+  cy
+}
+
+fn new_reserve(from: Reserve, to: Reserve) -> Edit<Details> {
+  was = Details { name: "Bere", origin: "Orkney", traits: "Six-row", reserve: from }
+  Edit.of(was, Details { ..was, reserve: to })
+}
+
+test "a colleague has to take a curator's own request out of the reserve, and ship it" {
+  vault.play(cast => {
+    cy = requesting_curator(cast)
+    key: Key = ("DRY", 1)
+    (packet, told) = (packet_of(cast), vault.story(cast, key))
+    expect cy.send(Server.curation.recount("HV-1", Edit.of(200, 215), "Found some")) fails e
+      and e.message == leave_it
+    expect cy.send(Server.curation.record_test("HV-1", tested(50))) fails e
+      and e.message == leave_it
+    expect cy.send(Server.curation.edit_line("HV-1", new_reserve(60, 48))) fails e
+      and e.message == leave_it
+    expect packet_of(cast) == packet and vault.story(cast, key) == told
+    expect cy.send(Server.ledger.of_line("HV-1")).entries?.size == 1
+
+    // The request still dips after these.
+    expect not cy.send(Server.curation.record_test("HV-1", tested(50, on: "2026-01-01")))
+    _ = cy.send(Server.curation.edit_line("HV-1", new_reserve(60, 50)))
+    expect stage(cast, key) is :greenhouse
+
+    _ = cast.curator.send(Server.curation.edit_line("HV-1", new_reserve(50, 48)))
+    expect stage(cast, key) is :ready and not vault.detail(cy, key).actions.has(:ship)
+    expect ship(cy, key) fails e and e.kind is :forbidden
+    ship(cast.curator, key)
+    expect packet_of(cast).counted == 60
+  })
+}
+
+test "so too with a harvest, though the request has bench space" with test_tabs {
+  vault.play(cast => {
+    cy = requesting_curator(cast)
+    book(cast.manager, ("DRY", 1))
+    cast.manager.send(Server.grow_outs.sow(1, 10))
+    cast.manager.send(Server.grow_outs.harvest(1, 300))
+    tab = cy.open_tab("/greenhouse")
+    tab.click("Stock grow-out 1")
+    tab.type("Seeds sown", "50")
+    tab.type("Seeds sprouted", "40")
+    tab.click("Add to the packet")
+    expect tab.is_visible(leave_it) and packet_of(cast).counted == 190
+    cast.curator.send(Server.grow_outs.stock(1, 300, tested(40)))
+    expect packet_of(cast).counted == 490
+  })
+}
+
+test "a curator can't slip a recount in as a colleague's poor result arrives" {
+  vault.play(cast => {
+    (cy, _) = invited("cy", :curator, lab: "DRY")
+    key = ask(cy, 100)
+
+    // At 50%, the request leaves 50 alive of 200 seeds, and 60 of 220.
+    replies = tasks.map_index(2, i => if i == 0 {
+      cy.post_call(Server.curation.recount("HV-1", Edit.of(200, 220), "Found some"))
+    } else {
+      cast.curator.post_call(Server.curation.record_test("HV-1", tested(25)))
+    })
+
+    // Either the recount came first, and the request never dipped, or it was refused.
+    expect replies[1].status() < 300
+    expect (replies[0].status(), packet_of(cast).counted, vault.story(cast, key).size) is (
+      200,
+      220,
+      1,
+    ) | (403, 200, 2)
   })
 }

@@ -111,6 +111,7 @@ export mutation stock(
   line.packet.counted = Count.of(line.packet.counted + seeds)
     else fail calls.invalid("A packet holds at most 1,000,000 seeds.", field: "seeds")
   line.packet.germination = germination
+  access.permit_packet(db, access.actor(db, tx), grow_out.line, line.packet)
   db.lines.put(grow_out.line, line)
   benches.advance(edit db, tx.now, number, :stocked(seeds))
   ledger.record(edit db, tx, grow_out.line, :restocked(seeds, germination))

@@ -259,6 +259,11 @@ pub State is saved_state.Stored {
     )
 
     tx.guard_rule("the greenhouse step is obeyed", step_rules.steps_are_obeyed(before, after, role))
+
+    tx.guard_rule(
+      "a curator's change to a packet doesn't take their own request out of the reserve",
+      step_rules.own_dips_remain(before, after, tx.user_id),
+    )
   }
 
   // These are true of all the rows, and a release tests them on the rows that it starts with.

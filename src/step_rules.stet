@@ -28,22 +28,32 @@ fn touched_lines(before: State, after: State) -> Set<Text> {
   codes
 }
 
-fn line_is_explained(before: State, after: State, code: Str) -> Bool {
-  packet = after.lines.get(code)?.packet else return false
-  turns = after.requests.all_with_key(it => it.open_on, code).map(row => {
-    (row.key(), inside(row.value()).promise?.turn else Int.max_value())
+// Each open request on the line, with how many seeds it and the promises ahead of it would take.
+fn takings(state: State, code: Str) -> List<(Key, Int)> {
+  places = state.requests.all_with_key(it => it.open_on, code).map(row => {
+    request = inside(row.value())
+    (row.key(), request.promise?.turn, request.seeds)
   })
 
-  var unpromised = packet.counted
-  for (key, _) in turns.sorted_by(it => it.1) {
-    request = inside(after.requests.get(key) else return false)
-    left =
-      max(unpromised - request.seeds, 0) * packet.germination.sprouted / packet.germination.sown
-    if not request_is_explained(before, after, key, request, packet, left) { return false }
-    if request.promise is not none { unpromised -= request.seeds }
+  var taken = List<(Key, Int)>(), ahead = 0
+  for (key, turn, seeds) in places.sorted_by(it => it.1 else Int.max_value()) {
+    taken.push((key, ahead + seeds))
+    if turn is not none { ahead += seeds }
   }
 
-  true
+  taken
+}
+
+fn living_after(packet: Packet, taken: Int) -> Int {
+  max(packet.counted - taken, 0) * packet.germination.sprouted / packet.germination.sown
+}
+
+fn line_is_explained(before: State, after: State, code: Str) -> Bool {
+  packet = after.lines.get(code)?.packet else return false
+  takings(after, code).all(((key, taken)) => {
+    request = inside(after.requests.get(key) else return false)
+    request_is_explained(before, after, key, request, packet, living_after(packet, taken))
+  })
 }
 
 // `left` is how many living seeds the request would leave.
@@ -88,6 +98,20 @@ pub fn steps_are_obeyed(before: State, after: State, role: Role) -> Bool {
 fn adds_no_step(before: State, after: State) -> Bool {
   after.events.all_changes(before.events, (_, _, new_row) => {
     happening(new_row else return false) is not some(:step_added(_, _, _))
+  })
+}
+
+// After a test, a recount, a new reserve or a harvest, the caller's own dips are all still dips.
+pub fn own_dips_remain(before: State, after: State, user_id: Str) -> Bool {
+  after.ledger.all_changes(before.ledger, ((code, _), _, new_entry) => {
+    if new_entry?.change is some(:added(_) | :shipped(_) | :sown(_)) { return true }
+    was = before.lines.get(code)?.packet else return false
+    now = after.lines.get(code)?.packet else return false
+    takings(after, code).all(((key, taken)) => {
+      living_after(was, taken) >= was.reserve
+        or living_after(now, taken) < now.reserve
+        or inside(after.requests.get(key) else return false).requester != user_id
+    })
   })
 }
 

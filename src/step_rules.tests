@@ -79,6 +79,19 @@ test "a new request has the step at once if it would leave less than the reserve
   expect broken == if is_told == (seeds == 81) { "" } else { step_rule }
 }
 
+// The request leaves 100 seeds. At 50% it dips, at 58% it still does, and at 60% it doesn't.
+test "a curator's test doesn't take their own request out of the reserve" {
+  (requester, sprouted) = (each("rui", "cora"), each(29, 30))
+  before = with_step(Request { ..asked(), requester, seeds: 100 })
+  dropped: List<(Int, Happening)> = [(1, :step_dropped(:germination(result(30))))]
+  broken = retest_breaks(before, sprouted, if sprouted == 30 { dropped } else { [] })
+  expect if (requester, sprouted) == ("cora", 30) {
+    broken.contains("their own request")
+  } else {
+    broken == ""
+  }
+}
+
 // Two promises of 50 seeds. The first leaves 75 alive, and the second leaves 50, so has the step.
 fn second() -> Request {
   Request { ..approved(), seeds: 50, promise: Promise { by: "cora", turn: 2 } }
