@@ -126,32 +126,45 @@ fn party(viewer: Viewer, case: Case) -> Party {
   }
 }
 
+// An approval that has been cleared, or has ended, no longer makes someone an approver.
+type Tie = requester | approver | neither
+
+fn tie(viewer: Viewer, case: Case) -> Tie {
+  if case.request.requester == viewer.id { return :requester }
+  if case.request.approvers().has(viewer.id) { :approver } else { :neither }
+}
+
+const one_approval_each = "You've already approved this request, so someone else has to."
+
 // The first row that matches wins.
-table verdict(action: Action, stage: Stage, party: Party, is_own: Bool) -> Str? {
-  _                             | :shipped or :declined or :withdrawn | _                 | _     => "This request has been closed."
-  :change_quantity or :withdraw | _                                   | _                 | true  => none
-  :change_quantity or :withdraw | _                                   | _                 | false => "Only its requester can do that."
-  :decline                      | _                                   | _                 | true  => "Withdraw your own request instead."
-  :decline                      | _                                   | :head or :curator | _     => none
-  :decline                      | :greenhouse                         | :manager          | _     => none
-  :decline                      | _                                   | _                 | _     => "This request isn't yours to decline."
-  :approve or :promise or :book | _                                   | _                 | true  => "Nobody approves their own request."
-  :approve                      | :lab_head                           | :head             | _     => none
-  :promise                      | :curator                            | :curator          | _     => none
-  :book                         | :greenhouse                         | :manager          | _     => none
-  :approve                      | :lab_head                           | _                 | _     => "Only the head of its lab can do that."
-  :promise                      | :curator                            | _                 | _     => "Only a curator can do that."
-  :book                         | :greenhouse                         | _                 | _     => "Only a greenhouse manager can do that."
-  :ship | :ready | :curator | true => "Nobody ships their own request."
-  :ship                         | :ready                              | :curator          | _     => none
-  :ship                         | :ready                              | _                 | _     => "Only a curator can do that."
-  :ship                         | :held                               | _                 | _     => "This would take the line's last living seeds."
-  _                             | _                                   | _                 | _     => "This request isn't at that step."
+table verdict(action: Action, stage: Stage, party: Party, tie: Tie) -> Str? {
+  _                             | :shipped or :declined or :withdrawn | _                 | _          => "This request has been closed."
+  :change_quantity or :withdraw | _                                   | _                 | :requester => none
+  :change_quantity or :withdraw | _                                   | _                 | _          => "Only its requester can do that."
+  :decline                      | _                                   | _                 | :requester => "Withdraw your own request instead."
+  :decline                      | _                                   | :head or :curator | _          => none
+  :decline                      | :greenhouse                         | :manager          | _          => none
+  :decline                      | _                                   | _                 | _          => "This request isn't yours to decline."
+  :approve or :promise or :book | _                                   | _                 | :requester => "Nobody approves their own request."
+  :approve                      | :lab_head                           | :head             | :approver  => one_approval_each
+  :promise                      | :curator                            | :curator          | :approver  => one_approval_each
+  :book                         | :greenhouse                         | :manager          | :approver  => one_approval_each
+  :approve                      | :lab_head                           | :head             | _          => none
+  :promise                      | :curator                            | :curator          | _          => none
+  :book                         | :greenhouse                         | :manager          | _          => none
+  :approve                      | :lab_head                           | _                 | _          => "Only the head of its lab can do that."
+  :promise                      | :curator                            | _                 | _          => "Only a curator can do that."
+  :book                         | :greenhouse                         | _                 | _          => "Only a greenhouse manager can do that."
+  :ship                         | :ready                              | :curator          | :requester => "Nobody ships their own request."
+  :ship                         | :ready                              | :curator          | _          => none
+  :ship                         | :ready                              | _                 | _          => "Only a curator can do that."
+  :ship                         | :held                               | _                 | _          => "This would take the line's last living seeds."
+  _                             | _                                   | _                 | _          => "This request isn't at that step."
 }
 
 // Returns why the viewer may not do this, or none if they may.
 fn refusal(viewer: Viewer, case: Case, action: Action) -> Str? {
-  verdict(action, case.stage(), party(viewer, case), is_own: case.request.requester == viewer.id)
+  verdict(action, case.stage(), party(viewer, case), tie(viewer, case))
 }
 
 // The page offers no others, so it never shows a button that isn't the viewer's to press.

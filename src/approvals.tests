@@ -3,8 +3,9 @@ import test_tabs { css }
 import server/scenarios { becomes_true }
 import ./lines { gauge_figures, sweep }
 import ./people { invited }
-import ./vault { approve, ask, detail, packet_of, play, promise, promised, seen, stage }
+import ./vault { approve, ask, detail, packet_of, play, promise, promised, reassign, seen, stage }
 import ./curation
+import ./grow_outs { Progress }
 import ./reading
 import ./account
 
@@ -51,6 +52,40 @@ test "a lab head's or a curator's own request needs a colleague" {
     expect promise(second_curator, curators_own) fails e
       and e.message == "Nobody approves their own request."
     promise(cast.curator, curators_own)
+  })
+}
+
+const approved_already = "You've already approved this request, so someone else has to."
+
+test "a lab head who is made a curator can't promise what they approved, until that's cleared" {
+  play(cast => {
+    key = ask(cast.researcher, 20)
+    approve(cast.head, key)
+    hana = reassign(cast, "hana", :curator, lab: "DRY")
+    expect promise(hana, key) fails e and e.message == approved_already
+    expect detail(hana, key).actions == [:decline]
+    expect not hana.send(Server.reading.open_requests())[0].is_your_turn
+    expect (cast.researcher.send(Server.reading.next_people("DRY", 1)) else []) == ["cora"]
+
+    vault.change_quantity(cast.researcher, key, 25)
+    approve(invited("deputy", :lab_head, lab: "DRY").0, key)
+    promise(hana, key)
+    vault.ship(hana, key)
+    expect packet_of(cast).counted == 175
+  })
+}
+
+test "nor can either approver commit its bench space, but a manager can do that again" {
+  play(cast => {
+    key = promised(cast, 140)
+    approver = reassign(cast, each("hana", "cora"), :greenhouse)
+    expect vault.book(approver, key) fails e and e.message == approved_already
+    expect (cast.researcher.send(Server.reading.next_people("DRY", 1)) else []) == ["gus"]
+
+    vault.book(cast.manager, key)
+    unsown = Seen.of(Progress { number: 1, growth: :booked })
+    cast.manager.send(Server.grow_outs.give_up(unsown, "Mildew"))
+    vault.book(cast.manager, key)
   })
 }
 

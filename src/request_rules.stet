@@ -50,6 +50,22 @@ pub fn approvals_are_genuine(before: State, after: State, user_id: Str, role: Ro
   })
 }
 
+// This only judges a new approval, since an earlier release let one person give two.
+pub fn approvers_differ(before: State, after: State) -> Bool {
+  after.requests.all_changes(before.requests, (_, old_row, new_row) => {
+    was = inside(old_row else return true)
+    now = inside(new_row else return false)
+    (head, curator, manager) = (now.approved_by, now.promise?.by, now.booking?.by)
+    (now.approved_by == was.approved_by or is_alone(head, curator, manager))
+      and (now.promise == was.promise or is_alone(curator, head, manager))
+      and (now.booking == was.booking or is_alone(manager, head, curator))
+  })
+}
+
+fn is_alone(approver: Text?, second: Text?, third: Text?) -> Bool {
+  approver is none or (approver != second and approver != third)
+}
+
 // The grow-out has to be new, so that two requests can't share its trays.
 fn has_own_trays(before: State, after: State, request: Request) -> Bool {
   number = request.booking?.grow_out else return false

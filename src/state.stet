@@ -138,6 +138,12 @@ pub State is saved_state.Stored {
     )
     proved require kept_approvals
 
+    kept_approvers = tx.keeps_rule(
+      "nobody gives two of a request's standing approvals",
+      request_rules.approvers_differ(before, after),
+    )
+    proved require kept_approvers
+
     kept_turns = tx.keeps_rule(
       "a new promise takes its turn behind the others",
       request_rules.promises_join_the_back(before, after),

@@ -369,6 +369,28 @@ test "only a greenhouse manager books a request, with enough new trays that the 
   expect booking_breaks(already_in_use, "gus", :greenhouse, booked()).contains("each approval")
 }
 
+test "nobody gives two of a request's standing approvals, but two that are saved both stand" {
+  twice = Request { ..approved(), promise: Promise { by: "hana", turn: 1 } }
+  expect breaks(
+    "gives two",
+    holding(approved()),
+    "hana",
+    :curator,
+    state => settle(edit state, twice),
+  )
+
+  by = each("hana", "cora")
+  again = Request { ..promised(), booking: Booking { by, grow_out: 1 } }
+  expect booking_breaks(with_step(promised()), by, :greenhouse, again).contains("gives two")
+
+  expect booking_breaks(with_step(twice), "gus", :greenhouse, Request {
+    ..twice,
+    booking: booked().booking,
+  }) == ""
+
+  expect shipping_breaks(twice) == ""
+}
+
 fn shipping_breaks(request: Request, role: Role = :curator, miscount: Int = 0) -> Text {
   broken_rule(holding(request), "cora", role, state => {
     settle(edit state, Request { ..request, status: :shipped })

@@ -1,5 +1,5 @@
 // The people and the line that most scenes start with.
-import calls { Seen }
+import calls { Edit, Seen }
 import server/scenarios { TestClient }
 import ../share/packet { Count, Packet, Seeds }
 import ./account { signed_in }
@@ -9,10 +9,11 @@ import ./curation
 import ./labs
 import ./lines { new_line, tested }
 import ./main
-import ./people { invited }
+import ./people { Post, invited }
 import ./reading { Detail }
 import ./request { Key }
 import ./requests
+import ./roles { Role }
 import ./shipping
 import ./standing { Stage, Terms }
 
@@ -48,6 +49,14 @@ pub fn set_up(tested_on: Str = "2027-01-15") -> Cast {
 }
 
 pub fn play(scene: fn(Cast)) { main.play(() => scene(set_up())) }
+
+// Gives someone a new role and lab, and signs them in again.
+pub fn reassign(cast: Cast, name: Str, role: Role, lab: Text? = none) -> TestClient {
+  everyone = cast.admin.send(Server.people.list())
+  person = everyone.first_where(it => it.name == name) else panic("not listed")
+  _ = cast.admin.send(Server.people.set_post(person.id, Edit.of(person.post, Post { role, lab })))
+  signed_in(name)
+}
 
 pub fn ask(requester: TestClient, seeds: Seeds) -> Key {
   requester.send(Server.requests.submit("HV-1", seeds, "A secret cross"))

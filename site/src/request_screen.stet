@@ -63,7 +63,7 @@ view RequestScreen(lab: Text, number: Int) at "/requests/{lab}/{number}" in Shel
 view WaitingFor(names: List<Text>) {
   if names.is_empty() {
     <p class="alert warning waiting-for">
-      "Nobody can take this step. Ask the admin to give someone the role, bearing in mind that nobody approves or ships their own request."
+      "Nobody can take this step. Ask the admin to give someone the role, bearing in mind that nobody approves or ships their own request, or gives two of its approvals."
     </p>
   } else {
     <p class="muted waiting-for">"Waiting for {locale.list(names, :disjunction)}."</p>
