@@ -8,6 +8,7 @@ import ./queue
 import ./queue_spec { has_reason }
 import ./request { Event, Key, Request, reference }
 import ./roles { Role }
+import ./rows { GrowOut }
 import ./rule_terms
 import ./standing { Case, Stage, Terms }
 import ./state { Events, State }
@@ -230,4 +231,25 @@ pub fn permit_packet(db: State, curator: Viewer, code: Str, changed: Packet) {
       )
     }
   }
+}
+
+// ## Giving up a grow-out
+
+// It's owed from when its request ships until it's sown.
+table give_up_verdict(role: Role, is_owed: Bool, is_own: Bool) -> Str? {
+  :greenhouse | false | _     => none
+  :greenhouse | true  | _     => "Its request has shipped, so only a curator can give it up unsown."
+  :curator    | true  | false => none
+  :curator    | true  | true  => "It's for your own request, so another curator has to do that."
+  _           | _     | _     => "Only a greenhouse manager can do that."
+}
+
+// Returns why the viewer may not give it up, or none if they may.
+pub fn refusal_to_give_up(db: State, viewer: Viewer, grow_out: GrowOut) -> Str? {
+  if grow_out.growth is :booked and grow_out.request is some(key) {
+    found = request(db, viewer, key)
+    return give_up_verdict(viewer.role, is_owed: found.status is :shipped, is_own: found.requester == viewer.id)
+  }
+
+  give_up_verdict(viewer.role, is_owed: false, is_own: false)
 }

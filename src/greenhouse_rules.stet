@@ -41,12 +41,24 @@ pub fn grow_outs_move_in_order(before: State, after: State, role: Role) -> Bool 
     match (was.growth, now.growth) {
       (:booked, :sown(_)) | (:sown(_), :harvested(_)) => role is :greenhouse
       (:harvested(_), :stocked(_)) => role is :curator
+      (:booked, :given_up(_)) if was.request is some(key) and has_shipped(after, key) =>
+        role is :curator
       (_, :given_up(_)) => role is :greenhouse and is_under_way(was)
       (:booked, :canceled) => was.request is some(key)
         and open_booking(before, key) == number
         and not has_shipped(after, key)
       else => false
     }
+  })
+}
+
+// Trays that a shipment relied on are sown, unless a curator other than its requester frees them.
+pub fn shipments_keep_their_trays(before: State, after: State, user_id: Str, role: Role) -> Bool {
+  after.grow_outs.all_changes(before.grow_outs, (_, old_row, new_row) => {
+    was = old_row else return true
+    if was.growth is not :booked or new_row?.growth is some(:booked | :sown(_)) { return true }
+    request = inside(after.requests.get(was.request else return true) else return true)
+    request.status is not :shipped or (role is :curator and user_id != request.requester)
   })
 }
 

@@ -118,6 +118,22 @@ test "a request's grow-out is canceled if the request is withdrawn, but not once
   )
 }
 
+test "a shipment's unsown grow-out is only given up by a curator who didn't request it" {
+  var shipped = holding(Request { ..booked(), status: :shipped })
+  commit_tray(edit shipped, 1)
+  (user_id, role) = (each("rui", "cora"), each(Role.all))
+  broken = broken_rule(shipped, user_id, role, state => end_grow_out(edit state, :given_up("No")))
+  expect match (user_id, role) {
+    ("cora", :curator) => broken == ""
+    (_, :curator) => broken.contains("a shipment's trays")
+    else => broken.contains("steps in order")
+  }
+
+  expect breaks("steps in order", ready_to_ship(), user_id, :curator, state => {
+    end_grow_out(edit state, :given_up("No"))
+  })
+}
+
 test "an open request's booking ends with its grow-out" {
   growth: Growth = each(:given_up("Mildew"), :canceled)
   expect breaks(

@@ -20,6 +20,7 @@ pub data ListedGrowOut {
   key number: Int,
   growth: Growth,
   is_over: Bool,
+  may_give_up: Bool,
   since: Moment,
   line: Text,
   line_name: Text,
@@ -31,7 +32,8 @@ pub data ListedGrowOut {
 
 // Those that are under way come first, and then the newest.
 export query list(user: User, db: State) -> List<ListedGrowOut> {
-  access.viewer(db, user).permit(:see_stock_work)
+  viewer = access.viewer(db, user)
+  viewer.permit(:see_stock_work)
   newest_first = db.grow_outs.all().reversed().to_list()
   newest_first.sorted_by(((_, grow_out)) => grow_out.growth.is_over()).map(((number, grow_out)) => {
     GrowOut { line, bench, trays, request, since, growth } = grow_out
@@ -40,6 +42,7 @@ export query list(user: User, db: State) -> List<ListedGrowOut> {
       number,
       growth,
       is_over: growth.is_over(),
+      may_give_up: not growth.is_over() and access.refusal_to_give_up(db, viewer, grow_out) is none,
       since,
       line,
       line_name: found.name,
@@ -120,10 +123,15 @@ export mutation stock(
 }
 
 export mutation give_up(edit db: State, edit tx: Tx, seen: Seen<Progress>, why: Reason) {
-  access.actor(db, tx).permit(:run_greenhouse)
+  caller = access.actor(db, tx)
+  caller.permit(:see_stock_work)
   number = seen.value.number
   grow_out = find(db, number)
   if grow_out.growth.is_over() { fail moved_on() }
+  if access.refusal_to_give_up(db, caller, grow_out) is some(reason) {
+    fail calls.forbidden(reason)
+  }
+
   seen.check_unchanged(Progress { number, growth: grow_out.growth })
 
   benches.advance(edit db, tx.now, number, :given_up(why))

@@ -1,6 +1,9 @@
+import tasks
 import test_tabs { css }
-import server/scenarios
+import server/scenarios { TestClient }
 import ./lines { tested }
+import ./people { invited }
+import ./shipping
 import ./vault {
   Cast, approve, book, change_quantity, committed, detail, packet_of, play, promise, promised,
   record_test, ship, stage, story,
@@ -120,6 +123,66 @@ test "the manager grows, the curator stocks, and a lab does neither" {
   })
 }
 
+fn give_up_unsown(person: TestClient) {
+  person.send(Server.grow_outs.give_up(Seen.of(Progress { number: 1, growth: :booked }), "No room"))
+}
+
+test "before a shipment, the manager can give up its grow-out and a curator can't" {
+  play(cast => {
+    book(cast.manager, promised(cast, 140))
+    expect give_up_unsown(cast.curator) fails e
+      and e.message == "Only a greenhouse manager can do that."
+    give_up_unsown(cast.manager)
+    expect committed(cast) == 0
+  })
+}
+
+test "after it, only a curator other than the requester can, while it's unsown" {
+  play(cast => {
+    (requester, _) = invited("cy", :curator, lab: "DRY")
+    key = vault.ask(requester, 140)
+    approve(cast.head, key)
+    promise(cast.curator, key)
+    book(cast.manager, key)
+    ship(cast.curator, key)
+    expect give_up_unsown(cast.manager) fails e
+      and e.message == "Its request has shipped, so only a curator can give it up unsown."
+    expect give_up_unsown(requester) fails e
+      and e.message == "It's for your own request, so another curator has to do that."
+    expect not requester.send(Server.grow_outs.list())[0].may_give_up and committed(cast) == 3
+
+    if each(true, false) {
+      give_up_unsown(cast.curator)
+    } else {
+      cast.manager.send(Server.grow_outs.sow(1, 10))
+      sown = Seen.of(Progress { number: 1, growth: :sown(10) })
+      expect cast.curator.send(Server.grow_outs.give_up(sown, "No")) fails e
+        and e.kind is :forbidden
+      lose_crop(cast, 1, :sown(10))
+    }
+
+    expect committed(cast) == 0 and story(cast, key).last() == "Shipped 140 seeds."
+  })
+}
+
+test "if the manager backs out as the curator ships, just one of them succeeds" {
+  play(cast => {
+    key = promised(cast, 140)
+    book(cast.manager, key)
+    shipment = Server.shipping.ship(vault.seen(cast.curator, key))
+    backing_out = Server.grow_outs.give_up(Seen.of(Progress { number: 1, growth: :booked }), "No")
+    shipper = each(0, 1)
+    replies = tasks.map_index(2, i => if i == shipper {
+      cast.curator.post_call(shipment)
+    } else {
+      cast.manager.post_call(backing_out)
+    })
+
+    expect replies.map(reply => reply.status()).sorted()[1] == 403
+    expect (stage(cast, key), committed(cast)) is (:shipped, 3) | (:greenhouse, 0)
+  })
+}
+
 // ## Through the page
 
 test "a weak line is rescued, sown, harvested and stocked" with test_tabs {
@@ -166,6 +229,27 @@ test "a manager is told how much they can sow, and can give a grow-out up" with 
     tab.type("Why", "The heating failed")
     tab.click("Give it up")
     expect tab.is_visible("The heating failed") and stage(cast, key) is :greenhouse
+  })
+}
+
+test "once its request ships, Give up moves from the manager's screen to the curator's"
+    with test_tabs {
+  play(cast => {
+    key = promised(cast, 140)
+    book(cast.manager, key)
+    manager = cast.manager.open_tab("/greenhouse", browser: "gus")
+    curator = cast.curator.open_tab("/greenhouse", browser: "cora")
+    expect manager.texts(css(".cell-buttons button")) == ["Sow", "Give up"]
+    expect curator.count(css(".cell-buttons button")) == 0
+
+    ship(cast.curator, key)
+    scenarios.wait(15s)
+    expect manager.texts(css(".cell-buttons button")) == ["Sow"]
+    curator.click("Give up grow-out 1")
+    curator.type("Why", "Another bank has this line")
+    curator.click("Give it up")
+    expect curator.is_visible("Another bank has this line")
+      and curator.is_visible("6 of 6 trays free")
   })
 }
 

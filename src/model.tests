@@ -81,6 +81,11 @@ fn Model.stage(self, at: Int) -> Stage {
   if @leaves(@taken_through(at), 10) { :ready } else { :held }
 }
 
+fn Model.is_owed(self, crop: Int) -> Bool {
+  @crops[crop].phase is :booked
+    and @wishes.any(wish => wish.crop == crop and wish.ending == :shipped)
+}
+
 fn Model.release(edit self, at: Int) {
   @promises.retain(other => other != at)
   if @wishes[at].crop is some(crop) and @crops[crop].phase is :booked { @crops[crop].phase = :over }
@@ -167,7 +172,7 @@ fn after(before: Model, move: Move) -> Model? {
     }
     :give_up(at) => {
       next.end_crop(at)
-      before.crops[at].phase is not :over
+      before.crops[at].phase is not :over and not before.is_owed(at)
     }
   }
 

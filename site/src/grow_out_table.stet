@@ -111,7 +111,7 @@ pub view GrowOutButtons(grow_out: ListedGrowOut, duties: List<Duty>) {
       </button>
       else => {}
     }
-    if @is_manager and not grow_out.is_over {
+    if grow_out.may_give_up {
       <button class="small ghost" aria-label="Give up {@name}" on.click={@chore = :give_up}>
         "Give up"
       </button>
