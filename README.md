@@ -9,6 +9,8 @@ Sign in as that admin, and either add your labs and invite people, or load the s
 
 The vault's time zone is the server's, which the usual TZ setting chooses, as in `TZ=Europe/Oslo`. No germination test can be dated after today in that zone.
 
+One sowing takes at most half of a packet's unpromised seeds, rounded up. That limit is for each sowing, so a last single seed can be sown.
+
 An admin sees no other lab's requests, but gives out the roles, so could make an account that does. Any admin can demote or disable another.
 
 ## What's proved and what's tested

@@ -57,6 +57,13 @@ pub fn Packet.spare(self, kept: Reserve) -> Int {
   max(@counted - @promised - needed, 0)
 }
 
+// One sowing takes at most half of the unpromised seeds, rounded up, in case its crop fails.
+pub fn Packet.most_to_sow(self) -> Int {
+  claim 2 * result - 1 <= @counted - @promised <= 2 * result
+
+  (@counted - @promised).ceil_div(2)
+}
+
 // How many trays it takes to grow replacements for this many seeds.
 pub fn trays_for(seeds: Int) -> Int {
   claim (result - 1) * 50 < seeds <= result * 50

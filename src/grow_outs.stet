@@ -67,10 +67,10 @@ export mutation sow(edit db: State, edit tx: Tx, number: Int, seeds: Seeds) {
   if grow_out.growth is not :booked { fail moved_on() }
 
   var line = lines.find(db, grow_out.line)
-  unpromised = line.packet.counted - line.packet.promised
-  if seeds > unpromised {
+  most = line.packet.most_to_sow()
+  if seeds > most {
     fail calls.invalid(
-      "The packet has {seed_count(unpromised)} that nobody has been promised.",
+      "One sowing takes at most {seed_count(most)}, which is half of those that nobody has been promised.",
       field: "seeds",
     )
   }

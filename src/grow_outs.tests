@@ -1,6 +1,7 @@
 import tasks
 import test_tabs { css }
 import server/scenarios { TestClient }
+import ./curation
 import ./lines { tested }
 import ./people { invited }
 import ./shipping
@@ -20,8 +21,9 @@ test "a harvest frees its trays, and only counts once the curator has stocked it
     key = promised(cast, 150)
     book(cast.manager, key)
     expect cast.manager.send(Server.grow_outs.harvest(1, 400)) fails e and e.kind is :invalid
-    expect cast.manager.send(Server.grow_outs.sow(1, 51)) fails e
-      and e.message == "The packet has 50 seeds that nobody has been promised."
+    expect cast.manager.send(Server.grow_outs.sow(1, 26)) fails e
+      and e.message
+        == "One sowing takes at most 25 seeds, which is half of those that nobody has been promised."
     ship(cast.curator, key)
     cast.manager.send(Server.grow_outs.sow(1, 15))
     expect cast.manager.send(Server.grow_outs.sow(1, 15)) fails e and e.kind is :invalid
@@ -40,12 +42,23 @@ test "a harvest frees its trays, and only counts once the curator has stocked it
   })
 }
 
+test "a sowing takes at most half of the unpromised seeds, rounded up" {
+  play(cast => {
+    _ = promised(cast, 99)
+    cast.manager.send(Server.grow_outs.rescue("HV-1", "North", 1))
+    expect cast.manager.send(Server.grow_outs.sow(1, 52)) fails e
+      and e.message.starts_with("One sowing takes at most 51 seeds,")
+    cast.manager.send(Server.grow_outs.sow(1, 51))
+    expect packet_of(cast).counted == 149
+  })
+}
+
 test "a harvest releases a held request, and takes the step away from another" {
   play(cast => {
     (held, behind) = (promised(cast, 120), promised(cast, 5))
     record_test(cast, sprouted: 5)
     book(cast.manager, held)
-    cast.manager.send(Server.grow_outs.sow(1, 60))
+    cast.manager.send(Server.grow_outs.sow(1, 38))
     cast.manager.send(Server.grow_outs.harvest(1, 300))
     expect stage(cast, held) is :held and stage(cast, behind) is :greenhouse
     cast.curator.send(Server.grow_outs.stock(1, 300, tested(35, on: "2027-03-01")))
@@ -222,13 +235,34 @@ test "a manager is told how much they can sow, and can give a grow-out up" with 
     tab = cast.manager.open_tab("/greenhouse")
     tab.click("Sow grow-out 1")
     expect tab.texts(css(".sowing-hint")) == [
-      "The packet has 50 seeds that nobody has been promised, at 80%. Sowing more than 37 holds up a promised shipment until the harvest.",
+      "The packet has 50 seeds that nobody has been promised, at 80%. One sowing takes at most 25, in case the crop fails.",
+    ]
+    record_test(cast, sprouted: 15)
+    scenarios.wait(15s)
+    expect tab.texts(css(".sowing-hint")) == [
+      "The packet has 50 seeds that nobody has been promised, at 30%. One sowing takes at most 25, in case the crop fails. Sowing more than 16 holds up a promised shipment until the harvest.",
     ]
     tab.click("Cancel")
     tab.click("Give up grow-out 1")
     tab.type("Why", "The heating failed")
     tab.click("Give it up")
     expect tab.is_visible("The heating failed") and stage(cast, key) is :greenhouse
+  })
+}
+
+test "a last single seed can be sown, and then nobody is offered Sow" with test_tabs {
+  play(cast => {
+    _ = cast.curator.send(Server.curation.recount("HV-1", calls.Edit.of(200, 1), "Mice"))
+    for _ in 0..2 {
+      cast.manager.send(Server.grow_outs.rescue("HV-1", "North", 1))
+    }
+
+    tab = cast.manager.open_tab("/greenhouse")
+    tab.click("Sow grow-out 1")
+    tab.type("Seeds taken from the packet", "1")
+    tab.click("Record the sowing")
+    expect packet_of(cast).counted == 0
+    expect tab.is_visible("No seed to sow") and not tab.is_visible("Sow grow-out 2")
   })
 }
 

@@ -111,6 +111,11 @@ test "a greenhouse manager takes just the seeds that are sown" {
   expect sowing_breaks(180, :recounted(200, "Mice"), :booked).contains("says just what")
 }
 
+test "and no more than half of those that are unpromised" {
+  expect sowing_breaks(100, :sown(100), :sown(100)) == ""
+  expect sowing_breaks(99, :sown(101), :sown(101)).contains("at most half")
+}
+
 fn stocking_breaks(counted: Count, growth: Growth, year: Int = 2028) -> Text {
   broken_rule(growing(:harvested(90)), "cora", :curator, state => {
     set_count(edit state, counted)

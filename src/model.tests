@@ -159,7 +159,7 @@ fn after(before: Model, move: Move) -> Model? {
     :sow(at, seeds) => {
       next.counted -= seeds
       next.crops[at].phase = :sown
-      before.crops[at].phase is :booked and next.counted >= before.promised()
+      before.crops[at].phase is :booked and 2 * seeds <= before.counted - before.promised() + 1
     }
     :harvest(at) => {
       next.crops[at].phase = :harvested
@@ -255,12 +255,7 @@ fn pick(edit rng: random.Rng, model: Model) -> Move {
   if model.wishes.is_empty() or roll < 3 { return :ask(seeds) }
   if roll < 7 and not model.crops.is_empty() {
     crop = model.crops.size - 1 - rng.below(min(model.crops.size, 2))
-    moves: List<Move> = [
-      :sow(crop, 1 + seeds / 4),
-      :harvest(crop),
-      :stock(crop, seeds),
-      :give_up(crop),
-    ]
+    moves: List<Move> = [:sow(crop, seeds), :harvest(crop), :stock(crop, seeds), :give_up(crop)]
     return moves[if roll < 6 { Int(model.crops[crop].phase) } else { rng.below(4) }]
   }
 

@@ -244,6 +244,12 @@ pub State is saved_state.Stored {
     )
     proved require kept_last_seeds
 
+    kept_halves = tx.keeps_rule(
+      "a sowing takes at most half of the unpromised seeds, rounded up",
+      stock_rules.sowings_hold_seed_back(before, after, role),
+    )
+    proved require kept_halves
+
     kept_records = tx.keeps_rule(
       "each change to a request is told in its history, in the caller's name",
       history_rules.changes_are_recorded(before, after, tx.user_id),

@@ -27,3 +27,13 @@ pub fn promises_leave_seed(before: State, after: State) -> Bool {
     now.promised <= (old_line?.packet.promised else 0) or now.left_after(now.promised) >= 10
   })
 }
+
+// A manager's only way to take seed is to sow it. That spares every promised seed, and leaves at
+// least half of the others, rounded down.
+pub fn sowings_hold_seed_back(before: State, after: State, role: Role) -> Bool {
+  role is not :greenhouse or after.lines.all_changes(before.lines, (_, old_line, new_line) => {
+    was = old_line?.packet else return true
+    now = new_line?.packet else return false
+    now.counted >= was.promised + (was.counted - was.promised) / 2
+  })
+}

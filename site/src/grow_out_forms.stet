@@ -55,8 +55,9 @@ pub view SowDialog(grow_out: ListedGrowOut, on.close) {
       <NumberField label="Seeds taken from the packet" name="seeds"/>
       <p class="muted sowing-hint">
         "The packet has {seed_count(@packet.counted - @packet.promised)} that nobody has been promised, at {@packet.germination.percent()}%. "
-        if @packet.promised > 0 {
-          "Sowing more than {@packet.spare(last_seeds)} holds up a promised shipment until the harvest."
+        "One sowing takes at most {@packet.most_to_sow()}, in case the crop fails."
+        if @packet.promised > 0 and @packet.spare(last_seeds) < @packet.most_to_sow() {
+          " Sowing more than {@packet.spare(last_seeds)} holds up a promised shipment until the harvest."
         }
       </p>
       <FormButtons submit="Record the sowing" on.cancel={on.close()}/>
