@@ -40,7 +40,7 @@ pub fn grow_outs_move_in_order(before: State, after: State, role: Role) -> Bool 
     was = old_row else return role is :greenhouse and now.growth is :booked
     match (was.growth, now.growth) {
       (:booked, :sown(_)) | (:sown(_), :harvested(_)) => role is :greenhouse
-      (:harvested(_), :stocked(_)) => role is :curator
+      (:harvested(harvested), :stocked(stocked)) => role is :curator and stocked <= harvested
       (:booked, :given_up(_)) if was.request is some(key) and has_shipped(after, key) =>
         role is :curator
       (_, :given_up(_)) => role is :greenhouse and is_under_way(was)

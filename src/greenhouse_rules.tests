@@ -101,6 +101,15 @@ test "a grow-out takes its steps in order, each by the right person" {
   }
 }
 
+test "no more is stocked than was harvested" {
+  seeds = each(89, 90, 91)
+  is_refused = breaks("steps in order", growing(:harvested(90)), "cora", :curator, state => {
+    plant(edit state, rescue(:stocked(seeds)))
+  })
+
+  expect is_refused == (seeds == 91)
+}
+
 test "a request's grow-out is canceled if the request is withdrawn, but not once it has shipped" {
   expect is_allowed(ready_to_ship(), "rui", :researcher, state => {
     settle(edit state, Request { ..booked(), status: :withdrawn })

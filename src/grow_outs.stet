@@ -99,7 +99,13 @@ export mutation stock(
 ) {
   access.actor(db, tx).permit(:curate)
   grow_out = find(db, number)
-  if grow_out.growth is not :harvested(_) { fail moved_on() }
+  :harvested(harvested) = grow_out.growth else fail moved_on()
+  if seeds > harvested {
+    fail calls.invalid(
+      "The harvest was {seed_count(harvested)}. If you find more, stock those and then recount the packet.",
+      field: "seeds",
+    )
+  }
 
   var line = lines.find(db, grow_out.line)
   germination = result.checked(vault_date(tx.now, zone))

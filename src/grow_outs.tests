@@ -42,7 +42,7 @@ test "a harvest frees its trays, and only counts once the curator has stocked it
   })
 }
 
-test "a sowing takes at most half of the unpromised seeds, rounded up" {
+test "a sowing takes at most half of the unpromised seeds, and no more is stocked than grew" {
   play(cast => {
     _ = promised(cast, 99)
     cast.manager.send(Server.grow_outs.rescue("HV-1", "North", 1))
@@ -50,6 +50,13 @@ test "a sowing takes at most half of the unpromised seeds, rounded up" {
       and e.message.starts_with("One sowing takes at most 51 seeds,")
     cast.manager.send(Server.grow_outs.sow(1, 51))
     expect packet_of(cast).counted == 149
+
+    // The mix's test is dated before the harvest was recorded, as late paperwork is.
+    cast.manager.send(Server.grow_outs.harvest(1, 380))
+    expect cast.curator.send(Server.grow_outs.stock(1, 381, tested(40, on: "2027-02-01"))) fails e
+      and e.message.starts_with("The harvest was 380 seeds.")
+    cast.curator.send(Server.grow_outs.stock(1, 380, tested(40, on: "2027-02-01")))
+    expect packet_of(cast).counted == 529
   })
 }
 

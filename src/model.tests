@@ -39,6 +39,8 @@ type Move =
   | stock(at: Int, seeds: Seeds)
   | give_up(Int)
 
+const harvest_size = 70
+
 // ## The model
 
 type Phase = booked | sown | harvested | over
@@ -168,7 +170,7 @@ fn after(before: Model, move: Move) -> Model? {
     :stock(at, seeds) => {
       (next.counted, next.sprouted) = (before.counted + seeds, 35)
       next.end_crop(at)
-      before.crops[at].phase is :harvested
+      before.crops[at].phase is :harvested and seeds <= harvest_size
     }
     :give_up(at) => {
       next.end_crop(at)
@@ -228,7 +230,7 @@ fn perform(edit db: State, edit tx: Tx, move: Move) {
     :recount(count) =>
       _ = curation.recount(edit db, edit tx, "HV-1", Edit.of(packet.counted, count), "Yearly")
     :sow(at, seeds) => grow_outs.sow(edit db, edit tx, at + 1, seeds)
-    :harvest(at) => grow_outs.harvest(edit db, edit tx, at + 1, 100)
+    :harvest(at) => grow_outs.harvest(edit db, edit tx, at + 1, harvest_size)
     :stock(at, seeds) => grow_outs.stock(edit db, edit tx, utc(), at + 1, seeds, tested(35))
     :give_up(at) => {
       growth = was.grow_outs.get(at + 1)?.growth else panic("the model has it")

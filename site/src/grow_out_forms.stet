@@ -84,7 +84,7 @@ pub view HarvestDialog(grow_out: ListedGrowOut, on.close) {
 
 pub view StockDialog(grow_out: ListedGrowOut, harvested: Int, on.close) {
   <FormDialog title="Take {grow_out.line_name} into stock" on.close={on.close()}>
-    // allow(unchecked-edit): The manager's count is a suggestion, and a harvest is only stocked once.
+    // allow(unchecked-edit): The manager's count never changes, and a harvest is only stocked once.
     <form
       on.submit={
         await Server.grow_outs.stock(grow_out.number, form)
