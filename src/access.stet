@@ -56,6 +56,14 @@ pub spec fn Viewer.may_see(self, db: State, key: Key) -> Bool {
   @lab == key.0 or @role is :curator or (@role is :greenhouse and has_reason(db.events, key))
 }
 
+// A greenhouse manager sees some of other labs' requests, but not what they're for.
+pub fn Viewer.may_read_purpose(self, key: Key) -> Bool { @lab == key.0 or @role is :curator }
+
+// A reason for declining a request can give its purpose away.
+pub fn Viewer.may_read_reason(self, key: Key, author: Text?) -> Bool {
+  @may_read_purpose(key) or author == @id
+}
+
 // Opens the request `key`, or an event of its history. It's none if the viewer may not see it.
 pub fn open<T: Copy>(db: State, viewer: Viewer, key: Key, stored: Private<T>) -> T? {
   claim (result is not none)
@@ -248,7 +256,11 @@ table give_up_verdict(role: Role, is_owed: Bool, is_own: Bool) -> Str? {
 pub fn refusal_to_give_up(db: State, viewer: Viewer, grow_out: GrowOut) -> Str? {
   if grow_out.growth is :booked and grow_out.request is some(key) {
     found = request(db, viewer, key)
-    return give_up_verdict(viewer.role, is_owed: found.status is :shipped, is_own: found.requester == viewer.id)
+    return give_up_verdict(
+      viewer.role,
+      is_owed: found.status is :shipped,
+      is_own: found.requester == viewer.id,
+    )
   }
 
   give_up_verdict(viewer.role, is_owed: false, is_own: false)

@@ -12,6 +12,7 @@ import ./labs
 import ./benches
 import ./approvals
 import ./grow_outs
+import ./reading
 
 // This finds each export by itself, and fails if someone in one lab can see or change what's
 // another's, or use what's only for the vault's staff.
@@ -90,6 +91,37 @@ test "a promise moves every gauge, but doesn't tell another lab what it's for" w
     vault.approve(cast.head, ("DRY", 1))
     vault.promise(cast.curator, ("DRY", 1))
     vault.book(cast.manager, ("DRY", 1))
+  })
+}
+
+test "a manager outside a lab can't tell what its request is for, even by booking it"
+    with scenarios {
+  set_time_limit(5m)
+  two_worlds.run(play, worlds => {
+    cast = vault.set_up()
+    _ = worlds.secretly_either(
+      owner: cast.head,
+      outsiders: [cast.manager, invited("gia", :greenhouse, lab: "RUST").0],
+      () => cast.researcher.post_call(Server.requests.submit("HV-1", 140, "Secret cross")),
+      () => cast.researcher.post_call(Server.requests.submit("HV-1", 140, "Brewing")),
+    )
+    vault.approve(cast.head, ("DRY", 1))
+    vault.promise(cast.curator, ("DRY", 1))
+    vault.book(cast.manager, ("DRY", 1))
+  })
+}
+
+test "nor why someone else declined it" with scenarios {
+  set_time_limit(5m)
+  two_worlds.run(play, worlds => {
+    cast = vault.set_up()
+    seen = vault.seen(cast.head, vault.ask(cast.researcher, 140))
+    _ = worlds.secretly_either(
+      owner: cast.researcher,
+      outsiders: [cast.manager, invited("gia", :greenhouse, lab: "RUST").0],
+      () => cast.head.post_call(Server.requests.decline(seen, "Secret scoop")),
+      () => cast.head.post_call(Server.requests.decline(seen, "Too rare")),
+    )
   })
 }
 

@@ -63,8 +63,20 @@ pub fn shown(db: State, viewer: Viewer, key: Key) -> List<ShownEvent> {
   access.events(db, viewer, key).map(event => ShownEvent {
     at: event.at,
     by: event.by.map(id => account.name_of(db, id)),
-    text: describe(event.what),
+    text: describe_for(viewer, key, event),
   })
+}
+
+fn describe_for(viewer: Viewer, key: Key, event: Event) -> Text {
+  claim if event.what is :declined(_) and viewer.role is :greenhouse {
+    viewer.lab == key.0 or event.by == viewer.id or result == "Declined the request."
+  }
+
+  if event.what is :declined(_) and not viewer.may_read_reason(key, event.by) {
+    return "Declined the request."
+  }
+
+  describe(event.what)
 }
 
 // Why a request needs the greenhouse, if it does. The request or its packet may have changed since

@@ -16,6 +16,10 @@ pub spec fn may_see(db: State, user_id: Str, rank: Int, key: Key) -> Bool {
   db.memberships.row(user_id) == key.0 or rank == 3 or (rank == 2 and has_reason(db.events, key))
 }
 
+pub spec fn may_know_purpose(db: State, user_id: Str, rank: Int, lab: Str) -> Bool {
+  db.memberships.row(user_id) == lab or rank == 3
+}
+
 fn is_no_such_request(refusal: CallError) -> Bool {
   refusal == calls.not_found("There's no such request, or it isn't yours to see.")
 }

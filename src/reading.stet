@@ -7,7 +7,7 @@ import ./access { Action, Viewer }
 import ./account
 import ./history { ShownEvent }
 import ./lines
-import ./privacy { may_see }
+import ./privacy { may_know_purpose, may_see }
 import ./queue
 import ./request { Key, reference }
 import ./shipping
@@ -109,7 +109,7 @@ pub data Detail {
   steps: Steps,
   reason: Text?,          // why it needs the greenhouse, if it does
   reason_to_wait: Text?,  // why it can't ship yet, for a curator
-  purpose: Text,
+  purpose: Text?,         // none for a greenhouse manager outside its lab
   packet: Packet,
   ahead: Int,
   actions: List<Action>,
@@ -117,6 +117,10 @@ pub data Detail {
 }
 
 export query one(user: User, db: State, lab: Text, number: Int) -> Detail {
+  claim if succeeds {
+    (result.purpose is not none) == may_know_purpose(db, user.id, user.role, lab)
+  }
+
   detail_for(db, access.viewer(db, user), (lab, number))
 }
 
@@ -135,7 +139,7 @@ pub fn detail_for(db: State, viewer: Viewer, key: Key) -> Detail {
     steps: steps(db, case),
     reason: history.reason_for_step(db, viewer, case),
     reason_to_wait,
-    purpose: case.request.purpose,
+    purpose: if viewer.may_read_purpose(key) { case.request.purpose } else { none },
     packet: case.packet,
     ahead: case.ahead,
     actions,

@@ -1,7 +1,8 @@
 import test_tabs { css }
 import server/scenarios
 import ./grow_outs
-import ./vault { approve, ask, play, promised, record_test, ship, withdraw }
+import ./people { invited }
+import ./vault { approve, ask, detail, play, promised, record_test, ship, withdraw }
 import ./requests
 
 with scenarios, test_tabs
@@ -68,5 +69,35 @@ test "the catalog counts every lab's promises" {
     tab = cast.rival.open_tab("/lines")
     expect tab.texts(css("tbody td"))[2..] == ["200", "80%", "160", "45", "80"]
     expect tab.attribute(css(".strip"), "aria-label") == "124 left alive, with a reserve of 60"
+  })
+}
+
+test "only its own lab and the curators read what a request is for, and why it was declined" {
+  play(cast => {
+    key = cast.researcher.send(Server.requests.submit("HV-1", 140, "Secret cross"))
+    cast.head.send(Server.requests.decline(vault.seen(cast.head, key), "Secret scoop"))
+    for outsider in [cast.manager, invited("gia", :greenhouse, lab: "RUST").0] {
+      expect not outsider.post_call(Server.reading.one("DRY", 1)).contains("Secret")
+      tab = outsider.open_tab("/requests/DRY/1")
+      expect tab.texts(css(".history .prose")).last() == "Declined the request."
+      expect (tab.texts(css(".history small")).last() else "").starts_with("hana")
+      expect not tab.is_visible("What it's for")
+    }
+
+    for insider in [cast.researcher, invited("gil", :greenhouse, lab: "DRY").0, cast.curator] {
+      tab = insider.open_tab("/requests/DRY/1")
+      expect tab.is_visible("Secret cross") and tab.is_visible("Declined: Secret scoop")
+    }
+  })
+}
+
+test "a manager reads their own reason for declining, and not another manager's" {
+  play(cast => {
+    key = promised(cast, 140)
+    vault.decline(cast.manager, key)
+    expect detail(cast.manager, key).history.last()?.text == "Declined: Not now"
+    expect detail(cast.manager, key).purpose is none
+    expect detail(invited("gia", :greenhouse).0, key).history.last()?.text
+      == "Declined the request."
   })
 }

@@ -51,10 +51,12 @@ view RequestScreen(lab: Text, number: Int) at "/requests/{lab}/{number}" in Shel
         if @next_people is some(names) { <WaitingFor names={names}/> }
         <RequestActions detail={@detail}/>
       </div>
-      <section>
-        <h2>"What it's for"</h2>
-        <p class="prose">{@detail.purpose}</p>
-      </section>
+      if @detail.purpose is some(purpose) {
+        <section>
+          <h2>"What it's for"</h2>
+          <p class="prose">{purpose}</p>
+        </section>
+      }
       <History events={@detail.history}/>
     </div>
   </div>
