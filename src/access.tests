@@ -12,7 +12,6 @@ import ./labs
 import ./benches
 import ./approvals
 import ./grow_outs
-import ./reading
 
 // This finds each export by itself, and fails if someone in one lab can see or change what's
 // another's, or use what's only for the vault's staff.

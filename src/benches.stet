@@ -45,6 +45,10 @@ fn find(db: State, name: Str) -> Bench {
   db.benches.get(name) else fail calls.not_found("There's no such bench.")
 }
 
+pub fn have_room(db: State, trays: Int) -> Bool {
+  db.benches.all().values().any(bench => bench.trays - bench.committed >= trays)
+}
+
 // Books a grow-out, and returns its number.
 pub fn commit(
   edit db: State,

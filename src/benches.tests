@@ -9,6 +9,8 @@ import ./vault {
   record_test, seen, stage, story, withdraw,
 }
 import ./approvals
+import ./grow_outs
+import ./lines
 
 with scenarios
 
@@ -142,6 +144,28 @@ test "two names are one bench just when they have the same words" (saved: Spacin
   add(edit db, edit tx, spaced(saved), 4)
   is_refused = add(edit db, edit tx, spaced(added), 4) fails _
   expect is_refused == ((saved.middle is :closed) == (added.middle is :closed))
+}
+
+test "nobody is offered bench space that no bench has" with test_tabs {
+  play(cast => {
+    _ = promised(cast, 150)
+    record_test(cast, sprouted: 12)
+    cast.manager.send(Server.benches.add("South", 2))
+    _ = cast.curator.send(Server.lines.add(lines.new_line("HV-2"), lines.tested(40)))
+    cast.manager.send(Server.grow_outs.rescue("HV-2", "North", 4))
+
+    // Four trays are free, but not on one bench.
+    tab = cast.manager.open_tab("/requests/DRY/1")
+    expect tab.texts(css(".actions button")) == ["Decline"]
+    expect tab.has_text(css(".no-room"), "No bench has 3 trays free")
+    tab.click("Greenhouse")
+    expect tab.is_visible("Book a grow-out") and tab.is_visible("Rescue Bere")
+
+    for bench in ["North", "South"] { cast.manager.send(Server.grow_outs.rescue("HV-2", bench, 2)) }
+    tab.reload()
+    expect tab.count(css(".neglected li")) == 1
+    expect not tab.is_visible("Book a grow-out") and not tab.is_visible("Rescue Bere")
+  })
 }
 
 test "a manager adds a bench, commits space on it, and sees its trays light up" with test_tabs {

@@ -1,6 +1,7 @@
 // Growing a line's replacements, from booking the trays to taking the harvest into stock.
 import calls { Seen }
-import server/backend { ServerZone, Tx, User }
+import time
+import server/backend { Now, ServerZone, Tx, User }
 import ../share/packet { Count, Packet, Seeds }
 import ../share/wording { day, seed_count }
 import ./access
@@ -21,6 +22,7 @@ pub data ListedGrowOut {
   growth: Growth,
   is_over: Bool,
   may_give_up: Bool,
+  obstacle: Text?,
   since: Moment,
   line: Text,
   line_name: Text,
@@ -31,9 +33,10 @@ pub data ListedGrowOut {
 }
 
 // Those that are under way come first, and then the newest.
-export query list(user: User, db: State) -> List<ListedGrowOut> {
+export query list(user: User, db: State, now: Now, zone: ServerZone) -> List<ListedGrowOut> {
   viewer = access.viewer(db, user)
   viewer.permit(:see_stock_work)
+  today = vault_date(now, zone)
   newest_first = db.grow_outs.all().reversed().to_list()
   newest_first.sorted_by(((_, grow_out)) => grow_out.growth.is_over()).map(((number, grow_out)) => {
     GrowOut { line, bench, trays, request, since, growth } = grow_out
@@ -43,6 +46,7 @@ export query list(user: User, db: State) -> List<ListedGrowOut> {
       growth,
       is_over: growth.is_over(),
       may_give_up: not growth.is_over() and access.refusal_to_give_up(db, viewer, grow_out) is none,
+      obstacle: obstacle(growth, found.packet, today),
       since,
       line,
       line_name: found.name,
@@ -52,6 +56,18 @@ export query list(user: User, db: State) -> List<ListedGrowOut> {
       request,
     }
   })
+}
+
+// Why a grow-out's next step would be refused, whatever was typed. A saved test can be dated after
+// today, if an earlier release took it or the vault's zone has changed.
+fn obstacle(growth: Growth, packet: Packet, today: time.Date) -> Text? {
+  latest = packet.germination.tested_on
+  match growth {
+    :booked if packet.most_to_sow() == 0 => "No seed to sow"
+    :harvested(_) if Count.of(packet.counted + 1) is none => "Its packet is full"
+    :harvested(_) if latest > today => "Stock it from {day(latest)}"
+    else => none
+  }
 }
 
 // Books trays for a weak line that nobody has asked for.

@@ -273,6 +273,25 @@ test "a last single seed can be sown, and then nobody is offered Sow" with test_
   })
 }
 
+test "Stock isn't offered for a full packet, or one whose saved test is dated ahead"
+    with test_tabs {
+  play(cast => {
+    cast.manager.send(Server.grow_outs.rescue("HV-1", "North", 1))
+    cast.manager.send(Server.grow_outs.sow(1, 10))
+    cast.manager.send(Server.grow_outs.harvest(1, 90))
+    obstacle = each("Its packet is full", "Stock it from Mar 1, 2027")
+    if obstacle == "Its packet is full" {
+      _ = cast.curator.send(Server.curation.recount("HV-1", calls.Edit.of(190, 1_000_000), "More"))
+    } else {
+      record_test(cast, sprouted: 45, on: "2027-03-01")
+      scenarios.move_clock(-10h)
+    }
+
+    tab = cast.curator.open_tab("/greenhouse")
+    expect tab.is_visible(obstacle) and not tab.is_visible("Stock grow-out 1")
+  })
+}
+
 test "once its request ships, Give up moves from the manager's screen to the curator's"
     with test_tabs {
   play(cast => {

@@ -2,9 +2,10 @@
 import fields
 import server/backend { User }
 import server/members { Member }
-import ../share/packet { Depth, Packet }
+import ../share/packet { Depth, Packet, trays_for }
 import ./access { Action, Viewer }
 import ./account
+import ./benches
 import ./history { ShownEvent }
 import ./lines
 import ./privacy { may_know_purpose, may_see }
@@ -109,6 +110,7 @@ pub data Detail {
   steps: Steps,
   reason: Text?,          // why it needs the greenhouse, if it does
   reason_to_wait: Text?,  // why it can't ship yet, for a curator
+  lacks_room: Bool,       // whether it's the viewer's to book, but fits no bench
   purpose: Text?,         // none for a greenhouse manager outside its lab
   packet: Packet,
   ahead: Int,
@@ -127,9 +129,13 @@ export query one(user: User, db: State, lab: Text, number: Int) -> Detail {
 pub fn detail_for(db: State, viewer: Viewer, key: Key) -> Detail {
   case = visible_case(db, viewer, key)
   reason_to_wait = shipping.reason_to_wait(db, viewer, case)
-  actions = access.actions(viewer, case).filter(action => match action {
+  permitted = access.actions(viewer, case)
+  lacks_room = permitted.has(:book) and not benches.have_room(db, trays_for(case.request.seeds))
+  actions = permitted.filter(action => match action {
     :promise => case.depth() is not :into_last_seeds
+    :book => not lacks_room
     :ship => reason_to_wait is none
+    :change_quantity => has_another_quantity(case)
     else => true
   })
 
@@ -139,12 +145,20 @@ pub fn detail_for(db: State, viewer: Viewer, key: Key) -> Detail {
     steps: steps(db, case),
     reason: history.reason_for_step(db, viewer, case),
     reason_to_wait,
+    lacks_room,
     purpose: if viewer.may_read_purpose(key) { case.request.purpose } else { none },
     packet: case.packet,
     ahead: case.ahead,
     actions,
     history: history.shown(db, viewer, key),
   }
+}
+
+// Whether the line could spare the smallest quantity that the request doesn't have already.
+fn has_another_quantity(case: Case) -> Bool {
+  smallest = if case.request.seeds == 1 { 2 } else { 1 }
+  others = case.packet.promised - case.request.seeds_held()
+  case.packet.depth(others + smallest) is not :into_last_seeds
 }
 
 // The names of those who could take a request's next step. It's none if it isn't waiting for one.

@@ -200,3 +200,15 @@ test "a lab head has to say why they decline a request" with test_tabs {
     expect story(cast, key).last() == "Declined: We have some in the fridge"
   })
 }
+
+test "nobody is offered a quantity of a line that can spare none" with test_tabs {
+  play(cast => {
+    _ = (ask(cast.rival, 20), promised(cast, 187))
+    tab = cast.rival.open_tab("/requests/RUST/1")
+    expect tab.texts(css(".actions button")) == ["Withdraw"]
+    tab.visit("/lines/HV-1")
+    expect tab.has_text(css(".summary"), "No seed can go")
+      and not tab.is_visible("Send the request")
+    expect detail(cast.researcher, ("DRY", 1)).actions == [:change_quantity, :withdraw]
+  })
+}

@@ -205,7 +205,10 @@ pub State is saved_state.Stored {
     }
 
     trays_are_kept = greenhouse_rules.shipments_keep_their_trays(before, after, tx.user_id, role)
-    tx.guard_rule("a shipment's trays are only freed unsown by a curator who didn't request it", trays_are_kept)
+    tx.guard_rule(
+      "a shipment's trays are only freed unsown by a curator who didn't request it",
+      trays_are_kept,
+    )
     if not tx.skips_proof {
       proved require if validity.is_valid(before) { trays_are_kept }
     }

@@ -21,6 +21,9 @@ view GreenhouseScreen() at "/greenhouse" in Shell {
   })
 
   live is_manager = @me.duties.has(:run_greenhouse)
+  live can_book = @is_manager
+    and not @all_lines.is_empty()
+    and @all_benches.any(bench => bench.committed < bench.trays)
   var is_adding_bench = false
   var rescued_line: Text? = none  // It's "" until one has been chosen.
 
@@ -32,6 +35,8 @@ view GreenhouseScreen() at "/greenhouse" in Shell {
     </hgroup>
     if @is_manager {
       <button on.click={@is_adding_bench = true}><Icon name={icons.plus}/>"Add a bench"</button>
+    }
+    if @can_book {
       <button class="primary" on.click={@rescued_line = ""}>"Book a grow-out"</button>
     }
   </header>
@@ -50,7 +55,7 @@ view GreenhouseScreen() at "/greenhouse" in Shell {
               <small>"{line.packet.alive()} alive, with a reserve of {line.packet.reserve}"</small>
             </div>
             <Strip packet={line.packet}/>
-            if @is_manager {
+            if @can_book {
               <button
                 class="small"
                 aria-label="Rescue {line.name}"

@@ -88,7 +88,7 @@ pub view GrowOutButtons(grow_out: ListedGrowOut, duties: List<Duty>) {
 
   <div class="row cell-buttons">
     match grow_out.growth {
-      :booked if grow_out.packet.most_to_sow() == 0 => <small class="muted">"No seed to sow"</small>
+      _ if grow_out.obstacle is some(obstacle) => <small class="muted">{obstacle}</small>
       :booked if @is_manager => <button
         class="small"
         aria-label="Sow {@name}"

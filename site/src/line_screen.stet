@@ -35,7 +35,7 @@ view LineScreen(code: Text) at "/lines/{code}" in Shell {
     </div>
     <div class="stack">
       if not @line.traits.is_blank() { <p class="prose">{@line.traits}</p> }
-      if @me.lab is not none {
+      if @me.lab is not none and @line.packet.spare(last_seeds) > 0 {
         <RequestForm code={code} packet={@line.packet} seeds={edit @seeds}/>
       }
       <OpenRequests cards={@open.filter(card => card.summary.line == code)}/>

@@ -1,7 +1,7 @@
 // One request, with its gauge and its history.
 import locale
-import ../../share/packet { last_seeds }
-import ../../share/wording { seed_count }
+import ../../share/packet { last_seeds, trays_for }
+import ../../share/wording { seed_count, tray_count }
 import ../../src/history { ShownEvent }
 import ../../src/reading
 import ./gauge { Gauge }
@@ -47,6 +47,11 @@ view RequestScreen(lab: Text, number: Int) at "/requests/{lab}/{number}" in Shel
         }
         if @detail.reason_to_wait is some(reason) {
           <p class="alert warning ships-later">{reason}</p>
+        }
+        if @detail.lacks_room {
+          <p class="alert warning no-room">
+            "No bench has {tray_count(trays_for(@summary.seeds))} free, so this waits until one does, or until it's made smaller."
+          </p>
         }
         if @next_people is some(names) { <WaitingFor names={names}/> }
         <RequestActions detail={@detail}/>
