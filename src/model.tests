@@ -37,7 +37,11 @@ type Move =
   | sow(at: Int, seeds: Seeds)
   | harvest(Int)
   | stock(at: Int, seeds: Seeds)
-  | give_up(Int)
+  | give_up(Int)  // by a manager
+  | waive(Int)    // the same, by a curator
+
+// They're all in one lab, and each is given whatever role their next move needs.
+type Person = ann | bo | cy | di | ed
 
 const harvest_size = 70
 
@@ -45,7 +49,17 @@ const harvest_size = 70
 
 type Phase = booked | sown | harvested | over
 data Crop { trays: Int, phase: Phase = :booked }
-data Wish { seeds: Int, is_approved: Bool = false, crop: Int? = none, ending: Stage? = none }
+
+// `approvers` has those whose approvals stand, in the order that they gave them.
+data Wish {
+  by: Person,
+  seeds: Int,
+  approvers: List<Person> = [],
+  crop: Int? = none,
+  ending: Stage? = none,
+}
+
+fn Wish.is_new_to(self, person: Person) -> Bool { person != @by and not @approvers.has(person) }
 
 // `promises` has the positions of the wishes whose seeds are promised, with the earliest first.
 data Model {
@@ -77,15 +91,16 @@ fn Model.dips(self, at: Int) -> Bool { not @leaves(@taken_through(at), @reserve)
 fn Model.stage(self, at: Int) -> Stage {
   wish = @wishes[at]
   if wish.ending is some(ending) { return ending }
-  if not wish.is_approved { return :lab_head }
+  if wish.approvers.is_empty() { return :lab_head }
   if not @promises.has(at) { return :curator }
   if @dips(at) and wish.crop is none { return :greenhouse }
   if @leaves(@taken_through(at), 10) { :ready } else { :held }
 }
 
-fn Model.is_owed(self, crop: Int) -> Bool {
-  @crops[crop].phase is :booked
-    and @wishes.any(wish => wish.crop == crop and wish.ending == :shipped)
+// Whose shipment an unsown crop is for.
+fn Model.owed_for(self, crop: Int) -> Person? {
+  if @crops[crop].phase is not :booked { return none }
+  @wishes.first_where(wish => wish.crop == crop and wish.ending == :shipped)?.by
 }
 
 fn Model.release(edit self, at: Int) {
@@ -96,59 +111,77 @@ fn Model.release(edit self, at: Int) {
 fn Model.end_crop(edit self, crop: Int) {
   @crops[crop].phase = :over
   for edit wish in @wishes {
-    if wish.crop == crop { wish.crop = none }
+    if wish.crop != crop { continue }
+    wish.crop = none
+    _ = wish.approvers.pop()
   }
 }
 
+fn lifts_own_wish(before: Model, next: Model, by: Person) -> Bool {
+  for at, wish in before.wishes {
+    if wish.by == by and wish.ending is none and before.dips(at) and not next.dips(at) {
+      return true
+    }
+  }
+
+  false
+}
+
 // Returns the model after the move, or none if that should be refused.
-fn after(before: Model, move: Move) -> Model? {
+fn after(before: Model, by: Person, move: Move) -> Model? {
   var next = copy before
   is_allowed = match move {
     :ask(seeds) => {
-      next.wishes.push(Wish { seeds })
+      next.wishes.push(Wish { by, seeds })
       before.leaves(before.promised() + seeds, 10)
     }
     :approve(at) => {
-      next.wishes[at].is_approved = true
-      before.stage(at) is :lab_head
+      next.wishes[at].approvers.push(by)
+      before.stage(at) is :lab_head and before.wishes[at].is_new_to(by)
     }
     :promise(at) => {
       next.promises.push(at)
-      before.stage(at) is :curator and next.leaves(next.promised(), 10)
+      next.wishes[at].approvers.push(by)
+      before.stage(at) is :curator
+        and before.wishes[at].is_new_to(by)
+        and next.leaves(next.promised(), 10)
     }
     :book(at) => {
       next.wishes[at].crop = before.crops.size
       next.crops.push(Crop { trays: (before.wishes[at].seeds + 49) / 50 })
-      before.stage(at) is :greenhouse and next.trays() <= 3
+      next.wishes[at].approvers.push(by)
+      before.stage(at) is :greenhouse and before.wishes[at].is_new_to(by) and next.trays() <= 3
     }
     :ship(at) => {
       next.promises.retain(other => other != at)
       next.counted -= before.wishes[at].seeds
       next.wishes[at].ending = :shipped
       before.stage(at) is :ready
+        and by != before.wishes[at].by
         and next.promises.all(
           other => before.stage(other) is :greenhouse or next.stage(other) is not :greenhouse
         )
     }
     :change(at, seeds) => {
       next.release(at)
-      next.wishes[at] = Wish { seeds }
+      next.wishes[at] = Wish { by, seeds }
       before.wishes[at].ending is none
+        and by == before.wishes[at].by
         and seeds != before.wishes[at].seeds
         and next.leaves(next.promised() + seeds, 10)
     }
     :withdraw(at) | :decline(at) => {
       next.release(at)
       next.wishes[at].ending = if move is :withdraw(_) { :withdrawn } else { :declined }
-      before.wishes[at].ending is none
+      before.wishes[at].ending is none and (by == before.wishes[at].by) == (move is :withdraw(_))
     }
     :retest(sprouted) => {
       next.sprouted = sprouted
-      true
+      not lifts_own_wish(before, next, by)
     }
     :set_reserve(reserve) => {
       next.reserve = reserve
-      true
+      not lifts_own_wish(before, next, by)
     }
     :rescue => {
       next.crops.push(Crop { trays: 1 })
@@ -156,7 +189,7 @@ fn after(before: Model, move: Move) -> Model? {
     }
     :recount(counted) => {
       next.counted = counted
-      counted >= before.promised()
+      counted >= before.promised() and not lifts_own_wish(before, next, by)
     }
     :sow(at, seeds) => {
       next.counted -= seeds
@@ -170,11 +203,17 @@ fn after(before: Model, move: Move) -> Model? {
     :stock(at, seeds) => {
       (next.counted, next.sprouted) = (before.counted + seeds, 35)
       next.end_crop(at)
-      before.crops[at].phase is :harvested and seeds <= harvest_size
+      before.crops[at].phase is :harvested
+        and seeds <= harvest_size
+        and not lifts_own_wish(before, next, by)
     }
     :give_up(at) => {
       next.end_crop(at)
-      before.crops[at].phase is not :over and not before.is_owed(at)
+      before.crops[at].phase is not :over and before.owed_for(at) is none
+    }
+    :waive(at) => {
+      next.end_crop(at)
+      before.owed_for(at) is some(requester) and requester != by
     }
   }
 
@@ -183,8 +222,8 @@ fn after(before: Model, move: Move) -> Model? {
 
 // ## The real thing
 
-fn tx_for(role: Role) -> Tx {
-  saved_state.fake_tx(role.name, Moment.from_ms(1_803_891_600_000), role.rank())
+fn tx_for(role: Role, person: Person = :ann) -> Tx {
+  saved_state.fake_tx(person.name, Moment.from_ms(1_803_891_600_000), role.rank())
 }
 
 table mover(move: Move) -> Role {
@@ -232,7 +271,7 @@ fn perform(edit db: State, edit tx: Tx, move: Move) {
     :sow(at, seeds) => grow_outs.sow(edit db, edit tx, at + 1, seeds)
     :harvest(at) => grow_outs.harvest(edit db, edit tx, at + 1, harvest_size)
     :stock(at, seeds) => grow_outs.stock(edit db, edit tx, utc(), at + 1, seeds, tested(35))
-    :give_up(at) => {
+    :give_up(at) | :waive(at) => {
       growth = was.grow_outs.get(at + 1)?.growth else panic("the model has it")
       grow_outs.give_up(edit db, edit tx, Seen.of(Progress { number: at + 1, growth }), "Mildew")
     }
@@ -242,7 +281,7 @@ fn perform(edit db: State, edit tx: Tx, move: Move) {
 fn new_vault() -> State {
   var db = State {}, curator = tx_for(:curator), manager = tx_for(:greenhouse)
   db.labs.put("DRY", "Drought")
-  for role in [Role.researcher, Role.lab_head] { db.memberships.put(role.name, "DRY") }
+  for person in Person.all { db.memberships.put(person.name, "DRY") }
   _ = lines.add(edit db, edit curator, utc(), new_line("HV-1"), tested(40))
   benches.add(edit db, edit manager, "North", 3)
   db
@@ -257,8 +296,14 @@ fn pick(edit rng: random.Rng, model: Model) -> Move {
   if model.wishes.is_empty() or roll < 3 { return :ask(seeds) }
   if roll < 7 and not model.crops.is_empty() {
     crop = model.crops.size - 1 - rng.below(min(model.crops.size, 2))
-    moves: List<Move> = [:sow(crop, seeds), :harvest(crop), :stock(crop, seeds), :give_up(crop)]
-    return moves[if roll < 6 { Int(model.crops[crop].phase) } else { rng.below(4) }]
+    moves: List<Move> = [
+      :sow(crop, seeds),
+      :harvest(crop),
+      :stock(crop, seeds),
+      :give_up(crop),
+      :waive(crop),
+    ]
+    return moves[if roll < 5 { Int(model.crops[crop].phase) } else { rng.below(5) }]
   }
 
   at = model.wishes.size - 1 - rng.below(min(model.wishes.size, 4))
@@ -272,6 +317,14 @@ fn pick(edit rng: random.Rng, model: Model) -> Move {
     12 => if rng.below(2) == 0 { :decline(at) } else { :rescue }
     13 => :set_reserve(Reserve.of(10 + seeds) else panic("that's in range"))
     else => steps[min(Int(model.stage(at)), 4)]
+  }
+}
+
+// Most changes and withdrawals are by the requester, since anyone else's is refused.
+fn pick_person(edit rng: random.Rng, model: Model, move: Move) -> Person {
+  match move {
+    :change(at, _) | :withdraw(at) if rng.below(4) > 0 => model.wishes[at].by
+    else => Person.all[rng.below(Person.all.size)]
   }
 }
 
@@ -291,7 +344,7 @@ fn figures_after(text: Str, words: Str) -> List<Int> {
 
 // A request's page gives a reason just when it dips, and every figure in that is today's.
 fn expect_true_reason(db: State, model: Model, at: Int) {
-  shown = reading.one(fake_user("researcher"), db, "DRY", at + 1).reason
+  shown = reading.one(fake_user("ann"), db, "DRY", at + 1).reason
   expect (shown is not none) == model.dips(at)
 
   reason = shown else return
@@ -301,23 +354,26 @@ fn expect_true_reason(db: State, model: Model, at: Int) {
   expect figures_after(reason, "leave ") == [left]
 }
 
-// Nothing that's typed decides these, so each has a button just when pressing it would work.
-fn expect_true_buttons(db: State, model: Model, at: Int) {
+// Each has a button just when pressing it could work. If any quantity would, the smallest does.
+fn expect_true_buttons(db: State, model: Model, person: Person, at: Int) {
   buttons: List<(Action, Move)> = [
     (:approve, :approve(at)),
     (:promise, :promise(at)),
+    (:book, :book(at)),
     (:ship, :ship(at)),
+    (:change_quantity, :change(at, if model.wishes[at].seeds == 1 { 2 } else { 1 })),
     (:withdraw, :withdraw(at)),
     (:decline, :decline(at)),
   ]
 
   for (action, move) in buttons {
-    detail = reading.detail_for(db, access.actor(db, tx_for(mover(move))), ("DRY", at + 1))
-    expect (move, detail.actions.has(action)) == (move, after(model, move) is not none)
+    detail =
+      reading.detail_for(db, access.actor(db, tx_for(mover(move), person: person)), ("DRY", at + 1))
+    expect (move, detail.actions.has(action)) == (move, after(model, person, move) is not none)
   }
 }
 
-fn expect_agreement(db: State, model: Model) {
+fn expect_agreement(db: State, model: Model, onlooker: Person) {
   packet = lines.find(db, "HV-1").packet
   expect (packet.counted, packet.promised) == (model.counted, model.promised())
   expect db.benches.get("North")?.committed == model.trays()
@@ -328,7 +384,7 @@ fn expect_agreement(db: State, model: Model) {
       expect case.ahead + wish.seeds == model.taken_through(at)
       expect history_has_step(db, case.key) == (model.dips(at) or wish.crop is not none)
       expect_true_reason(db, model, at)
-      expect_true_buttons(db, model, at)
+      expect_true_buttons(db, model, onlooker, at)
     }
   }
 }
@@ -336,17 +392,18 @@ fn expect_agreement(db: State, model: Model) {
 test "the vault agrees with a plain model, and no move breaks a rule" (seed: u32) {
   set_time_limit(120s)
   var rng = random.new(seed), db = new_vault(), model = Model {}
-  for _ in 0..80 {
+  for _ in 0..100 {
     move = pick(edit rng, model)
-    var changed = copy db, tx = tx_for(mover(move))
+    person = pick_person(edit rng, model, move)
+    var changed = copy db, tx = tx_for(mover(move), person: person)
     is_refused = perform(edit changed, edit tx, move) fails _
-    expected = after(model, move)
-    expect (move, is_refused) == (move, expected is none)
+    expected = after(model, person, move)
+    expect (person, move, is_refused) == (person, move, expected is none)
 
     model = expected else continue
     saved_state.run_rules(db, changed, edit tx)
     expect tx.broken_rule is none
     db = changed
-    expect_agreement(db, model)
+    expect_agreement(db, model, Person.all[rng.below(Person.all.size)])
   }
 }
