@@ -4,7 +4,8 @@ import server/backend { Tx, User }
 import server/members { Member }
 import server/private_rows { Private }
 import ../share/packet { Packet }
-import ./queue
+import ./lines
+import ./queue { Place }
 import ./queue_spec { has_reason }
 import ./request { Event, Key, Request, reference }
 import ./roles { Role }
@@ -229,13 +230,19 @@ pub fn case_to_act_on(db: State, tx: Tx, seen: Seen<Terms>, action: Action) -> C
 // Refuses a curator's change to a packet that would lift a request of their own out of the reserve.
 // Call this before the packet is saved.
 pub fn permit_packet(db: State, curator: Viewer, code: Str, changed: Packet) {
+  var places = List<Place>(), own = List<Place>()
   for key in db.requests.all_with_key(it => it.open_on, code).keys() {
     found = request(db, curator, key)
-    if found.requester != curator.id { continue }
-    case = queue.case_of(db, key, found)
-    if case.dips() and not Case { ..case, packet: changed }.dips() {
+    places.push(queue.place_of(key, found))
+    if found.requester == curator.id { own.push(queue.place_of(key, found)) }
+  }
+
+  packet = lines.find(db, code).packet
+  for place in own {
+    taken = queue.seeds_ahead(places, packet, place.turn) + place.seeds
+    if packet.depth(taken) is not :ordinary and changed.depth(taken) is :ordinary {
       fail calls.forbidden(
-        "That would take your own request {reference(key)} out of the reserve, so another curator has to do it."
+        "That would take your own request {reference(place.key)} out of the reserve, so another curator has to do it."
       )
     }
   }

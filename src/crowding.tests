@@ -7,16 +7,17 @@ import server/saved_state
 import ./curation
 import ./lines { tested, utc }
 import ./reading
-import ./request { Request, Status }
+import ./request { Promise, Request, Status }
 import ./requests
 import ./roles { Role }
-import ./state { State, asked, save, stocked }
+import ./state { State, approved, asked, save, set_promised, stocked }
 import ./step_rules
 
 const crowd = 8_000
 
 // That's too little to read the crowd again for each request, or to hold all of their purposes.
 const limits = tasks.Limits { cpu: :total(3s), memory: 16 << 20 }
+const with_room_for_a_copy = tasks.Limits { ..limits, memory: limits.memory + (40 << 20) }
 
 fn crowded(status: Status) -> State {
   var db = stocked()
@@ -41,7 +42,6 @@ type Deed = submit | decline | poor_result
 test "nor does it stall a change to that line, or the check of its steps" {
   set_time_limit(120s)
   (before, deed) = (crowded(:open), each(Deed.all))
-  with_room_for_a_copy = tasks.Limits { ..limits, memory: limits.memory + (40 << 20) }
   is_explained = tasks.isolated(limits: with_room_for_a_copy, () => {
     var after = copy before
     var tx = saved_state.fake_tx("hana", Moment.from_ms(1_803_891_600_000), Role.curator.rank())
@@ -59,4 +59,22 @@ test "nor does it stall a change to that line, or the check of its steps" {
   })
 
   expect is_explained
+}
+
+test "nor a test by a curator who has many promises of their own in that crowd" {
+  set_time_limit(120s)
+  var before = crowded(:open)
+  for turn in 1..=1_000 {
+    own = Request { ..approved(), requester: "cy", seeds: 1, promise: Promise { by: "cora", turn } }
+    save(edit before, own, number: crowd + turn)
+  }
+
+  _ = before.lines.update("HV-1", line => { line.packet.counted = 2_000 })
+  set_promised(edit before, 1_000)
+  expect tasks.isolated(limits: with_room_for_a_copy, () => {
+    var after = copy before
+    var tx = saved_state.fake_tx("cy", Moment.from_ms(1_803_891_600_000), Role.curator.rank())
+    _ = curation.record_test(edit after, edit tx, utc(), "HV-1", tested(10))
+    step_rules.own_dips_remain(before, after, "cy")
+  })
 }

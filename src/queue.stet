@@ -11,13 +11,17 @@ import ./state { Requests, State }
 // `turn` is none until the seeds have been promised.
 pub data Place { key: Key, seeds: Seeds, turn: Int?, is_booked: Bool }
 
+pub fn place_of(key: Key, open: Request) -> Place {
+  Place { key, seeds: open.seeds, turn: open.promise?.turn, is_booked: open.booking is not none }
+}
+
 pub fn on_line(requests: Requests, code: Str) -> List<Place> {
   claim is_queue(result, requests, code)
 
   requests.all_with_key(it => it.open_on, code).keys().map(key => {
     stored = requests.get(key) else panic("the index has just listed it")
     open = stored.read(private_rows.read_as(stored.owner)) else panic("that's its owner")
-    Place { key, seeds: open.seeds, turn: open.promise?.turn, is_booked: open.booking is not none }
+    place_of(key, open)
   })
 }
 
