@@ -18,7 +18,7 @@ small.danger { color: var(--destructive) }
 
 /* Forms */
 .short-form { max-width: 26rem }
-.form-dialog { width: 34rem }
+.form-dialog { width: 34rem; text-align: start; white-space: normal }  /* It may be in a table's cell. */
 .form-dialog [role=combobox] { width: 100% }
 .form-dialog > h2 { margin-bottom: 1rem }
 .field-row { display: grid; grid-template-columns: repeat(auto-fit, minmax(8.5rem, 1fr)); gap: 1rem }

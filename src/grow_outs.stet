@@ -118,7 +118,7 @@ export mutation stock(
   :harvested(harvested) = grow_out.growth else fail moved_on()
   if seeds > harvested {
     fail calls.invalid(
-      "The harvest was {seed_count(harvested)}. If you find more, stock those and then recount the packet.",
+      "The harvest was {seed_count(harvested)}. If there really are more, recount the packet afterward.",
       field: "seeds",
     )
   }
