@@ -1,7 +1,10 @@
 # Notes
 
 ## Open questions
-There are none.
+The rules below allow each of these. They're what is left at the edges of the owner's answers.
+- **May a curator clear the way for their own request by other means?** They can lower the reserve before they ask, or decline a promise that's ahead of theirs. The ledger or the history names them, and colleagues still have to promise and ship it.
+- **Is a sowing of one seed enough?** A manager can sow a single seed for a request that has shipped, and then give the grow-out up with no curator. The alternative is a smallest sowing for each tray.
+- **May the greenhouse read a curator's other reasons?** Every manager reads the reason for a recount, and for giving up a grow-out. A curator could give a purpose away there. The form for giving up says who will read it.
 
 ## Rules that must always hold
 ### Who may see and do what
@@ -34,7 +37,7 @@ Each account has one role, and may belong to one lab. The admin invites everyone
 15. A greenhouse manager never learns what another lab wants seed for.
 
 ## Other rules
-A refused change saves nothing, and the page offers no button that can only be refused.
+A refused change saves nothing, and the page offers no button that can only be refused. That includes bench space when no bench has room, a quantity of a line that can spare none, and stocking a packet that's full or whose saved test is dated ahead.
 
 ### Packets
 - The seeds likely alive are the count times the share that sprouted in the latest test, rounded down.
