@@ -1,10 +1,9 @@
 # Notes
 
 ## Open questions
-The rules below allow each of these. They're what is left at the edges of the owner's answers.
-- **May a curator clear the way for their own request by other means?** They can lower the reserve before they ask, or decline a promise that's ahead of theirs. The ledger or the history names them, and colleagues still have to promise and ship it.
-- **Is a sowing of one seed enough?** A manager can sow a single seed for a request that has shipped, and then give the grow-out up with no curator. The alternative is a smallest sowing for each tray.
-- **May the greenhouse read a curator's other reasons?** Every manager reads the reason for a recount, and for giving up a grow-out. A curator could give a purpose away there. The form for giving up says who will read it.
+The rules below allow each of these.
+- **May a curator end their own request's wait for a test?** They can record a test from elsewhere, or abandon one that's going badly, so long as that doesn't take their request out of the reserve. The ledger names them, and a colleague still has to ship it.
+- **What frees a due line with under 19 unpromised seeds?** No test can be started on it, so its promises wait until one is ended, a harvest is stocked, or a test from elsewhere is recorded.
 
 ## Rules that must always hold
 ### Who may see and do what
@@ -12,10 +11,10 @@ Each account has one role, and may belong to one lab. The admin invites everyone
 
 | Who | Sees | Does |
 |-|-|-|
-| Everyone who is signed in | Every line, its gauge and its germination tests | |
+| Everyone who is signed in | Every line, its gauge, its germination tests, its due date and any test under way | |
 | Anyone in a lab | That lab's requests | Requests seed, and changes or withdraws their own requests |
 | A lab head | The same | Gives their lab's first approval, or declines its requests |
-| A curator | Every request, each packet's ledger, and the greenhouse | Promises, declines and ships seed. Adds lines, records tests and counts, sets reserves, and takes harvests into stock. Gives up the unsown grow-out of a request that has shipped |
+| A curator | Every request, each packet's ledger, the greenhouse and the Testing screen | Promises, declines and ships seed. Starts, finishes and abandons tests. Adds lines, records tests from elsewhere and counts, sets reserves, and takes harvests into stock. Gives up the unsown grow-out of a request that has shipped |
 | A greenhouse manager | Requests that have ever needed the greenhouse, but not what another lab's are for. Also each packet's ledger, and the greenhouse | Commits bench space, or declines at that step. Runs the benches and the grow-outs |
 | An admin | The accounts, and no requests but their own lab's | Adds labs, invites people, gives roles, and loads the sample |
 
@@ -35,13 +34,15 @@ Each account has one role, and may belong to one lab. The admin invites everyone
 13. Nobody ships their own request, or gives two of its standing approvals.
 14. Bench space that a shipment relied on is never given up unsown without a curator.
 15. A greenhouse manager never learns what another lab wants seed for.
+16. No seed ships from a line that's due for a test or has one under way.
+17. A test's seeds leave the count exactly once, never come back, and are never promised ones.
 
 ## Other rules
-A refused change saves nothing, and the page offers no button that can only be refused. That includes bench space when no bench has room, a quantity of a line that can spare none, and stocking a packet that's full or whose saved test is dated ahead.
+A refused change saves nothing, and the page offers no button that can only be refused. That includes bench space when no bench has room, a quantity of a line that can spare none, and starting a test where no number of seeds fits, and stocking a packet that's full, is being tested or has a saved test that's dated ahead.
 
 ### Packets
 - The seeds likely alive are the count times the share that sprouted in the latest test, rounded down.
-- The latest test is the one with the latest date, or of two on one date, the one entered last. Recording one doesn't change the count.
+- The latest test is the one with the latest date, or of two on one date, the one entered last. Recording one from elsewhere takes no seeds, and nor does a new line's or a harvest's.
 - No test is entered with a date after today in the vault's time zone, whether for a new line, a retest or a harvest. The forms offer that today, and the refusal names it. A test that's already saved stays, whatever its date.
 - A request is for seeds as they're counted, since nobody can tell which are alive.
 - Each line has a reserve of at least 10 living seeds. A request dips into it if it would leave fewer, once it and the promises made before it have gone. Leaving exactly the reserve isn't a dip.
@@ -49,6 +50,26 @@ A refused change saves nothing, and the page offers no button that can only be r
 - A recount can't go below what's promised. The curator declines a request first.
 - A request that would take the last 10 living seeds is refused when it's made.
 - A curator's test, recount, change of reserve or stocking of a harvest is refused if an open request of their own dips into the reserve before it, and wouldn't after it. Another curator has to do it. That goes for any open request, whether or not it's promised or has bench space.
+- A curator may lower a reserve before they ask, or decline a promise that's ahead of their own. The ledger or the history names them.
+- Every greenhouse manager reads the reason for a recount, for abandoning a test and for giving up a grow-out. It's up to its writer to keep a lab's purpose out of it, and each form whose reason a manager can read says so.
+- A line's gauge gives the seeds left alive after its promises, and says so.
+
+### A test under way
+- A curator starts a test with at least 10 seeds, and at most half of the unpromised ones, rounded up. The form and the refusal give that range, and where no number fits, the page says why. Any line can be tested from its own page, whether or not it's due.
+- The count drops at once, with a ledger entry. A request that then dips into the reserve gains the greenhouse step, with the test's seeds as the reason.
+- A line has at most one test under way, and meanwhile no harvest is stocked into it.
+- Any curator finishes it by entering how many sprouted. The result is dated the day that the test started, in the vault's time zone. It then acts as any test that's entered at that moment, also toward a curator's own request.
+- Or any curator abandons it, with a reason for the ledger. There's no result, and no seed comes back.
+- A test ends only once. A form that was opened for one test never ends a later one.
+- Recording a test from elsewhere doesn't end the one under way.
+
+### Tests fall due
+- A line is due from the fifth anniversary of its latest test, or from the second if under 85% sprouted, by the vault's today. A test of 29 February falls due on 1 March.
+- While a line is due or has a test under way, requests for it are still made, approved, promised and given bench space, and their approvals stand.
+- One that would otherwise be ready is "Waiting for a test", and is nobody's turn. It shows the day that the test started, or with no test under way, the due date. It's ready again as soon as neither holds.
+- The list of lines opens with the earliest due date first.
+- The Testing screen has the tests under way, by the day that they started. Then come the other lines that are due or will be within 90 days: those with promised seeds first, and then by due date. Ties go by code. It's paged.
+- A curator's console counts the due lines that have no test under way.
 
 ### The greenhouse step
 - The greenhouse comes last, after the curator.
@@ -56,6 +77,7 @@ A refused change saves nothing, and the page offers no button that can only be r
 - The reason on a request's page names what added the step, with today's figures. Its history keeps the figures of the time.
 - A request that dips into the reserve ships after the ordinary ones that were promised before it, so that it doesn't push them in too. Until then, its page tells the curator which to ship first. Its own lab only sees "Ready to ship".
 - A promised request that would now take the last 10 living seeds is held until it's made smaller or the packet recovers.
+- If a test's start or any result, including a harvest's, puts a request with bench space on hold, its history names that test, and later says when the hold is over. While it's held, its page names that test in place of what added the step. A hold from before this rule names none.
 - A request takes one tray for every 50 seeds, rounded up. A grow-out stays on one bench, so a request that fits none has to be made smaller.
 - Outside their own lab, a manager never gets a request's purpose, or a reason for declining it that someone else wrote. They still see that it was declined, and by whom.
 
@@ -67,12 +89,14 @@ A refused change saves nothing, and the page offers no button that can only be r
 - A harvest only counts as stock once the curator has mixed it into the packet and tested the mix. That test becomes the latest. It may be dated before the harvest was recorded, since paperwork runs late.
 - No more is stocked than was harvested. A curator who really finds more recounts afterward, with a reason.
 - Once a request has shipped, its unsown grow-out is given up only by a curator other than the requester, with a reason, and that frees the trays. Every other grow-out is a manager's to give up, including one that's been sown.
+- A sowing may be of a single seed, even for a request that has shipped. The ledger names the manager.
 - Changing, withdrawing or declining a request frees its trays, unless they've been sown.
 - If a grow-out is given up or stocked before its request has shipped, that approval ends. A request that still dips into the reserve needs bench space again.
 
 ### People
 - A request stays with the lab that it was made in. Someone who leaves the lab no longer sees it.
 - Someone who is disabled, or hasn't accepted their invitation, isn't named as an approver, and doesn't count as a lab's head.
+- Where a request waits for the reader, its page says "you" in place of their name, ahead of any others.
 - An admin can't change their own role or lab.
 - An approval stands if the person who gave it later loses their role.
 - Someone whose approval stands on a request can't give another on it, whatever their role has become. It isn't shown as their turn, and doesn't wait for them by name. An approval that was cleared or has ended doesn't count, and shipping isn't an approval. Two that one person gave before this rule both stand.
