@@ -17,6 +17,21 @@ pub data Germination { tested_on: time.Date, sown: Seeds, sprouted: Count }
 // This rounds down, so that a packet never looks better than its test.
 pub fn Germination.percent(self) -> Int { @sprouted * 100 / @sown }
 
+// The first day on which a line is due for another test, if this is its latest.
+pub fn Germination.due_on(self) -> time.Date {
+  year = @tested_on.year + (if @percent() < 85 { 2 } else { 5 })
+  (month, day) = (@tested_on.month, @tested_on.day)
+  due = if month == 2 and day == 29 {
+    time.Date.of(year, 3, 1)
+  } else {
+    time.Date.of(year, month, day)
+  }
+
+  due else panic("no test is dated thousands of years ahead")
+}
+
+pub fn Germination.is_due(self, today: time.Date) -> Bool { today >= @due_on() }
+
 // `promised` is a part of `counted`, and `reserve` is a number of living seeds.
 pub data Packet { counted: Count, promised: Count = 0, germination: Germination, reserve: Reserve }
   where promised <= counted

@@ -31,3 +31,21 @@ test "the spare seeds are the most that leave enough behind" (
   expect spare == 0 or tried.left_after(promised + spare) >= 50
   expect tried.left_after(promised + spare + 1) < 50
 }
+
+fn due_on(tested_on: Str, sown: Seeds, sprouted: Count) -> Text {
+  date = time.Date.parse(tested_on) else panic("not a date")
+  "{Germination { tested_on: date, sown, sprouted }.due_on()}"
+}
+
+test "a test falls due after five years, or after two if under 85% sprouted" {
+  expect due_on("2022-01-10", 20, 17) == "2027-01-10"
+  expect due_on("2025-01-10", 50, 42) == "2027-01-10"
+  expect due_on("2025-12-31", 1_000, 849) == "2027-12-31"
+}
+
+test "one of 29 February falls due on 1 March, and no other moves for a leap year" {
+  expect due_on("2024-02-29", 50, 40) == "2026-03-01"
+  expect due_on("2024-02-29", 50, 50) == "2029-03-01"
+  expect due_on("2026-02-28", 50, 40) == "2028-02-28"
+  expect due_on("2026-03-01", 50, 40) == "2028-03-01"
+}

@@ -35,7 +35,7 @@ test "a curator adds a line, and the catalog shows its figures" with test_tabs {
     tab.click("Add to the vault")
 
     // It takes 67 seeds to keep 50 alive at 75%.
-    expect tab.texts(css("tbody td"))[2..] == ["210", "75%", "157", "0", "143"]
+    expect tab.texts(css("tbody td"))[2..] == ["210", "75%", "157", "0", "143", "Mar 1, 2029"]
   })
 }
 

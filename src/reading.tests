@@ -67,7 +67,7 @@ test "the catalog counts every lab's promises" {
   play(cast => {
     _ = (promised(cast, 45), ask(cast.researcher, 20))
     tab = cast.rival.open_tab("/lines")
-    expect tab.texts(css("tbody td"))[2..] == ["200", "80%", "160", "45", "80"]
+    expect tab.texts(css("tbody td"))[2..] == ["200", "80%", "160", "45", "80", "Jan 15, 2029"]
     expect tab.attribute(css(".strip"), "aria-label") == "124 left alive, with a reserve of 60"
   })
 }

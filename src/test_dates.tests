@@ -1,23 +1,12 @@
 // No germination test may be dated after today in the vault's time zone.
 import test_tabs
-import time
-import server/scenarios { checkpoint, move_clock }
+import server/scenarios
 import ./curation
 import ./grow_outs
 import ./lines { TestResult, new_line, tested }
-import ./main
-import ./vault { Cast, detail, promised, record_test, stage }
+import ./vault { Cast, detail, play_at, promised, record_test, stage }
 
 with scenarios
-
-// The scene starts at this moment, with HV-1 tested the year before.
-fn play_at(moment: Str, zone: Str, scene: fn(Cast)) {
-  main.play_in_zone(zone, () => {
-    start = time.parse(moment) else panic("not a moment")
-    move_clock(Duration.from_ms(start.ms() - checkpoint().at))
-    scene(vault.set_up(tested_on: "2026-06-01"))
-  })
-}
 
 test "a good test that's misdated tomorrow can't hide today's poor result" {
   play_at("2027-01-09T12:00:00Z", "UTC", cast => {

@@ -1,19 +1,21 @@
 // The people and the line that most scenes start with.
 import calls { Edit, Seen }
-import server/scenarios { TestClient }
+import time
+import server/scenarios { TestClient, checkpoint, move_clock }
 import ../share/packet { Count, Packet, Seeds }
 import ./account { signed_in }
 import ./approvals
 import ./benches
 import ./curation
 import ./labs
-import ./lines { new_line, tested }
+import ./lines { TestResult, new_line, tested }
 import ./main
 import ./people { Post, invited }
 import ./reading { Detail }
 import ./request { Key }
 import ./requests
 import ./roles { Role }
+import ./rows { Code }
 import ./shipping
 import ./standing { Stage, Terms }
 
@@ -49,6 +51,23 @@ pub fn set_up(tested_on: Str = "2027-01-15") -> Cast {
 }
 
 pub fn play(scene: fn(Cast)) { main.play(() => scene(set_up())) }
+
+// The scene starts at this moment, with HV-1 tested the year before.
+pub fn play_at(moment: Str, zone: Str, scene: fn(Cast)) {
+  main.play_in_zone(zone, () => {
+    start = time.parse(moment) else panic("not a moment")
+    move_clock(Duration.from_ms(start.ms() - checkpoint().at))
+    scene(set_up(tested_on: "2026-06-01"))
+  })
+}
+
+// The day on which the cases about tests take place.
+pub fn play_on_9_january(scene: fn(Cast)) { play_at("2027-01-09T12:00:00Z", "UTC", scene) }
+
+// Adds a line of 200 seeds, with a reserve of 60.
+pub fn add_line(cast: Cast, code: Code, result: TestResult) {
+  _ = cast.curator.send(Server.lines.add(new_line(code), result))
+}
 
 // Gives someone a new role and lab, and signs them in again.
 pub fn reassign(cast: Cast, name: Str, role: Role, lab: Text? = none) -> TestClient {

@@ -1,10 +1,11 @@
 // One line, with its gauge.
 import locale
+import time
 import ../../share/packet { Packet, Seeds, last_seeds }
 import ../../share/wording { seed_count }
 import ../../src/account
 import ../../src/ledger
-import ../../src/lines
+import ../../src/lines { ListedLine }
 import ../../src/reading { Card }
 import ./curation { CuratorTools }
 import ./gauge { Gauge }
@@ -18,6 +19,7 @@ view LineScreen(code: Text) at "/lines/{code}" in Shell {
   live me = await Server.account.me()
   live records = await Server.ledger.of_line(code)
   live open = await Server.reading.open_requests()
+  live today = await Server.lines.today()
   var seeds: Seeds? = none
 
   <title>{@line.name}</title>
@@ -35,6 +37,7 @@ view LineScreen(code: Text) at "/lines/{code}" in Shell {
     </div>
     <div class="stack">
       if not @line.traits.is_blank() { <p class="prose">{@line.traits}</p> }
+      <TestingStatus line={@line} today={@today}/>
       if @me.lab is not none and @line.packet.spare(last_seeds) > 0 {
         <RequestForm code={code} packet={@line.packet} seeds={edit @seeds}/>
       }
@@ -59,6 +62,16 @@ view PacketSummary(packet: Packet) {
       "No seed can go until the line has been regrown."
     }
   </p>
+}
+
+view TestingStatus(line: ListedLine, today: time.Date) {
+  live latest = line.packet.germination
+
+  if @latest.is_due(today) {
+    <p class="alert warning due">"Due for a test since {locale.date(@latest.due_on())}."</p>
+  } else {
+    <p class="muted due">"Due for a test on {locale.date(@latest.due_on())}."</p>
+  }
 }
 
 view OpenRequests(cards: List<Card>) {

@@ -1,9 +1,11 @@
 // The catalog of lines.
 import fields
 import icons { Icon }
+import time
 import extra/data_table { DataTable, column }
 import ../../src/account
 import ../../src/lines { ListedLine }
+import ./due_date { DueDate }
 import ./forms { FormButtons, FormDialog, NumberField, TestFields }
 import ./gauge { Strip }
 import ./layout { Field, Shell }
@@ -18,6 +20,7 @@ data LineRow {
   alive: Int,
   promised: Int,
   spare: Int,
+  due_on: time.Date,
 }
 
 LineRow is fields.Fields
@@ -34,12 +37,14 @@ fn LineRow.new(line: ListedLine) -> LineRow {
     alive: packet.alive(),
     promised: packet.promised,
     spare: packet.spare(packet.reserve),
+    due_on: packet.germination.due_on(),
   }
 }
 
 view LinesScreen() at "/lines" in Shell {
   live me = await Server.account.me()
   live all_lines = await Server.lines.list()
+  live today = await Server.lines.today()
   live columns = [
     column("name", "Line", also_shows: ["code", "origin", "traits"]),
     column("gauge", "Packet", sortable: false, has_data: false),
@@ -48,8 +53,14 @@ view LinesScreen() at "/lines" in Shell {
     column("alive", "Likely alive", numeric: true),
     column("promised", "Promised", numeric: true),
     column("spare", "Spare", numeric: true),
+    column("due_on", "Test due", searchable: false),
   ]
-  live table = data_table.table(@all_lines.map(line => LineRow(line)), row => row.code, @columns)
+  live table = data_table.table(
+    @all_lines.map(line => LineRow(line)),
+    row => row.code,
+    @columns,
+    default_sort: "due_on",
+  )
   var is_adding = false
 
   <title>"Lines"</title>
@@ -76,6 +87,7 @@ view LinesScreen() at "/lines" in Shell {
           }
         }
         "germination" => "{row.germination}%"
+        "due_on" => <DueDate due_on={row.due_on} today={@today}/>
         else => "{@table.cell_text(row, field)}"
       }
     }
