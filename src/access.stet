@@ -1,6 +1,6 @@
 // Who may see and do what. Queries and mutations ask here, and don't test the caller themselves.
 import calls { Seen }
-import server/backend { Tx, User }
+import server/backend { ServerZone, Tx, User }
 import server/members { Member }
 import server/private_rows { Private }
 import ../share/packet { Packet }
@@ -169,6 +169,7 @@ table verdict(action: Action, stage: Stage, party: Party, tie: Tie) -> Str? {
   :ship                         | :ready                              | :curator          | _          => none
   :ship                         | :ready                              | _                 | _          => "Only a curator can do that."
   :ship                         | :held                               | _                 | _          => "This would take the line's last living seeds."
+  :ship                         | :awaiting_test                      | _                 | _          => "Nothing ships from this line while it's waiting for a test."
   _                             | _                                   | _                 | _          => "This request isn't at that step."
 }
 
@@ -207,7 +208,13 @@ pub fn who_can_advance(db: State, everyone: [Member], case: Case) -> List<Text>?
 }
 
 // Returns the request if the caller may do this to it, and it's still as they saw it.
-pub fn case_to_act_on(db: State, tx: Tx, seen: Seen<Terms>, action: Action) -> Case {
+pub fn case_to_act_on(
+  db: State,
+  tx: Tx,
+  zone: ServerZone,
+  seen: Seen<Terms>,
+  action: Action,
+) -> Case {
   // It's the same open request that the rules will see.
   claim if succeeds {
     db.requests.row(result.key) is some(stored)
@@ -219,7 +226,7 @@ pub fn case_to_act_on(db: State, tx: Tx, seen: Seen<Terms>, action: Action) -> C
   }
 
   (caller, key) = (actor(db, tx), seen.value.key())
-  case = queue.case_of(db, key, request(db, caller, key))
+  case = queue.case_of(db, key, request(db, caller, key), lines.vault_date(tx.now, zone))
   if refusal(caller, case, action) is some(reason) { fail calls.forbidden(reason) }
   seen.check_unchanged(case.terms())
   case

@@ -5,7 +5,7 @@ import tasks
 import server/backend { fake_user }
 import server/saved_state
 import ./curation
-import ./lines { tested, utc }
+import ./lines { scene_start, tested, utc }
 import ./reading
 import ./request { Promise, Request, Status }
 import ./requests
@@ -31,10 +31,16 @@ test "a crowd of requests for one line, open or closed, doesn't stall a screen" 
   set_time_limit(120s)
   (status, user) = (each(Status.open, Status.withdrawn), fake_user("hana"))
   db = crowded(status)
-  expect tasks.isolated(limits: limits, () => reading.open_requests(user, db).size)
-    == if status is :open { crowd } else { 0 }
-  expect tasks.isolated(limits: limits, () => reading.list(user, db).size) == crowd
-  expect tasks.isolated(limits: limits, () => reading.one(user, db, "DRY", 1).terms.seeds) == 20
+  expect tasks.isolated(
+    limits: limits,
+    () => reading.open_requests(user, db, scene_start, utc()).size,
+  ) == if status is :open { crowd } else { 0 }
+  expect tasks.isolated(limits: limits, () => reading.list(user, db, scene_start, utc()).size)
+    == crowd
+  expect tasks.isolated(
+    limits: limits,
+    () => reading.one(user, db, scene_start, utc(), "DRY", 1).terms.seeds,
+  ) == 20
 }
 
 type Deed = submit | decline | poor_result
@@ -44,12 +50,12 @@ test "nor does it stall a change to that line, or the check of its steps" {
   (before, deed) = (crowded(:open), each(Deed.all))
   is_explained = tasks.isolated(limits: with_room_for_a_copy, () => {
     var after = copy before
-    var tx = saved_state.fake_tx("hana", Moment.from_ms(1_803_891_600_000), Role.curator.rank())
+    var tx = saved_state.fake_tx("hana", scene_start, Role.curator.rank())
     match deed {
       :submit => _ = requests.submit(edit after, edit tx, "HV-1", 5, "A cross")
       :decline => {
-        terms = reading.one(fake_user("hana"), before, "DRY", 1).terms
-        requests.decline(edit after, edit tx, Seen.of(terms), "No")
+        terms = reading.one(fake_user("hana"), before, scene_start, utc(), "DRY", 1).terms
+        requests.decline(edit after, edit tx, utc(), Seen.of(terms), "No")
       }
       :poor_result => _ = curation.record_test(edit after, edit tx, utc(), "HV-1", tested(10))
     }
@@ -73,7 +79,7 @@ test "nor a test by a curator who has many promises of their own in that crowd" 
   set_promised(edit before, 1_000)
   expect tasks.isolated(limits: with_room_for_a_copy, () => {
     var after = copy before
-    var tx = saved_state.fake_tx("cy", Moment.from_ms(1_803_891_600_000), Role.curator.rank())
+    var tx = saved_state.fake_tx("cy", scene_start, Role.curator.rank())
     _ = curation.record_test(edit after, edit tx, utc(), "HV-1", tested(10))
     step_rules.own_dips_remain(before, after, "cy")
   })

@@ -14,6 +14,9 @@ pub fn tested(sprouted: Count, on: Str = "2027-01-15") -> TestResult {
 // For a test that calls a mutation directly.
 pub fn utc() -> ServerZone { Zone.new_utc() }
 
+// When a scene starts, which is at 09:00 on 1 March 2027.
+pub const scene_start = Moment.from_ms(1_803_891_600_000)
+
 pub fn new_line(code: Code, counted: Count = 200) -> NewLine {
   NewLine { code, name: "Bere", origin: "Orkney", traits: "Six-row", counted, reserve: 60 }
 }

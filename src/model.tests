@@ -2,6 +2,7 @@
 // shares no code with them. They have to agree on what's refused, and on where everything stands.
 import calls { Edit, Seen }
 import random
+import time
 import server/backend { Tx, fake_user }
 import server/saved_state
 import ../share/packet { Count, Reserve, Seeds }
@@ -10,14 +11,14 @@ import ./approvals
 import ./benches
 import ./curation { Details }
 import ./grow_outs { Progress }
-import ./lines { new_line, tested, utc }
+import ./lines { new_line, scene_start, tested, utc }
 import ./queue
 import ./reading
 import ./request { Key }
 import ./requests
 import ./roles { Role }
 import ./shipping
-import ./standing { Case, Stage }
+import ./standing { Case, Stage, Terms }
 import ./state { State }
 
 // The Ints are positions among the requests or the grow-outs.
@@ -223,7 +224,7 @@ fn after(before: Model, by: Person, move: Move) -> Model? {
 // ## The real thing
 
 fn tx_for(role: Role, person: Person = :ann) -> Tx {
-  saved_state.fake_tx(person.name, Moment.from_ms(1_803_891_600_000), role.rank())
+  saved_state.fake_tx(person.name, scene_start, role.rank())
 }
 
 table mover(move: Move) -> Role {
@@ -235,22 +236,28 @@ table mover(move: Move) -> Role {
 
 fn case_at(db: State, at: Int) -> Case {
   key: Key = ("DRY", at + 1)
-  queue.case_of(db, key, access.request(db, access.actor(db, tx_for(:curator)), key))
+  queue.case_of(
+    db,
+    key,
+    access.request(db, access.actor(db, tx_for(:curator)), key),
+    time.date(scene_start),
+  )
 }
+
+fn seen(db: State, at: Int) -> Seen<Terms> { Seen.of(case_at(db, at).terms()) }
 
 fn perform(edit db: State, edit tx: Tx, move: Move) {
   was = copy db
   packet = lines.find(db, "HV-1").packet
   match move {
     :ask(seeds) => _ = requests.submit(edit db, edit tx, "HV-1", seeds, "A cross")
-    :approve(at) => approvals.approve(edit db, edit tx, Seen.of(case_at(was, at).terms()))
-    :promise(at) => approvals.promise(edit db, edit tx, Seen.of(case_at(was, at).terms()))
-    :book(at) => approvals.book(edit db, edit tx, Seen.of(case_at(was, at).terms()), "North")
-    :ship(at) => shipping.ship(edit db, edit tx, Seen.of(case_at(was, at).terms()))
-    :change(at, seeds) =>
-      requests.change_quantity(edit db, edit tx, Seen.of(case_at(was, at).terms()), seeds)
-    :withdraw(at) => requests.withdraw(edit db, edit tx, Seen.of(case_at(was, at).terms()))
-    :decline(at) => requests.decline(edit db, edit tx, Seen.of(case_at(was, at).terms()), "No")
+    :approve(at) => approvals.approve(edit db, edit tx, utc(), seen(was, at))
+    :promise(at) => approvals.promise(edit db, edit tx, utc(), seen(was, at))
+    :book(at) => approvals.book(edit db, edit tx, utc(), seen(was, at), "North")
+    :ship(at) => shipping.ship(edit db, edit tx, utc(), seen(was, at))
+    :change(at, seeds) => requests.change_quantity(edit db, edit tx, utc(), seen(was, at), seeds)
+    :withdraw(at) => requests.withdraw(edit db, edit tx, utc(), seen(was, at))
+    :decline(at) => requests.decline(edit db, edit tx, utc(), seen(was, at), "No")
     :set_reserve(reserve) => {
       details = Details {
         name: "Bere",
@@ -344,7 +351,7 @@ fn figures_after(text: Str, words: Str) -> List<Int> {
 
 // A request's page gives a reason just when it dips, and every figure in that is today's.
 fn expect_true_reason(db: State, model: Model, at: Int) {
-  shown = reading.one(fake_user("ann"), db, "DRY", at + 1).reason
+  shown = reading.one(fake_user("ann"), db, scene_start, utc(), "DRY", at + 1).reason
   expect (shown is not none) == model.dips(at)
 
   reason = shown else return
@@ -367,8 +374,12 @@ fn expect_true_buttons(db: State, model: Model, person: Person, at: Int) {
   ]
 
   for (action, move) in buttons {
-    detail =
-      reading.detail_for(db, access.actor(db, tx_for(mover(move), person: person)), ("DRY", at + 1))
+    detail = reading.detail_for(
+      db,
+      access.actor(db, tx_for(mover(move), person: person)),
+      ("DRY", at + 1),
+      time.date(scene_start),
+    )
     expect (move, detail.actions.has(action)) == (move, after(model, person, move) is not none)
   }
 }

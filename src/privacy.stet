@@ -1,7 +1,8 @@
 // Who may see a request, as NOTES.md has it. This is only for proofs, and shares nothing with
 // access.stet, so a slip there can't change it.
 import calls { CallError, Seen }
-import server/backend { Tx, User }
+import time
+import server/backend { Now, ServerZone, Tx, User }
 import server/members { Member }
 import ./access { Action }
 import ./queue_spec { has_reason }
@@ -25,10 +26,11 @@ fn is_no_such_request(refusal: CallError) -> Bool {
 }
 
 // Asking for a hidden request gets a fixed refusal, so it doesn't even show whether there is one.
-pub fn reading_reveals_nothing(db: State, user: User, key: Key) -> Bool fails nothing {
+pub fn reading_reveals_nothing(db: State, user: User, now: Now, zone: ServerZone, key: Key) -> Bool
+    fails nothing {
   claim if is_valid(db) and not may_see(db, user.id, user.role, key) { result }
 
-  _ = reading.one(user, db, key.0, key.1) catch failure {
+  _ = reading.one(user, db, now, zone, key.0, key.1) catch failure {
     return failure is CallError(refusal) and is_no_such_request(refusal)
   }
 
@@ -36,11 +38,16 @@ pub fn reading_reveals_nothing(db: State, user: User, key: Key) -> Bool fails no
 }
 
 // Nor does asking who it's waiting for.
-pub fn waiting_reveals_nothing(db: State, user: User, key: Key, everyone: [Member]) -> Bool
-    fails nothing {
+pub fn waiting_reveals_nothing(
+  db: State,
+  user: User,
+  key: Key,
+  everyone: [Member],
+  today: time.Date,
+) -> Bool fails nothing {
   claim if is_valid(db) and not may_see(db, user.id, user.role, key) { result }
 
-  _ = reading.next_among(everyone, user, db, key) catch refusal {
+  _ = reading.next_among(everyone, user, db, key, today) catch refusal {
     return is_no_such_request(refusal)
   }
 
@@ -48,14 +55,19 @@ pub fn waiting_reveals_nothing(db: State, user: User, key: Key, everyone: [Membe
 }
 
 // Nor does trying to act on one. Each mutation that names a request begins with this call.
-pub fn acting_reveals_nothing(db: State, tx: Tx, seen: Seen<Terms>, action: Action) -> Bool
-    fails nothing {
+pub fn acting_reveals_nothing(
+  db: State,
+  tx: Tx,
+  zone: ServerZone,
+  seen: Seen<Terms>,
+  action: Action,
+) -> Bool fails nothing {
   spec rank = tx.members.get(tx.user_id)?.role else tx.role
   claim if is_valid(db) and not may_see(db, tx.user_id, rank, (seen.value.lab, seen.value.number)) {
     result
   }
 
-  _ = access.case_to_act_on(db, tx, seen, action) catch refusal {
+  _ = access.case_to_act_on(db, tx, zone, seen, action) catch refusal {
     return is_no_such_request(refusal)
   }
 

@@ -1,5 +1,6 @@
 // The open requests on a line, from every lab. Each affects the others, so this gives out how many
 // seeds they're for and their order. A key names its lab, so main.stet limits who reads a queue.
+import time
 import server/private_rows
 import ../share/packet { Packet, Seeds }
 import ./lines
@@ -33,7 +34,7 @@ pub fn seeds_ahead(places: [Place], packet: Packet, turn: Int?) -> Size {
   places.filter(place => place.turn is some(other) and other < own_turn).sum(place => place.seeds)
 }
 
-pub fn case_of(db: State, key: Key, request: Request) -> Case {
+pub fn case_of(db: State, key: Key, request: Request, today: time.Date) -> Case {
   claim if succeeds {
     result.key == key
       and identical(result.request, request)
@@ -48,9 +49,10 @@ pub fn case_of(db: State, key: Key, request: Request) -> Case {
     }
   }
 
-  packet = lines.find(db, request.line).packet
+  line = lines.find(db, request.line)
 
   // Only a promise has a place to find, so a list doesn't read the queue for each request in it.
   places = if request.seeds_held() > 0 { on_line(db.requests, request.line) } else { [] }
-  Case { key, request, packet, ahead: seeds_ahead(places, packet, request.promise?.turn) }
+  ahead = seeds_ahead(places, line.packet, request.promise?.turn)
+  Case { key, request, packet: line.packet, ahead, wait: standing.wait_on(line, today) }
 }

@@ -1,13 +1,14 @@
 // Requests as the page shows them.
 import fields
-import server/backend { User }
+import time
+import server/backend { Now, ServerZone, User }
 import server/members { Member }
 import ../share/packet { Depth, Packet, trays_for }
 import ./access { Action, Viewer }
 import ./account
 import ./benches
 import ./history { ShownEvent }
-import ./lines
+import ./lines { vault_date }
 import ./privacy { may_know_purpose, may_see }
 import ./queue
 import ./request { Key, reference }
@@ -26,6 +27,7 @@ pub data Summary {
   line_name: Text,
   seeds: Int,
   stage: Stage,
+  wait: Text?,  // since when it has been waiting for a test, if that's its stage
   made_at: Moment,
 }
 
@@ -35,6 +37,7 @@ fn summary(db: State, case: Case) -> Summary {
   claim if succeeds { (result.lab, result.number) == case.key }
 
   Case { key, request, .. } = case
+  stage = case.stage()
   Summary {
     reference: reference(key),
     lab: key.0,
@@ -44,33 +47,34 @@ fn summary(db: State, case: Case) -> Summary {
     line: request.line,
     line_name: lines.find(db, request.line).name,
     seeds: request.seeds,
-    stage: case.stage(),
+    stage,
+    wait: if stage is :awaiting_test { case.wait?.text() } else { none },
     made_at: request.made_at,
   }
 }
 
-fn visible_case(db: State, viewer: Viewer, key: Key) -> Case {
+fn visible_case(db: State, viewer: Viewer, key: Key, today: time.Date) -> Case {
   claim if succeeds { result.key == key }
 
-  queue.case_of(db, key, access.request(db, viewer, key))
+  queue.case_of(db, key, access.request(db, viewer, key), today)
 }
 
-export query list(user: User, db: State) -> List<Summary> {
+export query list(user: User, db: State, now: Now, zone: ServerZone) -> List<Summary> {
   claim if succeeds and is_valid(db) {
     every shown in result { may_see(db, user.id, user.role, (shown.lab, shown.number)) }
   }
 
-  viewer = access.viewer(db, user)
+  (viewer, today) = (access.viewer(db, user), vault_date(now, zone))
   keys = access.request_keys(db, viewer, only_open: false)
-  keys.reversed().map(key => summary(db, visible_case(db, viewer, key)))
+  keys.reversed().map(key => summary(db, visible_case(db, viewer, key, today)))
 }
 
 pub data Card { summary: Summary, packet: Packet, ahead: Int, depth: Depth, is_your_turn: Bool }
 
-fn card_for(db: State, viewer: Viewer, key: Key) -> Card {
+fn card_for(db: State, viewer: Viewer, key: Key, today: time.Date) -> Card {
   claim if succeeds { (result.summary.lab, result.summary.number) == key }
 
-  case = visible_case(db, viewer, key)
+  case = visible_case(db, viewer, key, today)
   Card {
     summary: summary(db, case),
     packet: case.packet,
@@ -81,15 +85,15 @@ fn card_for(db: State, viewer: Viewer, key: Key) -> Card {
 }
 
 // The one that has waited longest comes first.
-export query open_requests(user: User, db: State) -> List<Card> {
+export query open_requests(user: User, db: State, now: Now, zone: ServerZone) -> List<Card> {
   claim if succeeds and is_valid(db) {
     every card in result {
       may_see(db, user.id, user.role, (card.summary.lab, card.summary.number))
     }
   }
 
-  viewer = access.viewer(db, user)
-  access.request_keys(db, viewer, only_open: true).map(key => card_for(db, viewer, key))
+  (viewer, today) = (access.viewer(db, user), vault_date(now, zone))
+  access.request_keys(db, viewer, only_open: true).map(key => card_for(db, viewer, key, today))
 }
 
 // The name of whoever has given each approval.
@@ -118,16 +122,23 @@ pub data Detail {
   history: List<ShownEvent>,
 }
 
-export query one(user: User, db: State, lab: Text, number: Int) -> Detail {
+export query one(
+  user: User,
+  db: State,
+  now: Now,
+  zone: ServerZone,
+  lab: Text,
+  number: Int,
+) -> Detail {
   claim if succeeds {
     (result.purpose is not none) == may_know_purpose(db, user.id, user.role, lab)
   }
 
-  detail_for(db, access.viewer(db, user), (lab, number))
+  detail_for(db, access.viewer(db, user), (lab, number), vault_date(now, zone))
 }
 
-pub fn detail_for(db: State, viewer: Viewer, key: Key) -> Detail {
-  case = visible_case(db, viewer, key)
+pub fn detail_for(db: State, viewer: Viewer, key: Key, today: time.Date) -> Detail {
+  case = visible_case(db, viewer, key, today)
   reason_to_wait = shipping.reason_to_wait(db, viewer, case)
   permitted = access.actions(viewer, case)
   lacks_room = permitted.has(:book) and not benches.have_room(db, trays_for(case.request.seeds))
@@ -162,12 +173,25 @@ fn has_another_quantity(case: Case) -> Bool {
 }
 
 // The names of those who could take a request's next step. It's none if it isn't waiting for one.
-export query next_people(user: User, lab: Text, number: Int) -> List<Text>? {
-  next_among(database.members().list().items, user, database.state(), (lab, number))
+export query next_people(
+  user: User,
+  now: Now,
+  zone: ServerZone,
+  lab: Text,
+  number: Int,
+) -> List<Text>? {
+  today = vault_date(now, zone)
+  next_among(database.members().list().items, user, database.state(), (lab, number), today)
 }
 
-pub fn next_among(everyone: [Member], user: User, db: State, key: Key) -> List<Text>? {
-  case = visible_case(db, access.viewer(db, user), key)
+pub fn next_among(
+  everyone: [Member],
+  user: User,
+  db: State,
+  key: Key,
+  today: time.Date,
+) -> List<Text>? {
+  case = visible_case(db, access.viewer(db, user), key, today)
   ids = try access.who_can_advance(db, everyone, case)
   ids.map(id => account.name_of(db, id)).sorted()
 }

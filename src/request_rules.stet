@@ -1,8 +1,9 @@
 // How a request may change. `State.rules` holds every change to these. They're written apart from
 // the mutations and from access.stet, so that one slip can't change both.
+import time
 import ./request { Request }
 import ./roles { Role }
-import ./rule_terms { inside, is_under_way, line_of, seeds_held, trays_held }
+import ./rule_terms { inside, is_due, is_under_way, line_of, seeds_held, trays_held }
 import ./state { State }
 
 pub fn keep_their_origins(before: State, after: State, user_id: Str) -> Bool {
@@ -150,6 +151,17 @@ pub fn shipments_are_cleared(before: State, after: State, role: Role) -> Bool {
       and now.counted == was.counted - request.seeds
       and now.alive() >= 10
       and (now.alive() >= now.reserve or request.booking is not none)
+  })
+}
+
+// A rule isn't told the vault's zone, so this goes by a date that every zone has reached. `ship`
+// claims the same of the vault's own today.
+pub fn shipments_have_current_tests(before: State, after: State, now: Moment) -> Bool {
+  after.requests.all_changes(before.requests, (_, _, new_row) => {
+    request = inside(new_row else return false)
+    if request.status is not :shipped { return true }
+    line = before.lines.get(request.line) else return false
+    not is_due(line.packet.germination, time.date(now - 24h))
   })
 }
 

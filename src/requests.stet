@@ -1,6 +1,6 @@
 // Making, changing and ending a request.
 import calls { Seen }
-import server/backend { Tx }
+import server/backend { ServerZone, Tx }
 import server/private_rows { Private }
 import ../share/packet { Packet, Seeds, last_seeds }
 import ./access
@@ -34,8 +34,14 @@ export mutation submit(
 }
 
 // The request starts again from its lab head, and gives up its place among the promises.
-export mutation change_quantity(edit db: State, edit tx: Tx, seen: Seen<Terms>, seeds: Seeds) {
-  case = access.case_to_act_on(db, tx, seen, :change_quantity)
+export mutation change_quantity(
+  edit db: State,
+  edit tx: Tx,
+  zone: ServerZone,
+  seen: Seen<Terms>,
+  seeds: Seeds,
+) {
+  case = access.case_to_act_on(db, tx, zone, seen, :change_quantity)
   was = case.request
   if seeds == was.seeds {
     fail calls.invalid("That's the quantity already.", field: "seeds")
@@ -48,16 +54,22 @@ export mutation change_quantity(edit db: State, edit tx: Tx, seen: Seen<Terms>, 
   reserve.review(edit db, tx.now, was.line, :other_promises, changed: case.key)
 }
 
-export mutation withdraw(edit db: State, edit tx: Tx, seen: Seen<Terms>) {
-  case = access.case_to_act_on(db, tx, seen, :withdraw)
+export mutation withdraw(edit db: State, edit tx: Tx, zone: ServerZone, seen: Seen<Terms>) {
+  case = access.case_to_act_on(db, tx, zone, seen, :withdraw)
   release(edit db, tx.now, case)
   save(edit db, case.key, Request { ..case.request, status: :withdrawn })
   history.record(edit db, tx, case.key, :withdrawn)
   reserve.review(edit db, tx.now, case.request.line, :other_promises)
 }
 
-export mutation decline(edit db: State, edit tx: Tx, seen: Seen<Terms>, why: Reason) {
-  case = access.case_to_act_on(db, tx, seen, :decline)
+export mutation decline(
+  edit db: State,
+  edit tx: Tx,
+  zone: ServerZone,
+  seen: Seen<Terms>,
+  why: Reason,
+) {
+  case = access.case_to_act_on(db, tx, zone, seen, :decline)
   release(edit db, tx.now, case)
   save(edit db, case.key, Request { ..case.request, status: :declined })
   history.record(edit db, tx, case.key, :declined(why))

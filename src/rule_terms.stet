@@ -1,7 +1,9 @@
 // The terms that `State.rules` is written in. The mutations have their own versions of these, and
 // the proofs show that the two agree. Don't merge them, or one slip would change both.
+import time
 import server/private_rows { Private }
 import server/saved_state { Tx }
+import ../share/packet { Germination }
 import ./request { Event, Happening, Request }
 import ./roles { Role }
 import ./rows { GrowOut }
@@ -58,4 +60,11 @@ pub fn trays_held(grow_out: GrowOut) -> Int {
 
 pub fn is_under_way(grow_out: GrowOut) -> Bool {
   grow_out.growth is :booked | :sown(_) | :harvested(_)
+}
+
+// This compares dates part by part, so 29 February's anniversary has come by 1 March.
+pub fn is_due(latest: Germination, today: time.Date) -> Bool {
+  years = if latest.sprouted * 100 < latest.sown * 85 { 2 } else { 5 }
+  tested_on = latest.tested_on
+  (today.year - years, today.month, today.day) >= (tested_on.year, tested_on.month, tested_on.day)
 }

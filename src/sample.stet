@@ -85,12 +85,12 @@ fn perform(edit db: State, edit tx: Tx, zone: ServerZone, deed: Deed) {
     :add_bench(name, trays) => benches.add(edit db, edit tx, name, trays)
     :ask(line, seeds, purpose) => _ = requests.submit(edit db, edit tx, line.code, seeds, purpose)
     :change_quantity(key, seeds) =>
-      requests.change_quantity(edit db, edit tx, seen(db, tx, key), seeds)
-    :approve(key) => approvals.approve(edit db, edit tx, seen(db, tx, key))
-    :promise(key) => approvals.promise(edit db, edit tx, seen(db, tx, key))
-    :book(key, bench) => approvals.book(edit db, edit tx, seen(db, tx, key), bench)
-    :ship(key) => shipping.ship(edit db, edit tx, seen(db, tx, key))
-    :decline(key, why) => requests.decline(edit db, edit tx, seen(db, tx, key), why)
+      requests.change_quantity(edit db, edit tx, zone, seen(db, tx, key, today), seeds)
+    :approve(key) => approvals.approve(edit db, edit tx, zone, seen(db, tx, key, today))
+    :promise(key) => approvals.promise(edit db, edit tx, zone, seen(db, tx, key, today))
+    :book(key, bench) => approvals.book(edit db, edit tx, zone, seen(db, tx, key, today), bench)
+    :ship(key) => shipping.ship(edit db, edit tx, zone, seen(db, tx, key, today))
+    :decline(key, why) => requests.decline(edit db, edit tx, zone, seen(db, tx, key, today), why)
     :record_test(line, sprouted) =>
       _ = curation.record_test(edit db, edit tx, zone, line.code, tested(today, 1, sprouted))
     :rescue(line, bench, trays) => grow_outs.rescue(edit db, edit tx, line.code, bench, trays)
@@ -99,8 +99,8 @@ fn perform(edit db: State, edit tx: Tx, zone: ServerZone, deed: Deed) {
   }
 }
 
-fn seen(db: State, tx: Tx, key: Key) -> Seen<Terms> {
-  Seen.of(queue.case_of(db, key, access.request(db, access.actor(db, tx), key)).terms())
+fn seen(db: State, tx: Tx, key: Key, today: time.Date) -> Seen<Terms> {
+  Seen.of(queue.case_of(db, key, access.request(db, access.actor(db, tx), key), today).terms())
 }
 
 fn new_line(line: SampleLine) -> NewLine {

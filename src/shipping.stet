@@ -1,22 +1,26 @@
 // Sending seed out of the vault.
 import calls { Seen }
-import server/backend { Tx }
+import time
+import server/backend { ServerZone, Tx }
 import ./access { Viewer }
 import ./history
 import ./ledger
-import ./lines
+import ./lines { vault_date }
 import ./queue
 import ./queue_spec { may_leave }
 import ./request { Key, Request, reference }
 import ./requests
 import ./reserve
+import ./rule_terms { is_due, opened }
 import ./standing { Case, Terms }
 import ./state { State }
 
-export mutation ship(edit db: State, edit tx: Tx, seen: Seen<Terms>) {
-  claim if succeeds { may_leave(old db, (seen.value.lab, seen.value.number)) }
+export mutation ship(edit db: State, edit tx: Tx, zone: ServerZone, seen: Seen<Terms>) {
+  spec key = (seen.value.lab, seen.value.number)
+  claim if succeeds { may_leave(old db, key) }
+  claim if succeeds { has_current_test(old db, key, vault_date(tx.now, zone)) }
 
-  case = access.case_to_act_on(db, tx, seen, :ship)
+  case = access.case_to_act_on(db, tx, zone, seen, :ship)
   if reason_to_wait(db, access.actor(db, tx), case) is some(reason) { fail calls.invalid(reason) }
 
   (code, seeds) = (case.request.line, case.request.seeds)
@@ -32,6 +36,12 @@ export mutation ship(edit db: State, edit tx: Tx, seen: Seen<Terms>) {
   requests.save(edit db, case.key, Request { ..case.request, status: :shipped })
   history.record(edit db, tx, case.key, :shipped(seeds))
   reserve.review(edit db, tx.now, code, :other_promises)
+}
+
+spec fn has_current_test(state: State, key: Key, today: time.Date) -> Bool {
+  stored = state.requests.row(key) else return false
+  request = opened(stored) else return false
+  state.lines.row(request.line) is some(line) and not is_due(line.packet.germination, today)
 }
 
 // Why a request that's ready can't ship yet. This may name another lab's request.

@@ -1,7 +1,10 @@
 // Where a request stands. This is worked out from the packet whenever it's needed, and never saved,
-// so it can't fall behind a new germination result.
+// so it can't fall behind a new germination result, or the calendar.
+import time
 import ../share/packet { Depth, Packet }
+import ../share/wording { day }
 import ./request { Key, Request }
+import ./rows { Line }
 
 // The first three are the steps that a request waits at.
 pub table Stage | title: Str            | is_open: Bool {
@@ -9,14 +12,29 @@ pub table Stage | title: Str            | is_open: Bool {
   curator       | "With the curator"    | true
   greenhouse    | "With the greenhouse" | true
   held          | "Held"                | true
+  awaiting_test | "Waiting for a test"  | true
   ready         | "Ready to ship"       | true
   shipped       | "Shipped"             | false
   declined      | "Declined"            | false
   withdrawn     | "Withdrawn"           | false
 }
 
+// Why nothing ships from a line.
+pub type Wait = due(since: time.Date)
+
+pub fn wait_on(line: Line, today: time.Date) -> Wait? {
+  latest = line.packet.germination
+  if latest.is_due(today) { :due(latest.due_on()) } else { none }
+}
+
+pub fn Wait.text(self) -> Text {
+  match self {
+    :due(since) => "Due since {day(since)}"
+  }
+}
+
 // A request, with its line's packet and the number of seeds that are promised ahead of it.
-pub data Case { key: Key, request: Request, packet: Packet, ahead: Size }
+pub data Case { key: Key, request: Request, packet: Packet, ahead: Size, wait: Wait? }
 
 pub fn Case.left(self) -> Int { @packet.left_after(@ahead + @request.seeds) }
 
@@ -43,6 +61,7 @@ pub fn Case.stage(self) -> Stage {
     :open if @request.promise is none => :curator
     :open if @dips() and @request.booking is none => :greenhouse
     :open if @depth() is :into_last_seeds => :held
+    :open if @wait is not none => :awaiting_test
     :open => :ready
   }
 }

@@ -174,6 +174,11 @@ pub State is saved_state.Stored {
     )
     proved require kept_shipments
 
+    tx.guard_rule(
+      "no seed ships from a line that's due for a test",
+      request_rules.shipments_have_current_tests(before, after, tx.now),
+    )
+
     kept_shippers = tx.keeps_rule(
       "nobody ships their own request",
       request_rules.nobody_ships_their_own(before, after, tx.user_id),

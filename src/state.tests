@@ -20,8 +20,14 @@ pub fn stocked() -> State {
 }
 
 // Returns the name of the first rule that someone would break by making this edit, or "".
-pub fn broken_rule(before: State, user_id: Str, role: Role, make_edit: fn(edit State)) -> Text {
-  var after = copy before, tx = saved_state.fake_tx(user_id, Moment.epoch(), role.rank())
+pub fn broken_rule(
+  before: State,
+  user_id: Str,
+  role: Role,
+  make_edit: fn(edit State),
+  now: Moment = Moment.epoch(),
+) -> Text {
+  var after = copy before, tx = saved_state.fake_tx(user_id, now, role.rank())
   make_edit(edit after)
   saved_state.run_rules(before, after, edit tx)
   if tx.broken_rule is some(broken) { "{broken.text()}" } else { "" }
@@ -391,12 +397,17 @@ test "nobody gives two of a request's standing approvals, but two that are saved
   expect shipping_breaks(twice) == ""
 }
 
-fn shipping_breaks(request: Request, role: Role = :curator, miscount: Int = 0) -> Text {
+fn shipping_breaks(
+  request: Request,
+  role: Role = :curator,
+  miscount: Int = 0,
+  now: Moment = Moment.epoch(),
+) -> Text {
   broken_rule(holding(request), "cora", role, state => {
     settle(edit state, Request { ..request, status: :shipped })
     _ = state.lines.update("HV-1", line => { line.packet.counted -= request.seeds + miscount })
     enter(edit state, "cora", :shipped(request.seeds))
-  })
+  }, now: now)
 }
 
 // Half of the packet's 200 seeds are alive, and its reserve is 60.
@@ -413,4 +424,11 @@ test "seed only ships with its approvals, and from the reserve only with bench s
 test "nobody ships their own request" {
   own = Request { ..promised(), requester: "cora", promise: Promise { by: "cy", turn: 1 } }
   expect shipping_breaks(own) == "nobody ships their own request"
+}
+
+// HV-1 falls due on 1 January 2029, and that has come in every zone by the 2nd.
+test "no seed ships from a line that's due for a test" {
+  due_everywhere = time.Date { year: 2029, month: 1, day: 2 }.start_of_day()
+  expect shipping_breaks(promised(), now: due_everywhere - 1s) == ""
+  expect shipping_breaks(promised(), now: due_everywhere).contains("due for a test")
 }

@@ -77,8 +77,8 @@ pub fn reassign(cast: Cast, name: Str, role: Role, lab: Text? = none) -> TestCli
   signed_in(name)
 }
 
-pub fn ask(requester: TestClient, seeds: Seeds) -> Key {
-  requester.send(Server.requests.submit("HV-1", seeds, "A secret cross"))
+pub fn ask(requester: TestClient, seeds: Seeds, code: Str = "HV-1") -> Key {
+  requester.send(Server.requests.submit(code, seeds, "A secret cross"))
 }
 
 pub fn detail(reader: TestClient, key: Key) -> Detail {
@@ -98,8 +98,8 @@ pub fn promise(curator: TestClient, key: Key) {
 }
 
 // A request from the lab DRY that its head and the curator have approved.
-pub fn promised(cast: Cast, seeds: Seeds) -> Key {
-  key = ask(cast.researcher, seeds)
+pub fn promised(cast: Cast, seeds: Seeds, code: Str = "HV-1") -> Key {
+  key = ask(cast.researcher, seeds, code: code)
   approve(cast.head, key)
   promise(cast.curator, key)
   key

@@ -68,7 +68,9 @@ view TestingStatus(line: ListedLine, today: time.Date) {
   live latest = line.packet.germination
 
   if @latest.is_due(today) {
-    <p class="alert warning due">"Due for a test since {locale.date(@latest.due_on())}."</p>
+    <p class="alert warning due">
+      "Due for a test since {locale.date(@latest.due_on())}. Seed can be requested, but none ships until it has been tested."
+    </p>
   } else {
     <p class="muted due">"Due for a test on {locale.date(@latest.due_on())}."</p>
   }
@@ -87,7 +89,7 @@ view OpenRequests(cards: List<Card>) {
             </a>
             <small>"{summary.reference} · {summary.lab_name}"</small>
           </div>
-          <StageBadge stage={summary.stage}/>
+          <StageBadge summary={summary}/>
         </li>
       }
     </ul>

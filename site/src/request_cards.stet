@@ -28,7 +28,7 @@ view RequestCard(card: Card) {
     </div>
     <Gauge packet={card.packet} ahead={card.ahead} seeds={@summary.seeds}/>
     <div class="row">
-      <StageBadge stage={@summary.stage}/>
+      <StageBadge summary={@summary}/>
       match card.depth {
         :ordinary => {}
         :into_reserve => <small class="warning end">"Dips into the reserve"</small>

@@ -20,7 +20,7 @@ view RequestScreen(lab: Text, number: Int) at "/requests/{lab}/{number}" in Shel
       <h1>"{seed_count(@summary.seeds)} of {@summary.line_name}"</h1>
       <p>"{@summary.reference} · {@summary.requester} · {@summary.lab_name}"</p>
     </hgroup>
-    <StageBadge stage={@summary.stage}/>
+    <StageBadge summary={@summary}/>
   </header>
   <div class="panels">
     <div class="card stack instrument">
@@ -43,6 +43,11 @@ view RequestScreen(lab: Text, number: Int) at "/requests/{lab}/{number}" in Shel
         if @summary.stage.is_open and @detail.terms.depth is :into_last_seeds {
           <p class="alert danger too-deep">
             "This would take the line's last {last_seeds} living seeds, so it can't go ahead until it's made smaller or the packet recovers."
+          </p>
+        }
+        if @summary.stage is :awaiting_test {
+          <p class="alert warning awaiting-test">
+            "Its approvals stand. It can ship once the line has a current germination test, and none under way."
           </p>
         }
         if @detail.reason_to_wait is some(reason) {

@@ -29,7 +29,7 @@ view RequestsScreen() at "/requests" in Shell {
         "line_name" => <a class="row-link two-lines" href="/requests/{row.lab}/{row.number}">
           {row.line_name}<small>"{row.reference} · {row.line}"</small>
         </a>
-        "stage" => <StageBadge stage={row.stage}/>
+        "stage" => <StageBadge summary={row}/>
         "made_at" => "{locale.moment_date(row.made_at)}"
         else => "{@table.cell_text(row, field)}"
       }

@@ -10,3 +10,5 @@
 .extra .lamp { border-color: var(--lamp); border-style: dashed }
 .done .lamp { border: 0; background: var(--lamp); color: #04110b }
 [aria-current] .lamp { border: 2px solid var(--lamp); box-shadow: 0 0 12px var(--lamp), inset 0 0 6px var(--lamp) }
+
+.standing { display: inline-grid; justify-items: start; gap: .15rem }

@@ -1,18 +1,21 @@
 // How a request's progress is drawn.
 import icons { Icon }
-import ../../src/reading { Steps }
+import ../../src/reading { Steps, Summary }
 import ../../src/standing { Stage }
 
 table tone(stage: Stage) -> Literal {
   :lab_head or :curator               => "hue-1"
-  :greenhouse                         => "warning"
+  :greenhouse or :awaiting_test       => "warning"
   :held                               => "danger"
   :ready                              => "success"
   :shipped or :declined or :withdrawn => ""
 }
 
-pub view StageBadge(stage: Stage) {
-  <span class="badge stage {tone(stage)}">{stage.title}</span>
+pub view StageBadge(summary: Summary) {
+  <span class="standing">
+    <span class="badge stage {tone(summary.stage)}">{summary.stage.title}</span>
+    if summary.wait is some(wait) { <small class="muted wait">{wait}</small> }
+  </span>
 }
 
 pub view StepTrack(steps: Steps, stage: Stage) {
