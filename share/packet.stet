@@ -4,6 +4,9 @@ import time
 // The last living seeds of a line are kept for regrowing it, and never go to a researcher.
 pub const last_seeds = 10
 
+// A germination test in the vault takes at least this many seeds.
+pub const fewest_to_test = 10
+
 // The upper limits are far beyond any real packet, and are there to catch a slip of the finger.
 pub type Count = Int where 0 <= it <= 1_000_000, "Enter a number from 0 to 1,000,000."
 pub type Seeds = Int where 1 <= it <= 1_000_000, "Enter a number from 1 to 1,000,000."
@@ -78,6 +81,9 @@ pub fn Packet.most_to_sow(self) -> Int {
 
   (@counted - @promised).ceil_div(2)
 }
+
+// A test takes at most as many. None can be started if that's under `fewest_to_test`.
+pub fn Packet.most_to_test(self) -> Int { @most_to_sow() }
 
 // How many trays it takes to grow replacements for this many seeds.
 pub fn trays_for(seeds: Int) -> Int {

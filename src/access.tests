@@ -143,7 +143,9 @@ fn code_of(name: Str) -> Code {
 }
 
 const admins_routes = "/_calls/people/* /_calls/labs/* /_calls/sample/*"
-const curators_routes = "/_calls/lines/add /_calls/curation/* /_calls/grow_outs/stock"
+
+const curators_routes =
+  "/_calls/lines/add /_calls/curation/* /_calls/grow_outs/stock /_calls/testing/*"
 
 // This is called for each of two labs, on one server.
 fn set_up_users(name: Str) -> Customer {
@@ -168,6 +170,10 @@ fn set_up_users(name: Str) -> Customer {
   vault.withdraw(user, user.send(Server.requests.submit(lab, 10, "A slip by {name}")))
   vault.decline(head, leaver.send(Server.requests.submit(lab, 10, "A whim of {name}")))
   _ = curator.send(Server.lines.add(new_line(code_of("new-{name}")), tested(40)))
+  tested_line = code_of("new-{name}")
+  vault.finish_test(curator, vault.start_test(curator, 10, code: tested_line), 9, code: tested_line)
+  vault.abandon_test(curator, vault.start_test(curator, 10, code: tested_line), code: tested_line)
+  _ = vault.start_test(curator, 10, code: tested_line)
   admin.send(Server.labs.add(code_of("new-{name}"), "A new lab"))
   Customer {
     people: [head, user],
@@ -181,13 +187,14 @@ fn set_up_users(name: Str) -> Customer {
       "/_calls/benches/*",
       "/_calls/grow_outs/*",
       "/_calls/shipping/*",
+      "/_calls/testing/*",
       "/_calls/sample/*",
     ],
     refused: [
       (signed_out, "/_calls/account/me"),
       (curator, "{admins_routes} /_calls/benches/* except /_calls/benches/list"),
       (manager, "{admins_routes} {curators_routes}"),
-      (copy admin, "/_calls/curation/* /_calls/benches/* /_calls/grow_outs/*"),
+      (copy admin, "/_calls/curation/* /_calls/benches/* /_calls/grow_outs/* /_calls/testing/*"),
     ],
     leavers: [(leaver, admin.new_call(Server.people.set_disabled(leaver_id, true)))],
   }

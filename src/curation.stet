@@ -1,7 +1,7 @@
 // How a curator looks after a line.
 import calls { Edit }
 import server/backend { ServerZone, Tx }
-import ../share/packet { Count, Reserve }
+import ../share/packet { Count, Germination, Reserve }
 import ./access
 import ./ledger
 import ./lines { TestResult, vault_date }
@@ -9,7 +9,8 @@ import ./reserve
 import ./rows { Name, Reason, Remark }
 import ./state { State }
 
-// Returns whether this is now the line's latest test. An older one only goes in the records.
+// For a test that was done elsewhere. Returns whether it's now the line's latest. An older one only
+// goes in the records.
 export mutation record_test(
   edit db: State,
   edit tx: Tx,
@@ -18,18 +19,21 @@ export mutation record_test(
   result: TestResult,
 ) -> Bool {
   access.actor(db, tx).permit(:curate)
-  var line = lines.find(db, code)
   germination = result.checked(vault_date(tx.now, zone))
-  is_latest = germination.tested_on >= line.packet.germination.tested_on
-  if is_latest {
-    line.packet.germination = germination
-    access.permit_packet(db, access.actor(db, tx), code, line.packet)
-    db.lines.put(code, line)
-    reserve.review(edit db, tx.now, code, :germination(germination))
-  }
-
+  is_latest = apply_result(edit db, tx, code, germination)
   ledger.record(edit db, tx, code, :tested(germination))
   is_latest
+}
+
+// Makes this the line's latest test unless it has a later one, and returns whether it did.
+pub fn apply_result(edit db: State, tx: Tx, code: Str, germination: Germination) -> Bool {
+  var line = lines.find(db, code)
+  if germination.tested_on < line.packet.germination.tested_on { return false }
+  line.packet.germination = germination
+  access.permit_packet(db, access.actor(db, tx), code, line.packet)
+  db.lines.put(code, line)
+  reserve.review(edit db, tx.now, code, :germination(germination))
+  true
 }
 
 // This takes an Edit so that a count from before a shipment can't put its seeds back.

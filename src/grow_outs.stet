@@ -12,7 +12,7 @@ import ./lines { TestResult, vault_date }
 import ./request { Happening, Key, Request }
 import ./requests
 import ./reserve
-import ./rows { GrowOut, Growth, Reason, Trays }
+import ./rows { GrowOut, Growth, Line, Reason, Trays }
 import ./state { State }
 
 pub data Progress { number: Int, growth: Growth }
@@ -46,7 +46,7 @@ export query list(user: User, db: State, now: Now, zone: ServerZone) -> List<Lis
       growth,
       is_over: growth.is_over(),
       may_give_up: not growth.is_over() and access.refusal_to_give_up(db, viewer, grow_out) is none,
-      obstacle: obstacle(growth, found.packet, today),
+      obstacle: obstacle(growth, found, today),
       since,
       line,
       line_name: found.name,
@@ -60,10 +60,12 @@ export query list(user: User, db: State, now: Now, zone: ServerZone) -> List<Lis
 
 // Why a grow-out's next step would be refused, whatever was typed. A saved test can be dated after
 // today, if an earlier release took it or the vault's zone has changed.
-fn obstacle(growth: Growth, packet: Packet, today: time.Date) -> Text? {
+fn obstacle(growth: Growth, line: Line, today: time.Date) -> Text? {
+  packet = line.packet
   latest = packet.germination.tested_on
   match growth {
     :booked if packet.most_to_sow() == 0 => "No seed to sow"
+    :harvested(_) if line.running_test is not none => "A test is under way"
     :harvested(_) if Count.of(packet.counted + 1) is none => "Its packet is full"
     :harvested(_) if latest > today => "Stock it from {day(latest)}"
     else => none
@@ -124,6 +126,10 @@ export mutation stock(
   }
 
   var line = lines.find(db, grow_out.line)
+  if line.running_test is not none {
+    fail calls.invalid("This line has a test under way. Finish or abandon that first.")
+  }
+
   germination = result.checked(vault_date(tx.now, zone))
   latest = line.packet.germination.tested_on
   if germination.tested_on < latest {

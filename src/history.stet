@@ -135,5 +135,6 @@ fn explain(cause: Cause) -> Text {
     :sowing => "Some seed was sown in the greenhouse"
     :harvest(result) => "A harvest was mixed in, and the packet tested at {result.percent()}%"
     :recovery => "The packet has recovered since its grow-out was booked"
+    :test_started(seeds, on) => "The germination test started on {day(on)} took {seed_count(seeds)}"
   }
 }

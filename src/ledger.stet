@@ -39,7 +39,10 @@ export query of_line(user: User, db: State, code: Text) -> Records {
 
 fn test_in(change: PacketChange) -> Germination? {
   match change {
-    :added(germination) | :tested(germination) | :restocked(_, germination) => germination
+    :added(germination)
+      | :tested(germination)
+      | :test_finished(germination)
+      | :restocked(_, germination) => germination
     else => none
   }
 }
@@ -54,5 +57,8 @@ fn describe(change: PacketChange) -> Text {
     :sown(seeds) => "Sowed {seed_count(seeds)} in the greenhouse"
     :restocked(seeds, germination) =>
       "Mixed in a harvest of {seeds}, and tested at {germination.percent()}%"
+    :test_started(seeds) => "Took {seed_count(seeds)} for a test"
+    :test_finished(germination) => "Finished the test at {germination.percent()}%"
+    :test_abandoned(why) => "Abandoned the test: {why}"
   }
 }

@@ -1,16 +1,22 @@
 // Ties each packet to its ledger, and its ledger to the shipments and the grow-outs. So no seed
 // comes or goes without an entry that says how. `State.rules` holds every change to these.
-import ../share/packet { Germination, Packet }
+import ../share/packet { Germination }
 import ./roles { Role }
-import ./rows { Growth, PacketChange }
+import ./rows { Growth, Line, PacketChange, RunningTest }
 import ./rule_terms { inside, seeds_shipped }
 import ./state { State }
 
 // What the ledger keeps track of. The promised seeds have an invariant of their own.
-data Figures { counted: Int, germination: Germination, reserve: Int }
+data Figures { counted: Int, germination: Germination, reserve: Int, running_test: RunningTest? }
 
-fn figures(packet: Packet) -> Figures {
-  Figures { counted: packet.counted, germination: packet.germination, reserve: packet.reserve }
+fn figures(line: Line) -> Figures {
+  Line { packet, running_test, .. } = line
+  Figures {
+    counted: packet.counted,
+    germination: packet.germination,
+    reserve: packet.reserve,
+    running_test,
+  }
 }
 
 // What this change has added to a line's ledger. `entries_are_true` allows just one entry.
@@ -23,7 +29,7 @@ pub fn new_entry(before: State, after: State, code: Str) -> PacketChange? {
 pub fn packet_changes_are_entered(before: State, after: State) -> Bool {
   after.lines.all_changes(before.lines, (code, old_line, new_line) => {
     now = new_line else return false
-    (old_line is some(was) and figures(was.packet) == figures(now.packet))
+    (old_line is some(was) and figures(was) == figures(now))
       or new_entry(before, after, code) is not none
   })
 }
@@ -48,8 +54,8 @@ pub fn movements_are_entered(before: State, after: State) -> Bool {
 pub fn entries_are_true(before: State, after: State, user_id: Str, role: Role) -> Bool {
   after.ledger.all_changes(before.ledger, ((code, position), _, new_entry) => {
     entry = new_entry else return false
-    now = figures(after.lines.get(code)?.packet else return false)
-    was = before.lines.get(code).map(line => figures(line.packet))
+    now = figures(after.lines.get(code) else return false)
+    was = before.lines.get(code).map(line => figures(line))
     position == before.ledger.count_under(code)
       and entry.by == user_id
       and role == (if entry.change is :sown(_) { Role.greenhouse } else { Role.curator })
@@ -60,16 +66,33 @@ pub fn entries_are_true(before: State, after: State, user_id: Str, role: Role) -
 
 // Whether the entry accounts for the whole difference in the packet.
 fn explains(change: PacketChange, earlier: Figures?, now: Figures) -> Bool {
-  was = earlier else return change is :added(result) and result == now.germination
+  was = earlier
+    else return change is :added(result) and result == now.germination and now.running_test is none
   match change {
     :added(_) => false
-    :tested(result) if result.tested_on < was.germination.tested_on => now == was
-    :tested(result) => now == Figures { ..was, germination: result }
+    :tested(result) => now == with_result(was, result)
+    :test_started(seeds) => was.running_test is none
+      and now.running_test?.seeds == seeds
+      and now == Figures { ..was, counted: was.counted - seeds, running_test: now.running_test }
+    :test_finished(result) => was.running_test is some(running)
+      and (result.sown, result.tested_on) == (running.seeds, running.started_on)
+      and now == Figures { ..with_result(was, result), running_test: none }
+    :test_abandoned(_) => was.running_test is not none
+      and now == Figures { ..was, running_test: none }
     :recounted(counted, _) => was == Figures { ..now, counted }
     :reserve_changed(from, to) => from == was.reserve and now == Figures { ..was, reserve: to }
     :shipped(seeds) | :sown(seeds) => now == Figures { ..was, counted: was.counted - seeds }
     :restocked(seeds, result) => result.tested_on >= was.germination.tested_on
+      and was.running_test is none
       and now == Figures { ..was, counted: was.counted + seeds, germination: result }
+  }
+}
+
+fn with_result(was: Figures, result: Germination) -> Figures {
+  if result.tested_on < was.germination.tested_on {
+    was
+  } else {
+    Figures { ..was, germination: result }
   }
 }
 
@@ -81,6 +104,7 @@ pub fn entered_movements_happened(before: State, after: State) -> Bool {
       :sown(seeds) => one_more_has_reached(before, after, code, :sown(seeds))
       :restocked(seeds, _) => one_more_has_reached(before, after, code, :stocked(seeds))
       :added(_) | :tested(_) | :recounted(_, _) | :reserve_changed(_, _) => true
+      :test_started(_) | :test_finished(_) | :test_abandoned(_) => true
     }
   })
 }

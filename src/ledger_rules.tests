@@ -1,6 +1,6 @@
 // These break each of the ledger's rules on purpose, as state.tests does the others.
 import time
-import ../share/packet { Count }
+import ../share/packet { Count, Packet, Seeds }
 import ./greenhouse_rules { growing, plant, rescue }
 import ./request { Request }
 import ./rows { Entry }
@@ -155,5 +155,101 @@ test "two requests can't be sent the same seeds" {
     settle(edit state, Request { ..promised(), status: :shipped })
     set_count(edit state, 180)
     enter(edit state, "cora", :shipped(20))
+  })
+}
+
+// ## A test under way
+
+fn running(seeds: Seeds) -> RunningTest {
+  RunningTest { id: "first", seeds, started_on: time.Date { year: 2028, month: 2, day: 1 } }
+}
+
+fn set_test(edit state: State, running_test: RunningTest?) {
+  _ = state.lines.update("HV-1", line => { line.running_test = running_test })
+}
+
+fn under_test(take state: State) -> State {
+  var testing = state
+  set_test(edit testing, running(50))
+  testing
+}
+
+// What a curator would break by leaving this count and this test, with this entry.
+fn testing_breaks(before: State, counted: Count, now: RunningTest?, entry: PacketChange) -> Text {
+  broken_rule(before, "cora", :curator, state => {
+    set_count(edit state, counted)
+    set_test(edit state, now)
+    if entry is :test_finished(result) {
+      alter(edit state, packet => { packet.germination = result })
+    }
+
+    enter(edit state, "cora", entry)
+  })
+}
+
+test "a test's start takes just its seeds, from 10 to half of the unpromised ones" {
+  for seeds in [9, 10, 100, 101] {
+    broken = testing_breaks(stocked(), 200 - seeds, running(seeds), :test_started(seeds))
+    expect if seeds is 10 | 100 { broken == "" } else { broken.contains("a test takes from 10") }
+  }
+
+  expect testing_breaks(holding(promised()), 109, running(91), :test_started(91))
+    .contains("a test takes from 10")
+  for broken in [
+    testing_breaks(stocked(), 200, running(50), :test_started(50)),
+    testing_breaks(stocked(), 150, running(40), :test_started(50)),
+    testing_breaks(stocked(), 150, none, :test_started(50)),
+    testing_breaks(stocked(), 150, running(50), :recounted(200, "A test")),
+    testing_breaks(under_test(stocked()), 150, running(50), :test_started(50)),
+  ] {
+    expect broken.contains("says just what")
+  }
+}
+
+test "a test ends once, with an entry, and no seed comes or goes" {
+  ending: PacketChange = each(:test_finished(result_from(2028)), :test_abandoned("Mold"))
+  before = under_test(stocked())
+  expect testing_breaks(before, 200, none, ending) == ""
+  expect breaks(
+    "each change to a packet",
+    before,
+    "cora",
+    :curator,
+    state => set_test(edit state, none),
+  )
+  for broken in [
+    testing_breaks(before, 250, none, ending),
+    testing_breaks(before, 150, none, ending),
+    testing_breaks(before, 200, running(50), ending),
+    testing_breaks(stocked(), 200, none, ending),
+    testing_breaks(before, 200, none, :tested(result_from(2026))),
+    testing_breaks(before, 200, none, :test_finished(result_from(2029))),
+    testing_breaks(before, 200, none, :test_finished(Germination {
+      ..result_from(2028),
+      sown: 45,
+    })),
+  ] {
+    expect broken.contains("says just what")
+  }
+}
+
+test "nothing is shipped or stocked while a test is under way" {
+  expect breaks(
+    "has a test under way",
+    under_test(holding(promised())),
+    "cora",
+    :curator,
+    state => {
+      settle(edit state, Request { ..promised(), status: :shipped })
+      set_count(edit state, 180)
+      enter(edit state, "cora", :shipped(20))
+    },
+  )
+
+  expect breaks("says just what", under_test(growing(:harvested(90))), "cora", :curator, state => {
+    set_count(edit state, 290)
+    alter(edit state, packet => { packet.germination = result_from(2028) })
+    plant(edit state, rescue(:stocked(90)))
+    enter(edit state, "cora", :restocked(90, result_from(2028)))
   })
 }

@@ -7,10 +7,17 @@ import ../share/packet { Count, Germination, Packet, Reserve, Seeds }
 import ../share/wording { day }
 import ./access
 import ./ledger
-import ./rows { Code, Line, Name, Remark }
+import ./rows { Code, Line, Name, Remark, RunningTest }
 import ./state { State }
 
-pub data ListedLine { key code: Text, name: Name, origin: Name, traits: Remark, packet: Packet }
+pub data ListedLine {
+  key code: Text,
+  name: Name,
+  origin: Name,
+  traits: Remark,
+  packet: Packet,
+  running_test: RunningTest?,
+}
 
 fn listed(code: Str, line: Line) -> ListedLine {
   ListedLine {
@@ -19,6 +26,7 @@ fn listed(code: Str, line: Line) -> ListedLine {
     origin: line.origin,
     traits: line.traits,
     packet: line.packet,
+    running_test: line.running_test,
   }
 }
 

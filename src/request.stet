@@ -1,4 +1,5 @@
 // A request for seed as it's saved, and the events of its history.
+import time
 import ../share/packet { Germination, Seeds }
 import ./rows { Reason }
 
@@ -47,6 +48,7 @@ pub type Cause =
   | sowing
   | harvest(Germination)
   | recovery
+  | test_started(seeds: Seeds, on: time.Date)
 
 pub type Happening =
   | submitted(seeds: Seeds)

@@ -165,6 +165,14 @@ pub fn shipments_have_current_tests(before: State, after: State, now: Moment) ->
   })
 }
 
+pub fn shipments_wait_for_results(before: State, after: State) -> Bool {
+  after.requests.all_changes(before.requests, (_, _, new_row) => {
+    request = inside(new_row else return false)
+    request.status is not :shipped
+      or (before.lines.get(request.line) is some(line) and line.running_test is none)
+  })
+}
+
 pub fn nobody_ships_their_own(before: State, after: State, user_id: Str) -> Bool {
   after.requests.all_changes(before.requests, (_, _, new_row) => {
     now = inside(new_row else return false)

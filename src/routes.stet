@@ -17,6 +17,7 @@ import ./reset
 import ./sample
 import ./shipping
 import ./state { database }
+import ./testing
 
 // To keep one user from filling the server, add `calls_per_tenant` (`stet doc OVERLOAD`).
 pub fn config() -> http.Config {
@@ -41,6 +42,7 @@ pub fn add(edit router: backend.Router) {
   reset.add_routes(edit router)
   sample.add_routes(edit router)
   shipping.add_routes(edit router)
+  testing.add_routes(edit router)
   backend.add_sign_out(edit router, database)
   router.background(() => account_mail.send_links(database))
   database.background(edit router, operator => sample.act_out(operator))

@@ -1,4 +1,5 @@
 // The rows that the server saves. A form shows the message that follows each `where`.
+import time
 import ../share/packet { Count, Germination, Packet, Reserve, Seeds }
 
 pub type Name = Text
@@ -14,8 +15,19 @@ pub type Code = Text
   where 1 <= it.size <= 12 and it.bytes.all(byte => byte is 'A'..='Z' | '0'..='9' | '-'),
     "Use up to 12 capital letters, digits and hyphens."
 
+// A germination test whose seeds have left the packet, and which has no result yet. `id` tells it
+// from an earlier one of the same size on the same day.
+pub data RunningTest { id: Text, seeds: Seeds, started_on: time.Date }
+
 // A barley line, all of whose seed is in one packet.
-pub data Line { name: Name, origin: Name, traits: Remark, packet: Packet, promises_made: Int = 0 }
+pub data Line {
+  name: Name,
+  origin: Name,
+  traits: Remark,
+  packet: Packet,
+  promises_made: Int = 0,
+  running_test: RunningTest? = none,
+}
 
 pub type PacketChange =
   | added(Germination)
@@ -25,6 +37,9 @@ pub type PacketChange =
   | shipped(Seeds)
   | sown(Seeds)
   | restocked(seeds: Seeds, germination: Germination)
+  | test_started(Seeds)
+  | test_finished(Germination)
+  | test_abandoned(why: Reason)
 
 // An entry in a packet's ledger. `counted` is the count after the change.
 pub data Entry { at: Moment, by: Text, change: PacketChange, counted: Count }

@@ -20,9 +20,10 @@ pub table Stage | title: Str            | is_open: Bool {
 }
 
 // Why nothing ships from a line.
-pub type Wait = due(since: time.Date)
+pub type Wait = due(since: time.Date) | testing(since: time.Date)
 
 pub fn wait_on(line: Line, today: time.Date) -> Wait? {
+  if line.running_test is some(running) { return :testing(running.started_on) }
   latest = line.packet.germination
   if latest.is_due(today) { :due(latest.due_on()) } else { none }
 }
@@ -30,6 +31,7 @@ pub fn wait_on(line: Line, today: time.Date) -> Wait? {
 pub fn Wait.text(self) -> Text {
   match self {
     :due(since) => "Due since {day(since)}"
+    :testing(since) => "Test started {day(since)}"
   }
 }
 

@@ -179,6 +179,12 @@ pub State is saved_state.Stored {
       request_rules.shipments_have_current_tests(before, after, tx.now),
     )
 
+    kept_waits = tx.keeps_rule(
+      "no seed ships from a line that has a test under way",
+      request_rules.shipments_wait_for_results(before, after),
+    )
+    proved require kept_waits
+
     kept_shippers = tx.keeps_rule(
       "nobody ships their own request",
       request_rules.nobody_ships_their_own(before, after, tx.user_id),
@@ -257,6 +263,12 @@ pub State is saved_state.Stored {
       stock_rules.sowings_hold_seed_back(before, after, role),
     )
     proved require kept_halves
+
+    kept_tests = tx.keeps_rule(
+      "a test takes from 10 seeds to half of the unpromised ones, and its end moves none",
+      stock_rules.tests_spare_promised_seeds(before, after),
+    )
+    proved require kept_tests
 
     kept_records = tx.keeps_rule(
       "each change to a request is told in its history, in the caller's name",

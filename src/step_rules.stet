@@ -104,7 +104,10 @@ fn adds_no_step(before: State, after: State) -> Bool {
 // After a test, a recount, a new reserve or a harvest, the caller's own dips are all still dips.
 pub fn own_dips_remain(before: State, after: State, user_id: Str) -> Bool {
   after.ledger.all_changes(before.ledger, ((code, _), _, new_entry) => {
-    if new_entry?.change is some(:added(_) | :shipped(_) | :sown(_)) { return true }
+    if new_entry?.change is some(:added(_) | :shipped(_) | :sown(_) | :test_started(_)) {
+      return true
+    }
+
     was = before.lines.get(code)?.packet else return false
     now = after.lines.get(code)?.packet else return false
     takings(after, code).all(((key, taken)) => {
@@ -129,7 +132,9 @@ fn last_word_on_step(state: State, key: Key) -> (Int, Happening)? {
 fn is_cause(before: State, after: State, key: Key, request: Request, cause: Cause) -> Bool {
   earlier = before.requests.get(key).map(stored => inside(stored))
   match ledger_rules.new_entry(before, after, request.line) {
-    some(:tested(result)) => cause == :germination(result)
+    some(:tested(result) | :test_finished(result)) => cause == :germination(result)
+    some(:test_started(seeds)) => after.lines.get(request.line)?.running_test is some(running)
+      and cause == :test_started(seeds, running.started_on)
     some(:restocked(_, result)) => cause == :harvest(result)
     some(:recounted(_, _)) => cause is :recount
     some(:reserve_changed(_, _)) => cause is :reserve

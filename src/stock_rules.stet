@@ -37,3 +37,19 @@ pub fn sowings_hold_seed_back(before: State, after: State, role: Role) -> Bool {
     now.counted >= was.promised + (was.counted - was.promised) / 2
   })
 }
+
+// This goes by the count itself, and not by what the ledger says of it.
+pub fn tests_spare_promised_seeds(before: State, after: State) -> Bool {
+  after.lines.all_changes(before.lines, (_, old_line, new_line) => {
+    was = old_line else return true
+    now = new_line else return false
+    (taken, unpromised) =
+      (was.packet.counted - now.packet.counted, was.packet.counted - was.packet.promised)
+    if now.running_test == was.running_test { return true }
+    started = now.running_test else return taken == 0
+    taken == started.seeds
+      and taken >= 10
+      and 2 * taken <= unpromised + 1
+      and now.packet.promised == was.packet.promised
+  })
+}

@@ -18,6 +18,7 @@ import ./roles { Role }
 import ./rows { Code }
 import ./shipping
 import ./standing { Stage, Terms }
+import ./testing
 
 pub data Cast {
   admin: TestClient,
@@ -135,4 +136,18 @@ pub fn committed(cast: Cast) -> Int { cast.manager.send(Server.benches.list())[0
 
 pub fn ship(curator: TestClient, key: Key) {
   curator.send(Server.shipping.ship(seen(curator, key)))
+}
+
+// Returns the new test's id.
+pub fn start_test(curator: TestClient, seeds: Int, code: Str = "HV-1") -> Text {
+  curator.send(Server.testing.start(code, seeds))
+  curator.send(Server.lines.one(code)).running_test?.id else panic("it has just been started")
+}
+
+pub fn finish_test(curator: TestClient, id: Str, sprouted: Count, code: Str = "HV-1") {
+  _ = curator.send(Server.testing.finish(code, id, sprouted))
+}
+
+pub fn abandon_test(curator: TestClient, id: Str, code: Str = "HV-1") {
+  curator.send(Server.testing.abandon(code, id, "Mold"))
 }

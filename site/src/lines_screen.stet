@@ -26,7 +26,7 @@ data LineRow {
 LineRow is fields.Fields
 
 fn LineRow.new(line: ListedLine) -> LineRow {
-  ListedLine { code, name, origin, traits, packet } = line
+  ListedLine { code, name, origin, traits, packet, running_test: _ } = line
   LineRow {
     code,
     name,

@@ -1,0 +1,188 @@
+import tasks
+import test_tabs
+import server/scenarios { wait }
+import ./grow_outs
+import ./lines { tested }
+import ./people { invited }
+import ./testing
+import ./vault {
+  Cast, abandon_test, add_line, approve, ask, book, committed, detail, finish_test, packet_of,
+  play_at, play_on_9_january, promise, promised, record_test, ship, stage, start_test, story,
+}
+import ./account
+
+with scenarios
+
+const has_ended = "That test has already ended."
+
+// Each is the date, and how many sprouted of how many.
+fn results(cast: Cast, code: Str = "HV-1") -> List<Text> {
+  cast.rival.send(Server.ledger.of_line(code)).tests
+    .map(it => "{it.tested_on} {it.sprouted}/{it.sown}")
+}
+
+fn entries(cast: Cast, code: Str = "HV-1") -> List<Text> {
+  (cast.manager.send(Server.ledger.of_line(code)).entries else []).map(
+    it => "{it.by}: {it.text}, {it.counted}"
+  )
+}
+
+test "a test takes its seeds at once, and holds up a shipment until another curator finishes it" {
+  play_on_9_january(cast => {
+    key = promised(cast, 100)
+    _ = invited("cy", :curator)
+    expect stage(cast, key) is :ready
+    for seeds in [9, 51, 0, -10, Int.max_value()] {
+      expect start_test(cast.curator, seeds) fails e
+        and e.message.starts_with("A test takes 10 to 50 seeds,")
+    }
+
+    id = start_test(cast.curator, 50)
+    expect packet_of(cast).counted == 150 and stage(cast, key) is :greenhouse
+    expect detail(cast.researcher, key).reason
+      == "The germination test started on Jan 9, 2027 took 50 seeds, so this request would leave 40 alive, under the reserve of 60."
+    expect start_test(cast.curator, 10) fails e
+      and e.message == "This line already has a test under way."
+
+    book(cast.manager, key)
+    expect committed(cast) == 2 and stage(cast, key) is :awaiting_test
+    expect detail(cast.researcher, key).summary.wait == "Test started Jan 9, 2027"
+    expect ship(cast.curator, key) fails e and e.message.contains("waiting for a test")
+
+    wait(24h * 7)
+    cy = account.signed_in("cy")
+    expect finish_test(cy, id, 51) fails e
+      and e.message == "More seeds can't sprout than were sown."
+    finish_test(cy, id, 45)
+    expect results(cast) == ["2027-01-09 45/50", "2026-06-01 40/50"]
+    expect "{packet_of(cast).germination.due_on()}" == "2032-01-09"
+    ship(cast.curator, key)
+    expect entries(cast)[..3] == [
+      "cora: Shipped 100 seeds, 50",
+      "cy: Finished the test at 90%, 150",
+      "cora: Took 50 seeds for a test, 150",
+    ]
+  })
+}
+
+test "an abandoned test gives no result and no seed, and one from elsewhere takes none" {
+  play_on_9_january(cast => {
+    add_line(cast, "OLD", tested(40, on: "1987-05-04"))
+    key = promised(cast, 20, code: "OLD")
+    expect stage(cast, key) is :awaiting_test
+    id = start_test(cast.curator, 20, code: "OLD")
+    expect detail(cast.head, key).summary.wait == "Test started Jan 9, 2027"
+    abandon_test(cast.curator, id, code: "OLD")
+    expect finish_test(cast.curator, id, 20, code: "OLD") fails e and e.message == has_ended
+    expect detail(cast.head, key).summary.wait == "Due since May 4, 1989"
+    expect results(cast, code: "OLD") == ["1987-05-04 40/50"]
+
+    _ = cast.curator.send(Server.curation.record_test("OLD", tested(45, on: "2026-12-01")))
+    expect stage(cast, key) is :ready
+    expect entries(cast, code: "OLD")[..2]
+      == ["cora: Tested at 90%, 180", "cora: Abandoned the test: Mold, 180"]
+  })
+}
+
+test "a test needs 19 unpromised seeds" {
+  play_on_9_january(cast => {
+    _ = promised(cast, 182)
+    expect start_test(cast.curator, each(9, 10)) fails e
+      and e.message
+        == "No test can be started. It needs 10 seeds, and half of the unpromised ones is only 9."
+  })
+}
+
+test "of two curators who start a test at once, one is refused, and a restart changes nothing" {
+  play_on_9_january(cast => {
+    _ = promised(cast, 181)
+    curators = [cast.curator, invited("cy", :curator).0]
+    replies = tasks.map_index(2, i => curators[i].post_call(Server.testing.start("HV-1", 10)))
+    expect replies.count(reply => reply.status() < 300) == 1
+    expect replies.any(reply => reply.contains("already has a test under way"))
+    expect packet_of(cast).counted == 190
+    scenarios.kill()
+    scenarios.start([])
+    line = cast.rival.send(Server.lines.one("HV-1"))
+    expect line.packet.counted == 190 and line.running_test?.seeds == 10
+  })
+}
+
+test "a test ends once, even for two curators at once, and its forms can't end the next one" {
+  play_on_9_january(cast => {
+    (cy, _) = invited("cy", :curator)
+    (id, finisher) = (start_test(cast.curator, 20), each(0, 1))
+    replies = tasks.map_index(2, i => if i == finisher {
+      cast.curator.post_call(Server.testing.finish("HV-1", id, 18))
+    } else {
+      cy.post_call(Server.testing.abandon("HV-1", id, "Mold"))
+    })
+
+    expect replies.count(reply => reply.status() < 300) == 1 and entries(cast).size == 3
+    next = start_test(cy, 20)
+    expect finish_test(cy, id, 18) fails e and e.message == has_ended
+    expect abandon_test(cy, id) fails e and e.message == has_ended
+    finish_test(cy, next, 18)
+    expect packet_of(cast).counted == 160
+  })
+}
+
+test "only a curator starts, finishes or abandons a test" {
+  play_on_9_january(cast => {
+    add_line(cast, "HV-2", tested(40, on: "2026-06-01"))
+    id = start_test(cast.curator, 20)
+    for other in [cast.researcher, cast.head, cast.manager, cast.admin] {
+      expect start_test(other, 20, code: "HV-2") fails e and e.kind is :forbidden
+      expect finish_test(other, id, 18) fails e and e.kind is :forbidden
+      expect abandon_test(other, id) fails e and e.kind is :forbidden
+    }
+  })
+}
+
+test "a harvest waits for a test, which outlasts a later one from elsewhere" with test_tabs {
+  play_on_9_january(cast => {
+    cast.manager.send(Server.grow_outs.rescue("HV-1", "North", 1))
+    cast.manager.send(Server.grow_outs.sow(1, 10))
+    cast.manager.send(Server.grow_outs.harvest(1, 90))
+    id = start_test(cast.curator, 20)
+    expect cast.curator.send(Server.grow_outs.stock(1, 90, tested(40, on: "2027-01-09"))) fails e
+      and e.message == "This line has a test under way. Finish or abandon that first."
+    tab = cast.curator.open_tab("/greenhouse")
+    expect tab.is_visible("A test is under way") and not tab.is_visible("Stock grow-out 1")
+    tab.close()
+
+    wait(24h * 3)
+    record_test(cast, sprouted: 30, on: "2027-01-11")
+    expect not cast.curator.send(Server.testing.finish("HV-1", id, 20))
+    expect results(cast) == ["2027-01-11 30/50", "2027-01-09 20/20", "2026-06-01 40/50"]
+    expect packet_of(cast).germination.percent() == 60
+    cast.curator.send(Server.grow_outs.stock(1, 90, tested(40, on: "2027-01-12")))
+    expect packet_of(cast).counted == 260
+  })
+}
+
+test "a colleague has to enter a result that takes a curator's own request out of the reserve" {
+  play_on_9_january(cast => {
+    (cy, _) = invited("cy", :curator, lab: "DRY")
+    key = ask(cy, 110)
+    approve(cast.head, key)
+    promise(cast.curator, key)
+    id = start_test(cy, 20)
+    expect (detail(cy, key).reason else "").contains("would leave 56 alive")
+    expect finish_test(cy, id, 18) fails e and e.message.contains("your own request DRY-1")
+    finish_test(cast.curator, id, 18)
+    expect stage(cast, key) is :ready and packet_of(cast).left_after(110) == 63
+    expect story(cast, key).last()
+      == "Greenhouse step no longer needed. The germination test of Jan 9, 2027 came in at 90%."
+  })
+}
+
+test "a result is dated by the vault's zone, and outranks an earlier entry of the same day" {
+  play_at("2027-01-09T12:00:00Z", "VLT-13", cast => {
+    id = start_test(cast.curator, 20)
+    record_test(cast, sprouted: 30, on: "2027-01-10")
+    finish_test(cast.curator, id, 19)
+    expect results(cast)[..2] == ["2027-01-10 19/20", "2027-01-10 30/50"]
+    expect packet_of(cast).germination.percent() == 95
+  })
+}
