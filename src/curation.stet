@@ -28,11 +28,12 @@ export mutation record_test(
 // Makes this the line's latest test unless it has a later one, and returns whether it did.
 pub fn apply_result(edit db: State, tx: Tx, code: Str, germination: Germination) -> Bool {
   var line = lines.find(db, code)
-  if germination.tested_on < line.packet.germination.tested_on { return false }
+  was = line.packet
+  if germination.tested_on < was.germination.tested_on { return false }
   line.packet.germination = germination
   access.permit_packet(db, access.actor(db, tx), code, line.packet)
   db.lines.put(code, line)
-  reserve.review(edit db, tx.now, code, :germination(germination))
+  reserve.review(edit db, tx.now, code, :germination(germination), before_test: was)
   true
 }
 

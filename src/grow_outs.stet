@@ -139,6 +139,7 @@ export mutation stock(
     )
   }
 
+  was = line.packet
   line.packet.counted = Count.of(line.packet.counted + seeds)
     else fail calls.invalid("A packet holds at most 1,000,000 seeds.", field: "seeds")
   line.packet.germination = germination
@@ -147,7 +148,7 @@ export mutation stock(
   benches.advance(edit db, tx.now, number, :stocked(seeds))
   ledger.record(edit db, tx, grow_out.line, :restocked(seeds, germination))
   end_booking(edit db, tx, number, :booking_fulfilled)
-  reserve.review(edit db, tx.now, grow_out.line, :harvest(germination))
+  reserve.review(edit db, tx.now, grow_out.line, :harvest(germination), before_test: was)
 }
 
 export mutation give_up(edit db: State, edit tx: Tx, seen: Seen<Progress>, why: Reason) {

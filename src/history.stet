@@ -1,6 +1,7 @@
 // Each request's history, and the words that it's shown in.
 import server/backend { Tx }
 import server/private_rows { Private }
+import ../share/packet { last_seeds }
 import ../share/wording { day, seed_count, tray_count }
 import ./access { Viewer }
 import ./account
@@ -51,6 +52,19 @@ fn has_step(events: Events, key: Key) -> Bool {
   added > dropped
 }
 
+// Whether a request's history last said that a test has put it on hold.
+pub fn has_hold(events: Events, key: Key) -> Bool {
+  events.count_by(it => it.held, key) > events.count_by(it => it.hold_lifted, key)
+}
+
+pub fn show_hold(edit events: Events, now: Moment, key: Key, what: Happening) {
+  claim every id: (Text, Int, Int) {
+    if (old events).has(id) { identical(events.row(id), (old events).row(id)) }
+  }
+
+  append(edit events, key, Event { at: now, by: none, what })
+}
+
 fn append(edit events: Events, key: Key, event: Event) {
   position = events.count_under(key)
   events.insert((key.0, key.1, position), Private(key.0, event))
@@ -81,10 +95,16 @@ fn describe_for(viewer: Viewer, key: Key, event: Event) -> Text {
 
 // Why a request needs the greenhouse, if it does. The request or its packet may have changed since
 // it gained the step, so only the cause comes from its history, and the figures are today's.
+// While a test holds it, that test is the cause that matters.
 pub fn reason_for_step(db: State, viewer: Viewer, case: Case) -> Text? {
   if not case.dips() { return none }
   (left, reserve) = (case.left(), case.packet.reserve)
+  is_held_by_test = case.stage() is :held and has_hold(db.events, case.key)
   for event in access.events(db, viewer, case.key).reversed() {
+    if is_held_by_test and event.what is :held(by_test, _) {
+      return "{name_test(by_test)}, which put this request on hold. It would now {shortfall(left, reserve)}."
+    }
+
     :step_added(cause, left_then, reserve_then) = event.what else continue
     if cause is :quantity(_) {
       return explain_dip(:quantity(case.request.seeds), left, reserve)
@@ -113,6 +133,8 @@ fn describe(what: Happening) -> Text {
     :step_added(cause, left, reserve) =>
       "Greenhouse step added. {explain_dip(cause, left, reserve)}"
     :step_dropped(cause) => "Greenhouse step no longer needed. {explain(cause)}."
+    :held(cause, left) => "Put on hold. {name_test(cause)}, so this request would leave {left} alive, and a line keeps its last {last_seeds}."
+    :hold_lifted(cause) => "No longer on hold. {explain(cause)}."
   }
 }
 
@@ -122,6 +144,11 @@ fn explain_dip(cause: Cause, left: Int, reserve: Int) -> Text {
 
 fn shortfall(left: Int, reserve: Int) -> Text {
   "leave {left} alive, under the reserve of {reserve}"
+}
+
+// A harvest's usual words leave out its test's date.
+fn name_test(cause: Cause) -> Text {
+  explain(if cause is :harvest(result) { :germination(result) } else { cause })
 }
 
 fn explain(cause: Cause) -> Text {

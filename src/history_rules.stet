@@ -30,17 +30,18 @@ fn tells(what: Happening, was: Request, now: Request) -> Bool {
     :shipped(seeds) => seeds == now.seeds and now == Request { ..was, status: :shipped }
     :declined(_) => now == Request { ..was, status: :declined }
     :withdrawn => now == Request { ..was, status: :withdrawn }
-    :submitted(_) | :step_added(_, _, _) | :step_dropped(_) => false
+    :submitted(_) | :step_added(_, _, _) | :step_dropped(_) | :held(_, _) | :hold_lifted(_) => false
   }
 }
 
-// An event about the greenhouse step names nobody, since it may come from another lab's deed.
+// An event about the step or a hold names nobody, since it may come from another lab's deed.
 pub fn events_are_genuine(before: State, after: State) -> Bool {
   after.events.all_changes(before.events, ((lab, number, position), _, new_row) => {
     event = new_row else return false
     request = after.requests.get((lab, number)) else return false
     first_new = before.events.count_under((lab, number))
-    is_genuine = if happening(event) is some(:step_added(_, _, _) | :step_dropped(_)) {
+    is_genuine = if happening(event)
+        is some(:step_added(_, _, _) | :step_dropped(_) | :held(_, _) | :hold_lifted(_)) {
       author(event) is none and position >= first_new
     } else {
       position == first_new and before.requests.get((lab, number)) != request

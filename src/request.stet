@@ -38,7 +38,7 @@ pub fn Request.seeds_held(self) -> Size {
   if @status is :open and @promise is not none { @seeds } else { 0 }
 }
 
-// Why a request gained or lost the greenhouse step.
+// Why a request gained or lost the greenhouse step, or a hold.
 pub type Cause =
   | quantity(Seeds)
   | germination(Germination)
@@ -63,6 +63,8 @@ pub type Happening =
   | withdrawn
   | step_added(cause: Cause, left: Int, reserve: Int)
   | step_dropped(cause: Cause)
+  | held(cause: Cause, left: Int)  // only by a test
+  | hold_lifted(cause: Cause)
 
 // `by` is none for what the vault does by itself.
 pub data Event { at: Moment, by: Text?, what: Happening }

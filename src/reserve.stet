@@ -1,4 +1,5 @@
-// Keeps each request's history in step with whether it needs the greenhouse, and says why it does.
+// Keeps each request's history in step with whether it needs the greenhouse or is held by a test,
+// and says why.
 import ../share/packet { Packet }
 import ./history
 import ./lines
@@ -12,7 +13,15 @@ import ./state { Events, State }
 
 // Call this after any change to a packet or to a request for it. `cause` is what's said to each
 // request that gains or loses the step, apart from `changed`, whose own quantity is the cause.
-pub fn review(edit db: State, now: Moment, code: Str, cause: Cause, changed: Key? = none) {
+// After a test's start or a result, `before_test` is the packet as it was.
+pub fn review(
+  edit db: State,
+  now: Moment,
+  code: Str,
+  cause: Cause,
+  changed: Key? = none,
+  before_test: Packet? = none,
+) {
   claim identical(db, State { ..old db, events: db.events })
   claim every id: (Text, Int, Int) {
     if (old db).events.has(id) { identical(db.events.row(id), (old db).events.row(id)) }
@@ -22,11 +31,45 @@ pub fn review(edit db: State, now: Moment, code: Str, cause: Cause, changed: Key
 
   packet = lines.find(db, code).packet
   places = queue.on_line(db.requests, code)
+  review_holds(edit db.events, now, places, packet, cause, changed, before_test)
   review_queue(edit db.events, now, places, packet, cause, changed)
   prove every place in places {
     if steps_shown(db.events, place.key) == 1 { has_reason(db.events, place.key) }
   } by {
     a_shown_step_has_a_reason(db.events, place.key)
+  }
+}
+
+// Only a test's hold is told, but whatever ends one is, so that no test is blamed for a later hold.
+fn review_holds(
+  edit events: Events,
+  now: Moment,
+  places: [Place],
+  packet: Packet,
+  cause: Cause,
+  changed: Key?,
+  before_test: Packet?,
+) {
+  claim every id: (Text, Int, Int) {
+    if (old events).has(id) { identical(events.row(id), (old events).row(id)) }
+  }
+
+  for place in places {
+    // A request that's held has a promise, until its quantity is changed.
+    if place.turn is none and changed != place.key { continue }
+    has_hold = history.has_hold(events, place.key)
+    if not has_hold and not place.is_booked { continue }
+
+    taken = queue.seeds_ahead(places, packet, place.turn) + place.seeds
+    is_too_deep = packet.depth(taken) is :into_last_seeds
+    why: Cause = if changed == place.key { :quantity(place.seeds) } else { cause }
+    if has_hold and not is_too_deep {
+      history.show_hold(edit events, now, place.key, :hold_lifted(why))
+    } else if is_too_deep
+        and before_test is some(was)
+        and was.depth(taken) is not :into_last_seeds {
+      history.show_hold(edit events, now, place.key, :held(why, packet.left_after(taken)))
+    }
   }
 }
 

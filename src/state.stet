@@ -48,14 +48,21 @@ pub RequestIndexes is store.Indexes<Key, Private<Request>> {
   }
 }
 
-// These count how often each request has gained and lost the greenhouse step.
-pub data EventIndexes { step_added: store.Index<Key>, step_dropped: store.Index<Key> }
+// These count how often each request has gained and lost the greenhouse step, and a test's hold.
+pub data EventIndexes {
+  step_added: store.Index<Key>,
+  step_dropped: store.Index<Key>,
+  held: store.Index<Key>,
+  hold_lifted: store.Index<Key>,
+}
 
 pub EventIndexes is store.Indexes<(Text, Int, Int), Private<Event>> {
   fn add_keys(edit self, key: (Text, Int, Int), stored: Private<Event>) {
     match stored.read_for_index(@step_added).what {
       :step_added(_, _, _) => @step_added.add((key.0, key.1))
       :step_dropped(_) => @step_dropped.add((key.0, key.1))
+      :held(_, _) => @held.add((key.0, key.1))
+      :hold_lifted(_) => @hold_lifted.add((key.0, key.1))
       else => {}
     }
   }
@@ -296,6 +303,7 @@ pub State is saved_state.Stored {
       step_rules.steps_are_explained(before, after),
     )
 
+    tx.guard_rule("what a history says of a hold is true", step_rules.holds_are_true(before, after))
     tx.guard_rule("the greenhouse step is obeyed", step_rules.steps_are_obeyed(before, after, role))
 
     tx.guard_rule(

@@ -118,6 +118,39 @@ pub fn own_dips_remain(before: State, after: State, user_id: Str) -> Bool {
   })
 }
 
+// A new hold is of a request with bench space, which this change's test has brought into the last
+// seeds. A hold is only lifted from a request that has one, once it's clear of them.
+pub fn holds_are_true(before: State, after: State) -> Bool {
+  var taken_by = Map<Key, Int>()
+  after.events.all_changes(before.events, ((lab, number, _), _, new_row) => {
+    what = happening(new_row else return false) else return false
+    if what is not :held(_, _) | :hold_lifted(_) { return true }
+
+    key: Key = (lab, number)
+    request = inside(after.requests.get(key) else return false)
+    if not taken_by.has(key) {
+      for (other, seeds) in takings(after, request.line) { taken_by[other] = seeds }
+    }
+
+    taken = taken_by.get(key) else return false
+    left_before = living_after(before.lines.get(request.line)?.packet else return false, taken)
+    left = living_after(after.lines.get(request.line)?.packet else return false, taken)
+    holds =
+      after.events.count_by(it => it.held, key) - after.events.count_by(it => it.hold_lifted, key)
+    match what {
+      :held(cause, said_left) => holds == 1
+        and request.booking is not none
+        and said_left == left
+        and left < 10 <= left_before
+        and cause is :test_started(_, _) | :germination(_) | :harvest(_)
+        and is_cause(before, after, key, request, cause)
+      :hold_lifted(cause) =>
+        holds == 0 and left >= 10 and is_cause(before, after, key, request, cause)
+      else => false
+    }
+  })
+}
+
 // The latest event that added or dropped a request's step, with its position in the history.
 fn last_word_on_step(state: State, key: Key) -> (Int, Happening)? {
   for row in state.events.all().under(key).reversed() {
@@ -140,7 +173,7 @@ fn is_cause(before: State, after: State, key: Key, request: Request, cause: Caus
     some(:reserve_changed(_, _)) => cause is :reserve
     some(:sown(_)) => cause is :sowing
     _ if earlier?.seeds != request.seeds => cause == :quantity(request.seeds)
-    _ if earlier?.booking is not none => cause is :recovery
+    _ if earlier?.booking is not none and request.booking is none => cause is :recovery
     else => cause is :other_promises
   }
 }

@@ -162,3 +162,29 @@ test "a greenhouse manager can't book an ordinary request by giving it the step"
     record(edit state, none, :step_added(:other_promises, 90, 60))
   })
 }
+
+// The request leaves 180 seeds. At 4% 7 are alive, and at 6% 10 are.
+test "what a history says of a hold is true" {
+  var before = with_step(booked())
+  commit_tray(edit before, 1)
+  held: Happening = :held(:germination(result(2)), 7)
+  expect retest_breaks(before, 2, [(1, held)]) == ""
+
+  var on_hold = copy before
+  _ = on_hold.lines.update("HV-1", line => { line.packet.germination = result(2) })
+  record(edit on_hold, none, held)
+  expect retest_breaks(on_hold, 3, [(1, :hold_lifted(:germination(result(3))))]) == ""
+
+  for broken in [
+    retest_breaks(before, 3, [(1, :held(:germination(result(3)), 10))]),
+    retest_breaks(before, 2, [(1, :held(:germination(result(2)), 8))]),
+    retest_breaks(before, 2, [(1, :held(:germination(result(1)), 7))]),
+    retest_breaks(before, 2, [(1, held), (1, held)]),
+    retest_breaks(with_step(promised()), 2, [(1, held)]),
+    retest_breaks(before, 3, [(1, :hold_lifted(:germination(result(3))))]),
+    retest_breaks(on_hold, 1, [(1, :hold_lifted(:germination(result(1))))]),
+    retest_breaks(on_hold, 3, [(1, :hold_lifted(:recount))]),
+  ] {
+    expect broken.contains("says of a hold")
+  }
+}

@@ -23,12 +23,12 @@ export mutation start(edit db: State, edit tx: Tx, zone: ServerZone, code: Text,
     fail calls.invalid(test_range(line.packet), field: "seeds")
   }
 
-  started_on = vault_date(tx.now, zone)
+  (was, started_on) = (line.packet, vault_date(tx.now, zone))
   line.packet.counted -= seeds
   line.running_test = RunningTest { id: tx.new_id(), seeds, started_on }
   db.lines.put(code, line)
   ledger.record(edit db, tx, code, :test_started(seeds))
-  reserve.review(edit db, tx.now, code, :test_started(seeds, started_on))
+  reserve.review(edit db, tx.now, code, :test_started(seeds, started_on), before_test: was)
 }
 
 // Returns whether the result is now the line's latest.
