@@ -58,6 +58,9 @@ small.danger { color: var(--destructive) }
 .panels input[inputmode=numeric] { max-width: 10rem }
 .panels form > footer { align-items: center; justify-content: space-between }
 
+.testing { --gap: .5rem }
+.testing > h2:first-child, .testing > p { margin: 0 }
+
 /* A request's history */
 .history { list-style: none; margin: 0; padding: 0 }
 .history li { position: relative; margin: 0 0 0 .25rem; padding: 0 0 .9rem 1.25rem; border-left: 1px solid var(--border) }

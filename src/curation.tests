@@ -21,7 +21,7 @@ fn curator_with_line() -> TestClient {
 test "a test, a recount and a new reserve move the gauge, and go in the ledger" with test_tabs {
   play(() => {
     tab = curator_with_line().open_tab("/lines/HV-1")
-    tab.click("Record a test")
+    tab.click("Record a test done elsewhere")
     tab.type("Seeds sown", "20")
     tab.type("Seeds sprouted", "11")
     tab.click("Record")
@@ -76,7 +76,7 @@ test "only a curator looks after a line, and only the vault's staff read its led
     _ = curator_with_line()
     role = each(Role.researcher, Role.lab_head, Role.greenhouse, Role.admin)
     (ann, _) = invited("ann", role)
-    expect not ann.open_tab("/lines/HV-1").is_visible("Record a test")
+    expect not ann.open_tab("/lines/HV-1").is_visible("Record a test done elsewhere")
     expect (ann.send(Server.ledger.of_line("HV-1")).entries is not none) == (role is :greenhouse)
 
     was = Details { name: "Bere", origin: "Orkney", traits: "Six-row", reserve: 60 }

@@ -30,13 +30,13 @@ test "a vault that's 13 hours ahead is a day ahead at noon UTC, and its refusal 
 test "a form offers the vault's today, even on a screen that was opened yesterday" with test_tabs {
   play_at("2027-01-09T10:55:00Z", "VLT-13", cast => {
     tab = cast.curator.open_tab("/lines/HV-1")
-    tab.click("Record a test")
+    tab.click("Record a test done elsewhere")
     expect tab.value("Tested on") == "2027-01-09"
     tab.click("Cancel")
 
     // It's still the 9th in the browser's zone.
     scenarios.wait(6m)
-    tab.click("Record a test")
+    tab.click("Record a test done elsewhere")
     expect tab.value("Tested on") == "2027-01-10"
   })
 }

@@ -1,8 +1,8 @@
 import tasks
-import test_tabs
+import test_tabs { css }
 import server/scenarios { wait }
 import ./grow_outs
-import ./lines { tested }
+import ./lines { gauge_figures, tested }
 import ./people { invited }
 import ./testing
 import ./vault {
@@ -184,5 +184,79 @@ test "a result is dated by the vault's zone, and outranks an earlier entry of th
     finish_test(cast.curator, id, 19)
     expect results(cast)[..2] == ["2027-01-10 19/20", "2027-01-10 30/50"]
     expect packet_of(cast).germination.percent() == 95
+  })
+}
+
+// ## Through the page
+
+test "a curator starts and finishes a test on a line's page, and everyone sees it" with test_tabs {
+  play_on_9_january(cast => {
+    _ = promised(cast, 100)
+    tab = cast.curator.open_tab("/lines/HV-1")
+    tab.click("Start a test of HV-1")
+    expect tab.has_text(css(".test-hint"), "A test takes 10 to 50 seeds")
+    tab.type("Seeds taken from the packet", "51")
+    tab.click("Start the test")
+    expect tab.is_visible(
+      "A test takes 10 to 50 seeds, which is at most half of the unpromised ones."
+    )
+    tab.type("Seeds taken from the packet", "50")
+    tab.set_network(each(:ok, :lost_reply(1)))
+    tab.click("Start the test")
+    wait(45s)
+    expect gauge_figures(tab) == ["150", "120", "100", "60", "40"]
+    expect tab.texts(css(".test-buttons button")) == ["Finish the test", "Abandon"]
+
+    onlooker = cast.rival.open_tab("/lines/HV-1", browser: "oda")
+    expect onlooker.has_text(
+      css(".under-way"),
+      "A test of 50 seeds has been under way since Jan 9, 2027.",
+    )
+    expect onlooker.count(css(".test-buttons")) == 0
+
+    tab.click("Finish the test of HV-1")
+    tab.type("Seeds sprouted, of 50", "51")
+    tab.click("Record the result")
+    expect tab.is_visible("More seeds can't sprout than were sown.")
+    tab.type("Seeds sprouted, of 50", "45")
+    tab.click("Record the result")
+    expect gauge_figures(tab) == ["150", "135", "100", "60", "45"]
+    expect tab.texts(css(".testing p")) == ["Due for a test on Jan 9, 2032."]
+  })
+}
+
+test "the page says why no test can be started, in place of the button" with test_tabs {
+  play_on_9_january(cast => {
+    seeds = each(181, 182)
+    _ = promised(cast, seeds)
+    tab = cast.curator.open_tab("/lines/HV-1")
+    expect tab.is_visible("Start a test of HV-1") == (seeds == 181)
+    expect tab.has_text(css(".test-buttons"), "No test can be started.") == (seeds == 182)
+  })
+}
+
+test "a form that's left open while its test is replaced doesn't end the new one" with test_tabs {
+  play_on_9_january(cast => {
+    id = start_test(cast.curator, 20)
+    tab = cast.curator.open_tab("/lines/HV-1")
+    tab.click("Abandon the test of HV-1")
+    tab.type("Why", "Dried out")
+    abandon_test(cast.curator, id)
+    _ = start_test(cast.curator, 20)
+    wait(15s)
+    tab.click("Abandon it")
+    expect tab.is_visible(has_ended) and entries(cast)[0] == "cora: Took 20 seeds for a test, 160"
+  })
+}
+
+test "no result is dated ahead, or offered, when the vault's clock has gone back" with test_tabs {
+  play_on_9_january(cast => {
+    id = start_test(cast.curator, 20)
+    scenarios.move_clock(-13h)
+    expect finish_test(cast.curator, id, 18) fails e
+      and e.message.starts_with("A test can't be dated after today")
+    tab = cast.curator.open_tab("/lines/HV-1")
+    expect tab.is_visible("Finish it from Jan 9, 2027")
+      and not tab.is_visible("Finish the test of HV-1")
   })
 }

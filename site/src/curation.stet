@@ -1,11 +1,11 @@
 // The curator's buttons on a line's screen, and the forms that they open.
 import editing { Draft }
 import icons { Icon }
-import widgets/toasts
 import ../../src/curation { Details }
 import ../../src/lines { ListedLine }
 import ./forms { FormButtons, FormDialog, NumberField, TestFields }
 import ./layout { Field }
+import ./test_forms { say_it_is_older }
 
 type Tool = testing | recounting | editing_line
 
@@ -13,7 +13,9 @@ pub view CuratorTools(line: ListedLine) {
   var tool: Tool? = none
 
   <div class="row">
-    <button on.click={@tool = :testing}><Icon name={icons.test_tube}/>"Record a test"</button>
+    <button on.click={@tool = :testing}>
+      <Icon name={icons.test_tube}/>"Record a test done elsewhere"
+    </button>
     <button class="ghost" on.click={@tool = :recounting}>"Recount"</button>
     <button class="ghost" on.click={@tool = :editing_line}>"Edit"</button>
     match @tool {
@@ -26,19 +28,17 @@ pub view CuratorTools(line: ListedLine) {
 }
 
 view TestDialog(code: Text, on.close) {
-  <FormDialog title="Record a germination test" on.close={on.close()}>
+  <FormDialog title="Record a test done elsewhere" on.close={on.close()}>
     <form
       on.submit={
         is_latest = await Server.curation.record_test(code, form)
-        if not is_latest {
-          toasts.show("That test is on record, but the gauge goes by a later one.")
-        }
+        if not is_latest { say_it_is_older() }
         on.close()
       }
     >
       <TestFields/>
       <p class="muted">
-        "Unshipped requests that then dip into the reserve will gain the greenhouse step."
+        "This takes no seeds from the packet, and doesn't end a test under way. Unshipped requests that then dip into the reserve will gain the greenhouse step."
       </p>
       <FormButtons submit="Record" on.cancel={on.close()}/>
     </form>
@@ -58,7 +58,7 @@ view RecountDialog(line: ListedLine, on.close) {
       }
     >
       <NumberField label="Seeds counted" value={edit @draft}/>
-      <Field label="Why" name="why" placeholder="50 seeds were used in a test" required/>
+      <Field label="Why" name="why" placeholder="Some seeds were spilled" required/>
       <FormButtons submit="Save" on.cancel={on.close()}/>
     </form>
   </FormDialog>

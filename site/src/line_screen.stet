@@ -13,6 +13,7 @@ import ./layout { Shell }
 import ./line_records { Ledger, Tests }
 import ./request_form { RequestForm }
 import ./stages { StageBadge }
+import ./test_forms { TestButtons }
 
 view LineScreen(code: Text) at "/lines/{code}" in Shell {
   live line = await Server.lines.one(code)
@@ -37,7 +38,7 @@ view LineScreen(code: Text) at "/lines/{code}" in Shell {
     </div>
     <div class="stack">
       if not @line.traits.is_blank() { <p class="prose">{@line.traits}</p> }
-      <TestingStatus line={@line} today={@today}/>
+      <TestingStatus line={@line} today={@today} is_curator={@me.duties.has(:curate)}/>
       if @me.lab is not none and @line.packet.spare(last_seeds) > 0 {
         <RequestForm code={code} packet={@line.packet} seeds={edit @seeds}/>
       }
@@ -64,16 +65,25 @@ view PacketSummary(packet: Packet) {
   </p>
 }
 
-view TestingStatus(line: ListedLine, today: time.Date) {
-  live latest = line.packet.germination
+view TestingStatus(line: ListedLine, today: time.Date, is_curator: Bool) {
+  live due_on = line.packet.germination.due_on()
 
-  if @latest.is_due(today) {
-    <p class="alert warning due">
-      "Due for a test since {locale.date(@latest.due_on())}. Seed can be requested, but none ships until it has been tested."
-    </p>
-  } else {
-    <p class="muted due">"Due for a test on {locale.date(@latest.due_on())}."</p>
-  }
+  <section class="stack testing">
+    <h2>"Testing"</h2>
+    if line.running_test is some(running) {
+      <p class="alert primary under-way">
+        "A test of {seed_count(running.seeds)} has been under way since {locale.date(running.started_on)}. Nothing ships until it ends."
+      </p>
+    }
+    if @due_on <= today {
+      <p class="alert warning due">
+        "Due for a test since {locale.date(@due_on)}. Seed can be requested, but none ships until it has been tested."
+      </p>
+    } else {
+      <p class="muted due">"Due for a test on {locale.date(@due_on)}."</p>
+    }
+    if is_curator { <TestButtons line={line} today={today}/> }
+  </section>
 }
 
 view OpenRequests(cards: List<Card>) {
