@@ -7,6 +7,9 @@ pub const last_seeds = 10
 // A germination test in the vault takes at least this many seeds.
 pub const fewest_to_test = 10
 
+// The curators are shown a line this long before it falls due for a test.
+pub const days_of_notice = 90
+
 // The upper limits are far beyond any real packet, and are there to catch a slip of the finger.
 pub type Count = Int where 0 <= it <= 1_000_000, "Enter a number from 0 to 1,000,000."
 pub type Seeds = Int where 1 <= it <= 1_000_000, "Enter a number from 1 to 1,000,000."

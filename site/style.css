@@ -39,6 +39,7 @@ small.danger { color: var(--destructive) }
 
 /* Tables */
 .cell-buttons { justify-content: end; flex-wrap: nowrap; --gap: .25rem }
+td .test-buttons { justify-content: end; white-space: normal; --gap: .25rem }
 
 /* A gauge beside what it's about */
 .panels { display: grid; grid-template-columns: minmax(0, 23rem) minmax(0, 1fr); gap: 1.5rem; align-items: start }

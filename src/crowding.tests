@@ -2,6 +2,8 @@
 // A test counts CPU time in steps, so these don't depend on the machine.
 import calls { Seen }
 import tasks
+import time
+import extra/data_table { Query }
 import server/backend { fake_user }
 import server/saved_state
 import ./curation
@@ -12,6 +14,7 @@ import ./requests
 import ./roles { Role }
 import ./state { State, approved, asked, save, set_promised, stocked }
 import ./step_rules
+import ./testing
 
 const crowd = 8_000
 
@@ -83,4 +86,21 @@ test "nor a test by a curator who has many promises of their own in that crowd" 
     _ = curation.record_test(edit after, edit tx, utc(), "HV-1", tested(10))
     step_rules.own_dips_remain(before, after, "cy")
   })
+}
+
+test "a page of the Testing screen is quick with 2,000 lines that are due" {
+  var db = stocked(), line = lines.find(db, "HV-1")
+  line.traits = "𝄞".repeat(1_000)
+  for number in 2..=2_000 {
+    line.packet.germination.tested_on.year = 2020 - number % 40
+    db.lines.put("HV-{number}", line)
+  }
+
+  page = tasks.isolated(limits: tasks.Limits { cpu: :total(50ms), memory: 2 << 20 }, () => {
+    testing.agenda_page(db, time.date(scene_start), Query { page: 3 })
+  })
+
+  // Fifty lines fall due in each year.
+  expect page.total == 1_999 and page.rows.size == 25
+  expect page.rows.all(it => it.packet.germination.tested_on.year == 1982)
 }

@@ -1,12 +1,16 @@
 // A line falls due for another germination test.
 import test_tabs { css }
+import extra/data_table { Query }
 import server/scenarios { wait }
 import ./curation
 import ./lines { TestResult, tested }
 import ./reading
+import ./rows { Code }
 import ./shipping
+import ./testing
 import ./vault {
-  add_line, book, detail, play_at, play_on_9_january, promised, seen, ship, stage, story,
+  add_line, book, detail, play_at, play_on_9_january, promised, seen, ship, stage, start_test,
+  story,
 }
 
 with scenarios, test_tabs
@@ -89,5 +93,88 @@ test "a due line's request takes every step, and then is nobody's turn until the
     expect detail(cast.head, key).summary.wait == "Due since Jan 9, 2027"
     _ = cast.curator.send(Server.curation.record_test("OLD", tested(40, on: "2025-01-10")))
     ship(cast.curator, key)
+  })
+}
+
+// ## The curator's list
+
+test "the Testing screen has the tests under way, and then the lines that are due within 90 days" {
+  play_on_9_january(cast => {
+    tab = cast.curator.open_tab("/testing")
+    expect tab.is_visible("No test is under way, and none is due.")
+    for (code, on) in [
+      ("A", "2018-03-01"), ("B", "2024-03-01"), ("C", "2025-04-09"), ("D", "2025-04-10"),
+      ("E", "2020-01-01"),
+    ] {
+      add_line(cast, code, tested(40, on: on))
+    }
+
+    _ = (promised(cast, 20, code: "B"), start_test(cast.curator, 30, code: "E"))
+    tab.click("Console")
+    expect tab.texts(css(".due-count dd")) == ["2"]
+    tab.click("Testing")
+    expect tab.texts(css("tbody .code")) == ["E", "B", "A", "C"]
+    expect tab.texts(css("tbody .badge")) == ["Under way", "Due", "Due", "Due soon"]
+    expect tab.texts(css(".started")) == ["30 seeds, since Jan 9, 2027"]
+
+    tab.click("Start a test of A")
+    tab.type("Seeds taken from the packet", "20")
+    tab.click("Start the test")
+    expect tab.texts(css("tbody .code")) == ["A", "E", "B", "C"]
+    tab.click("Abandon the test of E")
+    tab.type("Why", "Mold")
+    tab.click("Abandon it")
+    expect tab.texts(css("tbody .code")) == ["A", "B", "E", "C"]
+    tab.click("Finish the test of A")
+    tab.type("Seeds sprouted, of 20", "17")
+    tab.click("Record the result")
+    expect tab.texts(css("tbody .code")) == ["B", "E", "C"] and tab.count(css("dialog")) == 0
+  })
+}
+
+test "the oldest test comes first, and a promise goes ahead of a line that's due sooner" {
+  play_on_9_january(cast => {
+    for (code, on) in [
+      ("LATE", "2025-03-01"), ("B", "2020-01-01"), ("A", "2020-01-01"), ("C", "2020-01-01"),
+    ] {
+      add_line(cast, code, tested(40, on: on))
+    }
+
+    _ = (
+      promised(cast, 20, code: "LATE"),
+      vault.ask(cast.rival, 20, code: "B"),
+      start_test(cast.curator, 10),
+    )
+    wait(24h)
+    _ = start_test(cast.curator, 10, code: "C")
+    expect cast.curator.send(Server.testing.agenda(Query {})).rows.map(it => it.code)
+      == ["HV-1", "C", "LATE", "A", "B"]
+  })
+}
+
+test "it's paged, and a page that has emptied gives way to the last one" {
+  play_on_9_january(cast => {
+    for number in 10..36 {
+      add_line(cast, Code.of("L{number}") else panic("that's a code"), tested(40, on: "2020-01-01"))
+    }
+
+    tab = cast.curator.open_tab("/testing")
+    expect tab.count(css("tbody .code")) == 25
+    tab.click("Next page")
+    expect tab.texts(css("tbody .code")) == ["L35"]
+    _ = cast.curator.send(Server.curation.record_test("L10", tested(40, on: "2027-01-09")))
+    wait(15s)
+    expect tab.count(css("tbody .code")) == 25
+  })
+}
+
+test "nobody else gets the Testing screen, or its count" {
+  play_on_9_january(cast => {
+    other = each(cast.researcher, cast.head, cast.manager, cast.admin)
+    expect other.send(Server.testing.agenda(Query {})) fails e and e.kind is :forbidden
+    tab = other.open_tab("/")
+    expect not tab.is_visible("Testing") and tab.count(css(".due-count")) == 0
+    tab.visit("/testing")
+    expect tab.is_visible("Only a curator can do that.")
   })
 }

@@ -19,7 +19,7 @@ pub data ListedLine {
   running_test: RunningTest?,
 }
 
-fn listed(code: Str, line: Line) -> ListedLine {
+pub fn listed(code: Str, line: Line) -> ListedLine {
   ListedLine {
     code,
     name: line.name,

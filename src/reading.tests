@@ -8,11 +8,12 @@ import ./requests
 with scenarios, test_tabs
 
 // Each request is known by its number of seeds.
-fn expect_console(person: scenarios.TestClient, yours: [Int], others: [Int]) {
+fn expect_console(person: scenarios.TestClient, yours: [Int], others: [Int], due: List<Text> = []) {
   tab = person.open_tab("/")
   expect tab.texts(css(".yours h3")) == yours.map(seeds => "{seeds} seeds of Bere")
   expect tab.texts(css(".others h3")) == others.map(seeds => "{seeds} seeds of Bere")
-  expect tab.texts(css(".stats dd")) == ["{yours.size}", "{yours.size + others.size}", "1", "0"]
+  expect tab.texts(css(".stats dd"))
+    == ["{yours.size}", "{yours.size + others.size}", "1", "0"] + due
 }
 
 test "each console has just what's waiting for that person, with the oldest first" {
@@ -25,7 +26,7 @@ test "each console has just what's waiting for that person, with the oldest firs
     expect_console(cast.researcher, yours: [], others: [100, 11, 2, 3])
     expect_console(cast.head, yours: [2], others: [100, 11, 3])
     expect_console(cast.rival_head, yours: [], others: [4])
-    expect_console(cast.curator, yours: [100, 4], others: [11, 2, 3])
+    expect_console(cast.curator, yours: [100, 4], others: [11, 2, 3], due: ["0"])
     expect_console(cast.manager, yours: [11], others: [2, 3, 4])
     expect_console(cast.admin, yours: [], others: [])
   })
@@ -49,7 +50,7 @@ test "the curator's console shows weak lines and waiting harvests" {
     cast.manager.send(Server.grow_outs.sow(1, 10))
     cast.manager.send(Server.grow_outs.harvest(1, 90))
     tab = cast.curator.open_tab("/")
-    expect tab.texts(css(".stats dd")) == ["0", "0", "1", "1"]
+    expect tab.texts(css(".stats dd")) == ["0", "0", "1", "1", "0"]
     expect tab.has_text(css(".alert"), "1 harvest is waiting to be tested and stocked.")
   })
 }

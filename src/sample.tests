@@ -66,7 +66,9 @@ test "no screen says anything just in a title, which needs a mouse" with test_ta
   play(() => {
     load_sample()
     tab = character("marit").open_tab("/")
-    for path in ["/", "/lines", "/lines/HV-0347", "/requests/RUST/1", "/requests", "/greenhouse"] {
+    for path in [
+      "/", "/lines", "/lines/HV-0347", "/requests/RUST/1", "/requests", "/testing", "/greenhouse",
+    ] {
       tab.visit(path)
       expect tab.texts(css("main [title]:not(time):not([aria-label])")) == []
     }

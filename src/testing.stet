@@ -1,15 +1,49 @@
 // The germination tests that the vault runs itself, on seeds from the packet.
 import calls
-import server/backend { ServerZone, Tx }
-import ../share/packet { Count, fewest_to_test }
+import time
+import extra/data_table { Query, ServerPage }
+import server/backend { Now, ServerZone, Tx, User }
+import ../share/packet { Count, days_of_notice, fewest_to_test }
 import ../share/wording { test_range }
 import ./access
 import ./curation
 import ./ledger
-import ./lines { TestResult, vault_date }
+import ./lines { ListedLine, TestResult, vault_date }
 import ./reserve
-import ./rows { Reason, RunningTest }
+import ./rows { Line, Reason, RunningTest }
 import ./state { State }
+
+// A page of the tests under way, and then of the lines that are due or soon will be.
+export query agenda(
+  user: User,
+  db: State,
+  now: Now,
+  zone: ServerZone,
+  query: Query,
+) -> ServerPage<ListedLine> {
+  access.viewer(db, user).permit(:curate)
+  agenda_page(db, vault_date(now, zone), query)
+}
+
+pub fn agenda_page(db: State, today: time.Date, query: Query) -> ServerPage<ListedLine> {
+  var ranked = List<(Int, time.Date, Text)>()
+  for row in db.lines.all() {
+    (group, date) = rank(row.value(), today) else continue
+    ranked.push((group, date, row.key()))
+  }
+
+  page = query.page_of(ranked.sorted())
+  rows = page.rows.map(((_, _, code)) => lines.listed(code, lines.find(db, code)))
+  ServerPage { rows, total: page.total, query: page.query }
+}
+
+// A line's group on the agenda, and the date that orders it there. It's none if it isn't listed.
+fn rank(line: Line, today: time.Date) -> (Int, time.Date)? {
+  if line.running_test is some(running) { return (0, running.started_on) }
+  due_on = line.packet.germination.due_on()
+  if due_on.day_number() - today.day_number() > days_of_notice { return none }
+  (if line.packet.promised > 0 { 1 } else { 2 }, due_on)
+}
 
 // `seeds` is any number, so that each wrong one is told this line's range.
 export mutation start(edit db: State, edit tx: Tx, zone: ServerZone, code: Text, seeds: Int) {

@@ -12,6 +12,7 @@ import ./request_screen
 import ./requests_screen
 import ./reset_screens
 import ./sign_in { SignInForm }
+import ./testing_screen
 
 const config = site.Config {}
 

@@ -11,9 +11,12 @@ view ConsoleScreen() at "/" in Shell {
   live me = await Server.account.me()
   live open = await Server.reading.open_requests()
   live all_lines = await Server.lines.list()
+  live today = await Server.lines.today()
   live yours = @open.filter(card => card.is_your_turn)
   live others = @open.filter(card => not card.is_your_turn)
   live weak_count = @all_lines.count(line => line.packet.alive() < line.packet.reserve)
+  live due_count =
+    @all_lines.count(line => line.packet.germination.is_due(@today) and line.running_test is none)
 
   <header>
     <hgroup>
@@ -29,6 +32,12 @@ view ConsoleScreen() at "/" in Shell {
     <div>
       <dt>"Lines under their reserve"</dt><dd class.warning={@weak_count > 0}>{@weak_count}</dd>
     </div>
+    if @me.duties.has(:curate) {
+      <div class="due-count">
+        <dt><a href="/testing">"Due, with no test under way"</a></dt>
+        <dd class.warning={@due_count > 0}>{@due_count}</dd>
+      </div>
+    }
   </dl>
   if @me.duties.has(:manage_people) { <GettingStarted/> }
   if @me.duties.has(:curate) { <HarvestNotice/> }

@@ -39,6 +39,9 @@ pub view Shell(children: view()) in Layout {
         <NavLink path="/" label="Console"><Icon name={icons.gauge}/></NavLink>
         <NavLink path="/lines" label="Lines"><Icon name={icons.dna}/></NavLink>
         <NavLink path="/requests" label="Requests"><Icon name={icons.inbox}/></NavLink>
+        if @me.duties.has(:curate) {
+          <NavLink path="/testing" label="Testing"><Icon name={icons.test_tube}/></NavLink>
+        }
         if @me.duties.has(:see_stock_work) {
           <NavLink path="/greenhouse" label="Greenhouse"><Icon name={icons.sprout}/></NavLink>
         }
