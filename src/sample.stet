@@ -24,6 +24,7 @@ import ./sample_data { Character, Deed, SampleLab, SampleLine, story }
 import ./shipping
 import ./standing { Terms }
 import ./state { database, State }
+import ./testing
 
 export query can_load(_staff: Staff, db: State) -> Bool { is_empty(db) }
 
@@ -96,6 +97,7 @@ fn perform(edit db: State, edit tx: Tx, zone: ServerZone, deed: Deed) {
     :rescue(line, bench, trays) => grow_outs.rescue(edit db, edit tx, line.code, bench, trays)
     :sow(number, seeds) => grow_outs.sow(edit db, edit tx, number, seeds)
     :harvest(number, seeds) => grow_outs.harvest(edit db, edit tx, number, seeds)
+    :start_test(line, seeds) => testing.start(edit db, edit tx, zone, line.code, seeds)
   }
 }
 
@@ -115,6 +117,6 @@ fn new_line(line: SampleLine) -> NewLine {
 }
 
 fn tested(today: time.Date, days_ago: Int, sprouted: Count) -> TestResult {
-  tested_on = today.plus_days(-days_ago) else panic("that's only a few years ago")
+  tested_on = today.plus_days(-days_ago) else panic("that's only a few decades ago")
   TestResult { tested_on, sown: 50, sprouted }
 }

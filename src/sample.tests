@@ -25,7 +25,7 @@ fn stages() -> List<Text> {
 }
 
 const whole_story: List<Text> = [
-  "DRY-1 shipped", "DRY-2 ready", "DRY-3 lab_head",
+  "DRY-1 shipped", "DRY-2 ready", "DRY-3 lab_head", "DRY-4 awaiting_test",
   "RUST-1 greenhouse", "RUST-2 curator", "RUST-3 declined", "RUST-4 ready", "RUST-5 lab_head",
 ]
 
@@ -38,7 +38,16 @@ test "the admin loads the sample, which has a request at each step" with test_ta
     expect tab.count(css("tbody tr")) == 8 and stages() == whole_story
     tab.click("Console")
     expect not tab.is_visible("Load the sample")
-    expect tab.texts(css(".stats dd")) == ["0", "0", "8", "2"]
+    expect tab.texts(css(".stats dd")) == ["0", "0", "9", "2"]
+  })
+}
+
+test "it has a test under way, and a line that's due" with test_tabs {
+  play(() => {
+    load_sample()
+    tab = character("marit").open_tab("/testing")
+    expect tab.texts(css("tbody .code")) == ["HV-0856", "HV-0931"]
+    expect tab.texts(css("tbody .badge")) == ["Under way", "Due"]
   })
 }
 

@@ -32,6 +32,7 @@ pub table SampleLine | code: Str | title: Str | origin: Str | counted: Count | r
   svalov   | "HV-0671" | "Svalöv Dwarf 12"    | "Skåne, Sweden"       | 96  | 50  | 19 | 30    | "Semi-dwarf mutant from 1958, with a dense, upright ear."
   hokkaido | "HV-0709" | "Hokkaido Early"     | "Hokkaido, Japan"     | 310 | 60  | 45 | 220   | "Two-row malting line. Flowers early whatever the length of the day."
   puno     | "HV-0856" | "Puno Hooded"        | "Altiplano, Peru"     | 74  | 50  | 28 | 90    | "Has hoods in place of awns. Grown for forage at 3,900 m."
+  siwa | "HV-0931" | "Siwa Oasis White" | "Western Desert, Egypt" | 260 | 60 | 43 | 14_400 | "Six-row oasis landrace. Sets seed on brackish water."
 }
 
 pub type Deed =
@@ -48,6 +49,7 @@ pub type Deed =
   | rescue(line: SampleLine, bench: Text, trays: Trays)
   | sow(grow_out: Int, seeds: Seeds)
   | harvest(grow_out: Int, seeds: Seeds)
+  | start_test(line: SampleLine, seeds: Seeds)
 
 pub fn story() -> List<(Character, Deed)> {
   SampleLine.all.map(line => (Character.marit, Deed.add_line(line))) + deeds
@@ -100,4 +102,10 @@ const deeds: List<(Character, Deed)> = [
   (:tomas, :rescue(:svalov, "South bench", 2)),
   (:tomas, :sow(2, 24)),
   (:tomas, :harvest(2, 380)),
+
+  // One line is being tested, and another is long overdue, which keeps its request waiting.
+  (:marit, :start_test(:puno, 20)),
+  (:jonas, :ask(:siwa, 40, "Root growth in saline soil, beside the Wadi Rum parents.")),
+  (:adaeze, :approve(("DRY", 4))),
+  (:marit, :promise(("DRY", 4))),
 ]

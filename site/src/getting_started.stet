@@ -30,7 +30,7 @@ pub view GettingStarted() {
     >
       <h2>"Or try it with a sample"</h2>
       <p>
-        "This adds eight invented lines, two labs, seven people and their requests. They can't be removed, so use a server that you'll throw away."
+        "This adds nine invented lines, two labs, seven people and their requests. They can't be removed, so use a server that you'll throw away."
       </p>
       <Field
         label="A password for the sample's people"
