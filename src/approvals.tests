@@ -8,6 +8,7 @@ import ./curation
 import ./grow_outs { Progress }
 import ./reading
 import ./account
+import ./reset
 
 with scenarios
 
@@ -157,6 +158,21 @@ test "each person is offered their own step, and the others see it happen" with 
     expect requester.attribute(css("circle.asked"), "stroke-dashoffset") == "-54.0"
     expect requester.texts(css(".history .prose"))[1..]
       == ["Approved 20 seeds, as lab head.", "Promised 20 seeds, as curator."]
+  })
+}
+
+test "a request that waits for the reader says so, and still names their namesake" with test_tabs {
+  play(cast => {
+    _ = ask(cast.researcher, 20)
+    tab = cast.head.open_tab("/requests/DRY/1")
+    expect tab.is_visible("Waiting for you.")
+
+    (post, since) = (people.Post { role: :lab_head, lab: "DRY" }, scenarios.checkpoint())
+    cast.admin.send(Server.people.invite("hana", "deputy@example.com", post))
+    scenarios.anonymous()
+      .send(Server.reset.set_password(account.mailed_code("deputy", since), "a-password"))
+    tab.reload()
+    expect tab.is_visible("Waiting for you or hana.")
   })
 }
 

@@ -172,7 +172,8 @@ fn has_another_quantity(case: Case) -> Bool {
   case.packet.depth(others + smallest) is not :into_last_seeds
 }
 
-// The names of those who could take a request's next step. It's none if it isn't waiting for one.
+// The names of those who could take a request's next step, with "you" first for the reader. It's
+// none if it isn't waiting for one.
 export query next_people(
   user: User,
   now: Now,
@@ -193,5 +194,6 @@ pub fn next_among(
 ) -> List<Text>? {
   case = visible_case(db, access.viewer(db, user), key, today)
   ids = try access.who_can_advance(db, everyone, case)
-  ids.map(id => account.name_of(db, id)).sorted()
+  others = ids.filter(id => id != user.id).map(id => account.name_of(db, id)).sorted()
+  if ids.has(user.id) { ["you"] + others } else { others }
 }

@@ -73,6 +73,33 @@ test "the catalog counts every lab's promises" {
   })
 }
 
+test "a line's gauge says that its figure is after the promises" {
+  play(cast => {
+    _ = promised(cast, 45)
+    tab = cast.rival.open_tab("/lines/HV-1")
+    expect tab.texts(css(".reading > *")) == ["124", "left alive after the promises"]
+  })
+}
+
+test "each form whose reason a manager can read says so" {
+  play(cast => {
+    key = promised(cast, 140)
+    vault.book(cast.manager, key)
+    ship(cast.curator, key)
+    _ = (ask(cast.researcher, 5), vault.start_test(cast.curator, 10))
+    (path, button) = each(
+      ("/lines/HV-1", "Recount"),
+      ("/lines/HV-1", "Abandon the test of HV-1"),
+      ("/greenhouse", "Give up grow-out 1"),
+      ("/requests/DRY/2", "Decline"),
+    )
+
+    tab = cast.curator.open_tab(path)
+    tab.click(button)
+    expect tab.has_text(css("dialog .muted"), "greenhouse manager")
+  })
+}
+
 test "only its own lab and the curators read what a request is for, and why it was declined" {
   play(cast => {
     key = cast.researcher.send(Server.requests.submit("HV-1", 140, "Secret cross"))

@@ -24,15 +24,15 @@ pub fn Character.email(self) -> Text { "{@name}@vault.example" }
 // Each was last tested `days_ago`, on 50 seeds.
 pub table SampleLine | code: Str | title: Str | origin: Str | counted: Count | reserve: Reserve
     | sprouted: Count | days_ago: Int | traits: Str {
-  bere     | "HV-0112" | "Orkney Bere 7"      | "Orkney, Scotland"    | 420 | 100 | 46 | 140   | "Six-row landrace. Thrives on alkaline sand that's short of manganese."
-  wadi     | "HV-0233" | "Wadi Rum Wild"      | "Southern Jordan"     | 180 | 60  | 42 | 610   | "Wild barley with a brittle rachis. Its roots grow steep and deep under drought."
-  simien   | "HV-0347" | "Simien Black"       | "Amhara, Ethiopia"    | 240 | 80  | 44 | 1_100 | "Black-hulled highland landrace. Resists yellow dwarf virus and powdery mildew."
-  lhasa    | "HV-0418" | "Lhasa Purple Naked" | "Tibetan Plateau"     | 640 | 120 | 47 | 60    | "Hulless, and high in beta-glucan. Tolerates frost at flowering."
-  atlas    | "HV-0520" | "Atlas Rph-9"        | "High Atlas, Morocco" | 150 | 60  | 39 | 420   | "Carries an unmapped resistance to leaf rust in the adult plant."
-  svalov   | "HV-0671" | "Svalöv Dwarf 12"    | "Skåne, Sweden"       | 96  | 50  | 19 | 30    | "Semi-dwarf mutant from 1958, with a dense, upright ear."
-  hokkaido | "HV-0709" | "Hokkaido Early"     | "Hokkaido, Japan"     | 310 | 60  | 45 | 220   | "Two-row malting line. Flowers early whatever the length of the day."
-  puno     | "HV-0856" | "Puno Hooded"        | "Altiplano, Peru"     | 74  | 50  | 28 | 90    | "Has hoods in place of awns. Grown for forage at 3,900 m."
-  siwa | "HV-0931" | "Siwa Oasis White" | "Western Desert, Egypt" | 260 | 60 | 43 | 14_400 | "Six-row oasis landrace. Sets seed on brackish water."
+  bere     | "HV-0112" | "Orkney Bere 7"      | "Orkney, Scotland"      | 420 | 100 | 46 | 140    | "Six-row landrace. Thrives on alkaline sand that's short of manganese."
+  wadi     | "HV-0233" | "Wadi Rum Wild"      | "Southern Jordan"       | 180 | 60  | 42 | 610    | "Wild barley with a brittle rachis. Its roots grow steep and deep under drought."
+  simien   | "HV-0347" | "Simien Black"       | "Amhara, Ethiopia"      | 240 | 80  | 44 | 1_100  | "Black-hulled highland landrace. Resists yellow dwarf virus and powdery mildew."
+  lhasa    | "HV-0418" | "Lhasa Purple Naked" | "Tibetan Plateau"       | 640 | 120 | 47 | 60     | "Hulless, and high in beta-glucan. Tolerates frost at flowering."
+  atlas    | "HV-0520" | "Atlas Rph-9"        | "High Atlas, Morocco"   | 150 | 60  | 39 | 420    | "Carries an unmapped resistance to leaf rust in the adult plant."
+  svalov   | "HV-0671" | "Svalöv Dwarf 12"    | "Skåne, Sweden"         | 96  | 50  | 19 | 30     | "Semi-dwarf mutant from 1958, with a dense, upright ear."
+  hokkaido | "HV-0709" | "Hokkaido Early"     | "Hokkaido, Japan"       | 310 | 60  | 45 | 220    | "Two-row malting line. Flowers early whatever the length of the day."
+  puno     | "HV-0856" | "Puno Hooded"        | "Altiplano, Peru"       | 74  | 50  | 28 | 90     | "Has hoods in place of awns. Grown for forage at 3,900 m."
+  siwa     | "HV-0931" | "Siwa Oasis White"   | "Western Desert, Egypt" | 260 | 60  | 43 | 14_400 | "Six-row oasis landrace. Sets seed on brackish water."
 }
 
 pub type Deed =

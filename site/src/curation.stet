@@ -59,6 +59,7 @@ view RecountDialog(line: ListedLine, on.close) {
     >
       <NumberField label="Seeds counted" value={edit @draft}/>
       <Field label="Why" name="why" placeholder="Some seeds were spilled" required/>
+      <p class="muted">"Every greenhouse manager can read the reason, in the ledger."</p>
       <FormButtons submit="Save" on.cancel={on.close()}/>
     </form>
   </FormDialog>

@@ -27,7 +27,7 @@ pub view Gauge(packet: Packet, ahead: Int, seeds: Int = 0) {
       <p class="reading">
         <strong>{@left.with_commas()}</strong>
         <span>
-          if seeds > 0 { "left alive after this" } else { "left alive" }
+          if seeds > 0 { "left alive after this" } else { "left alive after the promises" }
         </span>
       </p>
     </div>

@@ -129,7 +129,9 @@ view DeclineDialog(on.send: Reason, on.close) {
   <FormDialog title="Decline this request" on.close={on.close()}>
     <form data-never-store="" on.submit={await send(form)}>
       <div><label>"Why" <textarea name="why" required></textarea></label></div>
-      <p class="muted">"The requester's lab will read this. The request can't be reopened."</p>
+      <p class="muted">
+        "The requester's lab will read this, including any greenhouse manager in it. The request can't be reopened."
+      </p>
       <FormButtons submit="Decline the request" on.cancel={on.close()}/>
     </form>
   </FormDialog>
