@@ -6,20 +6,24 @@ import time
 import server/backend { Tx, fake_user }
 import server/saved_state
 import ../share/packet { Count, Reserve, Seeds }
+import ../share/wording { day }
 import ./access { Action }
 import ./approvals
 import ./benches
 import ./curation { Details }
 import ./grow_outs { Progress }
+import ./history
 import ./lines { new_line, scene_start, tested, utc }
 import ./queue
 import ./reading
 import ./request { Key }
 import ./requests
 import ./roles { Role }
+import ./rows { Line }
 import ./shipping
 import ./standing { Case, Stage, Terms }
 import ./state { State }
+import ./testing
 
 // The Ints are positions among the requests or the grow-outs.
 type Move =
@@ -31,7 +35,11 @@ type Move =
   | change(at: Int, seeds: Seeds)
   | withdraw(Int)
   | decline(Int)
-  | retest(sprouted: Count)
+  | retest(sprouted: Count, days_ago: Int)
+  | start_test(seeds: Int)
+  | finish_test(sprouted: Count)
+  | abandon_test
+  | pass(days: Int)
   | set_reserve(Reserve)
   | rescue
   | recount(Count)
@@ -58,14 +66,24 @@ data Wish {
   approvers: List<Person> = [],
   crop: Int? = none,
   ending: Stage? = none,
+  held_by: Text? = none,  // the words that name the test which put it on hold
 }
 
 fn Wish.is_new_to(self, person: Person) -> Bool { person != @by and not @approvers.has(person) }
 
+data Score { on: time.Date, sown: Int, sprouted: Int }
+data Trial { on: time.Date, seeds: Int }
+
+fn shifted(date: time.Date, days: Int) -> time.Date {
+  date.plus_days(days) else panic("runs are short")
+}
+
 // `promises` has the positions of the wishes whose seeds are promised, with the earliest first.
 data Model {
   counted: Int = 200,
-  sprouted: Int = 40,
+  today: time.Date = time.Date { year: 2027, month: 3, day: 1 },
+  latest: Score = Score { on: time.Date { year: 2027, month: 1, day: 15 }, sown: 50, sprouted: 40 },
+  trial: Trial? = none,
   reserve: Int = 60,
   wishes: List<Wish> = [],
   promises: List<Int> = [],
@@ -79,7 +97,7 @@ fn Model.trays(self) -> Int {
 }
 
 fn Model.leaves(self, taken: Int, living: Int) -> Bool {
-  (@counted - taken) * @sprouted >= living * 50
+  (@counted - taken) * @latest.sprouted >= living * @latest.sown
 }
 
 fn Model.taken_through(self, at: Int) -> Int {
@@ -95,7 +113,37 @@ fn Model.stage(self, at: Int) -> Stage {
   if wish.approvers.is_empty() { return :lab_head }
   if not @promises.has(at) { return :curator }
   if @dips(at) and wish.crop is none { return :greenhouse }
-  if @leaves(@taken_through(at), 10) { :ready } else { :held }
+  if @is_too_deep(at) { return :held }
+  if @trial is not none or @is_due() { :awaiting_test } else { :ready }
+}
+
+fn Model.is_too_deep(self, at: Int) -> Bool { not @leaves(@taken_through(at), 10) }
+
+// As text, a 29 February that doesn't exist still comes between the 28th and 1 March.
+fn Model.is_due(self) -> Bool {
+  years = if @latest.sprouted * 20 >= @latest.sown * 17 { 5 } else { 2 }
+  "{@today}"
+    >= "{@latest.on.year + years}-{@latest.on.month.zero_pad(2)}-{@latest.on.day.zero_pad(2)}"
+}
+
+fn Model.enter(edit self, score: Score) {
+  if score.on >= @latest.on { @latest = score }
+}
+
+fn Model.note_holds(edit self, before: Model, move: Move) {
+  words: Text? = match move {
+    :start_test(_) => "test started on {day(@today)}"
+    :retest(_, _) | :finish_test(_) | :stock(_, _) => "test of {day(@latest.on)}"
+    else => none
+  }
+
+  for at in 0..before.wishes.size {
+    if not @is_too_deep(at) {
+      @wishes[at].held_by = none
+    } else if @wishes[at].crop is not none and not before.is_too_deep(at) {
+      @wishes[at].held_by = words
+    }
+  }
 }
 
 // Whose shipment an unsown crop is for.
@@ -176,9 +224,24 @@ fn after(before: Model, by: Person, move: Move) -> Model? {
       next.wishes[at].ending = if move is :withdraw(_) { :withdrawn } else { :declined }
       before.wishes[at].ending is none and (by == before.wishes[at].by) == (move is :withdraw(_))
     }
-    :retest(sprouted) => {
-      next.sprouted = sprouted
+    :retest(sprouted, days_ago) => {
+      next.enter(Score { on: shifted(before.today, -days_ago), sown: 50, sprouted })
       not lifts_own_wish(before, next, by)
+    }
+    :start_test(seeds) => {
+      next.counted -= seeds
+      next.trial = Trial { on: before.today, seeds }
+      before.trial is none and seeds >= 10 and 2 * seeds <= before.counted - before.promised() + 1
+    }
+    :finish_test(sprouted) => {
+      trial = try next.trial.take()
+      next.enter(Score { on: trial.on, sown: trial.seeds, sprouted })
+      sprouted <= trial.seeds and not lifts_own_wish(before, next, by)
+    }
+    :abandon_test => next.trial.take() is not none
+    :pass(days) => {
+      next.today = shifted(before.today, days)
+      true
     }
     :set_reserve(reserve) => {
       next.reserve = reserve
@@ -202,9 +265,11 @@ fn after(before: Model, by: Person, move: Move) -> Model? {
       before.crops[at].phase is :sown
     }
     :stock(at, seeds) => {
-      (next.counted, next.sprouted) = (before.counted + seeds, 35)
+      next.counted += seeds
+      next.enter(Score { on: before.today, sown: 50, sprouted: 35 })
       next.end_crop(at)
       before.crops[at].phase is :harvested
+        and before.trial is none
         and seeds <= harvest_size
         and not lifts_own_wish(before, next, by)
     }
@@ -218,13 +283,15 @@ fn after(before: Model, by: Person, move: Move) -> Model? {
     }
   }
 
-  if is_allowed { next } else { none }
+  if not is_allowed { return none }
+  next.note_holds(before, move)
+  next
 }
 
 // ## The real thing
 
-fn tx_for(role: Role, person: Person = :ann) -> Tx {
-  saved_state.fake_tx(person.name, scene_start, role.rank())
+fn tx_for(role: Role, person: Person = :ann, now: Moment = scene_start) -> Tx {
+  saved_state.fake_tx(person.name, now, role.rank())
 }
 
 table mover(move: Move) -> Role {
@@ -234,30 +301,29 @@ table mover(move: Move) -> Role {
   else                                     => :curator
 }
 
-fn case_at(db: State, at: Int) -> Case {
+fn case_at(db: State, at: Int, today: time.Date) -> Case {
   key: Key = ("DRY", at + 1)
-  queue.case_of(
-    db,
-    key,
-    access.request(db, access.actor(db, tx_for(:curator)), key),
-    time.date(scene_start),
-  )
+  queue.case_of(db, key, access.request(db, access.actor(db, tx_for(:curator)), key), today)
 }
 
-fn seen(db: State, at: Int) -> Seen<Terms> { Seen.of(case_at(db, at).terms()) }
+fn seen(db: State, at: Int, today: time.Date) -> Seen<Terms> {
+  Seen.of(case_at(db, at, today).terms())
+}
 
 fn perform(edit db: State, edit tx: Tx, move: Move) {
   was = copy db
-  packet = lines.find(db, "HV-1").packet
+  Line { packet, running_test, .. } = lines.find(was, "HV-1")
+  (today, test_id) = (time.date(tx.now), running_test?.id else "none")
   match move {
     :ask(seeds) => _ = requests.submit(edit db, edit tx, "HV-1", seeds, "A cross")
-    :approve(at) => approvals.approve(edit db, edit tx, utc(), seen(was, at))
-    :promise(at) => approvals.promise(edit db, edit tx, utc(), seen(was, at))
-    :book(at) => approvals.book(edit db, edit tx, utc(), seen(was, at), "North")
-    :ship(at) => shipping.ship(edit db, edit tx, utc(), seen(was, at))
-    :change(at, seeds) => requests.change_quantity(edit db, edit tx, utc(), seen(was, at), seeds)
-    :withdraw(at) => requests.withdraw(edit db, edit tx, utc(), seen(was, at))
-    :decline(at) => requests.decline(edit db, edit tx, utc(), seen(was, at), "No")
+    :approve(at) => approvals.approve(edit db, edit tx, utc(), seen(was, at, today))
+    :promise(at) => approvals.promise(edit db, edit tx, utc(), seen(was, at, today))
+    :book(at) => approvals.book(edit db, edit tx, utc(), seen(was, at, today), "North")
+    :ship(at) => shipping.ship(edit db, edit tx, utc(), seen(was, at, today))
+    :change(at, seeds) =>
+      requests.change_quantity(edit db, edit tx, utc(), seen(was, at, today), seeds)
+    :withdraw(at) => requests.withdraw(edit db, edit tx, utc(), seen(was, at, today))
+    :decline(at) => requests.decline(edit db, edit tx, utc(), seen(was, at, today), "No")
     :set_reserve(reserve) => {
       details = Details {
         name: "Bere",
@@ -272,12 +338,20 @@ fn perform(edit db: State, edit tx: Tx, move: Move) {
       }))
     }
     :rescue => grow_outs.rescue(edit db, edit tx, "HV-1", "North", 1)
-    :retest(sprouted) => _ = curation.record_test(edit db, edit tx, utc(), "HV-1", tested(sprouted))
+    :retest(sprouted, days_ago) => {
+      result = tested(sprouted, on: "{shifted(today, -days_ago)}")
+      _ = curation.record_test(edit db, edit tx, utc(), "HV-1", result)
+    }
+    :start_test(seeds) => testing.start(edit db, edit tx, utc(), "HV-1", seeds)
+    :finish_test(sprouted) => _ = testing.finish(edit db, edit tx, utc(), "HV-1", test_id, sprouted)
+    :abandon_test => testing.abandon(edit db, edit tx, "HV-1", test_id, "Mold")
+    :pass(_) => {}
     :recount(count) =>
       _ = curation.recount(edit db, edit tx, "HV-1", Edit.of(packet.counted, count), "Yearly")
     :sow(at, seeds) => grow_outs.sow(edit db, edit tx, at + 1, seeds)
     :harvest(at) => grow_outs.harvest(edit db, edit tx, at + 1, harvest_size)
-    :stock(at, seeds) => grow_outs.stock(edit db, edit tx, utc(), at + 1, seeds, tested(35))
+    :stock(at, seeds) =>
+      grow_outs.stock(edit db, edit tx, utc(), at + 1, seeds, tested(35, on: "{today}"))
     :give_up(at) | :waive(at) => {
       growth = was.grow_outs.get(at + 1)?.growth else panic("the model has it")
       grow_outs.give_up(edit db, edit tx, Seen.of(Progress { number: at + 1, growth }), "Mildew")
@@ -299,7 +373,7 @@ fn new_vault() -> State {
 // Most moves take one of the newest requests or grow-outs forward, so that runs get far.
 fn pick(edit rng: random.Rng, model: Model) -> Move {
   seeds = Seeds.of(1 + rng.below(80)) else panic("that's in range")
-  roll = rng.below(24)
+  roll = rng.below(29)
   if model.wishes.is_empty() or roll < 3 { return :ask(seeds) }
   if roll < 7 and not model.crops.is_empty() {
     crop = model.crops.size - 1 - rng.below(min(model.crops.size, 2))
@@ -316,13 +390,23 @@ fn pick(edit rng: random.Rng, model: Model) -> Move {
   at = model.wishes.size - 1 - rng.below(min(model.wishes.size, 4))
   steps: List<Move> = [:approve(at), :promise(at), :book(at), :ship(at), :ship(at)]
   match roll {
-    7 => :retest(rng.below(51))
+    7 => :retest(rng.below(51), [0, 0, 1, 800][rng.below(4)])
     8 => :recount(rng.below(300))
     9 => :change(at, seeds)
     10 => :withdraw(at)
     11 => steps[rng.below(4)]
     12 => if rng.below(2) == 0 { :decline(at) } else { :rescue }
     13 => :set_reserve(Reserve.of(10 + seeds) else panic("that's in range"))
+    14 => :pass([1, 1, 365, 730, 731, 1_826][rng.below(6)])
+    15..=17 if model.trial is some(trial) => if rng.below(4) == 0 {
+      :abandon_test
+    } else {
+      :finish_test(rng.below(trial.seeds + 2))
+    }
+    15 => :start_test(5 + seeds / 2)
+    16 => if rng.below(2) == 0 { :abandon_test } else { :finish_test(0) }
+    17 | 18 if model.is_due() => :retest(30 + rng.below(21), 0)
+    18 => :start_test((model.counted - model.promised()) / 2 + rng.below(2))
     else => steps[min(Int(model.stage(at)), 4)]
   }
 }
@@ -351,11 +435,13 @@ fn figures_after(text: Str, words: Str) -> List<Int> {
 
 // A request's page gives a reason just when it dips, and every figure in that is today's.
 fn expect_true_reason(db: State, model: Model, at: Int) {
-  shown = reading.one(fake_user("ann"), db, scene_start, utc(), "DRY", at + 1).reason
+  shown = reading.one(fake_user("ann"), db, model.today.start_of_day(), utc(), "DRY", at + 1).reason
   expect (shown is not none) == model.dips(at)
 
   reason = shown else return
-  left = max(model.counted - model.taken_through(at), 0) * model.sprouted / 50
+  left = max(model.counted - model.taken_through(at), 0) * model.latest.sprouted / model.latest.sown
+  held_by = if model.stage(at) is :held { model.wishes[at].held_by } else { none }
+  expect reason.contains("on hold") == (held_by is not none) and reason.contains(held_by else "")
   expect figures_after(reason, "quantity is ").all(seeds => seeds == model.wishes[at].seeds)
   expect figures_after(reason, "reserve of ") == [model.reserve]
   expect figures_after(reason, "leave ") == [left]
@@ -378,7 +464,7 @@ fn expect_true_buttons(db: State, model: Model, person: Person, at: Int) {
       db,
       access.actor(db, tx_for(mover(move), person: person)),
       ("DRY", at + 1),
-      time.date(scene_start),
+      model.today,
     )
     expect (move, detail.actions.has(action)) == (move, after(model, person, move) is not none)
   }
@@ -389,11 +475,12 @@ fn expect_agreement(db: State, model: Model, onlooker: Person) {
   expect (packet.counted, packet.promised) == (model.counted, model.promised())
   expect db.benches.get("North")?.committed == model.trays()
   for at, wish in model.wishes {
-    case = case_at(db, at)
+    case = case_at(db, at, model.today)
     expect case.stage() == model.stage(at)
     if wish.ending is none {
       expect case.ahead + wish.seeds == model.taken_through(at)
       expect history_has_step(db, case.key) == (model.dips(at) or wish.crop is not none)
+      expect history.has_hold(db.events, case.key) == (wish.held_by is not none)
       expect_true_reason(db, model, at)
       expect_true_buttons(db, model, onlooker, at)
     }
@@ -403,10 +490,10 @@ fn expect_agreement(db: State, model: Model, onlooker: Person) {
 test "the vault agrees with a plain model, and no move breaks a rule" (seed: u32) {
   set_time_limit(120s)
   var rng = random.new(seed), db = new_vault(), model = Model {}
-  for _ in 0..100 {
+  for _ in 0..120 {
     move = pick(edit rng, model)
     person = pick_person(edit rng, model, move)
-    var changed = copy db, tx = tx_for(mover(move), person: person)
+    var changed = copy db, tx = tx_for(mover(move), person: person, now: model.today.start_of_day())
     is_refused = perform(edit changed, edit tx, move) fails _
     expected = after(model, person, move)
     expect (person, move, is_refused) == (person, move, expected is none)
