@@ -6,6 +6,7 @@ import ../share/packet { Packet, Seeds }
 import ./lines
 import ./queue_spec { is_queue, promised_ahead }
 import ./request { Key, Request }
+import ./rule_terms { is_due }
 import ./standing { Case }
 import ./state { Requests, State }
 
@@ -39,6 +40,12 @@ pub fn case_of(db: State, key: Key, request: Request, today: time.Date) -> Case 
     result.key == key
       and identical(result.request, request)
       and identical(db.lines.row(request.line)?.packet, some(result.packet))
+  }
+
+  claim if succeeds and result.wait is none {
+    db.lines.row(request.line) is some(found)
+      and found.running_test is none
+      and not is_due(found.packet.germination, today)
   }
 
   claim if succeeds and request.promise is none { result.ahead == result.packet.promised }

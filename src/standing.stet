@@ -5,6 +5,7 @@ import ../share/packet { Depth, Packet }
 import ../share/wording { day }
 import ./request { Key, Request }
 import ./rows { Line }
+import ./rule_terms
 
 // The first three are the steps that a request waits at.
 pub table Stage | title: Str            | is_open: Bool {
@@ -23,6 +24,9 @@ pub table Stage | title: Str            | is_open: Bool {
 pub type Wait = due(since: time.Date) | testing(since: time.Date)
 
 pub fn wait_on(line: Line, today: time.Date) -> Wait? {
+  claim (result is none)
+    == (line.running_test is none and not rule_terms.is_due(line.packet.germination, today))
+
   if line.running_test is some(running) { return :testing(running.started_on) }
   latest = line.packet.germination
   if latest.is_due(today) { :due(latest.due_on()) } else { none }
