@@ -168,6 +168,30 @@ test "it's paged, and a page that has emptied gives way to the last one" {
   })
 }
 
+test "an open form stays with its line as the rows move, and reports back if its row goes" {
+  play_on_9_january(cast => {
+    add_line(cast, "A", tested(40, on: "2020-01-01"))
+    _ = start_test(cast.curator, 20)
+    wait(24h)
+    vault.record_test(cast, sprouted: 45, on: "2027-01-10")
+    add_line(cast, "B", tested(40, on: "2020-01-01"))
+    tab = cast.curator.open_tab("/testing")
+    tab.click("Start a test of A")
+    tab.type("Seeds taken from the packet", "30")
+    _ = start_test(cast.curator, 10, code: "B")
+    wait(15s)
+    tab.click("Start the test")
+    expect tab.texts(css("tbody .code")) == ["HV-1", "A", "B"]
+    expect tab.texts(css(".started"))[1] == "30 seeds, since Jan 10, 2027"
+
+    tab.click("Finish the test of HV-1")
+    tab.type("Seeds sprouted, of 20", "17")
+    tab.click("Record the result")
+    expect tab.texts(css("tbody .code")) == ["A", "B"]
+    expect tab.is_visible("That test is on record, but the gauge goes by a later one.")
+  })
+}
+
 test "nobody else gets the Testing screen, or its count" {
   play_on_9_january(cast => {
     other = each(cast.researcher, cast.head, cast.manager, cast.admin)

@@ -34,7 +34,7 @@ view ConsoleScreen() at "/" in Shell {
     </div>
     if @me.duties.has(:curate) {
       <div class="due-count">
-        <dt><a href="/testing">"Due, with no test under way"</a></dt>
+        <dt><a href="/testing">"Due lines not being tested"</a></dt>
         <dd class.warning={@due_count > 0}>{@due_count}</dd>
       </div>
     }

@@ -1,6 +1,5 @@
 // The curator's buttons on a line's screen, and the forms that they open.
 import editing { Draft }
-import icons { Icon }
 import ../../src/curation { Details }
 import ../../src/lines { ListedLine }
 import ./forms { FormButtons, FormDialog, NumberField, TestFields }
@@ -14,7 +13,7 @@ pub view CuratorTools(line: ListedLine) {
 
   <div class="row">
     <button on.click={@tool = :testing}>
-      <Icon name={icons.test_tube}/>"Record a test done elsewhere"
+      "Record a test done elsewhere"
     </button>
     <button class="ghost" on.click={@tool = :recounting}>"Recount"</button>
     <button class="ghost" on.click={@tool = :editing_line}>"Edit"</button>

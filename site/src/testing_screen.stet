@@ -68,16 +68,14 @@ view TestingScreen(edit page: Int = 1, edit page_size: Int = 25) at "/testing" i
 }
 
 view Status(line: ListedLine, today: time.Date) {
-  if line.running_test is some(running) {
-    <div class="two-lines">
+  <div class="two-lines">
+    if line.running_test is some(running) {
       <span class="badge primary">"Under way"</span>
-      <small class="started">
-        "{seed_count(running.seeds)}, since {locale.date(running.started_on)}"
-      </small>
-    </div>
-  } else if line.packet.germination.is_due(today) {
-    <span class="badge warning">"Due"</span>
-  } else {
-    <span class="badge">"Due soon"</span>
-  }
+      <small class="started">"{seed_count(running.seeds)}, since {locale.date(running.started_on)}"</small>
+    } else if line.packet.germination.is_due(today) {
+      <span class="badge warning">"Due"</span>
+    } else {
+      <span class="badge">"Due soon"</span>
+    }
+  </div>
 }
