@@ -3,7 +3,6 @@
 import calls { Seen }
 import tasks
 import time
-import extra/data_table { Query }
 import server/backend { fake_user }
 import server/saved_state
 import ./curation
@@ -97,7 +96,7 @@ test "a page of the Testing screen is quick with 2,000 lines that are due" {
   }
 
   page = tasks.isolated(limits: tasks.Limits { cpu: :total(50ms), memory: 2 << 20 }, () => {
-    testing.agenda_page(db, time.date(scene_start), Query { page: 3 })
+    testing.agenda_page(db, time.date(scene_start), 3, 25)
   })
 
   // Fifty lines fall due in each year.

@@ -1,6 +1,5 @@
 // A line falls due for another germination test.
 import test_tabs { css }
-import extra/data_table { Query }
 import server/scenarios { wait }
 import ./curation
 import ./lines { TestResult, tested }
@@ -147,7 +146,7 @@ test "the oldest test comes first, and a promise goes ahead of a line that's due
     )
     wait(24h)
     _ = start_test(cast.curator, 10, code: "C")
-    expect cast.curator.send(Server.testing.agenda(Query {})).rows.map(it => it.code)
+    expect cast.curator.send(Server.testing.agenda(1, 25)).rows.map(it => it.code)
       == ["HV-1", "C", "LATE", "A", "B"]
   })
 }
@@ -162,9 +161,15 @@ test "it's paged, and a page that has emptied gives way to the last one" {
     expect tab.count(css("tbody .code")) == 25
     tab.click("Next page")
     expect tab.texts(css("tbody .code")) == ["L35"]
+    for (page, size, rows) in [(2, 13, 13), (Int.max_value(), 5, 1), (2, Int.max_value(), 26)] {
+      expect cast.curator.send(Server.testing.agenda(page, size)).rows.size == rows
+    }
+
     _ = cast.curator.send(Server.curation.record_test("L10", tested(40, on: "2027-01-09")))
     wait(15s)
     expect tab.count(css("tbody .code")) == 25
+    tab.visit("/testing?page=-1&page_size=0")
+    expect tab.texts(css("tbody .code"))[0] == "L11"
   })
 }
 
@@ -195,7 +200,7 @@ test "an open form stays with its line as the rows move, and reports back if its
 test "nobody else gets the Testing screen, or its count" {
   play_on_9_january(cast => {
     other = each(cast.researcher, cast.head, cast.manager, cast.admin)
-    expect other.send(Server.testing.agenda(Query {})) fails e and e.kind is :forbidden
+    expect other.send(Server.testing.agenda(1, 25)) fails e and e.kind is :forbidden
     tab = other.open_tab("/")
     expect not tab.is_visible("Testing") and tab.count(css(".due-count")) == 0
     tab.visit("/testing")

@@ -1,7 +1,6 @@
 // The germination tests that the vault runs itself, on seeds from the packet.
 import calls
 import time
-import extra/data_table { Query, ServerPage }
 import server/backend { Now, ServerZone, Tx, User }
 import ../share/packet { Count, days_of_notice, fewest_to_test }
 import ../share/wording { test_range }
@@ -13,28 +12,38 @@ import ./reserve
 import ./rows { Line, Reason, RunningTest }
 import ./state { State }
 
-// A page of the tests under way, and then of the lines that are due or soon will be.
+pub type Positive = Int where it >= 1
+
+// One page's lines, and how many there are on all the pages.
+pub data Agenda { rows: List<ListedLine>, total: Int }
+
+// The tests under way, and then the lines that are due or soon will be. A page that's past the end
+// gives the last one, since the list shrinks as tests are done.
 export query agenda(
   user: User,
   db: State,
   now: Now,
   zone: ServerZone,
-  query: Query,
-) -> ServerPage<ListedLine> {
+  page: Positive,
+  page_size: Positive,
+) -> Agenda {
   access.viewer(db, user).permit(:curate)
-  agenda_page(db, vault_date(now, zone), query)
+  agenda_page(db, vault_date(now, zone), page, page_size)
 }
 
-pub fn agenda_page(db: State, today: time.Date, query: Query) -> ServerPage<ListedLine> {
+pub fn agenda_page(db: State, today: time.Date, page: Positive, page_size: Positive) -> Agenda {
   var ranked = List<(Int, time.Date, Text)>()
   for row in db.lines.all() {
     (group, date) = rank(row.value(), today) else continue
     ranked.push((group, date, row.key()))
   }
 
-  page = query.page_of(ranked.sorted())
-  rows = page.rows.map(((_, _, code)) => lines.listed(code, lines.find(db, code)))
-  ServerPage { rows, total: page.total, query: page.query }
+  if ranked.is_empty() { return Agenda { rows: [], total: 0 } }
+  ranked.sort()
+  skipped = min(page - 1, (ranked.size - 1) / page_size) * page_size
+  shown = ranked[skipped..][..min(page_size, ranked.size - skipped)]
+  rows = shown.map(((_, _, code)) => lines.listed(code, lines.find(db, code)))
+  Agenda { rows, total: ranked.size }
 }
 
 // A line's group on the agenda, and the date that orders it there. It's none if it isn't listed.

@@ -12,9 +12,7 @@ pub view CuratorTools(line: ListedLine) {
   var tool: Tool? = none
 
   <div class="row">
-    <button on.click={@tool = :testing}>
-      "Record a test done elsewhere"
-    </button>
+    <button on.click={@tool = :testing}>"Record a test done elsewhere"</button>
     <button class="ghost" on.click={@tool = :recounting}>"Recount"</button>
     <button class="ghost" on.click={@tool = :editing_line}>"Edit"</button>
     match @tool {

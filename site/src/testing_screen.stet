@@ -21,7 +21,7 @@ fn AgendaRow.new(line: ListedLine) -> AgendaRow {
 }
 
 view TestingScreen(edit page: Int = 1, edit page_size: Int = 25) at "/testing" in Shell {
-  live agenda = await Server.testing.agenda(Query { page: @page, page_size: @page_size })
+  live agenda = await Server.testing.agenda(max(@page, 1), Query { page_size: @page_size }.limit())
   live today = await Server.lines.today()
   live query = Query { page: @page, page_size: @page_size }
   live columns = [
@@ -37,7 +37,6 @@ view TestingScreen(edit page: Int = 1, edit page_size: Int = 25) at "/testing" i
     @columns,
     @query,
     server_total: @agenda.total,
-    is_loading: @agenda.query != @query,
     on.query: (@page, @page_size) = (value.page, value.page_size),
   )
 
@@ -71,7 +70,9 @@ view Status(line: ListedLine, today: time.Date) {
   <div class="two-lines">
     if line.running_test is some(running) {
       <span class="badge primary">"Under way"</span>
-      <small class="started">"{seed_count(running.seeds)}, since {locale.date(running.started_on)}"</small>
+      <small class="started">
+        "{seed_count(running.seeds)}, since {locale.date(running.started_on)}"
+      </small>
     } else if line.packet.germination.is_due(today) {
       <span class="badge warning">"Due"</span>
     } else {
