@@ -60,6 +60,7 @@ A refused change saves nothing, and the page offers no button that can only be r
 - A line has at most one test under way, and meanwhile no harvest is stocked into it.
 - Any curator finishes it by entering how many sprouted. The result is dated the day that the test started, in the vault's time zone. It then acts as any test that's entered at that moment, also toward a curator's own request.
 - Or any curator abandons it, with a reason for the ledger. There's no result, and no seed comes back.
+- If the vault's clock or zone has gone back to before the day that a test started, it can't be finished until that day.
 - A test ends only once. A form that was opened for one test never ends a later one.
 - Recording a test from elsewhere doesn't end the one under way.
 
@@ -73,11 +74,11 @@ A refused change saves nothing, and the page offers no button that can only be r
 
 ### The greenhouse step
 - The greenhouse comes last, after the curator.
-- Anything else that changes a packet can add the step too, such as a recount or another promise. The step goes away if it's no longer needed, unless bench space has been committed.
+- Anything else that changes a packet can add the step too, such as a recount, a test's seeds or another promise. The step goes away if it's no longer needed, unless bench space has been committed.
 - The reason on a request's page names what added the step, with today's figures. Its history keeps the figures of the time.
 - A request that dips into the reserve ships after the ordinary ones that were promised before it, so that it doesn't push them in too. Until then, its page tells the curator which to ship first. Its own lab only sees "Ready to ship".
 - A promised request that would now take the last 10 living seeds is held until it's made smaller or the packet recovers.
-- If a test's start or any result, including a harvest's, puts a request with bench space on hold, its history names that test, and later says when the hold is over. While it's held, its page names that test in place of what added the step. A hold from before this rule names none.
+- If a test's start or any result, including a harvest's, puts a request with bench space on hold, its history names that test, and later says when the hold is over. While it's held, its page names that test in place of what added the step. No test is named for a hold from before this rule, or for a request that was already too deep when it got its bench space.
 - A request takes one tray for every 50 seeds, rounded up. A grow-out stays on one bench, so a request that fits none has to be made smaller.
 - Outside their own lab, a manager never gets a request's purpose, or a reason for declining it that someone else wrote. They still see that it was declined, and by whom.
 

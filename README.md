@@ -1,13 +1,13 @@
 # Seed Vault
 
-A web app for withdrawing rare barley seed. Each line is one packet, shown as a gauge of the seeds that are counted, likely alive and promised. A request needs its lab head and then the curator. If it dips into the line's reserve, the greenhouse also has to commit bench space for growing replacements. NOTES.md has the rules, and the questions that are still open.
+A web app for withdrawing rare barley seed. Each line is one packet, shown as a gauge of the seeds that are counted, likely alive and promised. A request needs its lab head and then the curator. If it dips into the line's reserve, the greenhouse also has to commit bench space for growing replacements. Curators run germination tests on a packet's own seeds, and nothing ships from a line that's due for one or has one under way. NOTES.md has the rules, and the questions that are still open.
 
     stet build
     ADMIN_EMAIL=you@example.com ADMIN_PASSWORD=… SMTP=log tmp/main    # then open http://127.0.0.1:8080
 
 Sign in as that admin, and either add your labs and invite people, or load the sample from the console. The sample's people share a password that you choose. Try marit@vault.example (curator), tomas@ (greenhouse), adaeze@ (lab head) and priya@ (researcher). `SMTP=log` prints each invitation in the server's log instead of mailing it. With no SMTP setting at all, nobody can be invited.
 
-The vault's time zone is the server's, which the usual TZ setting chooses, as in `TZ=Europe/Oslo`. No germination test can be dated after today in that zone.
+The vault's time zone is the server's, which the usual TZ setting chooses, as in `TZ=Europe/Oslo`. No germination test can be dated after today in that zone, and a line falls due at midnight there.
 
 One sowing takes at most half of a packet's unpromised seeds, rounded up. That limit is for each sowing, so a last single seed can be sown.
 
@@ -25,6 +25,8 @@ These hold for any mutation that's added later too, and are checked again as eac
 - One sowing takes at most half of the unpromised seeds, rounded up, and no more is stocked than was harvested.
 - Seed only ships with the lab head's and the curator's approvals. A shipment that leaves less than the reserve in the packet also has the greenhouse's. Counting the promises ahead of it too is proved of `ship`, and only checked of any other mutation.
 - No promise or shipment leaves fewer than 10 living seeds.
+- While a line has a test under way, no seed ships from it, no harvest is stocked into it, and no other test is started on it.
+- Only a curator starts or ends a test. Its start takes just its own seeds off the count, with a ledger entry. They're at least 10, and at most half of the unpromised ones, rounded up. It ends once, with an entry, and that leaves the count as it is. A result is of the test's own seeds, and has the date that was saved at its start. A later recount can still be to any number.
 - A packet's count, test and reserve only change with a ledger entry that accounts for the whole difference, in the caller's name. Each shipment, sowing and stocked harvest has its entry, and each such entry has one of those behind it. A recount can be to any number, but only by a curator. A ledger is never edited.
 - No change makes an open request with no bench space dip into the reserve, counting the promises ahead of it, without a reason for the greenhouse step in its history. That this is the latest word on the step, and is true, is only checked.
 - Only the requester withdraws a request. Only its lab's head, a curator or a greenhouse manager declines one, and a manager only once it's promised and before it's booked. That it also has to dip is only checked.
@@ -34,6 +36,7 @@ The proofs about turns, grow-outs and reasons rest on the saved requests being v
 
 ### Proved of one function
 - Living seeds are rounded down, and the spare seeds, the trays and the most that can be sown are worked out exactly. The rules share that arithmetic with the code, but have their own versions of the caller's role and of what a request or a grow-out holds.
+- `ship` never sends seed from a line that's due for a test, and a line keeps its requests waiting just when it's due or has a test under way. That's proved against a second version of the rule on anniversaries. Working out the vault's today from its time zone is only tested.
 - `TestResult.checked` refuses a test that's dated after the day it's given. That each form calls it with the vault's today is only tested.
 - The seeds ahead of a request are those of the earlier open promises on its line. A promised request with no bench space waits for the greenhouse just when it and those seeds would dip into the reserve, and `ship` never lets it go.
 - After `reserve.review`, each open request on the line with no bench space has the step just if it dips.
@@ -46,14 +49,16 @@ All the proofs are about calls that return, and take Stet's store on trust.
 ### Only checked as each change is saved
 A change that breaks one of these is refused, and the tests break each on purpose, apart from the first.
 - No more is promised than a packet holds, and no more trays are committed than a bench has. Those limits are on the types, and a claim fails if either is removed.
+- No other mutation ships from a line that's due. The rules aren't told the vault's zone, so this check begins a day after the due date does in UTC.
+- What a history says of a test's hold is true, with the right test and figures.
 - An open request's history last says that it has the greenhouse step just when it needs it, with the true cause and figures.
 - A request with that step only ships with bench space, no shipment gives another request the step, and a greenhouse manager only books or declines one that has it.
-- A curator's test, recount, new reserve or stocked harvest doesn't take an open request of their own out of the reserve.
+- A curator's test result, recount, new reserve or stocked harvest doesn't take an open request of their own out of the reserve.
 - A history belongs to its request's lab, and has no deed that didn't happen.
 - Only an admin changes the labs, who is in them, or someone else's name.
 
 ### Only tested
-That fair calls are accepted and a lab does see its own requests, that a request's page has today's figures in its reason, that a request or a grow-out has no button that can only be refused, that a bench's name is new, that ending a request frees its unsown trays, the wording of histories and ledgers, accounts, that replies give nothing else away to another lab, and the whole page. The tests include races, lost replies and restarts, and src/model.tests compares generated runs with a plain model. src/crowding.tests holds a lab's screens and a few changes to a budget, with 8,000 requests on one line. A list still reads a line's queue once for each open promise on it. test/readme_start.py starts the built server by the command at the top of this page, and invites someone.
+That fair calls are accepted and a lab does see its own requests, that a request's page has today's figures in its reason, that a request or a grow-out has no button that can only be refused, that each hold by a test is told and is named on the request's page, that a test starts on the vault's today and a form only ends the test that it was opened for, the Testing screen's order and who may read it, that a bench's name is new, that ending a request frees its unsown trays, the wording of histories and ledgers, accounts, that replies give nothing else away to another lab, and the whole page. The tests include races, lost replies and restarts, and src/model.tests compares generated runs with a plain model. src/crowding.tests holds a lab's screens and a few changes to a budget, with 8,000 requests on one line, and the Testing screen with 2,000 lines. A list still reads a line's queue once for each open promise on it. A request's stage depends on the date, so an open screen's requests are read again every 2 seconds. test/readme_start.py starts the built server by the command at the top of this page, and invites someone.
 
 ## Finding your way
     stet run --watch    # serves it at http://127.0.0.1:8081, and shows each change that you save
@@ -61,7 +66,7 @@ That fair calls are accepted and a lab does see its own requests, that a request
     stet prove
     stet accept         # records the saved types after they change
 
-- share/packet.stet has the arithmetic, and src/standing.stet works out where a request stands.
+- share/packet.stet has the arithmetic, and src/standing.stet works out where a request stands. src/testing.stet runs germination tests.
 - src/state.stet has the tables and lists the rules, which are in the files named *_rules.stet. src/access.stet says who may see and do what.
 - src/queue_spec.stet, src/privacy.stet and src/validity.stet say what the proofs mean by a queue, by who may see a request, and by valid rows.
 - site/src/ is the page. It uses Stet's look, data tables, dialogs, toasts and combobox. It leaves out tabs and tooltips, so that a request's steps, reason and figures all show at once. A line's tests and ledger are lists and not data tables, since they're read in one order.
