@@ -36,7 +36,7 @@ The proofs about turns, grow-outs and reasons rest on the saved requests being v
 
 ### Proved of one function
 - Living seeds are rounded down, and the spare seeds, the trays and the most that can be sown are worked out exactly. The rules share that arithmetic with the code, but have their own versions of the caller's role and of what a request or a grow-out holds.
-- `ship` never sends seed from a line that's due for a test, and a line keeps its requests waiting just when it's due or has a test under way. That's proved against a second version of the rule on anniversaries. Working out the vault's today from its time zone is only tested.
+- `ship` never sends seed from a line that's due for a test, and `standing.wait_on` gives a reason to wait just when a line is due or has a test under way. That's proved against a second version of the rule on anniversaries. Working out the vault's today from its time zone is only tested, and so is showing a request as waiting.
 - `TestResult.checked` refuses a test that's dated after the day it's given. That each form calls it with the vault's today is only tested.
 - The seeds ahead of a request are those of the earlier open promises on its line. A promised request with no bench space waits for the greenhouse just when it and those seeds would dip into the reserve, and `ship` never lets it go.
 - After `reserve.review`, each open request on the line with no bench space has the step just if it dips.
