@@ -1,9 +1,8 @@
 # Notes
 
 ## Open questions
-The rules below allow each of these.
-- **May a curator end their own request's wait for a test?** They can record a test from elsewhere, or abandon one that's going badly, so long as that doesn't take their request out of the reserve. The ledger names them, and a colleague still has to ship it.
-- **What frees a due line with under 19 unpromised seeds?** No test can be started on it, so its promises wait until one is ended, a harvest is stocked, or a test from elsewhere is recorded.
+- **Should a request be able to go to someone who has approved it?** Today it can't. The ticket lets it go to anyone in its lab with its approvals kept, but that would leave them with their own approval on their own request, against rule 6. So a head who approved a request can't take it over, even if nobody else is left in the lab. The other way to keep rule 6 is to clear their approval, which the ticket rules out.
+- **May someone approve or ship a request that they've handed over?** Today they may, since it's no longer theirs. So a lone head can ask, hand the request to a colleague, and approve it, and a curator or a manager in a lab can do the like. The colleague isn't asked first. The history shows each step, and the request can't come back while that approval stands.
 
 ## Rules that must always hold
 ### Who may see and do what
@@ -12,8 +11,8 @@ Each account has one role, and may belong to one lab. The admin invites everyone
 | Who | Sees | Does |
 |-|-|-|
 | Everyone who is signed in | Every line, its gauge, its germination tests, its due date and any test under way | |
-| Anyone in a lab | That lab's requests | Requests seed, and changes or withdraws their own requests |
-| A lab head | The same | Gives their lab's first approval, or declines its requests |
+| Anyone in a lab | That lab's requests | Requests seed, and changes, withdraws or hands over their own requests |
+| A lab head | The same | Gives their lab's first approval, and declines or hands over its requests |
 | A curator | Every request, each packet's ledger, the greenhouse and the Testing screen | Promises, declines and ships seed. Starts, finishes and abandons tests. Adds lines, records tests from elsewhere and counts, sets reserves, and takes harvests into stock. Gives up the unsown grow-out of a request that has shipped |
 | A greenhouse manager | Requests that have ever needed the greenhouse, but not what another lab's are for. Also each packet's ledger, and the greenhouse | Commits bench space, or declines at that step. Runs the benches and the grow-outs |
 | An admin | The accounts, and no requests but their own lab's | Adds labs, invites people, gives roles, and loads the sample |
@@ -24,7 +23,7 @@ Each account has one role, and may belong to one lab. The admin invites everyone
 3. When a poor germination result arrives, each unshipped request that now dips into the reserve gains that step, and shows why.
 4. The same seeds are never promised twice, even when two approvals land together.
 5. The same bench space is never promised twice.
-6. Nobody approves their own request, or approves in someone else's name.
+6. Nobody approves their own request, or approves in someone else's name. Nor is a request handed to someone whose approval stands on it.
 7. Changing the quantity clears a request's approvals. Its history is only ever added to.
 8. A researcher never sees another lab's request.
 9. No promise or shipment leaves a line with fewer than 10 living seeds.
@@ -36,6 +35,8 @@ Each account has one role, and may belong to one lab. The admin invites everyone
 15. A greenhouse manager never learns what another lab wants seed for.
 16. No seed ships from a line that's due for a test or has one under way.
 17. A test's seeds leave the count exactly once, never come back, and are never promised ones.
+18. A hand-over moves no seed and no bench space, and changes no other request.
+19. A request never leaves the lab that it was made in.
 
 ## Other rules
 A refused change saves nothing, and the page offers no button that can only be refused. That includes bench space when no bench has room, a quantity of a line that can spare none, and starting a test where no number of seeds fits, and stocking a packet that's full, is being tested or has a saved test that's dated ahead.
@@ -63,6 +64,8 @@ A refused change saves nothing, and the page offers no button that can only be r
 - If the vault's clock or zone has gone back to before the day that a test started, it can't be finished until that day.
 - A test ends only once. A form that was opened for one test never ends a later one.
 - Recording a test from elsewhere doesn't end the one under way.
+- A curator may end their own request's wait by recording a test from elsewhere, or by abandoning one, so long as that doesn't take their request out of the reserve. The ledger names them, and a colleague still has to ship it.
+- No test can be started on a line with under 19 unpromised seeds. If it's due, its promises wait until one of them is ended, a harvest is stocked, or a test from elsewhere is recorded.
 
 ### Tests fall due
 - A line is due from the fifth anniversary of its latest test, or from the second if under 85% sprouted, by the vault's today. A test of 29 February falls due on 1 March.
@@ -94,8 +97,17 @@ A refused change saves nothing, and the page offers no button that can only be r
 - Changing, withdrawing or declining a request frees its trays, unless they've been sown.
 - If a grow-out is given up or stocked before its request has shipped, that approval ends. A request that still dips into the reserve needs bench space again.
 
+### Handing a request over
+- An open request is handed over by its requester, or by a head of its lab, whether or not the requester is still in that lab. It can be handed over any number of times.
+- It goes to someone in its lab other than its requester, who has accepted their invitation, isn't disabled, and has no approval standing on it. Their role doesn't matter, so a head can take it themselves.
+- The form lists just those people, in order of name. If there's nobody, the page says so in place of the button. Only someone who may hand it over gets that list.
+- From then on the new person is its requester, on every screen and for every rule about someone's "own" request. The earlier one is like anyone else with their role.
+- It keeps its reference, purpose, quantity, date, stage, approvals, bench space and place among the promises.
+- Its history says who handed it over, from whom and to whom.
+- A hand-over from a page that shows the request as it was before it last changed hands is refused, even if it has since come back to the same person. So is any other decision on it from that page.
+
 ### People
-- A request stays with the lab that it was made in. Someone who leaves the lab no longer sees it.
+- Someone who leaves a lab no longer sees its requests, including those that they made.
 - Someone who is disabled, or hasn't accepted their invitation, isn't named as an approver, and doesn't count as a lab's head.
 - Where a request waits for the reader, its page says "you" in place of their name, ahead of any others.
 - An admin can't change their own role or lab.
