@@ -122,7 +122,7 @@ pub fn events(db: State, viewer: Viewer, key: Key) -> List<Event> {
 
 // ## Acting on a request
 
-pub type Action = approve | promise | book | ship | change_quantity | withdraw | decline
+pub type Action = approve | promise | book | ship | change_quantity | hand_over | withdraw | decline
 
 // What the viewer is to one request. A lab head is only the head of their own lab's.
 type Party = head | curator | manager | other
@@ -151,6 +151,9 @@ table verdict(action: Action, stage: Stage, party: Party, tie: Tie) -> Str? {
   _                             | :shipped or :declined or :withdrawn | _                 | _          => "This request has been closed."
   :change_quantity or :withdraw | _                                   | _                 | :requester => none
   :change_quantity or :withdraw | _                                   | _                 | _          => "Only its requester can do that."
+  :hand_over                    | _                                   | _                 | :requester => none
+  :hand_over                    | _                                   | :head             | _          => none
+  :hand_over                    | _                                   | _                 | _          => "Only its requester or a head of its lab can do that."
   :decline                      | _                                   | _                 | :requester => "Withdraw your own request instead."
   :decline                      | _                                   | :head or :curator | _          => none
   :decline                      | :greenhouse                         | :manager          | _          => none
@@ -230,6 +233,34 @@ pub fn case_to_act_on(
   if refusal(caller, case, action) is some(reason) { fail calls.forbidden(reason) }
   seen.check_unchanged(case.terms())
   case
+}
+
+// ## Being handed a request
+
+// An account that doesn't exist gets the same answer as another lab's.
+const not_in_its_lab = "It can only go to someone in the lab that it was made in."
+
+// Returns why the request can't go to this member, or none if it can.
+fn refusal_to_receive(db: State, case: Case, member: Member) -> Str? {
+  if db.memberships.get(member.id) != case.key.0 { return not_in_its_lab }
+  if member.id == case.request.requester { return "It's their request already." }
+  if member.disabled { return "Their account is disabled." }
+  if member.invited { return "They haven't accepted their invitation yet." }
+  if case.request.approvers().has(member.id) {
+    return "Their approval stands on this request, and nobody approves their own."
+  }
+
+  none
+}
+
+// Returns the account's id, if the request may go to them.
+pub fn recipient(db: State, case: Case, account: Member?) -> Text {
+  member = account else fail calls.invalid(not_in_its_lab, field: "to")
+  if refusal_to_receive(db, case, member) is some(reason) {
+    fail calls.invalid(reason, field: "to")
+  }
+
+  member.id
 }
 
 // ## Looking after a line

@@ -1,17 +1,20 @@
+import calls { Seen }
 import server/access_test { Customer }
 import server/scenarios { anonymous }
 import server/two_worlds
 import ./account { signed_in }
 import ./lines { new_line, tested }
 import ./main { play }
-import ./people { Post, invited }
+import ./people { Post, id_of, invited }
 import ./rows { Code }
+import ./standing { Terms }
 import ./vault
 import ./requests
 import ./labs
 import ./benches
 import ./approvals
 import ./grow_outs
+import ./hand_overs
 
 // This finds each export by itself, and fails if someone in one lab can see or change what's
 // another's, or use what's only for the vault's staff.
@@ -71,6 +74,17 @@ test "the admin and the greenhouse manager can't tell that an ordinary request w
         () => cast.researcher.post_call(Server.requests.submit("HV-1", 20, "A secret cross")),
       )
       _ = vault.ask(cast.rival, 150)
+      terms = Terms {
+        lab: "DRY",
+        number: 1,
+        seeds: 20,
+        stage: :lab_head,
+        depth: :ordinary,
+        hand_overs: 0,
+      }
+
+      handing = Server.hand_overs.hand_over(Seen.of(terms), id_of(cast.admin, "hana"))
+      for outsider in [cast.manager, cast.admin] { _ = outsider.post_call(handing) }
     },
     except: ["POST /_calls/sample/load"],  // That only works on an empty vault.
   )
@@ -98,12 +112,17 @@ test "a manager outside a lab can't tell what its request is for, even by bookin
   set_time_limit(5m)
   two_worlds.run(play, worlds => {
     cast = vault.set_up()
+    (gia, gia_id) = invited("gia", :greenhouse, lab: "RUST")
     _ = worlds.secretly_either(
       owner: cast.head,
-      outsiders: [cast.manager, invited("gia", :greenhouse, lab: "RUST").0],
+      outsiders: [cast.manager, gia],
       () => cast.researcher.post_call(Server.requests.submit("HV-1", 140, "Secret cross")),
       () => cast.researcher.post_call(Server.requests.submit("HV-1", 140, "Brewing")),
     )
+    for outsider in [cast.manager, gia] {
+      _ = outsider.post_call(Server.hand_overs.hand_over(vault.seen(outsider, ("DRY", 1)), gia_id))
+    }
+
     vault.approve(cast.head, ("DRY", 1))
     vault.promise(cast.curator, ("DRY", 1))
     vault.book(cast.manager, ("DRY", 1))
@@ -150,12 +169,16 @@ const curators_routes =
 // This is called for each of two labs, on one server.
 fn set_up_users(name: Str) -> Customer {
   (admin, lab) = (signed_in("admin"), code_of(name))
-  ((user, _), (head, _)) = (invited(name, lab: lab), invited("head-{name}", :lab_head, lab: lab))
+  ((user, user_id), (head, _)) =
+    (invited(name, lab: lab), invited("head-{name}", :lab_head, lab: lab))
   (signed_out, _) = invited("old-{name}")
   expect signed_out.post("/_calls/sign_out", "").status() == 204
   (curator, manager) = (signed_in("cora"), signed_in("gus"))
   manager.send(Server.benches.add(lab, 20))
-  (leaver, leaver_id) = invited("left-{name}", :curator, lab: lab)
+
+  // Every lab is told which curators its requests wait for, so this one isn't named after theirs.
+  (leaver, leaver_id) =
+    invited("left-{access_test.names.find(name) else panic("not listed")}", :curator, lab: lab)
   manager.send(Server.grow_outs.rescue(lab, lab, 1))
   _ = user.send(Server.requests.submit(lab, 5, "A plan of {name}"))
   _ = leaver.send(Server.requests.submit(lab, 5, "A hope of {name}"))
@@ -169,6 +192,7 @@ fn set_up_users(name: Str) -> Customer {
   vault.ship(curator, key)
   vault.withdraw(user, user.send(Server.requests.submit(lab, 10, "A slip by {name}")))
   vault.decline(head, leaver.send(Server.requests.submit(lab, 10, "A whim of {name}")))
+  vault.hand_over(head, leaver.send(Server.requests.submit(lab, 5, "A gift of {name}")), user_id)
   _ = curator.send(Server.lines.add(new_line(code_of("new-{name}")), tested(40)))
   tested_line = code_of("new-{name}")
   vault.finish_test(curator, vault.start_test(curator, 10, code: tested_line), 9, code: tested_line)

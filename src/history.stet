@@ -77,11 +77,11 @@ pub fn shown(db: State, viewer: Viewer, key: Key) -> List<ShownEvent> {
   access.events(db, viewer, key).map(event => ShownEvent {
     at: event.at,
     by: event.by.map(id => account.name_of(db, id)),
-    text: describe_for(viewer, key, event),
+    text: describe_for(db, viewer, key, event),
   })
 }
 
-fn describe_for(viewer: Viewer, key: Key, event: Event) -> Text {
+fn describe_for(db: State, viewer: Viewer, key: Key, event: Event) -> Text {
   claim if event.what is :declined(_) and viewer.role is :greenhouse {
     viewer.lab == key.0 or event.by == viewer.id or result == "Declined the request."
   }
@@ -90,7 +90,7 @@ fn describe_for(viewer: Viewer, key: Key, event: Event) -> Text {
     return "Declined the request."
   }
 
-  describe(event.what)
+  describe(db, event.what)
 }
 
 // Why a request needs the greenhouse, if it does. The request or its packet may have changed since
@@ -117,7 +117,7 @@ pub fn reason_for_step(db: State, viewer: Viewer, case: Case) -> Text? {
   panic("a request that dips has a reason in its history")
 }
 
-fn describe(what: Happening) -> Text {
+fn describe(db: State, what: Happening) -> Text {
   match what {
     :submitted(seeds) => "Asked for {seed_count(seeds)}."
     :approved(seeds) => "Approved {seed_count(seeds)}, as lab head."
@@ -130,6 +130,8 @@ fn describe(what: Happening) -> Text {
     :quantity_changed(was, now, cleared) => "Changed the quantity from {was} to {now}, which cleared {cleared.with_noun("approval", "approvals")}."
     :declined(why) => "Declined: {why}"
     :withdrawn => "Withdrew the request."
+    :handed_over(from, to) =>
+      "Handed the request from {account.name_of(db, from)} to {account.name_of(db, to)}."
     :step_added(cause, left, reserve) =>
       "Greenhouse step added. {explain_dip(cause, left, reserve)}"
     :step_dropped(cause) => "Greenhouse step no longer needed. {explain(cause)}."

@@ -30,6 +30,9 @@ fn tells(what: Happening, was: Request, now: Request) -> Bool {
     :shipped(seeds) => seeds == now.seeds and now == Request { ..was, status: :shipped }
     :declined(_) => now == Request { ..was, status: :declined }
     :withdrawn => now == Request { ..was, status: :withdrawn }
+    :handed_over(from, to) => from == was.requester
+      and to != from
+      and now == Request { ..was, requester: to, hand_overs: was.hand_overs + 1 }
     :submitted(_) | :step_added(_, _, _) | :step_dropped(_) | :held(_, _) | :hold_lifted(_) => false
   }
 }

@@ -43,3 +43,17 @@ test "an event is private to its request's lab, and one about the step names nob
     state.events.put(("DRY", 1, 1), Private(owner, event))
   })
 }
+
+test "a history says whom a request was handed from and to, and the request counts it" {
+  handed = Request { ..asked(), requester: "hana", hand_overs: 1 }
+  expect approval_breaks(handed, "hana", :handed_over("rui", "hana")) == ""
+  for broken in [
+    approval_breaks(handed, "rui", :handed_over("rui", "hana")),
+    approval_breaks(handed, "hana", :handed_over("bo", "hana")),
+    approval_breaks(handed, "hana", :handed_over("rui", "bo")),
+    approval_breaks(handed, "hana", :submitted(20)),
+    approval_breaks(Request { ..handed, hand_overs: 0 }, "hana", :handed_over("rui", "hana")),
+  ] {
+    expect broken.contains("is told in its history")
+  }
+}

@@ -27,6 +27,7 @@ pub data Request {
   approved_by: Text? = none,  // the lab head
   promise: Promise? = none,
   booking: Booking? = none,
+  hand_overs: Int = 0,  // how often `requester` has changed
 }
 
 pub fn Request.approvers(self) -> List<Text> {
@@ -65,6 +66,7 @@ pub type Happening =
   | step_dropped(cause: Cause)
   | held(cause: Cause, left: Int)  // only by a test
   | hold_lifted(cause: Cause)
+  | handed_over(from: Text, to: Text)  // account ids
 
 // `by` is none for what the vault does by itself.
 pub data Event { at: Moment, by: Text?, what: Happening }

@@ -13,11 +13,21 @@ pub fn keep_their_origins(before: State, after: State, user_id: Str) -> Bool {
     if stored.owner != key.0 { return false }
     if old_row is some(earlier) {
       was = inside(earlier)
-      (now.requester, now.line, now.purpose) == (was.requester, was.line, was.purpose)
-        and now.made_at == was.made_at
+      (now.line, now.purpose, now.made_at) == (was.line, was.purpose, was.made_at)
     } else {
       now.requester == user_id and before.memberships.get(user_id) == key.0
     }
+  })
+}
+
+// The count only moves with the requester, since it's what shows that a page is out of date.
+pub fn hand_overs_are_permitted(before: State, after: State, user_id: Str, role: Role) -> Bool {
+  after.requests.all_changes(before.requests, (key, old_row, new_row) => {
+    was = inside(old_row else return true)
+    now = inside(new_row else return false)
+    if now.requester == was.requester { return now.hand_overs == was.hand_overs }
+    is_head = role is :lab_head and before.memberships.get(user_id) == key.0
+    (user_id == was.requester or is_head) and after.memberships.get(now.requester) == key.0
   })
 }
 

@@ -1,8 +1,9 @@
 // These break more of the requests' rules on purpose, as state.tests does.
+import server/private_rows { Private }
 import ./request { Promise, Status }
 import ./state {
-  approved, asked, booked, breaks, broken_rule, commit_tray, holding, promised, save, set_promised,
-  settle, stocked,
+  approved, asked, booked, breaks, broken_rule, commit_tray, holding, promised, record, save,
+  set_promised, settle, stocked,
 }
 
 // DRY-2 has the line's one promise so far, and DRY-1 is waiting for the curator.
@@ -73,4 +74,42 @@ test "only its requester withdraws a request, and only an approver declines it" 
   expect breaks("only its requester withdraws", stocked(), "rui", :researcher, state => {
     save(edit state, Request { ..asked(), status: :declined })
   })
+}
+
+// Saves DRY-1 as handed over, with the event that tells of it.
+fn hand(edit state: State, was: Request, by: Str, to: Str) {
+  now = Request { ..was, requester: to, hand_overs: was.hand_overs + 1 }
+  state.requests.put(("DRY", 1), Private("DRY", now))
+  record(edit state, Text(by), :handed_over(was.requester, to))
+}
+
+fn hand_over_breaks(request: Request, by: Str, role: Role, to: Str) -> Text {
+  var before = holding(request)
+  before.memberships.put("bo", "DRY")
+  before.memberships.put("omar", "RUST")
+  broken_rule(before, by, role, state => hand(edit state, request, by, to))
+}
+
+const hand_over_rule =
+  "a request is only handed over by its requester or its lab's head, and within its lab"
+
+test "a request is only handed over by its requester or its lab's head, and within its lab" {
+  for role in Role.all {
+    expect hand_over_breaks(asked(), "rui", role, "bo") == ""
+    expect hand_over_breaks(asked(), "hana", role, "bo")
+      == if role is :lab_head { "" } else { hand_over_rule }
+    expect hand_over_breaks(asked(), "omar", role, "bo") == hand_over_rule
+    expect hand_over_breaks(asked(), "rui", role, "omar") == hand_over_rule
+    expect hand_over_breaks(asked(), "rui", role, "nobody") == hand_over_rule
+  }
+}
+
+test "a new quantity doesn't reset the count of hand-overs" {
+  expect breaks(
+    hand_over_rule,
+    holding(Request { ..asked(), hand_overs: 1 }),
+    "rui",
+    :researcher,
+    state => { save(edit state, Request { ..asked(), seeds: 21 }) },
+  )
 }

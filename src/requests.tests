@@ -209,6 +209,6 @@ test "nobody is offered a quantity of a line that can spare none" with test_tabs
     tab.visit("/lines/HV-1")
     expect tab.has_text(css(".summary"), "No seed can go")
       and not tab.is_visible("Send the request")
-    expect detail(cast.researcher, ("DRY", 1)).actions == [:change_quantity, :withdraw]
+    expect detail(cast.researcher, ("DRY", 1)).actions == [:change_quantity, :hand_over, :withdraw]
   })
 }

@@ -7,6 +7,7 @@ import ./approvals
 import ./benches
 import ./curation
 import ./grow_outs
+import ./hand_overs
 import ./labs
 import ./ledger
 import ./lines
@@ -33,6 +34,7 @@ pub fn add(edit router: backend.Router) {
   benches.add_routes(edit router)
   curation.add_routes(edit router)
   grow_outs.add_routes(edit router)
+  hand_overs.add_routes(edit router)
   labs.add_routes(edit router)
   ledger.add_routes(edit router)
   lines.add_routes(edit router)

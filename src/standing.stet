@@ -73,11 +73,19 @@ pub fn Case.stage(self) -> Stage {
 }
 
 // What someone's decision about a request depends on. Their screen may be out of date, so the page
-// passes this back, and the decision is refused if any of it has changed.
-pub data Terms { lab: Text, number: Int, seeds: Int, stage: Stage, depth: Depth }
+// passes this back, and the decision is refused if any of it has changed. It counts the
+// hand-overs in place of naming the requester, since a request can come back to the same person.
+pub data Terms { lab: Text, number: Int, seeds: Int, stage: Stage, depth: Depth, hand_overs: Int }
 
 pub fn Terms.key(self) -> Key { (@lab, @number) }
 
 pub fn Case.terms(self) -> Terms {
-  Terms { lab: @key.0, number: @key.1, seeds: @request.seeds, stage: @stage(), depth: @depth() }
+  Terms {
+    lab: @key.0,
+    number: @key.1,
+    seeds: @request.seeds,
+    stage: @stage(),
+    depth: @depth(),
+    hand_overs: @request.hand_overs,
+  }
 }

@@ -139,6 +139,12 @@ pub State is saved_state.Stored {
     )
     proved require kept_origins
 
+    kept_hands = tx.keeps_rule(
+      "a request is only handed over by its requester or its lab's head, and within its lab",
+      request_rules.hand_overs_are_permitted(before, after, tx.user_id, role),
+    )
+    proved require kept_hands
+
     kept_approvals = tx.keeps_rule(
       "each approval is given in turn, by the right person, and never by the requester",
       request_rules.approvals_are_genuine(before, after, tx.user_id, role),

@@ -176,7 +176,6 @@ test "a request is made in one's own name and lab, and stays there" {
 
   before = holding(asked())
   altered = each(
-    Request { ..asked(), requester: "hana" },
     Request { ..asked(), line: "HV-2" },
     Request { ..asked(), purpose: "Beer" },
     Request { ..asked(), made_at: Moment.epoch() + 1h },

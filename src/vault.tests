@@ -7,6 +7,7 @@ import ./account { signed_in }
 import ./approvals
 import ./benches
 import ./curation
+import ./hand_overs
 import ./labs
 import ./lines { TestResult, new_line, tested }
 import ./main
@@ -112,6 +113,11 @@ pub fn change_quantity(requester: TestClient, key: Key, seeds: Seeds) {
 
 pub fn withdraw(requester: TestClient, key: Key) {
   requester.send(Server.requests.withdraw(seen(requester, key)))
+}
+
+// `to` is an account's id.
+pub fn hand_over(giver: TestClient, key: Key, to: Str) {
+  giver.send(Server.hand_overs.hand_over(seen(giver, key), to))
 }
 
 pub fn decline(decider: TestClient, key: Key) {

@@ -58,6 +58,7 @@ pub view RequestActions(detail: Detail) {
         :book => <button class="primary" on.click={@open_form = offered}>"Commit {@trays}"</button>
         :ship => <button class="primary" on.click={await ship()}>"Ship {@seeds}"</button>
         :change_quantity => <button on.click={@open_form = offered}>"Change the quantity"</button>
+        :hand_over => {}
         :withdraw => <button on.click={await withdraw()}>"Withdraw"</button>
         :decline => <button on.click={@open_form = offered}>"Decline"</button>
       }
