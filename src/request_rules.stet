@@ -31,6 +31,34 @@ pub fn hand_overs_are_permitted(before: State, after: State, user_id: Str, role:
   })
 }
 
+// `approvals_are_genuine` stops a requester from approving, and this stops an approver from
+// becoming the requester.
+pub fn no_approver_takes_over(before: State, after: State) -> Bool {
+  after.requests.all_changes(before.requests, (_, old_row, new_row) => {
+    was = inside(old_row else return true)
+    now = inside(new_row else return false)
+    now.requester == was.requester
+      or (now.approved_by != now.requester
+        and now.promise?.by != now.requester
+        and now.booking?.by != now.requester)
+  })
+}
+
+pub fn hand_overs_move_nothing(before: State, after: State) -> Bool {
+  after.requests.all_changes(before.requests, (key, old_row, new_row) => {
+    was = inside(old_row else return true)
+    now = inside(new_row else return false)
+    if now.requester == was.requester { return true }
+    now == Request { ..was, requester: now.requester, hand_overs: now.hand_overs }
+      and after.lines.all_changes(before.lines, (_, _, _) => false)
+      and after.ledger.all_changes(before.ledger, (_, _, _) => false)
+      and after.benches.all_changes(before.benches, (_, _, _) => false)
+      and after.grow_outs.all_changes(before.grow_outs, (_, _, _) => false)
+      and after.requests.all_changes(before.requests, (changed, _, _) => changed == key)
+      and after.events.all_changes(before.events, ((lab, number, _), _, _) => (lab, number) == key)
+  })
+}
+
 pub fn approvals_are_genuine(before: State, after: State, user_id: Str, role: Role) -> Bool {
   after.requests.all_changes(before.requests, (key, old_row, new_row) => {
     now = inside(new_row else return false)

@@ -1,8 +1,9 @@
 // These break more of the requests' rules on purpose, as state.tests does.
 import server/private_rows { Private }
 import ./request { Promise, Status }
+import ./rows { Bench }
 import ./state {
-  approved, asked, booked, breaks, broken_rule, commit_tray, holding, promised, record, save,
+  approved, asked, booked, breaks, broken_rule, commit_tray, enter, holding, promised, record, save,
   set_promised, settle, stocked,
 }
 
@@ -85,7 +86,7 @@ fn hand(edit state: State, was: Request, by: Str, to: Str) {
 
 fn hand_over_breaks(request: Request, by: Str, role: Role, to: Str) -> Text {
   var before = holding(request)
-  before.memberships.put("bo", "DRY")
+  for id in ["bo", "cora", "gus"] { before.memberships.put(id, "DRY") }
   before.memberships.put("omar", "RUST")
   broken_rule(before, by, role, state => hand(edit state, request, by, to))
 }
@@ -112,4 +113,39 @@ test "a new quantity doesn't reset the count of hand-overs" {
     :researcher,
     state => { save(edit state, Request { ..asked(), seeds: 21 }) },
   )
+}
+
+test "a request isn't handed to someone whose approval stands on it" {
+  approver = each("hana", "cora", "gus")
+  expect hand_over_breaks(asked(), "rui", :researcher, approver) == ""
+  expect hand_over_breaks(booked(), "rui", :researcher, approver).contains("whose approval stands")
+}
+
+type Extra = nothing | approval | count | entry | bench | grow_out | other_request | other_history
+
+test "a hand-over moves no seed and no bench space, and changes nothing but its requester" {
+  var before = holding(asked())
+  save(edit before, asked(), number: 2)
+  commit_tray(edit before, 1)
+  extra = each(Extra.all)
+  broken = broken_rule(before, "rui", :curator, state => {
+    hand(
+      edit state,
+      if extra is :approval { Request { ..asked(), approved_by: "bo" } } else { asked() },
+      "rui",
+      "hana",
+    )
+    match extra {
+      :nothing | :approval => {}
+      :count => _ = state.lines.update("HV-1", line => { line.packet.counted -= 1 })
+      :entry => enter(edit state, "rui", :shipped(1))
+      :bench => state.benches.put("North", Bench { trays: 6 })
+      :grow_out => _ = state.grow_outs.update(1, grow_out => { grow_out.growth = :canceled })
+      :other_request =>
+        state.requests.put(("DRY", 2), Private("DRY", Request { ..asked(), seeds: 21 }))
+      :other_history => record(edit state, none, :step_dropped(:other_promises), number: 2)
+    }
+  })
+
+  expect if extra is :nothing { broken == "" } else { broken.contains("a hand-over moves no seed") }
 }

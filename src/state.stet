@@ -145,6 +145,18 @@ pub State is saved_state.Stored {
     )
     proved require kept_hands
 
+    kept_apart = tx.keeps_rule(
+      "a request isn't handed to someone whose approval stands on it",
+      request_rules.no_approver_takes_over(before, after),
+    )
+    proved require kept_apart
+
+    kept_in_place = tx.keeps_rule(
+      "a hand-over moves no seed and no bench space, and changes nothing but its requester",
+      request_rules.hand_overs_move_nothing(before, after),
+    )
+    proved require kept_in_place
+
     kept_approvals = tx.keeps_rule(
       "each approval is given in turn, by the right person, and never by the requester",
       request_rules.approvals_are_genuine(before, after, tx.user_id, role),
