@@ -77,6 +77,7 @@ td .test-buttons { justify-content: end; white-space: normal; --gap: .25rem }
 /* What's next for a request */
 .actions { justify-content: center }
 .actions:not(:has(*)) { display: none }
+.no-recipient { order: 1; flex-basis: 100%; text-align: center }
 .waiting-for.muted { max-width: none; text-align: center }
 
 /* Cards in a grid */

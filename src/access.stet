@@ -253,6 +253,12 @@ fn refusal_to_receive(db: State, case: Case, member: Member) -> Str? {
   none
 }
 
+// The ids of those whom the viewer could hand the request to.
+pub fn who_can_receive(db: State, everyone: [Member], viewer: Viewer, case: Case) -> List<Text> {
+  if refusal(viewer, case, :hand_over) is not none { return [] }
+  everyone.filter(member => refusal_to_receive(db, case, member) is none).map(member => member.id)
+}
+
 // Returns the account's id, if the request may go to them.
 pub fn recipient(db: State, case: Case, account: Member?) -> Text {
   member = account else fail calls.invalid(not_in_its_lab, field: "to")

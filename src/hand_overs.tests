@@ -1,6 +1,7 @@
 import tasks
-import test_tabs { css }
-import server/scenarios { TestClient, kill, start }
+import test_tabs { BrowserTab, css }
+import server/scenarios { TestClient, anonymous, becomes_true, checkpoint, kill, start }
+import ./account { mailed_code }
 import ./approvals
 import ./grow_outs
 import ./ledger
@@ -8,6 +9,7 @@ import ./lines { tested }
 import ./people { Post, id_of, invited }
 import ./reading
 import ./request { Key }
+import ./reset
 import ./vault {
   Cast, approve, ask, book, change_quantity, committed, decline, detail, packet_of, promise,
   promised, reassign, seen, ship, stage, story, withdraw,
@@ -254,5 +256,103 @@ test "a requester who has moved to another lab can't take the request along" {
     expect hand(cast, rui, key, "oda") fails e and e.message == not_in_the_lab
     hand(cast, rui, key, "bea")
     expect hand(cast, cast.head, key, "rui") fails e and e.message == not_in_the_lab
+  })
+}
+
+// ## Through the page
+
+fn offered(tab: BrowserTab) -> List<Text> { tab.texts(css("dialog option"))[1..] }
+
+test "the form offers just those it can go to, in order of name" {
+  play((cast, _, cal) => {
+    add_absentees(cast)
+    since = checkpoint()
+    cast.admin.send(Server.people.invite("Bob", "bob@example.com", Post {
+      role: :curator,
+      lab: "DRY",
+    }))
+
+    anonymous().send(Server.reset.set_password(mailed_code("bob", since), "a-password"))
+    key = ask(cast.researcher, 50)
+    tab = cast.researcher.open_tab("/requests/DRY/1")
+    tab.click("Hand over")
+    expect offered(tab) == ["bea", "Bob", "cal", "hana"]
+
+    approve(cast.head, key)
+    expect cast.head.send(Server.reading.recipients("DRY", 1)).map(it => it.name)
+      == ["bea", "Bob", "cal"]
+    for other in [cal, cast.curator] {
+      expect other.send(Server.reading.recipients("DRY", 1)).is_empty()
+      expect not detail(other, key).actions.has(:hand_over)
+    }
+
+    expect cast.rival_head.send(Server.reading.recipients("DRY", 1)) fails e
+      and e.kind is :not_found
+  })
+}
+
+test "it's handed over once whatever the network does, and the page then shows that" {
+  play((cast, _, _) => {
+    key = ask(cast.researcher, 50)
+    tab = cast.researcher.open_tab("/requests/DRY/1")
+    tab.click("Hand over")
+    tab.click("Hand it over")
+    expect requester(cast, key) == "rui"
+
+    tab.type("To", "bea")
+    tab.set_network(each(:ok, :lost_request(1), :lost_reply(1)))
+    tab.click("Hand it over")
+    test_tabs.wait(45s)
+    expect tab.is_visible("DRY-1 · bea · Drought") and tab.count(css("dialog, .actions *")) == 0
+    expect tab.texts(css(".history .prose"))
+      == ["Asked for 50 seeds.", "Handed the request from rui to bea."]
+  })
+}
+
+test "with nobody to hand it to, the page says so in place of the button" {
+  vault.play(cast => {
+    _ = promised(cast, 50)
+    tab = each(cast.researcher, cast.head).open_tab("/requests/DRY/1")
+    expect tab.has_text(css(".no-recipient"), "There's nobody to hand it over to.")
+      and not tab.is_visible("Hand over")
+    expect cast.curator.open_tab("/requests/DRY/1", browser: "cora").count(css(".no-recipient"))
+      == 0
+
+    _ = invited("bea", lab: "DRY")
+    expect becomes_true(15s, () => tab.is_visible("Hand over"))
+    expect tab.count(css(".no-recipient")) == 0
+  })
+}
+
+test "a page that has followed a hand-over stops its next one, whenever the form was opened" {
+  play((cast, _, _) => {
+    key = ask(cast.researcher, 50)
+    (tab, is_opened_first) = (cast.head.open_tab("/requests/DRY/1"), each(true, false))
+    if is_opened_first { tab.click("Hand over") }
+    hand(cast, cast.researcher, key, "bea")
+    expect becomes_true(15s, () => tab.screen().contains("DRY-1 · bea"))
+
+    if not is_opened_first { tab.click("Hand over") }
+    tab.type("To", "cal")
+    tab.click("Hand it over")
+    expect requester(cast, key) == "bea" and tab.has_text(css("dialog"), "changed")
+
+    tab.click("Hand it over")
+    expect requester(cast, key) == "cal"
+  })
+}
+
+test "a requester whose form is open when the head hands it on is told why it's refused" {
+  play((cast, _, _) => {
+    key = ask(cast.researcher, 50)
+    tab = cast.researcher.open_tab("/requests/DRY/1")
+    tab.click("Hand over")
+    tab.type("To", "bea")
+    hand(cast, cast.head, key, "cal")
+    test_tabs.wait(15s)
+    tab.click("Hand it over")
+    expect requester(cast, key) == "cal" and tab.has_text(css("dialog"), "changed")
+    tab.click("Hand it over")
+    expect requester(cast, key) == "cal" and tab.has_text(css("dialog"), not_theirs)
   })
 }

@@ -1,6 +1,7 @@
 // Requests as the page shows them.
 import fields
 import time
+import unicode
 import server/backend { Now, ServerZone, User }
 import server/members { Member }
 import ../share/packet { Depth, Packet, trays_for }
@@ -196,4 +197,32 @@ pub fn next_among(
   ids = try access.who_can_advance(db, everyone, case)
   others = ids.filter(id => id != user.id).map(id => account.name_of(db, id)).sorted()
   if ids.has(user.id) { ["you"] + others } else { others }
+}
+
+pub data Recipient { key id: Text, name: Text }
+
+// Those whom the reader could hand a request to, in order of name.
+export query recipients(
+  user: User,
+  now: Now,
+  zone: ServerZone,
+  lab: Text,
+  number: Int,
+) -> List<Recipient> {
+  today = vault_date(now, zone)
+  recipients_among(database.members().list().items, user, database.state(), (lab, number), today)
+}
+
+pub fn recipients_among(
+  everyone: [Member],
+  user: User,
+  db: State,
+  key: Key,
+  today: time.Date,
+) -> List<Recipient> {
+  viewer = access.viewer(db, user)
+  ids = access.who_can_receive(db, everyone, viewer, visible_case(db, viewer, key, today))
+  ids
+    .map(id => Recipient { id, name: account.name_of(db, id) })
+    .sorted_by(it => unicode.name_key(it.name))
 }

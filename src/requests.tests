@@ -205,7 +205,7 @@ test "nobody is offered a quantity of a line that can spare none" with test_tabs
   play(cast => {
     _ = (ask(cast.rival, 20), promised(cast, 187))
     tab = cast.rival.open_tab("/requests/RUST/1")
-    expect tab.texts(css(".actions button")) == ["Withdraw"]
+    expect tab.texts(css(".actions button")) == ["Hand over", "Withdraw"]
     tab.visit("/lines/HV-1")
     expect tab.has_text(css(".summary"), "No seed can go")
       and not tab.is_visible("Send the request")

@@ -41,7 +41,7 @@ test "a curator's own request waits for a colleague to ship it" with test_tabs {
     expect ship(requester, key) fails e and e.message == "Nobody ships their own request."
 
     tab = requester.open_tab("/requests/DRY/1")
-    expect tab.texts(css(".actions button")) == ["Change the quantity", "Withdraw"]
+    expect tab.texts(css(".actions button")) == ["Change the quantity", "Hand over", "Withdraw"]
     expect tab.is_visible("Waiting for cora.")
     expect not requester.send(Server.reading.open_requests())[0].is_your_turn
     ship(cast.curator, key)

@@ -5,7 +5,8 @@ import ../../share/packet { Seeds, trays_for }
 import ../../share/wording { seed_count, tray_count }
 import ../../src/access { Action }
 import ../../src/approvals
-import ../../src/reading { Detail }
+import ../../src/hand_overs
+import ../../src/reading { Detail, Recipient }
 import ../../src/requests
 import ../../src/rows { Reason }
 import ../../src/shipping
@@ -13,7 +14,7 @@ import ./bench_parts { BenchField }
 import ./forms { FormButtons, FormDialog, NumberField }
 import ./request_form { Forecast }
 
-pub view RequestActions(detail: Detail) {
+pub view RequestActions(detail: Detail, recipients: List<Recipient>) {
   live decision = calls.deciding_on(detail.terms)
   live seeds = seed_count(detail.terms.seeds)
   live trays = tray_count(trays_for(detail.terms.seeds))
@@ -58,7 +59,11 @@ pub view RequestActions(detail: Detail) {
         :book => <button class="primary" on.click={@open_form = offered}>"Commit {@trays}"</button>
         :ship => <button class="primary" on.click={await ship()}>"Ship {@seeds}"</button>
         :change_quantity => <button on.click={@open_form = offered}>"Change the quantity"</button>
-        :hand_over => {}
+        :hand_over => if recipients.is_empty() {
+          <small class="muted no-recipient">"There's nobody to hand it over to. That takes someone else in its lab who can sign in, and hasn't approved it."</small>
+        } else {
+          <button on.click={@open_form = offered}>"Hand over"</button>
+        }
         :withdraw => <button on.click={await withdraw()}>"Withdraw"</button>
         :decline => <button on.click={@open_form = offered}>"Decline"</button>
       }
@@ -73,6 +78,12 @@ pub view RequestActions(detail: Detail) {
     some(:change_quantity) => <QuantityDialog
       detail={detail}
       on.send={await Server.requests.change_quantity(@decision.seen, value)}
+      on.close={@open_form = none}
+    />
+    some(:hand_over) => <HandOverDialog
+      requester={detail.summary.requester}
+      recipients={recipients}
+      on.send={await Server.hand_overs.hand_over(@decision.seen, value)}
       on.close={@open_form = none}
     />
     some(:decline) => <DeclineDialog
@@ -117,6 +128,34 @@ view QuantityDialog(detail: Detail, on.send: Seeds, on.close) {
         "This clears every approval, and frees any seeds that were promised. The history stays."
       </p>
       <FormButtons submit="Start again with this quantity" on.cancel={on.close()}/>
+    </form>
+  </FormDialog>
+}
+
+view HandOverDialog(requester: Str, recipients: List<Recipient>, on.send: Text, on.close) {
+  // If the list followed a change, a choice would just vanish. This way it's refused with a reason.
+  var listed = recipients
+
+  fn send(to: Text) {
+    await on.send(to)
+    await on.close()
+  }
+
+  <FormDialog title="Hand this request over" on.close={on.close()}>
+    <form on.submit={await send(form)}>
+      <div>
+        <label>
+          "To"
+          <select name="to" required>
+            <option value="">"Choose someone"</option>
+            for person in @listed { <option value={person.id}>{person.name}</option> }
+          </select>
+        </label>
+      </div>
+      <p class="muted">
+        "They take the place of {requester}, who can no longer change or withdraw it. It keeps its approvals and its place, so it can't go to someone who has approved it."
+      </p>
+      <FormButtons submit="Hand it over" on.cancel={on.close()}/>
     </form>
   </FormDialog>
 }

@@ -12,6 +12,7 @@ import ./stages { StageBadge, StepTrack }
 view RequestScreen(lab: Text, number: Int) at "/requests/{lab}/{number}" in Shell {
   live detail = await Server.reading.one(lab, number)
   live next_people = await Server.reading.next_people(lab, number)
+  live recipients = await Server.reading.recipients(lab, number)
   live summary = @detail.summary
 
   <title>"Request {@summary.reference}"</title>
@@ -59,7 +60,7 @@ view RequestScreen(lab: Text, number: Int) at "/requests/{lab}/{number}" in Shel
           </p>
         }
         if @next_people is some(names) { <WaitingFor names={names}/> }
-        <RequestActions detail={@detail}/>
+        <RequestActions detail={@detail} recipients={@recipients}/>
       </div>
       if @detail.purpose is some(purpose) {
         <section>
