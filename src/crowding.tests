@@ -4,8 +4,10 @@ import calls { Seen }
 import tasks
 import time
 import server/backend { fake_user }
+import server/members { Member }
 import server/saved_state
 import ./curation
+import ./hand_overs
 import ./lines { scene_start, tested, utc }
 import ./reading
 import ./request { Promise, Request, Status }
@@ -45,7 +47,7 @@ test "a crowd of requests for one line, open or closed, doesn't stall a screen" 
   ) == 20
 }
 
-type Deed = submit | decline | poor_result
+type Deed = submit | decline | hand_over | poor_result
 
 test "nor does it stall a change to that line, or the check of its steps" {
   set_time_limit(120s)
@@ -58,6 +60,15 @@ test "nor does it stall a change to that line, or the check of its steps" {
       :decline => {
         terms = reading.one(fake_user("hana"), before, scene_start, utc(), "DRY", 1).terms
         requests.decline(edit after, edit tx, utc(), Seen.of(terms), "No")
+      }
+      :hand_over => {
+        terms = reading.one(fake_user("hana"), before, scene_start, utc(), "DRY", 1).terms
+        head = saved_state.fake_tx("hana", scene_start, Role.lab_head.rank())
+        hand_overs.hand_to(edit after, head, utc(), Seen.of(terms), Member {
+          id: "hana",
+          name: "hana",
+          role: 1,
+        })
       }
       :poor_result => _ = curation.record_test(edit after, edit tx, utc(), "HV-1", tested(10))
     }

@@ -4,6 +4,7 @@ import calls { Edit, Seen }
 import random
 import time
 import server/backend { Tx, fake_user }
+import server/members { Member }
 import server/saved_state
 import ../share/packet { Count, Reserve, Seeds }
 import ../share/wording { day }
@@ -12,6 +13,7 @@ import ./approvals
 import ./benches
 import ./curation { Details }
 import ./grow_outs { Progress }
+import ./hand_overs
 import ./history
 import ./lines { new_line, scene_start, tested, utc }
 import ./queue
@@ -33,6 +35,8 @@ type Move =
   | book(Int)
   | ship(Int)
   | change(at: Int, seeds: Seeds)
+  | hand_over(at: Int, to: Person)
+  | reassign(at: Int, to: Person)  // the same, by a lab head
   | withdraw(Int)
   | decline(Int)
   | retest(sprouted: Count, days_ago: Int)
@@ -219,6 +223,12 @@ fn after(before: Model, by: Person, move: Move) -> Model? {
         and seeds != before.wishes[at].seeds
         and next.leaves(next.promised() + seeds, 10)
     }
+    :hand_over(at, to) | :reassign(at, to) => {
+      next.wishes[at].by = to
+      before.wishes[at].ending is none
+        and (by == before.wishes[at].by or move is :reassign(_, _))
+        and before.wishes[at].is_new_to(to)
+    }
     :withdraw(at) | :decline(at) => {
       next.release(at)
       next.wishes[at].ending = if move is :withdraw(_) { :withdrawn } else { :declined }
@@ -295,11 +305,13 @@ fn tx_for(role: Role, person: Person = :ann, now: Moment = scene_start) -> Tx {
 }
 
 table mover(move: Move) -> Role {
-  :ask(_) or :change(_, _) or :withdraw(_) => :researcher
-  :approve(_)                              => :lab_head
+  :ask(_) or :change(_, _) or :hand_over(_, _) or :withdraw(_) => :researcher
+  :approve(_) or :reassign(_, _) => :lab_head
   :book(_) or :rescue or :sow(_, _) or :harvest(_) or :give_up(_) => :greenhouse
-  else                                     => :curator
+  else                           => :curator
 }
+
+fn account_of(person: Person) -> Member { Member { id: person.name, name: person.name, role: 0 } }
 
 fn case_at(db: State, at: Int, today: time.Date) -> Case {
   key: Key = ("DRY", at + 1)
@@ -322,6 +334,8 @@ fn perform(edit db: State, edit tx: Tx, move: Move) {
     :ship(at) => shipping.ship(edit db, edit tx, utc(), seen(was, at, today))
     :change(at, seeds) =>
       requests.change_quantity(edit db, edit tx, utc(), seen(was, at, today), seeds)
+    :hand_over(at, to) | :reassign(at, to) =>
+      hand_overs.hand_to(edit db, tx, utc(), seen(was, at, today), account_of(to))
     :withdraw(at) => requests.withdraw(edit db, edit tx, utc(), seen(was, at, today))
     :decline(at) => requests.decline(edit db, edit tx, utc(), seen(was, at, today), "No")
     :set_reserve(reserve) => {
@@ -373,7 +387,7 @@ fn new_vault() -> State {
 // Most moves take one of the newest requests or grow-outs forward, so that runs get far.
 fn pick(edit rng: random.Rng, model: Model) -> Move {
   seeds = Seeds.of(1 + rng.below(80)) else panic("that's in range")
-  roll = rng.below(29)
+  roll = rng.below(31)
   if model.wishes.is_empty() or roll < 3 { return :ask(seeds) }
   if roll < 7 and not model.crops.is_empty() {
     crop = model.crops.size - 1 - rng.below(min(model.crops.size, 2))
@@ -407,14 +421,16 @@ fn pick(edit rng: random.Rng, model: Model) -> Move {
     16 => if rng.below(2) == 0 { :abandon_test } else { :finish_test(0) }
     17 | 18 if model.is_due() => :retest(30 + rng.below(21), 0)
     18 => :start_test((model.counted - model.promised()) / 2 + rng.below(2))
+    19 => :hand_over(at, Person.all[rng.below(Person.all.size)])
+    20 => :reassign(at, Person.all[rng.below(Person.all.size)])
     else => steps[min(Int(model.stage(at)), 4)]
   }
 }
 
-// Most changes and withdrawals are by the requester, since anyone else's is refused.
+// Most changes, hand-overs and withdrawals are by the requester, since anyone else's is refused.
 fn pick_person(edit rng: random.Rng, model: Model, move: Move) -> Person {
   match move {
-    :change(at, _) | :withdraw(at) if rng.below(4) > 0 => model.wishes[at].by
+    :change(at, _) | :hand_over(at, _) | :withdraw(at) if rng.below(4) > 0 => model.wishes[at].by
     else => Person.all[rng.below(Person.all.size)]
   }
 }
@@ -470,19 +486,29 @@ fn expect_true_buttons(db: State, model: Model, person: Person, at: Int) {
   }
 }
 
+// The form lists just those that it would go to.
+fn expect_true_recipients(db: State, model: Model, person: Person, at: Int) {
+  everyone = Person.all.map(account_of)
+  listed =
+    reading.recipients_among(everyone, fake_user(person.name), db, ("DRY", at + 1), model.today)
+  able = Person.all.filter(to => after(model, person, :hand_over(at, to)) is not none)
+  expect listed.map(it => it.id) == able.map(it => Text(it.name))
+}
+
 fn expect_agreement(db: State, model: Model, onlooker: Person) {
   packet = lines.find(db, "HV-1").packet
   expect (packet.counted, packet.promised) == (model.counted, model.promised())
   expect db.benches.get("North")?.committed == model.trays()
   for at, wish in model.wishes {
     case = case_at(db, at, model.today)
-    expect case.stage() == model.stage(at)
+    expect case.stage() == model.stage(at) and case.request.requester == wish.by.name
     if wish.ending is none {
       expect case.ahead + wish.seeds == model.taken_through(at)
       expect history_has_step(db, case.key) == (model.dips(at) or wish.crop is not none)
       expect history.has_hold(db.events, case.key) == (wish.held_by is not none)
       expect_true_reason(db, model, at)
       expect_true_buttons(db, model, onlooker, at)
+      expect_true_recipients(db, model, onlooker, at)
     }
   }
 }
@@ -490,7 +516,7 @@ fn expect_agreement(db: State, model: Model, onlooker: Person) {
 test "the vault agrees with a plain model, and no move breaks a rule" (seed: u32) {
   set_time_limit(120s)
   var rng = random.new(seed), db = new_vault(), model = Model {}
-  for _ in 0..120 {
+  for _ in 0..130 {
     move = pick(edit rng, model)
     person = pick_person(edit rng, model, move)
     var changed = copy db, tx = tx_for(mover(move), person: person, now: model.today.start_of_day())
