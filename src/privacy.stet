@@ -54,6 +54,23 @@ pub fn waiting_reveals_nothing(
   false
 }
 
+// Nor does asking whom it could be handed to.
+pub fn recipients_reveal_nothing(
+  db: State,
+  user: User,
+  key: Key,
+  everyone: [Member],
+  today: time.Date,
+) -> Bool fails nothing {
+  claim if is_valid(db) and not may_see(db, user.id, user.role, key) { result }
+
+  _ = reading.recipients_among(everyone, user, db, key, today) catch refusal {
+    return is_no_such_request(refusal)
+  }
+
+  false
+}
+
 // Nor does trying to act on one. Each mutation that names a request begins with this call.
 pub fn acting_reveals_nothing(
   db: State,

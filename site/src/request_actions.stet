@@ -60,7 +60,9 @@ pub view RequestActions(detail: Detail, recipients: List<Recipient>) {
         :ship => <button class="primary" on.click={await ship()}>"Ship {@seeds}"</button>
         :change_quantity => <button on.click={@open_form = offered}>"Change the quantity"</button>
         :hand_over => if recipients.is_empty() {
-          <small class="muted no-recipient">"There's nobody to hand it over to. That takes someone else in its lab who can sign in, and hasn't approved it."</small>
+          <small class="muted no-recipient">
+            "There's nobody to hand it over to. That takes someone else in its lab who can sign in, and hasn't approved it."
+          </small>
         } else {
           <button on.click={@open_form = offered}>"Hand over"</button>
         }
