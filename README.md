@@ -1,6 +1,6 @@
 # Seed Vault
 
-A web app for withdrawing rare barley seed. Each line is one packet, shown as a gauge of the seeds that are counted, likely alive and promised. A request needs its lab head and then the curator. If it dips into the line's reserve, the greenhouse also has to commit bench space for growing replacements. Curators run germination tests on a packet's own seeds, and nothing ships from a line that's due for one or has one under way. NOTES.md has the rules, and the questions that are still open.
+A web app for withdrawing rare barley seed. Each line is one packet, shown as a gauge of the seeds that are counted, likely alive and promised. A request needs its lab head and then the curator. If it dips into the line's reserve, the greenhouse also has to commit bench space for growing replacements. An open request can be handed over to a colleague in its lab. Curators run germination tests on a packet's own seeds, and nothing ships from a line that's due for one or has one under way. NOTES.md has the rules, and the questions that are still open.
 
     stet build
     ADMIN_EMAIL=you@example.com ADMIN_PASSWORD=… SMTP=log tmp/main    # then open http://127.0.0.1:8080
@@ -19,6 +19,8 @@ These hold for any mutation that's added later too, and are checked again as eac
 - A packet's promised seeds are the sum of its open promises, and a bench's committed trays are the sum of its grow-outs.
 - Each approval is given in turn, in the approver's own name, by someone with that role, and never by the requester. A new promise goes behind every other on its line.
 - Nobody ships their own request, or gives an approval while another of theirs stands on that request. Two that an earlier release saved aren't judged.
+- A request never leaves the lab that it was made in. Only its requester or that lab's head hands it over, and only to someone in that lab who has no approval standing on it. Every rule here about the requester means whoever that is at the time, and not someone who has handed it over.
+- A hand-over changes only its request's requester, count of hand-overs and history, which says who handed it from whom to whom. It changes no packet, ledger, bench or grow-out, and no other request or history.
 - An approval stands until the quantity changes. Only the requester changes that, and it clears them all. The greenhouse's also ends with its grow-out.
 - While an open request has the greenhouse's approval, it has a grow-out of its own under way, of its line and with enough trays. A grow-out keeps its line, bench and trays, and takes its steps in order, each by the right person.
 - Once a request has shipped, its grow-out keeps its trays until it's sown, unless a curator other than the requester gives it up. A curator gives up no other.
@@ -37,12 +39,13 @@ The proofs about turns, grow-outs and reasons rest on the saved requests being v
 ### Proved of one function
 - Living seeds are rounded down, and the spare seeds, the trays and the most that can be sown are worked out exactly. The rules share that arithmetic with the code, but have their own versions of the caller's role and of what a request or a grow-out holds.
 - `ship` never sends seed from a line that's due for a test, and `standing.wait_on` gives a reason to wait just when a line is due or has a test under way. That's proved against a second version of the rule on anniversaries. Working out the vault's today from its time zone is only tested, and so is showing a request as waiting.
+- `hand_over` gives a request to the person that it names, and only if they've accepted their invitation, aren't disabled, and it hasn't changed hands since the caller's page showed it. That the page sends what it showed is only tested.
 - `TestResult.checked` refuses a test that's dated after the day it's given. That each form calls it with the vault's today is only tested.
 - The seeds ahead of a request are those of the earlier open promises on its line. A promised request with no bench space waits for the greenhouse just when it and those seeds would dip into the reserve, and `ship` never lets it go.
 - After `reserve.review`, each open request on the line with no bench space has the step just if it dips.
 - A request or its history is opened just for its own lab, for a curator, and for a greenhouse manager if the history has ever had the greenhouse step. The compiler checks that nothing else opens one, but for the rules and a line's queue, which has each open request's lab and quantity. Just three functions may read a queue, and the one that names a request from it only answers a curator.
 - A request's page is sent its purpose just for its own lab and for a curator. For a manager outside that lab, someone else's declining is worded as just "Declined the request." That nothing else in any reply gives a purpose or that reason away is only tested, and no proof would stop a new query from doing so.
-- The console and the list of requests hold only requests that the caller may see. Reading any other, or asking who it waits for, gets the same refusal as one that doesn't exist, and so does `access.case_to_act_on`, which each mutation of a request calls first. These proofs don't cover what other figures might give away. Nor do they stop a new query from reading the keys and indexes of the requests, or the grow-outs, which say which lab wants which line.
+- The console and the list of requests hold only requests that the caller may see. Reading any other, or asking who it waits for or could be handed to, gets the same refusal as one that doesn't exist, and so does `access.case_to_act_on`, which each mutation of a request calls first. These proofs don't cover what other figures might give away. Nor do they stop a new query from reading the keys and indexes of the requests, or the grow-outs, which say which lab wants which line.
 
 All the proofs are about calls that return, and take Stet's store on trust.
 
@@ -58,7 +61,7 @@ A change that breaks one of these is refused, and the tests break each on purpos
 - Only an admin changes the labs, who is in them, or someone else's name.
 
 ### Only tested
-That fair calls are accepted and a lab does see its own requests, that a request's page has today's figures in its reason, that a request or a grow-out has no button that can only be refused, that each hold by a test is told and is named on the request's page, that a test starts on the vault's today and a form only ends the test that it was opened for, the Testing screen's order and who may read it, that a bench's name is new, that ending a request frees its unsown trays, the wording of histories and ledgers, accounts, that replies give nothing else away to another lab, and the whole page. The tests include races, lost replies and restarts, and src/model.tests compares generated runs with a plain model. src/crowding.tests holds a lab's screens and a few changes to a budget, with 8,000 requests on one line, and the Testing screen with 2,000 lines. A list still reads a line's queue once for each open promise on it. A request's stage depends on the date, so an open screen's requests are read again every 2 seconds. test/readme_start.py starts the built server by the command at the top of this page, and invites someone.
+That fair calls are accepted and a lab does see its own requests, that a request's page has today's figures in its reason, that a request or a grow-out has no button that can only be refused, that each hold by a test is told and is named on the request's page, that a test starts on the vault's today and a form only ends the test that it was opened for, the Testing screen's order and who may read it, that the hand-over form lists just those it can go to, and only for someone who may use it, that a bench's name is new, that ending a request frees its unsown trays, the wording of histories and ledgers, accounts, that replies give nothing else away to another lab, and the whole page. The tests include races, lost replies and restarts, and src/model.tests compares generated runs with a plain model. src/crowding.tests holds a lab's screens and a few changes to a budget, with 8,000 requests on one line, and the Testing screen with 2,000 lines. A list still reads a line's queue once for each open promise on it. A request's stage depends on the date, so an open screen's requests are read again every 2 seconds. test/readme_start.py starts the built server by the command at the top of this page, and invites someone.
 
 ## Finding your way
     stet run --watch    # serves it at http://127.0.0.1:8081, and shows each change that you save
@@ -66,10 +69,10 @@ That fair calls are accepted and a lab does see its own requests, that a request
     stet prove
     stet accept         # records the saved types after they change
 
-- share/packet.stet has the arithmetic, and src/standing.stet works out where a request stands. src/testing.stet runs germination tests.
+- share/packet.stet has the arithmetic, and src/standing.stet works out where a request stands. src/testing.stet runs germination tests, and src/hand_overs.stet hands requests over.
 - src/state.stet has the tables and lists the rules, which are in the files named *_rules.stet. src/access.stet says who may see and do what.
 - src/queue_spec.stet, src/privacy.stet and src/validity.stet say what the proofs mean by a queue, by who may see a request, and by valid rows.
-- site/src/ is the page. It uses Stet's look, data tables, dialogs, toasts and combobox. It leaves out tabs and tooltips, so that a request's steps, reason and figures all show at once. A line's tests and ledger are lists and not data tables, since they're read in one order.
+- site/src/ is the page. It uses Stet's look, data tables, dialogs, toasts and combobox. It leaves out tabs and tooltips, so that a request's steps, reason and figures all show at once. A line's tests and ledger are lists and not data tables, since they're read in one order. The hand-over form has a plain select and not the combobox, since a lab has few people, and two may share a name.
 
 ## Putting it online
 Stet's pages are experimental, and `stet doc KNOWN.pages` lists their known bugs.
