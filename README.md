@@ -14,54 +14,99 @@ One sowing takes at most half of a packet's unpromised seeds, rounded up. That l
 An admin sees no other lab's requests, but gives out the roles, so could make an account that does. Any admin can demote or disable another.
 
 ## What's proved and what's tested
-### Proved of every mutation
-These hold for any mutation that's added later too, and are checked again as each change is saved. The one exception is the background job that loads the fixed sample. It uses `skip_proof`, so its changes are only checked.
-- A packet's promised seeds are the sum of its open promises, and a bench's committed trays are the sum of its grow-outs.
-- Each approval is given in turn, in the approver's own name, by someone with that role, and never by the requester. A new promise goes behind every other on its line.
-- Nobody ships their own request, or gives an approval while another of theirs stands on that request. Two that an earlier release saved aren't judged.
-- A request never leaves the lab that it was made in. Only its requester or that lab's head hands it over, and only to someone in that lab who has no approval standing on it. Every rule here about the requester means whoever that is at the time, and not someone who has handed it over.
-- A hand-over changes only its request's requester, count of hand-overs and history, which says who handed it from whom to whom. It changes no packet, ledger, bench or grow-out, and no other request or history.
-- An approval stands until the quantity changes. Only the requester changes that, and it clears them all. The greenhouse's also ends with its grow-out.
-- While an open request has the greenhouse's approval, it has a grow-out of its own under way, of its line and with enough trays. A grow-out keeps its line, bench and trays, and takes its steps in order, each by the right person.
-- Once a request has shipped, its grow-out keeps its trays until it's sown, unless a curator other than the requester gives it up. A curator gives up no other.
-- One sowing takes at most half of the unpromised seeds, rounded up, and no more is stocked than was harvested.
-- Seed only ships with the lab head's and the curator's approvals. A shipment that leaves less than the reserve in the packet also has the greenhouse's. Counting the promises ahead of it too is proved of `ship`, and only checked of any other mutation.
-- No promise or shipment leaves fewer than 10 living seeds.
-- While a line has a test under way, no seed ships from it, no harvest is stocked into it, and no other test is started on it.
-- Only a curator starts or ends a test. Its start takes just its own seeds off the count, with a ledger entry. They're at least 10, and at most half of the unpromised ones, rounded up. It ends once, with an entry, and that leaves the count as it is. A result is of the test's own seeds, and has the date that was saved at its start. A later recount can still be to any number.
-- A packet's count, test and reserve only change with a ledger entry that accounts for the whole difference, in the caller's name. Each shipment, sowing and stocked harvest has its entry, and each such entry has one of those behind it. A recount can be to any number, but only by a curator. A ledger is never edited.
-- No change makes an open request with no bench space dip into the reserve, counting the promises ahead of it, without a reason for the greenhouse step in its history. That this is the latest word on the step, and is true, is only checked.
-- Only the requester withdraws a request. Only its lab's head, a curator or a greenhouse manager declines one, and a manager only once it's promised and before it's booked. That it also has to dip is only checked.
-- Each change to a request is told in its history, with who made it and the quantity. A history is never edited, and a closed request never changes.
+A rule that's *proved* holds for every input. One that's *checked* is tested as each change is saved, and a change that breaks it is refused. One that's only *tested* has been tried on examples.
 
-The proofs about turns, grow-outs and reasons rest on the saved requests being valid, as src/validity.stet defines it. It's proved that each mutation keeps them so, and that's checked when a new release starts.
+These limits apply throughout.
+- **"The requester" and "their own request" mean whoever has the request now.** Someone who asks for seed and then hands the request over may approve it, ship it or lower its line's reserve, if their role allows. NOTES.md has that as an open question.
+- The proofs take each person's role and lab as given. They also trust Stet's store, and say nothing about a call that crashes or never ends.
+- The proofs rule out wrong changes and leaks. That a fair call is accepted, and that the page shows what the server sent, is only tested.
+
+### Proved of every change
+These hold for any mutation that's added later too, and are checked as well. The job that loads the fixed sample uses `skip_proof`, so its changes are only checked.
+
+**Approvals**
+- The lab's head approves first, then a curator, then a greenhouse manager. Each approval is in the approver's own name, and they're never the requester.
+- Nobody ships their own request, or approves one on which their approval already stands. A request saved by an earlier release may still have two from one person.
+- Only the requester changes the quantity, and that clears every approval. Otherwise an approval stands, except that the greenhouse's ends with its grow-out.
+- Only the requester withdraws a request. Only its lab's head, a curator or a greenhouse manager declines one, and a manager only after it's promised and before it has bench space.
+
+**Promises and shipments**
+- A packet's promised seeds are the sum of its open promises, and a bench's committed trays are the sum of its grow-outs. That neither total can pass what's there is checked.
+- A new promise goes behind every other on its line.
+- Seed only ships with the lab head's and the curator's approvals. If it leaves fewer living seeds in the packet than the reserve, it has the greenhouse's too.
+- No promise or shipment leaves fewer than 10 living seeds. A sowing, a test or a recount still can.
+- When a request with no bench space comes to dip into the reserve, its history has a reason for the greenhouse step. That the reason is current and true is only checked.
+
+**Hand-overs**
+- A request never leaves the lab that it was made in.
+- Only its requester or that lab's head hands it over. It goes to someone in that lab who has no approval standing on it.
+- A hand-over changes whose request it is, and its history says who handed it from whom to whom. Its other details stay, and so does every packet, ledger, bench, grow-out and other request.
+
+**The greenhouse**
+- An open request with the greenhouse's approval has its own grow-out under way, of its line and with enough trays.
+- A grow-out keeps its line, bench and trays. It takes its steps in order, each by someone with the right role.
+- Once a request has shipped, only a curator other than the requester can give up its unsown grow-out. A curator gives up no other. Once even one seed is sown, a manager can give it up.
+- One sowing takes at most half of the unpromised seeds, rounded up. No more is stocked than was harvested.
+
+**Germination tests that the vault runs**
+- Only a curator starts or ends one, and each start and end is in the ledger.
+- Its start takes from 10 seeds to half of the unpromised ones, rounded up, off the count. It ends once, and that puts no seed back.
+- Its result is out of the seeds that it took, and has the date that was saved at its start. A test from elsewhere can have any figures that a curator enters.
+- While one is under way, no seed ships from its line, no harvest is stocked there, and no other test starts there.
+
+**Records**
+- A packet's count, latest test and reserve only change with a ledger entry, which accounts for the whole difference and names who did it. Only a curator recounts, and nothing can show that their count is true.
+- Each shipment, sowing and stocked harvest is in the ledger, and the ledger has none that didn't happen.
+- Each change to a request is in its history, with who made it and the right quantity.
+- Nothing in a ledger or a history is ever edited, and a closed request never changes.
+
+Some of these assume that the saved requests are valid, as src/validity.stet defines it. That's checked when a new release starts, and it's proved that each mutation keeps them so.
 
 ### Proved of one function
-- Living seeds are rounded down, and the spare seeds, the trays and the most that can be sown are worked out exactly. The rules share that arithmetic with the code, but have their own versions of the caller's role and of what a request or a grow-out holds.
-- `ship` never sends seed from a line that's due for a test, and `standing.wait_on` gives a reason to wait just when a line is due or has a test under way. That's proved against a second version of the rule on anniversaries. Working out the vault's today from its time zone is only tested, and so is showing a request as waiting.
-- `hand_over` gives a request to the person that it names, and only if they've accepted their invitation, aren't disabled, and it hasn't changed hands since the caller's page showed it. That the page sends what it showed is only tested.
-- `TestResult.checked` refuses a test that's dated after the day it's given. That each form calls it with the vault's today is only tested.
-- The seeds ahead of a request are those of the earlier open promises on its line. A promised request with no bench space waits for the greenhouse just when it and those seeds would dip into the reserve, and `ship` never lets it go.
-- After `reserve.review`, each open request on the line with no bench space has the step just if it dips.
-- A request or its history is opened just for its own lab, for a curator, and for a greenhouse manager if the history has ever had the greenhouse step. The compiler checks that nothing else opens one, but for the rules and a line's queue, which has each open request's lab and quantity. Just three functions may read a queue, and the one that names a request from it only answers a curator.
-- A request's page is sent its purpose just for its own lab and for a curator. For a manager outside that lab, someone else's declining is worded as just "Declined the request." That nothing else in any reply gives a purpose or that reason away is only tested, and no proof would stop a new query from doing so.
-- The console and the list of requests hold only requests that the caller may see. Reading any other, or asking who it waits for or could be handed to, gets the same refusal as one that doesn't exist, and so does `access.case_to_act_on`, which each mutation of a request calls first. These proofs don't cover what other figures might give away. Nor do they stop a new query from reading the keys and indexes of the requests, or the grow-outs, which say which lab wants which line.
+These cover today's code, and not a new query or mutation that goes round it.
 
-All the proofs are about calls that return, and take Stet's store on trust.
+**Figures and steps**
+- Living seeds are rounded down. The spare seeds, the trays and the most that can be sown are worked out exactly.
+- The seeds ahead of a request are those of the earlier open promises on its line. A promised request with no bench space waits for the greenhouse just when it and those seeds would dip into the reserve. `ship` refuses it until it has bench space or no longer dips.
+- Once `reserve.review` has run on a line, each of its open requests with no bench space has the greenhouse step just if it dips.
+- `hand_over` gives a request to the person that was chosen, and only if they've accepted their invitation and aren't disabled. It refuses if the request has changed hands since the version that the caller's page sent.
+
+**Dates.** Working out the vault's today from its time zone, and passing it to the last two of these, is only tested.
+- `ship` never sends seed from a line that's due for a test.
+- `standing.wait_on` says that a line has to wait just when it's due or has a test under way. Showing its requests as waiting is only tested.
+- `TestResult.checked` refuses a test that's dated after today.
+
+**Who sees a request**
+- A request and its history can be read by its own lab and by curators. A greenhouse manager can read one that has ever had the greenhouse step. Nobody else can.
+- The console and the list of requests hold only those that the reader may see.
+- Reading any other request gets the same refusal as one that doesn't exist. So does asking who it waits for, or whom it could be handed to. So does acting on it through `access.case_to_act_on`, though it isn't proved that each mutation starts there.
+- A request's page is sent its purpose just for its own lab and for curators. For a manager outside that lab, someone else's reason for declining it is worded as just "Declined the request."
+- The compiler checks that little else looks inside a request: the rules, the store's indexes, and a line's queue, which has each open request's lab and quantity. Three functions may read a queue, and the one that names a request from it only answers a curator.
+
+That no other reply gives away a request, its purpose or that reason is only tested. A new query could do so, or could learn which lab wants which line from the requests' keys and indexes or from the grow-outs.
 
 ### Only checked as each change is saved
-A change that breaks one of these is refused, and the tests break each on purpose, apart from the first.
-- No more is promised than a packet holds, and no more trays are committed than a bench has. Those limits are on the types, and a claim fails if either is removed.
-- No other mutation ships from a line that's due. The rules aren't told the vault's zone, so this check begins a day after the due date does in UTC.
+The tests break each of these on purpose, apart from the first.
+- No more is promised than a packet holds, and no more trays are committed than a bench has. With the proved totals above, that's why nothing is promised twice. Both limits are on the types, and a claim fails if either is removed.
+- No mutation ships from a line that's due. The rules aren't told the vault's zone, so this check begins a day after the due date does in UTC.
 - What a history says of a test's hold is true, with the right test and figures.
 - An open request's history last says that it has the greenhouse step just when it needs it, with the true cause and figures.
-- A request with that step only ships with bench space, no shipment gives another request the step, and a greenhouse manager only books or declines one that has it.
+- No mutation ships a request that has that step without bench space, and no shipment gives another request the step. A greenhouse manager only books or declines a request that has it.
 - A curator's test result, recount, new reserve or stocked harvest doesn't take an open request of their own out of the reserve.
 - A history belongs to its request's lab, and has no deed that didn't happen.
 - Only an admin changes the labs, who is in them, or someone else's name.
 
 ### Only tested
-That fair calls are accepted and a lab does see its own requests, that a request's page has today's figures in its reason, that a request or a grow-out has no button that can only be refused, that each hold by a test is told and is named on the request's page, that a test starts on the vault's today and a form only ends the test that it was opened for, the Testing screen's order and who may read it, that the hand-over form lists just those it can go to, and only for someone who may use it, that a bench's name is new, that ending a request frees its unsown trays, the wording of histories and ledgers, accounts, that replies give nothing else away to another lab, and the whole page. The tests include races, lost replies and restarts, and src/model.tests compares generated runs with a plain model. src/crowding.tests holds a lab's screens and a few changes to a budget, with 8,000 requests on one line, and the Testing screen with 2,000 lines. A list still reads a line's queue once for each open promise on it. A request's stage depends on the date, so an open screen's requests are read again every 2 seconds. test/readme_start.py starts the built server by the command at the top of this page, and invites someone.
+- Accounts, roles, the whole page, and the wording of histories and ledgers.
+- A lab does see its own requests, and a request's page has today's figures in its reason.
+- A request or a grow-out has no button that can only be refused.
+- Each hold by a test is in the request's history, and is named on its page.
+- A test starts on the vault's today, and a form only ends the test that it was opened for.
+- The Testing screen's order, and who may read it.
+- The hand-over form lists just those it can go to, and only for someone who may use it.
+- A bench's name is new, and ending a request frees its unsown trays.
+
+The tests include races, lost replies and restarts, and src/model.tests compares generated runs with a plain model. src/crowding.tests holds a lab's screens and a few changes to a budget, with 8,000 requests on one line, and the Testing screen with 2,000 lines. A list still reads a line's queue once for each open promise on it. A request's stage depends on the date, so an open screen's requests are read again every 2 seconds. test/readme_start.py starts the built server by the command at the top of this page, and invites someone.
 
 ## Finding your way
     stet run --watch    # serves it at http://127.0.0.1:8081, and shows each change that you save
