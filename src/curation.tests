@@ -103,7 +103,7 @@ fn requesting_curator(cast: Cast) -> TestClient {
   cy
 }
 
-fn new_reserve(from: Reserve, to: Reserve) -> Edit<Details> {
+pub fn new_reserve(from: Reserve, to: Reserve) -> Edit<Details> {
   was = Details { name: "Bere", origin: "Orkney", traits: "Six-row", reserve: from }
   Edit.of(was, Details { ..was, reserve: to })
 }
