@@ -3,7 +3,7 @@ import server/private_rows { Private }
 import ./request { Key, Request }
 import ./roles { Role }
 import ./rows { GrowOut, Growth }
-import ./rule_terms { inside, is_under_way, opened, trays_held }
+import ./rule_terms { inside, is_own, is_under_way, opened, trays_held }
 import ./state { State }
 
 // Anyone may free the trays that were committed to them, and an invariant keeps that total right.
@@ -52,13 +52,22 @@ pub fn grow_outs_move_in_order(before: State, after: State, role: Role) -> Bool 
   })
 }
 
-// Trays that a shipment relied on are sown, unless a curator other than its requester frees them.
-pub fn shipments_keep_their_trays(before: State, after: State, user_id: Str, role: Role) -> Bool {
+// Trays that a shipment relied on are sown, unless a curator frees them.
+pub fn shipments_keep_their_trays(before: State, after: State, role: Role) -> Bool {
   after.grow_outs.all_changes(before.grow_outs, (_, old_row, new_row) => {
     was = old_row else return true
     if was.growth is not :booked or new_row?.growth is some(:booked | :sown(_)) { return true }
     request = inside(after.requests.get(was.request else return true) else return true)
-    request.status is not :shipped or (role is :curator and user_id != request.requester)
+    request.status is not :shipped or role is :curator
+  })
+}
+
+pub fn nobody_gives_up_their_own(before: State, after: State, user_id: Str) -> Bool {
+  after.grow_outs.all_changes(before.grow_outs, (_, old_row, new_row) => {
+    was = old_row else return true
+    if was.growth is not :booked or new_row?.growth is not some(:given_up(_)) { return true }
+    key = was.request else return true
+    not is_own(before.events, key, inside(before.requests.get(key) else return true), user_id)
   })
 }
 

@@ -2,7 +2,7 @@
 import ./rows { Bench, Trays }
 import ./state {
   booked, breaks, broken_rule, commit_tray, holding, is_allowed, promised, save, settle, stocked,
-  record, with_step,
+  past_ties, record, with_step,
 }
 
 // Saves a grow-out as number 1, and makes both benches' totals agree.
@@ -134,11 +134,22 @@ test "a shipment's unsown grow-out is only given up by a curator who didn't requ
   broken = broken_rule(shipped, user_id, role, state => end_grow_out(edit state, :given_up("No")))
   expect match (user_id, role) {
     ("cora", :curator) => broken == ""
-    (_, :curator) => broken.contains("a shipment's trays")
+    (_, :curator) => broken.contains("their own request")
     else => broken.contains("steps in order")
   }
 
   expect breaks("steps in order", ready_to_ship(), user_id, :curator, state => {
+    end_grow_out(edit state, :given_up("No"))
+  })
+}
+
+test "nobody gives up the unsown grow-out of a request that was ever theirs to size" {
+  (tie, has_shipped) = (each(past_ties), each(true, false))
+  var before = with_step(Request { ..booked(), status: if has_shipped { :shipped } else { :open } })
+  commit_tray(edit before, 1)
+  record(edit before, "bo", tie.0)
+  role: Role = if has_shipped { :curator } else { :greenhouse }
+  expect tie.1 == breaks("grow-out of their own", before, "bo", role, state => {
     end_grow_out(edit state, :given_up("No"))
   })
 }

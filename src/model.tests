@@ -61,11 +61,13 @@ const harvest_size = 70
 // ## The model
 
 type Phase = booked | sown | harvested | over
-data Crop { trays: Int, phase: Phase = :booked }
+data Crop { trays: Int, wish: Int? = none, phase: Phase = :booked }
 
-// `approvers` has those whose approvals stand, in the order that they gave them.
+// `authors` has whoever asked for it or has changed its quantity. `approvers` has those whose
+// approvals stand, in the order that they gave them.
 data Wish {
   by: Person,
+  authors: List<Person>,
   seeds: Int,
   approvers: List<Person> = [],
   crop: Int? = none,
@@ -73,7 +75,11 @@ data Wish {
   held_by: Text? = none,  // the words that name the test which put it on hold
 }
 
-fn Wish.is_new_to(self, person: Person) -> Bool { person != @by and not @approvers.has(person) }
+fn Wish.is_own(self, person: Person) -> Bool { person == @by or @authors.has(person) }
+
+fn Wish.is_new_to(self, person: Person) -> Bool {
+  not @is_own(person) and not @approvers.has(person)
+}
 
 data Score { on: time.Date, sown: Int, sprouted: Int }
 data Trial { on: time.Date, seeds: Int }
@@ -150,10 +156,10 @@ fn Model.note_holds(edit self, before: Model, move: Move) {
   }
 }
 
-// Whose shipment an unsown crop is for.
-fn Model.owed_for(self, crop: Int) -> Person? {
+// What an unsown crop is for.
+fn Model.unsown_for(self, crop: Int) -> Wish? {
   if @crops[crop].phase is not :booked { return none }
-  @wishes.first_where(wish => wish.crop == crop and wish.ending == :shipped)?.by
+  @wishes[try @crops[crop].wish]
 }
 
 fn Model.release(edit self, at: Int) {
@@ -172,7 +178,7 @@ fn Model.end_crop(edit self, crop: Int) {
 
 fn lifts_own_wish(before: Model, next: Model, by: Person) -> Bool {
   for at, wish in before.wishes {
-    if wish.by == by and wish.ending is none and before.dips(at) and not next.dips(at) {
+    if wish.is_own(by) and wish.ending is none and before.dips(at) and not next.dips(at) {
       return true
     }
   }
@@ -185,7 +191,7 @@ fn after(before: Model, by: Person, move: Move) -> Model? {
   var next = copy before
   is_allowed = match move {
     :ask(seeds) => {
-      next.wishes.push(Wish { by, seeds })
+      next.wishes.push(Wish { by, authors: [by], seeds })
       before.leaves(before.promised() + seeds, 10)
     }
     :approve(at) => {
@@ -201,7 +207,7 @@ fn after(before: Model, by: Person, move: Move) -> Model? {
     }
     :book(at) => {
       next.wishes[at].crop = before.crops.size
-      next.crops.push(Crop { trays: (before.wishes[at].seeds + 49) / 50 })
+      next.crops.push(Crop { trays: (before.wishes[at].seeds + 49) / 50, wish: at })
       next.wishes[at].approvers.push(by)
       before.stage(at) is :greenhouse and before.wishes[at].is_new_to(by) and next.trays() <= 3
     }
@@ -210,14 +216,14 @@ fn after(before: Model, by: Person, move: Move) -> Model? {
       next.counted -= before.wishes[at].seeds
       next.wishes[at].ending = :shipped
       before.stage(at) is :ready
-        and by != before.wishes[at].by
+        and not before.wishes[at].is_own(by)
         and next.promises.all(
           other => before.stage(other) is :greenhouse or next.stage(other) is not :greenhouse
         )
     }
     :change(at, seeds) => {
       next.release(at)
-      next.wishes[at] = Wish { by, seeds }
+      next.wishes[at] = Wish { by, authors: before.wishes[at].authors + [by], seeds }
       before.wishes[at].ending is none
         and by == before.wishes[at].by
         and seeds != before.wishes[at].seeds
@@ -227,7 +233,8 @@ fn after(before: Model, by: Person, move: Move) -> Model? {
       next.wishes[at].by = to
       before.wishes[at].ending is none
         and (by == before.wishes[at].by or move is :reassign(_, _))
-        and before.wishes[at].is_new_to(to)
+        and to != before.wishes[at].by
+        and not before.wishes[at].approvers.has(to)
     }
     :withdraw(at) | :decline(at) => {
       next.release(at)
@@ -285,11 +292,12 @@ fn after(before: Model, by: Person, move: Move) -> Model? {
     }
     :give_up(at) => {
       next.end_crop(at)
-      before.crops[at].phase is not :over and before.owed_for(at) is none
+      wish = before.unsown_for(at)
+      before.crops[at].phase is not :over and wish?.ending != :shipped and wish?.is_own(by) != true
     }
     :waive(at) => {
       next.end_crop(at)
-      before.owed_for(at) is some(requester) and requester != by
+      before.unsown_for(at) is some(wish) and wish.ending == :shipped and not wish.is_own(by)
     }
   }
 

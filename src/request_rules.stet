@@ -3,7 +3,7 @@
 import time
 import ./request { Request }
 import ./roles { Role }
-import ./rule_terms { inside, is_due, is_under_way, line_of, seeds_held, trays_held }
+import ./rule_terms { inside, is_due, is_own, is_under_way, line_of, seeds_held, trays_held }
 import ./state { State }
 
 pub fn keep_their_origins(before: State, after: State, user_id: Str) -> Bool {
@@ -63,7 +63,7 @@ pub fn approvals_are_genuine(before: State, after: State, user_id: Str, role: Ro
   after.requests.all_changes(before.requests, (key, old_row, new_row) => {
     now = inside(new_row else return false)
     was = inside(old_row else return has_no_approvals(now))
-    is_not_own = user_id != now.requester
+    is_not_own = not is_own(before.events, key, now, user_id)
     is_head = role is :lab_head and before.memberships.get(user_id) == key.0
 
     heads_is_genuine = now.approved_by is none
@@ -212,9 +212,9 @@ pub fn shipments_wait_for_results(before: State, after: State) -> Bool {
 }
 
 pub fn nobody_ships_their_own(before: State, after: State, user_id: Str) -> Bool {
-  after.requests.all_changes(before.requests, (_, _, new_row) => {
+  after.requests.all_changes(before.requests, (key, _, new_row) => {
     now = inside(new_row else return false)
-    now.status is not :shipped or now.requester != user_id
+    now.status is not :shipped or not is_own(before.events, key, now, user_id)
   })
 }
 

@@ -4,9 +4,10 @@ import time
 import server/private_rows { Private }
 import server/saved_state { Tx }
 import ../share/packet { Germination }
-import ./request { Event, Happening, Request }
+import ./request { Event, Happening, Key, Request }
 import ./roles { Role }
 import ./rows { GrowOut }
+import ./state { Events }
 
 // The ranks are written out, since a saved rank mustn't change its meaning.
 pub fn role_of(tx: Tx) -> Role {
@@ -33,6 +34,27 @@ pub fn happening(stored: Private<Event>) -> Happening? {
 
 pub fn author(stored: Private<Event>) -> Text? {
   stored.read(private_rows.read_as(stored.owner))?.by
+}
+
+// A request is the own of its requester and, for good, of whoever has chosen its quantity.
+pub fn is_own(events: Events, key: Key, request: Request, user_id: Str) -> Bool {
+  claim result == (request.requester == user_id or has_chosen_quantity(events, key, user_id))
+
+  request.requester == user_id or events.all().under(key).keys().any(id => {
+    events.get(id) is some(stored) and is_choice_by(stored, user_id)
+  })
+}
+
+// They asked for the request, or have changed its quantity. Every history is proved to say so.
+pub spec fn has_chosen_quantity(events: Events, key: Key, user_id: Str) -> Bool {
+  any position: Int {
+    events.row((key.0, key.1, position)) is some(stored) and is_choice_by(stored, user_id)
+  }
+}
+
+fn is_choice_by(stored: Private<Event>, user_id: Str) -> Bool {
+  happening(stored) is some(:submitted(_) | :quantity_changed(_, _, _))
+    and author(stored) == user_id
 }
 
 // These don't use `inside`, since a total's proof can't use a function that might panic.

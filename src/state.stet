@@ -158,7 +158,7 @@ pub State is saved_state.Stored {
     proved require kept_in_place
 
     kept_approvals = tx.keeps_rule(
-      "each approval is given in turn, by the right person, and never by the requester",
+      "each approval is given in turn, by the right person, and never on their own request",
       request_rules.approvals_are_genuine(before, after, tx.user_id, role),
     )
     proved require kept_approvals
@@ -240,14 +240,17 @@ pub State is saved_state.Stored {
       proved require if validity.is_valid(before) { moves_in_order }
     }
 
-    trays_are_kept = greenhouse_rules.shipments_keep_their_trays(before, after, tx.user_id, role)
-    tx.guard_rule(
-      "a shipment's trays are only freed unsown by a curator who didn't request it",
-      trays_are_kept,
-    )
+    trays_are_kept = greenhouse_rules.shipments_keep_their_trays(before, after, role)
+    tx.guard_rule("a shipment's trays are only freed unsown by a curator", trays_are_kept)
     if not tx.skips_proof {
       proved require if validity.is_valid(before) { trays_are_kept }
     }
+
+    kept_own_trays = tx.keeps_rule(
+      "nobody gives up the unsown grow-out of their own request",
+      greenhouse_rules.nobody_gives_up_their_own(before, after, tx.user_id),
+    )
+    proved require kept_own_trays
 
     kept_ledgers =
       tx.keeps_rule("a ledger is only added to", ledger.all_old_rows(before.ledger, _ => false))

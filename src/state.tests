@@ -425,6 +425,37 @@ test "nobody ships their own request" {
   expect shipping_breaks(own) == "nobody ships their own request"
 }
 
+// Things that someone may once have done to a request, and whether each makes it their own.
+pub const past_ties: List<(Happening, Bool)> = [
+  (:submitted(20), true),
+  (:quantity_changed(5, 20, 0), true),
+  (:handed_over("bo", "rui"), false),
+]
+
+test "nobody approves or ships a request that they asked for or whose quantity they set" {
+  (what, is_own) = each(past_ties)
+  steps: List<(Request, Request, Text, Role)> = [
+    (asked(), approved(), "hana", :lab_head),
+    (approved(), promised(), "cora", :curator),
+    (promised(), booked(), "gus", :greenhouse),
+    (promised(), Request { ..promised(), status: :shipped }, "cora", :curator),
+  ]
+
+  for (was, now, by, role) in steps {
+    var before = holding(was)
+    record(edit before, by, what)
+    broken = broken_rule(before, by, role, state => {
+      settle(edit state, now)
+      if now.booking is not none { commit_tray(edit state, 1) }
+      if now.status is :shipped {
+        _ = state.lines.update("HV-1", line => { line.packet.counted -= now.seeds })
+      }
+    })
+
+    expect broken.contains("their own request") == is_own
+  }
+}
+
 // HV-1 falls due on 1 January 2029, and that has come in every zone by the 2nd.
 test "no seed ships from a line that's due for a test" {
   due_everywhere = time.Date { year: 2029, month: 1, day: 2 }.start_of_day()

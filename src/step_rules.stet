@@ -5,7 +5,7 @@ import ../share/packet { Packet }
 import ./ledger_rules
 import ./request { Cause, Happening, Key, Request }
 import ./roles { Role }
-import ./rule_terms { happening, inside, line_of }
+import ./rule_terms { happening, inside, is_own, line_of }
 import ./state { State }
 
 pub fn steps_are_explained(before: State, after: State) -> Bool {
@@ -113,7 +113,12 @@ pub fn own_dips_remain(before: State, after: State, user_id: Str) -> Bool {
     takings(after, code).all(((key, taken)) => {
       living_after(was, taken) >= was.reserve
         or living_after(now, taken) < now.reserve
-        or inside(after.requests.get(key) else return false).requester != user_id
+        or not is_own(
+          before.events,
+          key,
+          inside(after.requests.get(key) else return false),
+          user_id,
+        )
     })
   })
 }

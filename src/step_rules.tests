@@ -4,8 +4,8 @@ import server/private_rows { Private }
 import ../share/packet { Count, Germination }
 import ./request { Promise }
 import ./state {
-  approved, asked, booked, breaks, broken_rule, commit_tray, is_allowed, enter, holding, promised,
-  record, save, set_promised, stocked, with_step,
+  approved, asked, booked, breaks, broken_rule, commit_tray, is_allowed, enter, holding, past_ties,
+  promised, record, save, set_promised, stocked, with_step,
 }
 
 const step_rule =
@@ -90,6 +90,14 @@ test "a curator's test doesn't take their own request out of the reserve" {
   } else {
     broken == ""
   }
+}
+
+test "nor one that they asked for or whose quantity they set, whoever has it now" {
+  (what, is_own) = each(past_ties)
+  var before = with_step(Request { ..asked(), seeds: 100 })
+  record(edit before, "cora", what)
+  broken = retest_breaks(before, 30, [(1, :step_dropped(:germination(result(30))))])
+  expect if is_own { broken.contains("their own request") } else { broken == "" }
 }
 
 // Two promises of 50 seeds. The first leaves 75 alive, and the second leaves 50, so has the step.
