@@ -1,17 +1,18 @@
 # Notes
 
 ## Open questions
-- **Should a request be able to go to someone who has approved it?** Today it can't. The ticket lets it go to anyone in its lab with its approvals kept, but that would leave them with their own approval on their own request, against rule 6. So a head who approved a request can't take it over, even if nobody else is left in the lab. The other way to keep rule 6 is to clear their approval, which the ticket rules out.
-- **May someone approve or ship a request that they've handed over?** Today they may, since it's no longer theirs. So a lone head can ask, hand the request to a colleague, and approve it, and a curator or a manager in a lab can do the like. The colleague isn't asked first. The history shows each step, and the request can't come back while that approval stands.
+There are none.
 
 ## Rules that must always hold
 ### Who may see and do what
 Each account has one role, and may belong to one lab. The admin invites everyone.
 
+A request is the *own* of its present requester and, for good, of whoever asked for it or has changed its quantity. Merely having held it doesn't count.
+
 | Who | Sees | Does |
 |-|-|-|
 | Everyone who is signed in | Every line, its gauge, its germination tests, its due date and any test under way | |
-| Anyone in a lab | That lab's requests | Requests seed, and changes, withdraws or hands over their own requests |
+| Anyone in a lab | That lab's requests | Requests seed, and changes, withdraws or hands over the requests that they're the requester of |
 | A lab head | The same | Gives their lab's first approval, and declines or hands over its requests |
 | A curator | Every request, each packet's ledger, the greenhouse and the Testing screen | Promises, declines and ships seed. Starts, finishes and abandons tests. Adds lines, records tests from elsewhere and counts, sets reserves, and takes harvests into stock. Gives up the unsown grow-out of a request that has shipped |
 | A greenhouse manager | Requests that have ever needed the greenhouse, but not what another lab's are for. Also each packet's ledger, and the greenhouse | Commits bench space, or declines at that step. Runs the benches and the grow-outs |
@@ -23,7 +24,7 @@ Each account has one role, and may belong to one lab. The admin invites everyone
 3. When a poor germination result arrives, each unshipped request that now dips into the reserve gains that step, and shows why.
 4. The same seeds are never promised twice, even when two approvals land together.
 5. The same bench space is never promised twice.
-6. Nobody approves their own request, or approves in someone else's name. Nor is a request handed to someone whose approval stands on it.
+6. Nobody approves their own request, whoever has it now, or approves in someone else's name. Nor is a request handed to someone whose approval stands on it.
 7. Changing the quantity clears a request's approvals. Its history is only ever added to.
 8. A researcher never sees another lab's request.
 9. No promise or shipment leaves a line with fewer than 10 living seeds.
@@ -92,7 +93,8 @@ A refused change saves nothing, and the page offers no button that can only be r
 - One sowing takes at most half of the packet's unpromised seeds, rounded up. The form and the refusal give that number.
 - A harvest only counts as stock once the curator has mixed it into the packet and tested the mix. That test becomes the latest. It may be dated before the harvest was recorded, since paperwork runs late.
 - No more is stocked than was harvested. A curator who really finds more recounts afterward, with a reason.
-- Once a request has shipped, its unsown grow-out is given up only by a curator other than the requester, with a reason, and that frees the trays. Every other grow-out is a manager's to give up, including one that's been sown.
+- Once a request has shipped, its unsown grow-out is given up only by a curator, with a reason, and that frees the trays. Every other grow-out is a manager's to give up, including one that's been sown.
+- Neither a curator nor a manager gives up the unsown grow-out of their own request, whether or not it has shipped.
 - A sowing may be of a single seed, even for a request that has shipped. The ledger names the manager.
 - Changing, withdrawing or declining a request frees its trays, unless they've been sown.
 - If a grow-out is given up or stocked before its request has shipped, that approval ends. A request that still dips into the reserve needs bench space again.
@@ -101,7 +103,8 @@ A refused change saves nothing, and the page offers no button that can only be r
 - An open request is handed over by its requester, or by a head of its lab, whether or not the requester is still in that lab. It can be handed over any number of times.
 - It goes to someone in its lab other than its requester, who has accepted their invitation, isn't disabled, and has no approval standing on it. Their role doesn't matter, so a head can take it themselves.
 - The form lists just those people, in order of name. If there's nobody, the page says so in place of the button. Only someone who may hand it over gets that list.
-- From then on the new person is its requester, on every screen and for every rule about someone's "own" request. The earlier one is like anyone else with their role.
+- From then on the new person is its requester, on every screen, and alone changes or withdraws it. An earlier requester may decline it, if their role allows.
+- It's never shown as the turn of someone whose own it is. An approval that such a person gave before this rule stands.
 - It keeps its reference, purpose, quantity, date, stage, approvals, bench space and place among the promises.
 - Its history says who handed it over, from whom and to whom.
 - A hand-over from a page that shows the request as it was before it last changed hands is refused, even if it has since come back to the same person. So is any other decision on it from that page.

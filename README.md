@@ -1,6 +1,6 @@
 # Seed Vault
 
-A web app for withdrawing rare barley seed. Each line is one packet, shown as a gauge of the seeds that are counted, likely alive and promised. A request needs its lab head and then the curator. If it dips into the line's reserve, the greenhouse also has to commit bench space for growing replacements. An open request can be handed over to a colleague in its lab. Curators run germination tests on a packet's own seeds, and nothing ships from a line that's due for one or has one under way. NOTES.md has the rules, and the questions that are still open.
+A web app for withdrawing rare barley seed. Each line is one packet, shown as a gauge of the seeds that are counted, likely alive and promised. A request needs its lab head and then the curator. If it dips into the line's reserve, the greenhouse also has to commit bench space for growing replacements. An open request can be handed over to a colleague in its lab. Curators run germination tests on a packet's own seeds, and nothing ships from a line that's due for one or has one under way. NOTES.md has the rules, and any questions that are still open.
 
     stet build
     ADMIN_EMAIL=you@example.com ADMIN_PASSWORD=… SMTP=log tmp/main    # then open http://127.0.0.1:8080
@@ -17,7 +17,7 @@ An admin sees no other lab's requests, but gives out the roles, so could make an
 A rule that's *proved* holds for every input. One that's *checked* is tested as each change is saved, and a change that breaks it is refused. One that's only *tested* has been tried on examples.
 
 These limits apply throughout.
-- **"The requester" and "their own request" mean whoever has the request now.** Someone who asks for seed and then hands the request over may approve it, ship it or lower its line's reserve, if their role allows. NOTES.md has that as an open question.
+- "The requester" is whoever has a request now. It's "their own request" for them, and also for whoever asked for it or has changed its quantity. An earlier release let those others approve it, and such an approval stands.
 - The proofs take each person's role and lab as given. They also trust Stet's store, and say nothing about a call that crashes or never ends.
 - The proofs rule out wrong changes and leaks. That a fair call is accepted, and that the page shows what the server sent, is only tested.
 
@@ -25,7 +25,7 @@ These limits apply throughout.
 These hold for any mutation that's added later too, and are checked as well. The job that loads the fixed sample uses `skip_proof`, so its changes are only checked.
 
 **Approvals**
-- The lab's head approves first, then a curator, then a greenhouse manager. Each approval is in the approver's own name, and they're never the requester.
+- The lab's head approves first, then a curator, then a greenhouse manager. Each approval is in the approver's own name, and is never of their own request.
 - Nobody ships their own request, or approves one on which their approval already stands. A request saved by an earlier release may still have two from one person.
 - Only the requester changes the quantity, and that clears every approval. Otherwise an approval stands, except that the greenhouse's ends with its grow-out.
 - Only the requester withdraws a request. Only its lab's head, a curator or a greenhouse manager declines one, and a manager only after it's promised and before it has bench space.
@@ -45,7 +45,8 @@ These hold for any mutation that's added later too, and are checked as well. The
 **The greenhouse**
 - An open request with the greenhouse's approval has its own grow-out under way, of its line and with enough trays.
 - A grow-out keeps its line, bench and trays. It takes its steps in order, each by someone with the right role.
-- Once a request has shipped, only a curator other than the requester can give up its unsown grow-out. A curator gives up no other. Once even one seed is sown, a manager can give it up.
+- Nobody gives up the unsown grow-out of their own request.
+- Once a request has shipped, only a curator can give up its unsown grow-out. A curator gives up no other. Once even one seed is sown, a manager can give it up.
 - One sowing takes at most half of the unpromised seeds, rounded up. No more is stocked than was harvested.
 
 **Germination tests that the vault runs**

@@ -136,11 +136,32 @@ fn party(viewer: Viewer, case: Case) -> Party {
   }
 }
 
-// An approval that has been cleared, or has ended, no longer makes someone an approver.
-type Tie = requester | approver | neither
+// Handing a request on doesn't stop it from being the own of whoever asked for it or changed its
+// quantity. Its history says who they are, so this goes for what any release has saved.
+fn Viewer.owns(self, events: Events, key: Key, request: Request) -> Bool {
+  request.requester == @id or has_chosen_quantity(events, key, @id)
+}
 
-fn tie(viewer: Viewer, case: Case) -> Tie {
+fn has_chosen_quantity(events: Events, key: Key, user_id: Text) -> Bool {
+  claim result == rule_terms.has_chosen_quantity(events, key, user_id)
+
+  spec ids = events.rows_with(it => it.chosen_by, (key.0, key.1, user_id)).keys()
+  if events.count_by(it => it.chosen_by, (key.0, key.1, user_id)) == 0 { return false }
+  prove ids.size > 0
+  prove events.rows_with(it => it.chosen_by, (key.0, key.1, user_id)).has(ids[0])
+  prove ids[0].0 == key.0 and ids[0].1 == key.1
+  prove events.row((key.0, key.1, ids[0].2)) is some(stored)
+    and rule_terms.is_choice_by(stored, user_id)
+  true
+}
+
+// An `owner` has handed on a request that's still their own. An approval that has been cleared, or
+// has ended, no longer makes someone an approver.
+type Tie = requester | owner | approver | neither
+
+fn tie(db: State, viewer: Viewer, case: Case) -> Tie {
   if case.request.requester == viewer.id { return :requester }
+  if viewer.owns(db.events, case.key, case.request) { return :owner }
   if case.request.approvers().has(viewer.id) { :approver } else { :neither }
 }
 
@@ -148,42 +169,42 @@ const one_approval_each = "You've already approved this request, so someone else
 
 // The first row that matches wins.
 table verdict(action: Action, stage: Stage, party: Party, tie: Tie) -> Str? {
-  _                             | :shipped or :declined or :withdrawn | _                 | _          => "This request has been closed."
-  :change_quantity or :withdraw | _                                   | _                 | :requester => none
-  :change_quantity or :withdraw | _                                   | _                 | _          => "Only its requester can do that."
-  :hand_over                    | _                                   | _                 | :requester => none
-  :hand_over                    | _                                   | :head             | _          => none
-  :hand_over                    | _                                   | _                 | _          => "Only its requester or a head of its lab can do that."
-  :decline                      | _                                   | _                 | :requester => "Withdraw your own request instead."
-  :decline                      | _                                   | :head or :curator | _          => none
-  :decline                      | :greenhouse                         | :manager          | _          => none
-  :decline                      | _                                   | _                 | _          => "This request isn't yours to decline."
-  :approve or :promise or :book | _                                   | _                 | :requester => "Nobody approves their own request."
-  :approve                      | :lab_head                           | :head             | :approver  => one_approval_each
-  :promise                      | :curator                            | :curator          | :approver  => one_approval_each
-  :book                         | :greenhouse                         | :manager          | :approver  => one_approval_each
-  :approve                      | :lab_head                           | :head             | _          => none
-  :promise                      | :curator                            | :curator          | _          => none
-  :book                         | :greenhouse                         | :manager          | _          => none
-  :approve                      | :lab_head                           | _                 | _          => "Only the head of its lab can do that."
-  :promise                      | :curator                            | _                 | _          => "Only a curator can do that."
-  :book                         | :greenhouse                         | _                 | _          => "Only a greenhouse manager can do that."
-  :ship                         | :ready                              | :curator          | :requester => "Nobody ships their own request."
-  :ship                         | :ready                              | :curator          | _          => none
-  :ship                         | :ready                              | _                 | _          => "Only a curator can do that."
-  :ship                         | :held                               | _                 | _          => "This would take the line's last living seeds."
-  :ship                         | :awaiting_test                      | _                 | _          => "Nothing ships from this line while it's waiting for a test."
-  _                             | _                                   | _                 | _          => "This request isn't at that step."
+  _                             | :shipped or :declined or :withdrawn | _                 | _                    => "This request has been closed."
+  :change_quantity or :withdraw | _                                   | _                 | :requester           => none
+  :change_quantity or :withdraw | _                                   | _                 | _                    => "Only its requester can do that."
+  :hand_over                    | _                                   | _                 | :requester           => none
+  :hand_over                    | _                                   | :head             | _                    => none
+  :hand_over                    | _                                   | _                 | _                    => "Only its requester or a head of its lab can do that."
+  :decline                      | _                                   | _                 | :requester           => "Withdraw your own request instead."
+  :decline                      | _                                   | :head or :curator | _                    => none
+  :decline                      | :greenhouse                         | :manager          | _                    => none
+  :decline                      | _                                   | _                 | _                    => "This request isn't yours to decline."
+  :approve or :promise or :book | _                                   | _                 | :requester or :owner => "Nobody approves their own request."
+  :approve                      | :lab_head                           | :head             | :approver            => one_approval_each
+  :promise                      | :curator                            | :curator          | :approver            => one_approval_each
+  :book                         | :greenhouse                         | :manager          | :approver            => one_approval_each
+  :approve                      | :lab_head                           | :head             | _                    => none
+  :promise                      | :curator                            | :curator          | _                    => none
+  :book                         | :greenhouse                         | :manager          | _                    => none
+  :approve                      | :lab_head                           | _                 | _                    => "Only the head of its lab can do that."
+  :promise                      | :curator                            | _                 | _                    => "Only a curator can do that."
+  :book                         | :greenhouse                         | _                 | _                    => "Only a greenhouse manager can do that."
+  :ship                         | :ready                              | :curator          | :requester or :owner => "Nobody ships their own request."
+  :ship                         | :ready                              | :curator          | _                    => none
+  :ship                         | :ready                              | _                 | _                    => "Only a curator can do that."
+  :ship                         | :held                               | _                 | _                    => "This would take the line's last living seeds."
+  :ship                         | :awaiting_test                      | _                 | _                    => "Nothing ships from this line while it's waiting for a test."
+  _                             | _                                   | _                 | _                    => "This request isn't at that step."
 }
 
 // Returns why the viewer may not do this, or none if they may.
-fn refusal(viewer: Viewer, case: Case, action: Action) -> Str? {
-  verdict(action, case.stage(), party(viewer, case), tie(viewer, case))
+fn refusal(db: State, viewer: Viewer, case: Case, action: Action) -> Str? {
+  verdict(action, case.stage(), party(viewer, case), tie(db, viewer, case))
 }
 
 // The page offers no others, so it never shows a button that isn't the viewer's to press.
-pub fn actions(viewer: Viewer, case: Case) -> List<Action> {
-  Action.all.filter(action => refusal(viewer, case, action) is none)
+pub fn actions(db: State, viewer: Viewer, case: Case) -> List<Action> {
+  Action.all.filter(action => refusal(db, viewer, case, action) is none)
 }
 
 table next_action(stage: Stage) -> Action? {
@@ -194,8 +215,8 @@ table next_action(stage: Stage) -> Action? {
   else        => none
 }
 
-pub fn can_advance(viewer: Viewer, case: Case) -> Bool {
-  next_action(case.stage()) is some(action) and refusal(viewer, case, action) is none
+pub fn can_advance(db: State, viewer: Viewer, case: Case) -> Bool {
+  next_action(case.stage()) is some(action) and refusal(db, viewer, case, action) is none
 }
 
 // The ids of those who could take the next step. It's none if there's no step to take.
@@ -204,7 +225,7 @@ pub fn who_can_advance(db: State, everyone: [Member], case: Case) -> List<Text>?
   able = everyone.filter(member => {
     lab = db.memberships.get(member.id)
     candidate = Viewer { id: member.id, role: roles.with_rank(member.role), lab }
-    not member.disabled and not member.invited and can_advance(candidate, case)
+    not member.disabled and not member.invited and can_advance(db, candidate, case)
   })
 
   able.map(member => member.id)
@@ -230,7 +251,7 @@ pub fn case_to_act_on(
 
   (caller, key) = (actor(db, tx), seen.value.key())
   case = queue.case_of(db, key, request(db, caller, key), lines.vault_date(tx.now, zone))
-  if refusal(caller, case, action) is some(reason) { fail calls.forbidden(reason) }
+  if refusal(db, caller, case, action) is some(reason) { fail calls.forbidden(reason) }
   seen.check_unchanged(case.terms())
   case
 }
@@ -255,7 +276,7 @@ fn refusal_to_receive(db: State, case: Case, member: Member) -> Str? {
 
 // The ids of those whom the viewer could hand the request to.
 pub fn who_can_receive(db: State, everyone: [Member], viewer: Viewer, case: Case) -> List<Text> {
-  if refusal(viewer, case, :hand_over) is not none { return [] }
+  if refusal(db, viewer, case, :hand_over) is not none { return [] }
   everyone.filter(member => refusal_to_receive(db, case, member) is none).map(member => member.id)
 }
 
@@ -278,7 +299,7 @@ pub fn permit_packet(db: State, curator: Viewer, code: Str, changed: Packet) {
   for key in db.requests.all_with_key(it => it.open_on, code).keys() {
     found = request(db, curator, key)
     places.push(queue.place_of(key, found))
-    if found.requester == curator.id { own.push(queue.place_of(key, found)) }
+    if curator.owns(db.events, key, found) { own.push(queue.place_of(key, found)) }
   }
 
   packet = lines.find(db, code).packet
@@ -294,9 +315,10 @@ pub fn permit_packet(db: State, curator: Viewer, code: Str, changed: Packet) {
 
 // ## Giving up a grow-out
 
-// It's owed from when its request ships until it's sown.
+// It's owed from when its request ships until it's sown. Once it's sown, it's nobody's own.
 table give_up_verdict(role: Role, is_owed: Bool, is_own: Bool) -> Str? {
-  :greenhouse | false | _     => none
+  :greenhouse | false | false => none
+  :greenhouse | false | true  => "It's for your own request, so another greenhouse manager has to do that."
   :greenhouse | true  | _     => "Its request has shipped, so only a curator can give it up unsown."
   :curator    | true  | false => none
   :curator    | true  | true  => "It's for your own request, so another curator has to do that."
@@ -310,7 +332,7 @@ pub fn refusal_to_give_up(db: State, viewer: Viewer, grow_out: GrowOut) -> Str? 
     return give_up_verdict(
       viewer.role,
       is_owed: found.status is :shipped,
-      is_own: found.requester == viewer.id,
+      is_own: viewer.owns(db.events, key, found),
     )
   }
 

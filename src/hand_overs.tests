@@ -234,7 +234,7 @@ test "it doesn't go to someone whose approval stands on it, until that's cleared
   })
 }
 
-test "whoever is handed a request can't approve or ship it, and the earlier requester can" {
+test "whoever is handed a request can't approve or ship it, and one who merely held it can" {
   play((cast, _, _) => {
     (cy, _) = invited("cy", :curator, lab: "DRY")
     key = ask(cast.researcher, 50)

@@ -81,7 +81,7 @@ fn card_for(db: State, viewer: Viewer, key: Key, today: time.Date) -> Card {
     packet: case.packet,
     ahead: case.ahead,
     depth: case.depth(),
-    is_your_turn: access.can_advance(viewer, case),
+    is_your_turn: access.can_advance(db, viewer, case),
   }
 }
 
@@ -141,7 +141,7 @@ export query one(
 pub fn detail_for(db: State, viewer: Viewer, key: Key, today: time.Date) -> Detail {
   case = visible_case(db, viewer, key, today)
   reason_to_wait = shipping.reason_to_wait(db, viewer, case)
-  permitted = access.actions(viewer, case)
+  permitted = access.actions(db, viewer, case)
   lacks_room = permitted.has(:book) and not benches.have_room(db, trays_for(case.request.seeds))
   actions = permitted.filter(action => match action {
     :promise => case.depth() is not :into_last_seeds

@@ -52,7 +52,7 @@ pub spec fn has_chosen_quantity(events: Events, key: Key, user_id: Str) -> Bool 
   }
 }
 
-fn is_choice_by(stored: Private<Event>, user_id: Str) -> Bool {
+pub fn is_choice_by(stored: Private<Event>, user_id: Str) -> Bool {
   happening(stored) is some(:submitted(_) | :quantity_changed(_, _, _))
     and author(stored) == user_id
 }

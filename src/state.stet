@@ -49,20 +49,25 @@ pub RequestIndexes is store.Indexes<Key, Private<Request>> {
 }
 
 // These count how often each request has gained and lost the greenhouse step, and a test's hold.
+// `chosen_by` has a request's key and an account's id, each time that they've chosen its quantity.
 pub data EventIndexes {
   step_added: store.Index<Key>,
   step_dropped: store.Index<Key>,
   held: store.Index<Key>,
   hold_lifted: store.Index<Key>,
+  chosen_by: store.Index<(Text, Int, Text)>,
 }
 
 pub EventIndexes is store.Indexes<(Text, Int, Int), Private<Event>> {
   fn add_keys(edit self, key: (Text, Int, Int), stored: Private<Event>) {
-    match stored.read_for_index(@step_added).what {
+    event = stored.read_for_index(@step_added)
+    match event.what {
       :step_added(_, _, _) => @step_added.add((key.0, key.1))
       :step_dropped(_) => @step_dropped.add((key.0, key.1))
       :held(_, _) => @held.add((key.0, key.1))
       :hold_lifted(_) => @hold_lifted.add((key.0, key.1))
+      :submitted(_) | :quantity_changed(_, _, _) if event.by is some(id) =>
+        @chosen_by.add((key.0, key.1, id))
       else => {}
     }
   }

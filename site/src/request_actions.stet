@@ -155,7 +155,7 @@ view HandOverDialog(requester: Str, recipients: List<Recipient>, on.send: Text, 
         </label>
       </div>
       <p class="muted">
-        "They take the place of {requester}, who can no longer change or withdraw it. It keeps its approvals and its place, so it can't go to someone who has approved it."
+        "They take the place of {requester}, who can no longer change or withdraw it. It keeps its approvals and its place, so it can't go to someone who has approved it. Whoever asked for it or changed its quantity can never approve or ship it."
       </p>
       <FormButtons submit="Hand it over" on.cancel={on.close()}/>
     </form>

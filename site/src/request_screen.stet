@@ -76,7 +76,7 @@ view RequestScreen(lab: Text, number: Int) at "/requests/{lab}/{number}" in Shel
 view WaitingFor(names: List<Text>) {
   if names.is_empty() {
     <p class="alert warning waiting-for">
-      "Nobody can take this step. Ask the admin to give someone the role, bearing in mind that nobody approves or ships their own request, or gives two of its approvals."
+      "Nobody can take this step. Ask the admin to give someone the role, bearing in mind that nobody gives two of a request's approvals, or approves or ships their own. It stays their own if they asked for it or changed its quantity."
     </p>
   } else {
     <p class="muted waiting-for">"Waiting for {locale.list(names, :disjunction)}."</p>
