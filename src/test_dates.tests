@@ -1,4 +1,4 @@
-// No germination test may be dated after today in the vault's time zone.
+// A germination test's date has to be typed, and can't be after today in the vault's time zone.
 import test_tabs
 import server/scenarios
 import ./curation
@@ -27,17 +27,29 @@ test "a vault that's 13 hours ahead is a day ahead at noon UTC, and its refusal 
   })
 }
 
-test "a form offers the vault's today, even on a screen that was opened yesterday" with test_tabs {
-  play_at("2027-01-09T10:55:00Z", "VLT-13", cast => {
-    tab = cast.curator.open_tab("/lines/HV-1")
-    tab.click("Record a test done elsewhere")
-    expect tab.value("Tested on") == "2027-01-09"
-    tab.click("Cancel")
+test "a new line's form has no date filled in, and isn't sent without one" with test_tabs {
+  play_at("2027-01-09T12:00:00Z", "UTC", cast => {
+    tab = cast.curator.open_tab("/lines")
+    tab.click("Add a line")
+    for (field, text) in [
+      ("Code", "HV-2"),
+      ("Name", "Bere"),
+      ("Origin", "Orkney"),
+      ("Seeds counted", "200"),
+      ("Seeds sown", "50"),
+      ("Seeds sprouted", "45"),
+    ] {
+      tab.type(field, text)
+    }
 
-    // It's still the 9th in the browser's zone.
-    scenarios.wait(6m)
-    tab.click("Record a test done elsewhere")
-    expect tab.value("Tested on") == "2027-01-10"
+    expect tab.value("Tested on") == ""
+    tab.click("Add to the vault")
+    expect cast.curator.send(Server.lines.list()).size == 1
+
+    tab.type("Tested on", "1987-03-01")
+    tab.click("Add to the vault")
+    expect "{cast.curator.send(Server.lines.one("HV-2")).packet.germination.due_on()}"
+      == "1992-03-01"
   })
 }
 
