@@ -1,0 +1,59 @@
+// What has to be true of every form. These find the forms by pressing each button on the staff's
+// screens, so they cover one that's added later too.
+import test_tabs { BrowserTab, css, role }
+import server/scenarios
+import ./grow_outs
+import ./vault { Cast, play_on_9_january, promised, record_test, start_test }
+import ./lines
+
+with scenarios, test_tabs
+
+// HV-1 has two tests, a request that's ready, and a grow-out at each step. HV-2 is being tested.
+fn busy_vault(cast: Cast) {
+  record_test(cast, sprouted: 40, on: "2026-07-01")
+  _ = promised(cast, 20)
+  for _ in 0..3 {
+    cast.manager.send(Server.grow_outs.rescue("HV-1", "North", 1))
+  }
+
+  for number in [2, 3] { cast.manager.send(Server.grow_outs.sow(number, 10)) }
+  cast.manager.send(Server.grow_outs.harvest(3, 90))
+  vault.add_line(cast, "HV-2", lines.tested(10, on: "2026-06-01"))
+  _ = start_test(cast.curator, 20, code: "HV-2")
+}
+
+const screens: List<Text> = [
+  "/", "/lines", "/lines/HV-1", "/lines/HV-2", "/requests", "/requests/DRY/1", "/testing",
+  "/greenhouse",
+]
+
+// `look` is given each open form, and the name of the button that opened it.
+fn visit_forms(tab: BrowserTab, look: fn(Str)) {
+  for address in screens {
+    tab.visit(address)
+    for control in tab.screen().split('[').list()[1..] {
+      name = control.cut(']').0
+      if name == "Sign out" or tab.count(role(:button, name)) != 1 { continue }
+      tab.click(role(:button, name))
+      if tab.count(css("dialog[open]")) > 0 { look(name) }
+      tab.visit(address)
+    }
+  }
+}
+
+test "every date in a form starts empty, and is required" {
+  set_time_limit(120s)
+  play_on_9_january(cast => {
+    busy_vault(cast)
+    (tab, date) = (cast.curator.open_tab("/"), css("input[type=date]"))
+    var dated = List<Text>(), wrong = List<Text>()
+    visit_forms(tab, button => {
+      if tab.count(date) == 0 { return }
+      dated.push(button)
+      if tab.value(date) != "" or tab.attribute(date, "required") is none { wrong.push(button) }
+    })
+
+    expect wrong.is_empty()
+    expect Set.of(dated).size >= 3
+  })
+}
