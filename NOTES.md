@@ -45,7 +45,7 @@ A refused change saves nothing, and the page offers no button that can only be r
 ### Packets
 - The seeds likely alive are the count times the share that sprouted in the latest test, rounded down.
 - The latest test is the one with the latest date, or of two on one date, the one entered last. Recording one from elsewhere takes no seeds, and nor does a new line's or a harvest's.
-- No test is entered with a date after today in the vault's time zone, whether for a new line, a retest or a harvest. The forms offer that today, and the refusal names it. A test that's already saved stays, whatever its date.
+- No test is entered with a date after today in the vault's time zone, whether for a new line, a retest or a harvest. Each form's date starts empty and is required, and the refusal names that today. A test that's already saved stays, whatever its date.
 - A request is for seeds as they're counted, since nobody can tell which are alive.
 - Each line has a reserve of at least 10 living seeds. A request dips into it if it would leave fewer, once it and the promises made before it have gone. Leaving exactly the reserve isn't a dip.
 - Seeds are promised when the curator approves. Until then a request holds nothing. A line's promised total is no secret.

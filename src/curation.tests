@@ -24,6 +24,7 @@ test "a test, a recount and a new reserve move the gauge, and go in the ledger" 
     tab.click("Record a test done elsewhere")
     tab.type("Seeds sown", "20")
     tab.type("Seeds sprouted", "11")
+    tab.type("Tested on", "2027-03-01")
     tab.click("Record")
     tab.click("Recount")
     tab.type("Seeds counted", "180")
@@ -145,6 +146,7 @@ test "so too with a harvest, though the request has bench space" with test_tabs 
     tab.click("Stock grow-out 1")
     tab.type("Seeds sown", "50")
     tab.type("Seeds sprouted", "40")
+    tab.type("Tested on", "2027-03-01")
     tab.click("Add to the packet")
     expect tab.is_visible(leave_it) and packet_of(cast).counted == 190
     cast.curator.send(Server.grow_outs.stock(1, 300, tested(40)))

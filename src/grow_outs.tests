@@ -229,6 +229,7 @@ test "a weak line is rescued, sown, harvested and stocked" with test_tabs {
     vault_tab.click("Stock grow-out 1")
     vault_tab.type("Seeds sown", "50")
     vault_tab.type("Seeds sprouted", "35")
+    vault_tab.type("Tested on", "2027-03-01")
     vault_tab.click("Add to the packet")
     expect vault_tab.texts(css("tbody .badge")) == ["In stock"]
     expect (packet_of(cast).counted, packet_of(cast).alive()) == (500, 350)

@@ -43,7 +43,7 @@ export query one(_user: User, db: State, code: Text) -> ListedLine { listed(code
 // The vault's time zone is the server's.
 pub fn vault_date(now: Moment, zone: Zone) -> time.Date { zone.to_local(now).date }
 
-// The forms offer this date, which may not be the browser's.
+// A line falls due by this date, which may not be the browser's.
 export query today(_user: User, now: Now, zone: ServerZone) -> time.Date { vault_date(now, zone) }
 
 // A germination test as it's typed, which may not make sense.

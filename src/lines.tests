@@ -32,6 +32,7 @@ test "a curator adds a line, and the catalog shows its figures" with test_tabs {
     tab.type("Seeds counted", "210")
     tab.type("Seeds sown", "40")
     tab.type("Seeds sprouted", "41")
+    tab.type("Tested on", "2027-03-01")
     tab.click("Add to the vault")
     expect tab.is_visible("More seeds can't sprout than were sown.")
     tab.type("Seeds sprouted", "30")

@@ -1,6 +1,5 @@
 // Parts that several forms share.
 import widgets/dialog
-import ../../src/lines
 import ./layout { Field }
 
 // A dialog that holds one form, whose last child should be a `FormButtons`.
@@ -22,12 +21,11 @@ pub view NumberField(label: Str, ...input) {
   <div><label>{label} <input inputmode="numeric" autocomplete="off" required .../></label></div>
 }
 
+// The date starts empty, since a wrong one that's later than the line's other tests hides them.
 pub view TestFields() {
-  live today = Server.lines.today()
-
   <div class="field-row">
     <NumberField label="Seeds sown" name="sown"/>
     <NumberField label="Seeds sprouted" name="sprouted"/>
-    <Field label="Tested on" name="tested_on" type="date" value={@today} required/>
+    <Field label="Tested on" name="tested_on" type="date" required/>
   </div>
 }
