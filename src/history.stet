@@ -158,6 +158,7 @@ fn explain(cause: Cause) -> Text {
     :quantity(seeds) => "Its quantity is {seeds}"
     :germination(result) =>
       "The germination test of {day(result.tested_on)} came in at {result.percent()}%"
+    :strike_out(successor) => "A later test was struck out. {explain(:germination(successor))}"
     :recount => "The packet was recounted"
     :reserve => "The line's reserve was changed"
     :other_promises => "The other promises on this line changed"

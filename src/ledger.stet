@@ -1,7 +1,7 @@
 // Each packet's ledger, which records everything that has changed its count, test or reserve.
 import server/backend { Tx, User }
 import ../share/packet { Germination }
-import ../share/wording { seed_count }
+import ../share/wording { day, seed_count }
 import ./access
 import ./account
 import ./rows { Entry, PacketChange }
@@ -60,5 +60,7 @@ fn describe(change: PacketChange) -> Text {
     :test_started(seeds) => "Took {seed_count(seeds)} for a test"
     :test_finished(germination) => "Finished the test at {germination.percent()}%"
     :test_abandoned(why) => "Abandoned the test: {why}"
+    :test_struck_out(_, struck, why) =>
+      "Struck out the test of {day(struck.tested_on)}, in which {struck.sprouted} of {struck.sown} sprouted: {why}"
   }
 }

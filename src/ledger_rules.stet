@@ -79,6 +79,7 @@ fn explains(change: PacketChange, earlier: Figures?, now: Figures) -> Bool {
       and now == Figures { ..with_result(was, result), running_test: none }
     :test_abandoned(_) => was.running_test is not none
       and now == Figures { ..was, running_test: none }
+    :test_struck_out(_, struck, _) => was == Figures { ..now, germination: struck }
     :recounted(counted, _) => was == Figures { ..now, counted }
     :reserve_changed(from, to) => from == was.reserve and now == Figures { ..was, reserve: to }
     :shipped(seeds) | :sown(seeds) => now == Figures { ..was, counted: was.counted - seeds }
@@ -96,6 +97,35 @@ fn with_result(was: Figures, result: Germination) -> Figures {
   }
 }
 
+// `explains` keeps a line at its latest test as new ones are entered, and this as they're struck
+// out.
+pub fn strike_outs_leave_the_latest(before: State, after: State) -> Bool {
+  after.ledger.all_changes(before.ledger, ((code, _), _, new_entry) => {
+    :test_struck_out(entry, struck, _) = (new_entry else return false).change else return true
+    (_, successor) = latest_test(after, code) else return false
+    latest_test(before, code) == (entry, struck)
+      and after.lines.get(code)?.packet.germination == successor
+  })
+}
+
+// A line's latest test that isn't struck out, with the position of its entry.
+fn latest_test(state: State, code: Str) -> (Int, Germination)? {
+  var struck = Set<Int>(), latest: (Int, Germination)? = none
+  for row in state.ledger.all().under(code).reversed() {
+    position = row.key().1
+    match row.value().change {
+      :test_struck_out(entry, _, _) => _ = struck.add(entry)
+      :added(result) | :tested(result) | :test_finished(result) | :restocked(_, result) => {
+        is_outranked = latest is some((_, other)) and other.tested_on >= result.tested_on
+        if not is_outranked and not struck.has(position) { latest = (position, result) }
+      }
+      else => {}
+    }
+  }
+
+  latest
+}
+
 // This goes by totals, so that two shipments or two sowings can't share one entry.
 pub fn entered_movements_happened(before: State, after: State) -> Bool {
   after.ledger.all_changes(before.ledger, ((code, _), _, new_entry) => {
@@ -104,7 +134,7 @@ pub fn entered_movements_happened(before: State, after: State) -> Bool {
       :sown(seeds) => one_more_has_reached(before, after, code, :sown(seeds))
       :restocked(seeds, _) => one_more_has_reached(before, after, code, :stocked(seeds))
       :added(_) | :tested(_) | :recounted(_, _) | :reserve_changed(_, _) => true
-      :test_started(_) | :test_finished(_) | :test_abandoned(_) => true
+      :test_started(_) | :test_finished(_) | :test_abandoned(_) | :test_struck_out(_, _, _) => true
     }
   })
 }

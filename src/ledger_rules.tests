@@ -253,3 +253,50 @@ test "nothing is shipped or stocked while a test is under way" {
     enter(edit state, "cora", :restocked(90, result_from(2028)))
   })
 }
+
+// ## Striking out a test
+
+// In the order that they were entered. The last two share a date, so the last is the latest.
+fn three_results() -> List<Germination> {
+  [result_from(2025), Germination { ..result_from(2026), sprouted: 30 }, result_from(2026)]
+}
+
+fn thrice_tested() -> State {
+  var state = stocked()
+  for result in three_results() { enter(edit state, "cora", :tested(result)) }
+  alter(edit state, packet => { packet.germination = result_from(2026) })
+  state
+}
+
+// `entry` and `successor` are positions among the three results.
+fn strike_out(edit state: State, entry: Int, successor: Int) {
+  struck = state.lines.get("HV-1")?.packet.germination else panic("there's no such line")
+  alter(edit state, packet => { packet.germination = three_results()[successor] })
+  enter(edit state, "cora", :test_struck_out(entry, struck, "Misdated"))
+}
+
+test "only a line's latest test is struck out, and the latest of the rest takes over" {
+  var before = thrice_tested()
+  for latest in reverse 0..3 {
+    for entry in 0..3 {
+      for successor in 0..3 {
+        broken =
+          broken_rule(before, "cora", :curator, state => strike_out(edit state, entry, successor))
+        expect if (entry, successor) == (latest, latest - 1) {
+          broken == ""
+        } else {
+          broken.contains("the latest of the rest")
+        }
+      }
+    }
+
+    if latest > 0 { strike_out(edit before, latest, latest - 1) }
+  }
+}
+
+test "a strike-out moves no seed, and doesn't end a test under way" {
+  expect breaks("says just what", under_test(thrice_tested()), "cora", :curator, state => {
+    if each(true, false) { set_count(edit state, 250) } else { set_test(edit state, none) }
+    strike_out(edit state, 2, 1)
+  })
+}

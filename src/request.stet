@@ -50,6 +50,7 @@ pub type Cause =
   | harvest(Germination)
   | recovery
   | test_started(seeds: Seeds, on: time.Date)
+  | strike_out(successor: Germination)
 
 pub type Happening =
   | submitted(seeds: Seeds)

@@ -40,6 +40,7 @@ pub type PacketChange =
   | test_started(Seeds)
   | test_finished(Germination)
   | test_abandoned(why: Reason)
+  | test_struck_out(entry: Int, germination: Germination, why: Reason)  // `entry` is its position.
 
 // An entry in a packet's ledger. `counted` is the count after the change.
 pub data Entry { at: Moment, by: Text, change: PacketChange, counted: Count }

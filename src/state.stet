@@ -279,6 +279,11 @@ pub State is saved_state.Stored {
     )
     proved require kept_entries
 
+    tx.guard_rule(
+      "only a line's latest test is struck out, and the latest of the rest takes over",
+      ledger_rules.strike_outs_leave_the_latest(before, after),
+    )
+
     kept_causes = tx.keeps_rule(
       "a ledger has no shipment, sowing or harvest that didn't happen",
       ledger_rules.entered_movements_happened(before, after),
