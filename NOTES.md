@@ -14,7 +14,7 @@ A request is the *own* of its present requester and, for good, of whoever asked 
 | Everyone who is signed in | Every line, its gauge, its germination tests, its due date and any test under way | |
 | Anyone in a lab | That lab's requests | Requests seed, and changes, withdraws or hands over the requests that they're the requester of |
 | A lab head | The same | Gives their lab's first approval, and declines or hands over its requests |
-| A curator | Every request, each packet's ledger, the greenhouse and the Testing screen | Promises, declines and ships seed. Starts, finishes and abandons tests. Adds lines, records tests from elsewhere and counts, sets reserves, and takes harvests into stock. Gives up the unsown grow-out of a request that has shipped |
+| A curator | Every request, each packet's ledger, the greenhouse and the Testing screen | Promises, declines and ships seed. Starts, finishes and abandons tests. Adds lines, records tests from elsewhere and counts, strikes out a line's latest test, sets reserves, and takes harvests into stock. Gives up the unsown grow-out of a request that has shipped |
 | A greenhouse manager | Requests that have ever needed the greenhouse, but not what another lab's are for. Also each packet's ledger, and the greenhouse | Commits bench space, or declines at that step. Runs the benches and the grow-outs |
 | An admin | The accounts, and no requests but their own lab's | Adds labs, invites people, gives roles, and loads the sample |
 
@@ -38,6 +38,7 @@ A request is the *own* of its present requester and, for good, of whoever asked 
 17. A test's seeds leave the count exactly once, never come back, and are never promised ones.
 18. A hand-over moves no seed and no bench space, and changes no other request.
 19. A request never leaves the lab that it was made in.
+20. A line goes by its latest test that isn't struck out.
 
 ## Other rules
 A refused change saves nothing, and the page offers no button that can only be refused. That includes bench space when no bench has room, a quantity of a line that can spare none, and starting a test where no number of seeds fits, and stocking a packet that's full, is being tested or has a saved test that's dated ahead.
@@ -45,15 +46,15 @@ A refused change saves nothing, and the page offers no button that can only be r
 ### Packets
 - The seeds likely alive are the count times the share that sprouted in the latest test, rounded down.
 - The latest test is the one with the latest date, or of two on one date, the one entered last. Recording one from elsewhere takes no seeds, and nor does a new line's or a harvest's.
-- No test is entered with a date after today in the vault's time zone, whether for a new line, a retest or a harvest. Each form's date starts empty and is required, and the refusal names that today. A test that's already saved stays, whatever its date.
+- No test is entered with a date after today in the vault's time zone, whether for a new line, a retest or a harvest. Each form's date starts empty and is required, and the refusal names that today. A test that's already saved stays, whatever its date, until it's struck out.
 - A request is for seeds as they're counted, since nobody can tell which are alive.
 - Each line has a reserve of at least 10 living seeds. A request dips into it if it would leave fewer, once it and the promises made before it have gone. Leaving exactly the reserve isn't a dip.
 - Seeds are promised when the curator approves. Until then a request holds nothing. A line's promised total is no secret.
 - A recount can't go below what's promised. The curator declines a request first.
 - A request that would take the last 10 living seeds is refused when it's made.
-- A curator's test, recount, change of reserve or stocking of a harvest is refused if an open request of their own dips into the reserve before it, and wouldn't after it. Another curator has to do it. That goes for any open request, whether or not it's promised or has bench space.
+- A curator's test, strike-out, recount, change of reserve or stocking of a harvest is refused if an open request of their own dips into the reserve before it, and wouldn't after it. Another curator has to do it. That goes for any open request, whether or not it's promised or has bench space.
 - A curator may lower a reserve before they ask, or decline a promise that's ahead of their own. The ledger or the history names them.
-- Every greenhouse manager reads the reason for a recount, for abandoning a test and for giving up a grow-out. It's up to its writer to keep a lab's purpose out of it, and each form whose reason a manager can read says so.
+- Every greenhouse manager reads the reason for a recount, for abandoning or striking out a test and for giving up a grow-out. It's up to its writer to keep a lab's purpose out of it, and each form whose reason a manager can read says so.
 - A line's gauge gives the seeds left alive after its promises, and says so.
 
 ### A test under way
@@ -65,8 +66,15 @@ A refused change saves nothing, and the page offers no button that can only be r
 - If the vault's clock or zone has gone back to before the day that a test started, it can't be finished until that day.
 - A test ends only once. A form that was opened for one test never ends a later one.
 - Recording a test from elsewhere doesn't end the one under way.
-- A curator may end their own request's wait by recording a test from elsewhere, or by abandoning one, so long as that doesn't take their request out of the reserve. The ledger names them, and a colleague still has to ship it.
+- A curator may end their own request's wait by recording a test from elsewhere, or by abandoning or striking out one, so long as that doesn't take their request out of the reserve. The ledger names them, and a colleague still has to ship it.
 - No test can be started on a line with under 19 unpromised seeds. If it's due, its promises wait until one of them is ended, a harvest is stocked, or a test from elsewhere is recorded.
+
+### Striking out a test
+- A curator strikes out a line's latest test, whatever its source, with a reason. A line's only remaining test can't be struck out.
+- The latest of the rest takes over, and acts as a result that's entered at that moment. A request's history says that a later test was struck out, and names the one that took over.
+- No seed moves, and a test under way goes on. A harvest whose test is struck out stays in stock.
+- The struck test stays in the line's list, marked, and never counts again. The ledger names the test, the curator and the reason.
+- A form that was opened for one test never strikes out another, even one with the same date and figures.
 
 ### Tests fall due
 - A line is due from the fifth anniversary of its latest test, or from the second if under 85% sprouted, by the vault's today. A test of 29 February falls due on 1 March.

@@ -199,6 +199,7 @@ fn set_up_users(name: Str) -> Customer {
   vault.abandon_test(curator, vault.start_test(curator, 10, code: tested_line), code: tested_line)
   _ = vault.start_test(curator, 10, code: tested_line)
   admin.send(Server.labs.add(code_of("new-{name}"), "A new lab"))
+  vault.strike_out(leaver, code: tested_line)
   Customer {
     people: [head, user],
     staff: [copy admin, copy curator, copy manager],

@@ -5,6 +5,7 @@ import ../share/packet { Count, Germination, Reserve }
 import ./access
 import ./ledger
 import ./lines { TestResult, vault_date }
+import ./request { Cause }
 import ./reserve
 import ./rows { Name, Reason, Remark }
 import ./state { State }
@@ -27,15 +28,35 @@ export mutation record_test(
 
 // Makes this the line's latest test unless it has a later one, and returns whether it did.
 pub fn apply_result(edit db: State, tx: Tx, code: Str, germination: Germination) -> Bool {
+  if germination.tested_on < lines.find(db, code).packet.germination.tested_on { return false }
+  go_by(edit db, tx, code, germination, :germination(germination))
+  true
+}
+
+fn go_by(edit db: State, tx: Tx, code: Str, germination: Germination, cause: Cause) {
   var line = lines.find(db, code)
   was = line.packet
-  if germination.tested_on < was.germination.tested_on { return false }
   line.packet.germination = germination
   access.permit_packet(db, access.actor(db, tx), code, line.packet)
   db.lines.put(code, line)
-  reserve.review(edit db, tx.now, code, :germination(germination), before_test: was)
-  true
+  reserve.review(edit db, tx.now, code, cause, before_test: was)
 }
+
+// `entry` says which test the curator means, which has to be the latest that isn't struck out.
+export mutation strike_out(edit db: State, edit tx: Tx, code: Text, entry: Int, why: Reason) {
+  access.actor(db, tx).permit(:curate)
+  struck = lines.find(db, code).packet.germination
+  standing = ledger.standing_tests(db, code)
+  if standing.first()?.entry != entry {
+    fail calls.invalid("That test is no longer the line's latest.")
+  }
+
+  successor = standing.get(1)?.germination else fail calls.invalid(only_test)
+  go_by(edit db, tx, code, successor, :strike_out(successor))
+  ledger.record(edit db, tx, code, :test_struck_out(entry, struck, why))
+}
+
+const only_test = "A line's only remaining test can't be struck out. Record the right one first."
 
 // This takes an Edit so that a count from before a shipment can't put its seeds back.
 export mutation recount(

@@ -56,7 +56,8 @@ test "the gauge goes by the latest date, and on a tie by the test that was enter
     expect cora.send(Server.lines.one("HV-1")).packet.alive() == 160
     expect cora.send(Server.curation.record_test("HV-1", tested(30, on: "2027-01-15")))
     expect cora.send(Server.lines.one("HV-1")).packet.alive() == 120
-    expect cora.send(Server.ledger.of_line("HV-1")).tests.map(it => it.sprouted) == [30, 40, 5]
+    expect cora.send(Server.ledger.of_line("HV-1")).tests.map(it => it.germination.sprouted)
+      == [30, 40, 5]
     expect cora.send(Server.curation.record_test("HV-1", tested(50, on: "2999-01-01"))) fails e
       and e.message == "A test can't be dated after today, which is Mar 1, 2027 in the vault."
   })

@@ -38,7 +38,8 @@ test "a harvest frees its trays, and only counts once the curator has stocked it
     cast.curator.send(stocking)
     expect cast.curator.send(stocking) fails e and e.message == "This grow-out isn't at that step."
     expect packet_of(cast).counted == 400 and packet_of(cast).alive() == 376
-    expect cast.rival.send(Server.ledger.of_line("HV-1")).tests.map(it => it.sprouted) == [47, 40]
+    expect cast.rival.send(Server.ledger.of_line("HV-1")).tests.map(it => it.germination.sprouted)
+      == [47, 40]
   })
 }
 

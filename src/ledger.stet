@@ -18,16 +18,37 @@ pub fn record(edit db: State, tx: Tx, code: Str, change: PacketChange) {
 
 pub data ShownEntry { at: Moment, by: Text, text: Text, counted: Int }
 
+// `entry` is the test's position in the ledger, which tells it from another with the same figures.
+pub data ListedTest { key entry: Int, germination: Germination, is_struck_out: Bool }
+
+// The latest comes first.
+fn tests_of(db: State, code: Str) -> List<ListedTest> {
+  var tests = List<(Int, Germination)>(), struck = Set<Int>()
+  for row in db.ledger.all().under(code) {
+    change = row.value().change
+    if change is :test_struck_out(entry, _, _) { _ = struck.add(entry) }
+    if test_in(change) is some(germination) { tests.push((row.key().1, germination)) }
+  }
+
+  tests.sorted_by(it => it.1.tested_on).reversed().map(((entry, germination)) => ListedTest {
+    entry,
+    germination,
+    is_struck_out: struck.has(entry),
+  })
+}
+
+pub fn standing_tests(db: State, code: Str) -> List<ListedTest> {
+  tests_of(db, code).filter(it => not it.is_struck_out)
+}
+
 // Both lists have the newest first. `entries` is none for someone who may not read the ledger.
-pub data Records { tests: List<Germination>, entries: List<ShownEntry>? }
+pub data Records { tests: List<ListedTest>, entries: List<ShownEntry>? }
 
 export query of_line(user: User, db: State, code: Text) -> Records {
-  entries = db.ledger.all().under(code).values()
-  tests =
-    entries.filter_map(entry => test_in(entry.change)).sorted_by(it => it.tested_on).reversed()
+  tests = tests_of(db, code)
   if not access.viewer(db, user).may(:see_stock_work) { return Records { tests, entries: none } }
 
-  shown = entries.reversed().map(entry => ShownEntry {
+  shown = db.ledger.all().under(code).reversed().values().map(entry => ShownEntry {
     at: entry.at,
     by: account.name_of(db, entry.by),
     text: describe(entry.change),

@@ -1,10 +1,120 @@
+import tasks
 import test_tabs { css }
-import server/scenarios
+import server/scenarios { TestClient }
 import ./curation
 import ./lines { gauge_figures, tested }
-import ./vault { add_line, detail, play_on_9_january, promised, stage }
+import ./people { invited }
+import ./request { Key }
+import ./vault {
+  Cast, add_line, approve, ask, book, detail, finish_test, latest_entry, packet_of,
+  play_on_9_january, promise, promised, record_test, stage, start_test, story, strike_out,
+}
+import ./ledger
+import ./grow_outs
 
 with scenarios, test_tabs
+
+const not_the_latest = "That test is no longer the line's latest."
+const only_test = "A line's only remaining test can't be struck out. Record the right one first."
+
+fn entries(cast: Cast) -> List<Text> {
+  (cast.manager.send(Server.ledger.of_line("HV-1")).entries else []).map(it => it.text)
+}
+
+// Returns the curator whose request for 100 a poor result in December has sent to the greenhouse.
+fn curator_with_a_dip(cast: Cast) -> TestClient {
+  record_test(cast, sprouted: 45, on: "2026-11-01")
+  record_test(cast, sprouted: 20, on: "2026-12-01")
+  (cy, _) = invited("cy", :curator, lab: "DRY")
+  key = ask(cy, 100)
+  approve(cast.head, key)
+  promise(cast.curator, key)
+  cy
+}
+
+test "only a curator strikes out a test, and not to end their own dip, and of two at once just one" {
+  play_on_9_january(cast => {
+    cy = curator_with_a_dip(cast)
+    key: Key = ("DRY", 1)
+    expect stage(cast, key) is :greenhouse
+    expect strike_out(cy) fails e and e.message.contains("your own request DRY-1")
+    for other in [cast.manager, cast.head, cast.researcher, cast.admin] {
+      expect strike_out(other) fails e and e.message == "Only a curator can do that."
+    }
+
+    (curators, earlier) = ([cast.curator, invited("cleo", :curator).0], entries(cast))
+    striking = Server.curation.strike_out("HV-1", latest_entry(cy), "Dried out")
+    replies = tasks.map_index(2, i => curators[i].post_call(striking))
+    expect replies.count(reply => reply.status() < 300) == 1
+    expect replies.any(reply => reply.contains(not_the_latest))
+    expect "{packet_of(cast).germination.tested_on}" == "2026-11-01"
+    expect packet_of(cast).alive() == 180 and stage(cast, key) is :ready
+    expect entries(cast)
+      == ["Struck out the test of Dec 1, 2026, in which 20 of 50 sprouted: Dried out"] + earlier
+    expect story(cast, key).last()
+      == "Greenhouse step no longer needed. A later test was struck out. The germination test of Nov 1, 2026 came in at 90%."
+  })
+}
+
+test "just the latest test is struck out, even among twins, and never the only one that's left" {
+  play_on_9_january(cast => {
+    expect strike_out(cast.curator) fails e and e.message == only_test
+    for _ in 0..2 { record_test(cast, sprouted: 20, on: "2026-12-01") }
+    for entry in [-1, 0, 1, 3] {
+      expect cast.curator.send(Server.curation.strike_out("HV-1", entry, "No")) fails e
+        and e.message == not_the_latest
+    }
+
+    strike_out(cast.curator)
+    expect latest_entry(cast.rival) == 1 and packet_of(cast).alive() == 80
+    strike_out(cast.curator)
+    expect strike_out(cast.curator) fails e and e.message == only_test
+
+    // A struck test doesn't outrank one that's entered afterward.
+    record_test(cast, sprouted: 45, on: "2026-07-01")
+    expect packet_of(cast).alive() == 180
+  })
+}
+
+test "a harvest's test and the vault's own are struck out too, while another goes on" {
+  play_on_9_january(cast => {
+    cast.manager.send(Server.grow_outs.rescue("HV-1", "North", 1))
+    cast.manager.send(Server.grow_outs.sow(1, 10))
+    cast.manager.send(Server.grow_outs.harvest(1, 90))
+    cast.curator.send(Server.grow_outs.stock(1, 90, tested(30, on: "2027-01-02")))
+    finish_test(cast.curator, start_test(cast.curator, 20), 10)
+    id = start_test(cast.curator, 20)
+    for percent in [60, 80] {
+      strike_out(cast.curator)
+      expect packet_of(cast).germination.percent() == percent and packet_of(cast).counted == 240
+    }
+
+    finish_test(cast.curator, id, 19)
+    expect packet_of(cast).germination.percent() == 95
+  })
+}
+
+test "the test that takes over can hold a request, and striking that out too releases it" {
+  play_on_9_january(cast => {
+    record_test(cast, sprouted: 5, on: "2026-11-01")
+    record_test(cast, sprouted: 40, on: "2026-12-01")
+    key = promised(cast, 150)
+    book(cast.manager, key)
+    strike_out(cast.curator)
+    named = "A later test was struck out. The germination test of Nov 1, 2026 came in at 10%,"
+    expect stage(cast, key) is :held
+    expect (story(cast, key).last() else "").starts_with("Put on hold. {named}")
+    expect (detail(cast.researcher, key).reason else "").starts_with(named)
+
+    strike_out(cast.curator)
+    expect stage(cast, key) is :ready
+    expect (story(cast, key).last() else "").starts_with(
+      "No longer on hold. A later test was struck"
+    )
+  })
+}
+
+// ## Through the page
 
 test "a test that was dated today by mistake is struck out, and the real ones count" {
   play_on_9_january(cast => {

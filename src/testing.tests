@@ -18,6 +18,7 @@ const has_ended = "That test has already ended."
 // Each is the date, and how many sprouted of how many.
 fn results(cast: Cast, code: Str = "HV-1") -> List<Text> {
   cast.rival.send(Server.ledger.of_line(code)).tests
+    .map(it => it.germination)
     .map(it => "{it.tested_on} {it.sprouted}/{it.sown}")
 }
 

@@ -20,6 +20,7 @@ import ./rows { Code }
 import ./shipping
 import ./standing { Stage, Terms }
 import ./testing
+import ./ledger
 
 pub data Cast {
   admin: TestClient,
@@ -156,4 +157,14 @@ pub fn finish_test(curator: TestClient, id: Str, sprouted: Count, code: Str = "H
 
 pub fn abandon_test(curator: TestClient, id: Str, code: Str = "HV-1") {
   curator.send(Server.testing.abandon(code, id, "Mold"))
+}
+
+// The position in the ledger of the test that a line goes by.
+pub fn latest_entry(reader: TestClient, code: Str = "HV-1") -> Int {
+  tests = reader.send(Server.ledger.of_line(code)).tests
+  tests.first_where(it => not it.is_struck_out)?.entry else panic("every line has a test")
+}
+
+pub fn strike_out(curator: TestClient, code: Str = "HV-1") {
+  curator.send(Server.curation.strike_out(code, latest_entry(curator, code: code), "Misdated"))
 }

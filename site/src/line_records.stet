@@ -1,19 +1,22 @@
 // A line's germination tests, and its ledger.
 import locale
-import ../../share/packet { Germination }
-import ../../src/ledger { ShownEntry }
+import ../../src/ledger { ListedTest, ShownEntry }
 
-pub view Tests(tests: List<Germination>) {
+pub view Tests(tests: List<ListedTest>) {
+  live latest = tests.first_where(it => not it.is_struck_out)
+
   <section>
     <h2>"Germination tests"</h2>
     <ul class="list tests">
-      for i, result in tests key i {
-        <li>
+      for listed in tests {
+        result = listed.germination
+        <li class.struck-out={listed.is_struck_out}>
           <div>
             {locale.date(result.tested_on)}
             <small>"{result.sprouted} of {result.sown} sprouted"</small>
           </div>
-          if i == 0 { <span class="badge primary">"Latest"</span> }
+          if listed.is_struck_out { <span class="badge">"Struck out"</span> }
+          if listed == @latest { <span class="badge primary">"Latest"</span> }
           <span class="figure">"{result.percent()}%"</span>
         </li>
       }
