@@ -61,6 +61,7 @@ td .test-buttons { justify-content: end; white-space: normal; --gap: .25rem }
 
 .testing { --gap: .5rem }
 .testing > h2:first-child, .testing > p { margin: 0 }
+.strike-out { margin-top: .5rem }
 .struck-out > div, .struck-out > .figure { color: var(--muted-foreground); text-decoration: line-through }
 
 /* A request's history */

@@ -1,9 +1,9 @@
 // How a curator looks after a line.
 import calls { Edit }
 import server/backend { ServerZone, Tx }
-import ../share/packet { Count, Germination, Reserve }
-import ./access
-import ./ledger
+import ../share/packet { Count, Germination, Packet, Reserve }
+import ./access { Viewer }
+import ./ledger { ListedTest }
 import ./lines { TestResult, vault_date }
 import ./request { Cause }
 import ./reserve
@@ -51,12 +51,29 @@ export mutation strike_out(edit db: State, edit tx: Tx, code: Text, entry: Int, 
     fail calls.invalid("That test is no longer the line's latest.")
   }
 
-  successor = standing.get(1)?.germination else fail calls.invalid(only_test)
+  successor = successor_among(standing)
   go_by(edit db, tx, code, successor, :strike_out(successor))
   ledger.record(edit db, tx, code, :test_struck_out(entry, struck, why))
 }
 
-const only_test = "A line's only remaining test can't be struck out. Record the right one first."
+fn successor_among(standing: [ListedTest]) -> Germination {
+  standing.get(1)?.germination else fail calls.invalid(
+    "A line's only remaining test can't be struck out. If it's wrong, record the right one first."
+  )
+}
+
+// Why the viewer would be refused striking out the line's latest test, whatever their reason.
+pub fn refusal_to_strike_out(db: State, viewer: Viewer, code: Str) -> Text? {
+  {
+    viewer.permit(:curate)
+    germination = successor_among(ledger.standing_tests(db, code))
+    access.permit_packet(db, viewer, code, Packet { ..lines.find(db, code).packet, germination })
+  } catch refusal {
+    return refusal.message
+  }
+
+  none
+}
 
 // This takes an Edit so that a count from before a shipment can't put its seeds back.
 export mutation recount(

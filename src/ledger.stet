@@ -4,6 +4,7 @@ import ../share/packet { Germination }
 import ../share/wording { day, seed_count }
 import ./access
 import ./account
+import ./curation
 import ./rows { Entry, PacketChange }
 import ./state { State }
 
@@ -42,20 +43,24 @@ pub fn standing_tests(db: State, code: Str) -> List<ListedTest> {
 }
 
 // Both lists have the newest first. `entries` is none for someone who may not read the ledger.
-pub data Records { tests: List<ListedTest>, entries: List<ShownEntry>? }
+pub data Records { tests: List<ListedTest>, entries: List<ShownEntry>?, refusal_to_strike_out: Text? }
 
 export query of_line(user: User, db: State, code: Text) -> Records {
-  tests = tests_of(db, code)
-  if not access.viewer(db, user).may(:see_stock_work) { return Records { tests, entries: none } }
+  viewer = access.viewer(db, user)
+  Records {
+    tests: tests_of(db, code),
+    entries: if viewer.may(:see_stock_work) { shown_entries(db, code) } else { none },
+    refusal_to_strike_out: curation.refusal_to_strike_out(db, viewer, code),
+  }
+}
 
-  shown = db.ledger.all().under(code).reversed().values().map(entry => ShownEntry {
+fn shown_entries(db: State, code: Str) -> List<ShownEntry> {
+  db.ledger.all().under(code).reversed().values().map(entry => ShownEntry {
     at: entry.at,
     by: account.name_of(db, entry.by),
     text: describe(entry.change),
     counted: entry.counted,
   })
-
-  Records { tests, entries: shown }
 }
 
 fn test_in(change: PacketChange) -> Germination? {

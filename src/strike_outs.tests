@@ -15,7 +15,9 @@ import ./grow_outs
 with scenarios, test_tabs
 
 const not_the_latest = "That test is no longer the line's latest."
-const only_test = "A line's only remaining test can't be struck out. Record the right one first."
+
+const only_test =
+  "A line's only remaining test can't be struck out. If it's wrong, record the right one first."
 
 fn entries(cast: Cast) -> List<Text> {
   (cast.manager.send(Server.ledger.of_line("HV-1")).entries else []).map(it => it.text)
@@ -156,5 +158,53 @@ test "a test that was dated today by mistake is struck out, and the real ones co
     expect gauge_figures(tab)[..2] == ["200", "180"] and stage(cast, key) is :awaiting_test
     expect tab.texts(css(".tests .badge")) == ["Struck out", "Struck out", "Latest"]
     expect not tab.is_visible("Strike out the latest test")
+  })
+}
+
+test "a curator is told why they can't strike a test out, in place of the button" {
+  play_on_9_january(cast => {
+    tab = cast.curator.open_tab("/lines/HV-1", browser: "cora")
+    expect tab.texts(css(".strike-out > *")) == [only_test]
+    expect curator_with_a_dip(cast).open_tab("/lines/HV-1").texts(css(".strike-out > *")) == [
+      "That would take your own request DRY-1 out of the reserve, so another curator has to do it.",
+    ]
+
+    tab.reload()
+    expect tab.texts(css(".strike-out button")) == ["Strike out the latest test"]
+    expect cast.manager.open_tab("/lines/HV-1", browser: "gus").count(css(".strike-out")) == 0
+  })
+}
+
+test "a form that was opened for one test never strikes out another" {
+  play_on_9_january(cast => {
+    for _ in 0..2 { record_test(cast, sprouted: 20, on: "2026-12-01") }
+    tab = cast.curator.open_tab("/lines/HV-1")
+    tab.click("Strike out the latest test")
+    tab.type("Why", "Entered twice")
+    if each(true, false) {
+      strike_out(cast.curator)
+    } else {
+      record_test(cast, sprouted: 45, on: "2027-01-09")
+    }
+
+    earlier = entries(cast)
+    test_tabs.wait(15s)
+    expect tab.has_text(css(".struck-test"), "Dec 1, 2026, in which 20 of 50 sprouted")
+    tab.click("Strike it out")
+    expect tab.is_visible(not_the_latest) and entries(cast) == earlier
+  })
+}
+
+test "one test is struck out, whatever the network does" {
+  play_on_9_january(cast => {
+    for _ in 0..2 { record_test(cast, sprouted: 20, on: "2026-12-01") }
+    tab = cast.curator.open_tab("/lines/HV-1")
+    tab.click("Strike out the latest test")
+    tab.type("Why", "Entered twice")
+    tab.set_network(each(:lost_request(1), :lost_reply(1)))
+    tab.click("Strike it out")
+    test_tabs.wait(45s)
+    expect tab.texts(css(".tests .badge")) == ["Struck out", "Latest"]
+      and tab.count(css("dialog")) == 0
   })
 }

@@ -2,7 +2,7 @@
 import locale
 import ../../src/ledger { ListedTest, ShownEntry }
 
-pub view Tests(tests: List<ListedTest>) {
+pub view Tests(tests: List<ListedTest>, children: view()) {
   live latest = tests.first_where(it => not it.is_struck_out)
 
   <section>
@@ -21,6 +21,7 @@ pub view Tests(tests: List<ListedTest>) {
         </li>
       }
     </ul>
+    children()
   </section>
 }
 

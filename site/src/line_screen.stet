@@ -7,7 +7,7 @@ import ../../src/account
 import ../../src/ledger
 import ../../src/lines { ListedLine }
 import ../../src/reading { Card }
-import ./curation { CuratorTools }
+import ./curation { CuratorTools, StrikeOutButton }
 import ./gauge { Gauge }
 import ./layout { Shell }
 import ./line_records { Ledger, Tests }
@@ -43,7 +43,9 @@ view LineScreen(code: Text) at "/lines/{code}" in Shell {
         <RequestForm code={code} packet={@line.packet} seeds={edit @seeds}/>
       }
       <OpenRequests cards={@open.filter(card => card.summary.line == code)}/>
-      <Tests tests={@records.tests}/>
+      <Tests tests={@records.tests}>
+        if @me.duties.has(:curate) { <StrikeOutButton line={@line} records={@records}/> }
+      </Tests>
       if @records.entries is some(entries) { <Ledger entries={entries}/> }
     </div>
   </div>
