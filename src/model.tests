@@ -26,6 +26,7 @@ import ./shipping
 import ./standing { Case, Stage, Terms }
 import ./state { State }
 import ./testing
+import ./ledger
 
 // The Ints are positions among the requests or the grow-outs.
 type Move =
@@ -40,6 +41,7 @@ type Move =
   | withdraw(Int)
   | decline(Int)
   | retest(sprouted: Count, days_ago: Int)
+  | strike_out
   | start_test(seeds: Int)
   | finish_test(sprouted: Count)
   | abandon_test
@@ -89,16 +91,21 @@ fn shifted(date: time.Date, days: Int) -> time.Date {
 }
 
 // `promises` has the positions of the wishes whose seeds are promised, with the earliest first.
+// `scores` has the tests that aren't struck out, with the latest last.
 data Model {
   counted: Int = 200,
   today: time.Date = time.Date { year: 2027, month: 3, day: 1 },
-  latest: Score = Score { on: time.Date { year: 2027, month: 1, day: 15 }, sown: 50, sprouted: 40 },
+  scores: List<Score> = [
+    Score { on: time.Date { year: 2027, month: 1, day: 15 }, sown: 50, sprouted: 40 },
+  ],
   trial: Trial? = none,
   reserve: Int = 60,
   wishes: List<Wish> = [],
   promises: List<Int> = [],
   crops: List<Crop> = [],
 }
+
+fn Model.latest(self) -> Score { @scores[@scores.size - 1] }
 
 fn Model.promised(self) -> Int { @promises.sum(at => @wishes[at].seeds) }
 
@@ -107,7 +114,7 @@ fn Model.trays(self) -> Int {
 }
 
 fn Model.leaves(self, taken: Int, living: Int) -> Bool {
-  (@counted - taken) * @latest.sprouted >= living * @latest.sown
+  (@counted - taken) * @latest().sprouted >= living * @latest().sown
 }
 
 fn Model.taken_through(self, at: Int) -> Int {
@@ -131,19 +138,19 @@ fn Model.is_too_deep(self, at: Int) -> Bool { not @leaves(@taken_through(at), 10
 
 // As text, a 29 February that doesn't exist still comes between the 28th and 1 March.
 fn Model.is_due(self) -> Bool {
-  years = if @latest.sprouted * 20 >= @latest.sown * 17 { 5 } else { 2 }
+  years = if @latest().sprouted * 20 >= @latest().sown * 17 { 5 } else { 2 }
   "{@today}"
-    >= "{@latest.on.year + years}-{@latest.on.month.zero_pad(2)}-{@latest.on.day.zero_pad(2)}"
+    >= "{@latest().on.year + years}-{@latest().on.month.zero_pad(2)}-{@latest().on.day.zero_pad(2)}"
 }
 
 fn Model.enter(edit self, score: Score) {
-  if score.on >= @latest.on { @latest = score }
+  @scores.insert(@scores.count(other => other.on <= score.on), score)
 }
 
 fn Model.note_holds(edit self, before: Model, move: Move) {
   words: Text? = match move {
     :start_test(_) => "test started on {day(@today)}"
-    :retest(_, _) | :finish_test(_) | :stock(_, _) => "test of {day(@latest.on)}"
+    :retest(_, _) | :strike_out | :finish_test(_) | :stock(_, _) => "test of {day(@latest().on)}"
     else => none
   }
 
@@ -244,6 +251,10 @@ fn after(before: Model, by: Person, move: Move) -> Model? {
     :retest(sprouted, days_ago) => {
       next.enter(Score { on: shifted(before.today, -days_ago), sown: 50, sprouted })
       not lifts_own_wish(before, next, by)
+    }
+    :strike_out => {
+      _ = next.scores.pop()
+      not next.scores.is_empty() and not lifts_own_wish(before, next, by)
     }
     :start_test(seeds) => {
       next.counted -= seeds
@@ -364,6 +375,13 @@ fn perform(edit db: State, edit tx: Tx, move: Move) {
       result = tested(sprouted, on: "{shifted(today, -days_ago)}")
       _ = curation.record_test(edit db, edit tx, utc(), "HV-1", result)
     }
+    :strike_out => curation.strike_out(
+      edit db,
+      edit tx,
+      "HV-1",
+      ledger.standing_tests(was, "HV-1")[0].entry,
+      "Misdated",
+    )
     :start_test(seeds) => testing.start(edit db, edit tx, utc(), "HV-1", seeds)
     :finish_test(sprouted) => _ = testing.finish(edit db, edit tx, utc(), "HV-1", test_id, sprouted)
     :abandon_test => testing.abandon(edit db, edit tx, "HV-1", test_id, "Mold")
@@ -395,7 +413,7 @@ fn new_vault() -> State {
 // Most moves take one of the newest requests or grow-outs forward, so that runs get far.
 fn pick(edit rng: random.Rng, model: Model) -> Move {
   seeds = Seeds.of(1 + rng.below(80)) else panic("that's in range")
-  roll = rng.below(31)
+  roll = rng.below(33)
   if model.wishes.is_empty() or roll < 3 { return :ask(seeds) }
   if roll < 7 and not model.crops.is_empty() {
     crop = model.crops.size - 1 - rng.below(min(model.crops.size, 2))
@@ -431,6 +449,7 @@ fn pick(edit rng: random.Rng, model: Model) -> Move {
     18 => :start_test((model.counted - model.promised()) / 2 + rng.below(2))
     19 => :hand_over(at, Person.all[rng.below(Person.all.size)])
     20 => :reassign(at, Person.all[rng.below(Person.all.size)])
+    21 | 22 => :strike_out
     else => steps[min(Int(model.stage(at)), 4)]
   }
 }
@@ -463,7 +482,8 @@ fn expect_true_reason(db: State, model: Model, at: Int) {
   expect (shown is not none) == model.dips(at)
 
   reason = shown else return
-  left = max(model.counted - model.taken_through(at), 0) * model.latest.sprouted / model.latest.sown
+  left =
+    max(model.counted - model.taken_through(at), 0) * model.latest().sprouted / model.latest().sown
   held_by = if model.stage(at) is :held { model.wishes[at].held_by } else { none }
   expect reason.contains("on hold") == (held_by is not none) and reason.contains(held_by else "")
   expect figures_after(reason, "quantity is ").all(seeds => seeds == model.wishes[at].seeds)
@@ -506,6 +526,12 @@ fn expect_true_recipients(db: State, model: Model, person: Person, at: Int) {
 fn expect_agreement(db: State, model: Model, onlooker: Person) {
   packet = lines.find(db, "HV-1").packet
   expect (packet.counted, packet.promised) == (model.counted, model.promised())
+  latest = packet.germination
+  expect Score { on: latest.tested_on, sown: latest.sown, sprouted: latest.sprouted }
+    == model.latest()
+  curator = access.actor(db, tx_for(:curator, person: onlooker))
+  expect (curation.refusal_to_strike_out(db, curator, "HV-1") is none)
+    == (after(model, onlooker, :strike_out) is not none)
   expect db.benches.get("North")?.committed == model.trays()
   for at, wish in model.wishes {
     case = case_at(db, at, model.today)
