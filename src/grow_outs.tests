@@ -338,3 +338,35 @@ test "a manager finds a line by typing, and books a grow-out for it" with test_t
     expect cast.manager.send(Server.grow_outs.list()).map(it => it.line) == ["HV-2"]
   })
 }
+
+test "two lines with one name are told apart by their codes, in each row and form" with test_tabs {
+  play(cast => {
+    vault.add_line(cast, "HV-2", tested(40))
+    for code in ["HV-1", "HV-2"] { cast.manager.send(Server.grow_outs.rescue(code, "North", 2)) }
+    tab = cast.manager.open_tab("/greenhouse")
+    expect tab.texts(css("tbody td:first-child small")) == ["HV-2 · A rescue", "HV-1 · A rescue"]
+    tab.type("Search", "HV-2")
+    scenarios.wait(2s)
+    expect tab.texts(css("tbody td:first-child small")) == ["HV-2 · A rescue"]
+
+    title = css("dialog h2")
+    tab.click("Give up grow-out 2")
+    expect tab.texts(title) == ["Give up on Bere (HV-2)"]
+    tab.click("Cancel")
+    tab.click("Sow grow-out 2")
+    expect tab.texts(title) == ["Sow Bere (HV-2)"]
+    tab.type("Seeds taken from the packet", "30")
+    tab.click("Record the sowing")
+    tab.click("Harvest grow-out 2")
+    expect tab.texts(title) == ["Harvest Bere (HV-2)"]
+    tab.type("Seeds harvested", "330")
+    tab.click("Record the harvest")
+
+    vault_tab = cast.curator.open_tab("/greenhouse", browser: "cora")
+    vault_tab.click("Stock grow-out 2")
+    expect vault_tab.texts(title) == ["Take Bere (HV-2) into stock"]
+    vault_tab.visit("/lines/HV-2")
+    vault_tab.click("Start a test of HV-2")
+    expect vault_tab.texts(title) == ["Start a test of Bere (HV-2)"]
+  })
+}
