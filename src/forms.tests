@@ -57,3 +57,32 @@ test "every date in a form starts empty, and is required" {
     expect Set.of(dated).size >= 3
   })
 }
+
+// The buttons whose forms do nothing to a packet or its grow-outs, or which ask for the line.
+const codeless: List<Text> = [
+  "Add a line", "Add a bench", "Resize North", "Decline", "Book a grow-out", "Rescue",
+]
+
+// Only a code is unique. Both lines here are named Bere.
+test "every row that names a line, and every form that acts on one, shows its code" {
+  set_time_limit(120s)
+  play_on_9_january(cast => {
+    busy_vault(cast)
+    tab = each(cast.curator, cast.manager).open_tab("/")
+    var wrong = List<Text>(), forms = 0
+    for address in screens {
+      tab.visit(address)
+      rows = tab.texts(css("main tr, main li, main hgroup"))
+      wrong.extend(rows.filter(row => row.contains("Bere") and not row.contains("HV-")))
+    }
+
+    visit_forms(tab, button => {
+      if codeless.any(start => button.starts_with(start)) { return }
+      forms += 1
+      if not tab.has_text(css("dialog[open]"), "HV-") { wrong.push(button) }
+    })
+
+    expect wrong.is_empty()
+    expect forms >= 5
+  })
+}
