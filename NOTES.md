@@ -44,6 +44,7 @@ A request is the *own* of its present requester and, for good, of whoever asked 
 A refused change saves nothing, and the page offers no button that can only be refused. That includes bench space when no bench has room, a quantity of a line that can spare none, and starting a test where no number of seeds fits, and stocking a packet that's full, is being tested or has a saved test that's dated ahead.
 
 ### Packets
+- Two lines may share a name. So each row that names a line shows its code too, and so does each form for sowing, harvesting, stocking, giving up, testing, recounting or shipping. Searching the grow-outs finds a code.
 - The seeds likely alive are the count times the share that sprouted in the latest test, rounded down.
 - The latest test is the one with the latest date, or of two on one date, the one entered last. Recording one from elsewhere takes no seeds, and nor does a new line's or a harvest's.
 - No test is entered with a date after today in the vault's time zone, whether for a new line, a retest or a harvest. Each form's date starts empty and is required, and the refusal names that today. A test that's already saved stays, whatever its date, until it's struck out.

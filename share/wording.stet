@@ -7,6 +7,9 @@ pub fn seed_count(seeds: Int) -> Text { seeds.with_noun("seed", "seeds") }
 
 pub fn tray_count(trays: Int) -> Text { trays.with_noun("tray", "trays") }
 
+// Two lines may share a name.
+pub fn line_label(name: Str, code: Str) -> Text { "{name} ({code})" }
+
 pub fn day(date: time.Date) -> Text { zone.format("%b %-d, %Y", date.start_of_day()) }
 
 // What a new test's form and its refusal both say.

@@ -159,12 +159,12 @@ test "nobody is offered bench space that no bench has" with test_tabs {
     expect tab.texts(css(".actions button")) == ["Decline"]
     expect tab.has_text(css(".no-room"), "No bench has 3 trays free")
     tab.click("Greenhouse")
-    expect tab.is_visible("Book a grow-out") and tab.is_visible("Rescue Bere")
+    expect tab.is_visible("Book a grow-out") and tab.is_visible("Rescue Bere (HV-1)")
 
     for bench in ["North", "South"] { cast.manager.send(Server.grow_outs.rescue("HV-2", bench, 2)) }
     tab.reload()
     expect tab.count(css(".neglected li")) == 1
-    expect not tab.is_visible("Book a grow-out") and not tab.is_visible("Rescue Bere")
+    expect not tab.is_visible("Book a grow-out") and not tab.is_visible("Rescue Bere (HV-1)")
   })
 }
 

@@ -210,8 +210,8 @@ test "a weak line is rescued, sown, harvested and stocked" with test_tabs {
   play(cast => {
     record_test(cast, sprouted: 10)
     tab = cast.manager.open_tab("/greenhouse")
-    expect tab.texts(css(".neglected small")) == ["40 alive, with a reserve of 60"]
-    tab.click("Rescue Bere")
+    expect tab.texts(css(".neglected small")) == ["HV-1 · 40 alive, with a reserve of 60"]
+    tab.click("Rescue Bere (HV-1)")
     tab.type(css("select[name=bench]"), "North (6 free)")
     tab.type("Trays", "2")
     tab.click("Book")
@@ -321,8 +321,8 @@ test "a line whose rescue has failed is listed as weak again" with test_tabs {
     cast.manager.send(Server.grow_outs.rescue("HV-1", "North", 4))
     lose_crop(cast, 1, :booked)
     tab = cast.manager.open_tab("/greenhouse")
-    expect tab.is_visible("Rescue Bere")
-    expect tab.texts(css("tbody small")) == ["A rescue", "4 trays", "Mildew"]
+    expect tab.is_visible("Rescue Bere (HV-1)")
+    expect tab.texts(css("tbody small")) == ["HV-1 · A rescue", "4 trays", "Mildew"]
   })
 }
 

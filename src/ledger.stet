@@ -43,7 +43,11 @@ pub fn standing_tests(db: State, code: Str) -> List<ListedTest> {
 }
 
 // Both lists have the newest first. `entries` is none for someone who may not read the ledger.
-pub data Records { tests: List<ListedTest>, entries: List<ShownEntry>?, refusal_to_strike_out: Text? }
+pub data Records {
+  tests: List<ListedTest>,
+  entries: List<ShownEntry>?,
+  refusal_to_strike_out: Text?,
+}
 
 export query of_line(user: User, db: State, code: Text) -> Records {
   viewer = access.viewer(db, user)
@@ -86,7 +90,6 @@ fn describe(change: PacketChange) -> Text {
     :test_started(seeds) => "Took {seed_count(seeds)} for a test"
     :test_finished(germination) => "Finished the test at {germination.percent()}%"
     :test_abandoned(why) => "Abandoned the test: {why}"
-    :test_struck_out(_, struck, why) =>
-      "Struck out the test of {day(struck.tested_on)}, in which {struck.sprouted} of {struck.sown} sprouted: {why}"
+    :test_struck_out(_, struck, why) => "Struck out the test of {day(struck.tested_on)}, in which {struck.sprouted} of {struck.sown} sprouted: {why}"
   }
 }

@@ -10,8 +10,8 @@ with scenarios, test_tabs
 // Each request is known by its number of seeds.
 fn expect_console(person: scenarios.TestClient, yours: [Int], others: [Int], due: List<Text> = []) {
   tab = person.open_tab("/")
-  expect tab.texts(css(".yours h3")) == yours.map(seeds => "{seeds} seeds of Bere")
-  expect tab.texts(css(".others h3")) == others.map(seeds => "{seeds} seeds of Bere")
+  expect tab.texts(css(".yours h3")) == yours.map(seeds => "{seeds} seeds of Bere (HV-1)")
+  expect tab.texts(css(".others h3")) == others.map(seeds => "{seeds} seeds of Bere (HV-1)")
   expect tab.texts(css(".stats dd"))
     == ["{yours.size}", "{yours.size + others.size}", "1", "0"] + due
 }

@@ -101,7 +101,8 @@ fn adds_no_step(before: State, after: State) -> Bool {
   })
 }
 
-// After a test, a strike-out, a recount, a new reserve or a harvest, the caller's own dips are all still dips.
+// After a test, a strike-out, a recount, a new reserve or a harvest, the caller's own dips are all
+// still dips.
 pub fn own_dips_remain(before: State, after: State, user_id: Str) -> Bool {
   after.ledger.all_changes(before.ledger, ((code, _), _, new_entry) => {
     if new_entry?.change is some(:added(_) | :shipped(_) | :sown(_) | :test_started(_)) {
@@ -173,8 +174,8 @@ fn is_cause(before: State, after: State, key: Key, request: Request, cause: Caus
     some(:tested(result) | :test_finished(result)) => cause == :germination(result)
     some(:test_started(seeds)) => after.lines.get(request.line)?.running_test is some(running)
       and cause == :test_started(seeds, running.started_on)
-    some(:test_struck_out(_, _, _)) => after.lines.get(request.line) is some(line)
-      and cause == :strike_out(line.packet.germination)
+    some(:test_struck_out(_, _, _)) =>
+      after.lines.get(request.line) is some(line) and cause == :strike_out(line.packet.germination)
     some(:restocked(_, result)) => cause == :harvest(result)
     some(:recounted(_, _)) => cause is :recount
     some(:reserve_changed(_, _)) => cause is :reserve

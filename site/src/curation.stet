@@ -1,6 +1,7 @@
 // The curator's buttons on a line's screen, and the forms that they open.
 import editing { Draft }
 import locale
+import ../../share/wording { line_label }
 import ../../src/curation { Details }
 import ../../src/ledger { ListedTest, Records }
 import ../../src/lines { ListedLine }
@@ -18,7 +19,7 @@ pub view CuratorTools(line: ListedLine) {
     <button class="ghost" on.click={@tool = :recounting}>"Recount"</button>
     <button class="ghost" on.click={@tool = :editing_line}>"Edit"</button>
     match @tool {
-      some(:testing) => <TestDialog code={line.code} on.close={@tool = none}/>
+      some(:testing) => <TestDialog line={line} on.close={@tool = none}/>
       some(:recounting) => <RecountDialog line={line} on.close={@tool = none}/>
       some(:editing_line) => <EditDialog line={line} on.close={@tool = none}/>
       none => {}
@@ -26,11 +27,14 @@ pub view CuratorTools(line: ListedLine) {
   </div>
 }
 
-view TestDialog(code: Text, on.close) {
-  <FormDialog title="Record a test done elsewhere" on.close={on.close()}>
+view TestDialog(line: ListedLine, on.close) {
+  <FormDialog
+    title="Record a test of {line_label(line.name, line.code)} done elsewhere"
+    on.close={on.close()}
+  >
     <form
       on.submit={
-        is_latest = await Server.curation.record_test(code, form)
+        is_latest = await Server.curation.record_test(line.code, form)
         if not is_latest { say_it_is_older() }
         on.close()
       }
@@ -67,7 +71,7 @@ pub view StrikeOutButton(line: ListedLine, records: Records) {
 view StrikeOutDialog(line: ListedLine, struck: ListedTest, on.close) {
   live result = struck.germination
 
-  <FormDialog title="Strike out a test of {line.name}" on.close={on.close()}>
+  <FormDialog title="Strike out a test of {line_label(line.name, line.code)}" on.close={on.close()}>
     <form
       key={struck.entry}
       on.submit={
@@ -88,7 +92,7 @@ view StrikeOutDialog(line: ListedLine, struck: ListedTest, on.close) {
 view RecountDialog(line: ListedLine, on.close) {
   var draft = Draft.of(line.packet.counted)
 
-  <FormDialog title="Recount the packet" on.close={on.close()}>
+  <FormDialog title="Recount {line_label(line.name, line.code)}" on.close={on.close()}>
     <form
       edits={edit @draft}
       key={line.code}

@@ -1,5 +1,6 @@
 // The greenhouse's benches, and what's growing on them.
 import icons { Icon }
+import ../../share/wording { line_label }
 import ../../src/account
 import ../../src/benches
 import ../../src/grow_outs
@@ -52,13 +53,15 @@ view GreenhouseScreen() at "/greenhouse" in Shell {
           <li>
             <div>
               <a href="/lines/{line.code}">{line.name}</a>
-              <small>"{line.packet.alive()} alive, with a reserve of {line.packet.reserve}"</small>
+              <small>
+                "{line.code} · {line.packet.alive()} alive, with a reserve of {line.packet.reserve}"
+              </small>
             </div>
             <Strip packet={line.packet}/>
             if @can_book {
               <button
                 class="small"
-                aria-label="Rescue {line.name}"
+                aria-label="Rescue {line_label(line.name, line.code)}"
                 on.click={@rescued_line = line.code}
               >
                 "Rescue"

@@ -3,7 +3,7 @@ import calls
 import text_search
 import widgets/combobox { Option, SearchableSelect }
 import ../../share/packet { last_seeds }
-import ../../share/wording { seed_count }
+import ../../share/wording { line_label, seed_count }
 import ../../src/grow_outs { ListedGrowOut, Progress }
 import ../../src/lines { ListedLine }
 import ./bench_parts { BenchField }
@@ -12,7 +12,7 @@ import ./forms { FormButtons, FormDialog, NumberField, TestFields }
 pub view RescueDialog(all_lines: List<ListedLine>, code: Text, on.close) {
   var search = ""
   live options =
-    all_lines.map(line => Option { value: line.code, label: "{line.name} ({line.code})" })
+    all_lines.map(line => Option { value: line.code, label: line_label(line.name, line.code) })
 
   <FormDialog title="Book a grow-out" on.close={on.close()}>
     // allow(unchecked-edit): This only adds a grow-out, and the line is a suggestion.
@@ -42,10 +42,12 @@ pub view RescueDialog(all_lines: List<ListedLine>, code: Text, on.close) {
   </FormDialog>
 }
 
+fn label(grow_out: ListedGrowOut) -> Text { line_label(grow_out.line_name, grow_out.line) }
+
 pub view SowDialog(grow_out: ListedGrowOut, on.close) {
   live packet = grow_out.packet
 
-  <FormDialog title="Sow {grow_out.line_name}" on.close={on.close()}>
+  <FormDialog title="Sow {label(grow_out)}" on.close={on.close()}>
     <form
       on.submit={
         await Server.grow_outs.sow(grow_out.number, form)
@@ -66,7 +68,7 @@ pub view SowDialog(grow_out: ListedGrowOut, on.close) {
 }
 
 pub view HarvestDialog(grow_out: ListedGrowOut, on.close) {
-  <FormDialog title="Harvest {grow_out.line_name}" on.close={on.close()}>
+  <FormDialog title="Harvest {label(grow_out)}" on.close={on.close()}>
     <form
       on.submit={
         await Server.grow_outs.harvest(grow_out.number, form)
@@ -83,7 +85,7 @@ pub view HarvestDialog(grow_out: ListedGrowOut, on.close) {
 }
 
 pub view StockDialog(grow_out: ListedGrowOut, harvested: Int, on.close) {
-  <FormDialog title="Take {grow_out.line_name} into stock" on.close={on.close()}>
+  <FormDialog title="Take {label(grow_out)} into stock" on.close={on.close()}>
     // allow(unchecked-edit): The manager's count never changes, and a harvest is only stocked once.
     <form
       on.submit={
@@ -102,7 +104,7 @@ pub view StockDialog(grow_out: ListedGrowOut, harvested: Int, on.close) {
 pub view GiveUpDialog(grow_out: ListedGrowOut, on.close) {
   live decision = calls.deciding_on(Progress { number: grow_out.number, growth: grow_out.growth })
 
-  <FormDialog title="Give up on {grow_out.line_name}" on.close={on.close()}>
+  <FormDialog title="Give up on {label(grow_out)}" on.close={on.close()}>
     <form
       on.submit={
         await Server.grow_outs.give_up(@decision.seen, form)

@@ -8,13 +8,20 @@ import ../../src/grow_outs { ListedGrowOut }
 import ../../src/rows { Growth }
 import ./grow_out_forms { GiveUpDialog, HarvestDialog, SowDialog, StockDialog }
 
-data GrowOutRow { number: Int, line_name: Text, bench: Text, state: Text, since: Moment }
+data GrowOutRow {
+  number: Int,
+  line: Text,
+  line_name: Text,
+  bench: Text,
+  state: Text,
+  since: Moment,
+}
 
 GrowOutRow is fields.Fields
 
 fn GrowOutRow.new(grow_out: ListedGrowOut) -> GrowOutRow {
-  ListedGrowOut { number, line_name, bench, since, growth, .. } = grow_out
-  GrowOutRow { number, line_name, bench, state: look(growth).0, since }
+  ListedGrowOut { number, line, line_name, bench, since, growth, .. } = grow_out
+  GrowOutRow { number, line, line_name, bench, state: look(growth).0, since }
 }
 
 // A badge's words and its tone.
@@ -39,7 +46,7 @@ fn particulars(growth: Growth) -> Text {
 
 pub view GrowOutTable(all: List<ListedGrowOut>, duties: List<Duty>) {
   live columns = [
-    column("line_name", "Line"),
+    column("line_name", "Line", also_shows: ["line"]),
     column("bench", "Bench", filter: true),
     column("state", "State", filter: true),
     column("since", "Since", searchable: false),
@@ -70,6 +77,7 @@ view LineCell(grow_out: ListedGrowOut) {
   <div class="two-lines">
     <a href="/lines/{grow_out.line}">{grow_out.line_name}</a>
     <small>
+      "{grow_out.line} · "
       if grow_out.request is some((lab, number)) {
         "For " <a href="/requests/{lab}/{number}">"{lab}-{number}"</a>
       } else {

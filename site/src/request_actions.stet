@@ -2,7 +2,7 @@
 import calls
 import widgets/dialog
 import ../../share/packet { Seeds, trays_for }
-import ../../share/wording { seed_count, tray_count }
+import ../../share/wording { line_label, seed_count, tray_count }
 import ../../src/access { Action }
 import ../../src/approvals
 import ../../src/hand_overs
@@ -22,7 +22,7 @@ pub view RequestActions(detail: Detail, recipients: List<Recipient>) {
 
   fn ship() {
     if await dialog.confirm(
-      "Ship {@seeds}?",
+      "Ship {@seeds} of {line_label(detail.summary.line_name, detail.summary.line)}?",
       detail: "They come off the packet's count, and this can't be undone.",
       accept: "It has shipped",
     ) {

@@ -1,6 +1,6 @@
 // Open requests, each as a card with its packet's gauge.
 import widgets/relative_time { RelativeTime }
-import ../../share/wording { seed_count }
+import ../../share/wording { line_label, seed_count }
 import ../../src/reading { Card }
 import ./gauge { Gauge }
 import ./stages { StageBadge }
@@ -18,7 +18,7 @@ view RequestCard(card: Card) {
     <div class="two-lines">
       <h3>
         <a href="/requests/{@summary.lab}/{@summary.number}">
-          "{seed_count(@summary.seeds)} of {@summary.line_name}"
+          "{seed_count(@summary.seeds)} of {line_label(@summary.line_name, @summary.line)}"
         </a>
       </h3>
       <small>

@@ -1,7 +1,7 @@
 // One request, with its gauge and its history.
 import locale
 import ../../share/packet { last_seeds, trays_for }
-import ../../share/wording { seed_count, tray_count }
+import ../../share/wording { line_label, seed_count, tray_count }
 import ../../src/history { ShownEvent }
 import ../../src/reading
 import ./gauge { Gauge }
@@ -18,7 +18,7 @@ view RequestScreen(lab: Text, number: Int) at "/requests/{lab}/{number}" in Shel
   <title>"Request {@summary.reference}"</title>
   <header>
     <hgroup>
-      <h1>"{seed_count(@summary.seeds)} of {@summary.line_name}"</h1>
+      <h1>"{seed_count(@summary.seeds)} of {line_label(@summary.line_name, @summary.line)}"</h1>
       <p>"{@summary.reference} · {@summary.requester} · {@summary.lab_name}"</p>
     </hgroup>
     <StageBadge summary={@summary}/>

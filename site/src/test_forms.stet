@@ -3,7 +3,7 @@ import locale
 import time
 import widgets/toasts
 import ../../share/packet { fewest_to_test }
-import ../../share/wording { seed_count, test_range }
+import ../../share/wording { line_label, seed_count, test_range }
 import ../../src/lines { ListedLine }
 import ../../src/rows { RunningTest }
 import ../../src/testing
@@ -57,7 +57,7 @@ pub view TestButtons(line: ListedLine, today: time.Date) {
 }
 
 view StartDialog(line: ListedLine, on.close) {
-  <FormDialog title="Start a test of {line.name}" on.close={on.close()}>
+  <FormDialog title="Start a test of {line_label(line.name, line.code)}" on.close={on.close()}>
     <form
       key={line.code}
       on.submit={
@@ -75,7 +75,7 @@ view StartDialog(line: ListedLine, on.close) {
 }
 
 view FinishDialog(line: ListedLine, running: RunningTest, on.close) {
-  <FormDialog title="Finish the test of {line.name}" on.close={on.close()}>
+  <FormDialog title="Finish the test of {line_label(line.name, line.code)}" on.close={on.close()}>
     <form
       key={running.id}
       on.submit={
@@ -97,7 +97,7 @@ pub fn say_it_is_older() {
 }
 
 view AbandonDialog(line: ListedLine, running: RunningTest, on.close) {
-  <FormDialog title="Abandon the test of {line.name}" on.close={on.close()}>
+  <FormDialog title="Abandon the test of {line_label(line.name, line.code)}" on.close={on.close()}>
     <form
       key={running.id}
       on.submit={
