@@ -13,9 +13,9 @@ import ./vault {
 
 with scenarios
 
-fn reason(cast: Cast, key: Key) -> Text { detail(cast.researcher, key).reason else "" }
+pub fn reason(cast: Cast, key: Key) -> Text { detail(cast.researcher, key).reason else "" }
 
-fn booked(cast: Cast, seeds: Int) -> Key {
+pub fn booked(cast: Cast, seeds: Int) -> Key {
   key = promised(cast, seeds)
   book(cast.manager, key)
   key
