@@ -51,7 +51,7 @@ type Move =
   | recount(Count)
   | sow(at: Int, seeds: Seeds)
   | harvest(Int)
-  | stock(at: Int, seeds: Seeds)
+  | stock(at: Int, seeds: Seeds, sprouted: Count)
   | give_up(Int)  // by a manager
   | waive(Int)    // the same, by a curator
 
@@ -74,8 +74,12 @@ data Wish {
   approvers: List<Person> = [],
   crop: Int? = none,
   ending: Stage? = none,
-  held_by: Text? = none,  // the words that name the test which put it on hold
+  held_by: Blame? = none,  // the test that put it on hold
+  step_by: Blame? = none,  // what last added or dropped its greenhouse step
 }
+
+// `words` name a cause, and `score` is its result, if it has one. The figures are of the time.
+data Blame { words: Text, score: Score? = none, seeds: Int = 0, left: Int = 0 }
 
 fn Wish.is_own(self, person: Person) -> Bool { person == @by or @authors.has(person) }
 
@@ -147,18 +151,52 @@ fn Model.enter(edit self, score: Score) {
   @scores.insert(@scores.count(other => other.on <= score.on), score)
 }
 
-fn Model.note_holds(edit self, before: Model, move: Move) {
-  words: Text? = match move {
+fn Model.left(self, at: Int) -> Int {
+  max(@counted - @taken_through(at), 0) * @latest().sprouted / @latest().sown
+}
+
+// What the move that has just been made is to this wish.
+fn Model.blame(self, move: Move, at: Int) -> Blame {
+  is_result = move is :retest(_, _) | :strike_out | :finish_test(_) | :stock(_, _, _)
+  words: Text = match move {
+    _ if is_result => "at {@latest().sprouted * 100 / @latest().sown}%"
+    :ask(_) if at == @wishes.size - 1 => "Its quantity is"
+    :change(changed, _) if changed == at => "Its quantity is"
     :start_test(_) => "test started on {day(@today)}"
-    :retest(_, _) | :strike_out | :finish_test(_) | :stock(_, _) => "test of {day(@latest().on)}"
-    else => none
+    :recount(_) => "recounted"
+    :set_reserve(_) => "reserve was changed"
+    :sow(_, _) => "was sown"
+    else => "other promises"
   }
 
-  for at in 0..before.wishes.size {
+  score = if is_result { @latest() } else { none }
+  Blame { words, score, seeds: @wishes[at].seeds, left: @left(at) }
+}
+
+fn Model.has_step(self, at: Int) -> Bool {
+  at < @wishes.size and (@dips(at) or @wishes[at].crop is not none)
+}
+
+fn Model.note_causes(edit self, before: Model, move: Move) {
+  for at in 0..@wishes.size {
+    (blame, had_crop) = (@blame(move, at), before.wishes.get(at)?.crop is not none)
     if not @is_too_deep(at) {
       @wishes[at].held_by = none
-    } else if @wishes[at].crop is not none and not before.is_too_deep(at) {
-      @wishes[at].held_by = words
+    } else if had_crop and not before.is_too_deep(at) {
+      @wishes[at].held_by = if blame.score is some(score) {
+        Blame { ..blame, words: "test of {day(score.on)} came in {blame.words}" }
+      } else if move is :start_test(_) {
+        blame
+      } else {
+        none
+      }
+    }
+
+    has_lapsed = had_crop and @wishes[at].crop is none and @promises.has(at) and not before.dips(at)
+    if has_lapsed and not @has_step(at) {
+      @wishes[at].step_by = Blame { words: "had stopped dipping" }
+    } else if has_lapsed or @has_step(at) != before.has_step(at) {
+      @wishes[at].step_by = blame
     }
   }
 }
@@ -230,7 +268,8 @@ fn after(before: Model, by: Person, move: Move) -> Model? {
     }
     :change(at, seeds) => {
       next.release(at)
-      next.wishes[at] = Wish { by, authors: before.wishes[at].authors + [by], seeds }
+      Wish { authors, step_by, .. } = before.wishes[at]
+      next.wishes[at] = Wish { by, authors: authors + [by], seeds, step_by }
       before.wishes[at].ending is none
         and by == before.wishes[at].by
         and seeds != before.wishes[at].seeds
@@ -292,9 +331,9 @@ fn after(before: Model, by: Person, move: Move) -> Model? {
       next.crops[at].phase = :harvested
       before.crops[at].phase is :sown
     }
-    :stock(at, seeds) => {
+    :stock(at, seeds, sprouted) => {
       next.counted += seeds
-      next.enter(Score { on: before.today, sown: 50, sprouted: 35 })
+      next.enter(Score { on: before.today, sown: 50, sprouted })
       next.end_crop(at)
       before.crops[at].phase is :harvested
         and before.trial is none
@@ -313,7 +352,7 @@ fn after(before: Model, by: Person, move: Move) -> Model? {
   }
 
   if not is_allowed { return none }
-  next.note_holds(before, move)
+  next.note_causes(before, move)
   next
 }
 
@@ -390,8 +429,8 @@ fn perform(edit db: State, edit tx: Tx, move: Move) {
       _ = curation.recount(edit db, edit tx, "HV-1", Edit.of(packet.counted, count), "Yearly")
     :sow(at, seeds) => grow_outs.sow(edit db, edit tx, at + 1, seeds)
     :harvest(at) => grow_outs.harvest(edit db, edit tx, at + 1, harvest_size)
-    :stock(at, seeds) =>
-      grow_outs.stock(edit db, edit tx, utc(), at + 1, seeds, tested(35, on: "{today}"))
+    :stock(at, seeds, sprouted) =>
+      grow_outs.stock(edit db, edit tx, utc(), at + 1, seeds, tested(sprouted, on: "{today}"))
     :give_up(at) | :waive(at) => {
       growth = was.grow_outs.get(at + 1)?.growth else panic("the model has it")
       grow_outs.give_up(edit db, edit tx, Seen.of(Progress { number: at + 1, growth }), "Mildew")
@@ -420,7 +459,7 @@ fn pick(edit rng: random.Rng, model: Model) -> Move {
     moves: List<Move> = [
       :sow(crop, seeds),
       :harvest(crop),
-      :stock(crop, seeds),
+      :stock(crop, seeds, [1, 15, 35, 35][rng.below(4)]),
       :give_up(crop),
       :waive(crop),
     ]
@@ -462,11 +501,12 @@ fn pick_person(edit rng: random.Rng, model: Model, move: Move) -> Person {
   }
 }
 
-// Whether the last word in a request's history is that it has the greenhouse step.
-fn history_has_step(db: State, key: Key) -> Bool {
-  events = access.events(db, access.actor(db, tx_for(:curator)), key)
-  events.last_where(it => it.what is :step_added(_, _, _) | :step_dropped(_))?.what
-    is some(:step_added(_, _, _))
+// The last word in a request's history on the greenhouse step says whether it has it, and why.
+fn expect_true_history(db: State, model: Model, at: Int) {
+  told = history.shown(db, access.actor(db, tx_for(:curator)), ("DRY", at + 1))
+  word = told.last_where(it => it.text.starts_with("Greenhouse step"))?.text else ""
+  expect word.starts_with("Greenhouse step added") == model.has_step(at)
+  expect word.contains(model.wishes[at].step_by?.words else "")
 }
 
 // Each number that comes straight after these words.
@@ -476,19 +516,26 @@ fn figures_after(text: Str, words: Str) -> List<Int> {
     .filter_map(rest => { rest.replace(",", " ").replace(".", " ").cut(' ').0.to_int() })
 }
 
-// A request's page gives a reason just when it dips, and every figure in that is today's.
+// A request's page gives a reason just when it dips, with the true cause and today's figures.
 fn expect_true_reason(db: State, model: Model, at: Int) {
   shown = reading.one(fake_user("ann"), db, model.today.start_of_day(), utc(), "DRY", at + 1).reason
   expect (shown is not none) == model.dips(at)
 
-  reason = shown else return
-  left =
-    max(model.counted - model.taken_through(at), 0) * model.latest().sprouted / model.latest().sown
-  held_by = if model.stage(at) is :held { model.wishes[at].held_by } else { none }
-  expect reason.contains("on hold") == (held_by is not none) and reason.contains(held_by else "")
-  expect figures_after(reason, "quantity is ").all(seeds => seeds == model.wishes[at].seeds)
+  (reason, wish) = (shown else return, model.wishes[at])
+  blame = wish.held_by else wish.step_by else panic("something made it dip")
+  is_struck = blame.score is some(score) and not model.scores.has(score)
+  expect reason.contains("on hold") == (wish.held_by is not none)
+  expect reason.contains("has been struck out") == is_struck
+  expect reason.contains(if is_struck { "test of {day(model.latest().on)}" } else { blame.words })
+
+  // It only says "so" of a cause if nothing else has moved the figure since.
+  if reason.contains(", so this request") and wish.seeds == blame.seeds {
+    expect model.left(at) == blame.left
+  }
+
+  expect figures_after(reason, "quantity is ").all(seeds => seeds == wish.seeds)
   expect figures_after(reason, "reserve of ") == [model.reserve]
-  expect figures_after(reason, "leave ") == [left]
+  expect figures_after(reason, "leave ") == [model.left(at)]
 }
 
 // Each has a button just when pressing it could work. If any quantity would, the smallest does.
@@ -538,7 +585,7 @@ fn expect_agreement(db: State, model: Model, onlooker: Person) {
     expect case.stage() == model.stage(at) and case.request.requester == wish.by.name
     if wish.ending is none {
       expect case.ahead + wish.seeds == model.taken_through(at)
-      expect history_has_step(db, case.key) == (model.dips(at) or wish.crop is not none)
+      expect_true_history(db, model, at)
       expect history.has_hold(db.events, case.key) == (wish.held_by is not none)
       expect_true_reason(db, model, at)
       expect_true_buttons(db, model, onlooker, at)

@@ -52,31 +52,47 @@ fn line_is_explained(before: State, after: State, code: Str) -> Bool {
   packet = after.lines.get(code)?.packet else return false
   takings(after, code).all(((key, taken)) => {
     request = inside(after.requests.get(key) else return false)
-    request_is_explained(before, after, key, request, packet, living_after(packet, taken))
+    request_is_explained(before, after, key, request, packet, taken)
   })
 }
 
-// `left` is how many living seeds the request would leave.
+// `taken` is how many seeds the request and the promises ahead of it would take.
 fn request_is_explained(
   before: State,
   after: State,
   key: Key,
   request: Request,
   packet: Packet,
-  left: Int,
+  taken: Int,
 ) -> Bool {
+  left = living_after(packet, taken)
   needs_step = left < packet.reserve or request.booking is not none
   (position, word) = last_word_on_step(after, key) else return not needs_step
   is_old = before.events.has((key.0, key.1, position))
+  has_lapsed = step_has_lapsed(before, key, request, taken)
   match word {
+    :step_added(_, _, _) if is_old => needs_step and not has_lapsed
     :step_added(cause, said_left, reserve) => needs_step
-      and (is_old
-        or ((said_left, reserve) == (left, packet.reserve)
-          and is_cause(before, after, key, request, cause)))
+      and (said_left, reserve) == (left, packet.reserve)
+      and is_cause(before, after, key, request, cause)
+    :step_dropped(cause) if has_lapsed => not needs_step and cause is :recovery
     :step_dropped(cause) =>
       not needs_step and (is_old or is_cause(before, after, key, request, cause))
     else => false
   }
+}
+
+// Whether this change has ended the grow-out of a request that no longer dipped. That was all that
+// kept its step, so whatever first added the step is no reason for it now.
+fn step_has_lapsed(before: State, key: Key, request: Request, taken: Int) -> Bool {
+  if request.promise is none or request.booking is not none { return false }
+  had_bench_space(before, key)
+    and before.lines.get(request.line)?.packet is some(was)
+    and living_after(was, taken) >= was.reserve
+}
+
+fn had_bench_space(before: State, key: Key) -> Bool {
+  before.requests.get(key) is some(stored) and inside(stored).booking is not none
 }
 
 // A request with the step only ships with bench space, no shipment gives another request the step,
@@ -124,8 +140,8 @@ pub fn own_dips_remain(before: State, after: State, user_id: Str) -> Bool {
   })
 }
 
-// A new hold is of a request with bench space, which this change's test has brought into the last
-// seeds. A hold is only lifted from a request that has one, once it's clear of them.
+// A new hold is of a request that had bench space, which this change's test has brought into the
+// last seeds. A hold is only lifted from a request that has one, once it's clear of them.
 pub fn holds_are_true(before: State, after: State) -> Bool {
   var taken_by = Map<Key, Int>()
   after.events.all_changes(before.events, ((lab, number, _), _, new_row) => {
@@ -141,11 +157,10 @@ pub fn holds_are_true(before: State, after: State) -> Bool {
     taken = taken_by.get(key) else return false
     left_before = living_after(before.lines.get(request.line)?.packet else return false, taken)
     left = living_after(after.lines.get(request.line)?.packet else return false, taken)
-    holds =
-      after.events.count_by(it => it.held, key) - after.events.count_by(it => it.hold_lifted, key)
+    holds = holds_shown(after, key)
     match what {
       :held(cause, said_left) => holds == 1
-        and request.booking is not none
+        and had_bench_space(before, key)
         and said_left == left
         and left < 10 <= left_before
         and cause is :test_started(_, _) | :germination(_) | :harvest(_) | :strike_out(_)
@@ -155,6 +170,24 @@ pub fn holds_are_true(before: State, after: State) -> Bool {
       else => false
     }
   })
+}
+
+// Each request that had bench space is told of a test that brings it into the last seeds.
+pub fn holds_are_told(before: State, after: State) -> Bool {
+  after.ledger.all_changes(before.ledger, ((code, _), _, _) => {
+    was = before.lines.get(code) else return true
+    now = after.lines.get(code) else return false
+    is_test =
+      now.packet.germination != was.packet.germination or now.running_test != was.running_test
+    not is_test or takings(after, code).all(((key, taken)) => {
+      is_stopped = living_after(now.packet, taken) < 10 <= living_after(was.packet, taken)
+      not is_stopped or not had_bench_space(before, key) or holds_shown(after, key) == 1
+    })
+  })
+}
+
+fn holds_shown(state: State, key: Key) -> Int {
+  state.events.count_by(it => it.held, key) - state.events.count_by(it => it.hold_lifted, key)
 }
 
 // The latest event that added or dropped a request's step, with its position in the history.
@@ -181,7 +214,6 @@ fn is_cause(before: State, after: State, key: Key, request: Request, cause: Caus
     some(:reserve_changed(_, _)) => cause is :reserve
     some(:sown(_)) => cause is :sowing
     _ if earlier?.seeds != request.seeds => cause == :quantity(request.seeds)
-    _ if earlier?.booking is not none and request.booking is none => cause is :recovery
     else => cause is :other_promises
   }
 }

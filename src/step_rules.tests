@@ -196,3 +196,40 @@ test "what a history says of a hold is true" {
     expect broken.contains("says of a hold")
   }
 }
+
+test "a history tells of each hold by a test" {
+  var before = with_step(booked())
+  commit_tray(edit before, 1)
+  expect retest_breaks(before, 3, []) == ""
+  expect retest_breaks(before, 2, []) == "a history tells of each hold by a test"
+}
+
+// The request had stopped dipping. Its own harvest of 20 is stocked, so it then leaves 200 seeds.
+fn harvest_breaks(sprouted: Count, events: List<Happening>) -> Text {
+  var before = with_step(booked())
+  commit_tray(edit before, 0)
+  _ = before.grow_outs.update(1, grow_out => { grow_out.growth = :harvested(20) })
+  broken_rule(before, "cora", :curator, state => {
+    _ = state.lines.update("HV-1", line => {
+      (line.packet.counted, line.packet.germination) = (220, result(sprouted))
+    })
+
+    _ = state.grow_outs.update(1, grow_out => { grow_out.growth = :stocked(20) })
+    enter(edit state, "cora", :restocked(20, result(sprouted)))
+    state.requests.put(("DRY", 1), Private("DRY", promised()))
+    record(edit state, "cora", :booking_fulfilled)
+    for what in events { record(edit state, none, what) }
+  })
+}
+
+test "a step that only bench space was keeping ends with it, and a harvest's test adds it afresh" {
+  lapsed: Happening = :step_dropped(:recovery)
+  expect harvest_breaks(20, [lapsed]) == ""
+  expect harvest_breaks(20, [:step_dropped(:harvest(result(20)))]) == step_rule
+  expect harvest_breaks(10, [lapsed, :step_added(:harvest(result(10)), 40, 60)]) == ""
+  expect harvest_breaks(10, []) == step_rule
+
+  poor = [lapsed, :step_added(:harvest(result(2)), 8, 60)]
+  expect harvest_breaks(2, poor + [:held(:harvest(result(2)), 8)]) == ""
+  expect harvest_breaks(2, poor).contains("each hold by a test")
+}
