@@ -39,6 +39,7 @@ A request is the *own* of its present requester and, for good, of whoever asked 
 18. A hand-over moves no seed and no bench space, and changes no other request.
 19. A request never leaves the lab that it was made in.
 20. A line goes by its latest test that isn't struck out.
+21. A request's page and history never give a false cause.
 
 ## Other rules
 A refused change saves nothing, and the page offers no button that can only be refused. That includes bench space when no bench has room, a quantity of a line that can spare none, and starting a test where no number of seeds fits, and stocking a packet that's full, is being tested or has a saved test that's dated ahead.
@@ -89,9 +90,11 @@ A refused change saves nothing, and the page offers no button that can only be r
 - The greenhouse comes last, after the curator.
 - Anything else that changes a packet can add the step too, such as a recount, a test's seeds or another promise. The step goes away if it's no longer needed, unless bench space has been committed.
 - The reason on a request's page names what added the step, with today's figures. Its history keeps the figures of the time.
+- If that was its quantity, and the line has changed since, the page says so. If it was a test that has been struck out, the page says that, and names the test that counts now. The same goes for a test that holds it.
+- A request that had stopped dipping loses the step when its grow-out is given up or stocked, and its history says just that. If its own harvest's test then makes it dip, that test adds the step afresh.
 - A request that dips into the reserve ships after the ordinary ones that were promised before it, so that it doesn't push them in too. Until then, its page tells the curator which to ship first. Its own lab only sees "Ready to ship".
 - A promised request that would now take the last 10 living seeds is held until it's made smaller or the packet recovers.
-- If a test's start or any result, including a harvest's, puts a request with bench space on hold, its history names that test, and later says when the hold is over. While it's held, its page names that test in place of what added the step. No test is named for a hold from before this rule, or for a request that was already too deep when it got its bench space.
+- If a test's start or any result, including its own harvest's, takes a request with bench space into the last 10 living seeds, its history names that test as putting it on hold, and later says when the hold is over. Until then its page names that test in place of what added the step, also while it waits for new trays. No test is named for a hold from before this rule, or for a request that had no bench space when it came to be too deep.
 - A request takes one tray for every 50 seeds, rounded up. A grow-out stays on one bench, so a request that fits none has to be made smaller.
 - Outside their own lab, a manager never gets a request's purpose, or a reason for declining it that someone else wrote. They still see that it was declined, and by whom.
 

@@ -147,8 +147,15 @@ export mutation stock(
   db.lines.put(grow_out.line, line)
   benches.advance(edit db, tx.now, number, :stocked(seeds))
   ledger.record(edit db, tx, grow_out.line, :restocked(seeds, germination))
-  end_booking(edit db, tx, number, :booking_fulfilled)
-  reserve.review(edit db, tx.now, grow_out.line, :harvest(germination), before_test: was)
+  ended = end_booking(edit db, tx, number, :booking_fulfilled)
+  reserve.review(
+    edit db,
+    tx.now,
+    grow_out.line,
+    :harvest(germination),
+    before_test: was,
+    harvested_for: ended,
+  )
 }
 
 export mutation give_up(edit db: State, edit tx: Tx, seen: Seen<Progress>, why: Reason) {
@@ -164,18 +171,20 @@ export mutation give_up(edit db: State, edit tx: Tx, seen: Seen<Progress>, why: 
   seen.check_unchanged(Progress { number, growth: grow_out.growth })
 
   benches.advance(edit db, tx.now, number, :given_up(why))
-  end_booking(edit db, tx, number, :booking_lost(why))
+  _ = end_booking(edit db, tx, number, :booking_lost(why))
   reserve.review(edit db, tx.now, grow_out.line, :recovery)
 }
 
 // A grow-out that's over can't replace any more seed, so its request has to qualify afresh. By now
-// that request may have shipped, or have been changed and given another grow-out.
-fn end_booking(edit db: State, tx: Tx, number: Int, what: Happening) {
-  key = find(db, number).request else return
+// that request may have shipped, or have been changed and given another grow-out. If not, this
+// returns its key.
+fn end_booking(edit db: State, tx: Tx, number: Int, what: Happening) -> Key? {
+  key = try find(db, number).request
   request = access.request(db, access.actor(db, tx), key)
-  if request.status is not :open or request.booking?.grow_out != number { return }
+  if request.status is not :open or request.booking?.grow_out != number { return none }
   requests.save(edit db, key, Request { ..request, booking: none })
   history.record(edit db, tx, key, what)
+  key
 }
 
 fn find(db: State, number: Int) -> GrowOut {

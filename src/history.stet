@@ -1,10 +1,11 @@
 // Each request's history, and the words that it's shown in.
 import server/backend { Tx }
 import server/private_rows { Private }
-import ../share/packet { last_seeds }
+import ../share/packet { Packet, last_seeds }
 import ../share/wording { day, seed_count, tray_count }
 import ./access { Viewer }
 import ./account
+import ./ledger
 import ./queue_spec { steps_shown }
 import ./request { Cause, Event, Happening, Key }
 import ./rule_terms { author, happening }
@@ -98,23 +99,45 @@ fn describe_for(db: State, viewer: Viewer, key: Key, event: Event) -> Text {
 // While a test holds it, that test is the cause that matters.
 pub fn reason_for_step(db: State, viewer: Viewer, case: Case) -> Text? {
   if not case.dips() { return none }
-  (left, reserve) = (case.left(), case.packet.reserve)
-  is_held_by_test = case.stage() is :held and has_hold(db.events, case.key)
-  for event in access.events(db, viewer, case.key).reversed() {
-    if is_held_by_test and event.what is :held(by_test, _) {
-      return "{name_test(by_test)}, which put this request on hold. It would now {shortfall(left, reserve)}."
+  (packet, told) = (case.packet, access.events(db, viewer, case.key).map(event => event.what))
+  outcome = shortfall(case.left(), packet.reserve)
+  if has_hold(db.events, case.key)
+      and told.last_where(what => what is :held(_, _)) is some(:held(by_test, _)) {
+    if is_struck_out(db, case, by_test) {
+      return name_successor("put this request on hold", packet, outcome)
     }
 
-    :step_added(cause, left_then, reserve_then) = event.what else continue
-    if cause is :quantity(_) {
-      return explain_dip(:quantity(case.request.seeds), left, reserve)
-    }
-
-    if (left, reserve) == (left_then, reserve_then) { return explain_dip(cause, left, reserve) }
-    return "{explain(cause)}, which added this step. The request would now {shortfall(left, reserve)}."
+    return "{name_test(by_test)}, which put this request on hold. It would now {outcome}."
   }
 
-  panic("a request that dips has a reason in its history")
+  some(:step_added(cause, left_then, reserve_then)) = told.last_where(
+    what => what is :step_added(_, _, _)
+  ) else panic("a request that dips has a reason in its history")
+  if is_struck_out(db, case, cause) { return name_successor("added this step", packet, outcome) }
+
+  // A cause only answers for today's figures if nothing else has moved them.
+  seeds = if cause is :quantity(asked) { asked } else { case.request.seeds }
+  is_whole = (packet.left_after(case.ahead + seeds), packet.reserve) == (left_then, reserve_then)
+  current: Cause = if cause is :quantity(_) { :quantity(case.request.seeds) } else { cause }
+  if is_whole { return explain_dip(current, case.left(), packet.reserve) }
+  since = if cause is :quantity(_) {
+    "and the line has changed since this step was added"
+  } else {
+    "which added this step"
+  }
+
+  "{explain(current)}, {since}. The request would now {outcome}."
+}
+
+// Whether the cause is a result that no longer counts.
+fn is_struck_out(db: State, case: Case, cause: Cause) -> Bool {
+  :germination(result) | :harvest(result) | :strike_out(result) = cause else return false
+  not ledger.standing_tests(db, case.request.line).any(it => it.germination == result)
+}
+
+fn name_successor(deed: Str, packet: Packet, outcome: Str) -> Text {
+  latest = explain(:germination(packet.germination))
+  "The test that {deed} has been struck out. {latest}, and the request would now {outcome}."
 }
 
 fn describe(db: State, what: Happening) -> Text {
@@ -164,7 +187,7 @@ fn explain(cause: Cause) -> Text {
     :other_promises => "The other promises on this line changed"
     :sowing => "Some seed was sown in the greenhouse"
     :harvest(result) => "A harvest was mixed in, and the packet tested at {result.percent()}%"
-    :recovery => "The packet has recovered since its grow-out was booked"
+    :recovery => "It had stopped dipping into the reserve before its grow-out ended"
     :test_started(seeds, on) => "The germination test started on {day(on)} took {seed_count(seeds)}"
   }
 }

@@ -48,7 +48,7 @@ pub type Cause =
   | other_promises
   | sowing
   | harvest(Germination)
-  | recovery
+  | recovery  // Its grow-out has ended, and by then it no longer dipped.
   | test_started(seeds: Seeds, on: time.Date)
   | strike_out(successor: Germination)
 

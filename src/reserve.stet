@@ -13,7 +13,8 @@ import ./state { Events, State }
 
 // Call this after any change to a packet or to a request for it. `cause` is what's said to each
 // request that gains or loses the step, apart from `changed`, whose own quantity is the cause.
-// After a test's start or a result, `before_test` is the packet as it was.
+// After a test's start or a result, `before_test` is the packet as it was. If that's a harvest's
+// test, `harvested_for` is the request whose bench space it has ended.
 pub fn review(
   edit db: State,
   now: Moment,
@@ -21,6 +22,7 @@ pub fn review(
   cause: Cause,
   changed: Key? = none,
   before_test: Packet? = none,
+  harvested_for: Key? = none,
 ) {
   claim identical(db, State { ..old db, events: db.events })
   claim every id: (Text, Int, Int) {
@@ -31,12 +33,28 @@ pub fn review(
 
   packet = lines.find(db, code).packet
   places = queue.on_line(db.requests, code)
-  review_holds(edit db.events, now, places, packet, cause, changed, before_test)
+  if before_test is some(was) and places.first_where(it => harvested_for == it.key) is some(place) {
+    drop_lapsed_step(edit db.events, now, places, was, place)
+  }
+
+  review_holds(edit db.events, now, places, packet, cause, changed, before_test, harvested_for)
   review_queue(edit db.events, now, places, packet, cause, changed)
   prove every place in places {
     if steps_shown(db.events, place.key) == 1 { has_reason(db.events, place.key) }
   } by {
     a_shown_step_has_a_reason(db.events, place.key)
+  }
+}
+
+// If bench space was all that kept a request's step, that ends before its harvest is judged. So the
+// harvest gets no credit for ending a dip that was over, and is named if it starts a new one.
+fn drop_lapsed_step(edit events: Events, now: Moment, places: [Place], was: Packet, place: Place) {
+  claim every id: (Text, Int, Int) {
+    if (old events).has(id) { identical(events.row(id), (old events).row(id)) }
+  }
+
+  if was.depth(queue.seeds_ahead(places, was, place.turn) + place.seeds) is :ordinary {
+    history.show_step(edit events, now, place.key, :step_dropped(:recovery))
   }
 }
 
@@ -49,6 +67,7 @@ fn review_holds(
   cause: Cause,
   changed: Key?,
   before_test: Packet?,
+  harvested_for: Key?,
 ) {
   claim every id: (Text, Int, Int) {
     if (old events).has(id) { identical(events.row(id), (old events).row(id)) }
@@ -58,7 +77,7 @@ fn review_holds(
     // A request that's held has a promise, until its quantity is changed.
     if place.turn is none and changed != place.key { continue }
     has_hold = history.has_hold(events, place.key)
-    if not has_hold and not place.is_booked { continue }
+    if not has_hold and not place.is_booked and harvested_for != place.key { continue }
 
     taken = queue.seeds_ahead(places, packet, place.turn) + place.seeds
     is_too_deep = packet.depth(taken) is :into_last_seeds

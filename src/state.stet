@@ -335,7 +335,10 @@ pub State is saved_state.Stored {
     )
 
     tx.guard_rule("what a history says of a hold is true", step_rules.holds_are_true(before, after))
-    tx.guard_rule("a history tells of each hold by a test", step_rules.holds_are_told(before, after))
+    tx.guard_rule(
+      "a history tells of each hold by a test",
+      step_rules.holds_are_told(before, after),
+    )
     tx.guard_rule("the greenhouse step is obeyed", step_rules.steps_are_obeyed(before, after, role))
 
     tx.guard_rule(
