@@ -370,3 +370,40 @@ test "two lines with one name are told apart by their codes, in each row and for
     expect vault_tab.texts(title) == ["Start a test of Bere (HV-2)"]
   })
 }
+
+// 150 seeds have shipped, 20 are sown, and 380 are harvested.
+fn harvest_380(cast: Cast) {
+  key = promised(cast, 150)
+  book(cast.manager, key)
+  ship(cast.curator, key)
+  cast.manager.send(Server.grow_outs.sow(1, 20))
+  cast.manager.send(Server.grow_outs.harvest(1, 380))
+}
+
+test "the row and the ledger keep the number harvested, beside the number stocked" with test_tabs {
+  play(cast => {
+    harvest_380(cast)
+    cast.curator.send(Server.grow_outs.stock(1, 38, tested(40, on: "2027-03-01")))
+    tab = cast.curator.open_tab("/greenhouse")
+    expect tab.texts(css("tbody .badge + small")) == ["38 of the 380 harvested"]
+    tab.visit("/lines/HV-1")
+    expect tab.texts(css(".ledger .prose"))[0]
+      == "Mixed in 38 from a harvest of 380, and tested at 80%"
+    expect packet_of(cast).counted == 68
+  })
+}
+
+test "or beside who gave it up and why" with test_tabs {
+  play(cast => {
+    harvest_380(cast)
+    tab = cast.manager.open_tab("/greenhouse")
+    tab.click("Give up grow-out 1")
+    tab.type("Why", "Mold")
+    tab.click("Give it up")
+    expect tab.texts(css("tbody .badge + small")) == ["gus gave up a harvest of 380: Mold"]
+    tab.visit("/lines/HV-1")
+    expect tab.texts(css(".ledger .prose"))[0] == "Gave up a harvest of 380: Mold"
+    expect tab.texts(css(".ledger small"))[0].starts_with("gus")
+    expect tab.texts(css(".ledger .figure"))[0] == "30" and packet_of(cast).counted == 30
+  })
+}
