@@ -39,7 +39,7 @@ export query list(user: User, db: State, now: Now, zone: ServerZone) -> List<Lis
   today = vault_date(now, zone)
   newest_first = db.grow_outs.all().reversed().to_list()
   newest_first.sorted_by(((_, grow_out)) => grow_out.growth.is_over()).map(((number, grow_out)) => {
-    GrowOut { line, bench, trays, request, since, growth } = grow_out
+    GrowOut { line, bench, trays, request, since, growth, ended_harvest: _ } = grow_out
     found = lines.find(db, line)
     ListedGrowOut {
       number,

@@ -72,7 +72,8 @@ fn test_in(change: PacketChange) -> Germination? {
     :added(germination)
       | :tested(germination)
       | :test_finished(germination)
-      | :restocked(_, germination) => germination
+      | :restocked(_, germination)
+      | :harvest_stocked(_, germination, _) => germination
     else => none
   }
 }
@@ -85,8 +86,11 @@ fn describe(change: PacketChange) -> Text {
     :reserve_changed(was, now) => "Reserve changed from {was} to {now}"
     :shipped(seeds) => "Shipped {seed_count(seeds)}"
     :sown(seeds) => "Sowed {seed_count(seeds)} in the greenhouse"
+    :harvest_stocked(seeds, germination, harvested) =>
+      "Mixed in {seeds} from a harvest of {harvested}, and tested at {germination.percent()}%"
     :restocked(seeds, germination) =>
       "Mixed in a harvest of {seeds}, and tested at {germination.percent()}%"
+    :harvest_given_up(harvested, why) => "Gave up a harvest of {harvested}: {why}"
     :test_started(seeds) => "Took {seed_count(seeds)} for a test"
     :test_finished(germination) => "Finished the test at {germination.percent()}%"
     :test_abandoned(why) => "Abandoned the test: {why}"

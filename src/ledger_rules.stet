@@ -2,7 +2,7 @@
 // comes or goes without an entry that says how. `State.rules` holds every change to these.
 import ../share/packet { Germination }
 import ./roles { Role }
-import ./rows { Growth, Line, PacketChange, RunningTest }
+import ./rows { Growth, Line, PacketChange, Reason, RunningTest }
 import ./rule_terms { inside, seeds_shipped }
 import ./state { State }
 
@@ -45,9 +45,29 @@ pub fn movements_are_entered(before: State, after: State) -> Bool {
     entry = new_entry(before, after, grow_out.line)
     match grow_out.growth {
       :sown(seeds) => entry is some(:sown(entered)) and entered == seeds
-      :stocked(seeds) => entry is some(:restocked(entered, _)) and entered == seeds
+      :stocked(seeds) => entry is some(:harvest_stocked(entered, _, _)) and entered == seeds
       else => true
     }
+  })
+}
+
+// Once a harvest is stocked or given up, its grow-out and the ledger both keep how large it was.
+pub fn harvests_are_accounted_for(before: State, after: State, user_id: Str) -> Bool {
+  after.grow_outs.all_changes(before.grow_outs, (_, old_row, new_row) => {
+    now = new_row else return false
+    some(:harvested(harvested)) =
+      old_row?.growth else return now.ended_harvest == old_row?.ended_harvest
+    is_entered = match (now.growth, new_entry(before, after, now.line)) {
+      (:stocked(_), some(:harvest_stocked(_, _, entered))) => entered == harvested
+      (:given_up(why), some(:harvest_given_up(entered, said))) =>
+        entered == harvested and said == why
+      else => false
+    }
+
+    is_entered
+      and now.ended_harvest is some(ended)
+      and ended.seeds == harvested
+      and ended.by == user_id
   })
 }
 
@@ -58,7 +78,12 @@ pub fn entries_are_true(before: State, after: State, user_id: Str, role: Role) -
     was = before.lines.get(code).map(line => figures(line))
     position == before.ledger.count_under(code)
       and entry.by == user_id
-      and role == (if entry.change is :sown(_) { Role.greenhouse } else { Role.curator })
+      and role
+        == (if entry.change is :sown(_) | :harvest_given_up(_, _) {
+          Role.greenhouse
+        } else {
+          Role.curator
+        })
       and entry.counted == now.counted
       and explains(entry.change, was, now)
   })
@@ -69,7 +94,7 @@ fn explains(change: PacketChange, earlier: Figures?, now: Figures) -> Bool {
   was = earlier
     else return change is :added(result) and result == now.germination and now.running_test is none
   match change {
-    :added(_) => false
+    :added(_) | :restocked(_, _) => false
     :tested(result) => now == with_result(was, result)
     :test_started(seeds) => was.running_test is none
       and now.running_test?.seeds == seeds
@@ -80,10 +105,11 @@ fn explains(change: PacketChange, earlier: Figures?, now: Figures) -> Bool {
     :test_abandoned(_) => was.running_test is not none
       and now == Figures { ..was, running_test: none }
     :test_struck_out(_, struck, _) => was == Figures { ..now, germination: struck }
+    :harvest_given_up(_, _) => now == was
     :recounted(counted, _) => was == Figures { ..now, counted }
     :reserve_changed(from, to) => from == was.reserve and now == Figures { ..was, reserve: to }
     :shipped(seeds) | :sown(seeds) => now == Figures { ..was, counted: was.counted - seeds }
-    :restocked(seeds, result) => result.tested_on >= was.germination.tested_on
+    :harvest_stocked(seeds, result, _) => result.tested_on >= was.germination.tested_on
       and was.running_test is none
       and now == Figures { ..was, counted: was.counted + seeds, germination: result }
   }
@@ -115,7 +141,11 @@ fn latest_test(state: State, code: Str) -> (Int, Germination)? {
     position = row.key().1
     match row.value().change {
       :test_struck_out(entry, _, _) => _ = struck.add(entry)
-      :added(result) | :tested(result) | :test_finished(result) | :restocked(_, result) => {
+      :added(result)
+          | :tested(result)
+          | :test_finished(result)
+          | :restocked(_, result)
+          | :harvest_stocked(_, result, _) => {
         is_outranked = latest is some((_, other)) and other.tested_on >= result.tested_on
         if not is_outranked and not struck.has(position) { latest = (position, result) }
       }
@@ -132,7 +162,9 @@ pub fn entered_movements_happened(before: State, after: State) -> Bool {
     match (new_entry else return false).change {
       :shipped(seeds) => has_shipped_just(before, after, code, seeds)
       :sown(seeds) => one_more_has_reached(before, after, code, :sown(seeds))
-      :restocked(seeds, _) => one_more_has_reached(before, after, code, :stocked(seeds))
+      :harvest_stocked(seeds, _, _) => one_more_has_reached(before, after, code, :stocked(seeds))
+      :harvest_given_up(seeds, why) => one_more_is_given_up(before, after, code, seeds, why)
+      :restocked(_, _) => false
       :added(_) | :tested(_) | :recounted(_, _) | :reserve_changed(_, _) => true
       :test_started(_) | :test_finished(_) | :test_abandoned(_) | :test_struck_out(_, _, _) => true
     }
@@ -150,6 +182,15 @@ fn has_shipped_just(before: State, after: State, code: Str, seeds: Int) -> Bool 
 fn one_more_has_reached(before: State, after: State, code: Str, growth: Growth) -> Bool {
   gained = after.grow_outs.total_change(before.grow_outs, grow_out => {
     if grow_out.line == code and grow_out.growth == growth { 1 } else { 0 }
+  })
+
+  gained == 1
+}
+
+fn one_more_is_given_up(before: State, after: State, code: Str, seeds: Int, why: Reason) -> Bool {
+  gained = after.grow_outs.total_change(before.grow_outs, grow_out => {
+    is_that_harvest = grow_out.line == code and grow_out.ended_harvest?.seeds == seeds
+    if is_that_harvest and grow_out.growth == :given_up(why) { 1 } else { 0 }
   })
 
   gained == 1

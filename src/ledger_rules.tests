@@ -3,7 +3,7 @@ import time
 import ../share/packet { Count, Packet, Seeds }
 import ./greenhouse_rules { growing, plant, rescue }
 import ./request { Request }
-import ./rows { Entry }
+import ./rows { EndedHarvest, Entry, GrowOut }
 import ./state {
   breaks, broken_rule, enter, holding, is_allowed, promised, save, set_promised, settle, stocked,
 }
@@ -116,12 +116,16 @@ test "and no more than half of those that are unpromised" {
   expect sowing_breaks(99, :sown(101), :sown(101)).contains("at most half")
 }
 
+fn ended(growth: Growth, seeds: Seeds, by: Text) -> GrowOut {
+  GrowOut { ..rescue(growth), ended_harvest: EndedHarvest { seeds, by } }
+}
+
 fn stocking_breaks(counted: Count, growth: Growth, year: Int = 2028) -> Text {
   broken_rule(growing(:harvested(90)), "cora", :curator, state => {
     set_count(edit state, counted)
     alter(edit state, packet => { packet.germination = result_from(year) })
-    plant(edit state, rescue(growth))
-    enter(edit state, "cora", :restocked(90, result_from(year)))
+    if growth is not :harvested(_) { plant(edit state, ended(growth, 90, "cora")) }
+    enter(edit state, "cora", :harvest_stocked(90, result_from(year), 90))
   })
 }
 
@@ -131,6 +135,42 @@ test "a harvest adds just its own seeds, with a new test, as it's taken into sto
   expect stocking_breaks(290, :stocked(80)).contains("each shipment, sowing")
   expect stocking_breaks(291, :stocked(90)).contains("says just what")
   expect stocking_breaks(290, :stocked(90), year: 2026).contains("says just what")
+}
+
+test "a harvest that's stocked keeps its size, in its grow-out and in the ledger" {
+  (kept, by, entered) = each((90, "cora", 90), (9, "cora", 90), (90, "gus", 90), (90, "cora", 9))
+  broken = broken_rule(growing(:harvested(90)), "cora", :curator, state => {
+    set_count(edit state, 209)
+    alter(edit state, packet => { packet.germination = result_from(2028) })
+    plant(edit state, ended(:stocked(9), kept, by))
+    enter(edit state, "cora", :harvest_stocked(9, result_from(2028), entered))
+  })
+
+  is_true = (kept, by, entered) == (90, "cora", 90)
+  expect if is_true { broken == "" } else { broken.contains("a harvest's size") }
+}
+
+fn giving_up_breaks(was: Growth, now: GrowOut, entry: PacketChange?) -> Text {
+  broken_rule(growing(was), "gus", :greenhouse, state => {
+    plant(edit state, now)
+    if entry is some(change) { enter(edit state, "gus", change) }
+  })
+}
+
+test "so does one that's given up, and nothing else is said to be a harvest" {
+  (lost, entry) = (ended(:given_up("Mold"), 90, "gus"), PacketChange.harvest_given_up(90, "Mold"))
+  expect giving_up_breaks(:harvested(90), lost, entry) == ""
+  for broken in [
+    giving_up_breaks(:harvested(90), lost, none),
+    giving_up_breaks(:harvested(90), lost, :harvest_given_up(9, "Mold")),
+    giving_up_breaks(:harvested(90), lost, :harvest_given_up(90, "Mice")),
+    giving_up_breaks(:harvested(90), rescue(:given_up("Mold")), entry),
+    giving_up_breaks(:sown(5), lost, entry),
+  ] {
+    expect broken.contains("a harvest's size")
+  }
+
+  expect giving_up_breaks(:sown(5), rescue(:given_up("Mold")), entry).contains("didn't happen")
 }
 
 test "a shipment is entered as one, and has a request" {
@@ -249,8 +289,8 @@ test "nothing is shipped or stocked while a test is under way" {
   expect breaks("says just what", under_test(growing(:harvested(90))), "cora", :curator, state => {
     set_count(edit state, 290)
     alter(edit state, packet => { packet.germination = result_from(2028) })
-    plant(edit state, rescue(:stocked(90)))
-    enter(edit state, "cora", :restocked(90, result_from(2028)))
+    plant(edit state, ended(:stocked(90), 90, "cora"))
+    enter(edit state, "cora", :harvest_stocked(90, result_from(2028), 90))
   })
 }
 

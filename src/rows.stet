@@ -36,11 +36,13 @@ pub type PacketChange =
   | reserve_changed(was: Reserve, now: Reserve)
   | shipped(Seeds)
   | sown(Seeds)
-  | restocked(seeds: Seeds, germination: Germination)
+  | restocked(seeds: Seeds, germination: Germination)  // only saved by an earlier release
   | test_started(Seeds)
   | test_finished(Germination)
   | test_abandoned(why: Reason)
   | test_struck_out(entry: Int, germination: Germination, why: Reason)  // `entry` is its position.
+  | harvest_stocked(seeds: Seeds, germination: Germination, harvested: Seeds)
+  | harvest_given_up(harvested: Seeds, why: Reason)
 
 // An entry in a packet's ledger. `counted` is the count after the change.
 pub data Entry { at: Moment, by: Text, change: PacketChange, counted: Count }
@@ -59,6 +61,9 @@ pub type Growth =
 
 pub fn Growth.is_over(self) -> Bool { self is :stocked(_) | :canceled | :given_up(_) }
 
+// The number that was harvested, and the account that stocked it or gave it up.
+pub data EndedHarvest { seeds: Seeds, by: Text }
+
 // Some trays of one line, which are grown to replace its seed. `request` is the one that they were
 // committed for, and `since` is when `growth` last changed.
 pub data GrowOut {
@@ -68,6 +73,7 @@ pub data GrowOut {
   request: (Text, Int)?,
   since: Moment,
   growth: Growth = :booked,
+  ended_harvest: EndedHarvest? = none,  // An earlier release saved none.
 }
 
 pub fn GrowOut.trays_held(self) -> Int {

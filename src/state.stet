@@ -273,6 +273,12 @@ pub State is saved_state.Stored {
     )
     proved require kept_movements
 
+    kept_harvests = tx.keeps_rule(
+      "a harvest's size is kept by its grow-out and the ledger, with who ended it",
+      ledger_rules.harvests_are_accounted_for(before, after, tx.user_id),
+    )
+    proved require kept_harvests
+
     kept_entries = tx.keeps_rule(
       "a ledger's entry says just what happened to the packet, and who did it",
       ledger_rules.entries_are_true(before, after, tx.user_id, role),

@@ -209,7 +209,7 @@ fn is_cause(before: State, after: State, key: Key, request: Request, cause: Caus
       and cause == :test_started(seeds, running.started_on)
     some(:test_struck_out(_, _, _)) =>
       after.lines.get(request.line) is some(line) and cause == :strike_out(line.packet.germination)
-    some(:restocked(_, result)) => cause == :harvest(result)
+    some(:harvest_stocked(_, result, _)) => cause == :harvest(result)
     some(:recounted(_, _)) => cause is :recount
     some(:reserve_changed(_, _)) => cause is :reserve
     some(:sown(_)) => cause is :sowing

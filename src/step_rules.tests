@@ -3,6 +3,7 @@ import time
 import server/private_rows { Private }
 import ../share/packet { Count, Germination }
 import ./request { Promise }
+import ./rows { EndedHarvest }
 import ./state {
   approved, asked, booked, breaks, broken_rule, commit_tray, is_allowed, enter, holding, past_ties,
   promised, record, save, set_promised, stocked, with_step,
@@ -214,8 +215,12 @@ fn harvest_breaks(sprouted: Count, events: List<Happening>) -> Text {
       (line.packet.counted, line.packet.germination) = (220, result(sprouted))
     })
 
-    _ = state.grow_outs.update(1, grow_out => { grow_out.growth = :stocked(20) })
-    enter(edit state, "cora", :restocked(20, result(sprouted)))
+    _ = state.grow_outs.update(1, grow_out => {
+      (grow_out.growth, grow_out.ended_harvest) =
+        (:stocked(20), EndedHarvest { seeds: 20, by: "cora" })
+    })
+
+    enter(edit state, "cora", :harvest_stocked(20, result(sprouted), 20))
     state.requests.put(("DRY", 1), Private("DRY", promised()))
     record(edit state, "cora", :booking_fulfilled)
     for what in events { record(edit state, none, what) }
