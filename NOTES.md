@@ -105,6 +105,7 @@ A refused change saves nothing, and the page offers no button that can only be r
 - One sowing takes at most half of the packet's unpromised seeds, rounded up. The form and the refusal give that number.
 - A harvest only counts as stock once the curator has mixed it into the packet and tested the mix. That test becomes the latest. It may be dated before the harvest was recorded, since paperwork runs late.
 - No more is stocked than was harvested. A curator who really finds more recounts afterward, with a reason.
+- Once a harvest is stocked or given up, its row and the line's ledger keep the number harvested, beside the number stocked or who gave it up and why. A grow-out that was over before this rule shows what it did then.
 - Once a request has shipped, its unsown grow-out is given up only by a curator, with a reason, and that frees the trays. Every other grow-out is a manager's to give up, including one that's been sown.
 - Neither a curator nor a manager gives up the unsown grow-out of their own request, whether or not it has shipped.
 - A sowing may be of a single seed, even for a request that has shipped. The ledger names the manager.

@@ -5,7 +5,7 @@ import server/backend { Tx, User }
 import ../share/wording { tray_count }
 import ./access
 import ./request { Key }
-import ./rows { Bench, GrowOut, Growth, Name, Trays }
+import ./rows { Bench, EndedHarvest, GrowOut, Growth, Name, Trays }
 import ./state { State }
 
 pub data ListedBench { key name: Text, trays: Trays, committed: Int }
@@ -74,12 +74,16 @@ pub fn commit(
   number
 }
 
-// Moves a grow-out on, and frees its trays if it no longer needs them.
-pub fn advance(edit db: State, now: Moment, number: Int, growth: Growth) {
+// Moves a grow-out on, and frees its trays if it no longer needs them. A harvest keeps its size.
+pub fn advance(edit db: State, tx: Tx, number: Int, growth: Growth) {
   claim identical(db, State { ..old db, benches: db.benches, grow_outs: db.grow_outs })
 
   was = db.grow_outs.get(number) else panic("grow-outs aren't removed")
-  advanced = GrowOut { ..was, growth, since: now }
+  var advanced = GrowOut { ..was, growth, since: tx.now }
+  if was.growth is :harvested(seeds) {
+    advanced.ended_harvest = EndedHarvest { seeds, by: tx.user_id }
+  }
+
   var bench = find(db, was.bench)
   bench.committed += advanced.trays_held() - was.trays_held()
   db.benches.put(was.bench, bench)

@@ -5,6 +5,7 @@ import server/backend { Now, ServerZone, Tx, User }
 import ../share/packet { Count, Packet, Seeds }
 import ../share/wording { day, seed_count }
 import ./access
+import ./account
 import ./benches
 import ./history
 import ./ledger
@@ -17,9 +18,13 @@ import ./state { State }
 
 pub data Progress { number: Int, growth: Growth }
 
+// The number that was harvested, and the name of whoever stocked it or gave it up.
+pub data ShownHarvest { seeds: Int, by: Text }
+
 pub data ListedGrowOut {
   key number: Int,
   growth: Growth,
+  ended_harvest: ShownHarvest?,
   is_over: Bool,
   may_give_up: Bool,
   obstacle: Text?,
@@ -39,11 +44,15 @@ export query list(user: User, db: State, now: Now, zone: ServerZone) -> List<Lis
   today = vault_date(now, zone)
   newest_first = db.grow_outs.all().reversed().to_list()
   newest_first.sorted_by(((_, grow_out)) => grow_out.growth.is_over()).map(((number, grow_out)) => {
-    GrowOut { line, bench, trays, request, since, growth, ended_harvest: _ } = grow_out
+    GrowOut { line, bench, trays, request, since, growth, ended_harvest } = grow_out
     found = lines.find(db, line)
     ListedGrowOut {
       number,
       growth,
+      ended_harvest: ended_harvest.map(it => ShownHarvest {
+        seeds: it.seeds,
+        by: account.name_of(db, it.by),
+      }),
       is_over: growth.is_over(),
       may_give_up: not growth.is_over() and access.refusal_to_give_up(db, viewer, grow_out) is none,
       obstacle: obstacle(growth, found, today),
@@ -95,7 +104,7 @@ export mutation sow(edit db: State, edit tx: Tx, number: Int, seeds: Seeds) {
 
   line.packet.counted -= seeds
   db.lines.put(grow_out.line, line)
-  benches.advance(edit db, tx.now, number, :sown(seeds))
+  benches.advance(edit db, tx, number, :sown(seeds))
   ledger.record(edit db, tx, grow_out.line, :sown(seeds))
   reserve.review(edit db, tx.now, grow_out.line, :sowing)
 }
@@ -103,7 +112,7 @@ export mutation sow(edit db: State, edit tx: Tx, number: Int, seeds: Seeds) {
 export mutation harvest(edit db: State, edit tx: Tx, number: Int, seeds: Seeds) {
   access.actor(db, tx).permit(:run_greenhouse)
   if find(db, number).growth is not :sown(_) { fail moved_on() }
-  benches.advance(edit db, tx.now, number, :harvested(seeds))
+  benches.advance(edit db, tx, number, :harvested(seeds))
 }
 
 // `seeds` is the curator's own count of the harvest, and `result` is a test of the mixed packet.
@@ -145,8 +154,8 @@ export mutation stock(
   line.packet.germination = germination
   access.permit_packet(db, access.actor(db, tx), grow_out.line, line.packet)
   db.lines.put(grow_out.line, line)
-  benches.advance(edit db, tx.now, number, :stocked(seeds))
-  ledger.record(edit db, tx, grow_out.line, :restocked(seeds, germination))
+  benches.advance(edit db, tx, number, :stocked(seeds))
+  ledger.record(edit db, tx, grow_out.line, :harvest_stocked(seeds, germination, harvested))
   ended = end_booking(edit db, tx, number, :booking_fulfilled)
   reserve.review(
     edit db,
@@ -170,7 +179,11 @@ export mutation give_up(edit db: State, edit tx: Tx, seen: Seen<Progress>, why: 
 
   seen.check_unchanged(Progress { number, growth: grow_out.growth })
 
-  benches.advance(edit db, tx.now, number, :given_up(why))
+  benches.advance(edit db, tx, number, :given_up(why))
+  if grow_out.growth is :harvested(seeds) {
+    ledger.record(edit db, tx, grow_out.line, :harvest_given_up(seeds, why))
+  }
+
   _ = end_booking(edit db, tx, number, :booking_lost(why))
   reserve.review(edit db, tx.now, grow_out.line, :recovery)
 }

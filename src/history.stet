@@ -1,7 +1,7 @@
 // Each request's history, and the words that it's shown in.
 import server/backend { Tx }
 import server/private_rows { Private }
-import ../share/packet { Packet, last_seeds }
+import ../share/packet { Germination, Packet, last_seeds }
 import ../share/wording { day, seed_count, tray_count }
 import ./access { Viewer }
 import ./account
@@ -136,7 +136,7 @@ fn is_struck_out(db: State, case: Case, cause: Cause) -> Bool {
 }
 
 fn name_successor(deed: Str, packet: Packet, outcome: Str) -> Text {
-  latest = explain(:germination(packet.germination))
+  latest = name_result(packet.germination)
   "The test that {deed} has been struck out. {latest}, and the request would now {outcome}."
 }
 
@@ -173,15 +173,18 @@ fn shortfall(left: Int, reserve: Int) -> Text {
 
 // A harvest's usual words leave out its test's date.
 fn name_test(cause: Cause) -> Text {
-  explain(if cause is :harvest(result) { :germination(result) } else { cause })
+  if cause is :harvest(result) { name_result(result) } else { explain(cause) }
+}
+
+fn name_result(result: Germination) -> Text {
+  "The germination test of {day(result.tested_on)} came in at {result.percent()}%"
 }
 
 fn explain(cause: Cause) -> Text {
   match cause {
     :quantity(seeds) => "Its quantity is {seeds}"
-    :germination(result) =>
-      "The germination test of {day(result.tested_on)} came in at {result.percent()}%"
-    :strike_out(successor) => "A later test was struck out. {explain(:germination(successor))}"
+    :germination(result) => name_result(result)
+    :strike_out(successor) => "A later test was struck out. {name_result(successor)}"
     :recount => "The packet was recounted"
     :reserve => "The line's reserve was changed"
     :other_promises => "The other promises on this line changed"

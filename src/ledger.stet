@@ -1,4 +1,5 @@
-// Each packet's ledger, which records everything that has changed its count, test or reserve.
+// Each packet's ledger, which records everything that has changed its count, test or reserve,
+// and each harvest that was given up.
 import server/backend { Tx, User }
 import ../share/packet { Germination }
 import ../share/wording { day, seed_count }

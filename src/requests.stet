@@ -47,7 +47,7 @@ export mutation change_quantity(
     fail calls.invalid("That's the quantity already.", field: "seeds")
   }
 
-  release(edit db, tx.now, case)
+  release(edit db, tx, case)
   check_can_spare(lines.find(db, was.line).packet, seeds)
   save(edit db, case.key, Request { ..was, seeds, approved_by: none, promise: none, booking: none })
   history.record(edit db, tx, case.key, :quantity_changed(was.seeds, seeds, was.approvers().size))
@@ -56,7 +56,7 @@ export mutation change_quantity(
 
 export mutation withdraw(edit db: State, edit tx: Tx, zone: ServerZone, seen: Seen<Terms>) {
   case = access.case_to_act_on(db, tx, zone, seen, :withdraw)
-  release(edit db, tx.now, case)
+  release(edit db, tx, case)
   save(edit db, case.key, Request { ..case.request, status: :withdrawn })
   history.record(edit db, tx, case.key, :withdrawn)
   reserve.review(edit db, tx.now, case.request.line, :other_promises)
@@ -70,21 +70,21 @@ export mutation decline(
   why: Reason,
 ) {
   case = access.case_to_act_on(db, tx, zone, seen, :decline)
-  release(edit db, tx.now, case)
+  release(edit db, tx, case)
   save(edit db, case.key, Request { ..case.request, status: :declined })
   history.record(edit db, tx, case.key, :declined(why))
   reserve.review(edit db, tx.now, case.request.line, :other_promises)
 }
 
 // Gives back whatever was set aside for a request. A grow-out that has been sown goes on growing.
-fn release(edit db: State, now: Moment, case: Case) {
+fn release(edit db: State, tx: Tx, case: Case) {
   var line = lines.find(db, case.request.line)
   line.packet.promised -= case.request.seeds_held()
   db.lines.put(case.request.line, line)
 
   if case.request.booking is some(booking)
       and db.grow_outs.get(booking.grow_out)?.growth == :booked {
-    benches.advance(edit db, now, booking.grow_out, :canceled)
+    benches.advance(edit db, tx, booking.grow_out, :canceled)
   }
 }
 

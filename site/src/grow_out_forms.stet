@@ -113,7 +113,12 @@ pub view GiveUpDialog(grow_out: ListedGrowOut, on.close) {
     >
       <div><label>"Why" <textarea name="why" required></textarea></label></div>
       <p class="muted">
-        "This frees its trays. If its request hasn't shipped, that goes back to the greenhouse step. Every greenhouse manager can read the reason."
+        if grow_out.growth is :harvested(seeds) {
+          "The ledger will say that you gave up a harvest of {seeds}. "
+        } else {
+          "This frees its trays. "
+        }
+        "If its request hasn't shipped, that goes back to the greenhouse step. Every greenhouse manager can read the reason."
       </p>
       <FormButtons submit="Give it up" on.cancel={on.close()}/>
     </form>

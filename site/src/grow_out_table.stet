@@ -36,8 +36,12 @@ fn look(growth: Growth) -> (Text, Literal) {
   }
 }
 
-fn particulars(growth: Growth) -> Text {
-  match growth {
+fn particulars(grow_out: ListedGrowOut) -> Text {
+  match grow_out.growth {
+    :stocked(seeds) if grow_out.ended_harvest is some(harvest) =>
+      "{seeds} of the {harvest.seeds} harvested"
+    :given_up(why) if grow_out.ended_harvest is some(harvest) =>
+      "{harvest.by} gave up a harvest of {harvest.seeds}: {why}"
     :booked | :canceled => ""
     :sown(seeds) | :harvested(seeds) | :stocked(seeds) => seed_count(seeds)
     :given_up(why) => why
@@ -62,9 +66,9 @@ pub view GrowOutTable(all: List<ListedGrowOut>, duties: List<Duty>) {
         "bench" => <div class="two-lines">
           {row.bench}<small>{tray_count(grow_out.trays)}</small>
         </div>
-        "state" => <div>
+        "state" => <div class="prose">
           <span class="badge {look(grow_out.growth).1}">{row.state}</span>" "
-          <small class="muted">{particulars(grow_out.growth)}</small>
+          <small class="muted">{particulars(grow_out)}</small>
         </div>
         "since" => "{locale.moment_date(row.since)}"
         else => <GrowOutButtons grow_out={grow_out} duties={duties}/>
