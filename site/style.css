@@ -37,6 +37,8 @@ small.danger { color: var(--destructive) }
 .sign-in-again > .row { order: -1 }
 .sign-in-again::backdrop { background: var(--background) }
 
+.neglected small { white-space: normal }
+
 /* Tables */
 .cell-buttons { justify-content: end; flex-wrap: nowrap; --gap: .25rem }
 td .test-buttons { justify-content: end; white-space: normal; --gap: .25rem }
