@@ -13,9 +13,11 @@ import ./reading
 import ./request { Promise, Request, Status }
 import ./requests
 import ./roles { Role }
-import ./state { State, approved, asked, save, set_promised, stocked }
+import ./state { State, approved, asked, enter, save, set_promised, stocked }
 import ./step_rules
 import ./testing
+import ./access
+import ./ledger_rules
 
 const crowd = 8_000
 
@@ -95,6 +97,20 @@ test "nor a test by a curator who has many promises of their own in that crowd" 
     var tx = saved_state.fake_tx("cy", scene_start, Role.curator.rank())
     _ = curation.record_test(edit after, edit tx, utc(), "HV-1", tested(10))
     step_rules.own_dips_remain(before, after, "cy")
+  })
+}
+
+test "nor a strike-out, or the line's page that offers it, with as many tests in its ledger" {
+  set_time_limit(120s)
+  var before = crowded(:open)
+  germination = lines.find(before, "HV-1").packet.germination
+  for _ in 0..crowd { enter(edit before, "cora", :tested(germination)) }
+  expect tasks.isolated(limits: with_room_for_a_copy, () => {
+    var after = copy before
+    var tx = saved_state.fake_tx("rui", scene_start, Role.curator.rank())
+    refusal = curation.refusal_to_strike_out(before, access.actor(before, tx), "HV-1")
+    curation.strike_out(edit after, edit tx, "HV-1", crowd - 1, "Entered twice")
+    refusal is none and ledger_rules.strike_outs_leave_the_latest(before, after)
   })
 }
 
