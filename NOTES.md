@@ -1,7 +1,8 @@
 # Notes
 
 ## Open questions
-There are none.
+- **May a manager give up the unsown grow-out of their own request before it ships?** Today they may not, since the ticket refuses that to everyone whose own it is. Its cases only show a curator, after shipping. A manager doing it earlier would only send their own request back a step.
+- **Does declining a promise that's ahead of one's own count as ending its dip?** Today it doesn't, so a curator may still do that, and the history names them.
 
 ## Rules that must always hold
 ### Who may see and do what
@@ -42,7 +43,7 @@ A request is the *own* of its present requester and, for good, of whoever asked 
 21. A request's page and history never give a false cause.
 
 ## Other rules
-A refused change saves nothing, and the page offers no button that can only be refused. That includes bench space when no bench has room, a quantity of a line that can spare none, and starting a test where no number of seeds fits, and stocking a packet that's full, is being tested or has a saved test that's dated ahead.
+A refused change saves nothing, and the page offers no button that can only be refused. That includes bench space when no bench has room, a quantity of a line that can spare none, and starting a test where no number of seeds fits, striking out a test where the curator may not, and stocking a packet that's full, is being tested or has a saved test that's dated ahead.
 
 ### Packets
 - Two lines may share a name. So each row that names a line shows its code too, and so does each form for sowing, harvesting, stocking, giving up, testing, recounting or shipping. Searching the grow-outs finds a code.
@@ -117,7 +118,7 @@ A refused change saves nothing, and the page offers no button that can only be r
 - It goes to someone in its lab other than its requester, who has accepted their invitation, isn't disabled, and has no approval standing on it. Their role doesn't matter, so a head can take it themselves.
 - The form lists just those people, in order of name. If there's nobody, the page says so in place of the button. Only someone who may hand it over gets that list.
 - From then on the new person is its requester, on every screen, and alone changes or withdraws it. An earlier requester may decline it, if their role allows.
-- It's never shown as the turn of someone whose own it is. An approval that such a person gave before this rule stands.
+- Its next step is never shown as the turn of anyone whose own request it is. An approval that such a person gave before this rule stands.
 - It keeps its reference, purpose, quantity, date, stage, approvals, bench space and place among the promises.
 - Its history says who handed it over, from whom and to whom.
 - A hand-over from a page that shows the request as it was before it last changed hands is refused, even if it has since come back to the same person. So is any other decision on it from that page.

@@ -1,6 +1,6 @@
 # Seed Vault
 
-A web app for withdrawing rare barley seed. Each line is one packet, shown as a gauge of the seeds that are counted, likely alive and promised. A request needs its lab head and then the curator. If it dips into the line's reserve, the greenhouse also has to commit bench space for growing replacements. An open request can be handed over to a colleague in its lab. Curators run germination tests on a packet's own seeds, and nothing ships from a line that's due for one or has one under way. NOTES.md has the rules, and any questions that are still open.
+A web app for withdrawing rare barley seed. Each line is one packet, shown as a gauge of the seeds that are counted, likely alive and promised. A request needs its lab head and then the curator. If it dips into the line's reserve, the greenhouse also has to commit bench space for growing replacements. An open request can be handed over to a colleague in its lab. Curators run germination tests on a packet's own seeds, and nothing ships from a line that's due for one or has one under way. A test that was entered wrongly can be struck out. NOTES.md has the rules, and any questions that are still open.
 
     stet build
     ADMIN_EMAIL=you@example.com ADMIN_PASSWORD=… SMTP=log tmp/main    # then open http://127.0.0.1:8080
@@ -55,9 +55,14 @@ These hold for any mutation that's added later too, and are checked as well. The
 - Its result is out of the seeds that it took, and has the date that was saved at its start. A test from elsewhere can have any figures that a curator enters.
 - While one is under way, no seed ships from its line, no harvest is stocked there, and no other test starts there.
 
+**Striking out a test**
+- Only a curator does it, and the ledger names them and the test that the line was going by. It moves no seed, and a test under way goes on.
+- A test that's entered replaces the line's unless it's older. That the right one takes over after a strike-out is only checked.
+
 **Records**
 - A packet's count, latest test and reserve only change with a ledger entry, which accounts for the whole difference and names who did it. Only a curator recounts, and nothing can show that their count is true.
 - Each shipment, sowing and stocked harvest is in the ledger, and the ledger has none that didn't happen.
+- When a harvest is stocked or given up, its grow-out keeps the number harvested and who did that. The ledger has that number too, with the number stocked or the reason.
 - Each change to a request is in its history, with who made it and the right quantity.
 - Nothing in a ledger or a history is ever edited, and a closed request never changes.
 
@@ -90,19 +95,22 @@ That no other reply gives away a request, its purpose or that reason is only tes
 The tests break each of these on purpose, apart from the first.
 - No more is promised than a packet holds, and no more trays are committed than a bench has. With the proved totals above, that's why nothing is promised twice. Both limits are on the types, and a claim fails if either is removed.
 - No mutation ships from a line that's due. The rules aren't told the vault's zone, so this check begins a day after the due date does in UTC.
-- What a history says of a test's hold is true, with the right test and figures.
+- Only a line's latest test is struck out, never its only remaining one, and the latest of the rest takes over.
+- A history tells of each test that takes a request with bench space into the last seeds. What it says of a hold is true, with the right test and figures.
 - An open request's history last says that it has the greenhouse step just when it needs it, with the true cause and figures.
 - No mutation ships a request that has that step without bench space, and no shipment gives another request the step. A greenhouse manager only books or declines a request that has it.
-- A curator's test result, recount, new reserve or stocked harvest doesn't take an open request of their own out of the reserve.
+- A curator's test result, strike-out, recount, new reserve or stocked harvest doesn't take an open request of their own out of the reserve.
 - A history belongs to its request's lab, and has no deed that didn't happen.
 - Only an admin changes the labs, who is in them, or someone else's name.
 
 ### Only tested
 - Accounts, roles, the whole page, and the wording of histories and ledgers.
-- A lab does see its own requests, and a request's page has today's figures in its reason.
+- A lab does see its own requests, and a request's page has the true cause and today's figures in its reason.
 - A request or a grow-out has no button that can only be refused.
-- Each hold by a test is in the request's history, and is named on its page.
-- A test starts on the vault's today, and a form only ends the test that it was opened for.
+- A request is never shown as the turn of someone whose own it is.
+- A request's page names the test that holds it, and never goes by one that's struck out.
+- Each form's date starts empty, and each row and form for a line's seed shows its code. src/forms.tests finds the forms by pressing the buttons on a curator's and a manager's screens.
+- A test starts on the vault's today, and a form only ends or strikes out the test that it was opened for.
 - The Testing screen's order, and who may read it.
 - The hand-over form lists just those it can go to, and only for someone who may use it.
 - A bench's name is new, and ending a request frees its unsown trays.
@@ -115,7 +123,7 @@ The tests include races, lost replies and restarts, and src/model.tests compares
     stet prove
     stet accept         # records the saved types after they change
 
-- share/packet.stet has the arithmetic, and src/standing.stet works out where a request stands. src/testing.stet runs germination tests, and src/hand_overs.stet hands requests over.
+- share/packet.stet has the arithmetic, and src/standing.stet works out where a request stands. src/testing.stet runs germination tests, src/curation.stet records and strikes them out, and src/hand_overs.stet hands requests over.
 - src/state.stet has the tables and lists the rules, which are in the files named *_rules.stet. src/access.stet says who may see and do what.
 - src/queue_spec.stet, src/privacy.stet and src/validity.stet say what the proofs mean by a queue, by who may see a request, and by valid rows.
 - site/src/ is the page. It uses Stet's look, data tables, dialogs, toasts and combobox. It leaves out tabs and tooltips, so that a request's steps, reason and figures all show at once. A line's tests and ledger are lists and not data tables, since they're read in one order. The hand-over form has a plain select and not the combobox, since a lab has few people, and two may share a name.
