@@ -82,7 +82,14 @@ pub fn open<T: Copy>(db: State, viewer: Viewer, key: Key, stored: Private<T>) ->
 fn has_needed_greenhouse(events: Events, key: Key) -> Bool {
   claim result == has_reason(events, key)
 
-  events.count_by(it => it.step_added, key) > 0
+  spec ids = events.rows_with(it => it.step_added, key).keys()
+  if events.count_by(it => it.step_added, key) == 0 { return false }
+  prove ids.size > 0
+  prove events.rows_with(it => it.step_added, key).has(ids[0])
+  prove ids[0].0 == key.0 and ids[0].1 == key.1
+  prove events.row((key.0, key.1, ids[0].2)) is some(stored)
+    and rule_terms.happening(stored) is some(:step_added(_, _, _))
+  true
 }
 
 // Another lab's request gets the same answer as one that doesn't exist.
