@@ -1,14 +1,15 @@
 import tasks
 import test_tabs { css }
 import server/scenarios { becomes_true }
+import ./account
+import ./curation
 import ./lines { gauge_figures, sweep }
 import ./people { invited }
-import ./vault { approve, ask, detail, packet_of, play, promise, promised, reassign, seen, stage }
-import ./curation
-import ./grow_outs { Progress }
 import ./reading
-import ./account
 import ./reset
+import ./vault {
+  approve, ask, detail, give_up, packet_of, play, promise, promised, reassign, seen, stage,
+}
 
 with scenarios
 
@@ -84,8 +85,7 @@ test "nor can either approver commit its bench space, but a manager can do that 
     expect (cast.researcher.send(Server.reading.next_people("DRY", 1)) else []) == ["gus"]
 
     vault.book(cast.manager, key)
-    unsown = Seen.of(Progress { number: 1, growth: :booked })
-    cast.manager.send(Server.grow_outs.give_up(unsown, "Mildew"))
+    give_up(cast.manager, 1)
     vault.book(cast.manager, key)
   })
 }

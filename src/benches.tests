@@ -2,15 +2,15 @@ import tasks
 import test_tabs { css }
 import server/saved_state
 import server/scenarios
-import ./people { invited }
-import ./roles { Role }
-import ./vault {
-  approve, ask, book, change_quantity, committed, decline, detail, play, promise, promised,
-  record_test, seen, stage, story, withdraw,
-}
 import ./approvals
 import ./grow_outs
 import ./lines
+import ./people { invited }
+import ./roles { Role }
+import ./vault {
+  approve, ask, book, booked, change_quantity, committed, decline, detail, play, promise, promised,
+  promised_to, record_test, seen, stage, story, withdraw,
+}
 
 with scenarios
 
@@ -32,9 +32,7 @@ test "a request that dips into the reserve gets a tray for each 50 seeds, after 
 test "a greenhouse manager can't commit space for their own request" {
   play(cast => {
     (manager, _) = invited("gia", :greenhouse, lab: "DRY")
-    key = ask(manager, 150)
-    approve(cast.head, key)
-    promise(cast.curator, key)
+    key = promised_to(cast, manager, 150)
     expect book(manager, key) fails e and e.message == "Nobody approves their own request."
   })
 }
@@ -55,8 +53,7 @@ test "of two managers who commit the same trays at once, one succeeds" {
 
 test "changing or ending a request frees its trays" {
   play(cast => {
-    key = promised(cast, 150)
-    book(cast.manager, key)
+    key = booked(cast, 150)
     expect cast.manager.send(Server.benches.resize("North", Edit.of(6, 2))) fails e
       and e.message == "It has 3 trays committed, so it can't hold fewer."
     match each(0, 1, 2) {
@@ -71,8 +68,7 @@ test "changing or ending a request frees its trays" {
 
 test "committed trays stay when a better test arrives" {
   play(cast => {
-    key = promised(cast, 130)
-    book(cast.manager, key)
+    key = booked(cast, 130)
     record_test(cast, sprouted: 50)
     expect detail(cast.researcher, key).steps.greenhouse == "gus" and committed(cast) == 3
     expect not story(cast, key).any(text => text.contains("no longer needed"))

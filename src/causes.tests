@@ -3,27 +3,19 @@ import calls { Edit, Seen }
 import test_tabs { css }
 import server/scenarios
 import ../share/packet { Count }
-import ./curation { new_reserve }
-import ./grow_outs { Progress }
-import ./holds { booked, reason }
+import ./curation
 import ./lines { tested }
 import ./vault {
-  Cast, book, committed, play_on_9_january, promised, record_test, stage, story, strike_out,
+  Cast, book, booked, committed, give_up, grow, play_on_9_january, promised, reason, record_test,
+  set_reserve, stage, stock, story, strike_out,
 }
 
 with scenarios
 
 // Sows 20 on the first grow-out's trays, and stocks the 20 that they yield.
 fn grow_and_stock(cast: Cast, sprouted: Count) {
-  cast.manager.send(Server.grow_outs.sow(1, 20))
-  cast.manager.send(Server.grow_outs.harvest(1, 20))
-  cast.curator.send(Server.grow_outs.stock(1, 20, tested(sprouted, on: "2027-01-09")))
-}
-
-fn give_up_unsown(cast: Cast) {
-  cast.manager.send(
-    Server.grow_outs.give_up(Seen.of(Progress { number: 1, growth: :booked }), "No room")
-  )
+  grow(cast, 1, sown: 20, harvested: 20)
+  stock(cast, 1, 20, tested(sprouted, on: "2027-01-09"))
 }
 
 const poor_test = "The germination test of Jan 9, 2027 came in at 10%"
@@ -54,7 +46,7 @@ test "the test that holds a request is still named once its grow-out is given up
   play_on_9_january(cast => {
     key = booked(cast, 150)
     record_test(cast, sprouted: 5, on: "2027-01-09")
-    give_up_unsown(cast)
+    give_up(cast.manager, 1)
     expect stage(cast, key) is :greenhouse and reason(cast, key).starts_with(poor_test)
   })
 }
@@ -62,7 +54,7 @@ test "the test that holds a request is still named once its grow-out is given up
 test "its own harvest's test is named if it takes a request back into the reserve" {
   play_on_9_january(cast => {
     key = booked(cast, 150)
-    _ = cast.curator.send(Server.curation.edit_line("HV-1", new_reserve(60, 24)))
+    set_reserve(cast.curator, 60, 24)
     expect reason(cast, key) == ""
     grow_and_stock(cast, 20)
     named = "A harvest was mixed in, and the packet tested at 40%, so this request would leave 20 alive, under the reserve of 24."
@@ -75,8 +67,8 @@ test "a packet that has got worse isn't said to have recovered, or to have ended
   play_on_9_january(cast => {
     key = booked(cast, 140)
     record_test(cast, sprouted: 25, on: "2027-01-09")
-    _ = cast.curator.send(Server.curation.edit_line("HV-1", new_reserve(60, 20)))
-    if each(true, false) { give_up_unsown(cast) } else { grow_and_stock(cast, 20) }
+    set_reserve(cast.curator, 60, 20)
+    if each(true, false) { give_up(cast.manager, 1) } else { grow_and_stock(cast, 20) }
     expect story(cast, key).last()
       == "Greenhouse step no longer needed. It had stopped dipping into the reserve before its grow-out ended."
   })

@@ -1,14 +1,13 @@
 import tasks
 import test_tabs { css }
 import server/scenarios { TestClient }
+import ./ledger
 import ./lines { gauge_figures, new_line, tested }
 import ./main { play }
 import ./people { invited }
 import ./request { Key }
 import ./roles { Role }
-import ./vault { Cast, approve, ask, book, packet_of, promise, ship, stage }
-import ./grow_outs
-import ./ledger
+import ./vault { Cast, ask, book, grow, packet_of, promised_to, set_reserve, ship, stage, stock }
 
 with scenarios
 
@@ -81,9 +80,7 @@ test "only a curator looks after a line, and only the vault's staff read its led
     expect not ann.open_tab("/lines/HV-1").is_visible("Record a test done elsewhere")
     expect (ann.send(Server.ledger.of_line("HV-1")).entries is not none) == (role is :greenhouse)
 
-    was = Details { name: "Bere", origin: "Orkney", traits: "Six-row", reserve: 60 }
-    lowering = Edit.of(was, Details { ..was, reserve: 10 })
-    expect ann.send(Server.curation.edit_line("HV-1", lowering)) fails e and e.kind is :forbidden
+    expect set_reserve(ann, 60, 10) fails e and e.kind is :forbidden
     expect ann.send(Server.curation.record_test("HV-1", tested(50))) fails e
       and e.kind is :forbidden
     expect ann.send(Server.curation.recount("HV-1", Edit.of(200, 900), "More")) fails e
@@ -99,15 +96,8 @@ const leave_it =
 // Returns a curator in the lab DRY, whose colleague has promised them 140. That leaves 48 alive.
 fn requesting_curator(cast: Cast) -> TestClient {
   (cy, _) = invited("cy", :curator, lab: "DRY")
-  key = ask(cy, 140)
-  approve(cast.head, key)
-  promise(cast.curator, key)
+  _ = promised_to(cast, cy, 140)
   cy
-}
-
-pub fn new_reserve(from: Reserve, to: Reserve) -> Edit<Details> {
-  was = Details { name: "Bere", origin: "Orkney", traits: "Six-row", reserve: from }
-  Edit.of(was, Details { ..was, reserve: to })
 }
 
 test "a colleague has to take a curator's own request out of the reserve, and ship it" {
@@ -119,17 +109,16 @@ test "a colleague has to take a curator's own request out of the reserve, and sh
       and e.message == leave_it
     expect cy.send(Server.curation.record_test("HV-1", tested(50))) fails e
       and e.message == leave_it
-    expect cy.send(Server.curation.edit_line("HV-1", new_reserve(60, 48))) fails e
-      and e.message == leave_it
+    expect set_reserve(cy, 60, 48) fails e and e.message == leave_it
     expect packet_of(cast) == packet and vault.story(cast, key) == told
     expect cy.send(Server.ledger.of_line("HV-1")).entries?.size == 1
 
     // The request still dips after these.
     expect not cy.send(Server.curation.record_test("HV-1", tested(50, on: "2026-01-01")))
-    _ = cy.send(Server.curation.edit_line("HV-1", new_reserve(60, 50)))
+    set_reserve(cy, 60, 50)
     expect stage(cast, key) is :greenhouse
 
-    _ = cast.curator.send(Server.curation.edit_line("HV-1", new_reserve(50, 48)))
+    set_reserve(cast.curator, 50, 48)
     expect stage(cast, key) is :ready and not vault.detail(cy, key).actions.has(:ship)
     expect ship(cy, key) fails e and e.kind is :forbidden
     ship(cast.curator, key)
@@ -141,8 +130,7 @@ test "so too with a harvest, though the request has bench space" with test_tabs 
   vault.play(cast => {
     cy = requesting_curator(cast)
     book(cast.manager, ("DRY", 1))
-    cast.manager.send(Server.grow_outs.sow(1, 10))
-    cast.manager.send(Server.grow_outs.harvest(1, 300))
+    grow(cast, 1, sown: 10, harvested: 300)
     tab = cy.open_tab("/greenhouse")
     tab.click("Stock grow-out 1")
     tab.type("Seeds sown", "50")
@@ -150,7 +138,7 @@ test "so too with a harvest, though the request has bench space" with test_tabs 
     tab.type("Tested on", "2027-03-01")
     tab.click("Add to the packet")
     expect tab.is_visible(leave_it) and packet_of(cast).counted == 190
-    cast.curator.send(Server.grow_outs.stock(1, 300, tested(40)))
+    stock(cast, 1, 300, tested(40))
     expect packet_of(cast).counted == 490
   })
 }

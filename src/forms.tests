@@ -2,9 +2,8 @@
 // screens, so they cover one that's added later too.
 import test_tabs { BrowserTab, css, role }
 import server/scenarios
-import ./grow_outs
-import ./vault { Cast, play_on_9_january, promised, record_test, start_test }
 import ./lines
+import ./vault { Cast, harvest, play_on_9_january, promised, record_test, rescue, sow, start_test }
 
 with scenarios, test_tabs
 
@@ -12,12 +11,10 @@ with scenarios, test_tabs
 fn busy_vault(cast: Cast) {
   record_test(cast, sprouted: 40, on: "2026-07-01")
   _ = promised(cast, 20)
-  for _ in 0..3 {
-    cast.manager.send(Server.grow_outs.rescue("HV-1", "North", 1))
-  }
+  for _ in 0..3 { rescue(cast) }
 
-  for number in [2, 3] { cast.manager.send(Server.grow_outs.sow(number, 10)) }
-  cast.manager.send(Server.grow_outs.harvest(3, 90))
+  for number in [2, 3] { sow(cast, number, 10) }
+  harvest(cast, 3, 90)
   vault.add_line(cast, "HV-2", lines.tested(10, on: "2026-06-01"))
   _ = start_test(cast.curator, 20, code: "HV-2")
 }

@@ -6,32 +6,27 @@ import ./lines { tested }
 import ./people { invited }
 import ./shipping
 import ./vault {
-  Cast, approve, book, change_quantity, committed, detail, packet_of, play, promise, promised,
-  record_test, ship, stage, story,
+  Cast, approve, book, booked, change_quantity, committed, give_up, grow, harvest, packet_of, play,
+  promise, promised, promised_to, reason, record_test, rescue, ship, sow, stage, stock, story,
 }
 
 with scenarios
 
-fn lose_crop(cast: Cast, number: Int, growth: Growth) {
-  cast.manager.send(Server.grow_outs.give_up(Seen.of(Progress { number, growth }), "Mildew"))
-}
-
 test "a harvest frees its trays, and only counts once the curator has stocked it" {
   play(cast => {
-    key = promised(cast, 150)
-    book(cast.manager, key)
-    expect cast.manager.send(Server.grow_outs.harvest(1, 400)) fails e and e.kind is :invalid
-    expect cast.manager.send(Server.grow_outs.sow(1, 26)) fails e
+    key = booked(cast, 150)
+    expect harvest(cast, 1, 400) fails e and e.kind is :invalid
+    expect sow(cast, 1, 26) fails e
       and e.message
         == "One sowing takes at most 25 seeds, which is half of those that nobody has been promised."
     ship(cast.curator, key)
-    cast.manager.send(Server.grow_outs.sow(1, 15))
-    expect cast.manager.send(Server.grow_outs.sow(1, 15)) fails e and e.kind is :invalid
+    sow(cast, 1, 15)
+    expect sow(cast, 1, 15) fails e and e.kind is :invalid
     expect packet_of(cast).counted == 35 and committed(cast) == 3
 
-    cast.manager.send(Server.grow_outs.harvest(1, 400))
+    harvest(cast, 1, 400)
     expect packet_of(cast).counted == 35 and committed(cast) == 0
-    expect cast.curator.send(Server.grow_outs.stock(1, 365, tested(47, on: "2027-01-14"))) fails e
+    expect stock(cast, 1, 365, tested(47, on: "2027-01-14")) fails e
       and e.message == "The mix's test can't be older than the packet's, of Jan 15, 2027."
 
     stocking = Server.grow_outs.stock(1, 365, tested(47, on: "2027-03-01"))
@@ -46,17 +41,16 @@ test "a harvest frees its trays, and only counts once the curator has stocked it
 test "a sowing takes at most half of the unpromised seeds, and no more is stocked than grew" {
   play(cast => {
     _ = promised(cast, 99)
-    cast.manager.send(Server.grow_outs.rescue("HV-1", "North", 1))
-    expect cast.manager.send(Server.grow_outs.sow(1, 52)) fails e
-      and e.message.starts_with("One sowing takes at most 51 seeds,")
-    cast.manager.send(Server.grow_outs.sow(1, 51))
+    rescue(cast)
+    expect sow(cast, 1, 52) fails e and e.message.starts_with("One sowing takes at most 51 seeds,")
+    sow(cast, 1, 51)
     expect packet_of(cast).counted == 149
 
     // The mix's test is dated before the harvest was recorded, as late paperwork is.
-    cast.manager.send(Server.grow_outs.harvest(1, 380))
-    expect cast.curator.send(Server.grow_outs.stock(1, 381, tested(40, on: "2027-02-01"))) fails e
+    harvest(cast, 1, 380)
+    expect stock(cast, 1, 381, tested(40, on: "2027-02-01")) fails e
       and e.message.starts_with("The harvest was 380 seeds.")
-    cast.curator.send(Server.grow_outs.stock(1, 380, tested(40, on: "2027-02-01")))
+    stock(cast, 1, 380, tested(40, on: "2027-02-01"))
     expect packet_of(cast).counted == 529
   })
 }
@@ -66,10 +60,9 @@ test "a harvest releases a held request, and takes the step away from another" {
     (held, behind) = (promised(cast, 120), promised(cast, 5))
     record_test(cast, sprouted: 5)
     book(cast.manager, held)
-    cast.manager.send(Server.grow_outs.sow(1, 38))
-    cast.manager.send(Server.grow_outs.harvest(1, 300))
+    grow(cast, 1, sown: 38, harvested: 300)
     expect stage(cast, held) is :held and stage(cast, behind) is :greenhouse
-    cast.curator.send(Server.grow_outs.stock(1, 300, tested(35, on: "2027-03-01")))
+    stock(cast, 1, 300, tested(35, on: "2027-03-01"))
     expect stage(cast, held) is :ready and stage(cast, behind) is :ready
     expect story(cast, behind).last()
       == "Greenhouse step no longer needed. A harvest was mixed in, and the packet tested at 70%."
@@ -78,12 +71,10 @@ test "a harvest releases a held request, and takes the step away from another" {
 
 test "a request that still dips after its harvest needs bench space again" {
   play(cast => {
-    key = promised(cast, 150)
-    book(cast.manager, key)
-    cast.manager.send(Server.grow_outs.sow(1, 10))
-    cast.manager.send(Server.grow_outs.harvest(1, 12))
+    key = booked(cast, 150)
+    grow(cast, 1, sown: 10, harvested: 12)
     expect stage(cast, key) is :ready
-    cast.curator.send(Server.grow_outs.stock(1, 12, tested(40, on: "2027-03-01")))
+    stock(cast, 1, 12, tested(40, on: "2027-03-01"))
     expect stage(cast, key) is :greenhouse
   })
 }
@@ -91,21 +82,19 @@ test "a request that still dips after its harvest needs bench space again" {
 test "sowing a rescue can add the step to a request" {
   play(cast => {
     key = promised(cast, 120)
-    cast.manager.send(Server.grow_outs.rescue("HV-1", "North", 6))
-    expect cast.manager.send(Server.grow_outs.rescue("HV-1", "North", 1)) fails e
-      and e.kind is :invalid
-    cast.manager.send(Server.grow_outs.sow(1, 10))
-    expect (detail(cast.researcher, key).reason else "").starts_with("Some seed was sown")
+    rescue(cast, trays: 6)
+    expect rescue(cast) fails e and e.kind is :invalid
+    sow(cast, 1, 10)
+    expect reason(cast, key).starts_with("Some seed was sown")
   })
 }
 
 test "a grow-out that's given up sends its unshipped request back to the greenhouse" {
   play(cast => {
-    key = promised(cast, 150)
-    book(cast.manager, key)
-    cast.manager.send(Server.grow_outs.sow(1, 10))
-    expect lose_crop(cast, 1, :booked) fails e and e.code == "changed_elsewhere"
-    lose_crop(cast, 1, :sown(10))
+    key = booked(cast, 150)
+    sow(cast, 1, 10)
+    expect give_up(cast.manager, 1) fails e and e.code == "changed_elsewhere"
+    give_up(cast.manager, 1, growth: :sown(10))
     expect stage(cast, key) is :greenhouse and committed(cast) == 0
     expect story(cast, key).last()
       == "Gave up the grow-out, which takes back the greenhouse's approval: Mildew"
@@ -114,46 +103,39 @@ test "a grow-out that's given up sends its unshipped request back to the greenho
 
 test "sown trays outlive their request's booking, and don't stand in for a new one" {
   play(cast => {
-    key = promised(cast, 150)
-    book(cast.manager, key)
-    cast.manager.send(Server.grow_outs.sow(1, 10))
+    key = booked(cast, 150)
+    sow(cast, 1, 10)
     change_quantity(cast.researcher, key, 140)
     approve(cast.head, key)
     promise(cast.curator, key)
     expect stage(cast, key) is :greenhouse and committed(cast) == 3
 
     book(cast.manager, key)
-    lose_crop(cast, 1, :sown(10))
+    give_up(cast.manager, 1, growth: :sown(10))
     expect stage(cast, key) is :ready and committed(cast) == 3
   })
 }
 
 test "the manager grows, the curator stocks, and a lab does neither" {
   play(cast => {
-    cast.manager.send(Server.grow_outs.rescue("HV-1", "North", 2))
+    rescue(cast, trays: 2)
     other = each(cast.curator, cast.head)
     expect other.send(Server.grow_outs.rescue("HV-1", "North", 1)) fails e and e.kind is :forbidden
     expect other.send(Server.grow_outs.sow(1, 5)) fails e and e.kind is :forbidden
     expect other.send(Server.grow_outs.harvest(1, 5)) fails e and e.kind is :forbidden
-    expect other.send(
-      Server.grow_outs.give_up(Seen.of(Progress { number: 1, growth: :booked }), "No")
-    ) fails e and e.kind is :forbidden
+    expect give_up(other, 1) fails e and e.kind is :forbidden
     expect cast.manager.send(Server.grow_outs.stock(1, 5, tested(40))) fails e
       and e.kind is :forbidden
     expect cast.head.send(Server.grow_outs.list()) fails e and e.kind is :forbidden
   })
 }
 
-fn give_up_unsown(person: TestClient) {
-  person.send(Server.grow_outs.give_up(Seen.of(Progress { number: 1, growth: :booked }), "No room"))
-}
-
 test "before a shipment, the manager can give up its grow-out and a curator can't" {
   play(cast => {
-    book(cast.manager, promised(cast, 140))
-    expect give_up_unsown(cast.curator) fails e
+    _ = booked(cast, 140)
+    expect give_up(cast.curator, 1) fails e
       and e.message == "Only a greenhouse manager can do that."
-    give_up_unsown(cast.manager)
+    give_up(cast.manager, 1)
     expect committed(cast) == 0
   })
 }
@@ -161,25 +143,21 @@ test "before a shipment, the manager can give up its grow-out and a curator can'
 test "after it, only a curator other than the requester can, while it's unsown" {
   play(cast => {
     (requester, _) = invited("cy", :curator, lab: "DRY")
-    key = vault.ask(requester, 140)
-    approve(cast.head, key)
-    promise(cast.curator, key)
+    key = promised_to(cast, requester, 140)
     book(cast.manager, key)
     ship(cast.curator, key)
-    expect give_up_unsown(cast.manager) fails e
+    expect give_up(cast.manager, 1) fails e
       and e.message == "Its request has shipped, so only a curator can give it up unsown."
-    expect give_up_unsown(requester) fails e
+    expect give_up(requester, 1) fails e
       and e.message == "It's for your own request, so another curator has to do that."
     expect not requester.send(Server.grow_outs.list())[0].may_give_up and committed(cast) == 3
 
     if each(true, false) {
-      give_up_unsown(cast.curator)
+      give_up(cast.curator, 1)
     } else {
-      cast.manager.send(Server.grow_outs.sow(1, 10))
-      sown = Seen.of(Progress { number: 1, growth: :sown(10) })
-      expect cast.curator.send(Server.grow_outs.give_up(sown, "No")) fails e
-        and e.kind is :forbidden
-      lose_crop(cast, 1, :sown(10))
+      sow(cast, 1, 10)
+      expect give_up(cast.curator, 1, growth: :sown(10)) fails e and e.kind is :forbidden
+      give_up(cast.manager, 1, growth: :sown(10))
     }
 
     expect committed(cast) == 0 and story(cast, key).last() == "Shipped 140 seeds."
@@ -188,8 +166,7 @@ test "after it, only a curator other than the requester can, while it's unsown" 
 
 test "if the manager backs out as the curator ships, just one of them succeeds" {
   play(cast => {
-    key = promised(cast, 140)
-    book(cast.manager, key)
+    key = booked(cast, 140)
     shipment = Server.shipping.ship(vault.seen(cast.curator, key))
     backing_out = Server.grow_outs.give_up(Seen.of(Progress { number: 1, growth: :booked }), "No")
     shipper = each(0, 1)
@@ -239,8 +216,7 @@ test "a weak line is rescued, sown, harvested and stocked" with test_tabs {
 
 test "a manager is told how much they can sow, and can give a grow-out up" with test_tabs {
   play(cast => {
-    key = promised(cast, 150)
-    book(cast.manager, key)
+    key = booked(cast, 150)
     tab = cast.manager.open_tab("/greenhouse")
     tab.click("Sow grow-out 1")
     expect tab.texts(css(".sowing-hint")) == [
@@ -262,9 +238,7 @@ test "a manager is told how much they can sow, and can give a grow-out up" with 
 test "a last single seed can be sown, and then nobody is offered Sow" with test_tabs {
   play(cast => {
     _ = cast.curator.send(Server.curation.recount("HV-1", calls.Edit.of(200, 1), "Mice"))
-    for _ in 0..2 {
-      cast.manager.send(Server.grow_outs.rescue("HV-1", "North", 1))
-    }
+    for _ in 0..2 { rescue(cast) }
 
     tab = cast.manager.open_tab("/greenhouse")
     tab.click("Sow grow-out 1")
@@ -278,9 +252,8 @@ test "a last single seed can be sown, and then nobody is offered Sow" with test_
 test "Stock isn't offered for a full packet, or one whose saved test is dated ahead"
     with test_tabs {
   play(cast => {
-    cast.manager.send(Server.grow_outs.rescue("HV-1", "North", 1))
-    cast.manager.send(Server.grow_outs.sow(1, 10))
-    cast.manager.send(Server.grow_outs.harvest(1, 90))
+    rescue(cast)
+    grow(cast, 1, sown: 10, harvested: 90)
     obstacle = each("Its packet is full", "Stock it from Mar 1, 2027")
     if obstacle == "Its packet is full" {
       _ = cast.curator.send(Server.curation.recount("HV-1", calls.Edit.of(190, 1_000_000), "More"))
@@ -297,8 +270,7 @@ test "Stock isn't offered for a full packet, or one whose saved test is dated ah
 test "once its request ships, Give up moves from the manager's screen to the curator's"
     with test_tabs {
   play(cast => {
-    key = promised(cast, 140)
-    book(cast.manager, key)
+    key = booked(cast, 140)
     manager = cast.manager.open_tab("/greenhouse", browser: "gus")
     curator = cast.curator.open_tab("/greenhouse", browser: "cora")
     expect manager.texts(css(".cell-buttons button")) == ["Sow", "Give up"]
@@ -318,8 +290,8 @@ test "once its request ships, Give up moves from the manager's screen to the cur
 test "a line whose rescue has failed is listed as weak again" with test_tabs {
   play(cast => {
     record_test(cast, sprouted: 10)
-    cast.manager.send(Server.grow_outs.rescue("HV-1", "North", 4))
-    lose_crop(cast, 1, :booked)
+    rescue(cast, trays: 4)
+    give_up(cast.manager, 1)
     tab = cast.manager.open_tab("/greenhouse")
     expect tab.is_visible("Rescue Bere (HV-1)")
     expect tab.texts(css("tbody small")) == ["HV-1 · A rescue", "4 trays", "Mildew"]
@@ -373,17 +345,15 @@ test "two lines with one name are told apart by their codes, in each row and for
 
 // 150 seeds have shipped, 20 are sown, and 380 are harvested.
 fn harvest_380(cast: Cast) {
-  key = promised(cast, 150)
-  book(cast.manager, key)
+  key = booked(cast, 150)
   ship(cast.curator, key)
-  cast.manager.send(Server.grow_outs.sow(1, 20))
-  cast.manager.send(Server.grow_outs.harvest(1, 380))
+  grow(cast, 1, sown: 20, harvested: 380)
 }
 
 test "the row and the ledger keep the number harvested, beside the number stocked" with test_tabs {
   play(cast => {
     harvest_380(cast)
-    cast.curator.send(Server.grow_outs.stock(1, 38, tested(40, on: "2027-03-01")))
+    stock(cast, 1, 38, tested(40, on: "2027-03-01"))
     tab = cast.curator.open_tab("/greenhouse")
     expect tab.texts(css("tbody .badge + small")) == ["38 of the 380 harvested"]
     tab.visit("/lines/HV-1")

@@ -11,7 +11,7 @@ import ./reading
 import ./request { Key }
 import ./reset
 import ./vault {
-  Cast, approve, ask, book, change_quantity, committed, decline, detail, packet_of, promise,
+  Cast, approve, ask, booked, change_quantity, committed, decline, detail, hand, packet_of, promise,
   promised, reassign, seen, ship, stage, story, withdraw,
 }
 
@@ -22,10 +22,6 @@ fn play(scene: fn(Cast, TestClient, TestClient)) {
   vault.play_on_9_january(cast => {
     scene(cast, invited("bea", lab: "DRY").0, invited("cal", lab: "DRY").0)
   })
-}
-
-fn hand(cast: Cast, giver: TestClient, key: Key, name: Str) {
-  vault.hand_over(giver, key, id_of(cast.admin, name))
 }
 
 fn requester(cast: Cast, key: Key) -> Text { detail(cast.curator, key).summary.requester }
@@ -87,12 +83,11 @@ test "a head hands on a leaver's request, which keeps its approvals and its plac
 
 test "it keeps its bench space, until the new requester changes the quantity" {
   play((cast, bea, _) => {
-    key = promised(cast, 150)
-    book(cast.manager, key)
-    booked = cast.manager.send(Server.grow_outs.list())
+    key = booked(cast, 150)
+    trays = cast.manager.send(Server.grow_outs.list())
     hand(cast, cast.researcher, key, "bea")
     expect stage(cast, key) is :ready and committed(cast) == 3
-    expect cast.manager.send(Server.grow_outs.list()) == booked
+    expect cast.manager.send(Server.grow_outs.list()) == trays
 
     change_quantity(bea, key, 140)
     expect story(cast, key).last()
@@ -218,8 +213,7 @@ test "a page from before it last changed hands is refused, even once it has come
 
 test "it doesn't go to someone whose approval stands on it, until that's cleared" {
   play((cast, _, _) => {
-    key = promised(cast, 150)
-    book(cast.manager, key)
+    key = booked(cast, 150)
     _ = reassign(cast, "cora", :curator, lab: "DRY")
     _ = reassign(cast, "gus", :researcher, lab: "DRY")
     approver = each("hana", "cora", "gus")

@@ -3,23 +3,13 @@ import calls { Edit }
 import test_tabs { css }
 import server/scenarios { wait }
 import ./curation
-import ./grow_outs
 import ./lines { tested }
-import ./request { Key }
 import ./vault {
-  Cast, book, change_quantity, detail, finish_test, packet_of, play_on_9_january, promised,
-  record_test, stage, start_test, story,
+  book, booked, change_quantity, finish_test, grow, packet_of, play_on_9_january, promised, reason,
+  record_test, rescue, stage, start_test, stock, story,
 }
 
 with scenarios
-
-pub fn reason(cast: Cast, key: Key) -> Text { detail(cast.researcher, key).reason else "" }
-
-pub fn booked(cast: Cast, seeds: Int) -> Key {
-  key = promised(cast, seeds)
-  book(cast.manager, key)
-  key
-}
 
 test "a poor result holds a request with bench space, whose history and page name it"
     with test_tabs {
@@ -63,10 +53,9 @@ test "and so does a result from elsewhere, or a harvest's" {
     if each(true, false) {
       _ = cast.curator.send(Server.curation.record_test("HV-1", poor))
     } else {
-      cast.manager.send(Server.grow_outs.rescue("HV-1", "North", 1))
-      cast.manager.send(Server.grow_outs.sow(2, 10))
-      cast.manager.send(Server.grow_outs.harvest(2, 10))
-      cast.curator.send(Server.grow_outs.stock(2, 10, poor))
+      rescue(cast)
+      grow(cast, 2, sown: 10, harvested: 10)
+      stock(cast, 2, 10, poor)
     }
 
     named = "The germination test of Jan 8, 2027 came in at 10%,"

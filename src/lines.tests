@@ -1,6 +1,8 @@
+import calls { Edit }
 import test_tabs { BrowserTab, css }
 import zone { Zone }
 import server/scenarios { anonymous }
+import ./curation { Details }
 import ./main { play }
 import ./people { invited }
 import ./roles { Role }
@@ -19,6 +21,12 @@ pub const scene_start = Moment.from_ms(1_803_891_600_000)
 
 pub fn new_line(code: Code, counted: Count = 200) -> NewLine {
   NewLine { code, name: "Bere", origin: "Orkney", traits: "Six-row", counted, reserve: 60 }
+}
+
+// An edit of such a line that changes only its reserve.
+pub fn new_reserve(from: Reserve, to: Reserve) -> Edit<Details> {
+  was = Details { name: "Bere", origin: "Orkney", traits: "Six-row", reserve: from }
+  Edit.of(was, Details { ..was, reserve: to })
 }
 
 test "a curator adds a line, and the catalog shows its figures" with test_tabs {

@@ -11,11 +11,11 @@ import ../share/wording { day }
 import ./access { Action }
 import ./approvals
 import ./benches
-import ./curation { Details }
+import ./curation
 import ./grow_outs { Progress }
 import ./hand_overs
 import ./history
-import ./lines { new_line, scene_start, tested, utc }
+import ./lines { new_line, new_reserve, scene_start, tested, utc }
 import ./queue
 import ./reading
 import ./request { Key }
@@ -396,19 +396,8 @@ fn perform(edit db: State, edit tx: Tx, move: Move) {
       hand_overs.hand_to(edit db, tx, utc(), seen(was, at, today), account_of(to))
     :withdraw(at) => requests.withdraw(edit db, edit tx, utc(), seen(was, at, today))
     :decline(at) => requests.decline(edit db, edit tx, utc(), seen(was, at, today), "No")
-    :set_reserve(reserve) => {
-      details = Details {
-        name: "Bere",
-        origin: "Orkney",
-        traits: "Six-row",
-        reserve: packet.reserve,
-      }
-
-      _ = curation.edit_line(edit db, edit tx, "HV-1", Edit.of(details, Details {
-        ..details,
-        reserve,
-      }))
-    }
+    :set_reserve(reserve) =>
+      _ = curation.edit_line(edit db, edit tx, "HV-1", new_reserve(packet.reserve, reserve))
     :rescue => grow_outs.rescue(edit db, edit tx, "HV-1", "North", 1)
     :retest(sprouted, days_ago) => {
       result = tested(sprouted, on: "{shifted(today, -days_ago)}")

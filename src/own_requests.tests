@@ -6,8 +6,7 @@ import server/saved_state
 import server/scenarios { TestClient }
 import ./access
 import ./approvals
-import ./curation { new_reserve }
-import ./grow_outs { Progress }
+import ./curation
 import ./lines { scene_start, tested, utc }
 import ./people { id_of, invited }
 import ./reading
@@ -15,17 +14,14 @@ import ./request { Key, Request }
 import ./roles { Role }
 import ./state { State, asked, record, save, stocked }
 import ./vault {
-  Cast, add_line, approve, ask, book, change_quantity, committed, decline, detail,
-  play_on_9_january, promise, ship, stage,
+  Cast, add_line, approve, ask, book, change_quantity, committed, decline, detail, give_up, hand,
+  play_on_9_january, promise, set_reserve, ship, stage,
 }
+import ./grow_outs
 
 with scenarios, test_tabs
 
 const no_approving = "Nobody approves their own request."
-
-fn hand(cast: Cast, giver: TestClient, key: Key, name: Str) {
-  vault.hand_over(giver, key, id_of(cast.admin, name))
-}
 
 fn asked_and_handed_on(cast: Cast, asker: TestClient, seeds: Int, code: Str = "HV-1") -> Key {
   key = ask(asker, seeds, code: code)
@@ -72,18 +68,13 @@ test "changing its quantity makes it theirs for good, and merely holding it does
   })
 }
 
-fn give_up_unsown(person: TestClient) {
-  person.send(Server.grow_outs.give_up(Seen.of(Progress { number: 1, growth: :booked }), "No room"))
-}
-
 test "a curator who hands a request on can't promise it, end its dip, ship it or free its trays" {
   play_on_9_january(cast => {
     (cy, _) = invited("cy", :curator, lab: "DRY")
     key = asked_and_handed_on(cast, cy, 150)
     approve(cast.head, key)
     expect promise(cy, key) fails e and e.message == no_approving
-    expect cy.send(Server.curation.edit_line("HV-1", new_reserve(60, 10))) fails e
-      and e.message.contains("your own request DRY-1")
+    expect set_reserve(cy, 60, 10) fails e and e.message.contains("your own request DRY-1")
     expect cy.send(Server.curation.recount("HV-1", Edit.of(200, 400), "Found some")) fails e
       and e.message.contains("your own request DRY-1")
 
@@ -93,7 +84,7 @@ test "a curator who hands a request on can't promise it, end its dip, ship it or
     expect cy.send(Server.reading.next_people("DRY", 1)) == ["cora"]
 
     ship(cast.curator, key)
-    expect give_up_unsown(cy) fails e
+    expect give_up(cy, 1) fails e
       and e.message == "It's for your own request, so another curator has to do that."
     expect not cy.send(Server.grow_outs.list())[0].may_give_up and committed(cast) == 3
   })
@@ -110,9 +101,9 @@ test "a manager who hands a request on can't commit its bench space, or give tha
     expect detail(gia, key).actions == [:decline]
 
     book(cast.manager, key)
-    expect give_up_unsown(gia) fails e
+    expect give_up(gia, 1) fails e
       and e.message == "It's for your own request, so another greenhouse manager has to do that."
-    give_up_unsown(cast.manager)
+    give_up(cast.manager, 1)
     expect committed(cast) == 0
   })
 }

@@ -1,9 +1,10 @@
 import test_tabs { css }
 import server/scenarios
-import ./grow_outs
 import ./people { invited }
-import ./vault { approve, ask, detail, play, promised, record_test, ship, withdraw }
 import ./requests
+import ./vault {
+  approve, ask, booked, detail, grow, play, promised, record_test, rescue, ship, withdraw,
+}
 
 with scenarios, test_tabs
 
@@ -46,9 +47,8 @@ test "each card's gauge counts only the promises ahead of it" {
 test "the curator's console shows weak lines and waiting harvests" {
   play(cast => {
     record_test(cast, sprouted: 10)
-    cast.manager.send(Server.grow_outs.rescue("HV-1", "North", 1))
-    cast.manager.send(Server.grow_outs.sow(1, 10))
-    cast.manager.send(Server.grow_outs.harvest(1, 90))
+    rescue(cast)
+    grow(cast, 1, sown: 10, harvested: 90)
     tab = cast.curator.open_tab("/")
     expect tab.texts(css(".stats dd")) == ["0", "0", "1", "1", "0"]
     expect tab.has_text(css(".alert"), "1 harvest is waiting to be tested and stocked.")
@@ -83,8 +83,7 @@ test "a line's gauge says that its figure is after the promises" {
 
 test "each form whose reason a manager can read says so" {
   play(cast => {
-    key = promised(cast, 140)
-    vault.book(cast.manager, key)
+    key = booked(cast, 140)
     ship(cast.curator, key)
     _ = (ask(cast.researcher, 5), vault.start_test(cast.curator, 10))
     (path, button) = each(

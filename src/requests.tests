@@ -1,14 +1,13 @@
 import calls { Edit }
 import test_tabs { css }
 import server/scenarios { anonymous, kill, start }
+import ./approvals
 import ./lines { gauge_figures, sweep }
 import ./people { Post, id_of }
-import ./vault {
-  approve, ask, change_quantity, decline, detail, packet_of, play, promised, seen, stage, story,
-  withdraw,
-}
 import ./reading
-import ./approvals
+import ./vault {
+  ask, change_quantity, decline, detail, packet_of, play, promised, seen, stage, story, withdraw,
+}
 
 with scenarios
 

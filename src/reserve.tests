@@ -1,9 +1,12 @@
 import calls { Edit }
 import test_tabs { css }
 import server/scenarios { becomes_true }
-import ./curation { Details }
-import ./vault { ask, change_quantity, detail, play, promised, record_test, stage, story, withdraw }
+import ./curation
 import ./reading
+import ./vault {
+  ask, change_quantity, detail, play, promised, reason, record_test, set_reserve, stage, story,
+  withdraw,
+}
 
 with scenarios
 
@@ -33,7 +36,7 @@ test "the step is added once, goes when it's no longer needed, and can come back
     for sprouted in [45, 20] { record_test(cast, sprouted: sprouted) }
     expect story(cast, key)[3..].map(it => Text(it.cut('.').0))
       == ["Greenhouse step added", "Greenhouse step no longer needed", "Greenhouse step added"]
-    expect (detail(cast.researcher, key).reason else "").contains("came in at 40%")
+    expect reason(cast, key).contains("came in at 40%")
   })
 }
 
@@ -52,20 +55,16 @@ test "a result leaves closed requests alone, and an old one changes nothing" {
 test "a recount, a new reserve or a new quantity adds the step too" {
   play(cast => {
     key = ask(cast.researcher, 100)
-    was = Details { name: "Bere", origin: "Orkney", traits: "Six-row", reserve: 60 }
     cause =
       each("The packet was recounted", "The line's reserve was changed", "Its quantity is 126")
     match cause {
       "The packet was recounted" =>
         _ = cast.curator.send(Server.curation.recount("HV-1", Edit.of(200, 174), "Mice"))
       "Its quantity is 126" => change_quantity(cast.researcher, key, 126)
-      else => _ = cast.curator.send(Server.curation.edit_line("HV-1", Edit.of(was, Details {
-        ..was,
-        reserve: 81,
-      })))
+      else => set_reserve(cast.curator, 60, 81)
     }
 
-    expect (detail(cast.researcher, key).reason else "").starts_with(cause)
+    expect reason(cast, key).starts_with(cause)
   })
 }
 
@@ -82,12 +81,9 @@ test "the reason doesn't give a reserve that the line no longer has" {
   play(cast => {
     key = promised(cast, 90)
     record_test(cast, sprouted: 25)
-    was = Details { name: "Bere", origin: "Orkney", traits: "Six-row", reserve: 60 }
-    raised = Edit.of(was, Details { ..was, reserve: 100 })
-    _ = cast.curator.send(Server.curation.edit_line("HV-1", raised))
+    set_reserve(cast.curator, 60, 100)
     record_test(cast, sprouted: 40)
-    reason = detail(cast.researcher, key).reason else ""
-    expect reason.ends_with("leave 88 alive, under the reserve of 100.")
+    expect reason(cast, key).ends_with("leave 88 alive, under the reserve of 100.")
   })
 }
 

@@ -4,8 +4,8 @@ import ./lines { gauge_figures }
 import ./people { invited }
 import ./reading
 import ./vault {
-  approve, ask, book, change_quantity, committed, packet_of, play, promised, record_test, seen,
-  ship, stage, story,
+  approve, ask, book, booked, change_quantity, committed, packet_of, play, promised, promised_to,
+  record_test, seen, ship, stage, story,
 }
 
 with scenarios
@@ -35,9 +35,7 @@ test "only the curator ships, once, and only when every step is done" {
 test "a curator's own request waits for a colleague to ship it" with test_tabs {
   play(cast => {
     (requester, _) = invited("cy", :curator, lab: "DRY")
-    key = ask(requester, 20)
-    approve(cast.head, key)
-    vault.promise(cast.curator, key)
+    key = promised_to(cast, requester, 20)
     expect ship(requester, key) fails e and e.message == "Nobody ships their own request."
 
     tab = requester.open_tab("/requests/DRY/1")
@@ -76,7 +74,7 @@ test "the curator is told to wait before being offered a shipment, and not after
     ordinary = ask(cast.rival, 100)
     approve(cast.rival_head, ordinary)
     vault.promise(cast.curator, ordinary)
-    book(cast.manager, promised(cast, 50))
+    _ = booked(cast, 50)
     tab = cast.curator.open_tab("/requests/DRY/1")
     expect not tab.is_visible("Ship 50 seeds")
     expect tab.has_text(css(".ships-later"), "Ship RUST-1 first.")

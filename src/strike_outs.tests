@@ -6,11 +6,10 @@ import ./lines { gauge_figures, tested }
 import ./people { invited }
 import ./request { Key }
 import ./vault {
-  Cast, add_line, approve, ask, book, detail, finish_test, latest_entry, packet_of,
-  play_on_9_january, promise, promised, record_test, stage, start_test, story, strike_out,
+  Cast, add_line, booked, detail, entries, finish_test, grow, latest_entry, packet_of,
+  play_on_9_january, promised, promised_to, reason, record_test, rescue, stage, start_test, stock,
+  story, strike_out,
 }
-import ./ledger
-import ./grow_outs
 
 with scenarios, test_tabs
 
@@ -19,18 +18,12 @@ const not_the_latest = "That test is no longer the line's latest."
 const only_test =
   "A line's only remaining test can't be struck out. If it's wrong, record the right one first."
 
-fn entries(cast: Cast) -> List<Text> {
-  (cast.manager.send(Server.ledger.of_line("HV-1")).entries else []).map(it => it.text)
-}
-
 // Returns the curator whose request for 100 a poor result in December has sent to the greenhouse.
 fn curator_with_a_dip(cast: Cast) -> TestClient {
   record_test(cast, sprouted: 45, on: "2026-11-01")
   record_test(cast, sprouted: 20, on: "2026-12-01")
   (cy, _) = invited("cy", :curator, lab: "DRY")
-  key = ask(cy, 100)
-  approve(cast.head, key)
-  promise(cast.curator, key)
+  _ = promised_to(cast, cy, 100)
   cy
 }
 
@@ -51,8 +44,11 @@ test "only a curator strikes out a test, and not to end their own dip, and of tw
     expect replies.any(reply => reply.contains(not_the_latest))
     expect "{packet_of(cast).germination.tested_on}" == "2026-11-01"
     expect packet_of(cast).alive() == 180 and stage(cast, key) is :ready
+    striker = if replies[0].status() < 300 { "cora" } else { "cleo" }
     expect entries(cast)
-      == ["Struck out the test of Dec 1, 2026, in which 20 of 50 sprouted: Dried out"] + earlier
+      == [
+        "{striker}: Struck out the test of Dec 1, 2026, in which 20 of 50 sprouted: Dried out, 200",
+      ] + earlier
     expect story(cast, key).last()
       == "Greenhouse step no longer needed. A later test was struck out. The germination test of Nov 1, 2026 came in at 90%."
   })
@@ -80,10 +76,9 @@ test "just the latest test is struck out, even among twins, and never the only o
 
 test "a harvest's test and the vault's own are struck out too, while another goes on" {
   play_on_9_january(cast => {
-    cast.manager.send(Server.grow_outs.rescue("HV-1", "North", 1))
-    cast.manager.send(Server.grow_outs.sow(1, 10))
-    cast.manager.send(Server.grow_outs.harvest(1, 90))
-    cast.curator.send(Server.grow_outs.stock(1, 90, tested(30, on: "2027-01-02")))
+    rescue(cast)
+    grow(cast, 1, sown: 10, harvested: 90)
+    stock(cast, 1, 90, tested(30, on: "2027-01-02"))
     finish_test(cast.curator, start_test(cast.curator, 20), 10)
     id = start_test(cast.curator, 20)
     for percent in [60, 80] {
@@ -100,13 +95,12 @@ test "the test that takes over can hold a request, and striking that out too rel
   play_on_9_january(cast => {
     record_test(cast, sprouted: 5, on: "2026-11-01")
     record_test(cast, sprouted: 40, on: "2026-12-01")
-    key = promised(cast, 150)
-    book(cast.manager, key)
+    key = booked(cast, 150)
     strike_out(cast.curator)
     named = "A later test was struck out. The germination test of Nov 1, 2026 came in at 10%,"
     expect stage(cast, key) is :held
     expect (story(cast, key).last() else "").starts_with("Put on hold. {named}")
-    expect (detail(cast.researcher, key).reason else "").starts_with(named)
+    expect reason(cast, key).starts_with(named)
 
     strike_out(cast.curator)
     expect stage(cast, key) is :ready

@@ -2,9 +2,8 @@
 import test_tabs
 import server/scenarios
 import ./curation
-import ./grow_outs
 import ./lines { TestResult, new_line, tested }
-import ./vault { Cast, detail, play_at, promised, record_test, stage }
+import ./vault { Cast, grow, play_at, promised, reason, record_test, rescue, stage, stock }
 
 with scenarios
 
@@ -15,7 +14,7 @@ test "a good test that's misdated tomorrow can't hide today's poor result" {
     expect record_test(cast, sprouted: 45, on: "2027-01-10") fails e and e.kind is :invalid
     record_test(cast, sprouted: 25, on: "2027-01-09")
     expect stage(cast, key) is :greenhouse
-    expect (detail(cast.researcher, key).reason else "").contains("would leave 50 alive")
+    expect reason(cast, key).contains("would leave 50 alive")
   })
 }
 
@@ -59,7 +58,7 @@ fn enter(cast: Cast, form: Form, result: TestResult) {
   match form {
     :new_line => _ = cast.curator.send(Server.lines.add(new_line("HV-2"), result))
     :retest => _ = cast.curator.send(Server.curation.record_test("HV-1", result))
-    :stocking => cast.curator.send(Server.grow_outs.stock(1, 90, result))
+    :stocking => stock(cast, 1, 90, result)
   }
 }
 
@@ -73,9 +72,8 @@ test "in any zone and at any hour, each form takes a test of today's, and none o
   zone = "VLT{if ahead > 0 { "-" } else { "+" }}{ahead.abs() / 60}:{(ahead.abs() % 60).zero_pad(2)}"
   day = 15 + (minute + ahead).floor_div(1_440)
   play_at("2027-01-15T{(minute / 60).zero_pad(2)}:{(minute % 60).zero_pad(2)}:00Z", zone, cast => {
-    cast.manager.send(Server.grow_outs.rescue("HV-1", "North", 1))
-    cast.manager.send(Server.grow_outs.sow(1, 10))
-    cast.manager.send(Server.grow_outs.harvest(1, 90))
+    rescue(cast)
+    grow(cast, 1, sown: 10, harvested: 90)
     for form in Form.all {
       expect enter(cast, form, tested(45, on: "2027-01-{day + 1}")) fails e and e.kind is :invalid
       enter(cast, form, tested(45, on: "2027-01-{day}"))

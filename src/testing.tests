@@ -1,15 +1,15 @@
 import tasks
 import test_tabs { css }
 import server/scenarios { wait }
-import ./grow_outs
+import ./account
 import ./lines { gauge_figures, tested }
 import ./people { invited }
 import ./testing
 import ./vault {
-  Cast, abandon_test, add_line, approve, ask, book, committed, detail, finish_test, packet_of,
-  play_at, play_on_9_january, promise, promised, record_test, ship, stage, start_test, story,
+  Cast, abandon_test, add_line, book, committed, detail, entries, finish_test, grow, packet_of,
+  play_at, play_on_9_january, promised, promised_to, record_test, rescue, ship, stage, start_test,
+  stock, story,
 }
-import ./account
 
 with scenarios
 
@@ -20,12 +20,6 @@ fn results(cast: Cast, code: Str = "HV-1") -> List<Text> {
   cast.rival.send(Server.ledger.of_line(code)).tests
     .map(it => it.germination)
     .map(it => "{it.tested_on} {it.sprouted}/{it.sown}")
-}
-
-fn entries(cast: Cast, code: Str = "HV-1") -> List<Text> {
-  (cast.manager.send(Server.ledger.of_line(code)).entries else []).map(
-    it => "{it.by}: {it.text}, {it.counted}"
-  )
 }
 
 test "a test takes its seeds at once, and holds up a shipment until another curator finishes it" {
@@ -142,11 +136,10 @@ test "only a curator starts, finishes or abandons a test" {
 
 test "a harvest waits for a test, which outlasts a later one from elsewhere" with test_tabs {
   play_on_9_january(cast => {
-    cast.manager.send(Server.grow_outs.rescue("HV-1", "North", 1))
-    cast.manager.send(Server.grow_outs.sow(1, 10))
-    cast.manager.send(Server.grow_outs.harvest(1, 90))
+    rescue(cast)
+    grow(cast, 1, sown: 10, harvested: 90)
     id = start_test(cast.curator, 20)
-    expect cast.curator.send(Server.grow_outs.stock(1, 90, tested(40, on: "2027-01-09"))) fails e
+    expect stock(cast, 1, 90, tested(40, on: "2027-01-09")) fails e
       and e.message == "This line has a test under way. Finish or abandon that first."
     tab = cast.curator.open_tab("/greenhouse")
     expect tab.is_visible("A test is under way") and not tab.is_visible("Stock grow-out 1")
@@ -157,7 +150,7 @@ test "a harvest waits for a test, which outlasts a later one from elsewhere" wit
     expect not cast.curator.send(Server.testing.finish("HV-1", id, 20))
     expect results(cast) == ["2027-01-11 30/50", "2027-01-09 20/20", "2026-06-01 40/50"]
     expect packet_of(cast).germination.percent() == 60
-    cast.curator.send(Server.grow_outs.stock(1, 90, tested(40, on: "2027-01-12")))
+    stock(cast, 1, 90, tested(40, on: "2027-01-12"))
     expect packet_of(cast).counted == 260
   })
 }
@@ -165,9 +158,7 @@ test "a harvest waits for a test, which outlasts a later one from elsewhere" wit
 test "a colleague has to enter a result that takes a curator's own request out of the reserve" {
   play_on_9_january(cast => {
     (cy, _) = invited("cy", :curator, lab: "DRY")
-    key = ask(cy, 110)
-    approve(cast.head, key)
-    promise(cast.curator, key)
+    key = promised_to(cast, cy, 110)
     id = start_test(cy, 20)
     expect (detail(cy, key).reason else "").contains("would leave 56 alive")
     expect finish_test(cy, id, 18) fails e and e.message.contains("your own request DRY-1")
