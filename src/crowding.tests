@@ -6,18 +6,19 @@ import time
 import server/backend { fake_user }
 import server/members { Member }
 import server/saved_state
+import ./access
 import ./curation
 import ./hand_overs
+import ./ledger_rules
 import ./lines { scene_start, tested, utc }
 import ./reading
 import ./request { Promise, Request, Status }
 import ./requests
 import ./roles { Role }
-import ./state { State, approved, asked, enter, save, set_promised, stocked }
+import ./rule_kit { approved, asked, enter, save, set_promised, stocked }
+import ./state { State }
 import ./step_rules
 import ./testing
-import ./access
-import ./ledger_rules
 
 const crowd = 8_000
 

@@ -1,27 +1,8 @@
-// These break each of the greenhouse's rules on purpose, as state.tests does the others.
+// These break each of the greenhouse's rules on purpose.
 import ./rows { Bench, Trays }
-import ./state {
-  booked, breaks, broken_rule, commit_tray, holding, is_allowed, promised, save, settle, stocked,
-  past_ties, record, with_step,
-}
-
-// Saves a grow-out as number 1, and makes both benches' totals agree.
-pub fn plant(edit state: State, grow_out: GrowOut) {
-  state.grow_outs.put(1, grow_out)
-  for name in ["North", "South"] {
-    committed = if name == grow_out.bench { grow_out.trays_held() } else { 0 }
-    state.benches.put(name, Bench { trays: 6, committed })
-  }
-}
-
-pub fn rescue(growth: Growth) -> GrowOut {
-  GrowOut { line: "HV-1", bench: "North", trays: 2, request: none, since: Moment.epoch(), growth }
-}
-
-pub fn growing(growth: Growth) -> State {
-  var state = stocked()
-  plant(edit state, rescue(growth))
-  state
+import ./rule_kit {
+  booked, breaks, broken_rule, commit_tray, growing, holding, is_allowed, past_ties, plant,
+  promised, record, rescue, save, settle, stocked, with_step,
 }
 
 // DRY-1 has all three approvals, and its grow-out hasn't been sown.

@@ -1,7 +1,21 @@
-// These break the rules on a request's history on purpose, as state.tests does the others.
+// These break the rules on a request's history on purpose.
 import server/private_rows { Private }
 import ./request { Event }
-import ./state { approved, asked, breaks, broken_rule, holding, record, save }
+import ./rule_kit { approved, asked, breaks, broken_rule, holding, is_allowed, record, save }
+
+test "a history is only added to" {
+  var before = holding(asked())
+  event = Private("DRY", Event { at: Moment.epoch(), by: "rui", what: :submitted(20) })
+  before.events.put(("DRY", 1, 0), event)
+  expect is_allowed(before, "hana", :lab_head, state => save(edit state, approved()))
+  expect breaks(
+    "a history is only added to",
+    before,
+    "rui",
+    :researcher,
+    state => state.events.remove(("DRY", 1, 0)),
+  )
+}
 
 fn approval_breaks(request: Request, by: Text?, what: Happening) -> Text {
   broken_rule(holding(asked()), "hana", :lab_head, state => {

@@ -1,11 +1,11 @@
-// These break each of the ledger's rules on purpose, as state.tests does the others.
+// These break each of the ledger's rules on purpose.
 import time
 import ../share/packet { Count, Packet, Seeds }
-import ./greenhouse_rules { growing, plant, rescue }
 import ./request { Request }
 import ./rows { EndedHarvest, Entry, GrowOut }
-import ./state {
-  breaks, broken_rule, enter, holding, is_allowed, promised, save, set_promised, settle, stocked,
+import ./rule_kit {
+  breaks, broken_rule, enter, growing, holding, is_allowed, plant, promised, rescue, save,
+  set_promised, settle, stocked,
 }
 
 // HV-1 starts with 200 seeds, a reserve of 60, and a test from 2027.

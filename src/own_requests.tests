@@ -7,17 +7,18 @@ import server/scenarios { TestClient }
 import ./access
 import ./approvals
 import ./curation
+import ./grow_outs
 import ./lines { scene_start, tested, utc }
 import ./people { id_of, invited }
 import ./reading
 import ./request { Key, Request }
 import ./roles { Role }
-import ./state { State, asked, record, save, stocked }
+import ./rule_kit { asked, record, save, stocked }
+import ./state { State }
 import ./vault {
   Cast, add_line, approve, ask, book, change_quantity, committed, decline, detail, give_up, hand,
   play_on_9_january, promise, set_reserve, ship, stage,
 }
-import ./grow_outs
 
 with scenarios, test_tabs
 

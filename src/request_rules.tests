@@ -1,10 +1,262 @@
-// These break more of the requests' rules on purpose, as state.tests does.
+// These break each of the requests' rules on purpose.
 import server/private_rows { Private }
-import ./request { Promise, Status }
+import ./request { Booking, Event, Promise, Status }
 import ./rows { Bench }
-import ./state {
-  approved, asked, booked, breaks, broken_rule, commit_tray, enter, holding, promised, record, save,
-  set_promised, settle, stocked,
+import ./rule_kit {
+  approved, asked, booked, breaks, broken_rule, commit_tray, enter, holding, is_allowed, past_ties,
+  promised, record, save, set_promised, settle, stocked, with_step,
+}
+
+test "a request is made in one's own name and lab, and stays there" {
+  expect is_allowed(stocked(), "rui", :researcher, state => save(edit state, asked()))
+  expect breaks(
+    "own name and lab",
+    stocked(),
+    "hana",
+    :lab_head,
+    state => save(edit state, asked()),
+  )
+  expect breaks("own name and lab", stocked(), "rui", :researcher, state => {
+    lab = each("DRY", "RUST")
+    state.requests.put((lab, 1), Private("RUST", asked()))
+    state.events.put((lab, 1, 0), Private("RUST", Event {
+      at: Moment.epoch(),
+      by: none,
+      what: :withdrawn,
+    }))
+  })
+
+  before = holding(asked())
+  altered = each(
+    Request { ..asked(), line: "HV-2" },
+    Request { ..asked(), purpose: "Beer" },
+    Request { ..asked(), made_at: Moment.epoch() + 1h },
+  )
+  expect breaks("own name and lab", before, "rui", :researcher, state => save(edit state, altered))
+  expect breaks(
+    "own name and lab",
+    before,
+    "rui",
+    :researcher,
+    state => state.requests.remove(("DRY", 1)),
+  )
+}
+
+test "only the head of its lab gives a request's first approval, and not to their own" {
+  before = holding(asked())
+  expect is_allowed(before, "hana", :lab_head, state => save(edit state, approved()))
+  expect breaks("each approval", before, "hana", :researcher, state => save(edit state, approved()))
+  expect breaks("each approval", before, "rui", :lab_head, state => save(edit state, approved()))
+  expect breaks(
+    "each approval",
+    stocked(),
+    "rui",
+    :researcher,
+    state => save(edit state, approved()),
+  )
+
+  head = each("rui", "omar")
+  expect breaks("each approval", before, head, :lab_head, state => save(edit state, Request {
+    ..asked(),
+    approved_by: head,
+  }))
+}
+
+test "only a curator promises seeds, after the lab head, and not to themselves" {
+  expect is_allowed(holding(approved()), "cora", :curator, state => settle(edit state, promised()))
+  expect breaks(
+    "each approval",
+    holding(approved()),
+    "cora",
+    :admin,
+    state => settle(edit state, promised()),
+  )
+  expect breaks("each approval", holding(asked()), "cora", :curator, state => {
+    settle(edit state, Request { ..promised(), approved_by: none })
+  })
+
+  expect breaks(
+    "each approval",
+    holding(Request { ..approved(), requester: "cora" }),
+    "cora",
+    :curator,
+    state => {
+      settle(edit state, Request { ..promised(), requester: "cora" })
+    },
+  )
+}
+
+test "a promise is counted on its packet, and leaves its last living seeds" {
+  expect breaks(
+    "takes its turn",
+    holding(approved()),
+    "cora",
+    :curator,
+    state => save(edit state, promised()),
+  )
+  expect breaks("sum of its promises", holding(promised()), "cora", :curator, state => {
+    set_promised(edit state, each(0, 21))
+  })
+
+  seeds = each(180, 181)
+  broken = broken_rule(with_step(Request { ..approved(), seeds }), "cora", :curator, state => {
+    settle(edit state, Request { ..promised(), seeds })
+  })
+
+  expect if seeds == 180 { broken == "" } else { broken.contains("last living seeds") }
+}
+
+test "only the requester changes a quantity, which clears the approvals" {
+  before = holding(promised())
+  afresh = Request { ..asked(), seeds: 21 }
+  expect is_allowed(before, "rui", :researcher, state => settle(edit state, afresh))
+  expect breaks("changes a quantity", before, "cora", :curator, state => settle(edit state, afresh))
+
+  still_approved = Request { ..each(approved(), promised()), seeds: 21 }
+  expect breaks(
+    "changes a quantity",
+    before,
+    "rui",
+    :researcher,
+    state => settle(edit state, still_approved),
+  )
+}
+
+test "a closed request never changes, and no change goes unrecorded" {
+  withdrawn = Request { ..asked(), status: :withdrawn }
+  expect is_allowed(holding(asked()), "rui", :researcher, state => save(edit state, withdrawn))
+  expect breaks(
+    "a closed request",
+    holding(withdrawn),
+    "rui",
+    :researcher,
+    state => save(edit state, asked()),
+  )
+  expect breaks("is told in its history", holding(asked()), "rui", :researcher, state => {
+    state.requests.put(("DRY", 1), Private("DRY", withdrawn))
+  })
+}
+
+fn booking_breaks(
+  before: State,
+  user_id: Str,
+  role: Role,
+  request: Request,
+  committed: Size = 1,
+) -> Text {
+  broken_rule(before, user_id, role, state => {
+    save(edit state, request)
+    commit_tray(edit state, committed)
+  })
+}
+
+test "only a greenhouse manager books a request, with enough new trays that the bench counts" {
+  expect booking_breaks(with_step(promised()), "gus", :greenhouse, booked()) == ""
+  expect booking_breaks(with_step(promised()), "gus", :curator, booked()).contains("each approval")
+  expect booking_breaks(with_step(promised()), "gus", :greenhouse, booked(), committed: 0)
+    .contains("sum of its grow-outs")
+  expect booking_breaks(holding(approved()), "gus", :greenhouse, Request {
+    ..booked(),
+    promise: none,
+  }).contains("each approval")
+
+  expect booking_breaks(holding(Request { ..promised(), seeds: 51 }), "gus", :greenhouse, Request {
+    ..booked(),
+    seeds: 51,
+  }).contains("each approval")
+
+  expect booking_breaks(
+    holding(Request { ..promised(), requester: "gus" }),
+    "gus",
+    :greenhouse,
+    Request { ..booked(), requester: "gus" },
+  ).contains("each approval")
+
+  var already_in_use = holding(promised())
+  commit_tray(edit already_in_use, 1)
+  expect booking_breaks(already_in_use, "gus", :greenhouse, booked()).contains("each approval")
+}
+
+test "nobody gives two of a request's standing approvals, but two that are saved both stand" {
+  twice = Request { ..approved(), promise: Promise { by: "hana", turn: 1 } }
+  expect breaks(
+    "gives two",
+    holding(approved()),
+    "hana",
+    :curator,
+    state => settle(edit state, twice),
+  )
+
+  by = each("hana", "cora")
+  again = Request { ..promised(), booking: Booking { by, grow_out: 1 } }
+  expect booking_breaks(with_step(promised()), by, :greenhouse, again).contains("gives two")
+
+  expect booking_breaks(with_step(twice), "gus", :greenhouse, Request {
+    ..twice,
+    booking: booked().booking,
+  }) == ""
+
+  expect shipping_breaks(twice) == ""
+}
+
+fn shipping_breaks(
+  request: Request,
+  role: Role = :curator,
+  miscount: Int = 0,
+  now: Moment = Moment.epoch(),
+) -> Text {
+  broken_rule(holding(request), "cora", role, state => {
+    settle(edit state, Request { ..request, status: :shipped })
+    _ = state.lines.update("HV-1", line => { line.packet.counted -= request.seeds + miscount })
+    enter(edit state, "cora", :shipped(request.seeds))
+  }, now: now)
+}
+
+// Half of the packet's 200 seeds are alive, and its reserve is 60.
+test "seed only ships with its approvals, and from the reserve only with bench space" {
+  expect shipping_breaks(Request { ..promised(), seeds: 80 }) == ""
+  expect shipping_breaks(Request { ..promised(), seeds: 81 }).contains("seed only ships")
+  expect shipping_breaks(Request { ..booked(), seeds: 180 }) == ""
+  expect shipping_breaks(Request { ..booked(), seeds: 181 }).contains("seed only ships")
+  expect shipping_breaks(approved()).contains("seed only ships")
+  expect shipping_breaks(promised(), role: :greenhouse).contains("seed only ships")
+  expect shipping_breaks(promised(), miscount: -1).contains("seed only ships")
+}
+
+test "nobody ships their own request" {
+  own = Request { ..promised(), requester: "cora", promise: Promise { by: "cy", turn: 1 } }
+  expect shipping_breaks(own) == "nobody ships their own request"
+}
+
+test "nobody approves or ships a request that they asked for or whose quantity they set" {
+  (what, is_own) = each(past_ties)
+  steps: List<(Request, Request, Text, Role)> = [
+    (asked(), approved(), "hana", :lab_head),
+    (approved(), promised(), "cora", :curator),
+    (promised(), booked(), "gus", :greenhouse),
+    (promised(), Request { ..promised(), status: :shipped }, "cora", :curator),
+  ]
+
+  for (was, now, by, role) in steps {
+    var before = holding(was)
+    record(edit before, by, what)
+    broken = broken_rule(before, by, role, state => {
+      settle(edit state, now)
+      if now.booking is not none { commit_tray(edit state, 1) }
+      if now.status is :shipped {
+        _ = state.lines.update("HV-1", line => { line.packet.counted -= now.seeds })
+      }
+    })
+
+    expect broken.contains("their own request") == is_own
+  }
+}
+
+// HV-1 falls due on 1 January 2029, and that has come in every zone by the 2nd.
+test "no seed ships from a line that's due for a test" {
+  due_everywhere = time.Date { year: 2029, month: 1, day: 2 }.start_of_day()
+  expect shipping_breaks(promised(), now: due_everywhere - 1s) == ""
+  expect shipping_breaks(promised(), now: due_everywhere).contains("due for a test")
 }
 
 // DRY-2 has the line's one promise so far, and DRY-1 is waiting for the curator.

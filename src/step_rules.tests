@@ -1,11 +1,11 @@
-// These break the rule on the greenhouse step on purpose, as state.tests does the others.
+// These break the rules on the greenhouse step and on holds on purpose.
 import time
 import server/private_rows { Private }
 import ../share/packet { Count, Germination }
 import ./request { Promise }
 import ./rows { EndedHarvest }
-import ./state {
-  approved, asked, booked, breaks, broken_rule, commit_tray, is_allowed, enter, holding, past_ties,
+import ./rule_kit {
+  approved, asked, booked, breaks, broken_rule, commit_tray, enter, holding, is_allowed, past_ties,
   promised, record, save, set_promised, stocked, with_step,
 }
 
