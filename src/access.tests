@@ -129,7 +129,7 @@ test "a manager outside a lab can't tell what its request is for, even by bookin
   })
 }
 
-test "nor why someone else declined it" with scenarios {
+test "a manager outside a lab can't tell why someone else declined its request" with scenarios {
   set_time_limit(5m)
   two_worlds.run(play, worlds => {
     cast = vault.set_up()

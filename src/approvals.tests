@@ -77,7 +77,7 @@ test "a lab head who is made a curator can't promise what they approved, until t
   })
 }
 
-test "nor can either approver commit its bench space, but a manager can do that again" {
+test "an approver who is made a manager can't book the request, but one whose booking ended can" {
   play(cast => {
     key = promised(cast, 140)
     approver = reassign(cast, each("hana", "cora"), :greenhouse)
@@ -193,7 +193,7 @@ test "nobody is told to wait for someone whose account is disabled" {
   })
 }
 
-test "nor for someone who never accepted their invitation" with test_tabs {
+test "nobody is told to wait for someone who never accepted their invitation" with test_tabs {
   play(cast => {
     _ = ask(cast.head, 20)
     post = people.Post { role: :lab_head, lab: "DRY" }

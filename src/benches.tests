@@ -97,7 +97,7 @@ test "a bench can't be added twice by typing its name another way" {
   })
 }
 
-test "nor by the white space between its words" {
+test "a bench can't be added twice by changing the white space between its words" {
   play(cast => {
     cast.manager.send(Server.benches.add("North bench", 4))
     for name in ["North  bench", "North\tbench", "North\u{a0}bench"] {

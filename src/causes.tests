@@ -51,7 +51,7 @@ test "the test that holds a request is still named once its grow-out is given up
   })
 }
 
-test "its own harvest's test is named if it takes a request back into the reserve" {
+test "a request's own harvest's test is named if it takes that request back into the reserve" {
   play_on_9_january(cast => {
     key = booked(cast, 150)
     set_reserve(cast.curator, 60, 24)

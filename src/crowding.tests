@@ -52,7 +52,7 @@ test "a crowd of requests for one line, open or closed, doesn't stall a screen" 
 
 type Deed = submit | decline | hand_over | poor_result
 
-test "nor does it stall a change to that line, or the check of its steps" {
+test "a crowd of requests doesn't stall a change to their line, or the check of its steps" {
   set_time_limit(120s)
   (before, deed) = (crowded(:open), each(Deed.all))
   is_explained = tasks.isolated(limits: with_room_for_a_copy, () => {
@@ -83,7 +83,7 @@ test "nor does it stall a change to that line, or the check of its steps" {
   expect is_explained
 }
 
-test "nor a test by a curator who has many promises of their own in that crowd" {
+test "a crowd of requests doesn't stall a test by a curator who has many promises among them" {
   set_time_limit(120s)
   var before = crowded(:open)
   for turn in 1..=1_000 {
@@ -101,7 +101,7 @@ test "nor a test by a curator who has many promises of their own in that crowd" 
   })
 }
 
-test "nor a strike-out, or the line's page that offers it, with as many tests in its ledger" {
+test "a crowd of requests and tests doesn't stall a strike-out, or the line's page that offers it" {
   set_time_limit(120s)
   var before = crowded(:open)
   germination = lines.find(before, "HV-1").packet.germination

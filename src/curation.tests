@@ -126,7 +126,8 @@ test "a colleague has to take a curator's own request out of the reserve, and sh
   })
 }
 
-test "so too with a harvest, though the request has bench space" with test_tabs {
+test "a colleague has to stock a harvest that ends a curator's own dip, even with bench space"
+    with test_tabs {
   vault.play(cast => {
     cy = requesting_curator(cast)
     book(cast.manager, ("DRY", 1))

@@ -151,7 +151,7 @@ test "the oldest test comes first, and a promise goes ahead of a line that's due
   })
 }
 
-test "it's paged, and a page that has emptied gives way to the last one" {
+test "the Testing screen is paged, and a page that has emptied gives way to the last one" {
   play_on_9_january(cast => {
     for number in 10..36 {
       add_line(cast, Code.of("L{number}") else panic("that's a code"), tested(40, on: "2020-01-01"))
@@ -197,7 +197,7 @@ test "an open form stays with its line as the rows move, and reports back if its
   })
 }
 
-test "nobody else gets the Testing screen, or its count" {
+test "only a curator gets the Testing screen, or its count" {
   play_on_9_january(cast => {
     other = each(cast.researcher, cast.head, cast.manager, cast.admin)
     expect other.send(Server.testing.agenda(1, 25)) fails e and e.kind is :forbidden

@@ -140,7 +140,7 @@ test "before a shipment, the manager can give up its grow-out and a curator can'
   })
 }
 
-test "after it, only a curator other than the requester can, while it's unsown" {
+test "after a shipment, only a curator other than the requester gives up its unsown grow-out" {
   play(cast => {
     (requester, _) = invited("cy", :curator, lab: "DRY")
     key = promised_to(cast, requester, 140)
@@ -363,7 +363,8 @@ test "the row and the ledger keep the number harvested, beside the number stocke
   })
 }
 
-test "or beside who gave it up and why" with test_tabs {
+test "the row and the ledger keep the number harvested, beside who gave it up and why"
+    with test_tabs {
   play(cast => {
     harvest_380(cast)
     tab = cast.manager.open_tab("/greenhouse")

@@ -17,7 +17,7 @@ import ./vault {
 
 with scenarios, test_tabs
 
-// The ticket's A is rui, B is bea, C is cal and D is oda.
+// The scene also gets Bea and Cal, two more researchers in Rui's lab.
 fn play(scene: fn(Cast, TestClient, TestClient)) {
   vault.play_on_9_january(cast => {
     scene(cast, invited("bea", lab: "DRY").0, invited("cal", lab: "DRY").0)
@@ -81,7 +81,7 @@ test "a head hands on a leaver's request, which keeps its approvals and its plac
   })
 }
 
-test "it keeps its bench space, until the new requester changes the quantity" {
+test "a request that's handed over keeps its bench space, until its quantity is changed" {
   play((cast, bea, _) => {
     key = booked(cast, 150)
     trays = cast.manager.send(Server.grow_outs.list())
@@ -105,7 +105,7 @@ fn add_absentees(cast: Cast) {
   }))
 }
 
-test "it only goes to someone else in its lab who can sign in" {
+test "a request is only handed to someone else in its lab who can sign in" {
   play((cast, _, _) => {
     add_absentees(cast)
     key = ask(cast.researcher, 50)
@@ -125,7 +125,7 @@ test "it only goes to someone else in its lab who can sign in" {
   })
 }
 
-test "only its requester or its lab's head hands it over, and another lab can't tell it's there" {
+test "only its requester or its lab's head hands a request over, and another lab can't find it" {
   play((cast, _, cal) => {
     key = ask(cast.researcher, 50)
     for other in [cal, cast.curator] {
@@ -181,7 +181,7 @@ test "of two hand-overs at the same moment just one succeeds, also after a resta
   })
 }
 
-test "it's handed on again while it waits for a test, and the ledger has nothing new" {
+test "a request is handed on twice while it waits for a test, and the ledger has nothing new" {
   play((cast, bea, _) => {
     vault.add_line(cast, "HV-2", tested(40, on: "1987-06-01"))
     key = promised(cast, 20, code: "HV-2")
@@ -195,7 +195,7 @@ test "it's handed on again while it waits for a test, and the ledger has nothing
   })
 }
 
-test "a page from before it last changed hands is refused, even once it has come back" {
+test "a page from before a request last changed hands is refused, even once it has come back" {
   play((cast, bea, _) => {
     key = ask(cast.researcher, 50)
     stale = seen(cast.researcher, key)
@@ -211,7 +211,7 @@ test "a page from before it last changed hands is refused, even once it has come
   })
 }
 
-test "it doesn't go to someone whose approval stands on it, until that's cleared" {
+test "a request can't be handed to one of its approvers until their approval is cleared" {
   play((cast, _, _) => {
     key = booked(cast, 150)
     _ = reassign(cast, "cora", :curator, lab: "DRY")
@@ -257,7 +257,7 @@ test "a requester who has moved to another lab can't take the request along" {
 
 fn offered(tab: BrowserTab) -> List<Text> { tab.texts(css("dialog option"))[1..] }
 
-test "the form offers just those it can go to, in order of name" {
+test "the hand-over form offers just those that the request can go to, in order of name" {
   play((cast, _, cal) => {
     add_absentees(cast)
     since = checkpoint()
@@ -285,7 +285,7 @@ test "the form offers just those it can go to, in order of name" {
   })
 }
 
-test "it's handed over once whatever the network does, and the page then shows that" {
+test "a request is handed over once whatever the network does, and the page then shows that" {
   play((cast, _, _) => {
     key = ask(cast.researcher, 50)
     tab = cast.researcher.open_tab("/requests/DRY/1")
@@ -303,7 +303,7 @@ test "it's handed over once whatever the network does, and the page then shows t
   })
 }
 
-test "with nobody to hand it to, the page says so in place of the button" {
+test "with nobody to hand a request to, the page says so in place of the button" {
   vault.play(cast => {
     _ = promised(cast, 50)
     tab = each(cast.researcher, cast.head).open_tab("/requests/DRY/1")
@@ -336,7 +336,7 @@ test "a page that has followed a hand-over stops its next one, whenever the form
   })
 }
 
-test "a requester whose form is open when the head hands it on is told why it's refused" {
+test "a requester whose hand-over form is open when the head gets there first is told why" {
   play((cast, _, _) => {
     key = ask(cast.researcher, 50)
     tab = cast.researcher.open_tab("/requests/DRY/1")

@@ -33,7 +33,7 @@ test "a poor result holds a request with bench space, whose history and page nam
   })
 }
 
-test "so does a test's start, and a request that's held isn't just waiting for it" {
+test "a test's start holds a request with bench space, which then isn't just waiting for it" {
   play_on_9_january(cast => {
     key = booked(cast, 180)
     _ = start_test(cast.curator, 10)
@@ -46,7 +46,7 @@ test "so does a test's start, and a request that's held isn't just waiting for i
   })
 }
 
-test "and so does a result from elsewhere, or a harvest's" {
+test "a result from elsewhere, or a harvest's, holds a request with bench space and is named" {
   play_on_9_january(cast => {
     key = booked(cast, 150)
     poor = tested(5, on: "2027-01-08")
@@ -92,7 +92,7 @@ test "a smaller quantity ends a hold" {
   })
 }
 
-test "so does the end of a promise that's ahead of it" {
+test "a hold ends when a promise that's ahead of the request does" {
   play_on_9_january(cast => {
     (ahead, key) = (promised(cast, 50), booked(cast, 100))
     record_test(cast, sprouted: 5, on: "2027-01-09")

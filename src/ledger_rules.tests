@@ -111,7 +111,7 @@ test "a greenhouse manager takes just the seeds that are sown" {
   expect sowing_breaks(180, :recounted(200, "Mice"), :booked).contains("says just what")
 }
 
-test "and no more than half of those that are unpromised" {
+test "a greenhouse manager sows no more than half of the unpromised seeds" {
   expect sowing_breaks(100, :sown(100), :sown(100)) == ""
   expect sowing_breaks(99, :sown(101), :sown(101)).contains("at most half")
 }
@@ -157,7 +157,7 @@ fn giving_up_breaks(was: Growth, now: GrowOut, entry: PacketChange?) -> Text {
   })
 }
 
-test "so does one that's given up, and nothing else is said to be a harvest" {
+test "a harvest that's given up keeps its size, and nothing else is said to be a harvest" {
   (lost, entry) = (ended(:given_up("Mold"), 90, "gus"), PacketChange.harvest_given_up(90, "Mold"))
   expect giving_up_breaks(:harvested(90), lost, entry) == ""
   for broken in [

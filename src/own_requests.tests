@@ -51,7 +51,7 @@ test "a head who asks and hands the request on can decline it, but not approve i
   })
 }
 
-test "changing its quantity makes it theirs for good, and merely holding it doesn't" {
+test "changing a request's quantity makes it one's own for good, and merely holding it doesn't" {
   play_on_9_january(cast => {
     changed = ask(cast.researcher, 5)
     hand(cast, cast.head, changed, "hana")
@@ -124,7 +124,7 @@ fn saved_earlier() -> State {
   db
 }
 
-test "a saved request follows the rule too, but an approval that's been given stands" {
+test "a request from an earlier release stays its asker's own, but their approval of it stands" {
   before = saved_earlier()
   var db = copy before, head = saved_state.fake_tx("hana", scene_start, Role.lab_head.rank())
   var curator = saved_state.fake_tx("cora", scene_start, Role.curator.rank())

@@ -42,7 +42,7 @@ test "the admin loads the sample, which has a request at each step" with test_ta
   })
 }
 
-test "it has a test under way, and a line that's due" with test_tabs {
+test "the sample has a test under way, and a line that's due" with test_tabs {
   play(() => {
     load_sample()
     tab = character("marit").open_tab("/testing")

@@ -57,7 +57,7 @@ test "a poor result stops a shipment that the curator's screen shows as ready" {
   })
 }
 
-test "a request that dips into the reserve ships after the ordinary one before it" {
+test "a request that dips waits for an earlier ordinary one that it would push into the reserve" {
   play(cast => {
     (ordinary, deep) = (promised(cast, 100), promised(cast, 50))
     book(cast.manager, deep)

@@ -93,7 +93,7 @@ test "a curator's test doesn't take their own request out of the reserve" {
   }
 }
 
-test "nor one that they asked for or whose quantity they set, whoever has it now" {
+test "a curator's test doesn't end the dip of a request that they once asked for or resized" {
   (what, is_own) = each(past_ties)
   var before = with_step(Request { ..asked(), seeds: 100 })
   record(edit before, "cora", what)
