@@ -6,8 +6,8 @@ import ../share/packet { Count }
 import ./curation
 import ./lines { tested }
 import ./vault {
-  Cast, book, booked, committed, give_up, grow, play_on_9_january, promised, reason, record_test,
-  set_reserve, stage, stock, story, strike_out,
+  Cast, book, booked, committed, give_up, grow, packet_of, play_on_9_january, promised, reason,
+  record_test, set_reserve, stage, stock, story, strike_out,
 }
 
 with scenarios
@@ -60,6 +60,26 @@ test "a request's own harvest's test is named if it takes that request back into
     named = "A harvest was mixed in, and the packet tested at 40%, so this request would leave 20 alive, under the reserve of 24."
     expect stage(cast, key) is :greenhouse and reason(cast, key) == named
     expect story(cast, key).last() == "Greenhouse step added. {named}"
+  })
+}
+
+test "one harvest's test adds a lapsed step afresh and holds the next request, until it's struck" {
+  play_on_9_january(cast => {
+    (first, second) = (booked(cast, 140), booked(cast, 10))
+    set_reserve(cast.curator, 60, 20)
+    grow_and_stock(cast, 9)
+    expect stage(cast, first) is :greenhouse
+    expect story(cast, first)[6..] == [
+      "Greenhouse step no longer needed. It had stopped dipping into the reserve before its grow-out ended.",
+      "Greenhouse step added. A harvest was mixed in, and the packet tested at 18%, so this request would leave 10 alive, under the reserve of 20.",
+    ]
+    expect stage(cast, second) is :held
+    expect story(cast, second).last()
+      == "Put on hold. The germination test of Jan 9, 2027 came in at 18%, so this request would leave 9 alive, and a line keeps its last 10."
+
+    strike_out(cast.curator)
+    expect stage(cast, first) is :ready and stage(cast, second) is :ready
+    expect packet_of(cast).counted == 200
   })
 }
 

@@ -2,12 +2,15 @@ import tasks
 import test_tabs { css }
 import server/scenarios { TestClient }
 import ./ledger
-import ./lines { gauge_figures, new_line, tested }
+import ./lines { bere_details, gauge_figures, new_line, tested }
 import ./main { play }
 import ./people { invited }
 import ./request { Key }
 import ./roles { Role }
-import ./vault { Cast, ask, book, grow, packet_of, promised_to, set_reserve, ship, stage, stock }
+import ./vault {
+  Cast, ask, book, detail, entries, grow, packet_of, play_on_9_january, promised_to, set_reserve,
+  ship, stage, stock, story,
+}
 
 with scenarios
 
@@ -104,13 +107,13 @@ test "a colleague has to take a curator's own request out of the reserve, and sh
   vault.play(cast => {
     cy = requesting_curator(cast)
     key: Key = ("DRY", 1)
-    (packet, told) = (packet_of(cast), vault.story(cast, key))
+    (packet, told) = (packet_of(cast), story(cast, key))
     expect cy.send(Server.curation.recount("HV-1", Edit.of(200, 215), "Found some")) fails e
       and e.message == leave_it
     expect cy.send(Server.curation.record_test("HV-1", tested(50))) fails e
       and e.message == leave_it
     expect set_reserve(cy, 60, 48) fails e and e.message == leave_it
-    expect packet_of(cast) == packet and vault.story(cast, key) == told
+    expect packet_of(cast) == packet and story(cast, key) == told
     expect cy.send(Server.ledger.of_line("HV-1")).entries?.size == 1
 
     // The request still dips after these.
@@ -119,10 +122,29 @@ test "a colleague has to take a curator's own request out of the reserve, and sh
     expect stage(cast, key) is :greenhouse
 
     set_reserve(cast.curator, 50, 48)
-    expect stage(cast, key) is :ready and not vault.detail(cy, key).actions.has(:ship)
+    expect stage(cast, key) is :ready and not detail(cy, key).actions.has(:ship)
     expect ship(cy, key) fails e and e.kind is :forbidden
     ship(cast.curator, key)
     expect packet_of(cast).counted == 60
+  })
+}
+
+fn renaming(reserve: Reserve) -> Edit<Details> {
+  Edit.of(bere_details, Details { ..bere_details, name: "Orkney Bere", reserve })
+}
+
+test "a new name is refused with a reserve that ends one's own dip, and alone leaves no entry" {
+  play_on_9_january(cast => {
+    cy = requesting_curator(cast)
+    key: Key = ("DRY", 1)
+    (entered, told) = (entries(cast), story(cast, key))
+    expect cy.send(Server.curation.edit_line("HV-1", renaming(48))) fails e
+      and e.message == leave_it
+    expect detail(cy, key).summary.line_name == "Bere"
+
+    _ = cy.send(Server.curation.edit_line("HV-1", renaming(60)))
+    expect detail(cy, key).summary.line_name == "Orkney Bere"
+    expect entries(cast) == entered and story(cast, key) == told
   })
 }
 
@@ -158,10 +180,7 @@ test "a curator can't slip a recount in as a colleague's poor result arrives" {
 
     // Either the recount came first, and the request never dipped, or it was refused.
     expect replies[1].status() < 300
-    expect (replies[0].status(), packet_of(cast).counted, vault.story(cast, key).size) is (
-      200,
-      220,
-      1,
-    ) | (403, 200, 2)
+    expect (replies[0].status(), packet_of(cast).counted, story(cast, key).size) is (200, 220, 1)
+      | (403, 200, 2)
   })
 }

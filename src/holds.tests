@@ -5,8 +5,9 @@ import server/scenarios { wait }
 import ./curation
 import ./lines { tested }
 import ./vault {
-  book, booked, change_quantity, finish_test, grow, packet_of, play_on_9_january, promised, reason,
-  record_test, rescue, stage, start_test, stock, story,
+  abandon_test, book, booked, change_quantity, committed, finish_test, grow, packet_of,
+  play_on_9_january, promised, reason, record_test, rescue, stage, start_test, stock, story,
+  withdraw,
 }
 
 with scenarios
@@ -82,6 +83,21 @@ test "a hold is told once, and its test isn't blamed for a later one" {
   })
 }
 
+test "a hold outlasts the abandoned test that caused it, until a recount ends it" {
+  play_on_9_january(cast => {
+    key = booked(cast, 180)
+    expect stage(cast, key) is :ready and committed(cast) == 4
+    abandon_test(cast.curator, start_test(cast.curator, 10))
+    expect stage(cast, key) is :held
+    expect reason(cast, key)
+      == "The germination test started on Jan 9, 2027 took 10 seeds, which put this request on hold. It would now leave 8 alive, under the reserve of 60."
+
+    _ = cast.curator.send(Server.curation.recount("HV-1", Edit.of(190, 193), "Found some"))
+    expect stage(cast, key) is :ready
+    expect story(cast, key).last() == "No longer on hold. The packet was recounted."
+  })
+}
+
 test "a smaller quantity ends a hold" {
   play_on_9_january(cast => {
     key = booked(cast, 150)
@@ -96,7 +112,7 @@ test "a hold ends when a promise that's ahead of the request does" {
   play_on_9_january(cast => {
     (ahead, key) = (promised(cast, 50), booked(cast, 100))
     record_test(cast, sprouted: 5, on: "2027-01-09")
-    vault.withdraw(cast.researcher, ahead)
+    withdraw(cast.researcher, ahead)
     expect stage(cast, key) is :ready
     expect story(cast, key).last() == "No longer on hold. The other promises on this line changed."
   })

@@ -23,10 +23,11 @@ pub fn new_line(code: Code, counted: Count = 200) -> NewLine {
   NewLine { code, name: "Bere", origin: "Orkney", traits: "Six-row", counted, reserve: 60 }
 }
 
+pub const bere_details = Details { name: "Bere", origin: "Orkney", traits: "Six-row", reserve: 60 }
+
 // An edit of such a line that changes only its reserve.
 pub fn new_reserve(from: Reserve, to: Reserve) -> Edit<Details> {
-  was = Details { name: "Bere", origin: "Orkney", traits: "Six-row", reserve: from }
-  Edit.of(was, Details { ..was, reserve: to })
+  Edit.of(Details { ..bere_details, reserve: from }, Details { ..bere_details, reserve: to })
 }
 
 test "a curator adds a line, and the catalog shows its figures" with test_tabs {

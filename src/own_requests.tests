@@ -17,7 +17,7 @@ import ./rule_kit { asked, record, save, stocked }
 import ./state { State }
 import ./vault {
   Cast, add_line, approve, ask, book, change_quantity, committed, decline, detail, give_up, hand,
-  play_on_9_january, promise, set_reserve, ship, stage,
+  play_on_9_january, promise, promised_to, reason, set_reserve, ship, stage, story,
 }
 
 with scenarios, test_tabs
@@ -106,6 +106,39 @@ test "a manager who hands a request on can't commit its bench space, or give tha
       and e.message == "It's for your own request, so another greenhouse manager has to do that."
     give_up(cast.manager, 1)
     expect committed(cast) == 0
+  })
+}
+
+test "a curator may decline a promise that's ahead of their own request, and is named for it" {
+  play_on_9_january(cast => {
+    ahead = ask(cast.rival, 100)
+    approve(cast.rival_head, ahead)
+    promise(cast.curator, ahead)
+    (cy, _) = invited("cy", :curator, lab: "DRY")
+    own = promised_to(cast, cy, 40)
+    expect reason(cast, own).contains("would leave 48 alive")
+
+    decline(cy, ahead)
+    expect detail(cast.rival, ahead).history.last()?.by == "cy"
+    expect stage(cast, own) is :ready
+    expect story(cast, own).last()
+      == "Greenhouse step no longer needed. The other promises on this line changed."
+    expect ship(cy, own) fails e and e.message == "Nobody ships their own request."
+  })
+}
+
+test "a manager can give up the grow-out of their own request only once it's sown" {
+  play_on_9_january(cast => {
+    (gia, _) = invited("gia", :greenhouse, lab: "DRY")
+    key = promised_to(cast, gia, 150)
+    book(cast.manager, key)
+    expect committed(cast) == 3
+    expect give_up(gia, 1) fails e
+      and e.message == "It's for your own request, so another greenhouse manager has to do that."
+
+    gia.send(Server.grow_outs.sow(1, 10))
+    give_up(gia, 1, growth: :sown(10))
+    expect stage(cast, key) is :greenhouse and reason(cast, key).contains("leave 32 alive")
   })
 }
 

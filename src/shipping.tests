@@ -4,8 +4,8 @@ import ./lines { gauge_figures }
 import ./people { invited }
 import ./reading
 import ./vault {
-  approve, ask, book, booked, change_quantity, committed, packet_of, play, promised, promised_to,
-  record_test, seen, ship, stage, story,
+  approve, ask, book, booked, change_quantity, committed, packet_of, play, play_on_9_january,
+  promised, promised_to, reason, record_test, seen, ship, stage, story,
 }
 
 with scenarios
@@ -65,6 +65,18 @@ test "a request that dips waits for an earlier ordinary one that it would push i
     ship(cast.curator, ordinary)
     ship(cast.curator, deep)
     expect packet_of(cast).counted == 50
+  })
+}
+
+test "a request that dips ships ahead of an earlier ordinary one that stays ordinary" {
+  play_on_9_january(cast => {
+    (ordinary, waiting, last) = (promised(cast, 10), promised(cast, 120), booked(cast, 5))
+    expect committed(cast) == 1
+    ship(cast.curator, last)
+    expect (packet_of(cast).counted, packet_of(cast).promised) == (195, 130)
+    expect stage(cast, ordinary) is :ready and stage(cast, waiting) is :greenhouse
+    expect reason(cast, waiting)
+      == "Its quantity is 120, and the line has changed since this step was added. The request would now leave 52 alive, under the reserve of 60."
   })
 }
 
