@@ -311,7 +311,7 @@ pub fn permit_packet(db: State, curator: Viewer, code: Str, changed: Packet) {
 
   packet = lines.find(db, code).packet
   for place in own {
-    taken = queue.seeds_ahead(places, packet, place.turn) + place.seeds
+    taken = queue.seeds_through(places, packet, place)
     if packet.depth(taken) is not :ordinary and changed.depth(taken) is :ordinary {
       fail calls.forbidden(
         "That would take your own request {reference(place.key)} out of the reserve, so another curator has to do it."

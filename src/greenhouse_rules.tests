@@ -147,7 +147,7 @@ test "an open request's booking ends with its grow-out" {
   expect is_allowed(ready_to_ship(), "gus", :greenhouse, state => {
     end_grow_out(edit state, :given_up("Mildew"))
     save(edit state, promised())
-    record(edit state, none, :step_dropped(:recovery))
+    record(edit state, none, :step_dropped(:grow_out_ended))
   })
 }
 

@@ -185,7 +185,7 @@ export mutation give_up(edit db: State, edit tx: Tx, seen: Seen<Progress>, why: 
   }
 
   _ = end_booking(edit db, tx, number, :booking_lost(why))
-  reserve.review(edit db, tx.now, grow_out.line, :recovery)
+  reserve.review(edit db, tx.now, grow_out.line, :grow_out_ended)
 }
 
 // A grow-out that's over can't replace any more seed, so its request has to qualify afresh. By now

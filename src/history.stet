@@ -6,7 +6,7 @@ import ../share/wording { day, seed_count, tray_count }
 import ./access { Viewer }
 import ./account
 import ./ledger
-import ./queue_spec { steps_shown }
+import ./queue_spec { old_events_stay, steps_shown }
 import ./request { Cause, Event, Happening, Key }
 import ./rule_terms { author, happening }
 import ./standing { Case }
@@ -34,9 +34,7 @@ pub fn show_step(edit events: Events, now: Moment, key: Key, what: Happening) {
     if other != key { steps_shown(events, other) == steps_shown(old events, other) }
   }
 
-  claim every id: (Text, Int, Int) {
-    if (old events).has(id) { identical(events.row(id), (old events).row(id)) }
-  }
+  claim old_events_stay(old events, events)
 
   if has_step(events, key) != (what is :step_dropped(_)) { return }
   append(edit events, key, Event { at: now, by: none, what })
@@ -59,9 +57,7 @@ pub fn has_hold(events: Events, key: Key) -> Bool {
 }
 
 pub fn show_hold(edit events: Events, now: Moment, key: Key, what: Happening) {
-  claim every id: (Text, Int, Int) {
-    if (old events).has(id) { identical(events.row(id), (old events).row(id)) }
-  }
+  claim old_events_stay(old events, events)
 
   append(edit events, key, Event { at: now, by: none, what })
 }
@@ -190,7 +186,7 @@ fn explain(cause: Cause) -> Text {
     :other_promises => "The other promises on this line changed"
     :sowing => "Some seed was sown in the greenhouse"
     :harvest(result) => "A harvest was mixed in, and the packet tested at {result.percent()}%"
-    :recovery => "It had stopped dipping into the reserve before its grow-out ended"
+    :grow_out_ended => "It had stopped dipping into the reserve before its grow-out ended"
     :test_started(seeds, on) => "The germination test started on {day(on)} took {seed_count(seeds)}"
   }
 }

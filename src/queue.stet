@@ -28,11 +28,16 @@ pub fn on_line(requests: Requests, code: Str) -> List<Place> {
 }
 
 // Promises are kept in the order they were made, so a later one doesn't count against an earlier.
-pub fn seeds_ahead(places: [Place], packet: Packet, turn: Int?) -> Size {
+fn seeds_ahead(places: [Place], packet: Packet, turn: Int?) -> Size {
   claim result == promised_ahead(places, packet, turn)
 
   own_turn = turn else return packet.promised
   places.filter(place => place.turn is some(other) and other < own_turn).sum(place => place.seeds)
+}
+
+// How many seeds will have gone once this request and the promises ahead of it have.
+pub fn seeds_through(places: [Place], packet: Packet, place: Place) -> Int {
+  seeds_ahead(places, packet, place.turn) + place.seeds
 }
 
 pub fn case_of(db: State, key: Key, request: Request, today: time.Date) -> Case {

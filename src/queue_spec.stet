@@ -44,6 +44,13 @@ pub spec fn dips(places: [Place], packet: Packet, place: Place) -> Bool {
   not leaves(packet, promised_ahead(places, packet, place.turn) + place.seeds, packet.reserve)
 }
 
+// Histories have only been added to.
+pub spec fn old_events_stay(before: Events, after: Events) -> Bool {
+  every id: (Text, Int, Int) {
+    if before.has(id) { identical(after.row(id), before.row(id)) }
+  }
+}
+
 // How many more times a request's history has added the greenhouse step than it has dropped it.
 pub spec fn steps_shown(events: Events, key: Key) -> Int {
   opaque

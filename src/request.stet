@@ -1,5 +1,6 @@
 // A request for seed as it's saved, and the events of its history.
 import time
+import server/store
 import ../share/packet { Germination, Seeds }
 import ./rows { Reason }
 
@@ -48,9 +49,12 @@ pub type Cause =
   | other_promises
   | sowing
   | harvest(Germination)
-  | recovery  // Its grow-out has ended, and by then it no longer dipped.
+  | grow_out_ended  // By then the request no longer dipped.
   | test_started(seeds: Seeds, on: time.Date)
   | strike_out(successor: Germination)
+
+// Histories were first saved with the name on the right.
+pub Cause is store.Row { grow_out_ended as "recovery" }
 
 pub type Happening =
   | submitted(seeds: Seeds)

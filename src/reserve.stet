@@ -5,8 +5,8 @@ import ./history
 import ./lines
 import ./queue { Place }
 import ./queue_spec {
-  a_shown_step_has_a_reason, dips_have_reasons, has_reason, is_reviewed, shows_its_step,
-  steps_shown,
+  a_shown_step_has_a_reason, dips_have_reasons, has_reason, is_reviewed, old_events_stay,
+  shows_its_step, steps_shown,
 }
 import ./request { Cause, Happening, Key }
 import ./state { Events, State }
@@ -25,9 +25,7 @@ pub fn review(
   harvested_for: Key? = none,
 ) {
   claim identical(db, State { ..old db, events: db.events })
-  claim every id: (Text, Int, Int) {
-    if (old db).events.has(id) { identical(db.events.row(id), (old db).events.row(id)) }
-  }
+  claim old_events_stay((old db).events, db.events)
 
   claim if succeeds { is_reviewed(db, code) and dips_have_reasons(db, code) }
 
@@ -49,12 +47,10 @@ pub fn review(
 // If bench space was all that kept a request's step, that ends before its harvest is judged. So the
 // harvest gets no credit for ending a dip that was over, and is named if it starts a new one.
 fn drop_lapsed_step(edit events: Events, now: Moment, places: [Place], was: Packet, place: Place) {
-  claim every id: (Text, Int, Int) {
-    if (old events).has(id) { identical(events.row(id), (old events).row(id)) }
-  }
+  claim old_events_stay(old events, events)
 
-  if was.depth(queue.seeds_ahead(places, was, place.turn) + place.seeds) is :ordinary {
-    history.show_step(edit events, now, place.key, :step_dropped(:recovery))
+  if was.depth(queue.seeds_through(places, was, place)) is :ordinary {
+    history.show_step(edit events, now, place.key, :step_dropped(:grow_out_ended))
   }
 }
 
@@ -69,9 +65,7 @@ fn review_holds(
   before_test: Packet?,
   harvested_for: Key?,
 ) {
-  claim every id: (Text, Int, Int) {
-    if (old events).has(id) { identical(events.row(id), (old events).row(id)) }
-  }
+  claim old_events_stay(old events, events)
 
   for place in places {
     // A request that's held has a promise, until its quantity is changed.
@@ -79,7 +73,7 @@ fn review_holds(
     has_hold = history.has_hold(events, place.key)
     if not has_hold and not place.is_booked and harvested_for != place.key { continue }
 
-    taken = queue.seeds_ahead(places, packet, place.turn) + place.seeds
+    taken = queue.seeds_through(places, packet, place)
     is_too_deep = packet.depth(taken) is :into_last_seeds
     why: Cause = if changed == place.key { :quantity(place.seeds) } else { cause }
     if has_hold and not is_too_deep {
@@ -102,16 +96,14 @@ fn review_queue(
 ) {
   proved require places.all_distinct(place => place.key)
   claim every place in places { shows_its_step(events, places, packet, place) }
-  claim every id: (Text, Int, Int) {
-    if (old events).has(id) { identical(events.row(id), (old events).row(id)) }
-  }
+  claim old_events_stay(old events, events)
 
   for at, place in places {
     invariant every i in 0..at { shows_its_step(events, places, packet, places[i]) }
 
     prove every i in 0..at { places[i].key != place.key }
     if place.is_booked { continue }
-    taken = queue.seeds_ahead(places, packet, place.turn) + place.seeds
+    taken = queue.seeds_through(places, packet, place)
     dips = packet.depth(taken) is not :ordinary
     prove dips == queue_spec.dips(places, packet, place)
     why: Cause = if changed == place.key { :quantity(place.seeds) } else { cause }

@@ -60,7 +60,7 @@ fn must_wait_for(db: State, case: Case) -> Key? {
   places = queue.on_line(db.requests, case.request.line)
   pushed_in = places.first_where(place => {
     turn = place.turn else return false
-    taken = queue.seeds_ahead(places, case.packet, turn) + place.seeds
+    taken = queue.seeds_through(places, case.packet, place)
     turn < own_turn
       and not place.is_booked
       and case.packet.depth(taken) is :ordinary

@@ -75,7 +75,7 @@ fn request_is_explained(
     :step_added(cause, said_left, reserve) => needs_step
       and (said_left, reserve) == (left, packet.reserve)
       and is_cause(before, after, key, request, cause)
-    :step_dropped(cause) if has_lapsed => not needs_step and cause is :recovery
+    :step_dropped(cause) if has_lapsed => not needs_step and cause is :grow_out_ended
     :step_dropped(cause) =>
       not needs_step and (is_old or is_cause(before, after, key, request, cause))
     else => false

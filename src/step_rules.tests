@@ -228,7 +228,7 @@ fn harvest_breaks(sprouted: Count, events: List<Happening>) -> Text {
 }
 
 test "a step that only bench space was keeping ends with it, and a harvest's test adds it afresh" {
-  lapsed: Happening = :step_dropped(:recovery)
+  lapsed: Happening = :step_dropped(:grow_out_ended)
   expect harvest_breaks(20, [lapsed]) == ""
   expect harvest_breaks(20, [:step_dropped(:harvest(result(20)))]) == step_rule
   expect harvest_breaks(10, [lapsed, :step_added(:harvest(result(10)), 40, 60)]) == ""
