@@ -37,7 +37,7 @@ export mutation promise(edit db: State, edit tx: Tx, zone: ServerZone, seen: See
   made = Promise { by: tx.user_id, turn: line.promises_made }
   requests.save(edit db, case.key, Request { ..case.request, promise: made })
   history.record(edit db, tx, case.key, :promised(seeds))
-  reserve.review(edit db, tx.now, code, :other_promises)
+  reserve.review(edit db, tx.now, code, :promises_changed)
 }
 
 // The greenhouse manager's step, which commits bench space for growing replacements.

@@ -5,8 +5,7 @@ import ../share/packet { Count, Germination, Packet, Reserve }
 import ./access { Viewer }
 import ./ledger { ListedTest }
 import ./lines { TestResult, vault_date }
-import ./request { Cause }
-import ./reserve
+import ./reserve { Change }
 import ./rows { Name, Reason, Remark }
 import ./state { State }
 
@@ -28,32 +27,32 @@ export mutation record_test(
 
 // Makes this the line's latest test unless it has a later one, and returns whether it did.
 pub fn apply_result(edit db: State, tx: Tx, code: Str, germination: Germination) -> Bool {
-  if germination.tested_on < lines.find(db, code).packet.germination.tested_on { return false }
-  go_by(edit db, tx, code, germination, :germination(germination))
+  was = lines.find(db, code).packet
+  if germination.tested_on < was.germination.tested_on { return false }
+  go_by(edit db, tx, code, germination, :result_entered(was))
   true
 }
 
-fn go_by(edit db: State, tx: Tx, code: Str, germination: Germination, cause: Cause) {
+fn go_by(edit db: State, tx: Tx, code: Str, germination: Germination, change: Change) {
   var line = lines.find(db, code)
-  was = line.packet
   line.packet.germination = germination
   access.permit_packet(db, access.actor(db, tx), code, line.packet)
   db.lines.put(code, line)
-  reserve.review(edit db, tx.now, code, cause, before_test: was)
+  reserve.review(edit db, tx.now, code, change)
 }
 
 // `entry` says which test the curator means, which has to be the latest that isn't struck out.
 export mutation strike_out(edit db: State, edit tx: Tx, code: Text, entry: Int, why: Reason) {
   access.actor(db, tx).permit(:curate)
-  struck = lines.find(db, code).packet.germination
+  was = lines.find(db, code).packet
   standing = ledger.standing_tests(db, code)
   if standing.first()?.entry != entry {
     fail calls.invalid("That test is no longer the line's latest.")
   }
 
   successor = successor_among(standing)
-  go_by(edit db, tx, code, successor, :strike_out(successor))
-  ledger.record(edit db, tx, code, :test_struck_out(entry, struck, why))
+  go_by(edit db, tx, code, successor, :test_struck_out(was))
+  ledger.record(edit db, tx, code, :test_struck_out(entry, was.germination, why))
 }
 
 fn successor_among(standing: [ListedTest]) -> Germination {
@@ -95,7 +94,7 @@ export mutation recount(
   access.permit_packet(db, access.actor(db, tx), code, line.packet)
   db.lines.put(code, line)
   ledger.record(edit db, tx, code, :recounted(was, why))
-  reserve.review(edit db, tx.now, code, :recount)
+  reserve.review(edit db, tx.now, code, :recounted)
   counted
 }
 
@@ -123,7 +122,7 @@ export mutation edit_line(
   db.lines.put(code, line)
   if details.reserve != was.reserve {
     ledger.record(edit db, tx, code, :reserve_changed(was.reserve, details.reserve))
-    reserve.review(edit db, tx.now, code, :reserve)
+    reserve.review(edit db, tx.now, code, :reserve_changed)
   }
 
   details

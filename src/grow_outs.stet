@@ -106,7 +106,7 @@ export mutation sow(edit db: State, edit tx: Tx, number: Int, seeds: Seeds) {
   db.lines.put(grow_out.line, line)
   benches.advance(edit db, tx, number, :sown(seeds))
   ledger.record(edit db, tx, grow_out.line, :sown(seeds))
-  reserve.review(edit db, tx.now, grow_out.line, :sowing)
+  reserve.review(edit db, tx.now, grow_out.line, :sown)
 }
 
 export mutation harvest(edit db: State, edit tx: Tx, number: Int, seeds: Seeds) {
@@ -156,15 +156,8 @@ export mutation stock(
   db.lines.put(grow_out.line, line)
   benches.advance(edit db, tx, number, :stocked(seeds))
   ledger.record(edit db, tx, grow_out.line, :harvest_stocked(seeds, germination, harvested))
-  ended = end_booking(edit db, tx, number, :booking_fulfilled)
-  reserve.review(
-    edit db,
-    tx.now,
-    grow_out.line,
-    :harvest(germination),
-    before_test: was,
-    harvested_for: ended,
-  )
+  booked_for = end_booking(edit db, tx, number, :booking_fulfilled)
+  reserve.review(edit db, tx.now, grow_out.line, :harvest_stocked(was, booked_for))
 }
 
 export mutation give_up(edit db: State, edit tx: Tx, seen: Seen<Progress>, why: Reason) {
@@ -185,7 +178,7 @@ export mutation give_up(edit db: State, edit tx: Tx, seen: Seen<Progress>, why: 
   }
 
   _ = end_booking(edit db, tx, number, :booking_lost(why))
-  reserve.review(edit db, tx.now, grow_out.line, :grow_out_ended)
+  reserve.review(edit db, tx.now, grow_out.line, :grow_out_given_up)
 }
 
 // A grow-out that's over can't replace any more seed, so its request has to qualify afresh. By now

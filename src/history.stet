@@ -6,7 +6,7 @@ import ../share/wording { day, seed_count, tray_count }
 import ./access { Viewer }
 import ./account
 import ./ledger
-import ./queue_spec { old_events_stay, steps_shown }
+import ./queue_spec { old_events_stay, other_steps_stay, steps_shown }
 import ./request { Cause, Event, Happening, Key }
 import ./rule_terms { author, happening }
 import ./standing { Case }
@@ -30,10 +30,7 @@ pub fn record(edit db: State, tx: Tx, key: Key, what: Happening) {
 pub fn show_step(edit events: Events, now: Moment, key: Key, what: Happening) {
   proved require what is :step_added(_, _, _) | :step_dropped(_)
   claim steps_shown(events, key) == if what is :step_dropped(_) { 0 } else { 1 }
-  claim every other: Key {
-    if other != key { steps_shown(events, other) == steps_shown(old events, other) }
-  }
-
+  claim other_steps_stay(old events, events, key)
   claim old_events_stay(old events, events)
 
   if has_step(events, key) != (what is :step_dropped(_)) { return }
@@ -57,6 +54,7 @@ pub fn has_hold(events: Events, key: Key) -> Bool {
 }
 
 pub fn show_hold(edit events: Events, now: Moment, key: Key, what: Happening) {
+  claim other_steps_stay(old events, events, key)
   claim old_events_stay(old events, events)
 
   append(edit events, key, Event { at: now, by: none, what })

@@ -59,6 +59,13 @@ pub spec fn steps_shown(events: Events, key: Key) -> Int {
   min(added, 1 << 50) - min(dropped, 1 << 50)  // That's as far as an index counts.
 }
 
+// No other request has gained or lost the step.
+pub spec fn other_steps_stay(before: Events, after: Events, key: Key) -> Bool {
+  every other: Key {
+    if other != key { steps_shown(after, other) == steps_shown(before, other) }
+  }
+}
+
 pub spec fn shows_its_step(events: Events, places: [Place], packet: Packet, place: Place) -> Bool {
   place.is_booked
     or steps_shown(events, place.key) == if dips(places, packet, place) { 1 } else { 0 }

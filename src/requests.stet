@@ -29,7 +29,7 @@ export mutation submit(
   request = Request { requester: tx.user_id, line: code, seeds, purpose, made_at: tx.now }
   db.requests.insert(key, Private(lab, request))
   history.record(edit db, tx, key, :submitted(seeds))
-  reserve.review(edit db, tx.now, code, :other_promises, changed: key)
+  reserve.review(edit db, tx.now, code, :quantity_chosen(key))
   key
 }
 
@@ -51,7 +51,7 @@ export mutation change_quantity(
   check_can_spare(lines.find(db, was.line).packet, seeds)
   save(edit db, case.key, Request { ..was, seeds, approved_by: none, promise: none, booking: none })
   history.record(edit db, tx, case.key, :quantity_changed(was.seeds, seeds, was.approvers().size))
-  reserve.review(edit db, tx.now, was.line, :other_promises, changed: case.key)
+  reserve.review(edit db, tx.now, was.line, :quantity_chosen(case.key))
 }
 
 export mutation withdraw(edit db: State, edit tx: Tx, zone: ServerZone, seen: Seen<Terms>) {
@@ -59,7 +59,7 @@ export mutation withdraw(edit db: State, edit tx: Tx, zone: ServerZone, seen: Se
   release(edit db, tx, case)
   save(edit db, case.key, Request { ..case.request, status: :withdrawn })
   history.record(edit db, tx, case.key, :withdrawn)
-  reserve.review(edit db, tx.now, case.request.line, :other_promises)
+  reserve.review(edit db, tx.now, case.request.line, :promises_changed)
 }
 
 export mutation decline(
@@ -73,7 +73,7 @@ export mutation decline(
   release(edit db, tx, case)
   save(edit db, case.key, Request { ..case.request, status: :declined })
   history.record(edit db, tx, case.key, :declined(why))
-  reserve.review(edit db, tx.now, case.request.line, :other_promises)
+  reserve.review(edit db, tx.now, case.request.line, :promises_changed)
 }
 
 // Gives back whatever was set aside for a request. A grow-out that has been sown goes on growing.

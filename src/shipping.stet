@@ -35,7 +35,7 @@ export mutation ship(edit db: State, edit tx: Tx, zone: ServerZone, seen: Seen<T
   ledger.record(edit db, tx, code, :shipped(seeds))
   requests.save(edit db, case.key, Request { ..case.request, status: :shipped })
   history.record(edit db, tx, case.key, :shipped(seeds))
-  reserve.review(edit db, tx.now, code, :other_promises)
+  reserve.review(edit db, tx.now, code, :promises_changed)
 }
 
 spec fn has_current_test(state: State, key: Key, today: time.Date) -> Bool {

@@ -66,12 +66,13 @@ export mutation start(edit db: State, edit tx: Tx, zone: ServerZone, code: Text,
     fail calls.invalid(test_range(line.packet), field: "seeds")
   }
 
-  (was, started_on) = (line.packet, vault_date(tx.now, zone))
+  was = line.packet
+  running = RunningTest { id: tx.new_id(), seeds, started_on: vault_date(tx.now, zone) }
   line.packet.counted -= seeds
-  line.running_test = RunningTest { id: tx.new_id(), seeds, started_on }
+  line.running_test = running
   db.lines.put(code, line)
   ledger.record(edit db, tx, code, :test_started(seeds))
-  reserve.review(edit db, tx.now, code, :test_started(seeds, started_on), before_test: was)
+  reserve.review(edit db, tx.now, code, :test_started(running, was))
 }
 
 // Returns whether the result is now the line's latest.
