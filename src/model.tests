@@ -15,6 +15,7 @@ import ./curation
 import ./grow_outs { Progress }
 import ./hand_overs
 import ./history
+import ./history_words
 import ./lines { new_line, new_reserve, scene_start, tested, utc }
 import ./queue
 import ./reading
@@ -492,7 +493,7 @@ fn pick_person(edit rng: random.Rng, model: Model, move: Move) -> Person {
 
 // The last word in a request's history on the greenhouse step says whether it has it, and why.
 fn expect_true_history(db: State, model: Model, at: Int) {
-  told = history.shown(db, access.actor(db, tx_for(:curator)), ("DRY", at + 1))
+  told = history_words.shown(db, access.actor(db, tx_for(:curator)), ("DRY", at + 1))
   word = told.last_where(it => it.text.starts_with("Greenhouse step"))?.text else ""
   expect word.starts_with("Greenhouse step added") == model.has_step(at)
   expect word.contains(model.wishes[at].step_by?.words else "")

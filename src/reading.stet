@@ -8,7 +8,7 @@ import ../share/packet { Depth, Packet, trays_for }
 import ./access { Action, Viewer }
 import ./account
 import ./benches
-import ./history { ShownEvent }
+import ./history_words { ShownEvent }
 import ./lines { vault_date }
 import ./privacy { may_know_purpose, may_see }
 import ./queue
@@ -16,6 +16,7 @@ import ./request { Key, reference }
 import ./shipping
 import ./standing { Case, Stage, Terms }
 import ./state { database, State }
+import ./step_reason
 import ./validity { is_valid }
 
 pub data Summary {
@@ -155,14 +156,14 @@ pub fn detail_for(db: State, viewer: Viewer, key: Key, today: time.Date) -> Deta
     summary: summary(db, case),
     terms: case.terms(),
     steps: steps(db, case),
-    reason: history.reason_for_step(db, viewer, case),
+    reason: step_reason.of(db, viewer, case),
     reason_to_wait,
     lacks_room,
     purpose: if viewer.may_read_purpose(key) { case.request.purpose } else { none },
     packet: case.packet,
     ahead: case.ahead,
     actions,
-    history: history.shown(db, viewer, key),
+    history: history_words.shown(db, viewer, key),
   }
 }
 

@@ -2,7 +2,7 @@
 import locale
 import ../../share/packet { last_seeds, trays_for }
 import ../../share/wording { line_label, seed_count, tray_count }
-import ../../src/history { ShownEvent }
+import ../../src/history_words { ShownEvent }
 import ../../src/reading
 import ./gauge { Gauge }
 import ./layout { Shell }
