@@ -300,7 +300,7 @@ pub fn recipient(db: State, case: Case, account: Member?) -> Text {
 // ## Looking after a line
 
 // Refuses a curator's change to a packet that would lift a request of their own out of the reserve.
-// Call this before the packet is saved.
+// `packets.save_for_curator` calls this before it saves one.
 pub fn permit_packet(db: State, curator: Viewer, code: Str, changed: Packet) {
   var places = List<Place>(), own = List<Place>()
   for key in db.requests.all_with_key(it => it.open_on, code).keys() {

@@ -5,7 +5,7 @@ import ../share/packet { Count, Germination, Packet, Reserve }
 import ./access { Viewer }
 import ./ledger { ListedTest }
 import ./lines { TestResult, vault_date }
-import ./reserve { Change }
+import ./packets
 import ./rows { Name, Reason, Remark }
 import ./state { State }
 
@@ -27,31 +27,23 @@ export mutation record_test(
 
 // Makes this the line's latest test unless it has a later one, and returns whether it did.
 pub fn apply_result(edit db: State, tx: Tx, code: Str, germination: Germination) -> Bool {
-  was = lines.find(db, code).packet
+  was = packets.find(db, code)
   if germination.tested_on < was.germination.tested_on { return false }
-  go_by(edit db, tx, code, germination, :result_entered(was))
+  packets.save_for_curator(edit db, tx, code, Packet { ..was, germination }, :result_entered(was))
   true
-}
-
-fn go_by(edit db: State, tx: Tx, code: Str, germination: Germination, change: Change) {
-  var line = lines.find(db, code)
-  line.packet.germination = germination
-  access.permit_packet(db, access.actor(db, tx), code, line.packet)
-  db.lines.put(code, line)
-  reserve.review(edit db, tx.now, code, change)
 }
 
 // `entry` says which test the curator means, which has to be the latest that isn't struck out.
 export mutation strike_out(edit db: State, edit tx: Tx, code: Text, entry: Int, why: Reason) {
   access.actor(db, tx).permit(:curate)
-  was = lines.find(db, code).packet
+  was = packets.find(db, code)
   standing = ledger.standing_tests(db, code)
   if standing.first()?.entry != entry {
     fail calls.invalid("That test is no longer the line's latest.")
   }
 
-  successor = successor_among(standing)
-  go_by(edit db, tx, code, successor, :test_struck_out(was))
+  germination = successor_among(standing)
+  packets.save_for_curator(edit db, tx, code, Packet { ..was, germination }, :test_struck_out(was))
   ledger.record(edit db, tx, code, :test_struck_out(entry, was.germination, why))
 }
 
@@ -66,7 +58,7 @@ pub fn refusal_to_strike_out(db: State, viewer: Viewer, code: Str) -> Text? {
   {
     viewer.permit(:curate)
     germination = successor_among(ledger.standing_tests(db, code))
-    access.permit_packet(db, viewer, code, Packet { ..lines.find(db, code).packet, germination })
+    access.permit_packet(db, viewer, code, Packet { ..packets.find(db, code), germination })
   } catch refusal {
     return refusal.message
   }
@@ -83,18 +75,16 @@ export mutation recount(
   why: Reason,
 ) -> Count {
   access.actor(db, tx).permit(:curate)
-  var line = lines.find(db, code)
-  (was, promised) = (line.packet.counted, line.packet.promised)
-  counted = count.over(was)
-  if counted < promised {
-    fail calls.invalid("{promised} seeds are promised. Decline a request before you count fewer.")
+  was = packets.find(db, code)
+  counted = count.over(was.counted)
+  if counted < was.promised {
+    fail calls.invalid(
+      "{was.promised} seeds are promised. Decline a request before you count fewer."
+    )
   }
 
-  line.packet.counted = counted
-  access.permit_packet(db, access.actor(db, tx), code, line.packet)
-  db.lines.put(code, line)
-  ledger.record(edit db, tx, code, :recounted(was, why))
-  reserve.review(edit db, tx.now, code, :recounted)
+  packets.save_for_curator(edit db, tx, code, Packet { ..was, counted }, :recounted)
+  ledger.record(edit db, tx, code, :recounted(was.counted, why))
   counted
 }
 
@@ -117,12 +107,11 @@ export mutation edit_line(
 
   details = change.over(was)
   (line.name, line.origin, line.traits) = (details.name, details.origin, details.traits)
-  line.packet.reserve = details.reserve
-  access.permit_packet(db, access.actor(db, tx), code, line.packet)
   db.lines.put(code, line)
   if details.reserve != was.reserve {
+    packet = Packet { ..line.packet, reserve: details.reserve }
+    packets.save_for_curator(edit db, tx, code, packet, :reserve_changed)
     ledger.record(edit db, tx, code, :reserve_changed(was.reserve, details.reserve))
-    reserve.review(edit db, tx.now, code, :reserve_changed)
   }
 
   details

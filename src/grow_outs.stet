@@ -10,6 +10,7 @@ import ./benches
 import ./history
 import ./ledger
 import ./lines { TestResult, vault_date }
+import ./packets
 import ./request { Happening, Key, Request }
 import ./requests
 import ./reserve
@@ -134,7 +135,7 @@ export mutation stock(
     )
   }
 
-  var line = lines.find(db, grow_out.line)
+  line = lines.find(db, grow_out.line)
   if line.running_test is not none {
     fail calls.invalid("This line has a test under way. Finish or abandon that first.")
   }
@@ -149,15 +150,13 @@ export mutation stock(
   }
 
   was = line.packet
-  line.packet.counted = Count.of(line.packet.counted + seeds)
+  counted = Count.of(was.counted + seeds)
     else fail calls.invalid("A packet holds at most 1,000,000 seeds.", field: "seeds")
-  line.packet.germination = germination
-  access.permit_packet(db, access.actor(db, tx), grow_out.line, line.packet)
-  db.lines.put(grow_out.line, line)
   benches.advance(edit db, tx, number, :stocked(seeds))
-  ledger.record(edit db, tx, grow_out.line, :harvest_stocked(seeds, germination, harvested))
   booked_for = end_booking(edit db, tx, number, :booking_fulfilled)
-  reserve.review(edit db, tx.now, grow_out.line, :harvest_stocked(was, booked_for))
+  mixed = Packet { ..was, counted, germination }
+  packets.save_for_curator(edit db, tx, grow_out.line, mixed, :harvest_stocked(was, booked_for))
+  ledger.record(edit db, tx, grow_out.line, :harvest_stocked(seeds, germination, harvested))
 }
 
 export mutation give_up(edit db: State, edit tx: Tx, seen: Seen<Progress>, why: Reason) {

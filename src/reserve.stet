@@ -112,12 +112,8 @@ fn review_request(
   }
 
   if not place.is_booked {
-    history.show_step(
-      edit events,
-      now,
-      place.key,
-      step_news(packet, taken, change.cause(place, packet)),
-    )
+    news = step_news(packet, taken, change.cause(place, packet))
+    history.show_step(edit events, now, place.key, news)
   }
 }
 
