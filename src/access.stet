@@ -14,6 +14,7 @@ import ./rule_terms
 import ./standing { Case, Stage, Terms }
 import ./state { Events, State }
 import ./validity { is_valid }
+import ./vault_clock { vault_date }
 
 // Whoever is asking. Only this module can make one, so an export can't ask as someone else.
 pub check Viewer { pub readonly id: Text, pub readonly role: Role, pub readonly lab: Text? }
@@ -257,7 +258,7 @@ pub fn case_to_act_on(
   }
 
   (caller, key) = (actor(db, tx), seen.value.key())
-  case = queue.case_of(db, key, request(db, caller, key), lines.vault_date(tx.now, zone))
+  case = queue.case_of(db, key, request(db, caller, key), vault_date(tx.now, zone))
   if refusal(db, caller, case, action) is some(reason) { fail calls.forbidden(reason) }
   seen.check_unchanged(case.terms())
   case

@@ -18,6 +18,7 @@ import ./roles { Role }
 import ./rule_kit { approved, asked, enter, save, set_promised, stocked }
 import ./state { State }
 import ./step_rules
+import ./test_results
 import ./testing
 
 const crowd = 8_000
@@ -109,7 +110,7 @@ test "a crowd of requests and tests doesn't stall a strike-out, or the line's pa
   expect tasks.isolated(limits: with_room_for_a_copy, () => {
     var after = copy before
     var tx = saved_state.fake_tx("rui", scene_start, Role.curator.rank())
-    refusal = curation.refusal_to_strike_out(before, access.actor(before, tx), "HV-1")
+    refusal = test_results.refusal_to_strike_out(before, access.actor(before, tx), "HV-1")
     curation.strike_out(edit after, edit tx, "HV-1", crowd - 1, "Entered twice")
     refusal is none and ledger_rules.strike_outs_leave_the_latest(before, after)
   })

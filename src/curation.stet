@@ -1,13 +1,15 @@
 // How a curator looks after a line.
 import calls { Edit }
 import server/backend { ServerZone, Tx }
-import ../share/packet { Count, Germination, Packet, Reserve }
-import ./access { Viewer }
-import ./ledger { ListedTest }
-import ./lines { TestResult, vault_date }
+import ../share/packet { Count, Packet, Reserve }
+import ./access
+import ./ledger
+import ./lines
 import ./packets
 import ./rows { Name, Reason, Remark }
 import ./state { State }
+import ./test_results { TestResult }
+import ./vault_clock { vault_date }
 
 // For a test that was done elsewhere. Returns whether it's now the line's latest. An older one only
 // goes in the records.
@@ -20,50 +22,16 @@ export mutation record_test(
 ) -> Bool {
   access.actor(db, tx).permit(:curate)
   germination = result.checked(vault_date(tx.now, zone))
-  is_latest = apply_result(edit db, tx, code, germination)
+  is_latest = test_results.apply(edit db, tx, code, germination)
   ledger.record(edit db, tx, code, :tested(germination))
   is_latest
-}
-
-// Makes this the line's latest test unless it has a later one, and returns whether it did.
-pub fn apply_result(edit db: State, tx: Tx, code: Str, germination: Germination) -> Bool {
-  was = packets.find(db, code)
-  if germination.tested_on < was.germination.tested_on { return false }
-  packets.save_for_curator(edit db, tx, code, Packet { ..was, germination }, :result_entered(was))
-  true
 }
 
 // `entry` says which test the curator means, which has to be the latest that isn't struck out.
 export mutation strike_out(edit db: State, edit tx: Tx, code: Text, entry: Int, why: Reason) {
   access.actor(db, tx).permit(:curate)
-  was = packets.find(db, code)
-  standing = ledger.standing_tests(db, code)
-  if standing.first()?.entry != entry {
-    fail calls.invalid("That test is no longer the line's latest.")
-  }
-
-  germination = successor_among(standing)
-  packets.save_for_curator(edit db, tx, code, Packet { ..was, germination }, :test_struck_out(was))
-  ledger.record(edit db, tx, code, :test_struck_out(entry, was.germination, why))
-}
-
-fn successor_among(standing: [ListedTest]) -> Germination {
-  standing.get(1)?.germination else fail calls.invalid(
-    "A line's only remaining test can't be struck out. If it's wrong, record the right one first."
-  )
-}
-
-// Why the viewer would be refused striking out the line's latest test, whatever their reason.
-pub fn refusal_to_strike_out(db: State, viewer: Viewer, code: Str) -> Text? {
-  {
-    viewer.permit(:curate)
-    germination = successor_among(ledger.standing_tests(db, code))
-    access.permit_packet(db, viewer, code, Packet { ..packets.find(db, code), germination })
-  } catch refusal {
-    return refusal.message
-  }
-
-  none
+  struck = test_results.strike_out_latest(edit db, tx, code, entry)
+  ledger.record(edit db, tx, code, :test_struck_out(entry, struck, why))
 }
 
 // This takes an Edit so that a count from before a shipment can't put its seeds back.

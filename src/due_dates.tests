@@ -2,10 +2,11 @@
 import test_tabs { css }
 import server/scenarios { wait }
 import ./curation
-import ./lines { TestResult, tested }
+import ./lines { tested }
 import ./reading
 import ./rows { Code }
 import ./shipping
+import ./test_results { TestResult }
 import ./testing
 import ./vault {
   add_line, book, detail, play_at, play_on_9_january, promised, seen, ship, stage, start_test,

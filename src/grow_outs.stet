@@ -9,13 +9,15 @@ import ./account
 import ./benches
 import ./history
 import ./ledger
-import ./lines { TestResult, vault_date }
+import ./lines
 import ./packets
 import ./request { Happening, Key, Request }
 import ./requests
 import ./reserve
 import ./rows { GrowOut, Growth, Line, Reason, Trays }
 import ./state { State }
+import ./test_results { TestResult }
+import ./vault_clock { vault_date }
 
 pub data Progress { number: Int, growth: Growth }
 

@@ -1,13 +1,12 @@
 // Each packet's ledger, which records everything that has changed its count, test or reserve,
 // and each harvest that was given up.
 import server/backend { Tx, User }
-import ../share/packet { Germination }
 import ../share/wording { day, seed_count }
 import ./access
 import ./account
-import ./curation
 import ./rows { Entry, PacketChange }
 import ./state { State }
+import ./test_results { ListedTest }
 
 // Call this once the line has been saved, since the entry keeps its new count.
 pub fn record(edit db: State, tx: Tx, code: Str, change: PacketChange) {
@@ -20,29 +19,6 @@ pub fn record(edit db: State, tx: Tx, code: Str, change: PacketChange) {
 
 pub data ShownEntry { at: Moment, by: Text, text: Text, counted: Int }
 
-// `entry` is the test's position in the ledger, which tells it from another with the same figures.
-pub data ListedTest { key entry: Int, germination: Germination, is_struck_out: Bool }
-
-// The latest comes first.
-fn tests_of(db: State, code: Str) -> List<ListedTest> {
-  var tests = List<(Int, Germination)>(), struck = Set<Int>()
-  for row in db.ledger.all().under(code) {
-    change = row.value().change
-    if change is :test_struck_out(entry, _, _) { _ = struck.add(entry) }
-    if test_in(change) is some(germination) { tests.push((row.key().1, germination)) }
-  }
-
-  tests.sorted_by(it => it.1.tested_on).reversed().map(((entry, germination)) => ListedTest {
-    entry,
-    germination,
-    is_struck_out: struck.has(entry),
-  })
-}
-
-pub fn standing_tests(db: State, code: Str) -> List<ListedTest> {
-  tests_of(db, code).filter(it => not it.is_struck_out)
-}
-
 // Both lists have the newest first. `entries` is none for someone who may not read the ledger.
 pub data Records {
   tests: List<ListedTest>,
@@ -53,9 +29,9 @@ pub data Records {
 export query of_line(user: User, db: State, code: Text) -> Records {
   viewer = access.viewer(db, user)
   Records {
-    tests: tests_of(db, code),
+    tests: test_results.of_line(db, code),
     entries: if viewer.may(:see_stock_work) { shown_entries(db, code) } else { none },
-    refusal_to_strike_out: curation.refusal_to_strike_out(db, viewer, code),
+    refusal_to_strike_out: test_results.refusal_to_strike_out(db, viewer, code),
   }
 }
 
@@ -66,17 +42,6 @@ fn shown_entries(db: State, code: Str) -> List<ShownEntry> {
     text: describe(entry.change),
     counted: entry.counted,
   })
-}
-
-fn test_in(change: PacketChange) -> Germination? {
-  match change {
-    :added(germination)
-      | :tested(germination)
-      | :test_finished(germination)
-      | :restocked(_, germination)
-      | :harvest_stocked(_, germination, _) => germination
-    else => none
-  }
 }
 
 fn describe(change: PacketChange) -> Text {

@@ -2,6 +2,7 @@ import server/saved_state
 import ./lines { scene_start, tested, utc }
 import ./roles { Role }
 import ./rule_kit { enter, stocked }
+import ./curation
 
 test "a harvest that an earlier release stocked reads as it did, and its test still counts" {
   var db = stocked(), tx = saved_state.fake_tx("cora", scene_start, Role.curator.rank())

@@ -1,14 +1,14 @@
 // The catalog of lines, which everyone who is signed in may read.
 import calls
 import time
-import zone { Zone }
 import server/backend { Now, ServerZone, Tx, User }
-import ../share/packet { Count, Germination, Packet, Reserve, Seeds }
-import ../share/wording { day }
+import ../share/packet { Count, Packet, Reserve }
 import ./access
 import ./ledger
 import ./rows { Code, Line, Name, Remark, RunningTest }
 import ./state { State }
+import ./test_results { TestResult }
+import ./vault_clock { vault_date }
 
 pub data ListedLine {
   key code: Text,
@@ -40,32 +40,8 @@ pub fn find(db: State, code: Str) -> Line {
 
 export query one(_user: User, db: State, code: Text) -> ListedLine { listed(code, find(db, code)) }
 
-// The vault's time zone is the server's.
-pub fn vault_date(now: Moment, zone: Zone) -> time.Date { zone.to_local(now).date }
-
-// A line falls due by this date, which may not be the browser's.
+// The page marks the lines that are due by this date, which may not be the browser's.
 export query today(_user: User, now: Now, zone: ServerZone) -> time.Date { vault_date(now, zone) }
-
-// A germination test as it's typed, which may not make sense.
-pub data TestResult { tested_on: time.Date, sown: Seeds, sprouted: Count }
-
-pub fn TestResult.checked(self, today: time.Date) -> Germination {
-  claim succeeds == (@sprouted <= @sown and @tested_on <= today)
-  claim if succeeds { result.tested_on == @tested_on }
-
-  if @sprouted > @sown {
-    fail calls.invalid("More seeds can't sprout than were sown.", field: "sprouted")
-  }
-
-  if @tested_on > today {
-    fail calls.invalid(
-      "A test can't be dated after today, which is {day(today)} in the vault.",
-      field: "tested_on",
-    )
-  }
-
-  Germination { tested_on: @tested_on, sown: @sown, sprouted: @sprouted }
-}
 
 pub data NewLine {
   code: Code,

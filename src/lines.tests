@@ -6,6 +6,7 @@ import ./curation { Details }
 import ./main { play }
 import ./people { invited }
 import ./roles { Role }
+import ./test_results { TestResult }
 
 with scenarios
 

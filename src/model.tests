@@ -26,8 +26,8 @@ import ./rows { Line }
 import ./shipping
 import ./standing { Case, Stage, Terms }
 import ./state { State }
+import ./test_results
 import ./testing
-import ./ledger
 
 // The Ints are positions among the requests or the grow-outs.
 type Move =
@@ -408,7 +408,7 @@ fn perform(edit db: State, edit tx: Tx, move: Move) {
       edit db,
       edit tx,
       "HV-1",
-      ledger.standing_tests(was, "HV-1")[0].entry,
+      test_results.standing(was, "HV-1")[0].entry,
       "Misdated",
     )
     :start_test(seeds) => testing.start(edit db, edit tx, utc(), "HV-1", seeds)
@@ -567,7 +567,7 @@ fn expect_agreement(db: State, model: Model, onlooker: Person) {
   expect Score { on: latest.tested_on, sown: latest.sown, sprouted: latest.sprouted }
     == model.latest()
   curator = access.actor(db, tx_for(:curator, person: onlooker))
-  expect (curation.refusal_to_strike_out(db, curator, "HV-1") is none)
+  expect (test_results.refusal_to_strike_out(db, curator, "HV-1") is none)
     == (after(model, onlooker, :strike_out) is not none)
   expect db.benches.get("North")?.committed == model.trays()
   for at, wish in model.wishes {

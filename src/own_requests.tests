@@ -19,6 +19,7 @@ import ./vault {
   Cast, add_line, approve, ask, book, change_quantity, committed, decline, detail, give_up, hand,
   play_on_9_january, promise, promised_to, reason, set_reserve, ship, stage, story,
 }
+import ./vault_clock { vault_date }
 
 with scenarios, test_tabs
 
@@ -167,7 +168,7 @@ test "a request from an earlier release stays its asker's own, but their approva
         before,
         access.actor(before, head),
         ("DRY", number),
-        lines.vault_date(scene_start, utc()),
+        vault_date(scene_start, utc()),
       ).terms
     )
   )

@@ -9,7 +9,7 @@ import ./access { Action, Viewer }
 import ./account
 import ./benches
 import ./history_words { ShownEvent }
-import ./lines { vault_date }
+import ./lines
 import ./privacy { may_know_purpose, may_see }
 import ./queue
 import ./request { Key, reference }
@@ -18,6 +18,7 @@ import ./standing { Case, Stage, Terms }
 import ./state { database, State }
 import ./step_reason
 import ./validity { is_valid }
+import ./vault_clock { vault_date }
 
 pub data Summary {
   key reference: Text,

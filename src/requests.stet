@@ -7,6 +7,7 @@ import ./access
 import ./benches
 import ./history
 import ./lines
+import ./packets
 import ./request { Key, Request }
 import ./reserve
 import ./rows { Reason }
@@ -23,7 +24,7 @@ export mutation submit(
 ) -> Key {
   lab = access.actor(db, tx).lab
     else fail calls.forbidden("You need to be in a lab to request seed.")
-  check_can_spare(lines.find(db, code).packet, seeds)
+  check_can_spare(packets.find(db, code), seeds)
 
   key: Key = (lab, db.requests.count_under(lab) + 1)
   request = Request { requester: tx.user_id, line: code, seeds, purpose, made_at: tx.now }
@@ -48,7 +49,7 @@ export mutation change_quantity(
   }
 
   release(edit db, tx, case)
-  check_can_spare(lines.find(db, was.line).packet, seeds)
+  check_can_spare(packets.find(db, was.line), seeds)
   save(edit db, case.key, Request { ..was, seeds, approved_by: none, promise: none, booking: none })
   history.record(edit db, tx, case.key, :quantity_changed(was.seeds, seeds, was.approvers().size))
   reserve.review(edit db, tx.now, was.line, :quantity_chosen(case.key))

@@ -15,7 +15,7 @@ import ./benches
 import ./curation
 import ./grow_outs
 import ./labs
-import ./lines { NewLine, TestResult, vault_date }
+import ./lines { NewLine }
 import ./queue
 import ./request { Key }
 import ./requests
@@ -24,7 +24,9 @@ import ./sample_data { Character, Deed, SampleLab, SampleLine, story }
 import ./shipping
 import ./standing { Terms }
 import ./state { database, State }
+import ./test_results { TestResult }
 import ./testing
+import ./vault_clock { vault_date }
 
 export query can_load(_staff: Staff, db: State) -> Bool { is_empty(db) }
 

@@ -5,7 +5,7 @@ import server/backend { ServerZone, Tx }
 import ./access { Viewer }
 import ./history
 import ./ledger
-import ./lines { vault_date }
+import ./lines
 import ./queue
 import ./queue_spec { may_leave }
 import ./request { Key, Request, reference }
@@ -14,6 +14,7 @@ import ./reserve
 import ./rule_terms { is_due, opened }
 import ./standing { Case, Terms }
 import ./state { State }
+import ./vault_clock { vault_date }
 
 export mutation ship(edit db: State, edit tx: Tx, zone: ServerZone, seen: Seen<Terms>) {
   spec key = (seen.value.lab, seen.value.number)

@@ -5,10 +5,10 @@ import ../share/packet { Seeds }
 import ./access { Viewer }
 import ./history
 import ./history_words { cause_clause, dip_sentence, hold_clause, result_clause, shortfall }
-import ./ledger
 import ./request { Cause }
 import ./standing { Case }
 import ./state { State }
+import ./test_results
 
 // The living seeds that a request would leave, and the reserve that those are judged by.
 data Figures { left: Int, reserve: Int }
@@ -71,5 +71,5 @@ fn shortfall_today(case: Case) -> Text { shortfall(case.left(), case.packet.rese
 // Whether the cause is a result that no longer counts.
 fn is_struck_out(db: State, case: Case, cause: Cause) -> Bool {
   :germination(result) | :harvest(result) | :strike_out(result) = cause else return false
-  not ledger.standing_tests(db, case.request.line).any(it => it.germination == result)
+  not test_results.standing(db, case.request.line).any(it => it.germination == result)
 }

@@ -2,7 +2,8 @@
 import test_tabs
 import server/scenarios
 import ./curation
-import ./lines { TestResult, new_line, tested }
+import ./lines { new_line, tested }
+import ./test_results { TestResult }
 import ./vault { Cast, grow, play_at, promised, reason, record_test, rescue, stage, stock }
 
 with scenarios

@@ -5,12 +5,13 @@ import server/backend { Now, ServerZone, Tx, User }
 import ../share/packet { Count, days_of_notice, fewest_to_test }
 import ../share/wording { test_range }
 import ./access
-import ./curation
 import ./ledger
-import ./lines { ListedLine, TestResult, vault_date }
+import ./lines { ListedLine }
 import ./reserve
 import ./rows { Line, Reason, RunningTest }
 import ./state { State }
+import ./test_results { TestResult }
+import ./vault_clock { vault_date }
 
 pub type Positive = Int where it >= 1
 
@@ -88,7 +89,7 @@ export mutation finish(
   ended = end(edit db, code, id)
   entered = TestResult { tested_on: ended.started_on, sown: ended.seeds, sprouted }
   germination = entered.checked(vault_date(tx.now, zone))
-  is_latest = curation.apply_result(edit db, tx, code, germination)
+  is_latest = test_results.apply(edit db, tx, code, germination)
   ledger.record(edit db, tx, code, :test_finished(germination))
   is_latest
 }

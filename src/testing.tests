@@ -10,6 +10,7 @@ import ./vault {
   play_at, play_on_9_january, promised, promised_to, record_test, rescue, ship, stage, start_test,
   stock, story,
 }
+import ./curation
 
 with scenarios
 

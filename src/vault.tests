@@ -11,7 +11,7 @@ import ./grow_outs { Progress }
 import ./hand_overs
 import ./labs
 import ./ledger
-import ./lines { TestResult, new_line, new_reserve, tested }
+import ./lines { new_line, new_reserve, tested }
 import ./main
 import ./people { Post, id_of, invited }
 import ./reading { Detail }
@@ -21,6 +21,7 @@ import ./roles { Role }
 import ./rows { Code, Growth, Trays }
 import ./shipping
 import ./standing { Stage, Terms }
+import ./test_results { TestResult }
 import ./testing
 
 pub data Cast {

@@ -3,8 +3,9 @@ import editing { Draft }
 import locale
 import ../../share/wording { line_label }
 import ../../src/curation { Details }
-import ../../src/ledger { ListedTest, Records }
+import ../../src/ledger { Records }
 import ../../src/lines { ListedLine }
+import ../../src/test_results { ListedTest }
 import ./forms { FormButtons, FormDialog, NumberField, TestFields }
 import ./layout { Field }
 import ./test_forms { say_it_is_older }

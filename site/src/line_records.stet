@@ -1,6 +1,7 @@
 // A line's germination tests, and its ledger.
 import locale
-import ../../src/ledger { ListedTest, ShownEntry }
+import ../../src/ledger { ShownEntry }
+import ../../src/test_results { ListedTest }
 
 pub view Tests(tests: List<ListedTest>, children: view()) {
   live latest = tests.first_where(it => not it.is_struck_out)
