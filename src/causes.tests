@@ -1,5 +1,5 @@
 // A request's page and history never give a false cause.
-import calls { Edit, Seen }
+import calls { Edit }
 import test_tabs { css }
 import server/scenarios
 import ../share/packet { Count }

@@ -9,7 +9,7 @@ import ./approvals
 import ./curation
 import ./grow_outs
 import ./lines { scene_start, tested, utc }
-import ./people { id_of, invited }
+import ./people { invited }
 import ./reading
 import ./request { Key, Request }
 import ./roles { Role }

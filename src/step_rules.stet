@@ -1,6 +1,7 @@
-// The rules that a request's history has the greenhouse step just when it needs it, with the true
-// reason, that the step is obeyed, and that no curator takes it off their own request. They work
-// out the queue in their own way, and share nothing with reserve.stet or access.stet.
+// The rules on the greenhouse step and on holds. A request's history has the step just when it
+// needs it, tells of each hold by a test, and gives the true cause of both. The step is obeyed, and
+// no curator takes it off their own request. These work out the queue in their own way, and share
+// nothing with reserve.stet or access.stet.
 import ../share/packet { Packet }
 import ./ledger_rules
 import ./request { Cause, Happening, Key, Request }
