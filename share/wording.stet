@@ -10,6 +10,9 @@ pub fn tray_count(trays: Int) -> Text { trays.with_noun("tray", "trays") }
 // Two lines may share a name.
 pub fn line_label(name: Str, code: Str) -> Text { "{name} ({code})" }
 
+// A request is known by its lab's code and its number there.
+pub fn reference(key: (Text, Int)) -> Text { "{key.0}-{key.1}" }
+
 pub fn day(date: time.Date) -> Text { zone.format("%b %-d, %Y", date.start_of_day()) }
 
 // What a new test's form and its refusal both say.

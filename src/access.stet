@@ -4,10 +4,11 @@ import server/backend { ServerZone, Tx, User }
 import server/members { Member }
 import server/private_rows { Private }
 import ../share/packet { Packet }
+import ../share/wording { reference }
 import ./lines
 import ./queue { Place }
 import ./queue_spec { has_reason }
-import ./request { Event, Key, Request, reference }
+import ./request { Event, Key, Request }
 import ./roles { Role }
 import ./rows { GrowOut }
 import ./rule_terms

@@ -5,6 +5,7 @@ import unicode
 import server/backend { Now, ServerZone, User }
 import server/members { Member }
 import ../share/packet { Depth, Packet, trays_for }
+import ../share/wording { reference }
 import ./access { Action, Viewer }
 import ./account
 import ./benches
@@ -12,7 +13,7 @@ import ./history_words { ShownEvent }
 import ./lines
 import ./privacy { may_know_purpose, may_see }
 import ./queue
-import ./request { Key, reference }
+import ./request { Key }
 import ./shipping
 import ./standing { Case, Stage, Terms }
 import ./state { database, State }
@@ -121,6 +122,7 @@ pub data Detail {
   purpose: Text?,         // none for a greenhouse manager outside its lab
   packet: Packet,
   ahead: Int,
+  own_promise: Int,  // the seeds that a curator has promised it, which a new quantity frees
   actions: List<Action>,
   history: List<ShownEvent>,
 }
@@ -163,6 +165,7 @@ pub fn detail_for(db: State, viewer: Viewer, key: Key, today: time.Date) -> Deta
     purpose: if viewer.may_read_purpose(key) { case.request.purpose } else { none },
     packet: case.packet,
     ahead: case.ahead,
+    own_promise: if case.request.promise is none { 0 } else { case.request.seeds },
     actions,
     history: history_words.shown(db, viewer, key),
   }

@@ -64,6 +64,19 @@ test "a line's screen lists the open requests for it that the viewer may see" {
   })
 }
 
+test "each screen that lists a request links to it, and gives its reference" {
+  play(cast => {
+    _ = booked(cast, 150)
+    tab = cast.curator.open_tab("/")
+    for path in ["/", "/requests", "/lines/HV-1", "/greenhouse"] {
+      tab.visit(path)
+      expect tab.has_text(css("main"), "DRY-1")
+      tab.click(css("main a[href^='/requests/']"))
+      expect tab.address() == "/requests/DRY/1"
+    }
+  })
+}
+
 test "the catalog counts every lab's promises" {
   play(cast => {
     _ = (promised(cast, 45), ask(cast.researcher, 20))

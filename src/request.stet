@@ -8,8 +8,6 @@ import ./rows { Reason }
 // would tell each lab how busy the others are.
 pub type Key = (Text, Int)
 
-pub fn reference(key: Key) -> Text { "{key.0}-{key.1}" }
-
 pub type Status = open | shipped | declined | withdrawn
 
 // The curator's approval. `turn` is its place among the promises on its line.

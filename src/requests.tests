@@ -1,12 +1,14 @@
 import calls { Edit }
 import test_tabs { css }
 import server/scenarios { anonymous, kill, start }
+import ../share/wording { reference }
 import ./approvals
 import ./lines { gauge_figures, sweep }
 import ./people { Post, id_of }
 import ./reading
 import ./vault {
-  ask, change_quantity, decline, detail, packet_of, play, promised, seen, stage, story, withdraw,
+  approve, ask, change_quantity, decline, detail, packet_of, play, promised, seen, stage, story,
+  withdraw,
 }
 
 with scenarios
@@ -14,7 +16,7 @@ with scenarios
 test "each lab numbers its own requests, and sees only those" {
   play(cast => {
     keys = [ask(cast.researcher, 10), ask(cast.rival, 20), ask(cast.head, 30)]
-    expect keys.map(key => request.reference(key)) == ["DRY-1", "RUST-1", "DRY-2"]
+    expect keys.map(key => reference(key)) == ["DRY-1", "RUST-1", "DRY-2"]
     expect cast.researcher.send(Server.reading.list()).map(it => it.seeds) == [30, 10]
     expect cast.rival_head.send(Server.reading.list()).map(it => it.seeds) == [20]
     expect cast.curator.send(Server.reading.list()).size == 3
@@ -183,6 +185,17 @@ test "a requester changes the quantity, and then withdraws the request" with tes
     tab.click("Withdraw")
     tab.click("Withdraw it")
     expect stage(cast, key) is :withdrawn and tab.count(css(".actions button")) == 0
+  })
+}
+
+test "the forecast for a new quantity frees no seeds if none were promised" with test_tabs {
+  play(cast => {
+    _ = promised(cast, 25)
+    approve(cast.head, ask(cast.researcher, 60))
+    tab = cast.researcher.open_tab("/requests/DRY/2")
+    tab.click("Change the quantity")
+    tab.type("How many seeds", "50")
+    expect tab.has_text(css(".forecast"), "That leaves 100 alive.")
   })
 }
 

@@ -2,13 +2,14 @@
 import calls { Seen }
 import time
 import server/backend { ServerZone, Tx }
+import ../share/wording { reference }
 import ./access { Viewer }
 import ./history
 import ./ledger
 import ./lines
 import ./queue
 import ./queue_spec { may_leave }
-import ./request { Key, Request, reference }
+import ./request { Key, Request }
 import ./requests
 import ./reserve
 import ./rule_terms { is_due, opened }

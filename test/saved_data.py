@@ -15,10 +15,14 @@ SAVED = pathlib.Path(__file__).parent / "saved_data"
 # These change once a line falls due for a test, so answers.jsonl leaves them out.
 DEPENDS_ON_TODAY = {"stage", "wait", "actions", "reason_to_wait"}
 
+# That release didn't send these.
+ADDED_SINCE = {"own_promise"}
+
 
 def comparable(answer):
     if isinstance(answer, dict):
-        return {name: comparable(part) for name, part in answer.items() if name not in DEPENDS_ON_TODAY}
+        left_out = DEPENDS_ON_TODAY | ADDED_SINCE
+        return {name: comparable(part) for name, part in answer.items() if name not in left_out}
     return [comparable(item) for item in answer] if isinstance(answer, list) else answer
 
 

@@ -21,6 +21,10 @@ pub view NumberField(label: Str, ...input) {
   <div><label>{label} <input inputmode="numeric" autocomplete="off" required .../></label></div>
 }
 
+pub view WhyField() {
+  <div><label>"Why" <textarea name="why" required></textarea></label></div>
+}
+
 // The date starts empty, since a wrong one that's later than the line's other tests hides them.
 pub view TestFields() {
   <div class="field-row">

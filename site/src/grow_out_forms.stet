@@ -7,7 +7,7 @@ import ../../share/wording { line_label, seed_count }
 import ../../src/grow_outs { ListedGrowOut, Progress }
 import ../../src/lines { ListedLine }
 import ./bench_parts { BenchField }
-import ./forms { FormButtons, FormDialog, NumberField, TestFields }
+import ./forms { FormButtons, FormDialog, NumberField, TestFields, WhyField }
 
 pub view RescueDialog(all_lines: List<ListedLine>, code: Text, on.close) {
   var search = ""
@@ -111,7 +111,7 @@ pub view GiveUpDialog(grow_out: ListedGrowOut, on.close) {
         on.close()
       }
     >
-      <div><label>"Why" <textarea name="why" required></textarea></label></div>
+      <WhyField/>
       <p class="muted">
         if grow_out.growth is :harvested(seeds) {
           "The ledger will say that you gave up a harvest of {seeds}. "

@@ -2,10 +2,11 @@
 import fields
 import locale
 import extra/data_table { DataTable, actions_column, column }
-import ../../share/wording { seed_count, tray_count }
+import ../../share/wording { reference, seed_count, tray_count }
 import ../../src/access { Duty }
 import ../../src/grow_outs { ListedGrowOut }
 import ../../src/rows { Growth }
+import ./addresses { request_address }
 import ./grow_out_forms { GiveUpDialog, HarvestDialog, SowDialog, StockDialog }
 
 data GrowOutRow {
@@ -83,7 +84,7 @@ view LineCell(grow_out: ListedGrowOut) {
     <small>
       "{grow_out.line} · "
       if grow_out.request is some((lab, number)) {
-        "For " <a href="/requests/{lab}/{number}">"{lab}-{number}"</a>
+        "For " <a href={request_address(lab, number)}>{reference((lab, number))}</a>
       } else {
         "A rescue"
       }

@@ -7,13 +7,14 @@ import ../../src/account
 import ../../src/ledger
 import ../../src/lines { ListedLine }
 import ../../src/reading { Card }
-import ./curation { CuratorTools, StrikeOutButton }
+import ./addresses { request_address }
+import ./curation { CuratorTools }
 import ./gauge { Gauge }
 import ./layout { Shell }
 import ./line_records { Ledger, Tests }
 import ./request_form { RequestForm }
 import ./stages { StageBadge }
-import ./test_forms { TestButtons }
+import ./test_forms { StrikeOutButton, TestButtons }
 
 view LineScreen(code: Text) at "/lines/{code}" in Shell {
   live line = await Server.lines.one(code)
@@ -96,7 +97,7 @@ view OpenRequests(cards: List<Card>) {
       for summary in cards.map(card => card.summary) {
         <li>
           <div>
-            <a href="/requests/{summary.lab}/{summary.number}">
+            <a href={request_address(summary.lab, summary.number)}>
               "{seed_count(summary.seeds)} for {summary.requester}"
             </a>
             <small>"{summary.reference} · {summary.lab_name}"</small>

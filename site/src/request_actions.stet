@@ -11,7 +11,7 @@ import ../../src/requests
 import ../../src/rows { Reason }
 import ../../src/shipping
 import ./bench_parts { BenchField }
-import ./forms { FormButtons, FormDialog, NumberField }
+import ./forms { FormButtons, FormDialog, NumberField, WhyField }
 import ./request_form { Forecast }
 
 pub view RequestActions(detail: Detail, recipients: List<Recipient>) {
@@ -113,7 +113,7 @@ view BookDialog(trays: Str, on.send: Text, on.close) {
 
 view QuantityDialog(detail: Detail, on.send: Seeds, on.close) {
   var seeds = Seeds.of(detail.terms.seeds)
-  live freed = if detail.steps.curator is none { 0 } else { detail.terms.seeds }
+  live ahead = detail.packet.promised - detail.own_promise
 
   <FormDialog title="Change the quantity" on.close={on.close()}>
     <form
@@ -124,7 +124,7 @@ view QuantityDialog(detail: Detail, on.send: Seeds, on.close) {
     >
       <NumberField label="How many seeds" value={edit @seeds}/>
       if @seeds is some(wanted) {
-        <Forecast packet={detail.packet} ahead={detail.packet.promised - @freed} seeds={wanted}/>
+        <Forecast packet={detail.packet} ahead={@ahead} seeds={wanted}/>
       }
       <p class="muted">
         "This clears every approval, and frees any seeds that were promised. The history stays."
@@ -170,7 +170,7 @@ view DeclineDialog(on.send: Reason, on.close) {
 
   <FormDialog title="Decline this request" on.close={on.close()}>
     <form data-never-store="" on.submit={await send(form)}>
-      <div><label>"Why" <textarea name="why" required></textarea></label></div>
+      <WhyField/>
       <p class="muted">
         "The requester's lab will read this, including any greenhouse manager in it. The request can't be reopened."
       </p>

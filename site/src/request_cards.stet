@@ -2,6 +2,7 @@
 import widgets/relative_time { RelativeTime }
 import ../../share/wording { line_label, seed_count }
 import ../../src/reading { Card }
+import ./addresses { request_address }
 import ./gauge { Gauge }
 import ./stages { StageBadge }
 
@@ -17,7 +18,7 @@ view RequestCard(card: Card) {
   <li class="card stack instrument request-card">
     <div class="two-lines">
       <h3>
-        <a href="/requests/{@summary.lab}/{@summary.number}">
+        <a href={request_address(@summary.lab, @summary.number)}>
           "{seed_count(@summary.seeds)} of {line_label(@summary.line_name, @summary.line)}"
         </a>
       </h3>

@@ -3,6 +3,7 @@ import router
 import ../../share/packet { Packet, Seeds, last_seeds }
 import ../../src/requests
 import ../../src/rows { Reason }
+import ./addresses { request_address }
 import ./forms { NumberField }
 
 // The screen keeps `seeds`, so that its gauge can follow the typing.
@@ -10,7 +11,7 @@ pub view RequestForm(code: Text, packet: Packet, edit seeds: Seeds?) {
   fn send(purpose: Reason) {
     wanted = @seeds else return
     (lab, number) = await Server.requests.submit(code, wanted, purpose)
-    router.push("/requests/{lab}/{number}")
+    router.push(request_address(lab, number))
   }
 
   // The purpose is unpublished work, and a lab's computers are often shared.

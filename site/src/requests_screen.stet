@@ -3,6 +3,7 @@ import locale
 import extra/data_table { DataTable, FilterOption, column }
 import ../../src/reading { Summary }
 import ../../src/standing { Stage }
+import ./addresses { request_address }
 import ./layout { Shell }
 import ./stages { StageBadge }
 
@@ -26,7 +27,7 @@ view RequestsScreen() at "/requests" in Shell {
   <DataTable table={@table} label="Requests" empty="There are no requests for you to see yet.">
     view cell(row, field) {
       match field {
-        "line_name" => <a class="row-link two-lines" href="/requests/{row.lab}/{row.number}">
+        "line_name" => <a class="row-link two-lines" href={request_address(row.lab, row.number)}>
           {row.line_name}<small>"{row.reference} · {row.line}"</small>
         </a>
         "stage" => <StageBadge summary={row}/>
