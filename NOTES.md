@@ -3,7 +3,7 @@
 README.md explains the words that are used here, and lists the program's known limits. There are no open questions.
 
 ## Rules that must always hold
-Each account has one role, and may belong to one lab. Nobody sees or does more than this table gives them.
+An admin invites everyone. Each account has one role, and may belong to one lab. Nobody sees or does more than this table gives them.
 
 | Who | Sees | Does |
 |-|-|-|
@@ -56,9 +56,9 @@ Each account has one role, and may belong to one lab. Nobody sees or does more t
 
 ### Handing a request over
 - An open request can be handed over any number of times, whether or not its requester is still in its lab.
-- It goes to someone else in its lab. Their role doesn't matter, so a head can take it themselves.
+- The new requester's role doesn't matter, so a head can take it themselves.
 - The form lists just those that it can go to, in order of name. If there's nobody, the page says so in place of the button. Only someone who may hand it over gets that list.
-- From then on the new person is its requester on every screen. An earlier requester may decline it, if their role allows.
+- From then on the new person is its requester on every screen. They withdraw it in place of declining it, but an earlier requester may decline it if their role allows.
 - Its history says who handed it over, from whom and to whom.
 
 ### The greenhouse step and holds
@@ -74,9 +74,9 @@ Each account has one role, and may belong to one lab. Nobody sees or does more t
 - A manager can also book a grow-out with no request, to rescue a weak line.
 - A grow-out holds its trays until it's harvested or given up, which takes a reason. Changing, withdrawing or declining its request frees them too, unless they've been sown.
 - If it's given up or stocked before its request has shipped, a request that still dips needs bench space again.
-- One sowing takes at most half of the packet's unpromised seeds, rounded up. The form and the refusal give that number.
+- The sowing form and its refusal give the most that one sowing can take.
 - A harvest only counts as stock once a curator has mixed it into the packet and tested the mix. That test becomes the latest. It may be dated before the harvest was recorded, since paperwork runs late.
-- No more is stocked than was harvested. A curator who really finds more recounts afterward, with a reason.
+- A curator who really finds more seeds than were harvested recounts after stocking, with a reason.
 - Once a harvest is stocked or given up, its row and the line's ledger keep the number harvested, beside the number stocked or who gave it up and why.
 
 ### Germination tests

@@ -1,121 +1,79 @@
 # Seed Vault
 
-A web app for withdrawing rare barley seed. Each line is one packet, shown as a gauge of the seeds that are counted, likely alive and promised. A request needs its lab head and then the curator. If it dips into the line's reserve, the greenhouse also has to commit bench space for growing replacements. An open request can be handed over to a colleague in its lab. Curators run germination tests on a packet's own seeds, and nothing ships from a line that's due for one or has one under way. A test that was entered wrongly can be struck out. NOTES.md has the rules, and any questions that are still open.
+Seed Vault is a web app for a collection of rare barley. Researchers ask for seed, and each request passes through approvals that depend on how many living seeds it would leave behind.
+
+- A **line** is one kind of barley, all of whose seed is in a single packet. Its gauge shows the seeds that are counted, likely alive and promised.
+- A **germination test** sows a few seeds to see how many sprout. The seeds likely alive are the count times the share that sprouted in the latest test, rounded down. A line falls **due** for another test after some years.
+- A **request** is for seeds as they're counted, since nobody can tell which are alive. The head of the researcher's lab approves it, and then a curator **promises** it the seeds.
+- A line's **reserve** is the number of living seeds that the curator wants to keep. A request **dips** into it if it would leave fewer, once it and the promises made before it have gone.
+- A request that dips gets an extra step, in which a greenhouse manager commits trays on a bench for a **grow-out**. That's a crop of replacements, which is booked, sown, harvested and finally taken into stock.
+- A request's **history** says what has happened to it, and a packet's **ledger** says where its seeds came from and went.
+
+NOTES.md has the full rules.
+
+## Follow a request
+Build the server and start it. It saves in the folder data/, and the sample only goes into an empty vault.
 
     stet build
-    ADMIN_EMAIL=you@example.com ADMIN_PASSWORD=… SMTP=log tmp/main    # then open http://127.0.0.1:8080
+    ADMIN_EMAIL=admin@example.com ADMIN_PASSWORD=try-the-vault SMTP=log tmp/main
 
-Sign in as that admin, and either add your labs and invite people, or load the sample from the console. The sample's people share a password that you choose. Try marit@vault.example (curator), tomas@ (greenhouse), adaeze@ (lab head) and priya@ (researcher). `SMTP=log` prints each invitation in the server's log instead of mailing it. With no SMTP setting at all, nobody can be invited.
+Open http://127.0.0.1:8080, and take these steps. Sign out before you sign in as the next person.
 
-The vault's time zone is the server's, which the usual TZ setting chooses, as in `TZ=Europe/Oslo`. No germination test can be dated after today in that zone, and a line falls due at midnight there.
+1. Sign in as `admin@example.com`, with the password `try-the-vault`. Enter the same password for the sample's people, and press **Load the sample**.
+2. Sign in as `priya@vault.example`, a researcher. Under **Lines**, open Orkney Bere 7. It has 360 seeds at 92%, and a reserve of 100. Ask for 260, say what they're for, and press **Send the request**. It becomes DRY-5, and dips because it would leave 92 alive.
+3. Sign in as `adaeze@vault.example`, the head of her lab. Open "260 seeds of Orkney Bere 7" on the console, and press **Approve 260 seeds**.
+4. Sign in as `marit@vault.example`, the curator. Open it in the same way, and press **Promise 260 seeds**.
+5. Sign in as `tomas@vault.example`, the greenhouse manager. Open it, press **Commit 6 trays**, choose the North bench, and press **Commit**.
+6. Sign in as Marit again. Open it, press **Ship 260 seeds**, and then **It has shipped**. The packet now counts 100 seeds, and the grow-out is waiting to be sown under **Greenhouse**.
 
-One sowing takes at most half of a packet's unpromised seeds, rounded up. That limit is for each sowing, so a last single seed can be sown.
+For a real vault, start with an empty data/ and a password of your own. In place of loading the sample, add your labs and invite people under **People**. `SMTP=log` prints each invitation in the server's log instead of mailing it. With no SMTP setting at all, nobody can be invited.
 
-An admin sees no other lab's requests, but gives out the roles, so could make an account that does. Any admin can demote or disable another.
+## Known limits
+- An invisible character in its name lets one bench be added twice.
+- A manager can sow one seed and then give up a shipment's grow-out, or sow a line down to nothing. No screen says who gave up a shipment's unsown grow-out.
+- A test from elsewhere can be of one seed, and a due line can have too few unpromised seeds to test.
+- Staff who belong to other labs see requests as their role allows. A requester who becomes staff elsewhere keeps control of any of their requests that they can still see.
+- The sowing form doesn't warn that a sowing may add the greenhouse step to a request. A request that's made smaller after its trays are sown needs new trays if it still dips.
+- A line's gauge keeps a typed quantity after its form has gone. People with the same name look alike in the hand-over form.
+- A disabled admin's invitations still work. An admin gives out the roles, so could make an account that sees every request, and any admin can demote or disable another.
+- The console takes about a second with 2,000 open promises on one line.
 
 ## What's proved and what's tested
-A rule that's *proved* holds for every input. One that's *checked* is tested as each change is saved, and a change that breaks it is refused. One that's only *tested* has been tried on examples.
+A rule that's *proved* holds for every input. One that's *checked* is tried on each change as it's saved, and a change that breaks it is refused. One that's only *tested* has been tried on examples.
 
-These limits apply throughout.
-- "The requester" is whoever has a request now. It's "their own request" for them, and also for whoever asked for it or has changed its quantity. An earlier release let those others approve it, and such an approval stands.
-- The proofs take each person's role and lab as given. They also trust Stet's store, and say nothing about a call that crashes or never ends.
-- The proofs rule out wrong changes and leaks. That a fair call is accepted, and that the page shows what the server sent, is only tested.
+The proofs rule out wrong changes and leaks. That a fair call is accepted is only tested. They take each person's role and lab as given, trust Stet's store, and say nothing about a call that crashes or never ends. They also don't repair old data, so an approval that an earlier release allowed still stands.
 
 ### Proved of every change
-These hold for any mutation that's added later too, and are checked as well. The job that loads the fixed sample uses `skip_proof`, so its changes are only checked.
+These are checked too, and cover any change that's added later. The job that loads the sample uses `skip_proof`, so its changes are only checked. Some proofs assume that the saved requests are valid, which is checked when a new release starts and proved to stay so.
 
-**Approvals**
-- The lab's head approves first, then a curator, then a greenhouse manager. Each approval is in the approver's own name, and is never of their own request.
-- Nobody ships their own request, or approves one on which their approval already stands. A request saved by an earlier release may still have two from one person.
-- Only the requester changes the quantity, and that clears every approval. Otherwise an approval stands, except that the greenhouse's ends with its grow-out.
-- Only the requester withdraws a request. Only its lab's head, a curator or a greenhouse manager declines one, and a manager only after it's promised and before it has bench space.
+- **Approvals.** The lab's head approves first, then a curator, then a greenhouse manager, each in their own name. Nobody approves a request on which their approval already stands. Nobody approves or ships their own request, or gives up its unsown grow-out. A request is the own of its requester, and of whoever asked for it or changed its quantity.
+- **Changing a request.** Only its requester withdraws it or changes its quantity, and a new quantity clears its approvals. Only its lab's head, a curator or a manager declines it. A hand-over is by its requester or its lab's head, stays in the lab, doesn't go to someone whose approval stands, and moves no seed or trays. A closed request never changes.
+- **Promises.** A packet's promised seeds are the sum of its open promises, and a bench's committed trays are the sum of its grow-outs. A new promise goes behind the others on its line.
+- **Shipments.** Seed only ships with the head's and the curator's approvals, and with the greenhouse's if it leaves less than the reserve in the packet. None ships during a test. No promise or shipment leaves fewer than 10 living seeds, though a sowing, a test or a recount can.
+- **Grow-outs.** An open request's greenhouse approval rests on a grow-out of its own, with enough trays. Each takes its steps in order, by the right role, and only a curator gives up a shipment's unsown one. No more is stocked than was harvested.
+- **Taking seed.** A sowing, or a test that the vault runs, takes at most half of the unpromised seeds, rounded up. Such a test ends once, and puts no seed back.
+- **Records.** Each change to a request is in its history, and each change to a packet's count, test or reserve is in its ledger, with who made it. The ledger has no shipment, sowing or harvest that didn't happen, and keeps the size of each harvest that's stocked or given up. Nothing in a history or a ledger is ever edited. A request with no bench space that comes to dip has a reason in its history.
 
-**Promises and shipments**
-- A packet's promised seeds are the sum of its open promises, and a bench's committed trays are the sum of its grow-outs. That neither total can pass what's there is checked.
-- A new promise goes behind every other on its line.
-- Seed only ships with the lab head's and the curator's approvals. If it leaves fewer living seeds in the packet than the reserve, it has the greenhouse's too.
-- No promise or shipment leaves fewer than 10 living seeds. A sowing, a test or a recount still can.
-- When a request with no bench space comes to dip into the reserve, its history has a reason for the greenhouse step. That the reason is current and true is only checked.
+### Proved of today's functions
+A new query or change could go round these.
 
-**Hand-overs**
-- A request never leaves the lab that it was made in.
-- Only its requester or that lab's head hands it over. It goes to someone in that lab who has no approval standing on it.
-- A hand-over changes whose request it is, and its history says who handed it from whom to whom. Its other details stay, and so does every packet, ledger, bench, grow-out and other request.
+- The living seeds, the spare seeds and the trays are worked out exactly, and a promised request with no bench space waits for the greenhouse just when it dips.
+- Shipping refuses such a request, and any line that's due. The check of a typed result refuses one that's dated after today. Working out today in the vault's time zone is only tested.
+- A hand-over goes to the person who was chosen, only if they've accepted their invitation and aren't disabled, and only if the request hasn't changed hands since the page showed it.
+- The console, the list of requests and a request's page show a request only to its own lab, to curators, and to managers if it has ever had the greenhouse step. Anyone else who asks for its page gets the same refusal as for one that doesn't exist. Only its lab and the curators are sent its purpose there. That no other reply gives these away is only tested.
 
-**The greenhouse**
-- An open request with the greenhouse's approval has its own grow-out under way, of its line and with enough trays.
-- A grow-out keeps its line, bench and trays. It takes its steps in order, each by someone with the right role.
-- Nobody gives up the unsown grow-out of their own request.
-- Once a request has shipped, only a curator can give up its unsown grow-out. A curator gives up no other. Once even one seed is sown, a manager can give it up.
-- One sowing takes at most half of the unpromised seeds, rounded up. No more is stocked than was harvested.
-
-**Germination tests that the vault runs**
-- Only a curator starts or ends one, and each start and end is in the ledger.
-- Its start takes from 10 seeds to half of the unpromised ones, rounded up, off the count. It ends once, and that puts no seed back.
-- Its result is out of the seeds that it took, and has the date that was saved at its start. A test from elsewhere can have any figures that a curator enters.
-- While one is under way, no seed ships from its line, no harvest is stocked there, and no other test starts there.
-
-**Striking out a test**
-- Only a curator does it, and the ledger names them and the test that the line was going by. It moves no seed, and a test under way goes on.
-- A test that's entered replaces the line's unless it's older. That the right one takes over after a strike-out is only checked.
-
-**Records**
-- A packet's count, latest test and reserve only change with a ledger entry, which accounts for the whole difference and names who did it. Only a curator recounts, and nothing can show that their count is true.
-- Each shipment, sowing and stocked harvest is in the ledger, and the ledger has none that didn't happen.
-- When a harvest is stocked or given up, its grow-out keeps the number harvested and who did that. The ledger has that number too, with the number stocked or the reason.
-- Each change to a request is in its history, with who made it and the right quantity.
-- Nothing in a ledger or a history is ever edited, and a closed request never changes.
-
-Some of these assume that the saved requests are valid, as src/validity.stet defines it. That's checked when a new release starts, and it's proved that each mutation keeps them so.
-
-### Proved of one function
-These cover today's code, and not a new query or mutation that goes round it.
-
-**Figures and steps**
-- Living seeds are rounded down. The spare seeds, the trays and the most that can be sown are worked out exactly.
-- The seeds ahead of a request are those of the earlier open promises on its line. A promised request with no bench space waits for the greenhouse just when it and those seeds would dip into the reserve. `ship` refuses it until it has bench space or no longer dips.
-- Once `reserve.review` has run on a line, each of its open requests with no bench space has the greenhouse step just if it dips.
-- `hand_over` gives a request to the person that was chosen, and only if they've accepted their invitation and aren't disabled. It refuses if the request has changed hands since the version that the caller's page sent.
-
-**Dates.** Working out the vault's today from its time zone, and passing it to the last two of these, is only tested.
-- `ship` never sends seed from a line that's due for a test.
-- `standing.wait_on` says that a line has to wait just when it's due or has a test under way. Showing its requests as waiting is only tested.
-- `TestResult.checked` refuses a test that's dated after today.
-
-**Who sees a request**
-- A request and its history can be read by its own lab and by curators. A greenhouse manager can read one that has ever had the greenhouse step. Nobody else can.
-- The console and the list of requests hold only those that the reader may see.
-- Reading any other request gets the same refusal as one that doesn't exist. So does asking who it waits for, or whom it could be handed to. So does acting on it through `access.case_to_act_on`, though it isn't proved that each mutation starts there.
-- A request's page is sent its purpose just for its own lab and for curators. For a manager outside that lab, someone else's reason for declining it is worded as just "Declined the request."
-- The compiler checks that little else looks inside a request: the rules, the store's indexes, and a line's queue, which has each open request's lab and quantity. Three functions may read a queue, and the one that names a request from it only answers a curator.
-
-That no other reply gives away a request, its purpose or that reason is only tested. A new query could do so, or could learn which lab wants which line from the requests' keys and indexes or from the grow-outs.
-
-### Only checked as each change is saved
-The tests break each of these on purpose, apart from the first.
-- No more is promised than a packet holds, and no more trays are committed than a bench has. With the proved totals above, that's why nothing is promised twice. Both limits are on the types, and a claim fails if either is removed.
-- No mutation ships from a line that's due. The rules aren't told the vault's zone, so this check begins a day after the due date does in UTC.
-- Only a line's latest test is struck out, never its only remaining one, and the latest of the rest takes over.
-- A history tells of each test that takes a request with bench space into the last seeds. What it says of a hold is true, with the right test and figures.
-- An open request's history last says that it has the greenhouse step just when it needs it, with the true cause and figures.
-- No mutation ships a request that has that step without bench space, and no shipment gives another request the step. A greenhouse manager only books or declines a request that has it.
-- A curator's test result, strike-out, recount, new reserve or stocked harvest doesn't take an open request of their own out of the reserve.
-- A history belongs to its request's lab, and has no deed that didn't happen.
+### Only checked
+- No more is promised than a packet holds, and no more trays are committed than a bench has. With the proved sums above, that's why two approvals can't take the same seeds or trays.
+- An open request's history has the greenhouse step just when it needs it, tells of each test that holds a request with bench space, and gives true causes and figures. It has no deed that didn't happen, and no shipment gives another request the step.
+- A curator's change to a packet doesn't take their own request out of the reserve.
+- Only a line's latest test is struck out, and the latest of the rest takes over.
+- No change of any kind ships from a due line. This check doesn't know the vault's zone, so it begins a day after the due date does in UTC.
 - Only an admin changes the labs, who is in them, or someone else's name.
 
 ### Only tested
-- Accounts, roles, the whole page, and the wording of histories and ledgers.
-- A lab does see its own requests, and a request's page has the true cause and today's figures in its reason.
-- A request or a grow-out has no button that can only be refused.
-- A request is never shown as the turn of someone whose own it is.
-- A request's page names the test that holds it, and never goes by one that's struck out.
-- Each form's date starts empty, and each row and form for a line's seed shows its code. src/forms.tests finds the forms by pressing the buttons on a curator's and a manager's screens.
-- A test starts on the vault's today, and a form only ends or strikes out the test that it was opened for.
-- The Testing screen's order, and who may read it.
-- The hand-over form lists just those it can go to, and only for someone who may use it.
-- A bench's name is new, and ending a request frees its unsown trays.
+Take whatever isn't listed above as only tested. That includes accounts and roles, the whole page, the wording of histories and ledgers, the reason on a request's page, and which buttons are offered.
 
-The tests include races, lost replies and restarts, and src/model.tests compares generated runs with a plain model. src/crowding.tests holds a lab's screens and a few changes to a budget, with 8,000 requests on one line, and the Testing screen with 2,000 lines. A list still reads a line's queue once for each open promise on it. A request's stage depends on the date, so an open screen's requests are read again every 2 seconds. test/readme_start.py starts the built server by the command at the top of this page, and invites someone.
+The tests include races, lost replies and restarts, and a request that takes the steps above. src/model.tests compares generated runs with a plain model, and src/crowding.tests holds the server to a budget with 8,000 requests on one line. The scripts in test/ start the built server by the command above, and on data that an earlier release saved.
 
 ## Finding your way
     stet run --watch    # serves it at http://127.0.0.1:8081, and shows each change that you save
@@ -123,8 +81,10 @@ The tests include races, lost replies and restarts, and src/model.tests compares
     stet prove
     stet accept         # records the saved types after they change
 
-- share/packet.stet has the arithmetic, and src/standing.stet works out where a request stands. src/testing.stet runs germination tests, src/curation.stet records and strikes them out, and src/hand_overs.stet hands requests over.
-- src/state.stet has the tables and lists the rules, which are in the files named *_rules.stet. src/access.stet says who may see and do what.
+- share/packet.stet has the arithmetic, and src/standing.stet works out where a request stands. src/access.stet says who may see and do what.
+- src/reserve.stet adds and drops the greenhouse step and holds. src/history.stet saves those events, src/history_words.stet words them, and src/step_reason.stet works out the reason on a request's page.
+- src/test_results.stet decides which of a line's tests counts, and src/testing.stet runs the vault's own.
+- src/state.stet has the tables. src/rulebook.stet lists the rules for every change, and says which are proved. Their conditions are in the files named *_rules.stet.
 - src/queue_spec.stet, src/privacy.stet and src/validity.stet say what the proofs mean by a queue, by who may see a request, and by valid rows.
 - site/src/ is the page. It uses Stet's look, data tables, dialogs, toasts and combobox. It leaves out tabs and tooltips, so that a request's steps, reason and figures all show at once. A line's tests and ledger are lists and not data tables, since they're read in one order. The hand-over form has a plain select and not the combobox, since a lab has few people, and two may share a name.
 
@@ -135,6 +95,6 @@ For a hosting service, run `stet release --verify --target x86_64-linux-gnu` and
 - HOST=0.0.0.0 serves other machines, and PORT is 8080 by default. HOSTS lists the names that people call it by, separated by commas, such as notes.example.com or a router's nas.lan or nas.fritz.box. The server refuses any other, apart from an address or a local name such as localhost.
 - STET_BEHIND_PROXY=https says that a proxy in front of it handles TLS. With no proxy, as on a local network, set it to `none`. Passwords and cookies then travel unencrypted.
 - DATA is the folder that it saves in, which has to be on a disk that lasts. After the first start, set DATA_THERE=1, so that it won't start empty if that disk is missing. Back it up with `out/backup --from FOLDER --to NEW_FOLDER`, and never with cp.
-- TZ is the vault's time zone. Without it, that's the machine's, which is UTC in most containers. The server won't start with a zone that has no file in /usr/share/zoneinfo, but a POSIX rule such as JST-9 needs none.
+- TZ is the vault's time zone, such as Europe/Oslo, by which tests are dated and lines fall due. Without it, that's the machine's, which is UTC in most containers. The server won't start with a zone that has no file in /usr/share/zoneinfo, but a POSIX rule such as JST-9 needs none.
 - ADMIN_EMAIL and ADMIN_PASSWORD add an admin. Use an address that's yours, since its mail can reset the password. If no admin can sign in, a new address adds another.
 - SMTP is the mail relay's HOST:PORT, and SMTP_LOGIN is user:password@HOST if it needs a login. MAIL_FROM is the sender's address, and SITE_URL is where a mail's links lead. Don't use `SMTP=log` there, since whoever reads the log could then take over any account.

@@ -1,6 +1,7 @@
-import test_tabs { css }
+import test_tabs { BrowserTab, css }
 import server/scenarios { TestClient, anonymous, as_user, kill, start, wait }
 import ./account { signed_in }
+import ./lines { gauge_figures }
 import ./main { play }
 import ./people { invited }
 import ./reading
@@ -39,6 +40,40 @@ test "the admin loads the sample, which has a request at each step" with test_ta
     tab.click("Console")
     expect not tab.is_visible("Load the sample")
     expect tab.texts(css(".stats dd")) == ["0", "0", "9", "2"]
+  })
+}
+
+// The link is on the console of whoever's turn it is.
+fn open_the_example(name: Str) -> BrowserTab {
+  tab = character(name).open_tab("/", browser: name)
+  tab.click("260 seeds of Orkney Bere 7 (HV-0112)")
+  tab
+}
+
+test "README.md's example takes a request from asking to shipping" with test_tabs {
+  play(() => {
+    load_sample()
+    priya = character("priya").open_tab("/lines")
+    priya.click(css("a[href='/lines/HV-0112']"))
+    expect gauge_figures(priya) == ["360", "331", "0", "100", "331"]
+    priya.type("How many seeds", "260")
+    priya.type("What it's for", "A field trial")
+    priya.click("Send the request")
+    expect priya.address() == "/requests/DRY/5" and priya.has_text(css(".reason"), "leave 92 alive")
+
+    open_the_example("adaeze").click("Approve 260 seeds")
+    open_the_example("marit").click("Promise 260 seeds")
+    tomas = open_the_example("tomas")
+    tomas.click("Commit 6 trays")
+    tomas.type("Bench", "North bench (9 free)")
+    tomas.click("Commit")
+
+    marit = open_the_example("marit")
+    marit.click("Ship 260 seeds")
+    marit.click("It has shipped")
+    expect marit.texts(css(".stage")) == ["Shipped"] and gauge_figures(marit)[0] == "100"
+    marit.click("Greenhouse")
+    expect marit.has_text(css("tbody tr", showing: "DRY-5"), "Booked")
   })
 }
 

@@ -1,6 +1,6 @@
 #!/usr/bin/env python3
-# Starts the built server with the settings in README.md's own command, and does what README.md says
-# comes next: the admin signs in, invites someone, and finds their link in the server's log.
+# Starts the built server with the settings in README.md's own command, and begins a real vault as it
+# says: the admin signs in, invites someone, and finds their link in the server's log.
 import json
 import pathlib
 import re
@@ -14,7 +14,7 @@ PASSWORD = "a-password"
 def readme_settings():
     readme = (pathlib.Path(__file__).parent.parent / "README.md").read_text(encoding="utf-8")
     [command] = re.findall(r"^    (.*) tmp/main\b", readme, re.MULTILINE)
-    return dict(word.replace("…", PASSWORD).split("=") for word in command.split())
+    return dict(word.split("=") for word in command.split())
 
 
 settings = readme_settings()
