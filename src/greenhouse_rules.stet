@@ -2,7 +2,6 @@
 import server/private_rows { Private }
 import ./request { Key, Request }
 import ./roles { Role }
-import ./rows { GrowOut, Growth }
 import ./rule_terms { inside, is_own, is_under_way, opened, trays_held }
 import ./state { State }
 

@@ -1,5 +1,5 @@
 // These break each of the greenhouse's rules on purpose.
-import ./rows { Bench, Trays }
+import ./rows { Bench, GrowOut, Growth }
 import ./rule_kit {
   booked, breaks, broken_rule, commit_tray, growing, holding, is_allowed, past_ties, plant,
   promised, record, rescue, save, settle, stocked, with_step,

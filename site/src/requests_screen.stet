@@ -1,7 +1,7 @@
 // Every request that the user may see.
 import locale
 import extra/data_table { DataTable, FilterOption, column }
-import ../../src/reading { Summary }
+import ../../src/reading
 import ../../src/standing { Stage }
 import ./addresses { request_address }
 import ./layout { Shell }
